@@ -1,0 +1,31 @@
+# Notes
+
+## Open questions
+- **Is "the most urgent goes first" advice to the controller, or a rule?** It's a rule here: the server refuses a handoff that's out of turn. So if an emergency is logged while a routine message is being read out, the routine handoff can't be recorded until the emergency has gone as far as it can.
+- **Does "by the fewest hops" also choose between messages?** Here it only chooses a message's route. Of two that are equally urgent, the older is prompted, so that a distant station isn't starved.
+- **Does a hop need an acknowledgement?** Not here. It's enough that the receiver hears the sender, and the prompt warns when the sender won't hear the reply.
+- **Who may read a message?** The brief only says that everyone sees where it is. Its text is kept from the stations that it hasn't reached, since the point of the exercise is to get it there by radio.
+
+## Rules that must always hold
+
+### Who may see and do what
+- A **visitor** sees nothing until they sign in. Anyone can join, as an operator.
+- An **operator** sees every net: its stations, who hears whom, where each message is, and the log. They check in one station to a net, tick what it hears, sign it off, log its messages, and withdraw one that hasn't left it. They can't do any of that for another station.
+- A **controller** can do all of that for any station, in any net. Only a controller opens or closes a net, checks in a station that called by voice, links a station to an account, changes an urgency, and records or takes back a handoff. Controllers also invite and disable operators.
+- An **admin** is a controller who also gives out roles.
+- A message's text can be read only by controllers, and by the operators of the stations that it has been through.
+
+### Routes
+- A message passes from one station to another only if the second has been ticked as hearing the first, and both are on the air. That A hears B never means that B hears A.
+- A message goes by the fewest hops.
+- No message is passed while a more urgent one has a route.
+- A message that has no route holds up no other, and is shown as having none.
+
+### Holders
+- Every undelivered message has exactly one holder. If two controllers record a handoff of it at once, one is saved, and the other controller is told where the message is now.
+- A message is never deleted, and its origin, destination and text never change.
+
+### The record
+- No two stations in a net have the same call sign.
+- Every change to a message is in the net's log, and nothing in the log is ever changed.
+- Nothing in a closed net changes until it's reopened.
