@@ -1,0 +1,2 @@
+.nets { display: grid; grid-template-columns: repeat(auto-fill, minmax(min(22rem, 100%), 1fr)); gap: 1rem; margin: 0; padding: 0; list-style: none }
+.card { position: relative; display: grid; gap: 0.5rem; align-content: start; overflow-wrap: anywhere }

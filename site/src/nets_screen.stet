@@ -1,0 +1,67 @@
+// The first screen lists the nets, and lets a controller open one.
+import icons { Icon }
+import locale
+import widgets/dialog
+import ../../src/account
+import ../../src/nets { NetSummary }
+import ./layout { Field, Shell }
+
+view NetsScreen() at "/" in Shell {
+  live all_nets = await Server.nets.list()
+  live is_controller = await Server.account.is_controller()
+  var is_opening = false
+
+  <title>"Nets"</title>
+  <main class="flow">
+    <header>
+      <h1>"Nets"</h1>
+      if @is_controller {
+        <button class="primary" on.click={@is_opening = true}>
+          <Icon name={icons.plus}/>
+          "Open a net"
+        </button>
+      }
+    </header>
+    if not @all_nets.any(net => net.is_open) {
+      <p class="empty">
+        "No net is on the air. It will show here as soon as a controller opens one."
+      </p>
+    }
+    <ul class="nets">
+      for net in @all_nets.sorted_by(net => not net.is_open) { <NetCard net={net}/> }
+    </ul>
+    if @is_opening { <OpenNetDialog on.close={@is_opening = false}/> }
+  </main>
+}
+
+view NetCard(net: NetSummary) {
+  <li class="card">
+    <h2>{net.details.name}</h2>
+    <p class="frequency">{net.details.frequency}</p>
+    <p class="row muted">
+      <span class="status" class.success={net.is_open}>
+        if net.is_open { "On the air" } else { "Closed" }
+      </span>
+      "Opened {locale.date_time(net.opened_at)}"
+    </p>
+  </li>
+}
+
+view OpenNetDialog(on.close) {
+  <dialog.Dialog aria-label="Open a net" on.close={on.close()}>
+    <h2>"Open a net"</h2>
+    <form
+      on.submit={
+        _ = await Server.nets.open(form)
+        await on.close()
+      }
+    >
+      <Field label="Name" name="name" placeholder="County storm exercise" required/>
+      <Field label="Frequency" name="frequency" placeholder="146.520 MHz simplex"/>
+      <footer>
+        <button type="button" on.click={on.close()}>"Cancel"</button>
+        <button class="primary">"Open the net"</button>
+      </footer>
+    </form>
+  </dialog.Dialog>
+}

@@ -1,0 +1,11 @@
+// A net is one session of an exercise, on one frequency.
+
+pub type NetName = Text
+  where not it.is_blank() and it.char_count() <= 80, "Enter a name of up to 80 characters."
+
+// This is free text, since a net may be on a repeater or a talk group.
+pub type Frequency = Text where it.char_count() <= 40, "Keep this to 40 characters."
+
+pub data NetDetails { name: NetName, frequency: Frequency }
+
+pub data Net { details: NetDetails, opened_at: Moment, is_open: Bool = true }
