@@ -1,11 +1,80 @@
 // Who may see and do what. Queries and mutations get their rows from these functions, and don't
 // test the user themselves. Those that are only for controllers take a `Staff`.
+import calls
 import server/backend { User }
 import ./net { Net }
 import ./roles { Role }
 import ./state { State }
+import ./station { Station, StationId }
 
 pub fn is_controller(user: User) -> Bool { user.role >= Role.controller.rank() }
 
-// Everyone who is signed in may see every net.
+// ## What everyone who is signed in may see
+
 pub fn nets(db: State) -> List<(Text, Net)> { db.nets.all().reversed().to_list() }
+
+pub fn net(db: State, net_id: Str) -> Net {
+  db.nets.get(net_id) else fail calls.not_found("There's no such net.")
+}
+
+pub fn roster(db: State, net_id: Str) -> List<Station> {
+  _ = net(db, net_id)
+  db.stations.all().under(net_id).values()
+}
+
+pub fn station(db: State, net_id: Str, id: StationId) -> Station {
+  db.stations.get((net_id, id)) else fail calls.not_found("This net has no such station.")
+}
+
+pub fn station_of(db: State, net_id: Str, operator_id: Str) -> (StationId, Station)? {
+  ((_, id), found) = try db.stations.find(it => it.operator, (net_id, operator_id))
+  (id, found)
+}
+
+// ## Who may change what
+
+pub fn check_open(db: State, net_id: Str) {
+  if not net(db, net_id).is_open {
+    fail calls.invalid("This net has closed. A controller can reopen it.")
+  }
+}
+
+// To work a station is to speak for it in the app.
+fn may_work(user: User, worked: Station) -> Bool {
+  is_controller(user) or worked.operator_id == some(user.id)
+}
+
+pub fn station_to_work(db: State, user: User, net_id: Str, id: StationId) -> Station {
+  check_open(db, net_id)
+  found = station(db, net_id, id)
+  if not may_work(user, found) {
+    fail calls.forbidden("Only that station's operator or a controller can do that.")
+  }
+
+  found
+}
+
+// What one person may do in one net. The page goes by this, and doesn't test roles itself.
+pub data Standing {
+  own_station: StationId?,
+  may_check_in: Bool = false,
+  may_work: List<StationId> = [],
+  may_direct: Bool = false,
+}
+
+pub fn standing(db: State, user: User, net_id: Str) -> Standing {
+  own_station = station_of(db, net_id, user.id).map(((id, _)) => id)
+  if not net(db, net_id).is_open { return Standing { own_station } }
+
+  var worked = List<StationId>()
+  for id, listed in roster(db, net_id) {
+    if may_work(user, listed) { worked.push(id) }
+  }
+
+  Standing {
+    own_station,
+    may_check_in: own_station is none,
+    may_work: worked,
+    may_direct: is_controller(user),
+  }
+}

@@ -3,7 +3,9 @@ import server/scenarios { anonymous }
 import server/two_worlds
 import ./account { joined, signed_in }
 import ./main { play }
+import ./nets { open_net }
 import ./people { invited }
+import ./stations { check_in_as }
 
 // This fails if a user can see or change what's another's, or use what's only for staff. It finds
 // each export by itself. Everyone sees every net, so the queries about one are listed as shared.
@@ -13,6 +15,10 @@ test "each route keeps users apart" with scenarios {
     :shared("/_calls/account/join"),
     :shared("/_calls/reset/*"),
     :shared("/_calls/nets/list"),
+    :shared("/_calls/nets/one"),
+    :shared("/_calls/nets/my_standing"),
+    :shared("/_calls/stations/roster"),
+    :shared("/_calls/stations/check_in"),
   ])
 }
 
@@ -44,10 +50,15 @@ fn set_up_users(name: Str) -> Customer {
   expect signed_out.post("/_calls/sign_out", "").status() == 204
   ((clerk, _), (leaver, leaver_id)) =
     (invited("clerk-{name}", :controller), invited("left-{name}", :controller))
+  net_id = open_net(admin, "Drill for {name}")
+  check_in_as(user, net_id, name)
   Customer {
     people: [user],
     staff: [copy admin, copy clerk],  // They may see every user's data.
-    staff_only: ["/_calls/people/*", "/_calls/nets/open"],
+    staff_only: [
+      "/_calls/people/*", "/_calls/nets/open", "/_calls/stations/check_in_by_voice",
+      "/_calls/stations/link",
+    ],
     refused: [(signed_out, "/_calls/account/my_name"), (clerk, only_for_admins)],
     leavers: [(leaver, admin.new_call(Server.people.set_disabled(leaver_id, true)))],
   }

@@ -1,5 +1,5 @@
 // Listing nets and opening them.
-import server/backend { Staff, Tx }
+import server/backend { Staff, Tx, User }
 import ./access
 import ./net { Net, NetDetails }
 import ./state { State }
@@ -13,6 +13,12 @@ fn summary(id: Str, net: Net) -> NetSummary {
 // The newest comes first.
 export query list(db: State) -> List<NetSummary> {
   access.nets(db).map(((id, net)) => summary(id, net))
+}
+
+export query one(db: State, id: Text) -> NetSummary { summary(id, access.net(db, id)) }
+
+export query my_standing(user: User, db: State, id: Text) -> access.Standing {
+  access.standing(db, user, id)
 }
 
 // Returns the new net's id.

@@ -5,15 +5,33 @@ import server/saved_state
 import server/store
 import ./net { Net }
 import ./roles { Role }
+import ./station { Station }
 
 // A form shows the message that follows each `where`.
 pub type UserName = Text
   where not it.is_blank() and it.char_count() <= 100, "Enter a name of up to 100 characters."
 
+// A net's id, and then the number of one of its rows. That keeps each net's rows together.
+pub type InNet = (Text, Int)
+
+pub data StationIndexes {
+  call_sign: store.Index<(Text, Text)>,
+  operator: store.Index<(Text, Text)>,
+}
+
+// In one net, no two stations have the same call sign or the same operator.
+pub StationIndexes is store.Indexes<InNet, Station> {
+  fn add_keys(edit self, key: InNet, station: Station) {
+    @call_sign.add_unique((key.0, station.call_sign().upper_ascii()))
+    if station.operator_id is some(operator_id) { @operator.add_unique((key.0, operator_id)) }
+  }
+}
+
 pub type State {
   // By user id. Show these to others, and not email addresses.
   pub names: store.Table<Text, UserName> = store.Table(),
   pub nets: store.Table<Text, Net> = store.Table(),  // by id
+  pub stations: store.Table<InNet, Station, store.InMemory, StationIndexes> = store.Table(),
 }
 
 pub State is store.Tables
@@ -39,7 +57,7 @@ pub State is saved_state.Stored {
   // This runs after every change, and nothing is saved if a rule is broken. Each `proved require`
   // has the prover show that no mutation can break that rule. state.tests breaks each on purpose.
   fn rules(before: State, after: State, edit tx: saved_state.Tx) {
-    State { names, nets } = after
+    State { names, nets, stations } = after
     is_controller = tx.role >= Role.controller.rank()
 
     only_own_name = names.all_changes(before.names, (member_id, _, _) => member_id == tx.user_id)
@@ -50,5 +68,20 @@ pub State is saved_state.Stored {
       nets.all_changes(before.nets, (_, _, net) => is_controller and net is not none),
     )
     proved require kept_nets
+
+    only_own_station = stations.all_changes(before.stations, (_, old_station, station) => {
+      station?.operator_id == some(tx.user_id)
+        and (old_station is none or old_station?.operator_id == some(tx.user_id))
+    })
+
+    kept_own_station =
+      tx.keeps_rule("an operator changes only their own station", only_own_station or is_controller)
+    proved require kept_own_station
+
+    has_no_gaps = stations.all_changes(before.stations, ((net_id, id), _, station) => {
+      station is not none and 0 <= id < stations.count_under(net_id)
+    })
+
+    tx.guard_rule("a net's stations are numbered from 0, with no gaps", has_no_gaps)
   }
 }

@@ -1,15 +1,22 @@
 // These tests break each rule in `State.rules` on purpose. The mutations never do, so nothing else
 // would notice if a rule were weakened or removed.
 import ./net { NetDetails }
+import ./station { StationDetails }
 
 const drill = Net {
   details: NetDetails { name: "Drill", frequency: "" },
   opened_at: Moment.epoch(),
 }
 
+fn station_for(operator_id: Str) -> Station {
+  Station { details: StationDetails { call_sign: "K7{operator_id}", location: "" }, operator_id }
+}
+
+// The stations 0, 1 and 2 are Ann's, Bo's and Cy's.
 fn sample_state() -> State {
   var sample = State {}
   sample.nets.insert("drill", drill)
+  for id, name in ["ann", "bo", "cy"] { sample.stations.insert(("drill", id), station_for(name)) }
   sample
 }
 
@@ -32,4 +39,21 @@ test "only a controller opens or changes a net, and none is deleted" {
   expect broken_by("cora", db => db.nets.put("another", drill)) == ""
   expect broken_by("ann", db => db.nets.put("another", drill)).contains("opens or changes a net")
   expect broken_by("cora", db => db.nets.remove("drill")).contains("none is deleted")
+}
+
+test "an operator changes only their own station" {
+  signed_off = Station { ..station_for("ann"), is_on_air: false }
+  expect broken_by(each("ann", "cora"), db => db.stations.put(("drill", 0), signed_off)) == ""
+  expect broken_by("bo", db => db.stations.put(("drill", 0), signed_off)).contains("their own")
+
+  dis = station_for("di")
+  expect broken_by("di", db => db.stations.put(("drill", 3), dis)) == ""
+  expect broken_by("di", db => db.stations.put(("drill", 0), dis)).contains("their own")
+  expect broken_by("ann", db => db.stations.put(("drill", each(0, 3)), dis)).contains("their own")
+}
+
+test "a net's stations are numbered from 0, with no gaps" {
+  dis = station_for("di")
+  expect broken_by("cora", db => db.stations.put(("drill", each(-1, 4)), dis)).contains("no gaps")
+  expect broken_by("cora", db => db.stations.remove(("drill", 1))).contains("no gaps")
 }

@@ -1,0 +1,116 @@
+// Checking stations in to a net, and keeping their details.
+import calls { Edit }
+import server/backend { Staff, User }
+import ./access
+import ./account
+import ./state { State }
+import ./station { Station, StationDetails, StationId, max_stations }
+
+pub data ListedStation {
+  key id: StationId,
+  details: StationDetails,
+  link: Link,
+  operator: Text?,  // their name
+  is_on_air: Bool,
+}
+
+// The account that works a station, if any does.
+pub data Link { operator_id: Text? }
+
+export query roster(db: State, net_id: Text) -> List<ListedStation> {
+  var listed = List<ListedStation>()
+  for id, station in access.roster(db, net_id) {
+    listed.push(ListedStation {
+      id,
+      details: station.details,
+      link: Link { operator_id: station.operator_id },
+      operator: station.operator_id.map(operator_id => account.name_of(db, operator_id)),
+      is_on_air: station.is_on_air,
+    })
+  }
+
+  listed
+}
+
+export mutation check_in(user: User, edit db: State, net_id: Text, details: StationDetails) {
+  access.check_open(db, net_id)
+  if access.station_of(db, net_id, user.id) is some((_, own)) {
+    fail calls.invalid("You've already checked in, as {own.call_sign()}.")
+  }
+
+  add(edit db, net_id, Station { details: details.tidied(), operator_id: user.id })
+}
+
+// This is for an operator who has a radio but can't reach the app.
+export mutation check_in_by_voice(_: Staff, edit db: State, net_id: Text, details: StationDetails) {
+  access.check_open(db, net_id)
+  add(edit db, net_id, Station { details: details.tidied(), operator_id: none })
+}
+
+fn add(edit db: State, net_id: Str, take station: Station) {
+  id = db.stations.count_under(net_id)
+  if id >= max_stations {
+    fail calls.invalid("This net is full, with {max_stations} stations.")
+  }
+
+  check_call_sign_is_free(db, net_id, station.call_sign())
+  db.stations.insert((net_id, id), station)
+}
+
+fn check_call_sign_is_free(db: State, net_id: Str, call_sign: Str) {
+  if db.stations.find(it => it.call_sign, (net_id, call_sign)) is none { return }
+  fail calls.invalid(
+    "{call_sign} is already in this net. A controller can link that station to its operator.",
+    field: "call_sign",
+  )
+}
+
+export mutation update(
+  user: User,
+  edit db: State,
+  net_id: Text,
+  id: StationId,
+  change: Edit<StationDetails>,
+) -> StationDetails {
+  station = access.station_to_work(db, user, net_id, id)
+  details = change.over(station.details).tidied()
+  if details.call_sign != station.call_sign() {
+    check_call_sign_is_free(db, net_id, details.call_sign)
+  }
+
+  db.stations.put((net_id, id), Station { ..station, details })
+  details
+}
+
+export mutation set_on_air(
+  user: User,
+  edit db: State,
+  net_id: Text,
+  id: StationId,
+  is_on_air: Bool,
+) {
+  station = access.station_to_work(db, user, net_id, id)
+  db.stations.put((net_id, id), Station { ..station, is_on_air })
+}
+
+// An operator can't claim a station, since that would let anyone speak for it.
+export mutation link(
+  _: Staff,
+  edit db: State,
+  net_id: Text,
+  id: StationId,
+  change: Edit<Link>,
+) -> Link {
+  access.check_open(db, net_id)
+  station = access.station(db, net_id, id)
+  chosen = change.over(Link { operator_id: station.operator_id })
+  if chosen.operator_id is some(operator_id) {
+    name = db.names.get(operator_id) else fail calls.invalid("There's no such account.")
+    if access.station_of(db, net_id, operator_id) is some((other_id, other)) and other_id != id {
+      fail calls.invalid("{name} already works {other.call_sign()} in this net.")
+    }
+  }
+
+  db.stations.put((net_id, id), Station { ..station, operator_id: chosen.operator_id })
+  chosen
+}

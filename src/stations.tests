@@ -1,0 +1,89 @@
+import tasks
+import server/scenarios { TestClient }
+import ./account { joined, signed_in }
+import ./main { play }
+import ./nets { open_net }
+import ./people { invited }
+
+with scenarios
+
+fn called(call_sign: Str) -> StationDetails { StationDetails { call_sign, location: "" } }
+
+pub fn check_in_as(operator: TestClient, net_id: Str, call_sign: Str) {
+  operator.send(Server.stations.check_in(net_id, called(call_sign)))
+}
+
+pub fn add_by_voice(controller: TestClient, net_id: Str, call_sign: Str) {
+  controller.send(Server.stations.check_in_by_voice(net_id, called(call_sign)))
+}
+
+test "an operator checks in once to each net, under a call sign that's free there" {
+  play(() => {
+    (admin, ann, bo) = (signed_in("admin"), joined("ann"), joined("bo"))
+    (net, other_net) = (open_net(admin), open_net(admin))
+    check_in_as(ann, net, " k7a")
+    expect check_in_as(ann, net, "K7Z") fails e
+      and e.message == "You've already checked in, as K7A."
+    expect check_in_as(bo, net, "K7a ") fails e and e.message.starts_with("K7A is already in")
+    expect check_in_as(bo, "no-such-net", "K7B") fails e and e.kind is :not_found
+    check_in_as(bo, other_net, "K7A")
+    check_in_as(ann, other_net, "K7Z")
+    expect bo.send(Server.stations.roster(net)).map(it => copy it.operator) == [some("ann")]
+  })
+}
+
+test "of three operators who ask for one call sign at once, one gets it" {
+  play(() => {
+    net = open_net(signed_in("admin"))
+    operators = ["ann", "bo", "cy"].map(name => joined(name))
+    simulate(only: [], () => {
+      checking_in = Server.stations.check_in(net, called("K7A"))
+      replies = tasks.map_index(3, i => operators[i].post_call(checking_in))
+      expect replies.count(reply => reply.status() == 200) == 1
+      expect replies.count(reply => reply.contains("already in this net")) == 2
+    })
+  })
+}
+
+test "only its operator or a controller changes a station" {
+  play(() => {
+    (admin, ann, bo) = (signed_in("admin"), joined("ann"), joined("bo"))
+    net = open_net(admin)
+    check_in_as(ann, net, "K7A")
+    check_in_as(bo, net, "K7B")
+    renaming = Server.stations.update(net, 0, Edit.of(called("K7A"), called("w7a")))
+    expect bo.send(renaming) fails e and e.kind is :forbidden
+    expect bo.send(Server.stations.set_on_air(net, 0, false)) fails e and e.kind is :forbidden
+    expect add_by_voice(bo, net, "K7C") fails e and e.kind is :forbidden
+    expect bo.send(Server.nets.my_standing(net)).may_work == [1]
+
+    expect ann.send(renaming) == called("W7A")
+    expect ann.send(Server.stations.update(net, 0, Edit.of(called("W7A"), called("k7b")))) fails e
+      and e.field == "call_sign"
+    admin.send(Server.stations.set_on_air(net, 0, false))
+    expect ann.send(Server.stations.roster(net)).map(it => it.is_on_air) == [false, true]
+  })
+}
+
+test "a controller links a station that called by voice to an operator who has none" {
+  play(() => {
+    (admin, (ann, ann_id)) = (signed_in("admin"), invited("ann"))
+    net = open_net(admin)
+    for call_sign in ["K7A", "K7B"] { add_by_voice(admin, net, call_sign) }
+    to_ann = Edit.of(Link { operator_id: none }, Link { operator_id: ann_id })
+    expect ann.send(Server.stations.link(net, 1, to_ann)) fails e and e.kind is :forbidden
+    _ = admin.send(Server.stations.link(net, 1, to_ann))
+    expect ann.send(Server.nets.my_standing(net)).own_station == 1
+    expect admin.send(Server.stations.link(net, 0, to_ann)) fails e
+      and e.message == "ann already works K7B in this net."
+  })
+}
+
+test "a net takes 100 stations and no more" {
+  play(() => {
+    admin = signed_in("admin")
+    net = open_net(admin)
+    for number in 0..100 { add_by_voice(admin, net, "K{number}") }
+    expect add_by_voice(admin, net, "K100") fails e and e.message.starts_with("This net is full")
+  })
+}
