@@ -19,3 +19,14 @@
 fieldset[name=code] { display: contents }
 
 .frequency { font-family: var(--font-call); color: var(--primary-text) }
+.call { font-family: var(--font-call); font-weight: 700; white-space: nowrap }
+.call-field { font-family: var(--font-call); text-transform: uppercase }
+
+.net h2 { font-size: 1.05rem }
+.subject { min-width: 0; overflow-wrap: anywhere }
+.subject h2 { display: flex; flex-wrap: wrap; align-items: center; gap: 0.25rem 0.6rem; font-size: 1.4rem }
+
+/* The button lines up with the fields, and stays there when a message appears under one. */
+.one-line { display: flex; flex-wrap: wrap; align-items: start; gap: 0.75rem }
+.one-line > div { flex: 1 1 8rem; max-width: 20rem }
+.one-line > button { margin-top: 1.65rem }

@@ -1,3 +1,4 @@
+import calls { Edit }
 import server/access_test { Customer }
 import server/scenarios { anonymous }
 import server/two_worlds
@@ -5,7 +6,7 @@ import ./account { joined, signed_in }
 import ./main { play }
 import ./nets { open_net }
 import ./people { invited }
-import ./stations { check_in_as }
+import ./stations { called, check_in_as }
 
 // This fails if a user can see or change what's another's, or use what's only for staff. It finds
 // each export by itself. Everyone sees every net, so the queries about one are listed as shared.
@@ -51,7 +52,10 @@ fn set_up_users(name: Str) -> Customer {
   ((clerk, _), (leaver, leaver_id)) =
     (invited("clerk-{name}", :controller), invited("left-{name}", :controller))
   net_id = open_net(admin, "Drill for {name}")
-  check_in_as(user, net_id, name)
+  check_in_as(user, net_id, "K7A")
+  check_in_as(leaver, net_id, "LEAVER")
+  _ = user.send(Server.stations.update(net_id, 0, Edit.of(called("K7A"), called("W7A"))))
+  admin.send(Server.people.invite("Late", "late-{name}@example.com", :operator))
   Customer {
     people: [user],
     staff: [copy admin, copy clerk],  // They may see every user's data.

@@ -1,5 +1,6 @@
 import tasks
-import server/scenarios { TestClient }
+import test_tabs { css }
+import server/scenarios { TestClient, becomes_true }
 import ./account { joined, signed_in }
 import ./main { play }
 import ./nets { open_net }
@@ -7,7 +8,7 @@ import ./people { invited }
 
 with scenarios
 
-fn called(call_sign: Str) -> StationDetails { StationDetails { call_sign, location: "" } }
+pub fn called(call_sign: Str) -> StationDetails { StationDetails { call_sign, location: "" } }
 
 pub fn check_in_as(operator: TestClient, net_id: Str, call_sign: Str) {
   operator.send(Server.stations.check_in(net_id, called(call_sign)))
@@ -85,5 +86,57 @@ test "a net takes 100 stations and no more" {
     net = open_net(admin)
     for number in 0..100 { add_by_voice(admin, net, "K{number}") }
     expect add_by_voice(admin, net, "K100") fails e and e.message.starts_with("This net is full")
+  })
+}
+
+// ## Through the page
+
+test "an operator checks in, corrects their call sign and signs off" with test_tabs {
+  play(() => {
+    net = open_net(signed_in("admin"))
+    tab = joined("ann").open_tab("/")
+    tab.click("Storm drill")
+    tab.type("Call sign", "k7 a")
+    tab.click("Check in")
+    expect tab.is_visible("Enter a call sign of 2 to 12 letters and digits, with no spaces.")
+    tab.type("Call sign", "k7a")
+    tab.type("Location", "Library")
+    tab.click("Check in")
+    expect tab.is_visible("K7A") and tab.is_visible("Library · ann")
+
+    tab.visit("/nets/{net}/stations/0")
+    expect not tab.is_visible("Link an account")
+    tab.click("Edit")
+    tab.type("Call sign", "w7a")
+    tab.click("Save")
+    tab.click("Sign off")
+    expect tab.is_visible("W7A") and tab.is_visible("Signed off")
+    tab.click("Back on the air")
+    expect not tab.is_visible("Signed off")
+  })
+}
+
+test "a controller checks a station in by voice, and later links it" with test_tabs {
+  play(() => {
+    (admin, ann) = (signed_in("admin"), joined("ann"))
+    net = open_net(admin)
+    (desk, radio) = (admin.open_tab("/nets/{net}/stations"), ann.open_tab("/nets/{net}/stations"))
+    desk.type(css("#call-sign"), "K7A")
+    desk.type(css("[name=location]"), "Hospital")
+    desk.click("Check in by voice")
+    expect desk.value(css("#call-sign")) == "" and desk.is_focused(css("#call-sign"))
+    expect becomes_true(2s, () => {
+      radio.texts(css("tbody td")) == ["K7A", "Hospital", "By voice", "On the air"]
+    })
+
+    expect not radio.is_visible("Check in by voice")
+
+    radio.visit("/nets/{net}/stations/0")
+    expect not radio.is_visible("Sign off")
+    desk.click("K7A")
+    desk.click("Link an account")
+    desk.type("Operator", "ann (ann@example.com)")
+    desk.click("Save")
+    expect becomes_true(2s, () => radio.is_visible("Sign off"))
   })
 }

@@ -3,10 +3,13 @@ import calls { CallError }
 import site
 import ./layout { Layout }
 import ./account_screen
+import ./board_screen
 import ./nets_screen
 import ./people_screen
 import ./reset_screens
 import ./sign_in { Welcome }
+import ./station_screen
+import ./stations_screen
 
 // The page's settings, which an ordinary app leaves as they are.
 const config = site.Config {}

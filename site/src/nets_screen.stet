@@ -1,10 +1,12 @@
 // The first screen lists the nets, and lets a controller open one.
 import icons { Icon }
 import locale
+import router
 import widgets/dialog
 import ../../src/account
 import ../../src/nets { NetSummary }
 import ./layout { Field, Shell }
+import ./net_layout { NetStatus }
 
 view NetsScreen() at "/" in Shell {
   live all_nets = await Server.nets.list()
@@ -36,12 +38,10 @@ view NetsScreen() at "/" in Shell {
 
 view NetCard(net: NetSummary) {
   <li class="card">
-    <h2>{net.details.name}</h2>
+    <h2><a href="/nets/{net.id}">{net.details.name}</a></h2>
     <p class="frequency">{net.details.frequency}</p>
     <p class="row muted">
-      <span class="status" class.success={net.is_open}>
-        if net.is_open { "On the air" } else { "Closed" }
-      </span>
+      <NetStatus net={net}/>
       "Opened {locale.date_time(net.opened_at)}"
     </p>
   </li>
@@ -52,8 +52,8 @@ view OpenNetDialog(on.close) {
     <h2>"Open a net"</h2>
     <form
       on.submit={
-        _ = await Server.nets.open(form)
-        await on.close()
+        id = await Server.nets.open(form)
+        router.push("/nets/{id}")
       }
     >
       <Field label="Name" name="name" placeholder="County storm exercise" required/>

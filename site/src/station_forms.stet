@@ -1,0 +1,108 @@
+// The forms and buttons that check a station in and change it.
+import editing { Draft }
+import icons { Icon }
+import widgets/dialog
+import ../../src/people
+import ../../src/stations { ListedStation }
+import ./layout { Field }
+
+view NewStationFields() {
+  <Field
+    label="Call sign"
+    id="call-sign"
+    name="call_sign"
+    class="call-field"
+    autocapitalize="characters"
+    autocomplete="off"
+    required
+  />
+  <Field label="Location" name="location" autocomplete="off"/>
+}
+
+pub view CheckInForm(net_id: Str) {
+  <form class="one-line" on.submit={await Server.stations.check_in(net_id, form)}>
+    <NewStationFields/>
+    <button class="primary">"Check in"</button>
+  </form>
+}
+
+// This stays open and takes the focus back, since stations call in one after another.
+pub view VoiceCheckInForm(net_id: Str) {
+  <form
+    class="one-line"
+    on.submit={
+      await Server.stations.check_in_by_voice(net_id, form)
+      form.reset()
+      Window.focus("call-sign")
+    }
+  >
+    <NewStationFields/>
+    <button><Icon name={icons.mic}/>"Check in by voice"</button>
+  </form>
+}
+
+pub view OnAirButton(net_id: Str, station: ListedStation) {
+  <button on.click={await Server.stations.set_on_air(net_id, station.id, not station.is_on_air)}>
+    <Icon name={icons.power}/>
+    if station.is_on_air { "Sign off" } else { "Back on the air" }
+  </button>
+}
+
+pub view EditStationDialog(net_id: Str, station: ListedStation, on.close) {
+  var draft = Draft.of(station.details)
+
+  <dialog.Dialog aria-label="Edit the station" on.close={on.close()}>
+    <h2>"Edit the station"</h2>
+    <form
+      edits={edit @draft}
+      key={station.id}
+      on.submit={
+        await Server.stations.update(net_id, station.id, form)
+        await on.close()
+      }
+    >
+      <Field label="Call sign" class="call-field" value={edit @draft.call_sign} required/>
+      <Field label="Location" value={edit @draft.location}/>
+      <footer>
+        <button type="button" on.click={on.close()}>"Cancel"</button>
+        <button class="primary">"Save"</button>
+      </footer>
+    </form>
+  </dialog.Dialog>
+}
+
+pub view LinkDialog(net_id: Str, station: ListedStation, on.close) {
+  live everyone = Server.people.list()
+  var draft = Draft.of(station.link)
+
+  <dialog.Dialog aria-label="Link an account" on.close={on.close()}>
+    <h2>"Who works {station.details.call_sign}?"</h2>
+    if @everyone is some(everyone) {
+      <form
+        edits={edit @draft}
+        key={station.id}
+        on.submit={
+          await Server.stations.link(net_id, station.id, form)
+          await on.close()
+        }
+      >
+        <label>
+          "Operator"
+          <select value={edit @draft.operator_id}>
+            <option value="">"Nobody: voice only"</option>
+            for person in everyone {
+              <option value={person.id}>"{person.name} ({person.email})"</option>
+            }
+          </select>
+        </label>
+        <p class="muted">
+          "They can then speak for this station in the app, and read its messages."
+        </p>
+        <footer>
+          <button type="button" on.click={on.close()}>"Cancel"</button>
+          <button class="primary">"Save"</button>
+        </footer>
+      </form>
+    }
+  </dialog.Dialog>
+}
