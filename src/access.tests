@@ -3,6 +3,7 @@ import server/access_test { Customer }
 import server/scenarios { anonymous }
 import server/two_worlds
 import ./account { joined, signed_in }
+import ./hearing { tick }
 import ./main { play }
 import ./nets { open_net }
 import ./people { invited }
@@ -55,6 +56,7 @@ fn set_up_users(name: Str) -> Customer {
   check_in_as(user, net_id, "K7A")
   check_in_as(leaver, net_id, "LEAVER")
   _ = user.send(Server.stations.update(net_id, 0, Edit.of(called("K7A"), called("W7A"))))
+  tick(user, net_id, listener: 0, speaker: 1)
   admin.send(Server.people.invite("Late", "late-{name}@example.com", :operator))
   Customer {
     people: [user],

@@ -21,9 +21,15 @@ pub data Station {
   details: StationDetails,
   operator_id: Text?,  // This is none if a controller checked it in by voice.
   is_on_air: Bool = true,
+  hears: List<StationId> = [],
 }
 
 pub fn Station.call_sign(self) -> Str { @details.call_sign }
+
+pub fn Station.set_heard(edit self, speaker: StationId, is_heard: Bool) {
+  @hears.retain(heard => heard != speaker)
+  if is_heard { @hears.push(speaker) }
+}
 
 // Call signs are shown and compared in capitals.
 pub fn StationDetails.tidied(self) -> StationDetails {

@@ -12,6 +12,7 @@ pub data ListedStation {
   link: Link,
   operator: Text?,  // their name
   is_on_air: Bool,
+  hears: List<StationId>,
 }
 
 // The account that works a station, if any does.
@@ -26,6 +27,7 @@ export query roster(db: State, net_id: Text) -> List<ListedStation> {
       link: Link { operator_id: station.operator_id },
       operator: station.operator_id.map(operator_id => account.name_of(db, operator_id)),
       is_on_air: station.is_on_air,
+      hears: station.hears,
     })
   }
 

@@ -126,7 +126,8 @@ test "a controller checks a station in by voice, and later links it" with test_t
     desk.click("Check in by voice")
     expect desk.value(css("#call-sign")) == "" and desk.is_focused(css("#call-sign"))
     expect becomes_true(2s, () => {
-      radio.texts(css("tbody td")) == ["K7A", "Hospital", "By voice", "On the air"]
+      radio.texts(css("tbody td"))
+        == ["K7A", "Hospital", "By voice", "Nobody", "Nobody", "On the air"]
     })
 
     expect not radio.is_visible("Check in by voice")

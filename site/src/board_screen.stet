@@ -1,6 +1,7 @@
 // The screen that everyone keeps open during a net.
 import ../../src/nets
 import ../../src/stations { ListedStation }
+import ./hearing_ticks { HearingTicks }
 import ./net_layout { NetLayout }
 import ./station_forms { CheckInForm, OnAirButton }
 import ./station_screen { StationHeading }
@@ -11,7 +12,7 @@ view BoardScreen(net_id: Text) at "/nets/{net_id}" in NetLayout {
   live own_station = @roster.first_where(station => some(station.id) == @standing.own_station)
 
   if @own_station is some(station) and @standing.may_work.has(station.id) {
-    <OwnStation net_id={net_id} station={station}/>
+    <OwnStation net_id={net_id} station={station} roster={@roster}/>
   } else if @standing.may_check_in {
     <section class="card stack">
       <h2>"Check in your station"</h2>
@@ -20,11 +21,12 @@ view BoardScreen(net_id: Text) at "/nets/{net_id}" in NetLayout {
   }
 }
 
-view OwnStation(net_id: Str, station: ListedStation) {
+view OwnStation(net_id: Str, station: ListedStation, roster: [ListedStation]) {
   <section class="card stack" aria-label="Your station">
     <header class="row">
       <StationHeading station={station}/>
       <div class="row end"><OnAirButton net_id={net_id} station={station}/></div>
     </header>
+    <HearingTicks net_id={net_id} listener={station} roster={roster} may_tick={true}/>
   </section>
 }

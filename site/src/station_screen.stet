@@ -1,6 +1,7 @@
 // One station, with the controls for whoever may work it.
 import ../../src/nets
 import ../../src/stations { ListedStation }
+import ./hearing_ticks { HearingTicks }
 import ./net_layout { NetLayout }
 import ./station_forms { EditStationDialog, LinkDialog, OnAirButton }
 
@@ -16,6 +17,14 @@ view StationScreen(net_id: Text, id: Int) at "/nets/{net_id}/stations/{id}" in N
         <StationButtons net_id={net_id} station={station} may_link={@standing.may_direct}/>
       }
     </header>
+    <section class="card">
+      <HearingTicks
+        net_id={net_id}
+        listener={station}
+        roster={@roster}
+        may_tick={@standing.may_work.has(id)}
+      />
+    </section>
   } else {
     <p class="empty">"This net has no such station."</p>
   }

@@ -6,15 +6,31 @@ import ../../src/stations { ListedStation }
 import ./net_layout { NetLayout }
 import ./station_forms { VoiceCheckInForm }
 
-data StationRow { id: Int, call_sign: Text, location: Text, operator: Text, status: Text }
+data StationRow {
+  id: Int,
+  call_sign: Text,
+  location: Text,
+  operator: Text,
+  hears: Text,
+  heard_by: Text,
+  status: Text,
+}
+
 StationRow is fields.Fields
 
-fn station_row(station: ListedStation) -> StationRow {
+fn call_signs(listed: [ListedStation]) -> Text {
+  if listed.is_empty() { return "Nobody" }
+  listed.map(station => copy station.details.call_sign).sorted().join(", ")
+}
+
+fn station_row(station: ListedStation, roster: [ListedStation]) -> StationRow {
   StationRow {
     id: station.id,
     call_sign: station.details.call_sign,
     location: station.details.location,
     operator: station.operator else "By voice",
+    hears: call_signs(roster.filter(other => station.hears.has(other.id))),
+    heard_by: call_signs(roster.filter(other => other.hears.has(station.id))),
     status: if station.is_on_air { "On the air" } else { "Signed off" },
   }
 }
@@ -26,9 +42,24 @@ view StationsScreen(net_id: Text) at "/nets/{net_id}/stations" in NetLayout {
     data_table.column("call_sign", "Call sign"),
     data_table.column("location", "Location"),
     data_table.column("operator", "Operator"),
+    data_table.column(
+      "hears",
+      "Hears",
+      sortable: false,
+      cell_class: "wrap hears",
+      searchable: false,
+    ),
+    data_table.column(
+      "heard_by",
+      "Heard by",
+      sortable: false,
+      cell_class: "wrap heard-by",
+      searchable: false,
+    ),
     data_table.column("status", "Status", filter: true),
   ]
-  live table = data_table.table(@roster.map(station_row), row => "{row.id}", @columns)
+  live rows = @roster.map(station => station_row(station, @roster))
+  live table = data_table.table(@rows, row => "{row.id}", @columns)
 
   if @standing.may_direct {
     <section class="card"><VoiceCheckInForm net_id={net_id}/></section>

@@ -1,0 +1,75 @@
+import tasks
+import test_tabs { css }
+import server/scenarios { TestClient, becomes_true, wait }
+import ./account { joined, signed_in }
+import ./main { play }
+import ./nets { open_net }
+import ./stations { add_by_voice, check_in_as }
+
+with scenarios
+
+pub fn tick(worker: TestClient, net_id: Str, listener: Int, speaker: Int, is_heard: Bool = true) {
+  worker.send(Server.hearing.set_heard(Path { net_id, listener, speaker }, is_heard))
+}
+
+fn heard_by_each(viewer: TestClient, net_id: Str) -> List<List<Int>> {
+  viewer.send(Server.stations.roster(net_id)).map(station => station.hears.sorted())
+}
+
+test "an operator ticks only what their own station hears" {
+  play(() => {
+    (admin, ann) = (signed_in("admin"), joined("ann"))
+    net = open_net(admin)
+    check_in_as(ann, net, "K7A")
+    add_by_voice(admin, net, "K7B")
+    expect tick(ann, net, listener: 1, speaker: 0) fails e and e.kind is :forbidden
+    expect tick(ann, net, listener: 0, speaker: 0) fails e and e.kind is :invalid
+    expect tick(ann, net, listener: 0, speaker: 2) fails e and e.kind is :not_found
+
+    for _ in 0..2 { tick(ann, net, listener: 0, speaker: 1) }
+    expect heard_by_each(ann, net) == [[1], []]
+    tick(ann, net, listener: 0, speaker: 1, is_heard: false)
+    expect heard_by_each(ann, net) == [[], []]
+  })
+}
+
+test "ticks that an operator and a controller make at once are all kept" {
+  play(() => {
+    workers = [joined("ann"), signed_in("admin")]
+    net_id = open_net(workers[1])
+    check_in_as(workers[0], net_id, "K7A")
+    for call_sign in ["K7B", "K7C"] { add_by_voice(workers[1], net_id, call_sign) }
+    simulate(only: [], () => {
+      _ = tasks.map_index(2, i => {
+        workers[i].post_call(
+          Server.hearing.set_heard(Path { net_id, listener: 0, speaker: i + 1 }, true)
+        )
+      })
+
+      expect heard_by_each(workers[0], net_id) == [[1, 2], [], []]
+    })
+  })
+}
+
+test "a tick works one way, shows to others, and goes back if it can't be saved" with test_tabs {
+  play(() => {
+    (admin, ann) = (signed_in("admin"), joined("ann"))
+    net = open_net(admin)
+    check_in_as(ann, net, "K7A")
+    for call_sign in ["K7B", "K7C"] { add_by_voice(admin, net, call_sign) }
+    (radio, desk) = (ann.open_tab("/nets/{net}"), admin.open_tab("/nets/{net}/stations"))
+    radio.click("Hears K7B")
+    expect becomes_true(2s, () => desk.texts(css("td.hears")) == ["K7B", "Nobody", "Nobody"])
+    expect desk.texts(css("td.heard-by")) == ["Nobody", "K7A", "Nobody"]
+
+    radio.set_network(:offline)
+    radio.click("Hears K7C")
+    expect radio.is_checked("Hears K7C")
+    wait(1m)
+    expect radio.is_checked("Hears K7B") and not radio.is_checked("Hears K7C")
+
+    radio.set_network(:ok)
+    other_station = ann.open_tab("/nets/{net}/stations/1")
+    expect other_station.is_disabled("Hears K7A") and not other_station.is_checked("Hears K7A")
+  })
+}
