@@ -30,3 +30,6 @@ fieldset[name=code] { display: contents }
 .one-line { display: flex; flex-wrap: wrap; align-items: start; gap: 0.75rem }
 .one-line > div { flex: 1 1 8rem; max-width: 20rem }
 .one-line > button { margin-top: 1.65rem }
+
+.halves { display: grid; grid-template-columns: repeat(auto-fit, minmax(min(27rem, 100%), 1fr)); gap: 1.25rem; align-items: start }
+.halves > * { min-width: 0 }

@@ -1,5 +1,5 @@
 import tasks
-import test_tabs { css }
+import test_tabs { BrowserTab, css }
 import server/scenarios { TestClient, becomes_true, wait }
 import ./account { joined, signed_in }
 import ./main { play }
@@ -71,5 +71,48 @@ test "a tick works one way, shows to others, and goes back if it can't be saved"
     radio.set_network(:ok)
     other_station = ann.open_tab("/nets/{net}/stations/1")
     expect other_station.is_disabled("Hears K7A") and not other_station.is_checked("Hears K7A")
+  })
+}
+
+// Returns the stations that a line on the map starts and ends at, going by its coordinates.
+pub fn ends_of(tab: BrowserTab, line: Str, call_signs: [Str]) -> (Text, Text) {
+  (nearest(tab, line, "x1", "y1", call_signs), nearest(tab, line, "x2", "y2", call_signs))
+}
+
+fn nearest(tab: BrowserTab, line: Str, x: Str, y: Str, call_signs: [Str]) -> Text {
+  found = call_signs.first_where(call_sign => {
+    dot: Text = ".map [aria-label='Station {call_sign}'] circle"
+    across = number_in(tab, dot, "cx") - number_in(tab, line, x)
+    across.hypot(number_in(tab, dot, "cy") - number_in(tab, line, y)) < 25.0
+  })
+
+  Text(found else "nowhere")
+}
+
+fn number_in(tab: BrowserTab, selector: Str, attribute: Str) -> F64 {
+  tab.attribute(css(selector), attribute)?.to_float() else panic("it isn't a number")
+}
+
+test "the map has a line for two-way hearing, and an arrow toward a one-way listener"
+    with test_tabs {
+  play(() => {
+    (admin, call_signs) = (signed_in("admin"), ["K7A", "K7B", "K7C", "K7D"])
+    net = open_net(admin)
+    tab = admin.open_tab("/nets/{net}")
+    expect tab.is_visible("Stations will be drawn here as they check in.")
+    for call_sign in call_signs { add_by_voice(admin, net, call_sign) }
+    for (listener, speaker) in [(0, 1), (1, 0), (1, 2), (3, 0), (0, 3)] {
+      tick(admin, net, listener, speaker)
+    }
+
+    admin.send(Server.stations.set_on_air(net, 3, false))
+
+    wait(2s)
+    expect tab.count(css(".map .wire")) == 2 and tab.count(css(".map .off-air")) == 1
+    expect ends_of(tab, ".map .wire:not(.one-way)", call_signs) == ("K7B", "K7A")
+    expect ends_of(tab, ".map .one-way", call_signs) == ("K7C", "K7B")
+    expect tab.attribute(css(".map .one-way"), "aria-label") == "K7B hears K7C"
+    tab.click("Station K7C")
+    expect tab.address() == "/nets/{net}/stations/2" and tab.count(css(".map .faint")) == 1
   })
 }

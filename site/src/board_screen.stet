@@ -3,6 +3,7 @@ import ../../src/nets
 import ../../src/stations { ListedStation }
 import ./hearing_ticks { HearingTicks }
 import ./net_layout { NetLayout }
+import ./net_map { NetMap }
 import ./station_forms { CheckInForm, OnAirButton }
 import ./station_screen { StationHeading }
 
@@ -19,6 +20,7 @@ view BoardScreen(net_id: Text) at "/nets/{net_id}" in NetLayout {
       <CheckInForm net_id={net_id}/>
     </section>
   }
+  <NetMap net_id={net_id} roster={@roster}/>
 }
 
 view OwnStation(net_id: Str, station: ListedStation, roster: [ListedStation]) {

@@ -3,6 +3,7 @@ import ../../src/nets
 import ../../src/stations { ListedStation }
 import ./hearing_ticks { HearingTicks }
 import ./net_layout { NetLayout }
+import ./net_map { NetMap }
 import ./station_forms { EditStationDialog, LinkDialog, OnAirButton }
 
 view StationScreen(net_id: Text, id: Int) at "/nets/{net_id}/stations/{id}" in NetLayout {
@@ -17,14 +18,17 @@ view StationScreen(net_id: Text, id: Int) at "/nets/{net_id}/stations/{id}" in N
         <StationButtons net_id={net_id} station={station} may_link={@standing.may_direct}/>
       }
     </header>
-    <section class="card">
-      <HearingTicks
-        net_id={net_id}
-        listener={station}
-        roster={@roster}
-        may_tick={@standing.may_work.has(id)}
-      />
-    </section>
+    <div class="halves">
+      <section class="card">
+        <HearingTicks
+          net_id={net_id}
+          listener={station}
+          roster={@roster}
+          may_tick={@standing.may_work.has(id)}
+        />
+      </section>
+      <NetMap net_id={net_id} roster={@roster} featured={id}/>
+    </div>
   } else {
     <p class="empty">"This net has no such station."</p>
   }

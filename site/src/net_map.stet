@@ -1,0 +1,152 @@
+// The drawing of who can hear whom.
+import extra/zoomable { Zoomable }
+import ../../src/stations { ListedStation }
+import ./ring { Ring, dot_radius }
+
+// A pair of stations that hear each other has one Wire, and not two.
+data Wire { speaker: Int, listener: Int, is_two_way: Bool, title: Text }
+
+fn wires(roster: [ListedStation]) -> List<Wire> {
+  on_air = roster.filter(station => station.is_on_air)
+  var found = List<Wire>()
+  for listener in on_air {
+    for speaker in on_air {
+      is_two_way = speaker.hears.has(listener.id)
+      if not listener.hears.has(speaker.id) or (is_two_way and speaker.id < listener.id) {
+        continue
+      }
+
+      (first, second) = (listener.details.call_sign, speaker.details.call_sign)
+      title = if is_two_way {
+        "{first} and {second} hear each other"
+      } else {
+        "{first} hears {second}"
+      }
+
+      found.push(Wire { speaker: speaker.id, listener: listener.id, is_two_way, title })
+    }
+  }
+
+  found
+}
+
+// The lines of the station that's `featured`, or else pointed at, stand out from the rest.
+pub view NetMap(net_id: Str, roster: [ListedStation], featured: Int? = none) {
+  var pointed_at: Int? = none
+  live focus = if @pointed_at is none { featured } else { @pointed_at }
+  live all_wires = wires(roster)
+  live shape = Ring { size: roster.size }
+  live corner = @shape.corner()
+
+  <section class="card stack">
+    <h2>"Who hears whom"</h2>
+    if roster.is_empty() {
+      <p class="empty">"Stations will be drawn here as they check in."</p>
+    } else {
+      <Zoomable label="Map of the net">
+        <svg class="map" viewBox="{@corner.x} {@corner.y} {-2.0 * @corner.x} {-2.0 * @corner.y}">
+          <Arrowheads/>
+          for wire in @all_wires key (wire.speaker, wire.listener) {
+            <WireLine shape={@shape} wire={wire} focus={@focus}/>
+          }
+          for station in roster {
+            <a
+              href="/nets/{net_id}/stations/{station.id}"
+              aria-label="Station {station.details.call_sign}"
+              class.off-air={not station.is_on_air}
+              class.featured={@focus == some(station.id)}
+              on.pointerenter={@pointed_at = station.id}
+              on.pointerleave={@pointed_at = none}
+            >
+              <Dot shape={@shape} id={station.id}/>
+              <Label shape={@shape} station={station}/>
+            </a>
+          }
+        </svg>
+      </Zoomable>
+      <Legend/>
+    }
+  </section>
+}
+
+view Arrowheads() {
+  <defs>
+    <marker
+      id="arrow"
+      viewBox="0 0 10 10"
+      refX="9"
+      refY="5"
+      markerWidth="7"
+      markerHeight="7"
+      orient="auto"
+    >
+      <path d="M0 0 10 5 0 10z"/>
+    </marker>
+  </defs>
+}
+
+view WireLine(shape: Ring, wire: Wire, focus: Int?) {
+  (start, end) = shape.line(wire.speaker, wire.listener)
+
+  <line
+    class={if wire.is_two_way { "wire" } else { "wire one-way" }}
+    class.faint={focus is some(id) and id != wire.speaker and id != wire.listener}
+    x1={start.x}
+    y1={start.y}
+    x2={end.x}
+    y2={end.y}
+    role="img"
+    aria-label={wire.title}
+  />
+}
+
+view Dot(shape: Ring, id: Int) {
+  center = shape.place(id)
+
+  <circle cx={center.x} cy={center.y} r={dot_radius}/>
+}
+
+view Label(shape: Ring, station: ListedStation) {
+  at = shape.place(station.id, outside_by: dot_radius + 8.0)
+  side: Literal = if at.x > 1.0 { "start" } else if at.x < -1.0 { "end" } else { "middle" }
+
+  if shape.is_crowded() {
+    is_left = at.x < -1.0
+    degrees = shape.degrees(station.id) - (if is_left { 180.0 } else { 0.0 })
+    <g transform="translate({at.x} {at.y}) rotate({degrees})">
+      <text class="call" y="5" text-anchor={if is_left { "end" } else { "start" }}>
+        {station.details.call_sign}
+      </text>
+    </g>
+  } else {
+    // A label that's above its dot ends at this point, and one that's below begins there.
+    lift = 17.0 * shape.degrees(station.id).to_radians().sin() - 3.0
+    <g transform="translate({at.x} {at.y + lift})" text-anchor={side}>
+      <text class="call">{station.details.call_sign}</text>
+      <text class="location" y="16">
+        if station.is_on_air { {shortened(station.details.location)} } else { "Signed off" }
+      </text>
+    </g>
+  }
+}
+
+fn shortened(location: Str) -> Text {
+  if location.size <= 19 { location } else { "{location.first_bytes(18).trim()}…" }
+}
+
+view Legend() {
+  <ul class="legend">
+    <li>
+      <svg viewBox="0 0 36 12" aria-hidden="true">
+        <line class="wire" x1="0" y1="6" x2="36" y2="6"/>
+      </svg>
+      "Both hear each other"
+    </li>
+    <li>
+      <svg viewBox="0 0 36 12" aria-hidden="true">
+        <line class="wire one-way" x1="0" y1="6" x2="34" y2="6"/>
+      </svg>
+      "One way, toward the station that hears"
+    </li>
+  </ul>
+}

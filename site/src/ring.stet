@@ -1,0 +1,54 @@
+// The map's geometry. Stations stand in a ring, with their labels outside it, so that no line
+// crosses a label and no station moves when a tick changes.
+
+pub const dot_radius = 15.0
+
+pub data Point { x: F64, y: F64 }
+
+// The ring's center is at (0, 0).
+pub data Ring { size: Int }
+
+// Level labels would overlap in a crowded ring, so there they point outward.
+pub fn Ring.is_crowded(self) -> Bool { @size > 14 }
+
+fn Ring.radius(self) -> F64 {
+  if @is_crowded() { max(190.0, F64(@size) * 6.5) } else { 165.0 }
+}
+
+// The top left corner of the drawing, which leaves room for the labels.
+pub fn Ring.corner(self) -> Point {
+  Point { x: -@radius() - 150.0, y: -@radius() - (if @is_crowded() { 150.0 } else { 66.0 }) }
+}
+
+// Station 0 is at the top, and the rest follow clockwise. An angle of 0 points to the right.
+pub fn Ring.degrees(self, id: Int) -> F64 { 360.0 * F64(id) / F64(@size) - 90.0 }
+
+pub fn Ring.place(self, id: Int, outside_by: F64 = 0.0) -> Point {
+  (angle, distance) = (@degrees(id).to_radians(), @radius() + outside_by)
+  Point { x: distance * angle.cos(), y: distance * angle.sin() }
+}
+
+// The ends of a line between two stations, which stops just short of their dots.
+pub fn Ring.line(self, from: Int, to: Int) -> (Point, Point) {
+  (start, end) = (@place(from), @place(to))
+  (start.toward(end, dot_radius + 3.0), end.toward(start, dot_radius + 3.0))
+}
+
+fn Point.distance_to(self, other: Point) -> F64 { (other.x - @x).hypot(other.y - @y) }
+
+fn Point.toward(self, other: Point, distance: F64) -> Point {
+  share = distance / @distance_to(other)
+  Point { x: @x + (other.x - @x) * share, y: @y + (other.y - @y) * share }
+}
+
+test "stations never touch, and all of them are inside the drawing" {
+  for size in 2..=100 {
+    ring = Ring { size }
+    for id in 0..size {
+      place = ring.place(id)
+      expect place.distance_to(ring.place((id + 1) % size)) > 2.0 * dot_radius + 6.0
+      expect place.x.abs() + dot_radius < -ring.corner().x
+      expect place.y.abs() + dot_radius < -ring.corner().y
+    }
+  }
+}
