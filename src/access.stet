@@ -2,6 +2,8 @@
 // test the user themselves. Those that are only for controllers take a `Staff`.
 import calls
 import server/backend { User }
+import server/private_rows
+import ./message { Message }
 import ./net { Net }
 import ./roles { Role }
 import ./state { State }
@@ -29,6 +31,34 @@ pub fn station(db: State, net_id: Str, id: StationId) -> Station {
 pub fn station_of(db: State, net_id: Str, operator_id: Str) -> (StationId, Station)? {
   ((_, id), found) = try db.stations.find(it => it.operator, (net_id, operator_id))
   (id, found)
+}
+
+pub fn messages(db: State, net_id: Str) -> List<Message> {
+  db.messages.all().under(net_id).values()
+}
+
+pub fn message(db: State, net_id: Str, number: Int) -> Message {
+  db.messages.get((net_id, number)) else fail calls.not_found("This net has no such message.")
+}
+
+// ## What only some may see
+
+// Returns none unless the user is a controller, or works a station that the message has been at.
+pub fn message_text(db: State, user: User, net_id: Str, number: Int) -> Text? {
+  claim if result is not none and user.role < Role.controller.rank() {
+    any id: Int {
+      db.stations.row((net_id, id))?.operator_id == some(user.id)
+        and db.messages.row((net_id, number))?.has_been_at(id) == true
+    }
+  }
+
+  if not is_controller(user) {
+    (own_id, _) = try station_of(db, net_id, user.id)
+    if not (try db.messages.get((net_id, number))).has_been_at(own_id) { return none }
+  }
+
+  stored = try db.texts.get((net_id, number))
+  Text(try stored.read(private_rows.read_as(net_id)))
 }
 
 // ## Who may change what

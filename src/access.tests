@@ -5,6 +5,7 @@ import server/two_worlds
 import ./account { joined, signed_in }
 import ./hearing { tick }
 import ./main { play }
+import ./messages { NewMessage, new_message, start_drill }
 import ./nets { open_net }
 import ./people { invited }
 import ./stations { called, check_in_as }
@@ -16,6 +17,8 @@ test "each route keeps users apart" with scenarios {
   access_test.run(play, set_up_users, [
     :shared("/_calls/account/join"),
     :shared("/_calls/reset/*"),
+    :shared("/_calls/messages/list"),
+    :shared("/_calls/messages/one"),
     :shared("/_calls/nets/list"),
     :shared("/_calls/nets/one"),
     :shared("/_calls/nets/my_standing"),
@@ -39,6 +42,23 @@ test "only staff can tell what a member's email address is" with scenarios {
   })
 }
 
+test "nothing tells a station what a message says before it has arrived" with scenarios {
+  set_time_limit(5m)
+  two_worlds.run(play, worlds => {
+    (drill, stranger) = (start_drill(), joined("cy"))
+    cots = new_message(0, 1)
+    _ = worlds.secretly_either(
+      owner: drill.ann,
+      outsiders: [copy drill.bo, stranger, anonymous()],
+      () => drill.ann.post_call(Server.messages.log(drill.net, cots)),
+      () => drill.ann.post_call(Server.messages.log(drill.net, NewMessage {
+        ..cots,
+        text: "Mr Lee is safe",
+      })),
+    )
+  })
+}
+
 // List what a lower role may use after `except`, so that a route that's added later is refused too.
 const only_for_admins = """
   /_calls/people/* except /_calls/people/list /_calls/people/invite /_calls/people/withdraw
@@ -57,6 +77,7 @@ fn set_up_users(name: Str) -> Customer {
   check_in_as(leaver, net_id, "LEAVER")
   _ = user.send(Server.stations.update(net_id, 0, Edit.of(called("K7A"), called("W7A"))))
   tick(user, net_id, listener: 0, speaker: 1)
+  _ = user.send(Server.messages.log(net_id, new_message(0, 1)))
   admin.send(Server.people.invite("Late", "late-{name}@example.com", :operator))
   Customer {
     people: [user],

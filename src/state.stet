@@ -1,8 +1,10 @@
 // What the server saves, and the rules that it follows. Rows are held in memory, and each change is
 // synced to a log on disk before the reply is sent.
 import server/members
+import server/private_rows { Private }
 import server/saved_state
 import server/store
+import ./message { Message, MessageText }
 import ./net { Net }
 import ./roles { Role }
 import ./station { Station }
@@ -32,6 +34,10 @@ pub type State {
   pub names: store.Table<Text, UserName> = store.Table(),
   pub nets: store.Table<Text, Net> = store.Table(),  // by id
   pub stations: store.Table<InNet, Station, store.InMemory, StationIndexes> = store.Table(),
+  pub messages: store.Table<InNet, Message> = store.Table(),
+
+  // Each has its message's key, and is owned by its net. Only `access.message_text` can read one.
+  pub texts: store.Table<InNet, Private<MessageText>> = store.Table(),
 }
 
 pub State is store.Tables
@@ -57,7 +63,7 @@ pub State is saved_state.Stored {
   // This runs after every change, and nothing is saved if a rule is broken. Each `proved require`
   // has the prover show that no mutation can break that rule. state.tests breaks each on purpose.
   fn rules(before: State, after: State, edit tx: saved_state.Tx) {
-    State { names, nets, stations } = after
+    State { names, nets, stations, messages, texts } = after
     is_controller = tx.role >= Role.controller.rank()
 
     only_own_name = names.all_changes(before.names, (member_id, _, _) => member_id == tx.user_id)
@@ -83,5 +89,27 @@ pub State is saved_state.Stored {
     })
 
     tx.guard_rule("a net's stations are numbered from 0, with no gaps", has_no_gaps)
+
+    only_own_messages = messages.all_changes(before.messages, ((net_id, _), _, message) => {
+      message is some(changed)
+        and stations.get((net_id, changed.origin))?.operator_id == some(tx.user_id)
+    })
+
+    kept_own_messages = tx.keeps_rule(
+      "an operator logs only their own station's messages",
+      only_own_messages or is_controller,
+    )
+    proved require kept_own_messages
+
+    keeps_addresses = messages.all_changes(before.messages, (_, old_message, message) => {
+      was = old_message else return true
+      message is some(now) and now.origin == was.origin and now.destination == was.destination
+    })
+
+    kept_messages = tx.keeps_rule(
+      "a message is never deleted, readdressed or reworded",
+      keeps_addresses and texts.all_old_rows(before.texts, _ => false),
+    )
+    proved require kept_messages
   }
 }

@@ -12,11 +12,21 @@ fn station_for(operator_id: Str) -> Station {
   Station { details: StationDetails { call_sign: "K7{operator_id}", location: "" }, operator_id }
 }
 
-// The stations 0, 1 and 2 are Ann's, Bo's and Cy's.
+const cots = Message {
+  number: 1,
+  origin: 0,
+  destination: 2,
+  urgency: :routine,
+  logged_at: Moment.epoch(),
+}
+
+// The stations 0, 1 and 2 are Ann's, Bo's and Cy's. Ann has a message for Cy.
 fn sample_state() -> State {
   var sample = State {}
   sample.nets.insert("drill", drill)
   for id, name in ["ann", "bo", "cy"] { sample.stations.insert(("drill", id), station_for(name)) }
+  sample.messages.insert(("drill", 1), cots)
+  sample.texts.insert(("drill", 1), Private("drill", "Send cots"))
   sample
 }
 
@@ -56,4 +66,18 @@ test "a net's stations are numbered from 0, with no gaps" {
   dis = station_for("di")
   expect broken_by("cora", db => db.stations.put(("drill", each(-1, 4)), dis)).contains("no gaps")
   expect broken_by("cora", db => db.stations.remove(("drill", 1))).contains("no gaps")
+}
+
+test "an operator logs only their own station's messages" {
+  second = Message { ..cots, number: 2 }
+  expect broken_by(each("ann", "cora"), db => db.messages.put(("drill", 2), second)) == ""
+  expect broken_by("bo", db => db.messages.put(("drill", 2), second)).contains("own station's")
+}
+
+test "a message is never deleted, readdressed or reworded" {
+  readdressed = each(Message { ..cots, origin: 1 }, Message { ..cots, destination: 1 })
+  expect broken_by("cora", db => db.messages.put(("drill", 1), readdressed)).contains("readdressed")
+  expect broken_by("cora", db => db.messages.remove(("drill", 1))).contains("never deleted")
+  expect broken_by("cora", db => db.texts.put(("drill", 1), Private("drill", "No")))
+    .contains("reworded")
 }

@@ -1,0 +1,18 @@
+// A message, and where it has got to. Its text is saved apart, since not everyone may read that.
+import ../share/urgency { Urgency }
+import ./station { StationId }
+
+// The board finds a route for every waiting message after each change.
+pub const max_messages = 999
+
+pub type MessageText = Text where it.char_count() <= 1_000, "Keep the text to 1,000 characters."
+
+pub data Message {
+  number: Int,  // A net's messages are numbered from 1 as they're logged.
+  origin: StationId,
+  destination: StationId,
+  urgency: Urgency,
+  logged_at: Moment,
+} where origin != destination
+
+pub fn Message.has_been_at(self, station: StationId) -> Bool { station == @origin }

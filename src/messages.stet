@@ -1,0 +1,61 @@
+// Logging messages and looking them up.
+import calls
+import server/backend { Tx, User }
+import server/private_rows { Private }
+import ../share/urgency { Urgency }
+import ./access
+import ./listing { ListedMessage }
+import ./message { Message, MessageText, max_messages }
+import ./state { State }
+import ./station { StationId }
+
+// `text` is none if the user may not read it.
+pub data MessageDetail { message: ListedMessage, text: Text? }
+
+export query list(db: State, net_id: Text) -> List<ListedMessage> {
+  roster = access.roster(db, net_id)
+  access.messages(db, net_id).map(message => listing.listed(roster, message))
+}
+
+export query one(user: User, db: State, net_id: Text, number: Int) -> MessageDetail {
+  (roster, message) = (access.roster(db, net_id), access.message(db, net_id, number))
+  MessageDetail {
+    message: listing.listed(roster, message),
+    text: access.message_text(db, user, net_id, number),
+  }
+}
+
+pub data NewMessage {
+  origin: StationId,
+  destination: StationId,
+  urgency: Urgency,
+  text: MessageText,
+}
+
+// Returns the message's number.
+export mutation log(user: User, edit db: State, edit tx: Tx, net_id: Text, new: NewMessage) -> Int {
+  NewMessage { origin, destination, urgency, text } = new
+  _ = access.station_to_work(db, user, net_id, origin)
+  _ = access.station(db, net_id, destination)
+  if origin == destination {
+    fail calls.invalid("A station can't send a message to itself.", field: "destination")
+  }
+
+  number = db.messages.count_under(net_id) + 1
+  if number > max_messages {
+    fail calls.invalid(
+      "This net is full, with {max_messages} messages. A controller can open another."
+    )
+  }
+
+  db.messages.insert((net_id, number), Message {
+    number,
+    origin,
+    destination,
+    urgency,
+    logged_at: tx.now,
+  })
+
+  db.texts.insert((net_id, number), Private(net_id, text))
+  number
+}

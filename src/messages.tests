@@ -1,0 +1,80 @@
+import tasks
+import server/scenarios { TestClient }
+import ./account { joined, signed_in }
+import ./hearing { tick }
+import ./main { play }
+import ./nets { open_net }
+import ./stations { add_by_voice, check_in_as }
+
+with scenarios
+
+// Messages can go K7A → K7B → K7C → K7D, and only K7B → K7A goes back. Those are the stations 0 to
+// 3. Ann works K7A and Bo works K7B.
+pub type Drill {
+  pub net: Text,
+  pub controller: TestClient,
+  pub ann: TestClient,
+  pub bo: TestClient,
+}
+
+pub fn start_drill() -> Drill {
+  (controller, ann, bo) = (signed_in("admin"), joined("ann"), joined("bo"))
+  net = open_net(controller)
+  check_in_as(ann, net, "K7A")
+  check_in_as(bo, net, "K7B")
+  for call_sign in ["K7C", "K7D"] { add_by_voice(controller, net, call_sign) }
+  for (listener, speaker) in [(1, 0), (0, 1), (2, 1), (3, 2)] {
+    tick(controller, net, listener, speaker)
+  }
+
+  Drill { net, controller, ann, bo }
+}
+
+pub fn Drill.log(self, origin: Int, destination: Int, urgency: Urgency = :routine) {
+  _ = @controller.send(Server.messages.log(@net, new_message(origin, destination, urgency)))
+}
+
+pub fn Drill.message(self, number: Int) -> ListedMessage {
+  @controller.send(Server.messages.one(@net, number)).message
+}
+
+pub fn new_message(origin: Int, destination: Int, urgency: Urgency = :routine) -> NewMessage {
+  NewMessage { origin, destination, urgency, text: "Send 20 cots" }
+}
+
+test "an operator logs a message from their own station to another in the net" {
+  play(() => {
+    Drill { net, ann, .. } = start_drill()
+    expect ann.send(Server.messages.log(net, new_message(1, 2))) fails e and e.kind is :forbidden
+    expect ann.send(Server.messages.log(net, new_message(0, 0))) fails e
+      and e.field == "destination"
+    expect ann.send(Server.messages.log(net, new_message(0, 4))) fails e and e.kind is :not_found
+    expect ann.send(Server.messages.log(net, new_message(0, 3))) == 1
+  })
+}
+
+test "messages that are logged at once get different numbers" {
+  play(() => {
+    Drill { net, ann, bo, .. } = start_drill()
+    operators = [ann, bo]
+    simulate(only: [], () => {
+      numbers =
+        tasks.map_index(2, i => operators[i].send(Server.messages.log(net, new_message(i, 3))))
+      expect numbers.sorted() == [1, 2]
+    })
+  })
+}
+
+test "everyone sees a message, but only a controller and its station read it" {
+  play(() => {
+    drill = start_drill()
+    drill.log(0, 1)
+    reading = Server.messages.one(drill.net, 1)
+    expect drill.controller.send(reading).text == "Send 20 cots"
+    expect drill.ann.send(reading).text == "Send 20 cots"
+    for outsider in [copy drill.bo, joined("cy")] {
+      expect outsider.send(reading).text is none
+      expect outsider.send(reading).message.destination.call_sign == "K7B"
+    }
+  })
+}
