@@ -1,5 +1,6 @@
 import tasks
-import server/scenarios { TestClient }
+import test_tabs { css }
+import server/scenarios { TestClient, wait }
 import ./account { joined, signed_in }
 import ./hearing { tick }
 import ./main { play }
@@ -76,5 +77,47 @@ test "everyone sees a message, but only a controller and its station read it" {
       expect outsider.send(reading).text is none
       expect outsider.send(reading).message.destination.call_sign == "K7B"
     }
+  })
+}
+
+// ## Through the page
+
+test "a message is logged once, whatever the network does" with test_tabs {
+  play(() => {
+    drill = start_drill()
+    tab = drill.ann.open_tab("/nets/{drill.net}")
+    tab.click("Log a message")
+    expect tab.texts(css("[name=origin] option")) == ["Choose…", "K7A"]
+    expect tab.texts(css("[name=destination] option")) == ["Choose…", "K7B", "K7C", "K7D"]
+    tab.type("Addressee", "K7C")
+    tab.click(css("[value=priority]"))
+    tab.type(css("textarea"), "Send water")
+    tab.set_network(each(:ok, :lost_request(1), :lost_reply(1), :repeat(5s)))
+    tab.click("Log it")
+    wait(45s)
+
+    tab.click("Messages")
+    expect tab.texts(css("tbody td")) == ["#1", "Priority", "K7A", "K7C", "9:00 AM"]
+    tab.click("#1")
+    expect tab.is_visible("Send water")
+  })
+}
+
+test "a controller logs a message for any station, and has to say who it's for" with test_tabs {
+  play(() => {
+    drill = start_drill()
+    tab = drill.controller.open_tab("/nets/{drill.net}")
+    tab.click("Log a message")
+    tab.type("Sender", "K7D")
+    tab.click("Log it")
+    expect tab.count(css(".field-error")) == 1
+    tab.type("Addressee", "K7B")
+    tab.click("Log it")
+    expect tab.is_visible("Logged as message 1.")
+
+    addressee = drill.bo.open_tab("/nets/{drill.net}/messages/1")
+    expect addressee.is_visible("From K7D for K7B") and addressee.is_visible("Routine")
+    expect addressee.is_visible("You can read this once it has reached your station by radio.")
+    expect not joined("cy").open_tab("/nets/{drill.net}").is_visible("Log a message")
   })
 }

@@ -4,6 +4,8 @@ import site
 import ./layout { Layout }
 import ./account_screen
 import ./board_screen
+import ./message_screen
+import ./messages_screen
 import ./nets_screen
 import ./people_screen
 import ./reset_screens

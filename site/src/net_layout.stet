@@ -1,11 +1,17 @@
 // The heading and the tabs that go around a net's screens.
+import icons { Icon }
 import router
 import ../../src/nets { NetSummary }
+import ../../src/stations
 import ./layout { Shell }
+import ./message_form { LogMessageDialog }
 
 pub view NetLayout(net_id: Text, children: view()) at "/nets/{net_id}" in Shell {
   live net = await Server.nets.one(net_id)
+  live roster = await Server.stations.roster(net_id)
+  live standing = await Server.nets.my_standing(net_id)
   live section = router.segments().get(2) else ""
+  var is_logging = false
 
   <title>{@net.details.name}</title>
   <main class="net">
@@ -13,16 +19,32 @@ pub view NetLayout(net_id: Text, children: view()) at "/nets/{net_id}" in Shell 
       <h1>{@net.details.name}</h1>
       <span class="frequency">{@net.details.frequency}</span>
       <NetStatus net={@net}/>
+      if not @standing.may_work.is_empty() {
+        <button class="end" on.click={@is_logging = true}>
+          <Icon name={icons.plus}/>"Log a message"
+        </button>
+      }
     </header>
     <nav aria-label="This net">
       <a href="/nets/{net_id}" aria-current={if @section == "" { "page" }}>
         "Board"
+      </a>
+      <a href="/nets/{net_id}/messages" aria-current={if @section == "messages" { "page" }}>
+        "Messages"
       </a>
       <a href="/nets/{net_id}/stations" aria-current={if @section == "stations" { "page" }}>
         "Stations"
       </a>
     </nav>
     children()
+    if @is_logging {
+      <LogMessageDialog
+        net_id={net_id}
+        roster={@roster}
+        standing={@standing}
+        on.close={@is_logging = false}
+      />
+    }
   </main>
 }
 

@@ -1,0 +1,1 @@
+.wording { font-family: var(--font-call); overflow-wrap: anywhere; white-space: pre-wrap }
