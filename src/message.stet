@@ -7,12 +7,24 @@ pub const max_messages = 999
 
 pub type MessageText = Text where it.char_count() <= 1_000, "Keep the text to 1,000 characters."
 
+pub data Handoff { sender: StationId, receiver: StationId, at: Moment }
+
 pub data Message {
   number: Int,  // A net's messages are numbered from 1 as they're logged.
   origin: StationId,
   destination: StationId,
   urgency: Urgency,
   logged_at: Moment,
+  handoffs: List<Handoff> = [],
 } where origin != destination
 
-pub fn Message.has_been_at(self, station: StationId) -> Bool { station == @origin }
+// The holder isn't saved, but follows from the handoffs. So there can't be two, or none.
+pub fn Message.holder(self) -> StationId { @handoffs.last()?.receiver else @origin }
+
+pub fn Message.is_delivered(self) -> Bool { @holder() == @destination }
+
+pub fn Message.is_waiting(self) -> Bool { not @is_delivered() }
+
+pub fn Message.has_been_at(self, station: StationId) -> Bool {
+  station == @origin or @handoffs.any(handoff => handoff.receiver == station)
+}

@@ -1,0 +1,120 @@
+// Decides which message goes next, and whether a handoff is in order.
+import ./message { Message }
+import ./routing { has_route, is_shortest_route }
+import ./station { Station, StationId }
+
+spec fn could_move(roster: [Station], message: Message) -> Bool {
+  message.is_waiting() and has_route(roster, message.holder(), message.destination)
+}
+
+// ## The queue
+
+pub data Routed { message: Message, route: List<StationId> }
+
+// Returns the waiting messages that have a route, in the order that they should go.
+pub fn queue(roster: [Station], messages: [Message]) -> List<Routed> {
+  claim every routed in result {
+    messages.has(routed.message)
+      and routed.message.is_waiting()
+      and is_shortest_route(
+        roster,
+        routed.route,
+        routed.message.holder(),
+        routed.message.destination,
+      )
+  }
+
+  claim every message in messages {
+    if could_move(roster, message) { result.any(routed => routed.message == message) }
+  }
+
+  claim every later in 0..result.size {
+    every earlier in 0..later {
+      (first, second) = (result[earlier].message, result[later].message)
+      first.urgency.rank > second.urgency.rank
+        or (first.urgency == second.urgency and first.number <= second.number)
+    }
+  }
+
+  // The harm to rule out is an emergency that could move, and isn't what the controller is told.
+  claim if any message in messages {
+    message.urgency is :emergency and could_move(roster, message)
+  } {
+    result.first()?.message.urgency == some(:emergency)
+  }
+
+  var found = List<Routed>()
+  for message in messages {
+    if message.is_waiting() and route_of(roster, message) is some(route) {
+      found.push(Routed { message, route })
+    }
+  }
+
+  found.sort_by(routed => (-routed.message.urgency.rank, routed.message.number))
+  found
+}
+
+// Returns the waiting messages that have no route, with the most urgent first.
+pub fn stranded(roster: [Station], messages: [Message]) -> List<Message> {
+  claim every message: Message {
+    result.has(message)
+      == (messages.has(message) and message.is_waiting() and not could_move(roster, message))
+  }
+
+  messages
+    .filter(message => message.is_waiting() and route_of(roster, message) is none)
+    .sorted_by(message => (-message.urgency.rank, message.number))
+}
+
+pub fn route_of(roster: [Station], message: Message) -> List<StationId>? {
+  routing.shortest_route(roster, message.holder(), message.destination)
+}
+
+// ## A handoff
+
+pub type Objection = not_heard | not_on_the_way | outranked(by: Message)
+
+// Returns why `message` shouldn't be passed to `receiver` now, or none if it may be. That leaves
+// the controller a choice among equally urgent messages, and among equally short routes.
+pub fn objection(
+  roster: [Station],
+  messages: [Message],
+  message: Message,
+  receiver: StationId,
+) -> Objection? {
+  spec is_fewest_hops = any route: List<Int> {
+    is_shortest_route(roster, route, message.holder(), message.destination)
+      and route.get(1) == some(receiver)
+  }
+
+  spec is_its_turn = every other in messages {
+    if could_move(roster, other) { other.urgency.rank <= message.urgency.rank }
+  }
+
+  claim (result is none) == (is_fewest_hops and is_its_turn)
+
+  // The harm to rule out is a message that's recorded as being at a station that couldn't hear it.
+  claim if result is none {
+    roster.get(receiver)?.hears.has(message.holder()) == some(true)
+  }
+
+  holder = message.holder()
+  if not routing.can_pass(roster, holder, receiver) { return :not_heard }
+  if not routing.is_on_the_way(roster, holder, receiver, message.destination) {
+    return :not_on_the_way
+  }
+
+  if queue(roster, messages).first() is some(next)
+      and next.message.urgency.rank > message.urgency.rank {
+    return :outranked(next.message)
+  }
+
+  none
+}
+
+// The controller is never prompted to do something that there'd be an objection to.
+pub proof fn the_prompt_is_in_order(roster: [Station], messages: [Message]) {
+  claim if queue(roster, messages).first() is some(next) {
+    next.route.size >= 2 and objection(roster, messages, next.message, next.route[1]) is none
+  }
+}
