@@ -33,9 +33,11 @@ fieldset[name=code] { display: contents }
 
 .halves { display: grid; grid-template-columns: repeat(auto-fit, minmax(min(27rem, 100%), 1fr)); gap: 1.25rem; align-items: start }
 .halves > * { min-width: 0 }
+.column { display: grid; grid-template-columns: minmax(0, 1fr); gap: 1.25rem }
 
 .urgency-emergency { --urgency: #c62828; --on-urgency: #fff }
 .urgency-priority { --urgency: #f5b335; --on-urgency: #2e1f00 }
 .urgency-welfare { --urgency: #1b7a63; --on-urgency: #fff }
 .urgency-routine { --urgency: #5d6d7e; --on-urgency: #fff }
 .urgency { display: inline-block; padding: 0.1rem 0.45rem; border-radius: 0.25rem; background: var(--urgency); color: var(--on-urgency); font-size: 0.72rem; font-weight: 700; letter-spacing: 0.04em; line-height: 1.5; text-transform: uppercase }
+.route .ahead { font-weight: 400 }

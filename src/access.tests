@@ -17,6 +17,7 @@ test "each route keeps users apart" with scenarios {
   access_test.run(play, set_up_users, [
     :shared("/_calls/account/join"),
     :shared("/_calls/reset/*"),
+    :shared("/_calls/board/of"),
     :shared("/_calls/messages/list"),
     :shared("/_calls/messages/one"),
     :shared("/_calls/nets/list"),

@@ -11,12 +11,16 @@ pub data ListedMessage {
   urgency: Urgency,
   origin: Stop,
   destination: Stop,
+  holder: Stop,
   logged_at: Moment,
+  last_moved_at: Moment,
 }
 
 pub fn stop(roster: [Station], id: StationId) -> Stop {
   Stop { id, call_sign: roster[id].call_sign() }
 }
+
+pub fn stops(roster: [Station], ids: [StationId]) -> List<Stop> { ids.map(id => stop(roster, id)) }
 
 pub fn listed(roster: [Station], message: Message) -> ListedMessage {
   ListedMessage {
@@ -24,6 +28,24 @@ pub fn listed(roster: [Station], message: Message) -> ListedMessage {
     urgency: message.urgency,
     origin: stop(roster, message.origin),
     destination: stop(roster, message.destination),
+    holder: stop(roster, message.holder()),
     logged_at: message.logged_at,
+    last_moved_at: message.last_moved_at(),
+  }
+}
+
+// For a message that has no route, this names the first thing that the controller could ask about.
+pub fn why_stranded(roster: [Station], message: Message) -> Text {
+  (holder, destination) = (roster[message.holder()], roster[message.destination])
+  if not holder.is_on_air {
+    "{holder.call_sign()} has signed off."
+  } else if not destination.is_on_air {
+    "{destination.call_sign()} has signed off."
+  } else if not roster.any(station => station.is_on_air and station.hears.has(message.holder())) {
+    "No station on the air hears {holder.call_sign()}."
+  } else if not destination.hears.any(id => roster[id].is_on_air) {
+    "{destination.call_sign()} hears no station on the air."
+  } else {
+    "No chain of relays leads from {holder.call_sign()} to {destination.call_sign()}."
   }
 }

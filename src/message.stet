@@ -21,6 +21,8 @@ pub data Message {
 // The holder isn't saved, but follows from the handoffs. So there can't be two, or none.
 pub fn Message.holder(self) -> StationId { @handoffs.last()?.receiver else @origin }
 
+pub fn Message.last_moved_at(self) -> Moment { @handoffs.last()?.at else @logged_at }
+
 pub fn Message.is_delivered(self) -> Bool { @holder() == @destination }
 
 pub fn Message.is_waiting(self) -> Bool { not @is_delivered() }

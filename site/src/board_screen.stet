@@ -1,34 +1,58 @@
 // The screen that everyone keeps open during a net.
+import ../../src/access { Standing }
+import ../../src/board
 import ../../src/nets
 import ../../src/stations { ListedStation }
+import ./board_lists { BoardLists }
 import ./hearing_ticks { HearingTicks }
 import ./net_layout { NetLayout }
 import ./net_map { NetMap }
+import ./prompt { Prompt }
 import ./station_forms { CheckInForm, OnAirButton }
 import ./station_screen { StationHeading }
 
 view BoardScreen(net_id: Text) at "/nets/{net_id}" in NetLayout {
   live roster = await Server.stations.roster(net_id)
   live standing = await Server.nets.my_standing(net_id)
-  live own_station = @roster.first_where(station => some(station.id) == @standing.own_station)
+  live traffic = await Server.board.of(net_id)
+  live undelivered =
+    @traffic.queue.map(it => copy it.message) + @traffic.stranded.map(it => copy it.message)
 
-  if @own_station is some(station) and @standing.may_work.has(station.id) {
-    <OwnStation net_id={net_id} station={station} roster={@roster}/>
-  } else if @standing.may_check_in {
-    <section class="card stack">
+  <div class="halves board" class.directing={@standing.may_direct}>
+    <div class="column">
+      <div class="first"><Prompt net_id={net_id} board={@traffic} standing={@standing}/></div>
+      <BoardLists net_id={net_id} board={@traffic}/>
+    </div>
+    <div class="column">
+      <OwnStation net_id={net_id} roster={@roster} standing={@standing}/>
+      <NetMap
+        net_id={net_id}
+        roster={@roster}
+        undelivered={@undelivered}
+        route={@traffic.queue.first()?.route else []}
+      />
+    </div>
+  </div>
+}
+
+view OwnStation(net_id: Str, roster: [ListedStation], standing: Standing) {
+  live own = roster.first_where(station => some(station.id) == standing.own_station)
+
+  if @own is some(station) and standing.may_work.has(station.id) {
+    <section class="card stack own" aria-label="Your station">
+      <header class="row">
+        <StationHeading station={station}/>
+        <div class="row end">
+          <a class="button ghost" href="/nets/{net_id}/stations/{station.id}">"Details"</a>
+          <OnAirButton net_id={net_id} station={station}/>
+        </div>
+      </header>
+      <HearingTicks net_id={net_id} listener={station} roster={roster} may_tick={true}/>
+    </section>
+  } else if standing.may_check_in {
+    <section class="card stack own checking-in">
       <h2>"Check in your station"</h2>
       <CheckInForm net_id={net_id}/>
     </section>
   }
-  <NetMap net_id={net_id} roster={@roster}/>
-}
-
-view OwnStation(net_id: Str, station: ListedStation, roster: [ListedStation]) {
-  <section class="card stack" aria-label="Your station">
-    <header class="row">
-      <StationHeading station={station}/>
-      <div class="row end"><OnAirButton net_id={net_id} station={station}/></div>
-    </header>
-    <HearingTicks net_id={net_id} listener={station} roster={roster} may_tick={true}/>
-  </section>
 }

@@ -1,4 +1,4 @@
-section { --wire: light-dark(#6b7f94, #7d90a5) }
+section { --wire: light-dark(#6b7f94, #7d90a5); --route: light-dark(#d97706, #ffc75f) }
 .map { display: block; width: 100%; max-height: 32rem }
 
 .wire { stroke: var(--wire); stroke-width: 1.6; transition: opacity 0.15s }
@@ -16,4 +16,11 @@ circle { fill: var(--card); stroke: var(--primary-text); stroke-width: 2.5 }
 
 .legend { display: flex; flex-wrap: wrap; gap: 0.25rem 1.25rem; margin: 0; padding: 0; color: var(--muted-foreground); font-size: 0.8rem; list-style: none }
 .legend li { display: flex; align-items: center; gap: 0.4rem }
-.legend svg { flex: none; width: 36px; height: 12px }
+.legend svg { flex: none; width: 36px; height: 18px }
+
+.hop { stroke: var(--route); stroke-width: 2.5; marker-end: url(#route-arrow) }
+.hop.next { stroke-width: 5 }
+#route-arrow { fill: var(--route) }
+.holding circle { fill: var(--urgency); stroke: var(--urgency) }
+.held { fill: var(--on-urgency); font-size: 15px; font-weight: 700 }
+.key { box-sizing: border-box; width: 1.1rem; border-radius: 50%; background: var(--wire); color: var(--card); font-size: 0.7rem; font-weight: 700; line-height: 1.1rem; text-align: center }

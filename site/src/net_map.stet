@@ -1,5 +1,6 @@
 // The drawing of who can hear whom.
 import extra/zoomable { Zoomable }
+import ../../src/listing { ListedMessage, Stop }
 import ../../src/stations { ListedStation }
 import ./ring { Ring, dot_radius }
 
@@ -31,7 +32,13 @@ fn wires(roster: [ListedStation]) -> List<Wire> {
 }
 
 // The lines of the station that's `featured`, or else pointed at, stand out from the rest.
-pub view NetMap(net_id: Str, roster: [ListedStation], featured: Int? = none) {
+pub view NetMap(
+  net_id: Str,
+  roster: [ListedStation],
+  undelivered: [ListedMessage] = [],
+  route: [Stop] = [],
+  featured: Int? = none,
+) {
   var pointed_at: Int? = none
   live focus = if @pointed_at is none { featured } else { @pointed_at }
   live all_wires = wires(roster)
@@ -49,22 +56,28 @@ pub view NetMap(net_id: Str, roster: [ListedStation], featured: Int? = none) {
           for wire in @all_wires key (wire.speaker, wire.listener) {
             <WireLine shape={@shape} wire={wire} focus={@focus}/>
           }
+          <RouteLines shape={@shape} route={route}/>
           for station in roster {
+            held = undelivered.filter(message => message.holder.id == station.id)
+            most_urgent = held.map(message => message.urgency).max_by(urgency => urgency.rank)
             <a
               href="/nets/{net_id}/stations/{station.id}"
               aria-label="Station {station.details.call_sign}"
+              class={
+                if most_urgent is some(urgency) { "holding urgency-{urgency.name}" } else { "" }
+              }
               class.off-air={not station.is_on_air}
               class.featured={@focus == some(station.id)}
               on.pointerenter={@pointed_at = station.id}
               on.pointerleave={@pointed_at = none}
             >
-              <Dot shape={@shape} id={station.id}/>
+              <Dot shape={@shape} id={station.id} held={held.size}/>
               <Label shape={@shape} station={station}/>
             </a>
           }
         </svg>
       </Zoomable>
-      <Legend/>
+      <Legend has_route={not route.is_empty()} has_held={not undelivered.is_empty()}/>
     }
   </section>
 }
@@ -78,6 +91,18 @@ view Arrowheads() {
       refY="5"
       markerWidth="7"
       markerHeight="7"
+      orient="auto"
+    >
+      <path d="M0 0 10 5 0 10z"/>
+    </marker>
+    <marker
+      id="route-arrow"
+      viewBox="0 0 10 10"
+      refX="7.5"
+      refY="5"
+      markerUnits="userSpaceOnUse"
+      markerWidth="17"
+      markerHeight="17"
       orient="auto"
     >
       <path d="M0 0 10 5 0 10z"/>
@@ -100,10 +125,20 @@ view WireLine(shape: Ring, wire: Wire, focus: Int?) {
   />
 }
 
-view Dot(shape: Ring, id: Int) {
+view RouteLines(shape: Ring, route: [Stop]) {
+  for hop in 1..route.size {
+    (start, end) = shape.line(route[hop - 1].id, route[hop].id)
+    <line class="hop" class.next={hop == 1} x1={start.x} y1={start.y} x2={end.x} y2={end.y}/>
+  }
+}
+
+view Dot(shape: Ring, id: Int, held: Int) {
   center = shape.place(id)
 
   <circle cx={center.x} cy={center.y} r={dot_radius}/>
+  if held > 0 {
+    <text class="held" x={center.x} y={center.y + 5.0} text-anchor="middle">"{held}"</text>
+  }
 }
 
 view Label(shape: Ring, station: ListedStation) {
@@ -134,7 +169,7 @@ fn shortened(location: Str) -> Text {
   if location.size <= 19 { location } else { "{location.first_bytes(18).trim()}…" }
 }
 
-view Legend() {
+view Legend(has_route: Bool, has_held: Bool) {
   <ul class="legend">
     <li>
       <svg viewBox="0 0 36 12" aria-hidden="true">
@@ -148,5 +183,16 @@ view Legend() {
       </svg>
       "One way, toward the station that hears"
     </li>
+    if has_route {
+      <li>
+        <svg viewBox="0 0 36 18" aria-hidden="true">
+          <line class="hop" x1="0" y1="9" x2="30" y2="9"/>
+        </svg>
+        "The message's route"
+      </li>
+    }
+    if has_held {
+      <li><span class="key" aria-hidden="true">"2"</span>"Messages held"</li>
+    }
   </ul>
 }

@@ -1,0 +1,61 @@
+// The board's lists of messages.
+import locale
+import widgets/relative_time { RelativeTime }
+import ../../src/board { Board }
+import ../../src/listing { ListedMessage }
+import ./message_parts { RouteLine, UrgencyBadge }
+
+pub view BoardLists(net_id: Str, board: Board) {
+  // The first in the queue is in the prompt, above these.
+  if board.queue.size > 1 {
+    <Group title="After that" count={board.queue.size - 1} class="queue">
+      for queued in board.queue[1..] key queued.message.number {
+        <Row net_id={net_id} message={queued.message}><RouteLine route={queued.route}/></Row>
+      }
+    </Group>
+  }
+  if not board.stranded.is_empty() {
+    <Group title="No route" count={board.stranded.size} class="stranded">
+      for stranded in board.stranded key stranded.message.number {
+        <Row net_id={net_id} message={stranded.message}>
+          <span>
+            "At " <span class="call">{stranded.message.holder.call_sign}</span>
+            " for " <span class="call">{stranded.message.destination.call_sign}</span>
+          </span>
+          <small class="reason">{stranded.reason}</small>
+        </Row>
+      }
+    </Group>
+  }
+  if board.delivered_count > 0 {
+    <Group title="Delivered" count={board.delivered_count} class="delivered">
+      for message in board.delivered {
+        <Row net_id={net_id} message={message}>
+          <span>
+            "Reached " <span class="call">{message.destination.call_sign}</span>
+            " at {locale.moment_time(message.last_moved_at)}"
+          </span>
+        </Row>
+      }
+      if board.delivered_count > board.delivered.size {
+        <li class="more"><a href="/nets/{net_id}/messages">"See all the messages"</a></li>
+      }
+    </Group>
+  }
+}
+
+view Group(title: Str, count: Int, children: view(), ...section) {
+  <section class="card group" ...>
+    <h2>"{title} " <span class="badge">"{count}"</span></h2>
+    <ol>children()</ol>
+  </section>
+}
+
+view Row(net_id: Str, message: ListedMessage, children: view()) {
+  <li class="message">
+    <a href="/nets/{net_id}/messages/{message.number}">"#{message.number}"</a>
+    <UrgencyBadge urgency={message.urgency}/>
+    <div class="where">children()</div>
+    <small><RelativeTime at={message.logged_at} is_past={true}/></small>
+  </li>
+}

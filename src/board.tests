@@ -1,0 +1,86 @@
+import test_tabs { css }
+import server/scenarios { wait }
+import ./hearing { ends_of, tick }
+import ./main { play }
+import ./messages { start_drill }
+import ./stations
+
+with scenarios, test_tabs
+
+const call_signs: List<Str> = ["K7A", "K7B", "K7C", "K7D"]
+
+test "the board prompts the most urgent message that has a route, and lists the rest" {
+  play(() => {
+    drill = start_drill()
+    tab = drill.bo.open_tab("/nets/{drill.net}")
+    expect tab.is_visible("No message is waiting.")
+    drill.log(1, 0, :routine)
+    drill.log(3, 0, :emergency)
+    drill.log(0, 3, :priority)
+    drill.log(0, 1, :priority)
+    wait(2s)
+
+    expect tab.texts(css(".script"))
+      == ["“K7A, pass your priority number 3 to K7B, for relay to K7D.”"]
+    expect tab.texts(css(".hop .call")) == ["K7A", "K7B"]
+    expect tab.texts(css(".remaining")) == ["3 hops to go: K7A → K7B → K7C → K7D"]
+    expect tab.texts(css(".yours")) == ["This one comes to you. Get ready to copy."]
+    expect tab.count(css(".caution")) == 0
+    expect tab.texts(css(".group h2 .badge")) == ["2", "1"]
+    expect tab.texts(css(".queue a")) == ["#4", "#1"]
+    expect tab.texts(css(".queue .route")) == ["K7A → K7B", "K7B → K7A"]
+    expect tab.texts(css(".stranded .where > *"))
+      == ["At K7D for K7A", "No station on the air hears K7D."]
+  })
+}
+
+test "the map shows the prompted route, and how many messages each station holds" {
+  play(() => {
+    drill = start_drill()
+    drill.log(0, 1, :routine)
+    drill.log(0, 2, :priority)
+    drill.log(3, 0, :emergency)
+    tab = drill.ann.open_tab("/nets/{drill.net}")
+    expect ends_of(tab, ".map .hop.next", call_signs) == ("K7A", "K7B")
+    expect ends_of(tab, ".map .hop:not(.next)", call_signs) == ("K7B", "K7C")
+    expect tab.texts(css(".map .held")) == ["2", "1"]
+    expect tab.texts(css(".map .urgency-priority .call")) == ["K7A"]
+    expect tab.texts(css(".map .urgency-emergency .call")) == ["K7D"]
+    expect tab.texts(css(".yours")) == ["You have this one. Send it when the controller calls you."]
+  })
+}
+
+test "a new tick gives an emergency a route, and it takes over the prompt" {
+  play(() => {
+    drill = start_drill()
+    drill.log(0, 1, :routine)
+    drill.log(3, 0, :emergency)
+    (radio, desk) =
+      (drill.ann.open_tab("/nets/{drill.net}"), drill.controller.open_tab("/nets/{drill.net}"))
+    radio.click("Hears K7D")
+    wait(2s)
+    expect desk.texts(css(".script")) == ["“K7D, pass your emergency number 2 to K7A.”"]
+    expect desk.texts(css(".caution")) == ["K7D can't hear K7A, so won't hear the acknowledgement."]
+    expect desk.count(css(".stranded")) == 0 and desk.count(css(".yours")) == 0
+  })
+}
+
+test "the board says why a message has no route" {
+  play(() => {
+    drill = start_drill()
+    (net, controller) = (drill.net, drill.controller)
+    drill.log(2, 0)
+    tab = controller.open_tab("/nets/{net}")
+    expect tab.has_text(css(".idle"), "No waiting message has a route.")
+    expect tab.texts(css(".reason")) == ["No chain of relays leads from K7C to K7A."]
+
+    tick(controller, net, listener: 0, speaker: 1, is_heard: false)
+    wait(2s)
+    expect tab.texts(css(".reason")) == ["K7A hears no station on the air."]
+    for (id, reason) in [(0, "K7A has signed off."), (2, "K7C has signed off.")] {
+      controller.send(Server.stations.set_on_air(net, id, false))
+      wait(2s)
+      expect tab.texts(css(".reason")) == [reason]
+    }
+  })
+}
