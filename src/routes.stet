@@ -8,6 +8,7 @@ import ./hearing
 import ./messages
 import ./nets
 import ./people
+import ./practice
 import ./reset
 import ./state { database }
 import ./stations
@@ -27,6 +28,7 @@ pub fn add(edit router: backend.Router) {
   messages.add_routes(edit router)
   nets.add_routes(edit router)
   people.add_routes(edit router)
+  practice.add_routes(edit router)
   reset.add_routes(edit router)
   stations.add_routes(edit router)
   backend.add_sign_out(edit router, database)

@@ -5,6 +5,7 @@ import router
 import widgets/dialog
 import ../../src/account
 import ../../src/nets { NetSummary }
+import ../../src/practice
 import ./layout { Field, Shell }
 import ./net_layout { NetStatus }
 
@@ -18,6 +19,10 @@ view NetsScreen() at "/" in Shell {
     <header>
       <h1>"Nets"</h1>
       if @is_controller {
+        <button class="ghost" on.click={
+          id = await Server.practice.open()
+          router.push("/nets/{id}")
+        }>"Try a practice net"</button>
         <button class="primary" on.click={@is_opening = true}>
           <Icon name={icons.plus}/>
           "Open a net"

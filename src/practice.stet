@@ -1,0 +1,83 @@
+// A made-up net, for a controller to learn on.
+import server/backend { Staff, Tx }
+import server/private_rows { Private }
+import ../share/urgency { Urgency }
+import ./message { Message, MessageText }
+import ./net { Net, NetDetails }
+import ./state { State }
+import ./station { CallSign, Location, Station, StationDetails, StationId }
+
+fn by_voice(call_sign: CallSign, location: Location, hears: List<StationId>) -> Station {
+  Station { details: StationDetails { call_sign, location }, operator_id: none, hears }
+}
+
+// Amateurs aren't given call signs of this form, with an X after the digit. The shelter can hear
+// the ridge but can't reach it, and nobody hears the marina.
+const stations: List<Station> = [
+  by_voice("KE7XOC", "County EOC", [1, 7]),
+  by_voice("WA7XMH", "Mercy Hospital", [0, 2]),
+  by_voice("KB7XRT", "Ridge Top", [1, 3, 7]),
+  by_voice("KD7XFS", "Fire Station 4", [2, 4]),
+  by_voice("WB7XHS", "School shelter", [2, 3]),
+  by_voice("KF7XMA", "Harbor Marina", [4]),
+  by_voice("KG7XWP", "Water plant", [7]),
+  by_voice("KC7XAP", "Airfield", [0, 2, 6]),
+]
+
+data Sample { origin: StationId, destination: StationId, urgency: Urgency, text: MessageText }
+
+const samples: List<Sample> = [
+  Sample {
+    origin: 6,
+    destination: 0,
+    urgency: :routine,
+    text: "Pumps 1 and 2 are running on the generator.",
+  },
+  Sample {
+    origin: 0,
+    destination: 4,
+    urgency: :welfare,
+    text: "Is Edith Park at your shelter? Her son is asking.",
+  },
+  Sample {
+    origin: 4,
+    destination: 1,
+    urgency: :emergency,
+    text: "Man, 70, with chest pain. We need an ambulance.",
+  },
+  Sample {
+    origin: 5,
+    destination: 0,
+    urgency: :priority,
+    text: "Diesel is leaking from dock B. We need booms.",
+  },
+  Sample {
+    origin: 1,
+    destination: 7,
+    urgency: :priority,
+    text: "Expect 12 units of blood on the 14:30 flight.",
+  },
+]
+
+// Returns the new net's id.
+export mutation open(_: Staff, edit db: State, edit tx: Tx) -> Text {
+  net_id = tx.new_id()
+  details = NetDetails { name: "Practice: winter storm", frequency: "146.520 MHz simplex" }
+  db.nets.insert(net_id, Net { details, opened_at: tx.now })
+  for id, station in stations { db.stations.insert((net_id, id), station) }
+  for position, sample in samples {
+    Sample { origin, destination, urgency, text } = sample
+    number = position + 1
+    db.messages.insert((net_id, number), Message {
+      number,
+      origin,
+      destination,
+      urgency,
+      logged_at: tx.now,
+    })
+
+    db.texts.insert((net_id, number), Private(net_id, text))
+  }
+
+  net_id
+}
