@@ -113,6 +113,9 @@ test "the map has a line for two-way hearing, and an arrow toward a one-way list
     expect ends_of(tab, ".map .one-way", call_signs) == ("K7C", "K7B")
     expect tab.attribute(css(".map .one-way"), "aria-label") == "K7B hears K7C"
     tab.click("Station K7C")
+    expect tab.texts(css(".caption")) == ["K7C · Hears: Nobody · Heard by: K7B"]
+    expect tab.count(css(".map .faint")) == 1
+    tab.click(css(".caption a"))
     expect tab.address() == "/nets/{net}/stations/2" and tab.count(css(".map .faint")) == 1
   })
 }

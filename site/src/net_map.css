@@ -6,12 +6,12 @@ section { --wire: light-dark(#6b7f94, #7d90a5); --route: light-dark(#d97706, #ff
 .faint { opacity: 0.15 }
 #arrow { fill: var(--wire) }
 
-a { text-decoration: none }
+.node { cursor: pointer; pointer-events: bounding-box }
 circle { fill: var(--card); stroke: var(--primary-text); stroke-width: 2.5 }
-.featured circle { stroke-width: 5 }
+[aria-pressed=true] circle { stroke-width: 5 }
 .off-air circle { stroke: var(--wire); stroke-width: 1.5; stroke-dasharray: 3 3 }
-.call { fill: var(--foreground); font-size: 16px }
-.location, .off-air .call { fill: var(--muted-foreground) }
+text.call { fill: var(--foreground); font-size: 16px }
+.location, .off-air text.call { fill: var(--muted-foreground) }
 .location { font-size: 12.5px }
 
 .legend { display: flex; flex-wrap: wrap; gap: 0.25rem 1.25rem; margin: 0; padding: 0; color: var(--muted-foreground); font-size: 0.8rem; list-style: none }

@@ -2,6 +2,7 @@
 import extra/zoomable { Zoomable }
 import ../../src/listing { ListedMessage, Stop }
 import ../../src/stations { ListedStation }
+import ./reach
 import ./ring { Ring, dot_radius }
 
 // A pair of stations that hear each other has one Wire, and not two.
@@ -31,7 +32,7 @@ fn wires(roster: [ListedStation]) -> List<Wire> {
   found
 }
 
-// The lines of the station that's `featured`, or else pointed at, stand out from the rest.
+// Pressing a station makes its lines stand out. Until then, those of the `featured` one do.
 pub view NetMap(
   net_id: Str,
   roster: [ListedStation],
@@ -39,8 +40,8 @@ pub view NetMap(
   route: [Stop] = [],
   featured: Int? = none,
 ) {
-  var pointed_at: Int? = none
-  live focus = if @pointed_at is none { featured } else { @pointed_at }
+  var chosen: Int? = none
+  live focus = if @chosen is none { featured } else { @chosen }
   live all_wires = wires(roster)
   live shape = Ring { size: roster.size }
   live corner = @shape.corner()
@@ -58,28 +59,51 @@ pub view NetMap(
           }
           <RouteLines shape={@shape} route={route}/>
           for station in roster {
-            held = undelivered.filter(message => message.holder.id == station.id)
-            most_urgent = held.map(message => message.urgency).max_by(urgency => urgency.rank)
-            <a
-              href="/nets/{net_id}/stations/{station.id}"
-              aria-label="Station {station.details.call_sign}"
-              class={
-                if most_urgent is some(urgency) { "holding urgency-{urgency.name}" } else { "" }
-              }
-              class.off-air={not station.is_on_air}
-              class.featured={@focus == some(station.id)}
-              on.pointerenter={@pointed_at = station.id}
-              on.pointerleave={@pointed_at = none}
-            >
-              <Dot shape={@shape} id={station.id} held={held.size}/>
-              <Label shape={@shape} station={station}/>
-            </a>
+            <Node
+              shape={@shape}
+              station={station}
+              held={undelivered.filter(message => message.holder.id == station.id)}
+              is_chosen={@focus == some(station.id)}
+              on.choose={@chosen = if @chosen == some(station.id) { none } else { station.id }}
+            />
           }
         </svg>
       </Zoomable>
+      if @chosen is some(id) and roster.get(id) is some(station) {
+        <p class="caption" role="status">
+          <a class="call" href="/nets/{net_id}/stations/{id}">{station.details.call_sign}</a>
+          " · Hears: {reach.speakers(station, roster)} · Heard by: {reach.listeners(station, roster)}"
+        </p>
+      }
       <Legend has_route={not route.is_empty()} has_held={not undelivered.is_empty()}/>
     }
   </section>
+}
+
+// A station's dot has the color of the most urgent message that it holds.
+view Node(shape: Ring, station: ListedStation, held: [ListedMessage], is_chosen: Bool, on.choose) {
+  live center = shape.place(station.id)
+  live most_urgent = held.map(message => message.urgency).max_by(urgency => urgency.rank)
+
+  <g
+    class={
+      if @most_urgent is some(urgency) { "node holding urgency-{urgency.name}" } else { "node" }
+    }
+    class.off-air={not station.is_on_air}
+    role="button"
+    tabindex="0"
+    aria-label="Station {station.details.call_sign}"
+    aria-pressed={is_chosen}
+    on.click={on.choose()}
+    on.keydown.enter={on.choose()}
+    on.keydown.space.prevent={on.choose()}
+  >
+    <circle cx={@center.x} cy={@center.y} r={dot_radius}/>
+    if not held.is_empty() {
+      <text class="held" x={@center.x} y={@center.y + 5.0} text-anchor="middle">"{held.size}"</text>
+    }
+    <Label shape={shape} station={station}/>
+  </g>
 }
 
 view Arrowheads() {
@@ -129,15 +153,6 @@ view RouteLines(shape: Ring, route: [Stop]) {
   for hop in 1..route.size {
     (start, end) = shape.line(route[hop - 1].id, route[hop].id)
     <line class="hop" class.next={hop == 1} x1={start.x} y1={start.y} x2={end.x} y2={end.y}/>
-  }
-}
-
-view Dot(shape: Ring, id: Int, held: Int) {
-  center = shape.place(id)
-
-  <circle cx={center.x} cy={center.y} r={dot_radius}/>
-  if held > 0 {
-    <text class="held" x={center.x} y={center.y + 5.0} text-anchor="middle">"{held}"</text>
   }
 }
 

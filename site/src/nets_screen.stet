@@ -19,10 +19,15 @@ view NetsScreen() at "/" in Shell {
     <header>
       <h1>"Nets"</h1>
       if @is_controller {
-        <button class="ghost" on.click={
-          id = await Server.practice.open()
-          router.push("/nets/{id}")
-        }>"Try a practice net"</button>
+        <button
+          class="ghost"
+          on.click={
+            id = await Server.practice.open()
+            router.push("/nets/{id}")
+          }
+        >
+          "Try a practice net"
+        </button>
         <button class="primary" on.click={@is_opening = true}>
           <Icon name={icons.plus}/>
           "Open a net"

@@ -4,6 +4,7 @@ import extra/data_table { DataTable }
 import ../../src/nets
 import ../../src/stations { ListedStation }
 import ./net_layout { NetLayout }
+import ./reach
 import ./station_forms { VoiceCheckInForm }
 
 data StationRow {
@@ -18,19 +19,14 @@ data StationRow {
 
 StationRow is fields.Fields
 
-fn call_signs(listed: [ListedStation]) -> Text {
-  if listed.is_empty() { return "Nobody" }
-  listed.map(station => copy station.details.call_sign).sorted().join(", ")
-}
-
 fn station_row(station: ListedStation, roster: [ListedStation]) -> StationRow {
   StationRow {
     id: station.id,
     call_sign: station.details.call_sign,
     location: station.details.location,
     operator: station.operator else "By voice",
-    hears: call_signs(roster.filter(other => station.hears.has(other.id))),
-    heard_by: call_signs(roster.filter(other => other.hears.has(station.id))),
+    hears: reach.speakers(station, roster),
+    heard_by: reach.listeners(station, roster),
     status: if station.is_on_air { "On the air" } else { "Signed off" },
   }
 }
