@@ -21,7 +21,7 @@ pub fn net(db: State, net_id: Str) -> Net {
 
 pub fn roster(db: State, net_id: Str) -> List<Station> {
   _ = net(db, net_id)
-  db.stations.all().under(net_id).values()
+  db.roster(net_id)
 }
 
 pub fn station(db: State, net_id: Str, id: StationId) -> Station {
@@ -33,9 +33,7 @@ pub fn station_of(db: State, net_id: Str, operator_id: Str) -> (StationId, Stati
   (id, found)
 }
 
-pub fn messages(db: State, net_id: Str) -> List<Message> {
-  db.messages.all().under(net_id).values()
-}
+pub fn messages(db: State, net_id: Str) -> List<Message> { db.messages_in(net_id) }
 
 pub fn message(db: State, net_id: Str, number: Int) -> Message {
   db.messages.get((net_id, number)) else fail calls.not_found("This net has no such message.")

@@ -27,21 +27,21 @@ export query of(db: State, net_id: Text) -> Board {
   delivered = messages.filter(message => message.is_delivered())
   newest_first = delivered.sorted_by(message => message.last_moved_at()).reversed()
   Board {
-    queue: traffic.queue(roster, messages).map(routed => queued(roster, routed)),
+    queue: traffic.queue(roster, messages).map(routed => queued(net_id, roster, routed)),
     stranded: traffic.stranded(roster, messages).map(message => Stranded {
-      message: listing.listed(roster, message),
+      message: listing.listed(net_id, roster, message),
       reason: listing.why_stranded(roster, message),
     }),
     delivered: newest_first[..min(recent_deliveries, delivered.size)].map(
-      message => listing.listed(roster, message)
+      message => listing.listed(net_id, roster, message)
     ),
     delivered_count: delivered.size,
   }
 }
 
-fn queued(roster: [Station], routed: traffic.Routed) -> Queued {
+fn queued(net_id: Str, roster: [Station], routed: traffic.Routed) -> Queued {
   Queued {
-    message: listing.listed(roster, routed.message),
+    message: listing.listed(net_id, roster, routed.message),
     route: listing.stops(roster, routed.route),
     is_one_way: not routing.can_pass(roster, routed.route[1], routed.route[0]),
   }

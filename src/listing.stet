@@ -6,6 +6,9 @@ import ./station { Station, StationId }
 // A station that a message is at, or on its way to.
 pub data Stop { key id: StationId, call_sign: Text }
 
+// Where a message was when a person decided what to do with it.
+pub data Position { net_id: Text, number: Int, revision: Int, holder: StationId }
+
 pub data ListedMessage {
   key number: Int,
   urgency: Urgency,
@@ -14,6 +17,7 @@ pub data ListedMessage {
   holder: Stop,
   logged_at: Moment,
   last_moved_at: Moment,
+  position: Position,
 }
 
 pub fn stop(roster: [Station], id: StationId) -> Stop {
@@ -22,7 +26,11 @@ pub fn stop(roster: [Station], id: StationId) -> Stop {
 
 pub fn stops(roster: [Station], ids: [StationId]) -> List<Stop> { ids.map(id => stop(roster, id)) }
 
-pub fn listed(roster: [Station], message: Message) -> ListedMessage {
+pub fn position(net_id: Str, message: Message) -> Position {
+  Position { net_id, number: message.number, revision: message.revision, holder: message.holder() }
+}
+
+pub fn listed(net_id: Str, roster: [Station], message: Message) -> ListedMessage {
   ListedMessage {
     number: message.number,
     urgency: message.urgency,
@@ -31,6 +39,16 @@ pub fn listed(roster: [Station], message: Message) -> ListedMessage {
     holder: stop(roster, message.holder()),
     logged_at: message.logged_at,
     last_moved_at: message.last_moved_at(),
+    position: position(net_id, message),
+  }
+}
+
+pub fn whereabouts(roster: [Station], message: Message) -> Text {
+  holder = roster[message.holder()].call_sign()
+  if message.is_delivered() {
+    "Message {message.number} has been delivered to {holder}."
+  } else {
+    "Message {message.number} is now at {holder}."
   }
 }
 

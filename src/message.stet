@@ -16,6 +16,10 @@ pub data Message {
   urgency: Urgency,
   logged_at: Moment,
   handoffs: List<Handoff> = [],
+
+  // Each change adds one, so a screen that's out of date is noticed even if the message has come
+  // back.
+  revision: Int = 0,
 } where origin != destination
 
 // The holder isn't saved, but follows from the handoffs. So there can't be two, or none.
@@ -29,4 +33,12 @@ pub fn Message.is_waiting(self) -> Bool { not @is_delivered() }
 
 pub fn Message.has_been_at(self, station: StationId) -> Bool {
   station == @origin or @handoffs.any(handoff => handoff.receiver == station)
+}
+
+// Whether this is `earlier` after its holder has passed it on, once.
+pub fn Message.is_one_hop_past(self, earlier: Message) -> Bool {
+  last = @handoffs.last() else return false
+  @handoffs[..@handoffs.size - 1] == earlier.handoffs
+    and last.sender == earlier.holder()
+    and not earlier.is_delivered()
 }

@@ -4,24 +4,31 @@ import server/backend { Tx, User }
 import server/private_rows { Private }
 import ../share/urgency { Urgency }
 import ./access
-import ./listing { ListedMessage }
+import ./listing { ListedMessage, Stop }
 import ./message { Message, MessageText, max_messages }
 import ./state { State }
 import ./station { StationId }
 
+pub data Step { sender: Stop, receiver: Stop, at: Moment }
+
 // `text` is none if the user may not read it.
-pub data MessageDetail { message: ListedMessage, text: Text? }
+pub data MessageDetail { message: ListedMessage, text: Text?, trail: List<Step> }
 
 export query list(db: State, net_id: Text) -> List<ListedMessage> {
   roster = access.roster(db, net_id)
-  access.messages(db, net_id).map(message => listing.listed(roster, message))
+  access.messages(db, net_id).map(message => listing.listed(net_id, roster, message))
 }
 
 export query one(user: User, db: State, net_id: Text, number: Int) -> MessageDetail {
   (roster, message) = (access.roster(db, net_id), access.message(db, net_id, number))
   MessageDetail {
-    message: listing.listed(roster, message),
+    message: listing.listed(net_id, roster, message),
     text: access.message_text(db, user, net_id, number),
+    trail: message.handoffs.map(handoff => Step {
+      sender: listing.stop(roster, handoff.sender),
+      receiver: listing.stop(roster, handoff.receiver),
+      at: handoff.at,
+    }),
   }
 }
 

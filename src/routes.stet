@@ -4,6 +4,7 @@ import server/http
 import ./account
 import ./account_mail
 import ./board
+import ./handoffs
 import ./hearing
 import ./messages
 import ./nets
@@ -24,6 +25,7 @@ pub fn config() -> http.Config {
 pub fn add(edit router: backend.Router) {
   account.add_routes(edit router)
   board.add_routes(edit router)
+  handoffs.add_routes(edit router)
   hearing.add_routes(edit router)
   messages.add_routes(edit router)
   nets.add_routes(edit router)

@@ -8,6 +8,7 @@ import ./message { Message, MessageText }
 import ./net { Net }
 import ./roles { Role }
 import ./station { Station }
+import ./traffic
 
 // A form shows the message that follows each `where`.
 pub type UserName = Text
@@ -41,6 +42,17 @@ pub type State {
 }
 
 pub State is store.Tables
+
+pub fn State.roster(self, net_id: Str) -> List<Station> { @stations.all().under(net_id).values() }
+
+pub fn State.messages_in(self, net_id: Str) -> List<Message> {
+  @messages.all().under(net_id).values()
+}
+
+pub fn State.revise_message(edit self, net_id: Str, number: Int, take message: Message) {
+  message.revision += 1
+  @messages.put((net_id, number), message)
+}
 
 pub const database = saved_state.Database<State>.new()
 
@@ -92,6 +104,7 @@ pub State is saved_state.Stored {
 
     only_own_messages = messages.all_changes(before.messages, ((net_id, _), _, message) => {
       message is some(changed)
+        and changed.handoffs.is_empty()
         and stations.get((net_id, changed.origin))?.operator_id == some(tx.user_id)
     })
 
@@ -111,5 +124,26 @@ pub State is saved_state.Stored {
       keeps_addresses and texts.all_old_rows(before.texts, _ => false),
     )
     proved require kept_messages
+
+    moves_from_holder = messages.all_changes(before.messages, (_, old_message, message) => {
+      now = message else return true
+      was = old_message else return now.handoffs.is_empty()
+      now.handoffs == was.handoffs or now.is_one_hop_past(was)
+    })
+
+    kept_one_holder =
+      tx.keeps_rule("a message moves one hop at a time, from its holder", moves_from_holder)
+    proved require kept_one_holder
+
+    is_in_order = messages.all_changes(before.messages, ((net_id, _), old_message, message) => {
+      (some(was), some(now)) = (old_message, message) else return true
+      now.handoffs.size <= was.handoffs.size
+        or traffic.objection(before.roster(net_id), before.messages_in(net_id), was, now.holder())
+          is none
+    })
+
+    kept_order =
+      tx.keeps_rule("a handoff is heard, by the fewest hops, and in its turn", is_in_order)
+    proved require kept_order
   }
 }

@@ -1,5 +1,6 @@
 // These tests break each rule in `State.rules` on purpose. The mutations never do, so nothing else
 // would notice if a rule were weakened or removed.
+import ./message { Handoff }
 import ./net { NetDetails }
 import ./station { StationDetails }
 
@@ -20,11 +21,14 @@ const cots = Message {
   logged_at: Moment.epoch(),
 }
 
-// The stations 0, 1 and 2 are Ann's, Bo's and Cy's. Ann has a message for Cy.
+// The stations 0, 1 and 2 are Ann's, Bo's and Cy's. Ann has a message for Cy, which has to go
+// through Bo. Ann hears both of the others.
 fn sample_state() -> State {
   var sample = State {}
   sample.nets.insert("drill", drill)
-  for id, name in ["ann", "bo", "cy"] { sample.stations.insert(("drill", id), station_for(name)) }
+  sample.stations.insert(("drill", 0), Station { ..station_for("ann"), hears: [1, 2] })
+  sample.stations.insert(("drill", 1), Station { ..station_for("bo"), hears: [0] })
+  sample.stations.insert(("drill", 2), Station { ..station_for("cy"), hears: [1] })
   sample.messages.insert(("drill", 1), cots)
   sample.texts.insert(("drill", 1), Private("drill", "Send cots"))
   sample
@@ -80,4 +84,29 @@ test "a message is never deleted, readdressed or reworded" {
   expect broken_by("cora", db => db.messages.remove(("drill", 1))).contains("never deleted")
   expect broken_by("cora", db => db.texts.put(("drill", 1), Private("drill", "No")))
     .contains("reworded")
+}
+
+fn after_hops(hops: [(Int, Int)]) -> Message {
+  Message {
+    ..cots,
+    handoffs: hops.map(((sender, receiver)) => Handoff { sender, receiver, at: Moment.epoch() }),
+  }
+}
+
+test "a message moves one hop at a time, from its holder" {
+  expect broken_by("cora", db => db.messages.put(("drill", 1), after_hops([(0, 1)]))) == ""
+  wrong = each(after_hops([(2, 1)]), after_hops([(0, 1), (1, 2)]), after_hops([(0, 1), (0, 1)]))
+  expect broken_by("cora", db => db.messages.put(("drill", 1), wrong)).contains("from its holder")
+  expect broken_by("cora", db => db.messages.put(("drill", 2), after_hops([(0, 1)])))
+    .contains("from its holder")
+}
+
+test "a handoff is heard, by the fewest hops, and in its turn" {
+  expect broken_by("cora", db => db.messages.put(("drill", 1), after_hops([(0, 2)])))
+    .contains("is heard")
+}
+
+test "an operator can't record a handoff" {
+  expect broken_by("ann", db => db.messages.put(("drill", 1), after_hops([(0, 1)])))
+    .contains("an operator")
 }

@@ -2,6 +2,7 @@
 import icons { Icon }
 import ../../src/access { Standing }
 import ../../src/board { Board, Queued }
+import ./hop_buttons { HopButtons }
 import ./message_parts { RouteLine, UrgencyBadge }
 
 pub view Prompt(net_id: Str, board: Board, standing: Standing) {
@@ -19,6 +20,9 @@ pub view Prompt(net_id: Str, board: Board, standing: Standing) {
         </p>
       }
     </div>
+    if standing.may_direct and board.queue.first() is some(next) {
+      <HopButtons net_id={net_id} next={next}/>
+    }
   </section>
 }
 

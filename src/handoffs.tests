@@ -1,0 +1,175 @@
+import tasks
+import test_tabs { css }
+import server/scenarios { TestClient, kill, start, wait }
+import ./hearing { tick }
+import ./main { play }
+import ./messages { Drill, start_drill }
+import ./people { invited }
+import ./stations
+
+with scenarios
+
+// The hop as someone would see it who has just looked at the message.
+pub fn hop(drill: Drill, number: Int, to: Int) -> Seen<Hop> {
+  Seen.of(Hop { from: drill.message(number).position, receiver: to })
+}
+
+pub fn pass(drill: Drill, number: Int, to: Int) {
+  drill.controller.send(Server.handoffs.record(hop(drill, number, to)))
+}
+
+// The stations that have been passed the message, in order.
+pub fn receivers(drill: Drill, number: Int) -> List<Text> {
+  detail = drill.controller.send(Server.messages.one(drill.net, number))
+  detail.trail.map(step => copy step.receiver.call_sign)
+}
+
+test "a message is relayed to its addressee, who can then read it, and it goes no further" {
+  play(() => {
+    drill = start_drill()
+    drill.log(0, 1)
+    expect drill.ann.send(Server.handoffs.record(hop(drill, 1, to: 1))) fails e
+      and e.kind is :forbidden
+    pass(drill, 1, to: 1)
+    expect drill.bo.send(Server.messages.one(drill.net, 1)).text == "Send 20 cots"
+    expect pass(drill, 1, to: 2) fails e and e.message == "Message 1 has been delivered to K7B."
+  })
+}
+
+test "a handoff that's out of order is refused, with the reason" {
+  play(() => {
+    drill = start_drill()
+    drill.log(1, 3, :routine)
+    expect pass(drill, 1, to: 3) fails e and e.message == "K7D isn't ticked as hearing K7B."
+    expect pass(drill, 1, to: 0) fails e and e.message.starts_with("K7A isn't on a shortest route")
+    expect pass(drill, 1, to: 4) fails e and e.kind is :not_found
+
+    drill.log(0, 1, :welfare)
+    expect pass(drill, 1, to: 2) fails e
+      and e.message == "Message 2 is more urgent, so it goes first."
+    pass(drill, 2, to: 1)
+    drill.controller.send(Server.stations.set_on_air(drill.net, 2, false))
+    expect pass(drill, 1, to: 2) fails e and e.message == "K7C has signed off."
+    expect receivers(drill, 1) == []
+  })
+}
+
+test "of two controllers who pass one message to different relays at once, one succeeds" {
+  play(() => {
+    drill = start_drill()
+    tick(drill.controller, drill.net, listener: 2, speaker: 0)
+    tick(drill.controller, drill.net, listener: 3, speaker: 1)
+    drill.log(0, 3)
+    controllers = [copy drill.controller, invited("cora", :controller).0]
+    hops = [hop(drill, 1, to: 1), hop(drill, 1, to: 2)]
+    simulate(only: [], () => {
+      replies = tasks.map_index(2, i => controllers[i].post_call(Server.handoffs.record(hops[i])))
+      winner = replies.find_where(reply => reply.status() == 200) else panic("both were refused")
+      relay = ["K7B", "K7C"][winner]
+      expect receivers(drill, 1) == [relay]
+      expect replies[1 - winner].contains("Nothing was recorded. Message 1 is now at {relay}.")
+    })
+  })
+}
+
+test "a handoff is saved once, even if the server crashes or its disk fails" {
+  play(() => {
+    drill = start_drill()
+    drill.log(0, 3)
+    recording = Server.handoffs.record(hop(drill, 1, to: 1))
+    same_call = drill.controller.with_header("idempotency-key", "first-hop")
+    _ = simulate(() => same_call.post_call(recording))
+    same_call.send(recording)
+    kill()
+    start([])
+    expect receivers(drill, 1) == ["K7B"] and drill.message(1).holder.call_sign == "K7B"
+  })
+}
+
+// ## Through the page
+
+test "a controller follows the prompt until every message is delivered" with test_tabs {
+  play(() => {
+    drill = start_drill()
+    drill.log(1, 0, :routine)
+    drill.log(0, 3, :priority)
+    (desk, radio) =
+      (drill.controller.open_tab("/nets/{drill.net}"), drill.ann.open_tab("/nets/{drill.net}"))
+    expect not radio.is_visible("Record handoff") and not radio.is_visible("Not heard")
+    for (sender, receiver) in [("K7A", "K7B"), ("K7B", "K7C"), ("K7C", "K7D"), ("K7B", "K7A")] {
+      expect desk.texts(css(".hop .call")) == [sender, receiver]
+        and radio.texts(css(".hop .call")) == [sender, receiver]
+      desk.click("Record handoff")
+      wait(1m)
+    }
+
+    expect radio.is_visible("No message is waiting.") and radio.count(css(".map .held")) == 0
+    expect radio.texts(css(".delivered .where"))
+      == ["Reached K7A at 9:03 AM", "Reached K7D at 9:02 AM"]
+  })
+}
+
+test "a handoff is recorded once, whatever the network does" with test_tabs {
+  play(() => {
+    drill = start_drill()
+    drill.log(0, 3)
+    desk = drill.controller.open_tab("/nets/{drill.net}")
+    desk.set_network(each(:lost_request(1), :lost_reply(1), :repeat(5s)))
+    desk.click("Record handoff")
+    wait(45s)
+    expect receivers(drill, 1) == ["K7B"]
+  })
+}
+
+test "a double click records one hop" with test_tabs {
+  play(() => {
+    drill = start_drill()
+    drill.log(0, 3)
+    desk = drill.controller.open_tab("/nets/{drill.net}")
+    desk.double_click("Record handoff")
+    wait(5s)
+    expect receivers(drill, 1) == ["K7B"]
+  })
+}
+
+test "a controller whose press is overtaken is told where the message is" with test_tabs {
+  play(() => {
+    drill = start_drill()
+    drill.log(0, 3)
+    slow = invited("cora", :controller).0.open_tab("/nets/{drill.net}")
+    slow.set_network(:late_request(2s))
+    slow.click("Record handoff")
+    pass(drill, 1, to: 1)
+    wait(5s)
+    expect slow.has_text(css("body"), "Nothing was recorded. Message 1 is now at K7B.")
+    expect receivers(drill, 1) == ["K7B"]
+  })
+}
+
+// Both controllers heard the first hop. The slower one's button now stands for the second.
+test "a press that follows another controller's doesn't record the next hop" with test_tabs {
+  play(() => {
+    drill = start_drill()
+    drill.log(0, 3)
+    desk = invited("cora", :controller).0.open_tab("/nets/{drill.net}")
+    pass(drill, 1, to: 1)
+    wait(3s)
+    desk.click("Record handoff")
+    expect receivers(drill, 1) == ["K7B"] and desk.has_text(css("body"), "has changed since")
+    desk.click("Record handoff")
+    expect receivers(drill, 1) == ["K7B", "K7C"]
+  })
+}
+
+test "a hop that isn't heard is unticked, and the message is rerouted" with test_tabs {
+  play(() => {
+    drill = start_drill()
+    tick(drill.controller, drill.net, listener: 2, speaker: 0)
+    drill.log(0, 2)
+    desk = drill.controller.open_tab("/nets/{drill.net}")
+    desk.click("Not heard")
+    expect desk.texts(css(".remaining")) == ["2 hops to go: K7A → K7B → K7C"]
+    desk.click("Undo")
+    expect desk.texts(css(".hop .call")) == ["K7A", "K7C"]
+  })
+}
