@@ -82,6 +82,26 @@ pub fn station_to_work(db: State, user: User, net_id: Str, id: StationId) -> Sta
   found
 }
 
+// Returns why the user may not withdraw this message, or none if they may.
+pub fn withdrawal_refusal(db: State, user: User, net_id: Str, withdrawn: Message) -> Str? {
+  if is_controller(user) { return none }
+  if not may_work(user, station(db, net_id, withdrawn.origin)) {
+    return "Only its sender or a controller can withdraw a message."
+  }
+
+  if withdrawn.handoffs.is_empty() {
+    none
+  } else {
+    "It has left your station, so ask a controller."
+  }
+}
+
+pub fn check_may_withdraw(db: State, user: User, net_id: Str, number: Int) {
+  if withdrawal_refusal(db, user, net_id, message(db, net_id, number)) is some(reason) {
+    fail calls.forbidden(reason)
+  }
+}
+
 // What one person may do in one net. The page goes by this, and doesn't test roles itself.
 pub data Standing {
   own_station: StationId?,

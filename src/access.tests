@@ -84,7 +84,8 @@ fn set_up_users(name: Str) -> Customer {
     people: [user],
     staff: [copy admin, copy clerk],  // They may see every user's data.
     staff_only: [
-      "/_calls/people/*", "/_calls/handoffs/*", "/_calls/practice/open", "/_calls/nets/open",
+      "/_calls/people/*", "/_calls/corrections/set_urgency", "/_calls/corrections/take_back",
+      "/_calls/handoffs/*", "/_calls/practice/open", "/_calls/nets/open",
       "/_calls/stations/check_in_by_voice", "/_calls/stations/link",
     ],
     refused: [(signed_out, "/_calls/account/my_name"), (clerk, only_for_admins)],

@@ -45,7 +45,9 @@ pub fn listed(net_id: Str, roster: [Station], message: Message) -> ListedMessage
 
 pub fn whereabouts(roster: [Station], message: Message) -> Text {
   holder = roster[message.holder()].call_sign()
-  if message.is_delivered() {
+  if message.is_withdrawn {
+    "Message {message.number} has been withdrawn."
+  } else if message.is_delivered() {
     "Message {message.number} has been delivered to {holder}."
   } else {
     "Message {message.number} is now at {holder}."

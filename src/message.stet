@@ -16,6 +16,7 @@ pub data Message {
   urgency: Urgency,
   logged_at: Moment,
   handoffs: List<Handoff> = [],
+  is_withdrawn: Bool = false,
 
   // Each change adds one, so a screen that's out of date is noticed even if the message has come
   // back.
@@ -29,7 +30,7 @@ pub fn Message.last_moved_at(self) -> Moment { @handoffs.last()?.at else @logged
 
 pub fn Message.is_delivered(self) -> Bool { @holder() == @destination }
 
-pub fn Message.is_waiting(self) -> Bool { not @is_delivered() }
+pub fn Message.is_waiting(self) -> Bool { not @is_delivered() and not @is_withdrawn }
 
 pub fn Message.has_been_at(self, station: StationId) -> Bool {
   station == @origin or @handoffs.any(handoff => handoff.receiver == station)
@@ -40,5 +41,10 @@ pub fn Message.is_one_hop_past(self, earlier: Message) -> Bool {
   last = @handoffs.last() else return false
   @handoffs[..@handoffs.size - 1] == earlier.handoffs
     and last.sender == earlier.holder()
-    and not earlier.is_delivered()
+    and earlier.is_waiting()
+}
+
+// Whether this is `later` with its last handoff taken back.
+pub fn Message.is_one_hop_back_from(self, later: Message) -> Bool {
+  not later.handoffs.is_empty() and @handoffs == later.handoffs[..later.handoffs.size - 1]
 }

@@ -102,14 +102,20 @@ pub State is saved_state.Stored {
 
     tx.guard_rule("a net's stations are numbered from 0, with no gaps", has_no_gaps)
 
-    only_own_messages = messages.all_changes(before.messages, ((net_id, _), _, message) => {
-      message is some(changed)
-        and changed.handoffs.is_empty()
-        and stations.get((net_id, changed.origin))?.operator_id == some(tx.user_id)
-    })
+    only_own_messages = messages.all_changes(
+      before.messages,
+      ((net_id, _), old_message, message) => {
+        now = message else return false
+        stations.get((net_id, now.origin))?.operator_id == some(tx.user_id)
+          and now.handoffs.is_empty()
+          and (old_message.map(
+            was => now == Message { ..was, is_withdrawn: true, revision: now.revision }
+          ) else true)
+      },
+    )
 
     kept_own_messages = tx.keeps_rule(
-      "an operator logs only their own station's messages",
+      "an operator only logs or withdraws a message, at their own station",
       only_own_messages or is_controller,
     )
     proved require kept_own_messages
@@ -128,7 +134,7 @@ pub State is saved_state.Stored {
     moves_from_holder = messages.all_changes(before.messages, (_, old_message, message) => {
       now = message else return true
       was = old_message else return now.handoffs.is_empty()
-      now.handoffs == was.handoffs or now.is_one_hop_past(was)
+      now.handoffs == was.handoffs or now.is_one_hop_past(was) or now.is_one_hop_back_from(was)
     })
 
     kept_one_holder =

@@ -72,10 +72,16 @@ test "a net's stations are numbered from 0, with no gaps" {
   expect broken_by("cora", db => db.stations.remove(("drill", 1))).contains("no gaps")
 }
 
-test "an operator logs only their own station's messages" {
+test "an operator only logs or withdraws a message, at their own station" {
   second = Message { ..cots, number: 2 }
   expect broken_by(each("ann", "cora"), db => db.messages.put(("drill", 2), second)) == ""
-  expect broken_by("bo", db => db.messages.put(("drill", 2), second)).contains("own station's")
+  expect broken_by("bo", db => db.messages.put(("drill", 2), second)).contains("an operator")
+
+  (withdrawn, raised) =
+    (Message { ..cots, is_withdrawn: true }, Message { ..cots, urgency: :emergency })
+  expect broken_by("ann", db => db.messages.put(("drill", 1), withdrawn)) == ""
+  expect broken_by("bo", db => db.messages.put(("drill", 1), withdrawn)).contains("an operator")
+  expect broken_by("ann", db => db.messages.put(("drill", 1), raised)).contains("an operator")
 }
 
 test "a message is never deleted, readdressed or reworded" {

@@ -1,0 +1,51 @@
+// Putting mistakes right: a handoff that didn't happen, a wrong urgency, or a message that
+// shouldn't be sent.
+import calls { Seen }
+import server/backend { Staff, User }
+import ../share/urgency { Urgency }
+import ./access
+import ./listing { Position }
+import ./message { Message }
+import ./state { State }
+
+// Returns the message to the station that last passed it on, even from its addressee.
+export mutation take_back(_: Staff, edit db: State, seen: Seen<Position>) {
+  var message = as_seen(db, seen)
+  if message.is_withdrawn { fail calls.invalid("That message has been withdrawn.") }
+  if message.handoffs.pop() is none {
+    fail calls.invalid("That message hasn't been passed on yet.")
+  }
+
+  db.revise_message(seen.value.net_id, seen.value.number, message)
+}
+
+export mutation set_urgency(_: Staff, edit db: State, seen: Seen<Position>, urgency: Urgency) {
+  message = waiting_as_seen(db, seen)
+  if urgency == message.urgency { return }
+  db.revise_message(seen.value.net_id, seen.value.number, Message { ..message, urgency })
+}
+
+export mutation withdraw(user: User, edit db: State, seen: Seen<Position>) {
+  Position { net_id, number, .. } = seen.value
+  access.check_may_withdraw(db, user, net_id, number)
+  message = waiting_as_seen(db, seen)
+  db.revise_message(net_id, number, Message { ..message, is_withdrawn: true })
+}
+
+fn as_seen(db: State, seen: Seen<Position>) -> Message {
+  Position { net_id, number, .. } = seen.value
+  access.check_open(db, net_id)
+  message = access.message(db, net_id, number)
+  seen.check_unchanged(
+    listing.position(net_id, message),
+    message: "Someone else got there first. {listing.whereabouts(access.roster(db, net_id), message)}",
+  )
+
+  message
+}
+
+fn waiting_as_seen(db: State, seen: Seen<Position>) -> Message {
+  message = as_seen(db, seen)
+  if not message.is_waiting() { fail calls.invalid("That message is no longer waiting.") }
+  message
+}

@@ -1,0 +1,88 @@
+import server/scenarios
+import ./board
+import ./handoffs { hop, pass, receivers }
+import ./main { play }
+import ./messages { Drill, start_drill }
+
+with scenarios
+
+pub fn seen(drill: Drill, number: Int) -> Seen<Position> { Seen.of(drill.message(number).position) }
+
+fn queued(drill: Drill) -> List<Int> {
+  drill.ann.send(Server.board.of(drill.net)).queue.map(it => it.message.number)
+}
+
+test "a controller takes back a delivery, and the message waits again" {
+  play(() => {
+    drill = start_drill()
+    drill.log(0, 1)
+    pass(drill, 1, to: 1)
+    taking_back = Server.corrections.take_back(seen(drill, 1))
+    expect drill.ann.send(taking_back) fails e and e.kind is :forbidden
+    drill.controller.send(taking_back)
+    expect queued(drill) == [1] and drill.message(1).holder.call_sign == "K7A"
+    expect drill.bo.send(Server.messages.one(drill.net, 1)).text is none
+    expect drill.controller.send(Server.corrections.take_back(seen(drill, 1))) fails e
+      and e.message == "That message hasn't been passed on yet."
+  })
+}
+
+test "two controllers who take back the same hop undo only one" {
+  play(() => {
+    drill = start_drill()
+    drill.log(0, 3)
+    for relay in [1, 2] { pass(drill, 1, to: relay) }
+    taking_back = Server.corrections.take_back(seen(drill, 1))
+    drill.controller.send(taking_back)
+    expect drill.controller.send(taking_back) fails e
+      and e.message == "Someone else got there first. Message 1 is now at K7B."
+  })
+}
+
+test "a late handoff is refused, even though the message has gone and come back" {
+  play(() => {
+    drill = start_drill()
+    drill.log(0, 3)
+    late = Server.handoffs.record(hop(drill, 1, to: 1))
+    pass(drill, 1, to: 1)
+    drill.controller.send(Server.corrections.take_back(seen(drill, 1)))
+    expect drill.controller.send(late) fails e and e.code == "changed_elsewhere"
+    expect receivers(drill, 1) == []
+  })
+}
+
+test "a controller changes an urgency, and the queue follows" {
+  play(() => {
+    drill = start_drill()
+    for _ in 0..2 { drill.log(0, 1) }
+    raising = Server.corrections.set_urgency(seen(drill, 2), :priority)
+    expect drill.ann.send(raising) fails e and e.kind is :forbidden
+    drill.controller.send(raising)
+    expect queued(drill) == [2, 1]
+
+    pass(drill, 2, to: 1)
+    expect drill.controller.send(Server.corrections.set_urgency(seen(drill, 2), :routine)) fails e
+      and e.message == "That message is no longer waiting."
+  })
+}
+
+test "an operator withdraws their message until it leaves, and a controller until it arrives" {
+  play(() => {
+    drill = start_drill()
+    for destination in [2, 2, 1] { drill.log(0, destination) }
+    for number in [2, 3] { pass(drill, number, to: 1) }
+    expect drill.bo.send(Server.corrections.withdraw(seen(drill, each(1, 2)))) fails e
+      and e.kind is :forbidden
+    expect drill.ann.send(Server.corrections.withdraw(seen(drill, 2))) fails e
+      and e.kind is :forbidden
+    expect drill.controller.send(Server.corrections.withdraw(seen(drill, 3))) fails e
+      and e.kind is :invalid
+
+    drill.ann.send(Server.corrections.withdraw(seen(drill, 1)))
+    drill.controller.send(Server.corrections.withdraw(seen(drill, 2)))
+    expect queued(drill) == [] and drill.ann.send(Server.board.of(drill.net)).stranded == []
+    expect pass(drill, 1, to: 1) fails e and e.message == "Message 1 has been withdrawn."
+    expect drill.controller.send(Server.corrections.take_back(seen(drill, 2))) fails e
+      and e.kind is :invalid
+  })
+}
