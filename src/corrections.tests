@@ -1,6 +1,8 @@
-import server/scenarios
+import test_tabs { css }
+import server/scenarios { wait }
 import ./board
 import ./handoffs { hop, pass, receivers }
+import ./hearing { tick }
 import ./main { play }
 import ./messages { Drill, start_drill }
 
@@ -84,5 +86,66 @@ test "an operator withdraws their message until it leaves, and a controller unti
     expect pass(drill, 1, to: 1) fails e and e.message == "Message 1 has been withdrawn."
     expect drill.controller.send(Server.corrections.take_back(seen(drill, 2))) fails e
       and e.kind is :invalid
+  })
+}
+
+// ## Through the page
+
+test "a controller picks the other of two equal relays, and then takes that back" with test_tabs {
+  play(() => {
+    drill = start_drill()
+    for (listener, speaker) in [(2, 0), (3, 1)] {
+      tick(drill.controller, drill.net, listener, speaker)
+    }
+
+    drill.log(0, 3)
+    tab = drill.controller.open_tab("/nets/{drill.net}/messages/1")
+    expect tab.texts(css(".whereabouts button"))
+      == ["Record handoff to K7B", "Record handoff to K7C"]
+    expect not tab.is_visible("Take back")
+    wait(2m)
+    tab.click("Record handoff to K7C")
+    expect tab.is_visible("Waiting at K7C") and tab.is_visible("1 hop to go: K7C → K7D")
+    expect tab.texts(css(".trail li > span")) == ["Logged at K7A", "K7A passed it to K7C"]
+    expect tab.texts(css(".trail time")) == ["9:00 AM", "9:02 AM"]
+
+    tab.click("Take back")
+    tab.click("Take it back")
+    expect tab.is_visible("Waiting at K7A") and tab.count(css(".trail li")) == 1
+  })
+}
+
+test "a message that's outranked can't be passed until its urgency is raised" with test_tabs {
+  play(() => {
+    drill = start_drill()
+    drill.log(0, 1, :priority)
+    drill.log(0, 1, :routine)
+    tab = drill.controller.open_tab("/nets/{drill.net}/messages/2")
+    expect tab.is_visible("Message 1 is more urgent, so it goes first.")
+    expect not tab.is_visible("Record handoff to K7B")
+    tab.click("Change urgency")
+    tab.click("Priority")
+    wait(1s)
+    tab.click("Record handoff to K7B")
+    expect tab.is_visible("Delivered to K7B") and not tab.is_visible("Withdraw")
+  })
+}
+
+test "an operator withdraws a message, and the list shows where each one is" with test_tabs {
+  play(() => {
+    drill = start_drill()
+    for (origin, destination) in [(0, 1), (0, 1), (0, 3), (3, 0)] { drill.log(origin, destination) }
+    for number in [2, 3] { pass(drill, number, to: 1) }
+    address = "/nets/{drill.net}/messages/1"
+    expect not drill.bo.open_tab(address).is_visible("Withdraw")
+
+    tab = drill.ann.open_tab(address)
+    expect not tab.is_visible("Change urgency") and not tab.is_visible("Record handoff to K7B")
+    tab.click("Withdraw")
+    tab.click("Withdraw it")
+    expect tab.is_visible("Withdrawn at K7A")
+    tab.click("Messages")
+    expect tab.texts(css("td:nth-child(5)")) == ["K7D", "K7B", "K7B", "K7A"]
+    expect tab.texts(css("td .status")) == ["No route", "Waiting", "Delivered", "Withdrawn"]
   })
 }

@@ -2,6 +2,7 @@
 import ../share/urgency { Urgency }
 import ./message { Message }
 import ./station { Station, StationId }
+import ./traffic
 
 // A station that a message is at, or on its way to.
 pub data Stop { key id: StationId, call_sign: Text }
@@ -41,6 +42,15 @@ pub fn listed(net_id: Str, roster: [Station], message: Message) -> ListedMessage
     last_moved_at: message.last_moved_at(),
     position: position(net_id, message),
   }
+}
+
+pub type Progress = routed(route: List<Stop>) | stranded(reason: Text) | delivered | withdrawn
+
+pub fn progress(roster: [Station], message: Message) -> Progress {
+  if message.is_withdrawn { return :withdrawn }
+  if message.is_delivered() { return :delivered }
+  route = traffic.route_of(roster, message) else return :stranded(why_stranded(roster, message))
+  :routed(stops(roster, route))
 }
 
 pub fn whereabouts(roster: [Station], message: Message) -> Text {

@@ -97,7 +97,8 @@ test "a message is logged once, whatever the network does" with test_tabs {
     wait(45s)
 
     tab.click("Messages")
-    expect tab.texts(css("tbody td")) == ["#1", "Priority", "K7A", "K7C", "9:00 AM"]
+    expect tab.texts(css("tbody td"))
+      == ["#1", "Priority", "K7A", "K7C", "K7A", "Waiting", "9:00 AM"]
     tab.click("#1")
     expect tab.is_visible("Send water")
   })

@@ -104,12 +104,23 @@ pub fn objection(
     return :not_on_the_way
   }
 
-  if queue(roster, messages).first() is some(next)
-      and next.message.urgency.rank > message.urgency.rank {
-    return :outranked(next.message)
+  if outranking(roster, messages, message) is some(other) { :outranked(other) } else { none }
+}
+
+// Returns the message that goes next, if it's more urgent than this one.
+pub fn outranking(roster: [Station], messages: [Message], message: Message) -> Message? {
+  next = (try queue(roster, messages).first()).message
+  if next.urgency.rank > message.urgency.rank { next } else { none }
+}
+
+// Returns every station that begins a shortest route from the message's holder.
+pub fn relays(roster: [Station], message: Message) -> List<StationId> {
+  var found = List<StationId>()
+  for id in 0..roster.size {
+    if routing.is_on_the_way(roster, message.holder(), id, message.destination) { found.push(id) }
   }
 
-  none
+  found
 }
 
 // The controller is never prompted to do something that there'd be an objection to.

@@ -3,8 +3,8 @@ import fields
 import locale
 import extra/data_table { DataTable }
 import ../../share/urgency { Urgency }
-import ../../src/listing { ListedMessage }
-import ../../src/messages
+import ../../src/listing { Progress }
+import ../../src/messages { MessageSummary }
 import ./message_parts { UrgencyBadge }
 import ./net_layout { NetLayout }
 
@@ -13,17 +13,36 @@ data MessageRow {
   urgency: Urgency,
   origin: Text,
   destination: Text,
+  holder: Text,
+  status: Text,
   logged_at: Moment,
 }
 
 MessageRow is fields.Fields
 
-fn message_row(message: ListedMessage) -> MessageRow {
+table status_of(progress: Progress) -> Str {
+  :routed(_)   => "Waiting"
+  :stranded(_) => "No route"
+  :delivered   => "Delivered"
+  :withdrawn   => "Withdrawn"
+}
+
+table tone_of(status: Str) -> Literal {
+  "Waiting"   => "primary"
+  "No route"  => "danger"
+  "Delivered" => "success"
+  else        => "muted"
+}
+
+fn message_row(summary: MessageSummary) -> MessageRow {
+  message = summary.message
   MessageRow {
     number: message.number,
     urgency: message.urgency,
     origin: message.origin.call_sign,
     destination: message.destination.call_sign,
+    holder: message.holder.call_sign,
+    status: status_of(summary.progress),
     logged_at: message.logged_at,
   }
 }
@@ -37,6 +56,8 @@ view MessagesScreen(net_id: Text) at "/nets/{net_id}/messages" in NetLayout {
     data_table.column("urgency", "Urgency", options: @urgencies),
     data_table.column("origin", "From", cell_class: "call"),
     data_table.column("destination", "For", cell_class: "call"),
+    data_table.column("holder", "Now at", cell_class: "call"),
+    data_table.column("status", "Status", filter: true),
     data_table.column("logged_at", "Logged"),
   ]
   live rows = @all_messages.map(message_row)
@@ -49,6 +70,7 @@ view MessagesScreen(net_id: Text) at "/nets/{net_id}/messages" in NetLayout {
           "#{row.number}"
         </a>
         "urgency" => <UrgencyBadge urgency={row.urgency}/>
+        "status" => <span class="status {tone_of(row.status)}">{row.status}</span>
         "logged_at" => "{locale.moment_time(row.logged_at)}"
         else => "{@table.cell_text(row, field)}"
       }

@@ -1,0 +1,83 @@
+// The buttons on a message's own screen.
+import calls
+import icons { Icon }
+import widgets/dialog
+import widgets/menus
+import ../../share/urgency { Urgency }
+import ../../src/corrections
+import ../../src/handoffs { Hop }
+import ../../src/listing { Position, Stop }
+import ../../src/messages { MessageDetail }
+
+// This is how a controller picks another of the equally good relays or messages than the prompt's.
+pub view RelayButtons(detail: MessageDetail) {
+  <div class="row">
+    for relay in detail.relays {
+      <RelayButton from={detail.message.position} relay={relay}/>
+    }
+  </div>
+}
+
+view RelayButton(from: Position, relay: Stop) {
+  live decision = calls.deciding_on(Hop { from, receiver: relay.id })
+
+  <button class="primary" on.click={await Server.handoffs.record(@decision.seen)}>
+    "Record handoff to {relay.call_sign}"
+  </button>
+}
+
+pub view CorrectionButtons(detail: MessageDetail, may_direct: Bool) {
+  live decision = calls.deciding_on(detail.message.position)
+  live is_waiting = detail.progress is :routed(_) | :stranded(_)
+
+  <div class="row end">
+    if may_direct and @is_waiting {
+      <menus.Menu class="ghost">
+        view label() { "Change urgency" }
+        for urgency in Urgency.all {
+          <menus.RadioItem
+            checked={urgency == detail.message.urgency}
+            on.click={await Server.corrections.set_urgency(@decision.seen, urgency)}
+          >
+            {urgency.label}
+          </menus.RadioItem>
+        }
+      </menus.Menu>
+    }
+    if may_direct and detail.progress is not :withdrawn and detail.trail.last() is some(step) {
+      <button
+        class="ghost"
+        on.click={
+          question = "Take back the handoff to {step.receiver.call_sign}?"
+          effect = "{step.sender.call_sign} will hold the message again."
+          if await dialog.confirm(question, detail: effect, accept: "Take it back") {
+            await Server.corrections.take_back(@decision.seen)
+          }
+        }
+      >
+        <Icon name={icons.undo_2}/>
+        "Take back"
+      </button>
+    }
+    if detail.may_withdraw {
+      <button
+        class="ghost"
+        on.click={
+          question = "Withdraw message {detail.message.number}?"
+          effect = "It will never be delivered, and this can't be undone."
+          if await dialog.confirm(
+            question,
+            detail: effect,
+            accept: "Withdraw it",
+            is_destructive: true,
+          ) {
+            await Server.corrections.withdraw(@decision.seen)
+          }
+        }
+      >
+        <Icon name={icons.ban}/>
+        "Withdraw"
+      </button>
+    }
+  </div>
+}
