@@ -4,9 +4,9 @@ import calls
 import server/backend { User }
 import server/private_rows
 import ./message { Message }
-import ./net { Net }
+import ./net { LogEntry, Net }
 import ./roles { Role }
-import ./state { State }
+import ./state { InNet, State }
 import ./station { Station, StationId }
 
 pub fn is_controller(user: User) -> Bool { user.role >= Role.controller.rank() }
@@ -37,6 +37,11 @@ pub fn messages(db: State, net_id: Str) -> List<Message> { db.messages_in(net_id
 
 pub fn message(db: State, net_id: Str, number: Int) -> Message {
   db.messages.get((net_id, number)) else fail calls.not_found("This net has no such message.")
+}
+
+pub fn log(db: State, net_id: Str) -> List<(InNet, LogEntry)> {
+  _ = net(db, net_id)
+  db.log.all().under(net_id).to_list()
 }
 
 // ## What only some may see

@@ -18,6 +18,7 @@ test "each route keeps users apart" with scenarios {
     :shared("/_calls/account/join"),
     :shared("/_calls/reset/*"),
     :shared("/_calls/board/of"),
+    :shared("/_calls/logbook/*"),
     :shared("/_calls/messages/list"),
     :shared("/_calls/messages/one"),
     :shared("/_calls/nets/list"),

@@ -1,7 +1,7 @@
 // Putting mistakes right: a handoff that didn't happen, a wrong urgency, or a message that
 // shouldn't be sent.
 import calls { Seen }
-import server/backend { Staff, User }
+import server/backend { Staff, Tx, User }
 import ../share/urgency { Urgency }
 import ./access
 import ./listing { Position }
@@ -9,27 +9,38 @@ import ./message { Message }
 import ./state { State }
 
 // Returns the message to the station that last passed it on, even from its addressee.
-export mutation take_back(_: Staff, edit db: State, seen: Seen<Position>) {
+export mutation take_back(_: Staff, edit db: State, edit tx: Tx, seen: Seen<Position>) {
   var message = as_seen(db, seen)
   if message.is_withdrawn { fail calls.invalid("That message has been withdrawn.") }
-  if message.handoffs.pop() is none {
-    fail calls.invalid("That message hasn't been passed on yet.")
-  }
-
-  db.revise_message(seen.value.net_id, seen.value.number, message)
+  undone = message.handoffs.pop() else fail calls.invalid("That message hasn't been passed on yet.")
+  roster = access.roster(db, seen.value.net_id)
+  event = "was taken back from {roster[undone.receiver].call_sign()} to {roster[undone.sender].call_sign()}"
+  db.revise_message(tx, seen.value.key(), message, event)
 }
 
-export mutation set_urgency(_: Staff, edit db: State, seen: Seen<Position>, urgency: Urgency) {
+export mutation set_urgency(
+  _: Staff,
+  edit db: State,
+  edit tx: Tx,
+  seen: Seen<Position>,
+  urgency: Urgency,
+) {
   message = waiting_as_seen(db, seen)
   if urgency == message.urgency { return }
-  db.revise_message(seen.value.net_id, seen.value.number, Message { ..message, urgency })
+  event = "was changed from {message.urgency.name} to {urgency.name}"
+  db.revise_message(tx, seen.value.key(), Message { ..message, urgency }, event)
 }
 
-export mutation withdraw(user: User, edit db: State, seen: Seen<Position>) {
+export mutation withdraw(user: User, edit db: State, edit tx: Tx, seen: Seen<Position>) {
   Position { net_id, number, .. } = seen.value
   access.check_may_withdraw(db, user, net_id, number)
   message = waiting_as_seen(db, seen)
-  db.revise_message(net_id, number, Message { ..message, is_withdrawn: true })
+  db.revise_message(
+    tx,
+    (net_id, number),
+    Message { ..message, is_withdrawn: true },
+    "was withdrawn",
+  )
 }
 
 fn as_seen(db: State, seen: Seen<Position>) -> Message {

@@ -29,7 +29,9 @@ export mutation record(_: Staff, edit db: State, edit tx: Tx, seen: Seen<Hop>) {
   }
 
   message.handoffs.push(Handoff { sender: from.holder, receiver, at: tx.now })
-  db.revise_message(from.net_id, from.number, message)
+  verb = if message.is_delivered() { "delivered by" } else { "passed from" }
+  event = "was {verb} {roster[from.holder].call_sign()} to {roster[receiver].call_sign()}"
+  db.revise_message(tx, from.key(), message, event)
 }
 
 fn in_words(objection: Objection, holder: Station, receiver: Station) -> Text {

@@ -10,6 +10,8 @@ pub data Stop { key id: StationId, call_sign: Text }
 // Where a message was when a person decided what to do with it.
 pub data Position { net_id: Text, number: Int, revision: Int, holder: StationId }
 
+pub fn Position.key(self) -> (Text, Int) { (@net_id, @number) }
+
 pub data ListedMessage {
   key number: Int,
   urgency: Urgency,

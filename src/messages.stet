@@ -60,9 +60,14 @@ pub data NewMessage {
 
 // Returns the message's number.
 export mutation log(user: User, edit db: State, edit tx: Tx, net_id: Text, new: NewMessage) -> Int {
+  _ = access.station_to_work(db, user, net_id, new.origin)
+  add(edit db, tx, net_id, new)
+}
+
+pub fn add(edit db: State, tx: Tx, net_id: Str, new: NewMessage) -> Int {
   NewMessage { origin, destination, urgency, text } = new
-  _ = access.station_to_work(db, user, net_id, origin)
-  _ = access.station(db, net_id, destination)
+  (sender, addressee) =
+    (access.station(db, net_id, origin), access.station(db, net_id, destination))
   if origin == destination {
     fail calls.invalid("A station can't send a message to itself.", field: "destination")
   }
@@ -74,6 +79,8 @@ export mutation log(user: User, edit db: State, edit tx: Tx, net_id: Text, new: 
     )
   }
 
+  event = "Message {number} was logged as {urgency.name}, from {sender.call_sign()} for {addressee.call_sign()}."
+  db.add_to_log(tx, net_id, :messages, event)
   db.messages.insert((net_id, number), Message {
     number,
     origin,

@@ -9,3 +9,8 @@ pub type Frequency = Text where it.char_count() <= 40, "Keep this to 40 characte
 pub data NetDetails { name: NetName, frequency: Frequency }
 
 pub data Net { details: NetDetails, opened_at: Moment, is_open: Bool = true }
+
+pub type Topic = net | stations | messages
+
+// A line of a net's log. It's saved in words, so it stays as it was if a call sign is corrected.
+pub data LogEntry { at: Moment, author_id: Text, topic: Topic, text: Text }

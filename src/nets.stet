@@ -25,5 +25,6 @@ export query my_standing(user: User, db: State, id: Text) -> access.Standing {
 export mutation open(_: Staff, edit db: State, edit tx: Tx, details: NetDetails) -> Text {
   id = tx.new_id()
   db.nets.insert(id, Net { details, opened_at: tx.now })
+  db.add_to_log(tx, id, :net, "The net opened.")
   id
 }

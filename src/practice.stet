@@ -1,11 +1,10 @@
 // A made-up net, for a controller to learn on.
 import server/backend { Staff, Tx }
-import server/private_rows { Private }
-import ../share/urgency { Urgency }
-import ./message { Message, MessageText }
+import ./messages { NewMessage }
 import ./net { Net, NetDetails }
 import ./state { State }
 import ./station { CallSign, Location, Station, StationDetails, StationId }
+import ./stations
 
 fn by_voice(call_sign: CallSign, location: Location, hears: List<StationId>) -> Station {
   Station { details: StationDetails { call_sign, location }, operator_id: none, hears }
@@ -13,7 +12,7 @@ fn by_voice(call_sign: CallSign, location: Location, hears: List<StationId>) -> 
 
 // Amateurs aren't given call signs of this form, with an X after the digit. The shelter can hear
 // the ridge but can't reach it, and nobody hears the marina.
-const stations: List<Station> = [
+const roster: List<Station> = [
   by_voice("KE7XOC", "County EOC", [1, 7]),
   by_voice("WA7XMH", "Mercy Hospital", [0, 2]),
   by_voice("KB7XRT", "Ridge Top", [1, 3, 7]),
@@ -24,34 +23,32 @@ const stations: List<Station> = [
   by_voice("KC7XAP", "Airfield", [0, 2, 6]),
 ]
 
-data Sample { origin: StationId, destination: StationId, urgency: Urgency, text: MessageText }
-
-const samples: List<Sample> = [
-  Sample {
+const samples: List<NewMessage> = [
+  NewMessage {
     origin: 6,
     destination: 0,
     urgency: :routine,
     text: "Pumps 1 and 2 are running on the generator.",
   },
-  Sample {
+  NewMessage {
     origin: 0,
     destination: 4,
     urgency: :welfare,
     text: "Is Edith Park at your shelter? Her son is asking.",
   },
-  Sample {
+  NewMessage {
     origin: 4,
     destination: 1,
     urgency: :emergency,
     text: "Man, 70, with chest pain. We need an ambulance.",
   },
-  Sample {
+  NewMessage {
     origin: 5,
     destination: 0,
     urgency: :priority,
     text: "Diesel is leaking from dock B. We need booms.",
   },
-  Sample {
+  NewMessage {
     origin: 1,
     destination: 7,
     urgency: :priority,
@@ -64,20 +61,8 @@ export mutation open(_: Staff, edit db: State, edit tx: Tx) -> Text {
   net_id = tx.new_id()
   details = NetDetails { name: "Practice: winter storm", frequency: "146.520 MHz simplex" }
   db.nets.insert(net_id, Net { details, opened_at: tx.now })
-  for id, station in stations { db.stations.insert((net_id, id), station) }
-  for position, sample in samples {
-    Sample { origin, destination, urgency, text } = sample
-    number = position + 1
-    db.messages.insert((net_id, number), Message {
-      number,
-      origin,
-      destination,
-      urgency,
-      logged_at: tx.now,
-    })
-
-    db.texts.insert((net_id, number), Private(net_id, text))
-  }
-
+  db.add_to_log(tx, net_id, :net, "The net opened, with made-up stations and messages.")
+  for station in roster { stations.add(edit db, tx, net_id, station) }
+  for sample in samples { _ = messages.add(edit db, tx, net_id, sample) }
   net_id
 }

@@ -7,6 +7,7 @@ import ./board
 import ./corrections
 import ./handoffs
 import ./hearing
+import ./logbook
 import ./messages
 import ./nets
 import ./people
@@ -29,6 +30,7 @@ pub fn add(edit router: backend.Router) {
   corrections.add_routes(edit router)
   handoffs.add_routes(edit router)
   hearing.add_routes(edit router)
+  logbook.add_routes(edit router)
   messages.add_routes(edit router)
   nets.add_routes(edit router)
   people.add_routes(edit router)

@@ -5,7 +5,7 @@ import server/private_rows { Private }
 import server/saved_state
 import server/store
 import ./message { Message, MessageText }
-import ./net { Net }
+import ./net { LogEntry, Net, Topic }
 import ./roles { Role }
 import ./station { Station }
 import ./traffic
@@ -36,6 +36,7 @@ pub type State {
   pub nets: store.Table<Text, Net> = store.Table(),  // by id
   pub stations: store.Table<InNet, Station, store.InMemory, StationIndexes> = store.Table(),
   pub messages: store.Table<InNet, Message> = store.Table(),
+  pub log: store.Table<InNet, LogEntry> = store.Table(),
 
   // Each has its message's key, and is owned by its net. Only `access.message_text` can read one.
   pub texts: store.Table<InNet, Private<MessageText>> = store.Table(),
@@ -49,9 +50,22 @@ pub fn State.messages_in(self, net_id: Str) -> List<Message> {
   @messages.all().under(net_id).values()
 }
 
-pub fn State.revise_message(edit self, net_id: Str, number: Int, take message: Message) {
+pub fn State.add_to_log(edit self, tx: saved_state.Tx, net_id: Str, topic: Topic, text: Str) {
+  line = @log.count_under(net_id) + 1
+  @log.insert((net_id, line), LogEntry { at: tx.now, author_id: tx.user_id, topic, text })
+}
+
+// Saves a changed message, and logs what happened to it, such as "was withdrawn".
+pub fn State.revise_message(
+  edit self,
+  tx: saved_state.Tx,
+  key: InNet,
+  take message: Message,
+  event: Str,
+) {
+  @add_to_log(tx, key.0, :messages, "Message {message.number} {event}.")
   message.revision += 1
-  @messages.put((net_id, number), message)
+  @messages.put(key, message)
 }
 
 pub const database = saved_state.Database<State>.new()
@@ -75,7 +89,7 @@ pub State is saved_state.Stored {
   // This runs after every change, and nothing is saved if a rule is broken. Each `proved require`
   // has the prover show that no mutation can break that rule. state.tests breaks each on purpose.
   fn rules(before: State, after: State, edit tx: saved_state.Tx) {
-    State { names, nets, stations, messages, texts } = after
+    State { names, nets, stations, messages, log, texts } = after
     is_controller = tx.role >= Role.controller.rank()
 
     only_own_name = names.all_changes(before.names, (member_id, _, _) => member_id == tx.user_id)
@@ -151,5 +165,15 @@ pub State is saved_state.Stored {
     kept_order =
       tx.keeps_rule("a handoff is heard, by the fewest hops, and in its turn", is_in_order)
     proved require kept_order
+
+    is_logged = messages.all_changes(before.messages, ((net_id, _), _, _) => {
+      log.count_under(net_id) > before.log.count_under(net_id)
+    })
+
+    kept_log = tx.keeps_rule(
+      "every change to a message is logged, and the log is never changed",
+      is_logged and log.all_old_rows(before.log, _ => false),
+    )
+    proved require kept_log
   }
 }

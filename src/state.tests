@@ -31,14 +31,22 @@ fn sample_state() -> State {
   sample.stations.insert(("drill", 2), Station { ..station_for("cy"), hears: [1] })
   sample.messages.insert(("drill", 1), cots)
   sample.texts.insert(("drill", 1), Private("drill", "Send cots"))
+  sample.log.insert(("drill", 1), LogEntry {
+    at: Moment.epoch(),
+    author_id: "cora",
+    topic: :net,
+    text: "Open.",
+  })
+
   sample
 }
 
 // Returns the rule that this edit of the sample breaks, or "" if there's none. Cora is a
 // controller, and anyone else is an operator.
-fn broken_by(user_id: Str, make_edit: fn(edit State)) -> Text {
+fn broken_by(user_id: Str, is_logged: Bool = true, make_edit: fn(edit State)) -> Text {
   (before, role) = (sample_state(), if user_id == "cora" { Role.controller } else { :operator })
   var after = copy before, tx = saved_state.fake_tx(user_id, Moment.epoch(), role.rank())
+  if is_logged { after.add_to_log(tx, "drill", :net, "Something happened.") }
   make_edit(edit after)
   saved_state.run_rules(before, after, edit tx)
   if tx.broken_rule is some(rule) { "{rule.text()}" } else { "" }
@@ -115,4 +123,14 @@ test "a handoff is heard, by the fewest hops, and in its turn" {
 test "an operator can't record a handoff" {
   expect broken_by("ann", db => db.messages.put(("drill", 1), after_hops([(0, 1)])))
     .contains("an operator")
+}
+
+test "every change to a message is logged, and the log is never changed" {
+  raised = Message { ..cots, urgency: :emergency }
+  expect broken_by("cora", db => db.messages.put(("drill", 1), raised)) == ""
+  expect broken_by("cora", is_logged: false, db => db.messages.put(("drill", 1), raised))
+    .contains("is logged")
+  expect broken_by("cora", db => db.log.remove(("drill", 1))).contains("never changed")
+  expect broken_by("cora", db => _ = db.log.update(("drill", 1), entry => { entry.text = "" }))
+    .contains("never changed")
 }

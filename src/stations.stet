@@ -1,6 +1,6 @@
 // Checking stations in to a net, and keeping their details.
 import calls { Edit }
-import server/backend { Staff, User }
+import server/backend { Staff, Tx, User }
 import ./access
 import ./account
 import ./state { State }
@@ -34,28 +34,42 @@ export query roster(db: State, net_id: Text) -> List<ListedStation> {
   listed
 }
 
-export mutation check_in(user: User, edit db: State, net_id: Text, details: StationDetails) {
+export mutation check_in(
+  user: User,
+  edit db: State,
+  edit tx: Tx,
+  net_id: Text,
+  details: StationDetails,
+) {
   access.check_open(db, net_id)
   if access.station_of(db, net_id, user.id) is some((_, own)) {
     fail calls.invalid("You've already checked in, as {own.call_sign()}.")
   }
 
-  add(edit db, net_id, Station { details: details.tidied(), operator_id: user.id })
+  add(edit db, tx, net_id, Station { details: details.tidied(), operator_id: user.id })
 }
 
 // This is for an operator who has a radio but can't reach the app.
-export mutation check_in_by_voice(_: Staff, edit db: State, net_id: Text, details: StationDetails) {
+export mutation check_in_by_voice(
+  _: Staff,
+  edit db: State,
+  edit tx: Tx,
+  net_id: Text,
+  details: StationDetails,
+) {
   access.check_open(db, net_id)
-  add(edit db, net_id, Station { details: details.tidied(), operator_id: none })
+  add(edit db, tx, net_id, Station { details: details.tidied(), operator_id: none })
 }
 
-fn add(edit db: State, net_id: Str, take station: Station) {
+pub fn add(edit db: State, tx: Tx, net_id: Str, take station: Station) {
   id = db.stations.count_under(net_id)
   if id >= max_stations {
     fail calls.invalid("This net is full, with {max_stations} stations.")
   }
 
   check_call_sign_is_free(db, net_id, station.call_sign())
+  manner = if station.operator_id is none { " by voice" } else { "" }
+  db.add_to_log(tx, net_id, :stations, "{station.call_sign()} checked in{manner}.")
   db.stations.insert((net_id, id), station)
 }
 
@@ -70,6 +84,7 @@ fn check_call_sign_is_free(db: State, net_id: Str, call_sign: Str) {
 export mutation update(
   user: User,
   edit db: State,
+  edit tx: Tx,
   net_id: Text,
   id: StationId,
   change: Edit<StationDetails>,
@@ -78,6 +93,7 @@ export mutation update(
   details = change.over(station.details).tidied()
   if details.call_sign != station.call_sign() {
     check_call_sign_is_free(db, net_id, details.call_sign)
+    db.add_to_log(tx, net_id, :stations, "{station.call_sign()} is now called {details.call_sign}.")
   }
 
   db.stations.put((net_id, id), Station { ..station, details })
@@ -87,11 +103,15 @@ export mutation update(
 export mutation set_on_air(
   user: User,
   edit db: State,
+  edit tx: Tx,
   net_id: Text,
   id: StationId,
   is_on_air: Bool,
 ) {
   station = access.station_to_work(db, user, net_id, id)
+  if is_on_air == station.is_on_air { return }
+  event = if is_on_air { "came back on the air" } else { "signed off" }
+  db.add_to_log(tx, net_id, :stations, "{station.call_sign()} {event}.")
   db.stations.put((net_id, id), Station { ..station, is_on_air })
 }
 
@@ -99,6 +119,7 @@ export mutation set_on_air(
 export mutation link(
   _: Staff,
   edit db: State,
+  edit tx: Tx,
   net_id: Text,
   id: StationId,
   change: Edit<Link>,
@@ -106,13 +127,25 @@ export mutation link(
   access.check_open(db, net_id)
   station = access.station(db, net_id, id)
   chosen = change.over(Link { operator_id: station.operator_id })
-  if chosen.operator_id is some(operator_id) {
-    name = db.names.get(operator_id) else fail calls.invalid("There's no such account.")
-    if access.station_of(db, net_id, operator_id) is some((other_id, other)) and other_id != id {
-      fail calls.invalid("{name} already works {other.call_sign()} in this net.")
-    }
+  if chosen.operator_id == station.operator_id { return chosen }
+
+  name = if chosen.operator_id is some(operator_id) {
+    free_operator(db, net_id, operator_id)
+  } else {
+    "no account"
   }
 
+  db.add_to_log(tx, net_id, :stations, "{station.call_sign()} is now linked to {name}.")
   db.stations.put((net_id, id), Station { ..station, operator_id: chosen.operator_id })
   chosen
+}
+
+// Returns the name of someone who has no station in this net yet.
+fn free_operator(db: State, net_id: Str, operator_id: Str) -> Text {
+  name = db.names.get(operator_id) else fail calls.invalid("There's no such account.")
+  if access.station_of(db, net_id, operator_id) is some((_, other)) {
+    fail calls.invalid("{name} already works {other.call_sign()} in this net.")
+  }
+
+  name
 }

@@ -4,6 +4,7 @@ import site
 import ./layout { Layout }
 import ./account_screen
 import ./board_screen
+import ./log_screen
 import ./message_screen
 import ./messages_screen
 import ./nets_screen

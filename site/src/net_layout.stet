@@ -26,15 +26,10 @@ pub view NetLayout(net_id: Text, children: view()) at "/nets/{net_id}" in Shell 
       }
     </header>
     <nav aria-label="This net">
-      <a href="/nets/{net_id}" aria-current={if @section == "" { "page" }}>
-        "Board"
-      </a>
-      <a href="/nets/{net_id}/messages" aria-current={if @section == "messages" { "page" }}>
-        "Messages"
-      </a>
-      <a href="/nets/{net_id}/stations" aria-current={if @section == "stations" { "page" }}>
-        "Stations"
-      </a>
+      <Tab href="/nets/{net_id}" is_current={@section == ""}>"Board"</Tab>
+      <Tab href="/nets/{net_id}/messages" is_current={@section == "messages"}>"Messages"</Tab>
+      <Tab href="/nets/{net_id}/stations" is_current={@section == "stations"}>"Stations"</Tab>
+      <Tab href="/nets/{net_id}/log" is_current={@section == "log"}>"Log"</Tab>
     </nav>
     children()
     if @is_logging {
@@ -46,6 +41,12 @@ pub view NetLayout(net_id: Text, children: view()) at "/nets/{net_id}" in Shell 
       />
     }
   </main>
+}
+
+view Tab(is_current: Bool, children: view(), ...a) {
+  <a aria-current={if is_current { "page" }} ...>
+    children()
+  </a>
 }
 
 pub view NetStatus(net: NetSummary) {

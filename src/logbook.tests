@@ -1,0 +1,60 @@
+import calls { Edit }
+import test_tabs { css }
+import server/scenarios { wait }
+import ./corrections { seen }
+import ./handoffs { pass }
+import ./main { play }
+import ./messages { start_drill }
+import ./stations { called }
+
+with scenarios
+
+test "the log tells the whole story, with the call signs that were used at the time" {
+  play(() => {
+    drill = start_drill()
+    (net, controller) = (drill.net, drill.controller)
+    drill.log(0, 2, :welfare)
+    for relay in [1, 2] { pass(drill, 1, to: relay) }
+    controller.send(Server.corrections.take_back(seen(drill, 1)))
+    controller.send(Server.corrections.set_urgency(seen(drill, 1), :priority))
+    controller.send(Server.corrections.withdraw(seen(drill, 1)))
+    _ = drill.bo.send(Server.stations.update(net, 1, Edit.of(called("K7B"), called("W7B"))))
+    for is_on_air in [false, false, true] {
+      drill.bo.send(Server.stations.set_on_air(net, 1, is_on_air))
+    }
+
+    expect drill.ann.send(Server.logbook.list(net)).map(it => "{it.author}: {it.text}") == [
+      "Admin: The net opened.",
+      "ann: K7A checked in.",
+      "bo: K7B checked in.",
+      "Admin: K7C checked in by voice.",
+      "Admin: K7D checked in by voice.",
+      "Admin: Message 1 was logged as welfare, from K7A for K7C.",
+      "Admin: Message 1 was passed from K7A to K7B.",
+      "Admin: Message 1 was delivered by K7B to K7C.",
+      "Admin: Message 1 was taken back from K7C to K7B.",
+      "Admin: Message 1 was changed from welfare to priority.",
+      "Admin: Message 1 was withdrawn.",
+      "bo: K7B is now called W7B.",
+      "bo: W7B signed off.",
+      "bo: W7B came back on the air.",
+    ]
+  })
+}
+
+test "the log's screen has the newest first, and can be downloaded" with test_tabs {
+  play(() => {
+    drill = start_drill()
+    wait(5m)
+    drill.log(0, 2)
+    tab = drill.bo.open_tab("/nets/{drill.net}/log")
+    expect tab.texts(css("tbody tr:first-child td"))
+      == ["Message 1 was logged as routine, from K7A for K7C.", "Mar 1, 2027, 9:05 AM", "Admin"]
+
+    tab.click("Download")
+    expect tab.downloads().size == 1
+    lines = drill.bo.send(Server.logbook.spreadsheet(drill.net)).lines().map(line => Text(line))
+    expect lines.size == 7 and lines[6].contains("2027-03-01T09:05:")
+    expect lines[6].contains(`"Message 1 was logged as routine, from K7A for K7C."`)
+  })
+}
