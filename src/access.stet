@@ -113,11 +113,14 @@ pub data Standing {
   may_check_in: Bool = false,
   may_work: List<StationId> = [],
   may_direct: Bool = false,
+  may_reopen: Bool = false,
 }
 
 pub fn standing(db: State, user: User, net_id: Str) -> Standing {
   own_station = station_of(db, net_id, user.id).map(((id, _)) => id)
-  if not net(db, net_id).is_open { return Standing { own_station } }
+  if not net(db, net_id).is_open {
+    return Standing { own_station, may_reopen: is_controller(user) }
+  }
 
   var worked = List<StationId>()
   for id, listed in roster(db, net_id) {

@@ -86,8 +86,9 @@ fn set_up_users(name: Str) -> Customer {
     staff: [copy admin, copy clerk],  // They may see every user's data.
     staff_only: [
       "/_calls/people/*", "/_calls/corrections/set_urgency", "/_calls/corrections/take_back",
-      "/_calls/handoffs/*", "/_calls/practice/open", "/_calls/nets/open",
-      "/_calls/stations/check_in_by_voice", "/_calls/stations/link",
+      "/_calls/handoffs/*", "/_calls/practice/open", "/_calls/nets/close", "/_calls/nets/open",
+      "/_calls/nets/reopen", "/_calls/nets/update", "/_calls/stations/check_in_by_voice",
+      "/_calls/stations/link",
     ],
     refused: [(signed_out, "/_calls/account/my_name"), (clerk, only_for_admins)],
     leavers: [(leaver, admin.new_call(Server.people.set_disabled(leaver_id, true)))],

@@ -24,7 +24,7 @@ test "the log tells the whole story, with the call signs that were used at the t
     }
 
     expect drill.ann.send(Server.logbook.list(net)).map(it => "{it.author}: {it.text}") == [
-      "Admin: The net opened.",
+      "Admin: The net opened on 146.520 MHz.",
       "ann: K7A checked in.",
       "bo: K7B checked in.",
       "Admin: K7C checked in by voice.",

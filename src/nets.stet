@@ -1,21 +1,47 @@
-// Listing nets and opening them.
+// Listing nets, and opening and closing them.
+import calls { Edit, Seen }
 import server/backend { Staff, Tx, User }
 import ./access
 import ./net { Net, NetDetails }
 import ./state { State }
 
-pub data NetSummary { key id: Text, details: NetDetails, opened_at: Moment, is_open: Bool }
+// What a controller is told before she closes a net.
+pub data Tally { net_id: Text, undelivered: Int }
 
-fn summary(id: Str, net: Net) -> NetSummary {
-  NetSummary { id, details: net.details, opened_at: net.opened_at, is_open: net.is_open }
+pub data NetSummary {
+  key id: Text,
+  details: NetDetails,
+  opened_at: Moment,
+  is_open: Bool,
+  station_count: Int,
+  message_count: Int,
+}
+
+pub data NetHeading { summary: NetSummary, tally: Tally }
+
+fn summary(db: State, id: Str, net: Net) -> NetSummary {
+  NetSummary {
+    id,
+    details: net.details,
+    opened_at: net.opened_at,
+    is_open: net.is_open,
+    station_count: db.stations.count_under(id),
+    message_count: db.messages.count_under(id),
+  }
+}
+
+fn tally(db: State, net_id: Str) -> Tally {
+  Tally { net_id, undelivered: access.messages(db, net_id).count(message => message.is_waiting()) }
 }
 
 // The newest comes first.
 export query list(db: State) -> List<NetSummary> {
-  access.nets(db).map(((id, net)) => summary(id, net))
+  access.nets(db).map(((id, net)) => summary(db, id, net))
 }
 
-export query one(db: State, id: Text) -> NetSummary { summary(id, access.net(db, id)) }
+export query one(db: State, id: Text) -> NetHeading {
+  NetHeading { summary: summary(db, id, access.net(db, id)), tally: tally(db, id) }
+}
 
 export query my_standing(user: User, db: State, id: Text) -> access.Standing {
   access.standing(db, user, id)
@@ -25,6 +51,50 @@ export query my_standing(user: User, db: State, id: Text) -> access.Standing {
 export mutation open(_: Staff, edit db: State, edit tx: Tx, details: NetDetails) -> Text {
   id = tx.new_id()
   db.nets.insert(id, Net { details, opened_at: tx.now })
-  db.add_to_log(tx, id, :net, "The net opened.")
+  db.add_to_log(tx, id, :net, "The net opened{on_frequency(details)}.")
   id
+}
+
+fn on_frequency(details: NetDetails) -> Text {
+  if details.frequency.is_blank() { "" } else { " on {details.frequency}" }
+}
+
+export mutation update(
+  _: Staff,
+  edit db: State,
+  edit tx: Tx,
+  id: Text,
+  change: Edit<NetDetails>,
+) -> NetDetails {
+  access.check_open(db, id)
+  net = access.net(db, id)
+  details = change.over(net.details)
+  if details != net.details {
+    db.add_to_log(tx, id, :net, "The net is now “{details.name}”{on_frequency(details)}.")
+    db.nets.put(id, Net { ..net, details })
+  }
+
+  details
+}
+
+export mutation close(_: Staff, edit db: State, edit tx: Tx, seen: Seen<Tally>) {
+  id = seen.value.net_id
+  net = access.net(db, id)
+  if not net.is_open { return }
+
+  current = tally(db, id)
+  seen.check_unchanged(
+    current,
+    message: "The net is still open, since its waiting messages changed while you decided.",
+  )
+  db.add_to_log(tx, id, :net, "The net closed, with {current.undelivered} undelivered.")
+  db.nets.put(id, Net { ..net, is_open: false })
+}
+
+export mutation reopen(_: Staff, edit db: State, edit tx: Tx, id: Text) {
+  net = access.net(db, id)
+  if net.is_open { return }
+
+  db.add_to_log(tx, id, :net, "The net reopened.")
+  db.nets.put(id, Net { ..net, is_open: true })
 }

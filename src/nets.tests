@@ -1,7 +1,12 @@
 import test_tabs { css, open_tab }
-import server/scenarios { TestClient, anonymous, becomes_true, kill, start }
+import server/scenarios { TestClient, anonymous, becomes_true, kill, start, wait }
 import ./account { join_by_form, joined, signed_in }
+import ./corrections { seen }
+import ./handoffs { pass }
+import ./hearing { tick }
 import ./main { play }
+import ./messages { start_drill }
+import ./stations { add_by_voice, called, check_in_as }
 
 pub fn open_net(controller: TestClient, name: Str = "Storm drill") -> Text {
   controller.send(Server.nets.open(NetDetails { name, frequency: "146.520 MHz" }))
@@ -42,5 +47,80 @@ test "an operator sees a net as soon as it's opened, newest first" with scenario
     desk.type("Name", "Storm drill")
     desk.click("Open the net")
     expect becomes_true(2s, () => ann.texts(css(".nets h2")) == ["Storm drill", "Flood drill"])
+  })
+}
+
+fn is_closed(attempt: fn() fails calls.CallError) -> Bool {
+  attempt() fails e and e.message.starts_with("This net has closed.")
+}
+
+test "a closed net refuses every change, until a controller reopens it" with scenarios {
+  play(() => {
+    drill = start_drill()
+    (net, controller, ann) = (drill.net, drill.controller, drill.ann)
+    drill.log(0, 3)
+    pass(drill, 1, to: 1)
+    closing = Server.nets.close(Seen.of(Tally { net_id: net, undelivered: 1 }))
+    expect ann.send(closing) fails e and e.kind is :forbidden
+    controller.send(closing)
+
+    expect is_closed(() => check_in_as(joined("cy"), net, "K7E"))
+    expect is_closed(() => add_by_voice(controller, net, "K7E"))
+    expect is_closed(() => tick(ann, net, listener: 0, speaker: 2))
+    expect is_closed(() => ann.send(Server.stations.set_on_air(net, 0, false)))
+    expect is_closed(
+      () => _ = ann.send(Server.stations.update(net, 0, Edit.of(called("K7A"), called("W7A"))))
+    )
+    expect is_closed(() => drill.log(0, 1))
+    expect is_closed(() => pass(drill, 1, to: 2))
+    expect is_closed(() => controller.send(Server.corrections.take_back(seen(drill, 1))))
+    expect is_closed(() => controller.send(Server.corrections.withdraw(seen(drill, 1))))
+    expect is_closed(
+      () => controller.send(Server.corrections.set_urgency(seen(drill, 1), :welfare))
+    )
+
+    expect ann.send(Server.nets.reopen(net)) fails e and e.kind is :forbidden
+    controller.send(Server.nets.reopen(net))
+    pass(drill, 1, to: 2)
+  })
+}
+
+test "a net isn't closed over a message that the controller wasn't told of"
+    with scenarios, test_tabs {
+  play(() => {
+    drill = start_drill()
+    for (origin, destination) in [(0, 1), (0, 3)] { drill.log(origin, destination) }
+    pass(drill, 1, to: 1)
+    (desk, radio) =
+      (drill.controller.open_tab("/nets/{drill.net}"), drill.ann.open_tab("/nets/{drill.net}"))
+    expect not radio.is_visible("Manage the net")
+    desk.click("Manage the net")
+    desk.click("Close the net")
+    expect desk.has_text(css("dialog"), "1 message hasn't been delivered.")
+    drill.log(3, 0, :emergency)
+    wait(2s)
+    desk.click("Close it")
+    expect desk.has_text(css("body"), "The net is still open")
+
+    for label in ["Manage the net", "Close the net", "Close it"] { desk.click(label) }
+    expect becomes_true(2s, () => radio.is_visible("1 delivered, and 2 undelivered."))
+    expect radio.texts(css(".queue a")) == ["#2"] and radio.count(css(".hop")) == 0
+    expect not radio.is_visible("Log a message") and not radio.is_visible("Reopen the net")
+    desk.click("Reopen the net")
+    expect becomes_true(2s, () => radio.is_visible("Log a message"))
+  })
+}
+
+test "a controller moves a net to another frequency" with scenarios, test_tabs {
+  play(() => {
+    drill = start_drill()
+    drill.log(0, 1)
+    desk = drill.controller.open_tab("/nets/{drill.net}")
+    desk.click("Manage the net")
+    desk.click("Edit the name or frequency")
+    desk.type("Frequency", "147.555 MHz")
+    desk.click("Save")
+    list = drill.ann.open_tab("/")
+    expect list.is_visible("147.555 MHz") and list.is_visible("4 stations, 1 message")
   })
 }

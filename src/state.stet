@@ -44,6 +44,8 @@ pub type State {
 
 pub State is store.Tables
 
+fn State.is_open(self, net_id: Str) -> Bool { @nets.get(net_id)?.is_open == true }
+
 pub fn State.roster(self, net_id: Str) -> List<Station> { @stations.all().under(net_id).values() }
 
 pub fn State.messages_in(self, net_id: Str) -> List<Message> {
@@ -175,5 +177,15 @@ pub State is saved_state.Stored {
       is_logged and log.all_old_rows(before.log, _ => false),
     )
     proved require kept_log
+
+    is_frozen = stations.all_changes(before.stations, ((net_id, _), _, _) => after.is_open(net_id))
+      and messages.all_changes(before.messages, ((net_id, _), _, _) => after.is_open(net_id))
+      and nets.all_changes(
+        before.nets,
+        (_, old_net, net) => old_net?.is_open != false or net?.is_open == true,
+      )
+
+    kept_closed = tx.keeps_rule("nothing in a closed net changes until it's reopened", is_frozen)
+    proved require kept_closed
   }
 }

@@ -38,6 +38,7 @@ fn sample_state() -> State {
     text: "Open.",
   })
 
+  sample.nets.insert("closed", Net { ..drill, is_open: false })
   sample
 }
 
@@ -133,4 +134,16 @@ test "every change to a message is logged, and the log is never changed" {
   expect broken_by("cora", db => db.log.remove(("drill", 1))).contains("never changed")
   expect broken_by("cora", db => _ = db.log.update(("drill", 1), entry => { entry.text = "" }))
     .contains("never changed")
+}
+
+test "nothing in a closed net changes until it's reopened" {
+  renamed = Net { ..drill, details: NetDetails { name: "New", frequency: "" }, is_open: false }
+  expect broken_by("cora", db => db.nets.put("closed", drill)) == ""
+  expect broken_by("cora", db => db.nets.put("closed", renamed)).contains("closed net")
+  expect broken_by("cora", db => db.stations.put(("closed", 0), station_for("di")))
+    .contains("closed net")
+  expect broken_by("cora", db => {
+    db.nets.put("drill", Net { ..drill, is_open: false })
+    db.messages.put(("drill", 1), Message { ..cots, urgency: :emergency })
+  }).contains("closed net")
 }

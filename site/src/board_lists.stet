@@ -5,11 +5,17 @@ import ../../src/board { Board }
 import ../../src/listing { ListedMessage }
 import ./message_parts { RouteLine, UrgencyBadge }
 
-pub view BoardLists(net_id: Str, board: Board) {
-  // The first in the queue is in the prompt, above these.
-  if board.queue.size > 1 {
-    <Group title="After that" count={board.queue.size - 1} class="queue">
-      for queued in board.queue[1..] key queued.message.number {
+pub view BoardLists(net_id: Str, board: Board, is_open: Bool) {
+  // While the net is open, the first in the queue is in the prompt.
+  prompted = if is_open { 1 } else { 0 }
+
+  if board.queue.size > prompted {
+    <Group
+      title={if is_open { "After that" } else { "Left waiting" }}
+      count={board.queue.size - prompted}
+      class="queue"
+    >
+      for queued in board.queue[prompted..] key queued.message.number {
         <Row net_id={net_id} message={queued.message}><RouteLine route={queued.route}/></Row>
       }
     </Group>

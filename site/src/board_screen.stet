@@ -15,13 +15,17 @@ view BoardScreen(net_id: Text) at "/nets/{net_id}" in NetLayout {
   live roster = await Server.stations.roster(net_id)
   live standing = await Server.nets.my_standing(net_id)
   live traffic = await Server.board.of(net_id)
+  live heading = await Server.nets.one(net_id)
+  live is_open = @heading.summary.is_open
   live undelivered =
     @traffic.queue.map(it => copy it.message) + @traffic.stranded.map(it => copy it.message)
 
   <div class="halves board" class.directing={@standing.may_direct}>
     <div class="column">
-      <div class="first"><Prompt net_id={net_id} board={@traffic} standing={@standing}/></div>
-      <BoardLists net_id={net_id} board={@traffic}/>
+      <div class="first">
+        <Prompt net_id={net_id} board={@traffic} standing={@standing} is_open={@is_open}/>
+      </div>
+      <BoardLists net_id={net_id} board={@traffic} is_open={@is_open}/>
     </div>
     <div class="column">
       <OwnStation net_id={net_id} roster={@roster} standing={@standing}/>
@@ -29,7 +33,7 @@ view BoardScreen(net_id: Text) at "/nets/{net_id}" in NetLayout {
         net_id={net_id}
         roster={@roster}
         undelivered={@undelivered}
-        route={@traffic.queue.first()?.route else []}
+        route={if @is_open and @traffic.queue.first() is some(next) { next.route } else { [] }}
       />
     </div>
   </div>

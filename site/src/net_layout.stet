@@ -5,9 +5,11 @@ import ../../src/nets { NetSummary }
 import ../../src/stations
 import ./layout { Shell }
 import ./message_form { LogMessageDialog }
+import ./net_menu { NetMenu }
 
 pub view NetLayout(net_id: Text, children: view()) at "/nets/{net_id}" in Shell {
-  live net = await Server.nets.one(net_id)
+  live heading = await Server.nets.one(net_id)
+  live net = @heading.summary
   live roster = await Server.stations.roster(net_id)
   live standing = await Server.nets.my_standing(net_id)
   live section = router.segments().get(2) else ""
@@ -19,11 +21,17 @@ pub view NetLayout(net_id: Text, children: view()) at "/nets/{net_id}" in Shell 
       <h1>{@net.details.name}</h1>
       <span class="frequency">{@net.details.frequency}</span>
       <NetStatus net={@net}/>
-      if not @standing.may_work.is_empty() {
-        <button class="end" on.click={@is_logging = true}>
-          <Icon name={icons.plus}/>"Log a message"
-        </button>
-      }
+      <div class="row end">
+        if not @standing.may_work.is_empty() {
+          <button on.click={@is_logging = true}>
+            <Icon name={icons.plus}/>"Log a message"
+          </button>
+        }
+        if @standing.may_direct { <NetMenu net={@net} tally={@heading.tally}/> }
+        if @standing.may_reopen {
+          <button on.click={await Server.nets.reopen(net_id)}>"Reopen the net"</button>
+        }
+      </div>
     </header>
     <nav aria-label="This net">
       <Tab href="/nets/{net_id}" is_current={@section == ""}>"Board"</Tab>

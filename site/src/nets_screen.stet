@@ -50,6 +50,9 @@ view NetCard(net: NetSummary) {
   <li class="card">
     <h2><a href="/nets/{net.id}">{net.details.name}</a></h2>
     <p class="frequency">{net.details.frequency}</p>
+    <p>
+      "{net.station_count.with_noun("station", "stations")}, {net.message_count.with_noun("message", "messages")}"
+    </p>
     <p class="row muted">
       <NetStatus net={net}/>
       "Opened {locale.date_time(net.opened_at)}"

@@ -5,10 +5,15 @@ import ../../src/board { Board, Queued }
 import ./hop_buttons { HopButtons }
 import ./message_parts { RouteLine, UrgencyBadge }
 
-pub view Prompt(net_id: Str, board: Board, standing: Standing) {
+pub view Prompt(net_id: Str, board: Board, standing: Standing, is_open: Bool) {
   <section class="prompt dark" aria-label="Next to pass">
     <div class="stack" aria-live="polite">
-      if board.queue.first() is some(next) {
+      if not is_open {
+        <h2>"Net closed"</h2>
+        <p class="idle">
+          "{board.delivered_count} delivered, and {board.queue.size + board.stranded.size} undelivered."
+        </p>
+      } else if board.queue.first() is some(next) {
         <NextHop net_id={net_id} next={next} own_station={standing.own_station}/>
       } else if board.stranded.is_empty() {
         <h2>"Nothing to pass"</h2>
