@@ -1,5 +1,6 @@
 import test_tabs { css }
 import server/scenarios { wait }
+import ./handoffs { pass }
 import ./hearing { ends_of, tick }
 import ./main { play }
 import ./messages { start_drill }
@@ -82,5 +83,24 @@ test "the board says why a message has no route" {
       wait(2s)
       expect tab.texts(css(".reason")) == [reason]
     }
+  })
+}
+
+test "an operator sees what they hold, and is warned before signing off with it" {
+  play(() => {
+    drill = start_drill()
+    for (origin, destination) in [(0, 3), (0, 1), (0, 2)] { drill.log(origin, destination) }
+    tab = drill.bo.open_tab("/nets/{drill.net}")
+    expect tab.is_visible("Holding no messages")
+    for number in [1, 2] { pass(drill, number, to: 1) }
+    wait(2s)
+    expect tab.texts(css(".holdings a")) == ["#1 Routine for K7D"]
+
+    tab.click("Sign off")
+    expect tab.has_text(css("dialog"), "K7B still holds 1 message,")
+    tab.click("Sign off anyway")
+    expect tab.texts(css(".reason")) == ["K7B has signed off.", "No station on the air hears K7A."]
+    tab.click("Details")
+    expect tab.texts(css(".holdings a")) == ["#1 Routine for K7D"]
   })
 }

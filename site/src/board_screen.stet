@@ -1,10 +1,11 @@
 // The screen that everyone keeps open during a net.
 import ../../src/access { Standing }
-import ../../src/board
+import ../../src/board { Board }
 import ../../src/nets
 import ../../src/stations { ListedStation }
 import ./board_lists { BoardLists }
 import ./hearing_ticks { HearingTicks }
+import ./holdings { Holdings }
 import ./net_layout { NetLayout }
 import ./net_map { NetMap }
 import ./prompt { Prompt }
@@ -17,8 +18,7 @@ view BoardScreen(net_id: Text) at "/nets/{net_id}" in NetLayout {
   live traffic = await Server.board.of(net_id)
   live heading = await Server.nets.one(net_id)
   live is_open = @heading.summary.is_open
-  live undelivered =
-    @traffic.queue.map(it => copy it.message) + @traffic.stranded.map(it => copy it.message)
+  live undelivered = holdings.undelivered(@traffic)
 
   <div class="halves board" class.directing={@standing.may_direct}>
     <div class="column">
@@ -28,7 +28,7 @@ view BoardScreen(net_id: Text) at "/nets/{net_id}" in NetLayout {
       <BoardLists net_id={net_id} board={@traffic} is_open={@is_open}/>
     </div>
     <div class="column">
-      <OwnStation net_id={net_id} roster={@roster} standing={@standing}/>
+      <OwnStation net_id={net_id} roster={@roster} standing={@standing} traffic={@traffic}/>
       <NetMap
         net_id={net_id}
         roster={@roster}
@@ -39,18 +39,20 @@ view BoardScreen(net_id: Text) at "/nets/{net_id}" in NetLayout {
   </div>
 }
 
-view OwnStation(net_id: Str, roster: [ListedStation], standing: Standing) {
+view OwnStation(net_id: Str, roster: [ListedStation], standing: Standing, traffic: Board) {
   live own = roster.first_where(station => some(station.id) == standing.own_station)
 
   if @own is some(station) and standing.may_work.has(station.id) {
+    held = holdings.held_by(traffic, station.id)
     <section class="card stack own" aria-label="Your station">
       <header class="row">
         <StationHeading station={station}/>
         <div class="row end">
           <a class="button ghost" href="/nets/{net_id}/stations/{station.id}">"Details"</a>
-          <OnAirButton net_id={net_id} station={station}/>
+          <OnAirButton net_id={net_id} station={station} held_count={held.size}/>
         </div>
       </header>
+      <Holdings net_id={net_id} held={held}/>
       <HearingTicks net_id={net_id} listener={station} roster={roster} may_tick={true}/>
     </section>
   } else if standing.may_check_in {

@@ -41,11 +41,26 @@ pub view VoiceCheckInForm(net_id: Str) {
   </form>
 }
 
-pub view OnAirButton(net_id: Str, station: ListedStation) {
-  <button on.click={await Server.stations.set_on_air(net_id, station.id, not station.is_on_air)}>
-    <Icon name={icons.power}/>
-    if station.is_on_air { "Sign off" } else { "Back on the air" }
-  </button>
+pub view OnAirButton(net_id: Str, station: ListedStation, held_count: Int) {
+  action sign_off() {
+    skip if running
+
+    held = held_count.with_noun("message", "messages")
+    effect =
+      "{station.details.call_sign} still holds {held}, which can't move until it's back on the air."
+    if held_count == 0
+        or await dialog.confirm("Sign off?", detail: effect, accept: "Sign off anyway") {
+      await Server.stations.set_on_air(net_id, station.id, false)
+    }
+  }
+
+  if station.is_on_air {
+    <button on.click={sign_off()}><Icon name={icons.power}/>"Sign off"</button>
+  } else {
+    <button class="primary" on.click={await Server.stations.set_on_air(net_id, station.id, true)}>
+      "Back on the air"
+    </button>
+  }
 }
 
 pub view EditStationDialog(net_id: Str, station: ListedStation, on.close) {

@@ -1,7 +1,9 @@
 // One station, with the controls for whoever may work it.
+import ../../src/board
 import ../../src/nets
 import ../../src/stations { ListedStation }
 import ./hearing_ticks { HearingTicks }
+import ./holdings { Holdings }
 import ./net_layout { NetLayout }
 import ./net_map { NetMap }
 import ./station_forms { EditStationDialog, LinkDialog, OnAirButton }
@@ -9,17 +11,25 @@ import ./station_forms { EditStationDialog, LinkDialog, OnAirButton }
 view StationScreen(net_id: Text, id: Int) at "/nets/{net_id}/stations/{id}" in NetLayout {
   live roster = await Server.stations.roster(net_id)
   live standing = await Server.nets.my_standing(net_id)
+  live traffic = await Server.board.of(net_id)
+  live held = holdings.held_by(@traffic, id)
 
   if @roster.get(id) is some(station) {
     <title>{station.details.call_sign}</title>
     <header class="row">
       <StationHeading station={station}/>
       if @standing.may_work.has(id) {
-        <StationButtons net_id={net_id} station={station} may_link={@standing.may_direct}/>
+        <StationButtons
+          net_id={net_id}
+          station={station}
+          held_count={@held.size}
+          may_link={@standing.may_direct}
+        />
       }
     </header>
     <div class="halves">
-      <section class="card">
+      <section class="card stack">
+        <Holdings net_id={net_id} held={@held}/>
         <HearingTicks
           net_id={net_id}
           listener={station}
@@ -27,7 +37,12 @@ view StationScreen(net_id: Text, id: Int) at "/nets/{net_id}/stations/{id}" in N
           may_tick={@standing.may_work.has(id)}
         />
       </section>
-      <NetMap net_id={net_id} roster={@roster} featured={id}/>
+      <NetMap
+        net_id={net_id}
+        roster={@roster}
+        undelivered={holdings.undelivered(@traffic)}
+        featured={id}
+      />
     </div>
   } else {
     <p class="empty">"This net has no such station."</p>
@@ -46,7 +61,7 @@ pub view StationHeading(station: ListedStation) {
   </hgroup>
 }
 
-view StationButtons(net_id: Str, station: ListedStation, may_link: Bool) {
+view StationButtons(net_id: Str, station: ListedStation, held_count: Int, may_link: Bool) {
   var is_editing = false
   var is_linking = false
 
@@ -55,7 +70,7 @@ view StationButtons(net_id: Str, station: ListedStation, may_link: Bool) {
     if may_link {
       <button class="ghost" on.click={@is_linking = true}>"Link an account"</button>
     }
-    <OnAirButton net_id={net_id} station={station}/>
+    <OnAirButton net_id={net_id} station={station} held_count={held_count}/>
   </div>
   if @is_editing {
     <EditStationDialog

@@ -1,0 +1,30 @@
+// The messages that a station has yet to pass on.
+import ../../src/board { Board }
+import ../../src/listing { ListedMessage }
+
+// Those with a route come first, in the queue's order.
+pub fn undelivered(traffic: Board) -> List<ListedMessage> {
+  traffic.queue.map(it => copy it.message) + traffic.stranded.map(it => copy it.message)
+}
+
+pub fn held_by(traffic: Board, station_id: Int) -> List<ListedMessage> {
+  undelivered(traffic).filter(message => message.holder.id == station_id)
+}
+
+pub view Holdings(net_id: Str, held: [ListedMessage]) {
+  <div class="row holdings">
+    if held.is_empty() {
+      <span class="muted">"Holding no messages"</span>
+    } else {
+      <strong>"Holding"</strong>
+    }
+    for message in held {
+      <a
+        class="urgency urgency-{message.urgency.name}"
+        href="/nets/{net_id}/messages/{message.number}"
+      >
+        "#{message.number} {message.urgency.label} for {message.destination.call_sign}"
+      </a>
+    }
+  </div>
+}
