@@ -62,7 +62,15 @@ export mutation open(_: Staff, edit db: State, edit tx: Tx) -> Text {
   details = NetDetails { name: "Practice: winter storm", frequency: "146.520 MHz simplex" }
   db.nets.insert(net_id, Net { details, opened_at: tx.now })
   db.add_to_log(tx, net_id, :net, "The net opened, with made-up stations and messages.")
-  for station in roster { stations.add(edit db, tx, net_id, station) }
-  for sample in samples { _ = messages.add(edit db, tx, net_id, sample) }
+  for station in roster {
+    invariant db.log.count_under(net_id) > old db.log.count_under(net_id)
+    stations.add(edit db, tx, net_id, station)
+  }
+
+  for sample in samples {
+    invariant db.log.count_under(net_id) > old db.log.count_under(net_id)
+    _ = messages.add(edit db, tx, net_id, sample)
+  }
+
   net_id
 }

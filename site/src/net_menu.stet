@@ -31,6 +31,7 @@ action close(tally: Tally) {
 
   effect = "{left} Nothing in the net can change until it's reopened."
   if await dialog.confirm("Close the net?", detail: effect, accept: "Close it") {
+    // allow(unchecked-edit): This is the tally that the question has just shown.
     await Server.nets.close(Seen.of(tally))
   }
 }
