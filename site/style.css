@@ -23,13 +23,14 @@ fieldset[name=code] { display: contents }
 .call-field { font-family: var(--font-call); text-transform: uppercase }
 
 .net h2 { font-size: 1.05rem }
-.subject { min-width: 0; overflow-wrap: anywhere }
+.card > header { margin: 0 }
+.subject { flex: 1 1 7rem; min-width: 0; overflow-wrap: anywhere }
 .subject h2 { display: flex; flex-wrap: wrap; align-items: center; gap: 0.25rem 0.6rem; font-size: 1.4rem }
 
 /* The button lines up with the fields, and stays there when a message appears under one. */
 .one-line { display: flex; flex-wrap: wrap; align-items: start; gap: 0.75rem }
 .one-line > div { flex: 1 1 8rem; max-width: 20rem }
-.one-line > button { margin-top: 1.65rem }
+.one-line > button { margin-top: 1.6rem }
 
 .halves { display: grid; grid-template-columns: repeat(auto-fit, minmax(min(27rem, 100%), 1fr)); gap: 1.25rem; align-items: start }
 .halves > * { min-width: 0 }

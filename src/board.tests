@@ -1,10 +1,12 @@
+import calls { Edit }
 import test_tabs { css }
 import server/scenarios { wait }
 import ./handoffs { pass }
 import ./hearing { ends_of, tick }
 import ./main { play }
 import ./messages { start_drill }
-import ./stations
+import ./station { StationDetails }
+import ./stations { called }
 
 with scenarios, test_tabs
 
@@ -102,5 +104,24 @@ test "an operator sees what they hold, and is warned before signing off with it"
     expect tab.texts(css(".reason")) == ["K7B has signed off.", "No station on the air hears K7A."]
     tab.click("Details")
     expect tab.texts(css(".holdings a")) == ["#1 Routine for K7D"]
+  })
+}
+
+test "every screen fits a phone, even with the longest names" {
+  set_time_limit(2m)
+  play(() => {
+    drill = start_drill()
+    long = StationDetails { call_sign: "VE3/WW7WWW/P", location: "W".repeat(40) }
+    _ = drill.ann.send(Server.stations.update(drill.net, 0, Edit.of(called("K7A"), long)))
+    for (origin, destination) in [(0, 3), (0, 3), (3, 0)] {
+      drill.log(origin, destination, :emergency)
+    }
+
+    tab = drill.ann.open_tab("/")
+    tab.resize(360, 700)
+    for screen in ["", "/messages", "/messages/1", "/stations", "/stations/0", "/log"] {
+      tab.visit("/nets/{drill.net}{screen}")
+      expect not tab.overflows_horizontally(css("html"))
+    }
   })
 }

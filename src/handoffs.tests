@@ -103,6 +103,7 @@ test "a controller follows the prompt until every message is delivered" with tes
       wait(1m)
     }
 
+    expect radio.texts(css(".delivered small")) == ["Took 3m", "Took 2m"]
     expect radio.is_visible("No message is waiting.") and radio.count(css(".map .held")) == 0
     expect radio.texts(css(".delivered .where"))
       == ["Reached K7A at 9:03 AM", "Reached K7D at 9:02 AM"]

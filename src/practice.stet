@@ -64,11 +64,13 @@ export mutation open(_: Staff, edit db: State, edit tx: Tx) -> Text {
   db.add_to_log(tx, net_id, :net, "The net opened, with made-up stations and messages.")
   for station in roster {
     invariant db.log.count_under(net_id) > old db.log.count_under(net_id)
+
     stations.add(edit db, tx, net_id, station)
   }
 
   for sample in samples {
     invariant db.log.count_under(net_id) > old db.log.count_under(net_id)
+
     _ = messages.add(edit db, tx, net_id, sample)
   }
 

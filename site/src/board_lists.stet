@@ -62,6 +62,12 @@ view Row(net_id: Str, message: ListedMessage, children: view()) {
     <a href="/nets/{net_id}/messages/{message.number}">"#{message.number}"</a>
     <UrgencyBadge urgency={message.urgency}/>
     <div class="where">children()</div>
-    <small><RelativeTime at={message.logged_at} is_past={true}/></small>
+    <small>
+      if message.holder == message.destination {
+        "Took {locale.duration(message.last_moved_at - message.logged_at)}"
+      } else {
+        <RelativeTime at={message.logged_at} is_past={true}/>
+      }
+    </small>
   </li>
 }

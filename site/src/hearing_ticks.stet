@@ -8,8 +8,8 @@ pub view HearingTicks(
   roster: [ListedStation],
   may_tick: Bool,
 ) {
-  live others =
-    roster.filter(other => other.id != listener.id).sorted_by(other => other.details.call_sign[..])
+  // These stay in the order of checking in, so that a newcomer moves no box from under a finger.
+  live others = roster.filter(other => other.id != listener.id)
 
   <fieldset disabled={not may_tick}>
     <legend>"{listener.details.call_sign} can hear"</legend>

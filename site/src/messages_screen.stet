@@ -53,12 +53,12 @@ view MessagesScreen(net_id: Text) at "/nets/{net_id}/messages" in NetLayout {
     Urgency.all.map(it => data_table.FilterOption { value: it.name, label: it.label })
   live columns = [
     data_table.column("number", "Number", width: 110),
-    data_table.column("urgency", "Urgency", options: @urgencies),
-    data_table.column("origin", "From", cell_class: "call"),
-    data_table.column("destination", "For", cell_class: "call"),
-    data_table.column("holder", "Now at", cell_class: "call"),
+    data_table.column("urgency", "Urgency", options: @urgencies, cell_class: "card-top"),
+    data_table.column("origin", "From"),
+    data_table.column("destination", "For"),
+    data_table.column("holder", "Now at"),
     data_table.column("status", "Status", filter: true),
-    data_table.column("logged_at", "Logged"),
+    data_table.column("logged_at", "Logged", cell_class: "wide-only"),
   ]
   live rows = @all_messages.map(message_row)
   live table = data_table.table(@rows, row => "{row.number}", @columns, default_sort: "-number")
@@ -71,6 +71,9 @@ view MessagesScreen(net_id: Text) at "/nets/{net_id}/messages" in NetLayout {
         </a>
         "urgency" => <UrgencyBadge urgency={row.urgency}/>
         "status" => <span class="status {tone_of(row.status)}">{row.status}</span>
+        "origin" | "destination" | "holder" => <span class="call">
+          {@table.cell_text(row, field)}
+        </span>
         "logged_at" => "{locale.moment_time(row.logged_at)}"
         else => "{@table.cell_text(row, field)}"
       }

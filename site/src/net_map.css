@@ -21,6 +21,14 @@ text.call { fill: var(--foreground); font-size: 16px }
 .hop { stroke: var(--route); stroke-width: 2.5; marker-end: url(#route-arrow) }
 .hop.next { stroke-width: 5 }
 #route-arrow { fill: var(--route) }
-.holding circle { fill: var(--urgency); stroke: var(--urgency) }
+.holding circle { fill: var(--urgency); stroke: var(--urgency); stroke-dasharray: none }
 .held { fill: var(--on-urgency); font-size: 15px; font-weight: 700 }
 .key { box-sizing: border-box; width: 1.1rem; border-radius: 50%; background: var(--wire); color: var(--card); font-size: 0.7rem; font-weight: 700; line-height: 1.1rem; text-align: center }
+
+/* On a phone the whole drawing shrinks, so it drops the locations to make room for larger call signs. */
+@media (max-width: 34rem) {
+  .frame { margin-inline: -1rem }
+  .map { box-sizing: content-box; padding-bottom: 2.25rem }
+  text.call { font-size: 21px; translate: 0 8px }
+  .location { display: none }
+}

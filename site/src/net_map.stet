@@ -51,7 +51,7 @@ pub view NetMap(
     if roster.is_empty() {
       <p class="empty">"Stations will be drawn here as they check in."</p>
     } else {
-      <Zoomable label="Map of the net">
+      <Zoomable label="Map of the net" class="frame">
         <svg class="map" viewBox="{@corner.x} {@corner.y} {-2.0 * @corner.x} {-2.0 * @corner.y}">
           <Arrowheads/>
           for wire in @all_wires key (wire.speaker, wire.listener) {

@@ -47,15 +47,18 @@ view NetsScreen() at "/" in Shell {
 }
 
 view NetCard(net: NetSummary) {
+  live stations = net.station_count.with_noun("station", "stations")
+  live messages = net.message_count.with_noun("message", "messages")
+
   <li class="card">
     <h2><a href="/nets/{net.id}">{net.details.name}</a></h2>
-    <p class="frequency">{net.details.frequency}</p>
-    <p>
-      "{net.station_count.with_noun("station", "stations")}, {net.message_count.with_noun("message", "messages")}"
+    <p class="row">
+      <span class="frequency">{net.details.frequency}</span>
+      <span class="end"><NetStatus net={net}/></span>
     </p>
     <p class="row muted">
-      <NetStatus net={net}/>
-      "Opened {locale.date_time(net.opened_at)}"
+      <span>"{@stations}, {@messages}"</span>
+      <span class="end">{locale.date_time(net.opened_at)}</span>
     </p>
   </li>
 }

@@ -58,7 +58,10 @@ view StationsScreen(net_id: Text) at "/nets/{net_id}/stations" in NetLayout {
   live table = data_table.table(@rows, row => "{row.id}", @columns)
 
   if @standing.may_direct {
-    <section class="card"><VoiceCheckInForm net_id={net_id}/></section>
+    <section class="card stack">
+      <h2>"Add a station that called in by radio"</h2>
+      <VoiceCheckInForm net_id={net_id}/>
+    </section>
   }
   <DataTable table={@table} label="Stations" empty="Nobody has checked in yet.">
     view cell(row, field) {
