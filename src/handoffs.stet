@@ -11,8 +11,8 @@ import ./traffic { Objection }
 pub data Hop { from: Position, receiver: StationId }
 
 // Changes are saved one at a time. So if two controllers record a hop at once, the second finds
-// that the message is no longer where she saw it.
-export mutation record(_: Staff, edit db: State, edit tx: Tx, seen: Seen<Hop>) {
+// that the message is no longer where she saw it. This returns its new position, for Undo.
+export mutation record(_: Staff, edit db: State, edit tx: Tx, seen: Seen<Hop>) -> Position {
   Hop { from, receiver } = seen.value
   access.check_open(db, from.net_id)
   _ = access.station(db, from.net_id, receiver)
@@ -32,6 +32,7 @@ export mutation record(_: Staff, edit db: State, edit tx: Tx, seen: Seen<Hop>) {
   verb = if message.is_delivered() { "delivered by" } else { "passed from" }
   event = "was {verb} {roster[from.holder].call_sign()} to {roster[receiver].call_sign()}"
   db.revise_message(tx, from.key(), message, event)
+  listing.position(from.net_id, access.message(db, from.net_id, from.number))
 }
 
 fn in_words(objection: Objection, holder: Station, receiver: Station) -> Text {

@@ -15,7 +15,7 @@ pub fn hop(drill: Drill, number: Int, to: Int) -> Seen<Hop> {
 }
 
 pub fn pass(drill: Drill, number: Int, to: Int) {
-  drill.controller.send(Server.handoffs.record(hop(drill, number, to)))
+  _ = drill.controller.send(Server.handoffs.record(hop(drill, number, to)))
 }
 
 // The stations that have been passed the message, in order.
@@ -79,7 +79,7 @@ test "a handoff is saved once, even if the server crashes or its disk fails" {
     recording = Server.handoffs.record(hop(drill, 1, to: 1))
     same_call = drill.controller.with_header("idempotency-key", "first-hop")
     _ = simulate(() => same_call.post_call(recording))
-    same_call.send(recording)
+    _ = same_call.send(recording)
     kill()
     start([])
     expect receivers(drill, 1) == ["K7B"] and drill.message(1).holder.call_sign == "K7B"
@@ -172,5 +172,30 @@ test "a hop that isn't heard is unticked, and the message is rerouted" with test
     expect desk.texts(css(".remaining")) == ["2 hops to go: K7A → K7B → K7C"]
     desk.click("Undo")
     expect desk.texts(css(".hop .call")) == ["K7A", "K7C"]
+  })
+}
+
+test "Undo takes back the last handoff, unless the message has moved on since" with test_tabs {
+  play(() => {
+    drill = start_drill()
+    drill.log(0, 2)
+    desk = drill.controller.open_tab("/nets/{drill.net}")
+    for _ in 0..2 {
+      desk.click("Record handoff")
+      wait(2s)
+    }
+
+    expect desk.is_visible("Message 1 delivered to K7C.")
+      and not desk.is_visible("Message 1 passed to K7B.")
+    desk.click("Undo")
+    expect receivers(drill, 1) == ["K7B"] and desk.texts(css(".hop .call")) == ["K7B", "K7C"]
+
+    drill.log(0, 3, :priority)
+    desk.reload()
+    desk.click("Record handoff")
+    expect desk.is_visible("Message 2 passed to K7B.")
+    pass(drill, 2, to: 2)
+    desk.click("Undo")
+    expect receivers(drill, 2) == ["K7B", "K7C"] and desk.has_text(css("body"), "is now at K7C.")
   })
 }

@@ -1,11 +1,12 @@
 // The controller's two answers to a prompt.
-import calls
+import calls { Seen }
 import icons { Icon }
 import widgets/toasts
 import ../../src/board { Queued }
+import ../../src/corrections
 import ../../src/handoffs { Hop }
 import ../../src/hearing { Path }
-import ../../src/listing { Stop }
+import ../../src/listing { Position, Stop }
 
 pub view HopButtons(net_id: Str, next: Queued) {
   // If someone else changes the prompt, the next press is stopped. It may have been meant for the
@@ -13,7 +14,15 @@ pub view HopButtons(net_id: Str, next: Queued) {
   live decision = calls.deciding_on(Hop { from: next.message.position, receiver: next.route[1].id })
 
   <div class="row">
-    <button class="record" on.click={await Server.handoffs.record(@decision.seen)}>
+    <button
+      class="record"
+      on.click={
+        verb = if next.route.size == 2 { "delivered" } else { "passed" }
+        done = "Message {next.message.number} {verb} to {next.route[1].call_sign}."
+        position = await Server.handoffs.record(@decision.seen)
+        offer_undo(done, position)
+      }
+    >
       <Icon name={icons.check}/>
       "Record handoff"
     </button>
@@ -24,7 +33,18 @@ pub view HopButtons(net_id: Str, next: Queued) {
   </div>
 }
 
-// This is outside the view, so that Undo is still offered if there's then nothing to prompt.
+// These actions are outside the view, so that Undo is still offered if there's then nothing to
+// prompt.
+
+action offer_undo(done: Text, position: Position) {
+  restart if running
+
+  if await toasts.show_with_button(done, "Undo", kind: :success) {
+    // allow(unchecked-edit): This is where the handoff left the message, and no refresh changes it.
+    await Server.corrections.take_back(Seen.of(position))
+  }
+}
+
 action untick(net_id: Text, sender: Stop, receiver: Stop) {
   overlap if running
 

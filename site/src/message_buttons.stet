@@ -21,7 +21,7 @@ pub view RelayButtons(detail: MessageDetail) {
 view RelayButton(from: Position, relay: Stop) {
   live decision = calls.deciding_on(Hop { from, receiver: relay.id })
 
-  <button class="primary" on.click={await Server.handoffs.record(@decision.seen)}>
+  <button class="primary" on.click={_ = await Server.handoffs.record(@decision.seen)}>
     "Record handoff to {relay.call_sign}"
   </button>
 }
