@@ -29,6 +29,8 @@ test "the board prompts the most urgent message that has a route, and lists the 
     expect tab.texts(css(".remaining")) == ["3 hops to go: K7A → K7B → K7C → K7D"]
     expect tab.texts(css(".yours")) == ["This one comes to you. Get ready to copy."]
     expect tab.count(css(".caution")) == 0
+    expect tab.texts(css(".alert"))
+      == ["Emergency message 2 has no route. No station on the air hears K7D."]
     expect tab.texts(css(".group h2 .badge")) == ["2", "1"]
     expect tab.texts(css(".queue a")) == ["#4", "#1"]
     expect tab.texts(css(".queue .route")) == ["K7A → K7B", "K7B → K7A"]
@@ -74,6 +76,7 @@ test "the board says why a message has no route" {
     (net, controller) = (drill.net, drill.controller)
     drill.log(2, 0)
     tab = controller.open_tab("/nets/{net}")
+    expect tab.count(css(".alert")) == 0
     expect tab.has_text(css(".idle"), "No waiting message has a route.")
     expect tab.texts(css(".reason")) == ["No chain of relays leads from K7C to K7A."]
 

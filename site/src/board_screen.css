@@ -5,7 +5,7 @@
 @media (max-width: 59rem) {
   .board { grid-template-columns: minmax(0, 1fr) }
   .board > .column { display: contents }
-  .first { order: -2 }
+  .first, .column > :global(.alert) { order: -2 }
   .own { order: -1 }
   .checking-in { order: -3 }
 }
