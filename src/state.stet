@@ -7,8 +7,8 @@ import server/store
 import ./message { Message, MessageText }
 import ./net { LogEntry, Net, Topic }
 import ./roles { Role }
+import ./rules
 import ./station { Station }
-import ./traffic
 
 // A form shows the message that follows each `where`.
 pub type UserName = Text
@@ -43,8 +43,6 @@ pub type State {
 }
 
 pub State is store.Tables
-
-fn State.is_open(self, net_id: Str) -> Bool { @nets.get(net_id)?.is_open == true }
 
 pub fn State.roster(self, net_id: Str) -> List<Station> { @stations.all().under(net_id).values() }
 
@@ -91,7 +89,8 @@ pub State is saved_state.Stored {
   // This runs after every change, and nothing is saved if a rule is broken. Each `proved require`
   // has the prover show that no mutation can break that rule. state.tests breaks each on purpose.
   fn rules(before: State, after: State, edit tx: saved_state.Tx) {
-    State { names, nets, stations, messages, log, texts } = after
+    // A new table won't compile until it's listed here, as a reminder to give it rules.
+    State { names, nets, stations: _, messages: _, log: _, texts: _ } = after
     is_controller = tx.role >= Role.controller.rank()
 
     only_own_name = names.all_changes(before.names, (member_id, _, _) => member_id == tx.user_id)
@@ -103,89 +102,51 @@ pub State is saved_state.Stored {
     )
     proved require kept_nets
 
-    only_own_station = stations.all_changes(before.stations, (_, old_station, station) => {
-      station?.operator_id == some(tx.user_id)
-        and (old_station is none or old_station?.operator_id == some(tx.user_id))
-    })
-
-    kept_own_station =
-      tx.keeps_rule("an operator changes only their own station", only_own_station or is_controller)
-    proved require kept_own_station
-
-    has_no_gaps = stations.all_changes(before.stations, ((net_id, id), _, station) => {
-      station is not none and 0 <= id < stations.count_under(net_id)
-    })
-
-    tx.guard_rule("a net's stations are numbered from 0, with no gaps", has_no_gaps)
-
-    only_own_messages = messages.all_changes(
-      before.messages,
-      ((net_id, _), old_message, message) => {
-        now = message else return false
-        stations.get((net_id, now.origin))?.operator_id == some(tx.user_id)
-          and now.handoffs.is_empty()
-          and (old_message.map(
-            was => now == Message { ..was, is_withdrawn: true, revision: now.revision }
-          ) else true)
-      },
+    kept_own_station = tx.keeps_rule(
+      "an operator changes only their own station",
+      is_controller or rules.changes_only_own_station(before, after, tx.user_id),
     )
+    proved require kept_own_station
 
     kept_own_messages = tx.keeps_rule(
       "an operator only logs or withdraws a message, at their own station",
-      only_own_messages or is_controller,
+      is_controller or rules.only_logs_or_withdraws(before, after, tx.user_id),
     )
     proved require kept_own_messages
 
-    keeps_addresses = messages.all_changes(before.messages, (_, old_message, message) => {
-      was = old_message else return true
-      message is some(now) and now.origin == was.origin and now.destination == was.destination
-    })
-
     kept_messages = tx.keeps_rule(
       "a message is never deleted, readdressed or reworded",
-      keeps_addresses and texts.all_old_rows(before.texts, _ => false),
+      rules.keeps_messages(before, after),
     )
     proved require kept_messages
 
-    moves_from_holder = messages.all_changes(before.messages, (_, old_message, message) => {
-      now = message else return true
-      was = old_message else return now.handoffs.is_empty()
-      now.handoffs == was.handoffs or now.is_one_hop_past(was) or now.is_one_hop_back_from(was)
-    })
-
-    kept_one_holder =
-      tx.keeps_rule("a message moves one hop at a time, from its holder", moves_from_holder)
+    kept_one_holder = tx.keeps_rule(
+      "a message moves one hop at a time, from its holder",
+      rules.moves_from_holder(before, after),
+    )
     proved require kept_one_holder
 
-    is_in_order = messages.all_changes(before.messages, ((net_id, _), old_message, message) => {
-      (some(was), some(now)) = (old_message, message) else return true
-      now.handoffs.size <= was.handoffs.size
-        or traffic.objection(before.roster(net_id), before.messages_in(net_id), was, now.holder())
-          is none
-    })
-
-    kept_order =
-      tx.keeps_rule("a handoff is heard, by the fewest hops, and in its turn", is_in_order)
+    kept_order = tx.keeps_rule(
+      "a handoff is heard, by the fewest hops, and in its turn",
+      rules.passes_in_order(before, after),
+    )
     proved require kept_order
-
-    is_logged = messages.all_changes(before.messages, ((net_id, _), _, _) => {
-      log.count_under(net_id) > before.log.count_under(net_id)
-    })
 
     kept_log = tx.keeps_rule(
       "every change to a message is logged, and the log is never changed",
-      is_logged and log.all_old_rows(before.log, _ => false),
+      rules.keeps_the_log(before, after),
     )
     proved require kept_log
 
-    is_frozen = stations.all_changes(before.stations, ((net_id, _), _, _) => after.is_open(net_id))
-      and messages.all_changes(before.messages, ((net_id, _), _, _) => after.is_open(net_id))
-      and nets.all_changes(
-        before.nets,
-        (_, old_net, net) => old_net?.is_open != false or net?.is_open == true,
-      )
-
-    kept_closed = tx.keeps_rule("nothing in a closed net changes until it's reopened", is_frozen)
+    kept_closed = tx.keeps_rule(
+      "nothing in a closed net changes until it's reopened",
+      rules.leaves_closed_nets(before, after),
+    )
     proved require kept_closed
+
+    tx.guard_rule(
+      "a net's stations are numbered from 0, with no gaps",
+      rules.numbers_stations(before, after),
+    )
   }
 }

@@ -1,0 +1,80 @@
+// The tests that `State.rules` makes of every change. Each compares the State before and after it.
+import ./message { Message }
+import ./state { State }
+import ./traffic
+
+// ## What an operator may change
+
+pub fn changes_only_own_station(before: State, after: State, user_id: Str) -> Bool {
+  after.stations.all_changes(before.stations, (_, old_station, station) => {
+    station?.operator_id == some(user_id)
+      and (old_station is none or old_station?.operator_id == some(user_id))
+  })
+}
+
+pub fn only_logs_or_withdraws(before: State, after: State, user_id: Str) -> Bool {
+  after.messages.all_changes(before.messages, ((net_id, _), old_message, message) => {
+    now = message else return false
+    origin = after.stations.get((net_id, now.origin)) else return false
+    if origin.operator_id != some(user_id) or not now.handoffs.is_empty() { return false }
+
+    was = old_message else return true
+    now == Message { ..was, is_withdrawn: true, revision: now.revision }
+  })
+}
+
+// ## How a message moves
+
+pub fn keeps_messages(before: State, after: State) -> Bool {
+  keeps_addresses = after.messages.all_changes(before.messages, (_, old_message, message) => {
+    was = old_message else return true
+    message is some(now) and now.origin == was.origin and now.destination == was.destination
+  })
+
+  keeps_addresses and after.texts.all_old_rows(before.texts, _ => false)
+}
+
+pub fn moves_from_holder(before: State, after: State) -> Bool {
+  after.messages.all_changes(before.messages, (_, old_message, message) => {
+    now = message else return true
+    was = old_message else return now.handoffs.is_empty()
+    now.handoffs == was.handoffs or now.is_one_hop_past(was) or now.is_one_hop_back_from(was)
+  })
+}
+
+pub fn passes_in_order(before: State, after: State) -> Bool {
+  after.messages.all_changes(before.messages, ((net_id, _), old_message, message) => {
+    (some(was), some(now)) = (old_message, message) else return true
+    if now.handoffs.size <= was.handoffs.size { return true }
+    traffic.objection(before.roster(net_id), before.messages_in(net_id), was, now.holder()) is none
+  })
+}
+
+// ## The record
+
+// Routing relies on this, since it finds a station by its position in the roster.
+pub fn numbers_stations(before: State, after: State) -> Bool {
+  after.stations.all_changes(before.stations, ((net_id, id), _, station) => {
+    station is not none and 0 <= id < after.stations.count_under(net_id)
+  })
+}
+
+pub fn keeps_the_log(before: State, after: State) -> Bool {
+  is_logged = after.messages.all_changes(before.messages, ((net_id, _), _, _) => {
+    after.log.count_under(net_id) > before.log.count_under(net_id)
+  })
+
+  is_logged and after.log.all_old_rows(before.log, _ => false)
+}
+
+pub fn leaves_closed_nets(before: State, after: State) -> Bool {
+  only_reopens = after.nets.all_changes(before.nets, (_, old_net, net) => {
+    old_net?.is_open != false or net?.is_open == true
+  })
+
+  only_reopens
+    and after.stations.all_changes(before.stations, ((net_id, _), _, _) => is_open(after, net_id))
+    and after.messages.all_changes(before.messages, ((net_id, _), _, _) => is_open(after, net_id))
+}
+
+fn is_open(db: State, net_id: Str) -> Bool { db.nets.get(net_id)?.is_open == true }
