@@ -5,3 +5,5 @@ pub table Urgency | rank: Int | label: Str  | meaning: Str {
   welfare         | 1         | "Welfare"   | "How someone is doing"
   routine         | 0         | "Routine"   | "Everything else"
 }
+
+claim Urgency.emergency.rank > Urgency.priority.rank > Urgency.welfare.rank > Urgency.routine.rank

@@ -13,6 +13,18 @@ pub data Hop { from: Position, receiver: StationId }
 // Changes are saved one at a time. So if two controllers record a hop at once, the second finds
 // that the message is no longer where she saw it. This returns its new position, for Undo.
 export mutation record(_: Staff, edit db: State, edit tx: Tx, seen: Seen<Hop>) -> Position {
+  // Of two handoffs that were decided on from the same screen, only one can succeed: the first needs
+  // the revision that was seen, and leaves a later one.
+  spec seen_at = seen.value.from
+  claim if succeeds {
+    (old db).messages.row(seen_at.key()) is some(was)
+      and db.messages.row(seen_at.key()) is some(now)
+      and was.revision == seen_at.revision
+      and now.revision > was.revision
+      and was.holder() == seen_at.holder
+      and now.holder() == seen.value.receiver
+  }
+
   Hop { from, receiver } = seen.value
   access.check_open(db, from.net_id)
   _ = access.station(db, from.net_id, receiver)

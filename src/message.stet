@@ -24,15 +24,26 @@ pub data Message {
 } where origin != destination
 
 // The holder isn't saved, but follows from the handoffs. So there can't be two, or none.
-pub fn Message.holder(self) -> StationId { @handoffs.last()?.receiver else @origin }
+pub fn Message.holder(self) -> StationId {
+  claim result == if @handoffs.size == 0 { @origin } else { @handoffs[@handoffs.size - 1].receiver }
+
+  @handoffs.last()?.receiver else @origin
+}
 
 pub fn Message.last_moved_at(self) -> Moment { @handoffs.last()?.at else @logged_at }
 
 pub fn Message.is_delivered(self) -> Bool { @holder() == @destination }
 
-pub fn Message.is_waiting(self) -> Bool { not @is_delivered() and not @is_withdrawn }
+pub fn Message.is_waiting(self) -> Bool {
+  claim result == (@holder() != @destination and not @is_withdrawn)
+
+  not @is_delivered() and not @is_withdrawn
+}
 
 pub fn Message.has_been_at(self, station: StationId) -> Bool {
+  // Being a message's addressee isn't enough.
+  claim if result and station != @origin { any handoff in @handoffs { handoff.receiver == station } }
+
   station == @origin or @handoffs.any(handoff => handoff.receiver == station)
 }
 

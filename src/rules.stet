@@ -34,6 +34,13 @@ pub fn keeps_messages(before: State, after: State) -> Bool {
   keeps_addresses and after.texts.all_old_rows(before.texts, _ => false)
 }
 
+pub fn raises_revisions(before: State, after: State) -> Bool {
+  after.messages.all_changes(before.messages, (_, old_message, message) => {
+    (some(was), some(now)) = (old_message, message) else return true
+    now.revision > was.revision
+  })
+}
+
 pub fn moves_from_holder(before: State, after: State) -> Bool {
   after.messages.all_changes(before.messages, (_, old_message, message) => {
     now = message else return true

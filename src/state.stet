@@ -132,6 +132,12 @@ pub State is saved_state.Stored {
     )
     proved require kept_order
 
+    kept_revisions = tx.keeps_rule(
+      "every change to a message raises its revision",
+      rules.raises_revisions(before, after),
+    )
+    proved require kept_revisions
+
     kept_log = tx.keeps_rule(
       "every change to a message is logged, and the log is never changed",
       rules.keeps_the_log(before, after),

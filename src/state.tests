@@ -86,8 +86,10 @@ test "an operator only logs or withdraws a message, at their own station" {
   expect broken_by(each("ann", "cora"), db => db.messages.put(("drill", 2), second)) == ""
   expect broken_by("bo", db => db.messages.put(("drill", 2), second)).contains("an operator")
 
-  (withdrawn, raised) =
-    (Message { ..cots, is_withdrawn: true }, Message { ..cots, urgency: :emergency })
+  (withdrawn, raised) = (
+    Message { ..cots, is_withdrawn: true, revision: 1 },
+    Message { ..cots, urgency: :emergency, revision: 1 },
+  )
   expect broken_by("ann", db => db.messages.put(("drill", 1), withdrawn)) == ""
   expect broken_by("bo", db => db.messages.put(("drill", 1), withdrawn)).contains("an operator")
   expect broken_by("ann", db => db.messages.put(("drill", 1), raised)).contains("an operator")
@@ -104,6 +106,7 @@ test "a message is never deleted, readdressed or reworded" {
 fn after_hops(hops: [(Int, Int)]) -> Message {
   Message {
     ..cots,
+    revision: 1,
     handoffs: hops.map(((sender, receiver)) => Handoff { sender, receiver, at: Moment.epoch() }),
   }
 }
@@ -127,7 +130,7 @@ test "an operator can't record a handoff" {
 }
 
 test "every change to a message is logged, and the log is never changed" {
-  raised = Message { ..cots, urgency: :emergency }
+  raised = Message { ..cots, urgency: :emergency, revision: 1 }
   expect broken_by("cora", db => db.messages.put(("drill", 1), raised)) == ""
   expect broken_by("cora", is_logged: false, db => db.messages.put(("drill", 1), raised))
     .contains("is logged")
@@ -144,6 +147,11 @@ test "nothing in a closed net changes until it's reopened" {
     .contains("closed net")
   expect broken_by("cora", db => {
     db.nets.put("drill", Net { ..drill, is_open: false })
-    db.messages.put(("drill", 1), Message { ..cots, urgency: :emergency })
+    db.messages.put(("drill", 1), Message { ..cots, urgency: :emergency, revision: 1 })
   }).contains("closed net")
+}
+
+test "every change to a message raises its revision" {
+  raised = Message { ..cots, urgency: :emergency }
+  expect broken_by("cora", db => db.messages.put(("drill", 1), raised)).contains("its revision")
 }
