@@ -136,8 +136,16 @@ test "a controller checks a station in by voice, and later links it" with test_t
     expect not radio.is_visible("Sign off")
     desk.click("K7A")
     desk.click("Link an account")
-    desk.type("Operator", "ann (ann@example.com)")
+    desk.type("Operator", "an")
+    desk.click("ann (ann@example.com)")
     desk.click("Save")
     expect becomes_true(2s, () => radio.is_visible("Sign off"))
+
+    desk.click("Link an account")
+    expect desk.value("Operator") == "ann (ann@example.com)"
+    desk.type("Operator", "")
+    desk.press("tab")
+    desk.click("Save")
+    expect becomes_true(2s, () => not radio.is_visible("Sign off"))
   })
 }

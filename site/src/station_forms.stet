@@ -1,6 +1,8 @@
 // The forms and buttons that check a station in and change it.
 import editing { Draft }
 import icons { Icon }
+import text_search
+import widgets/combobox { Option }
 import widgets/dialog
 import ../../src/people
 import ../../src/stations { ListedStation }
@@ -87,37 +89,36 @@ pub view EditStationDialog(net_id: Str, station: ListedStation, on.close) {
 }
 
 pub view LinkDialog(net_id: Str, station: ListedStation, on.close) {
-  live everyone = Server.people.list()
   var draft = Draft.of(station.link)
+  var search = ""
+  live everyone = Server.people.list()
+  live accounts = (@everyone else []).map(person => Option { value: person.id, label: "{person.name} ({person.email})" })
 
   <dialog.Dialog aria-label="Link an account" on.close={on.close()}>
     <h2>"Who works {station.details.call_sign}?"</h2>
-    if @everyone is some(everyone) {
-      <form
-        edits={edit @draft}
-        key={station.id}
-        on.submit={
-          await Server.stations.link(net_id, station.id, form)
-          await on.close()
-        }
-      >
-        <label>
-          "Operator"
-          <select value={edit @draft.operator_id}>
-            <option value="">"Nobody: voice only"</option>
-            for person in everyone {
-              <option value={person.id}>"{person.name} ({person.email})"</option>
-            }
-          </select>
-        </label>
-        <p class="muted">
-          "They can then speak for this station in the app, and read its messages."
-        </p>
-        <footer>
-          <button type="button" on.click={on.close()}>"Cancel"</button>
-          <button class="primary">"Save"</button>
-        </footer>
-      </form>
-    }
+    <form
+      edits={edit @draft}
+      key={station.id}
+      on.submit={
+        await Server.stations.link(net_id, station.id, form)
+        await on.close()
+      }
+    >
+      <combobox.SelectField
+        aria-label="Operator"
+        placeholder="Search by name or email"
+        value={edit @draft.operator_id}
+        options={@accounts.filter(option => text_search.contains(option.label, @search))}
+        saved={@accounts.first_where(option => station.link.operator_id == option.value)}
+        on.search={@search = value}
+      />
+      <p class="muted">
+        "They can then speak for this station in the app, and read its messages. Leave this blank for a station that only has a radio."
+      </p>
+      <footer>
+        <button type="button" on.click={on.close()}>"Cancel"</button>
+        <button class="primary">"Save"</button>
+      </footer>
+    </form>
   </dialog.Dialog>
 }
