@@ -25,6 +25,15 @@ view BoardScreen(net_id: Text) at "/nets/{net_id}" in NetLayout {
       <div class="first">
         <Prompt net_id={net_id} board={@traffic} standing={@standing} is_open={@is_open}/>
       </div>
+      if @standing.may_direct and @roster.size < 2 {
+        <p class="alert">
+          <span>
+            "Operators check in here from their own devices. If one only has a radio, "
+            <a href="/nets/{net_id}/stations">"check them in by voice"</a>
+            "."
+          </span>
+        </p>
+      }
       <BoardLists net_id={net_id} board={@traffic} is_open={@is_open}/>
     </div>
     <div class="column">

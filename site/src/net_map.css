@@ -1,5 +1,5 @@
 section { --wire: light-dark(#6b7f94, #7d90a5); --route: light-dark(#d97706, #ffc75f) }
-.map { display: block; width: 100%; max-height: 32rem }
+.map { display: block; width: 100%; max-height: 34rem; padding-bottom: 1.5rem }
 
 .wire { stroke: var(--wire); stroke-width: 1.6; transition: opacity 0.15s }
 .one-way { stroke-dasharray: 5 4; marker-end: url(#arrow) }
@@ -28,7 +28,7 @@ text.call { fill: var(--foreground); font-size: 16px }
 /* On a phone the whole drawing shrinks, so it drops the locations to make room for larger call signs. */
 @media (max-width: 34rem) {
   .frame { margin-inline: -1rem }
-  .map { box-sizing: content-box; padding-bottom: 2.25rem }
+  .map { padding-bottom: 2.25rem }
   text.call { font-size: 21px; translate: 0 8px }
   .location { display: none }
 }
