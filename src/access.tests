@@ -1,14 +1,18 @@
-import calls { Edit }
+import calls { Edit, Seen }
 import server/access_test { Customer }
-import server/scenarios { anonymous }
+import server/request_search
+import server/scenarios { TestClient, anonymous }
 import server/two_worlds
 import ./account { joined, signed_in }
+import ./handoffs { Hop }
 import ./hearing { tick }
+import ./listing { Position }
 import ./main { play }
 import ./messages { NewMessage, new_message, start_drill }
 import ./nets { open_net }
 import ./people { invited }
 import ./stations { called, check_in_as }
+import ./corrections
 
 // This fails if a user can see or change what's another's, or use what's only for staff. It finds
 // each export by itself. Everyone sees every net, so the queries about one are listed as shared.
@@ -61,6 +65,13 @@ test "nothing tells a station what a message says before it has arrived" with sc
   })
 }
 
+// This sends generated requests as each kind of person, and fails if one breaks a rule or gets
+// a 500.
+test "no request breaks a rule" (seed: request_search.Seed) with scenarios {
+  set_time_limit(10m)
+  request_search.run(play, seed, set_up_users)
+}
+
 // List what a lower role may use after `except`, so that a route that's added later is refused too.
 const only_for_admins = """
   /_calls/people/* except /_calls/people/list /_calls/people/invite /_calls/people/withdraw
@@ -80,6 +91,7 @@ fn set_up_users(name: Str) -> Customer {
   _ = user.send(Server.stations.update(net_id, 0, Edit.of(called("K7A"), called("W7A"))))
   tick(user, net_id, listener: 0, speaker: 1)
   _ = user.send(Server.messages.log(net_id, new_message(0, 1)))
+  correct_two_messages(admin, user, net_id)
   admin.send(Server.people.invite("Late", "late-{name}@example.com", :operator))
   Customer {
     people: [user],
@@ -93,4 +105,21 @@ fn set_up_users(name: Str) -> Customer {
     refused: [(signed_out, "/_calls/account/my_name"), (clerk, only_for_admins)],
     leavers: [(leaver, admin.new_call(Server.people.set_disabled(leaver_id, true)))],
   }
+}
+
+// The tests above can't make up a request about a message, so this sends one of each kind.
+fn correct_two_messages(admin: TestClient, user: TestClient, net_id: Str) {
+  tick(admin, net_id, listener: 1, speaker: 0)
+  _ = user.send(Server.messages.log(net_id, new_message(0, 1)))
+  user.send(Server.corrections.withdraw(Seen.of(Position {
+    net_id,
+    number: 2,
+    revision: 0,
+    holder: 0,
+  })))
+
+  from = Position { net_id, number: 1, revision: 0, holder: 0 }
+  delivered = admin.send(Server.handoffs.record(Seen.of(Hop { from, receiver: 1 })))
+  admin.send(Server.corrections.take_back(Seen.of(delivered)))
+  admin.send(Server.corrections.set_urgency(Seen.of(Position { ..from, revision: 2 }), :priority))
 }

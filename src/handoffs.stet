@@ -13,8 +13,8 @@ pub data Hop { from: Position, receiver: StationId }
 // Changes are saved one at a time. So if two controllers record a hop at once, the second finds
 // that the message is no longer where she saw it. This returns its new position, for Undo.
 export mutation record(_: Staff, edit db: State, edit tx: Tx, seen: Seen<Hop>) -> Position {
-  // Of two handoffs that were decided on from the same screen, only one can succeed: the first needs
-  // the revision that was seen, and leaves a later one.
+  // Of two handoffs that were decided on from the same screen, only one can succeed: the first
+  // needs the revision that was seen, and leaves a later one.
   spec seen_at = seen.value.from
   claim if succeeds {
     (old db).messages.row(seen_at.key()) is some(was)

@@ -42,7 +42,9 @@ pub fn Message.is_waiting(self) -> Bool {
 
 pub fn Message.has_been_at(self, station: StationId) -> Bool {
   // Being a message's addressee isn't enough.
-  claim if result and station != @origin { any handoff in @handoffs { handoff.receiver == station } }
+  claim if result and station != @origin {
+    any handoff in @handoffs { handoff.receiver == station }
+  }
 
   station == @origin or @handoffs.any(handoff => handoff.receiver == station)
 }

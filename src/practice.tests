@@ -13,3 +13,13 @@ test "a controller opens a practice net that has something to pass" with scenari
     expect tab.texts(css(".stranded a")) == ["#4"]
   })
 }
+
+test "no screen panics when a controller presses things at random" with scenarios, test_tabs {
+  set_time_limit(5m)
+  play(() => {
+    controller = signed_in("admin")
+    net = controller.send(Server.practice.open())
+    tab = controller.open_tab("/nets/{net}{each("", "/messages/3", "/stations/4", "/stations/99")}")
+    tab.run_random_steps(40)
+  })
+}

@@ -92,7 +92,10 @@ pub view LinkDialog(net_id: Str, station: ListedStation, on.close) {
   var draft = Draft.of(station.link)
   var search = ""
   live everyone = Server.people.list()
-  live accounts = (@everyone else []).map(person => Option { value: person.id, label: "{person.name} ({person.email})" })
+  live accounts = (@everyone else []).map(person => Option {
+    value: person.id,
+    label: "{person.name} ({person.email})",
+  })
 
   <dialog.Dialog aria-label="Link an account" on.close={on.close()}>
     <h2>"Who works {station.details.call_sign}?"</h2>
