@@ -1,0 +1,87 @@
+#!/usr/bin/env python3
+"""Fills a net to its limits in the built server, and checks that it still answers quickly.
+
+The stations form one long chain, which is the most work for the search.
+"""
+import http.client
+import json
+import os
+import subprocess
+import tempfile
+import time
+import uuid
+
+STATIONS, MESSAGES = 100, 999
+SLOWEST_SECONDS = 5
+ADMIN = {"email": "admin@example.com", "password": "a-long-password"}
+
+
+class Client:
+    def __init__(self, port):
+        self.connection = http.client.HTTPConnection("127.0.0.1", port, timeout=60)
+        self.headers = {"content-type": "application/json", "origin": f"http://127.0.0.1:{port}"}
+        self.slowest = {}
+
+    def wait_for_server(self):
+        for _ in range(300):
+            try:
+                return self.connection.connect()
+            except ConnectionRefusedError:
+                time.sleep(0.1)
+        raise SystemExit("the server didn't start")
+
+    def call(self, export, status=200, **arguments):
+        started = time.monotonic()
+        headers = {**self.headers, "idempotency-key": str(uuid.uuid4())}
+        self.connection.request("POST", f"/_calls/{export}", json.dumps(arguments), headers)
+        reply = self.connection.getresponse()
+        body = reply.read()
+        assert reply.status == status, (export, reply.status, body)
+        self.slowest[export] = max(self.slowest.get(export, 0), time.monotonic() - started)
+        if cookies := reply.headers.get_all("set-cookie"):
+            self.headers["cookie"] = "; ".join(cookie.split(";")[0] for cookie in cookies)
+        return json.loads(body)
+
+
+def fill_net(client):
+    net_id = client.call("nets/open", details={"name": "Full", "frequency": ""})
+    for station in range(STATIONS):
+        details = {"call_sign": f"K{station}", "location": ""}
+        client.call("stations/check_in_by_voice", net_id=net_id, details=details)
+    for station in range(1, STATIONS):
+        path = {"net_id": net_id, "listener": station, "speaker": station - 1}
+        client.call("hearing/set_heard", path=path, is_heard=True)
+
+    message = {"origin": 0, "destination": STATIONS - 1, "urgency": "routine", "text": "x" * 1000}
+    for _ in range(MESSAGES):
+        client.call("messages/log", net_id=net_id, new=message)
+    refusal = client.call("messages/log", status=400, net_id=net_id, new=message)
+    assert refusal["message"].startswith("This net is full"), refusal
+    return net_id
+
+
+def check_net(client, net_id):
+    queue = client.call("board/of", net_id=net_id)["queue"]
+    assert len(queue) == MESSAGES and len(queue[0]["route"]) == STATIONS
+    hop = {"from": queue[0]["message"]["position"], "receiver": 1}
+    assert client.call("handoffs/record", seen=hop)["holder"] == 1
+    assert len(client.call("messages/list", net_id=net_id)) == MESSAGES
+    assert len(client.call("messages/one", net_id=net_id, number=1)["trail"]) == 1
+    assert len(client.call("logbook/list", net_id=net_id)) == 1 + STATIONS + MESSAGES + 1
+
+
+with tempfile.TemporaryDirectory() as folder:
+    settings = {"DATA": f"{folder}/data", "ADMIN_EMAIL": ADMIN["email"], "ADMIN_PASSWORD": ADMIN["password"]}
+    server = subprocess.Popen([os.environ["PROGRAM"]], env={**os.environ, **settings}, stderr=subprocess.DEVNULL)
+    try:
+        client = Client(int(os.environ["PORT"]))
+        client.wait_for_server()
+        client.call("account/sign_in", **ADMIN)
+        check_net(client, fill_net(client))
+    finally:
+        server.terminate()
+        server.wait()
+
+for export, seconds in client.slowest.items():
+    print(f"{export}: {seconds:.3f} s")
+    assert seconds < SLOWEST_SECONDS
