@@ -128,3 +128,21 @@ test "every screen fits a phone, even with the longest names" {
     }
   })
 }
+
+test "the board shows a message where it has got to, and counts every delivery" {
+  play(() => {
+    drill = start_drill()
+    for number in 1..=5 {
+      drill.log(0, if number == 5 { 3 } else { 1 })
+      pass(drill, number, to: 1)
+    }
+
+    tick(drill.controller, drill.net, listener: 3, speaker: 2, is_heard: false)
+    tab = drill.ann.open_tab("/nets/{drill.net}")
+    expect tab.texts(css(".stranded .where > span")) == ["At K7B for K7D"]
+    expect tab.texts(css(".map .holding .call")) == ["K7B"]
+      and tab.texts(css(".map .held")) == ["1"]
+    expect tab.texts(css(".delivered h2 .badge")) == ["4"]
+    expect tab.texts(css(".delivered a")) == ["#4", "#3", "#2", "See all the messages"]
+  })
+}

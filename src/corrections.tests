@@ -2,7 +2,7 @@ import test_tabs { css }
 import server/scenarios { wait }
 import ./board
 import ./handoffs { hop, pass, receivers }
-import ./hearing { tick }
+import ./hearing { ends_of, tick }
 import ./main { play }
 import ./messages { Drill, start_drill }
 
@@ -106,6 +106,7 @@ test "a controller picks the other of two equal relays, and then takes that back
     wait(2m)
     tab.click("Record handoff to K7C")
     expect tab.is_visible("Waiting at K7C") and tab.is_visible("1 hop to go: K7C → K7D")
+    expect ends_of(tab, ".map .hop", ["K7A", "K7B", "K7C", "K7D"]) == ("K7C", "K7D")
     expect tab.texts(css(".trail li > span")) == ["Logged at K7A", "K7A passed it to K7C"]
     expect tab.texts(css(".trail time")) == ["9:00 AM", "9:02 AM"]
 
