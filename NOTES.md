@@ -29,3 +29,16 @@
 - No two stations in a net have the same call sign.
 - Every change to a message is in the net's log, and nothing in the log is ever changed.
 - Nothing in a closed net changes until it's reopened.
+
+## Other rules
+- The urgencies, from highest to lowest, are emergency, priority, welfare and routine.
+- On a message's own screen, a controller may pass it ahead of an equally urgent one, or through another relay that's just as short. Of equally short relays, the prompt prefers one that the sender can hear too.
+- A message can only be addressed to a station that has checked in, though it may have signed off since. Its text is optional.
+- A station that signs off keeps its ticks and its messages, which have no route until it's back. Stations are never removed.
+- "Not heard" on the prompt unticks that one direction, and the message is rerouted.
+- Taking back a handoff returns the message to the station before, even from its addressee. The station that loses it can no longer read its text.
+- A message can be withdrawn, or have its urgency changed, only until it's delivered. Withdrawing can't be undone.
+- If someone else changes the prompt, a controller's next press of "Record handoff" is stopped once, since it may have been meant for the earlier hop.
+- A call sign is 2 to 12 letters, digits, slashes and hyphens, and is shown in capitals. Nobody checks that it's really the operator's. One that's already in the net can't be claimed, but a controller can link its station to an account.
+- The log keeps call signs as they were at the time, and leaves out ticks and messages' texts. The page shows times in the reader's zone, and the download has them in UTC.
+- A net takes 100 stations and 999 messages.
