@@ -76,14 +76,16 @@ test "a tick works one way, shows to others, and goes back if it can't be saved"
 
 // Returns the stations that a line on the map starts and ends at, going by its coordinates.
 pub fn ends_of(tab: BrowserTab, line: Str, call_signs: [Str]) -> (Text, Text) {
-  (nearest(tab, line, "x1", "y1", call_signs), nearest(tab, line, "x2", "y2", call_signs))
+  path = tab.attribute(css(line), "d") else panic("it isn't a path")
+  [x1, y1, _, _, x2, y2] =
+    path.split(' ').list().filter_map(word => word.to_float()) else panic("it isn't one curve")
+  (station_at(tab, x1, y1, call_signs), station_at(tab, x2, y2, call_signs))
 }
 
-fn nearest(tab: BrowserTab, line: Str, x: Str, y: Str, call_signs: [Str]) -> Text {
+fn station_at(tab: BrowserTab, x: F64, y: F64, call_signs: [Str]) -> Text {
   found = call_signs.first_where(call_sign => {
     dot: Text = ".map [aria-label='Station {call_sign}'] circle"
-    across = number_in(tab, dot, "cx") - number_in(tab, line, x)
-    across.hypot(number_in(tab, dot, "cy") - number_in(tab, line, y)) < 25.0
+    (number_in(tab, dot, "cx") - x).hypot(number_in(tab, dot, "cy") - y) < 25.0
   })
 
   Text(found else "nowhere")

@@ -3,7 +3,7 @@ import extra/zoomable { Zoomable }
 import ../../src/listing { ListedMessage, Stop }
 import ../../src/stations { ListedStation }
 import ./reach
-import ./ring { Ring, dot_radius }
+import ./ring { Curve, Ring, dot_radius }
 
 // A pair of stations that hear each other has one Wire, and not two.
 data Wire { speaker: Int, listener: Int, is_two_way: Bool, title: Text }
@@ -135,15 +135,10 @@ view Arrowheads() {
 }
 
 view WireLine(shape: Ring, wire: Wire, focus: Int?) {
-  (start, end) = shape.line(wire.speaker, wire.listener)
-
-  <line
+  <Line
+    curve={shape.curve(wire.speaker, wire.listener)}
     class={if wire.is_two_way { "wire" } else { "wire one-way" }}
     class.faint={focus is some(id) and id != wire.speaker and id != wire.listener}
-    x1={start.x}
-    y1={start.y}
-    x2={end.x}
-    y2={end.y}
     role="img"
     aria-label={wire.title}
   />
@@ -151,9 +146,13 @@ view WireLine(shape: Ring, wire: Wire, focus: Int?) {
 
 view RouteLines(shape: Ring, route: [Stop]) {
   for hop in 1..route.size {
-    (start, end) = shape.line(route[hop - 1].id, route[hop].id)
-    <line class="hop" class.next={hop == 1} x1={start.x} y1={start.y} x2={end.x} y2={end.y}/>
+    <Line curve={shape.curve(route[hop - 1].id, route[hop].id)} class="hop" class.next={hop == 1}/>
   }
+}
+
+view Line(curve: Curve, ...path) {
+  (start, pull, end) = (curve.start, curve.pull, curve.end)
+  <path d="M {start.x} {start.y} Q {pull.x} {pull.y} {end.x} {end.y}" fill="none" .../>
 }
 
 view Label(shape: Ring, station: ListedStation) {

@@ -28,10 +28,21 @@ pub fn Ring.place(self, id: Int, outside_by: F64 = 0.0) -> Point {
   Point { x: distance * angle.cos(), y: distance * angle.sin() }
 }
 
-// The ends of a line between two stations, which stops just short of their dots.
-pub fn Ring.line(self, from: Int, to: Int) -> (Point, Point) {
-  (start, end) = (@place(from), @place(to))
-  (start.toward(end, dot_radius + 3.0), end.toward(start, dot_radius + 3.0))
+// A line between two stations, which stops just short of their dots, and bends toward `pull`.
+pub data Curve { start: Point, pull: Point, end: Point }
+
+// In a large ring, a straight line between near neighbors would hide under the dots between them.
+// So there it bows toward the center.
+pub fn Ring.curve(self, from: Int, to: Int) -> Curve {
+  (first, last, center) = (@place(from), @place(to), Point { x: 0.0, y: 0.0 })
+  middle = Point { x: (first.x + last.x) / 2.0, y: (first.y + last.y) / 2.0 }
+  bow = min(20.0 + 0.4 * first.distance_to(last), middle.distance_to(center) / 2.0)
+  pull = if @size > 12 and bow > 1.0 { middle.toward(center, bow) } else { middle }
+  Curve {
+    start: first.toward(pull, dot_radius + 3.0),
+    pull,
+    end: last.toward(pull, dot_radius + 3.0),
+  }
 }
 
 fn Point.distance_to(self, other: Point) -> F64 { (other.x - @x).hypot(other.y - @y) }
@@ -49,6 +60,23 @@ test "stations never touch, and all of them are inside the drawing" {
       expect place.distance_to(ring.place((id + 1) % size)) > 2.0 * dot_radius + 6.0
       expect place.x.abs() + dot_radius < -ring.corner().x
       expect place.y.abs() + dot_radius < -ring.corner().y
+    }
+  }
+}
+
+test "a line never passes under another station's dot" {
+  ring = Ring { size: each(3, 12, 13, 15, 30, 100) }
+  for to in 1..ring.size {
+    Curve { start, pull, end } = ring.curve(0, to)
+    for step in 0..=20 {
+      share = F64(step) / 20.0
+      (a, b, c) = ((1.0 - share) * (1.0 - share), 2.0 * share * (1.0 - share), share * share)
+      on_line = Point {
+        x: a * start.x + b * pull.x + c * end.x,
+        y: a * start.y + b * pull.y + c * end.y,
+      }
+
+      for id in 0..ring.size { expect on_line.distance_to(ring.place(id)) > dot_radius }
     }
   }
 }
