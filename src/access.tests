@@ -41,10 +41,21 @@ test "only staff can tell what a member's email address is" with scenarios {
     (admin, (bo, _)) = (signed_in("admin"), invited("bo"))
     _ = worlds.secretly_either(
       owner: admin,
-      outsiders: [bo, anonymous()],
+      outsiders: [copy bo, anonymous()],
       () => admin.post_call(Server.people.invite("Ann", "ann@example.com", :operator)),
       () => admin.post_call(Server.people.invite("Ann", "amy@example.com", :operator)),
     )
+
+    // The test can't make up these writes, which need an invitation, or a net with stations in it.
+    everyone = admin.send(Server.people.list())
+    ann = everyone.first_where(it => it.name == "Ann") else panic("not listed")
+    expect bo.post_call(Server.people.withdraw(ann.id)).status() == 403
+    expect anonymous().post_call(Server.people.withdraw(ann.id)).status() == 401
+    net_id = open_net(admin, "Drill")
+    check_in_as(bo, net_id, "K7A")
+    check_in_as(admin, net_id, "K7B")
+    tick(bo, net_id, listener: 0, speaker: 1)
+    _ = bo.send(Server.messages.log(net_id, new_message(0, 1)))
   })
 }
 
