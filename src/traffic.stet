@@ -3,8 +3,14 @@ import ./message { Message }
 import ./routing { has_route, is_shortest_route }
 import ./station { Station, StationId }
 
-spec fn could_move(roster: [Station], message: Message) -> Bool {
+pub spec fn could_move(roster: [Station], message: Message) -> Bool {
   message.is_waiting() and has_route(roster, message.holder(), message.destination)
+}
+
+// The most urgent comes first, and then the oldest.
+pub spec fn may_precede(first: Message, second: Message) -> Bool {
+  first.urgency.rank > second.urgency.rank
+    or (first.urgency == second.urgency and first.number <= second.number)
 }
 
 // ## The queue
@@ -28,12 +34,13 @@ pub fn queue(roster: [Station], messages: [Message]) -> List<Routed> {
     if could_move(roster, message) { result.any(routed => routed.message == message) }
   }
 
+  // No message is listed twice.
+  claim if messages.all_distinct(message => message.number) {
+    result.all_distinct(routed => routed.message.number)
+  }
+
   claim every later in 0..result.size {
-    every earlier in 0..later {
-      (first, second) = (result[earlier].message, result[later].message)
-      first.urgency.rank > second.urgency.rank
-        or (first.urgency == second.urgency and first.number <= second.number)
-    }
+    every earlier in 0..later { may_precede(result[earlier].message, result[later].message) }
   }
 
   // The harm to rule out is an emergency that could move, and isn't what the controller is told.
@@ -59,6 +66,15 @@ pub fn stranded(roster: [Station], messages: [Message]) -> List<Message> {
   claim every message: Message {
     result.has(message)
       == (messages.has(message) and message.is_waiting() and not could_move(roster, message))
+  }
+
+  claim if messages.all_distinct(message => message.number) {
+    result.all_distinct(message => message.number)
+  }
+
+  // The board's warning goes by the first.
+  claim every later in 0..result.size {
+    every earlier in 0..later { may_precede(result[earlier], result[later]) }
   }
 
   messages

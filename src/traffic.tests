@@ -31,6 +31,18 @@ test "an emergency with no route holds nothing up" {
   expect objection(sample_roster(), messages, messages[1], 1) is none
 }
 
+test "of the messages with no route, the most urgent is listed first, and then the oldest" {
+  messages = [
+    logged(4, 2, 0, :priority),
+    logged(1, 2, 0, :routine),
+    logged(2, 1, 0, :priority),
+    logged(3, 2, 1, :emergency),
+    Message { ..logged(5, 2, 0, :emergency), is_withdrawn: true },
+  ]
+
+  expect stranded(sample_roster(), messages).map(message => message.number) == [3, 2, 4, 1]
+}
+
 test "a message is routed from its holder, until it's delivered" {
   var message = logged(1, 0, 2, :routine)
   message.handoffs.push(Handoff { sender: 0, receiver: 1, at: Moment.epoch() })
