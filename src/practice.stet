@@ -1,8 +1,9 @@
 // A made-up net, for a controller to learn on.
 import server/backend { Staff, Tx }
+import ./invariants
 import ./messages { NewMessage }
 import ./net { Net, NetDetails }
-import ./state { State }
+import ./state { InNet, State }
 import ./station { CallSign, Location, Station, StationDetails, StationId }
 import ./stations
 
@@ -62,17 +63,45 @@ export mutation open(_: Staff, edit db: State, edit tx: Tx) -> Text {
   details = NetDetails { name: "Practice: winter storm", frequency: "146.520 MHz simplex" }
   db.nets.insert(net_id, Net { details, opened_at: tx.now })
   db.add_to_log(tx, net_id, :net, "The net opened, with made-up stations and messages.")
+  fill(edit db, tx, net_id)
+  net_id
+}
+
+fn fill(edit db: State, tx: Tx, net_id: Str) {
+  claim if succeeds { only_adds_to(net_id, old db, db) }
+
   for station in roster {
-    invariant db.log.count_under(net_id) > old db.log.count_under(net_id)
+    invariant only_adds_to(net_id, old db, db)
 
     stations.add(edit db, tx, net_id, station)
   }
 
   for sample in samples {
-    invariant db.log.count_under(net_id) > old db.log.count_under(net_id)
+    invariant only_adds_to(net_id, old db, db)
 
     _ = messages.add(edit db, tx, net_id, sample)
   }
+}
 
-  net_id
+// This is what the proofs of `State.rules` need to know about the loops above.
+spec fn only_adds_to(net_id: Str, before: State, after: State) -> Bool {
+  identical(after.names, before.names)
+    and identical(after.nets, before.nets)
+    and after.stations.has_same_origin(before.stations)
+    and after.messages.has_same_origin(before.messages)
+    and after.texts.has_same_origin(before.texts)
+    and after.log.has_same_origin(before.log)
+    and after.log.count_in(:under(net_id)) >= before.log.count_in(:under(net_id))
+    and (if invariants.is_valid(before) { invariants.is_valid(after) })
+    and every key: InNet {
+      (identical(after.stations.row(key), before.stations.row(key))
+          or (key.0 == net_id and before.stations.row(key) is none))
+        and (identical(after.messages.row(key), before.messages.row(key))
+          or (key.0 == net_id
+            and before.messages.row(key) is none
+            and after.messages.row(key)?.handoffs.size == some(0)))
+        and (identical(after.texts.row(key), before.texts.row(key))
+          or before.texts.row(key) is none)
+        and (identical(after.log.row(key), before.log.row(key)) or before.log.row(key) is none)
+    }
 }

@@ -59,13 +59,6 @@ pub fn passes_in_order(before: State, after: State) -> Bool {
 
 // ## The record
 
-// Routing relies on this, since it finds a station by its position in the roster.
-pub fn numbers_stations(before: State, after: State) -> Bool {
-  after.stations.all_changes(before.stations, ((net_id, id), _, station) => {
-    station is not none and 0 <= id < after.stations.count_under(net_id)
-  })
-}
-
 pub fn keeps_the_log(before: State, after: State) -> Bool {
   is_logged = after.messages.all_changes(before.messages, ((net_id, _), _, _) => {
     after.log.count_under(net_id) > before.log.count_under(net_id)

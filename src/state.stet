@@ -4,6 +4,7 @@ import server/members
 import server/private_rows { Private }
 import server/saved_state
 import server/store
+import ./invariants
 import ./message { Message, MessageText }
 import ./net { LogEntry, Net, Topic }
 import ./roles { Role }
@@ -150,9 +151,22 @@ pub State is saved_state.Stored {
     )
     proved require kept_closed
 
-    tx.guard_rule(
+    // No mutation can break the invariants below.
+    if not tx.skips_proof {
+      proved require if invariants.is_valid(before) { invariants.is_valid(after) }
+    }
+  }
+
+  // These hold of every row, so a release also tests them on the rows that it starts with.
+  fn invariants(before: State, after: State, edit checks: saved_state.Checks) {
+    checks.guard_rule(
       "a net's stations are numbered from 0, with no gaps",
-      rules.numbers_stations(before, after),
+      invariants.numbers_stations(before, after),
+    )
+
+    checks.guard_rule(
+      "a net's messages are numbered from 1 as they're logged, and keep their numbers",
+      invariants.numbers_messages(before, after),
     )
   }
 }

@@ -81,6 +81,14 @@ test "a net's stations are numbered from 0, with no gaps" {
   expect broken_by("cora", db => db.stations.remove(("drill", 1))).contains("no gaps")
 }
 
+test "a net's messages are numbered from 1 as they're logged, and keep their numbers" {
+  expect broken_by("cora", db => db.messages.put(("drill", 2), Message { ..cots, number: 2 })) == ""
+  (key, number) = each((2, 1), (2, 3), (3, 3), (0, 0), (1, 2))
+  misnumbered = Message { ..cots, number, revision: 1 }
+  expect broken_by("cora", db => db.messages.put(("drill", key), misnumbered))
+    .contains("keep their numbers")
+}
+
 test "an operator only logs or withdraws a message, at their own station" {
   second = Message { ..cots, number: 2 }
   expect broken_by(each("ann", "cora"), db => db.messages.put(("drill", 2), second)) == ""

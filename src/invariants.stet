@@ -1,0 +1,39 @@
+// What's true of all the saved rows. `State.invariants` makes these tests after every change, and
+// of all the rows that a new release starts with.
+import ./state { InNet, State }
+
+// ## What the proofs rely on
+
+// A station's id is its position in the roster, which is how routing finds it.
+pub spec fn has_numbered_stations(db: State) -> Bool {
+  every key: InNet {
+    if db.stations.row(key) is not none { 0 <= key.1 < db.stations.count_in(:under(key.0)) }
+  }
+}
+
+// "Oldest first" and the page's links go by a message's number.
+pub spec fn has_numbered_messages(db: State) -> Bool {
+  every key: InNet {
+    if db.messages.row(key) is some(message) {
+      message.number == key.1 and 1 <= key.1 <= db.messages.count_in(:under(key.0))
+    }
+  }
+}
+
+pub spec fn is_valid(db: State) -> Bool { has_numbered_stations(db) and has_numbered_messages(db) }
+
+pub proof fn a_new_state_is_valid() { claim is_valid(State {}) }
+
+// ## The tests that keep it true
+
+pub fn numbers_stations(before: State, after: State) -> Bool {
+  after.stations.all_changes(before.stations, ((net_id, id), _, station) => {
+    station is not none and 0 <= id < after.stations.count_under(net_id)
+  })
+}
+
+pub fn numbers_messages(before: State, after: State) -> Bool {
+  after.messages.all_changes(before.messages, ((net_id, number), _, message) => {
+    message?.number == some(number) and 1 <= number <= after.messages.count_under(net_id)
+  })
+}
