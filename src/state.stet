@@ -45,10 +45,54 @@ pub type State {
 
 pub State is store.Tables
 
-pub fn State.roster(self, net_id: Str) -> List<Station> { @stations.all().under(net_id).values() }
+// The mutations and the rules that check them both call these two, so only their claims would
+// notice a mistake in one.
+
+pub fn State.roster(self, net_id: Str) -> List<Station> {
+  claim if invariants.has_numbered_stations(self) {
+    every id: Int { result.get(id) == @stations.row((net_id, id)) }
+  }
+
+  rows = @stations.all().under(net_id).to_list()
+  spec ids = rows.map(row => row.0.1)
+  prove rows.size == @stations.count_in(:under(net_id))
+  prove every i in 1..rows.size { rows[i - 1].0 < rows[i].0 }
+  prove every i in 1..ids.size { ids[i - 1] < ids[i] }
+  prove if invariants.has_numbered_stations(self) {
+    every i in 0..ids.size { ids[i] == i }
+  } by {
+    counts_up(ids)
+  }
+
+  rows.map(((_, station)) => station)
+}
+
+// The only way to put n different numbers from 0..n in order.
+proof fn counts_up(ids: [Int]) {
+  require every i in 1..ids.size { ids[i - 1] < ids[i] }
+  require every id in ids { 0 <= id < ids.size }
+  claim every i in 0..ids.size { ids[i] == i }
+
+  prove every i in 0..ids.size { ids[i] >= i }
+  prove every i in 0..ids.size { ids[ids.size - 1 - i] <= ids.size - 1 - i }
+}
 
 pub fn State.messages_in(self, net_id: Str) -> List<Message> {
-  @messages.all().under(net_id).values()
+  claim if invariants.has_numbered_messages(self) {
+    every message: Message {
+      result.has(message) == (@messages.row((net_id, message.number)) == some(message))
+    }
+  }
+
+  claim if invariants.has_numbered_messages(self) { result.all_distinct(message => message.number) }
+
+  rows = @messages.all().under(net_id).to_list()
+  prove rows.all_distinct(row => row.0)
+  prove if invariants.has_numbered_messages(self) {
+    every i in 0..rows.size { rows[i].0.0 == net_id and rows[i].0.1 == rows[i].1.number }
+  }
+
+  rows.map(((_, message)) => message)
 }
 
 pub fn State.add_to_log(edit self, tx: saved_state.Tx, net_id: Str, topic: Topic, text: Str) {

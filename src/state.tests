@@ -42,6 +42,15 @@ fn sample_state() -> State {
   sample
 }
 
+test "a net has only its own stations and messages, even if another's id begins with its own" {
+  var db = sample_state()
+  db.stations.insert(("drill2", 0), station_for("di"))
+  db.messages.insert(("drill2", 1), Message { ..cots, urgency: :emergency })
+  expect db.roster("drill").map(station => Text(station.call_sign())) == ["K7ann", "K7bo", "K7cy"]
+  expect db.messages_in("drill") == [cots]
+  expect db.roster("dril") == [] and db.messages_in("dril") == []
+}
+
 // Returns the rule that this edit of the sample breaks, or "" if there's none. Cora is a
 // controller, and anyone else is an operator.
 fn broken_by(user_id: Str, is_logged: Bool = true, make_edit: fn(edit State)) -> Text {
