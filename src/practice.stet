@@ -101,7 +101,7 @@ spec fn only_adds_to(net_id: Str, before: State, after: State) -> Bool {
             and before.messages.row(key) is none
             and after.messages.row(key)?.handoffs.size == some(0)))
         and (identical(after.texts.row(key), before.texts.row(key))
-          or before.texts.row(key) is none)
+          or (before.texts.row(key) is none and before.messages.row(key) is none and after.messages.row(key) is not none))
         and (identical(after.log.row(key), before.log.row(key)) or before.log.row(key) is none)
     }
 }

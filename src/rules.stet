@@ -26,12 +26,29 @@ pub fn only_logs_or_withdraws(before: State, after: State, user_id: Str) -> Bool
 // ## How a message moves
 
 pub fn keeps_messages(before: State, after: State) -> Bool {
-  keeps_addresses = after.messages.all_changes(before.messages, (_, old_message, message) => {
+  keeps_headings = after.messages.all_changes(before.messages, (_, old_message, message) => {
     was = old_message else return true
-    message is some(now) and now.origin == was.origin and now.destination == was.destination
+    now = message else return false
+    now.origin == was.origin and now.destination == was.destination and now.logged_at == was.logged_at
   })
 
-  keeps_addresses and after.texts.all_old_rows(before.texts, _ => false)
+  // A text can only be saved along with its new message.
+  keeps_headings and after.texts.all_changes(before.texts, (key, old_text, _) => {
+    old_text is none and not before.messages.has(key) and after.messages.has(key)
+  })
+}
+
+pub fn leaves_withdrawn_messages(before: State, after: State) -> Bool {
+  after.messages.all_old_rows(before.messages, was => not was.is_withdrawn)
+}
+
+// A controller who takes back a delivery can then do either, in another change.
+pub fn leaves_delivered_messages(before: State, after: State) -> Bool {
+  after.messages.all_changes(before.messages, (_, old_message, message) => {
+    (some(was), some(now)) = (old_message, message) else return true
+    if was.holder() != was.destination and now.holder() != now.destination { return true }
+    not now.is_withdrawn and now.urgency == was.urgency
+  })
 }
 
 pub fn raises_revisions(before: State, after: State) -> Bool {

@@ -160,7 +160,7 @@ pub State is saved_state.Stored {
     proved require kept_own_messages
 
     kept_messages = tx.keeps_rule(
-      "a message is never deleted, readdressed or reworded",
+      "a message is never deleted, readdressed, redated or reworded",
       rules.keeps_messages(before, after),
     )
     proved require kept_messages
@@ -176,6 +176,18 @@ pub State is saved_state.Stored {
       rules.passes_in_order(before, after),
     )
     proved require kept_order
+
+    kept_withdrawn = tx.keeps_rule(
+      "a withdrawn message never changes again",
+      rules.leaves_withdrawn_messages(before, after),
+    )
+    proved require kept_withdrawn
+
+    kept_delivered = tx.keeps_rule(
+      "a delivered message isn't withdrawn or given another urgency",
+      rules.leaves_delivered_messages(before, after),
+    )
+    proved require kept_delivered
 
     kept_revisions = tx.keeps_rule(
       "every change to a message raises its revision",

@@ -1,5 +1,6 @@
 // These tests break each rule in `State.rules` on purpose. The mutations never do, so nothing else
 // would notice if a rule were weakened or removed.
+import ../share/urgency { Urgency }
 import ./message { Handoff }
 import ./net { NetDetails }
 import ./station { StationDetails }
@@ -23,13 +24,13 @@ const cots = Message {
 
 // The stations 0, 1 and 2 are Ann's, Bo's and Cy's. Ann has a message for Cy, which has to go
 // through Bo. Ann hears both of the others.
-fn sample_state() -> State {
+fn sample_state(first: Message = cots) -> State {
   var sample = State {}
   sample.nets.insert("drill", drill)
   sample.stations.insert(("drill", 0), Station { ..station_for("ann"), hears: [1, 2] })
   sample.stations.insert(("drill", 1), Station { ..station_for("bo"), hears: [0] })
   sample.stations.insert(("drill", 2), Station { ..station_for("cy"), hears: [1] })
-  sample.messages.insert(("drill", 1), cots)
+  sample.messages.insert(("drill", 1), first)
   sample.texts.insert(("drill", 1), Private("drill", "Send cots"))
   sample.log.insert(("drill", 1), LogEntry {
     at: Moment.epoch(),
@@ -54,12 +55,27 @@ test "a net has only its own stations and messages, even if another's id begins 
 // Returns the rule that this edit of the sample breaks, or "" if there's none. Cora is a
 // controller, and anyone else is an operator.
 fn broken_by(user_id: Str, is_logged: Bool = true, make_edit: fn(edit State)) -> Text {
-  (before, role) = (sample_state(), if user_id == "cora" { Role.controller } else { :operator })
+  broken_in(sample_state(), user_id, is_logged: is_logged, make_edit)
+}
+
+fn broken_in(
+  before: State,
+  user_id: Str,
+  is_logged: Bool = true,
+  make_edit: fn(edit State),
+) -> Text {
+  role = if user_id == "cora" { Role.controller } else { :operator }
   var after = copy before, tx = saved_state.fake_tx(user_id, Moment.epoch(), role.rank())
   if is_logged { after.add_to_log(tx, "drill", :net, "Something happened.") }
   make_edit(edit after)
   saved_state.run_rules(before, after, edit tx)
   if tx.broken_rule is some(rule) { "{rule.text()}" } else { "" }
+}
+
+// Returns the rule that's broken if a controller turns the first message from `was` into `now`.
+fn broken_by_revising(was: Message, now: Message) -> Text {
+  revised = Message { ..now, revision: was.revision + 1 }
+  broken_in(sample_state(first: was), "cora", db => db.messages.put(("drill", 1), revised))
 }
 
 test "only a controller can set someone else's name" {
@@ -112,12 +128,28 @@ test "an operator only logs or withdraws a message, at their own station" {
   expect broken_by("ann", db => db.messages.put(("drill", 1), raised)).contains("an operator")
 }
 
-test "a message is never deleted, readdressed or reworded" {
+test "a message is never deleted, readdressed, redated or reworded" {
   readdressed = each(Message { ..cots, origin: 1 }, Message { ..cots, destination: 1 })
   expect broken_by("cora", db => db.messages.put(("drill", 1), readdressed)).contains("readdressed")
   expect broken_by("cora", db => db.messages.remove(("drill", 1))).contains("never deleted")
   expect broken_by("cora", db => db.texts.put(("drill", 1), Private("drill", "No")))
     .contains("reworded")
+  expect broken_by("cora", db => db.texts.remove(("drill", 1))).contains("reworded")
+  expect broken_by_revising(cots, Message { ..cots, logged_at: Moment.epoch() + 1s })
+    .contains("redated")
+}
+
+test "a text is only saved along with its new message" {
+  text: Private<MessageText> = Private("drill", "Send water")
+  expect broken_by("bo", db => db.texts.put(("drill", 2), text)).contains("reworded")
+  expect broken_by("ann", db => {
+    db.messages.put(("drill", 2), Message { ..cots, number: 2 })
+    db.texts.put(("drill", 2), text)
+  }) == ""
+
+  var textless = sample_state()
+  textless.messages.insert(("drill", 2), Message { ..cots, number: 2 })
+  expect broken_in(textless, "cora", db => db.texts.put(("drill", 2), text)).contains("reworded")
 }
 
 fn after_hops(hops: [(Int, Int)]) -> Message {
@@ -139,6 +171,66 @@ test "a message moves one hop at a time, from its holder" {
 test "a handoff is heard, by the fewest hops, and in its turn" {
   expect broken_by("cora", db => db.messages.put(("drill", 1), after_hops([(0, 2)])))
     .contains("is heard")
+}
+
+test "a handoff that's heard is still refused if it's the long way, or out of turn" {
+  passing = after_hops([(0, 1)])
+  var direct = sample_state()
+  _ = direct.stations.update(("drill", 2), cys => cys.set_heard(0, true))
+  expect broken_in(direct, "cora", db => db.messages.put(("drill", 1), passing))
+    .contains("fewest hops")
+
+  (urgency, rule) = each(
+    (Urgency.routine, ""),
+    (Urgency.welfare, "a handoff is heard, by the fewest hops, and in its turn"),
+  )
+  var busy = sample_state()
+  busy.messages.insert(("drill", 2), Message { ..cots, number: 2, urgency })
+  expect broken_in(busy, "cora", db => db.messages.put(("drill", 1), passing)) == rule
+}
+
+test "only the last handoff is taken back, and none is rewritten" {
+  (relayed, delivered) = (after_hops([(0, 1)]), after_hops([(0, 1), (1, 2)]))
+  expect broken_by_revising(delivered, relayed) == ""
+  wrong = each(
+    cots,
+    after_hops([(1, 2)]),
+    after_hops([(0, 1), (1, 0)]),
+    after_hops([(0, 1), (1, 2), (2, 0)]),
+  )
+  expect broken_by_revising(delivered, wrong).contains("from its holder")
+}
+
+test "a withdrawn message never changes again" {
+  relayed = after_hops([(0, 1)])
+  withdrawn = Message { ..relayed, is_withdrawn: true }
+  expect broken_by_revising(relayed, withdrawn) == ""
+  changed = each(
+    relayed,
+    Message { ..withdrawn, urgency: :emergency },
+    Message { ..withdrawn, handoffs: [] },
+  )
+  expect broken_by_revising(withdrawn, changed).contains("a withdrawn message")
+}
+
+test "a delivered message isn't withdrawn or given another urgency" {
+  (relayed, delivered) = (after_hops([(0, 1)]), after_hops([(0, 1), (1, 2)]))
+  expect broken_by_revising(relayed, delivered) == ""
+
+  // Nor can that be slipped in with the delivery, or with taking it back.
+  (was, now) = each((delivered, delivered), (relayed, delivered), (delivered, relayed))
+  changed = each(Message { ..now, is_withdrawn: true }, Message { ..now, urgency: :emergency })
+  expect broken_by_revising(was, changed).contains("a delivered message")
+}
+
+test "an operator can't withdraw a message that has left their station" {
+  relayed = after_hops([(0, 1)])
+  withdrawn = Message { ..relayed, is_withdrawn: true, revision: 2 }
+  expect broken_in(
+    sample_state(first: relayed),
+    each("ann", "bo"),
+    db => db.messages.put(("drill", 1), withdrawn),
+  ).contains("an operator")
 }
 
 test "an operator can't record a handoff" {
