@@ -68,40 +68,55 @@ export mutation open(_: Staff, edit db: State, edit tx: Tx) -> Text {
 }
 
 fn fill(edit db: State, tx: Tx, net_id: Str) {
-  claim if succeeds { only_adds_to(net_id, old db, db) }
+  claim if succeeds { only_adds_to(net_id, tx, old db, db) }
 
   for station in roster {
-    invariant only_adds_to(net_id, old db, db)
+    invariant only_adds_to(net_id, tx, old db, db)
 
     stations.add(edit db, tx, net_id, station)
   }
 
   for sample in samples {
-    invariant only_adds_to(net_id, old db, db)
+    invariant only_adds_to(net_id, tx, old db, db)
 
     _ = messages.add(edit db, tx, net_id, sample)
   }
 }
 
 // This is what the proofs of `State.rules` need to know about the loops above.
-spec fn only_adds_to(net_id: Str, before: State, after: State) -> Bool {
+spec fn only_adds_to(net_id: Str, tx: Tx, before: State, after: State) -> Bool {
   identical(after.names, before.names)
     and identical(after.nets, before.nets)
     and after.stations.has_same_origin(before.stations)
     and after.messages.has_same_origin(before.messages)
     and after.texts.has_same_origin(before.texts)
     and after.log.has_same_origin(before.log)
-    and after.log.count_in(:under(net_id)) >= before.log.count_in(:under(net_id))
     and (if invariants.is_valid(before) { invariants.is_valid(after) })
-    and every key: InNet {
-      (identical(after.stations.row(key), before.stations.row(key))
-          or (key.0 == net_id and before.stations.row(key) is none))
-        and (identical(after.messages.row(key), before.messages.row(key))
-          or (key.0 == net_id
-            and before.messages.row(key) is none
-            and after.messages.row(key)?.handoffs.size == some(0)))
-        and (identical(after.texts.row(key), before.texts.row(key))
-          or (before.texts.row(key) is none and before.messages.row(key) is none and after.messages.row(key) is not none))
-        and (identical(after.log.row(key), before.log.row(key)) or before.log.row(key) is none)
-    }
+    and (every key: InNet {
+      identical(after.stations.row(key), before.stations.row(key))
+        or (key.0 == net_id and before.stations.row(key) is none)
+    })
+    and (every key: InNet {
+      identical(after.messages.row(key), before.messages.row(key))
+        or (key.0 == net_id
+          and before.messages.row(key) is none
+          and after.messages.row(key)?.handoffs.size == some(0)
+          and any line: InNet {
+            line.0 == net_id and before.log.row(line) is none and after.log.row(line) is some(entry) and entry.text.starts_with("Message {key.1} ")
+          })
+    })
+    and (every key: InNet {
+      identical(after.texts.row(key), before.texts.row(key))
+        or (before.texts.row(key) is none
+          and before.messages.row(key) is none
+          and after.messages.row(key) is not none)
+    })
+    and (every key: InNet {
+      identical(after.log.row(key), before.log.row(key))
+        or (key.0 == net_id
+          and before.log.row(key) is none
+          and after.log.row(key) is some(entry)
+          and entry.author_id == tx.user_id
+          and entry.at == tx.now)
+    })
 }

@@ -76,12 +76,24 @@ pub fn passes_in_order(before: State, after: State) -> Bool {
 
 // ## The record
 
-pub fn keeps_the_log(before: State, after: State) -> Bool {
-  is_logged = after.messages.all_changes(before.messages, ((net_id, _), _, _) => {
-    after.log.count_under(net_id) > before.log.count_under(net_id)
+pub fn logs_each_message(before: State, after: State) -> Bool {
+  after.messages.all_changes(before.messages, ((net_id, number), _, _) => {
+    has_new_line_about(before, after, net_id, number)
   })
+}
 
-  is_logged and after.log.all_old_rows(before.log, _ => false)
+fn has_new_line_about(before: State, after: State, net_id: Str, number: Int) -> Bool {
+  // The last space keeps a line about message 12 from counting for message 1.
+  opening: Text = "Message {number} "
+  not after.log.all_changes(before.log, (key, _, entry) => {
+    not (key.0 == net_id and entry is some(line) and line.text.starts_with(opening))
+  })
+}
+
+pub fn only_adds_signed_lines(before: State, after: State, user_id: Str, now: Moment) -> Bool {
+  after.log.all_changes(before.log, (_, old_entry, entry) => {
+    old_entry is none and entry is some(line) and line.author_id == user_id and line.at == now
+  })
 }
 
 pub fn leaves_closed_nets(before: State, after: State) -> Bool {
@@ -92,6 +104,7 @@ pub fn leaves_closed_nets(before: State, after: State) -> Bool {
   only_reopens
     and after.stations.all_changes(before.stations, ((net_id, _), _, _) => is_open(after, net_id))
     and after.messages.all_changes(before.messages, ((net_id, _), _, _) => is_open(after, net_id))
+    and after.log.all_changes(before.log, ((net_id, _), _, _) => is_open(before, net_id) or is_open(after, net_id))
 }
 
 fn is_open(db: State, net_id: Str) -> Bool { db.nets.get(net_id)?.is_open == true }

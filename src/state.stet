@@ -108,7 +108,7 @@ pub fn State.revise_message(
   take message: Message,
   event: Str,
 ) {
-  @add_to_log(tx, key.0, :messages, "Message {message.number} {event}.")
+  @add_to_log(tx, key.0, :messages, "Message {key.1} {event}.")
   message.revision += 1
   @messages.put(key, message)
 }
@@ -195,9 +195,15 @@ pub State is saved_state.Stored {
     )
     proved require kept_revisions
 
+    kept_logged = tx.keeps_rule(
+      "every change to a message is logged, in a line about that message",
+      rules.logs_each_message(before, after),
+    )
+    proved require kept_logged
+
     kept_log = tx.keeps_rule(
-      "every change to a message is logged, and the log is never changed",
-      rules.keeps_the_log(before, after),
+      "a line of the log has its true author and time, and is never changed",
+      rules.only_adds_signed_lines(before, after, tx.user_id, tx.now),
     )
     proved require kept_log
 

@@ -66,8 +66,15 @@ fn broken_in(
 ) -> Text {
   role = if user_id == "cora" { Role.controller } else { :operator }
   var after = copy before, tx = saved_state.fake_tx(user_id, Moment.epoch(), role.rank())
-  if is_logged { after.add_to_log(tx, "drill", :net, "Something happened.") }
   make_edit(edit after)
+  if is_logged {
+    for key in after.messages.all().keys() {
+      if after.messages.get(key) != before.messages.get(key) {
+        after.add_to_log(tx, key.0, :messages, "Message {key.1} was changed.")
+      }
+    }
+  }
+
   saved_state.run_rules(before, after, edit tx)
   if tx.broken_rule is some(rule) { "{rule.text()}" } else { "" }
 }
@@ -246,6 +253,49 @@ test "every change to a message is logged, and the log is never changed" {
   expect broken_by("cora", db => db.log.remove(("drill", 1))).contains("never changed")
   expect broken_by("cora", db => _ = db.log.update(("drill", 1), entry => { entry.text = "" }))
     .contains("never changed")
+}
+
+fn by_cora(text: Str) -> LogEntry {
+  LogEntry { at: Moment.epoch(), author_id: "cora", topic: :messages, text }
+}
+
+// Returns the rule that's broken if a change to the messages 1 and 2 adds just these lines.
+fn broken_by_logging(net_id: Str, lines: [Str]) -> Text {
+  var before = sample_state()
+  before.nets.insert("other", drill)
+  before.log.insert(("drill", 2), by_cora("Message 1 was logged."))
+  broken_in(before, "cora", is_logged: false, db => {
+    db.messages.put(("drill", 1), Message { ..cots, urgency: :emergency, revision: 1 })
+    db.messages.put(("drill", 2), Message { ..cots, number: 2 })
+    for line in lines {
+      db.log.insert((net_id, db.log.count_under(net_id) + 1), by_cora(line))
+    }
+  })
+}
+
+test "each message that changes needs a new line of its own, in its own net" {
+  (first, second) = ("Message 1 was changed.", "Message 2 was logged.")
+  expect broken_by_logging("drill", [first, second]) == ""
+  expect broken_by_logging("other", [first, second]).contains("about that message")
+  expect broken_by_logging("drill", [each(first, second)]).contains("about that message")
+  wrong = each(second, "Message 12 was changed.", "K7A checked in.")
+  expect broken_by_logging("drill", [wrong, second]).contains("about that message")
+}
+
+test "a line of the log has its true author and time" {
+  line = by_cora("K7A signed off.")
+  expect broken_by("cora", db => db.log.put(("drill", 2), line)) == ""
+  expect broken_by("ann", db => db.log.put(("drill", 2), line)).contains("true author")
+  expect broken_by("cora", db => db.log.put(("drill", 2), LogEntry { ..line, at: line.at + 1s }))
+    .contains("author and time")
+}
+
+test "a closed net's log takes no line after the one that closes it" {
+  expect broken_by("cora", db => db.log.put(("closed", 1), by_cora("Late."))).contains("closed net")
+  expect broken_by("cora", db => {
+    db.nets.put("drill", Net { ..drill, is_open: false })
+    db.log.put(("drill", 2), by_cora("The net closed."))
+  }) == ""
 }
 
 test "nothing in a closed net changes until it's reopened" {
