@@ -1,6 +1,8 @@
 // What the board shows: the messages that are next, those with no route, and those that arrived.
 import ./access
+import ./invariants
 import ./listing { ListedMessage, Stop }
+import ./message { Message }
 import ./routing
 import ./state { State }
 import ./station { Station }
@@ -23,26 +25,149 @@ const recent_deliveries = 3
 
 // This doesn't take the user, so the server works it out once for all the pages that follow it.
 export query of(db: State, net_id: Text) -> Board {
+  claim succeeds == (db.nets.row(net_id) is not none)
+  spec is_valid = invariants.is_valid(db)
+  claim if succeeds and is_valid { has_true_queue(result, db, net_id) }
+  claim if succeeds and is_valid { has_true_stranded(result, db, net_id) }
+  claim if succeeds and is_valid { has_each_waiting_message(result, db, net_id) }
+  claim if succeeds and is_valid { has_no_repeats(result) }
+  claim if succeeds and is_valid { has_true_deliveries(result, db, net_id) }
+  claim if succeeds { is_in_order(result.queue.map(it => it.message)) }
+  claim if succeeds { is_in_order(result.stranded.map(it => it.message)) }
+
+  // The prompt is the message and the route that `traffic.queue` chose.
+  claim if succeeds
+      and traffic.queue(db.roster(net_id), db.messages_in(net_id)).first() is some(chosen) {
+    result.queue.first() is some(next)
+      and next.message.number == chosen.message.number
+      and next.route.map(stop => stop.id) == chosen.route
+  }
+
   (roster, messages) = (access.roster(db, net_id), access.messages(db, net_id))
   delivered = messages.filter(message => message.is_delivered())
-  newest_first = delivered.sorted_by(message => message.last_moved_at()).reversed()
   Board {
-    queue: traffic.queue(roster, messages).map(routed => queued(net_id, roster, routed)),
-    stranded: traffic.stranded(roster, messages).map(message => Stranded {
-      message: listing.listed(net_id, roster, message),
-      reason: listing.why_stranded(roster, message),
-    }),
-    delivered: newest_first[..min(recent_deliveries, delivered.size)].map(
-      message => listing.listed(net_id, roster, message)
-    ),
+    queue: all_queued(net_id, roster, messages),
+    stranded: all_stranded(net_id, roster, messages),
+    delivered: latest(net_id, roster, delivered),
     delivered_count: delivered.size,
   }
 }
 
+fn all_queued(net_id: Str, roster: [Station], messages: [Message]) -> List<Queued> {
+  claim every message in messages {
+    if traffic.could_move(roster, message) { result.any(it => it.message.number == message.number) }
+  }
+
+  claim if messages.all_distinct(message => message.number) {
+    result.all_distinct(it => it.message.number)
+  }
+
+  claim is_in_order(result.map(it => it.message))
+
+  traffic.queue(roster, messages).map(routed => queued(net_id, roster, routed))
+}
+
+fn all_stranded(net_id: Str, roster: [Station], messages: [Message]) -> List<Stranded> {
+  claim every message in messages {
+    if message.is_waiting() and not traffic.could_move(roster, message) {
+      result.any(it => it.message.number == message.number)
+    }
+  }
+
+  claim if messages.all_distinct(message => message.number) {
+    result.all_distinct(it => it.message.number)
+  }
+
+  claim is_in_order(result.map(it => it.message))
+
+  traffic.stranded(roster, messages).map(message => Stranded {
+    message: listing.listed(net_id, roster, message),
+    reason: listing.why_stranded(roster, message),
+  })
+}
+
+fn latest(net_id: Str, roster: [Station], delivered: [Message]) -> List<ListedMessage> {
+  claim every it in result {
+    any message in delivered { listing.shows(it, net_id, roster, message) }
+  }
+
+  newest_first = delivered.sorted_by(message => message.last_moved_at()).reversed()
+  newest_first[..min(recent_deliveries, delivered.size)].map(
+    message => listing.listed(net_id, roster, message)
+  )
+}
+
 fn queued(net_id: Str, roster: [Station], routed: traffic.Routed) -> Queued {
+  claim listing.shows(result.message, net_id, roster, routed.message)
+  claim result.route.map(stop => stop.id) == routed.route
+  claim every stop in result.route { listing.is_named(roster, stop, stop.id) }
+  claim result.is_one_way == not routing.is_hop(roster, routed.route[1], routed.route[0])
+
   Queued {
     message: listing.listed(net_id, roster, routed.message),
     route: listing.stops(roster, routed.route),
     is_one_way: not routing.can_pass(roster, routed.route[1], routed.route[0]),
+  }
+}
+
+// ## What the board has to show
+// These compare it with the saved rows. Only claims use them.
+
+spec fn has_true_queue(board: Board, db: State, net_id: Str) -> Bool {
+  roster = db.roster(net_id)
+  every it in board.queue {
+    db.messages.row((net_id, it.message.number)) is some(message)
+      and message.is_waiting()
+      and listing.shows(it.message, net_id, roster, message)
+      and listing.shows_route(it.route, roster, message)
+      and it.is_one_way == not routing.is_hop(roster, it.route[1].id, it.route[0].id)
+  }
+}
+
+spec fn has_true_stranded(board: Board, db: State, net_id: Str) -> Bool {
+  roster = db.roster(net_id)
+  every it in board.stranded {
+    db.messages.row((net_id, it.message.number)) is some(message)
+      and message.is_waiting()
+      and listing.shows(it.message, net_id, roster, message)
+      and not traffic.could_move(roster, message)
+  }
+}
+
+spec fn has_each_waiting_message(board: Board, db: State, net_id: Str) -> Bool {
+  every number: Int {
+    if db.messages.row((net_id, number)) is some(message) and message.is_waiting() {
+      board.queue.any(it => it.message.number == number)
+        or board.stranded.any(it => it.message.number == number)
+    }
+  }
+}
+
+spec fn has_no_repeats(board: Board) -> Bool {
+  board.queue.all_distinct(it => it.message.number)
+    and board.stranded.all_distinct(it => it.message.number)
+    and every it in board.queue {
+      not board.stranded.any(other => other.message.number == it.message.number)
+    }
+}
+
+spec fn has_true_deliveries(board: Board, db: State, net_id: Str) -> Bool {
+  board.delivered_count
+      == db.messages_in(net_id).count(message => message.holder() == message.destination)
+    and every it in board.delivered {
+      db.messages.row((net_id, it.number)) is some(message)
+        and message.holder() == message.destination
+        and listing.shows(it, net_id, db.roster(net_id), message)
+    }
+}
+
+// The most urgent comes first, and then the oldest.
+spec fn is_in_order(shown: [ListedMessage]) -> Bool {
+  every later in 0..shown.size {
+    every earlier in 0..later {
+      (first, second) = (shown[earlier], shown[later])
+      first.urgency.rank > second.urgency.rank
+        or (first.urgency == second.urgency and first.number <= second.number)
+    }
   }
 }

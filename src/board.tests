@@ -1,6 +1,7 @@
 import calls { Edit }
 import test_tabs { css }
 import server/scenarios { wait }
+import ../share/urgency { Urgency }
 import ./handoffs { pass }
 import ./hearing { ends_of, tick }
 import ./main { play }
@@ -36,6 +37,16 @@ test "the board prompts the most urgent message that has a route, and lists the 
     expect tab.texts(css(".queue .route")) == ["K7A → K7B", "K7B → K7A"]
     expect tab.texts(css(".stranded .where > *"))
       == ["At K7D for K7A", "No station on the air hears K7D."]
+  })
+}
+
+test "the board warns of the most urgent message that has no route, though it isn't the oldest" {
+  play(() => {
+    drill = start_drill()
+    for urgency in [Urgency.routine, :priority, :emergency, :emergency] { drill.log(3, 0, urgency) }
+    tab = drill.bo.open_tab("/nets/{drill.net}")
+    expect tab.texts(css(".alert a")) == ["Emergency message 3"]
+    expect tab.texts(css(".stranded a")) == ["#3", "#4", "#2", "#1"]
   })
 }
 

@@ -1,6 +1,7 @@
 // A message as the page is sent it, with call signs in place of stations' ids.
 import ../share/urgency { Urgency }
 import ./message { Message }
+import ./routing { is_shortest_route }
 import ./station { Station, StationId }
 import ./traffic
 
@@ -23,17 +24,54 @@ pub data ListedMessage {
   position: Position,
 }
 
+// ## What it means to show something truly
+// Only claims use these.
+
+pub spec fn is_named(roster: [Station], shown: Stop, id: StationId) -> Bool {
+  shown.id == id
+    and roster.get(id) is some(station)
+    and shown.call_sign == station.details.call_sign
+}
+
+pub spec fn shows(shown: ListedMessage, net_id: Str, roster: [Station], message: Message) -> Bool {
+  shown.number == message.number
+    and shown.urgency == message.urgency
+    and is_named(roster, shown.origin, message.origin)
+    and is_named(roster, shown.destination, message.destination)
+    and is_named(roster, shown.holder, message.holder())
+    and shown.position.net_id == net_id
+    and shown.position.number == message.number
+    and shown.position.revision == message.revision
+    and shown.position.holder == message.holder()
+}
+
+pub spec fn shows_route(shown: [Stop], roster: [Station], message: Message) -> Bool {
+  is_shortest_route(roster, shown.map(it => it.id), message.holder(), message.destination)
+    and every it in shown { is_named(roster, it, it.id) }
+}
+
+// ## Showing it
+
 pub fn stop(roster: [Station], id: StationId) -> Stop {
+  claim is_named(roster, result, id)
+
   Stop { id, call_sign: roster[id].call_sign() }
 }
 
-pub fn stops(roster: [Station], ids: [StationId]) -> List<Stop> { ids.map(id => stop(roster, id)) }
+pub fn stops(roster: [Station], ids: [StationId]) -> List<Stop> {
+  claim result.map(it => it.id) == ids
+  claim every it in result { is_named(roster, it, it.id) }
+
+  ids.map(id => stop(roster, id))
+}
 
 pub fn position(net_id: Str, message: Message) -> Position {
   Position { net_id, number: message.number, revision: message.revision, holder: message.holder() }
 }
 
 pub fn listed(net_id: Str, roster: [Station], message: Message) -> ListedMessage {
+  claim shows(result, net_id, roster, message)
+
   ListedMessage {
     number: message.number,
     urgency: message.urgency,
@@ -49,6 +87,13 @@ pub fn listed(net_id: Str, roster: [Station], message: Message) -> ListedMessage
 pub type Progress = routed(route: List<Stop>) | stranded(reason: Text) | delivered | withdrawn
 
 pub fn progress(roster: [Station], message: Message) -> Progress {
+  claim match result {
+    :routed(route) => message.is_waiting() and shows_route(route, roster, message)
+    :stranded(_) => message.is_waiting() and not traffic.could_move(roster, message)
+    :delivered => message.holder() == message.destination
+    :withdrawn => message.is_withdrawn
+  }
+
   if message.is_withdrawn { return :withdrawn }
   if message.is_delivered() { return :delivered }
   route = traffic.route_of(roster, message) else return :stranded(why_stranded(roster, message))

@@ -102,7 +102,10 @@ spec fn only_adds_to(net_id: Str, tx: Tx, before: State, after: State) -> Bool {
           and before.messages.row(key) is none
           and after.messages.row(key)?.handoffs.size == some(0)
           and any line: InNet {
-            line.0 == net_id and before.log.row(line) is none and after.log.row(line) is some(entry) and entry.text.starts_with("Message {key.1} ")
+            line.0 == net_id
+              and before.log.row(line) is none
+              and after.log.row(line) is some(entry)
+              and entry.text.starts_with("Message {key.1} ")
           })
     })
     and (every key: InNet {

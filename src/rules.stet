@@ -29,7 +29,9 @@ pub fn keeps_messages(before: State, after: State) -> Bool {
   keeps_headings = after.messages.all_changes(before.messages, (_, old_message, message) => {
     was = old_message else return true
     now = message else return false
-    now.origin == was.origin and now.destination == was.destination and now.logged_at == was.logged_at
+    now.origin == was.origin
+      and now.destination == was.destination
+      and now.logged_at == was.logged_at
   })
 
   // A text can only be saved along with its new message.
@@ -104,7 +106,10 @@ pub fn leaves_closed_nets(before: State, after: State) -> Bool {
   only_reopens
     and after.stations.all_changes(before.stations, ((net_id, _), _, _) => is_open(after, net_id))
     and after.messages.all_changes(before.messages, ((net_id, _), _, _) => is_open(after, net_id))
-    and after.log.all_changes(before.log, ((net_id, _), _, _) => is_open(before, net_id) or is_open(after, net_id))
+    and after.log.all_changes(
+      before.log,
+      ((net_id, _), _, _) => is_open(before, net_id) or is_open(after, net_id),
+    )
 }
 
 fn is_open(db: State, net_id: Str) -> Bool { db.nets.get(net_id)?.is_open == true }
