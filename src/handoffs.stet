@@ -2,8 +2,11 @@
 import calls { Seen }
 import server/backend { Staff, Tx }
 import ./access
+import ./board
+import ./invariants
 import ./listing { Position }
 import ./message { Handoff, Message }
+import ./routing { is_shortest_route }
 import ./state { State }
 import ./station { Station, StationId }
 import ./traffic { Objection }
@@ -25,6 +28,23 @@ export mutation record(_: Staff, edit db: State, edit tx: Tx, seen: Seen<Hop>) -
       and now.holder() == seen.value.receiver
   }
 
+  // The harm to rule out, in terms of the saved rows: a station that's recorded as having a message
+  // which it couldn't hear, or a change to any other message.
+  claim if succeeds and invariants.is_valid(old db) {
+    (old db).stations.row((seen_at.net_id, seen_at.holder)) is some(sending)
+      and (old db).stations.row((seen_at.net_id, seen.value.receiver)) is some(receiving)
+      and sending.is_on_air
+      and receiving.is_on_air
+      and receiving.hears.has(seen_at.holder)
+  }
+
+  claim if succeeds {
+    db.messages.differs_only_at((old db).messages, (seen_at.net_id, seen_at.number))
+  }
+
+  // A server that refused every handoff would keep all of the above.
+  claim if invariants.is_valid(old db) { succeeds == is_in_order(old db, seen.value) }
+
   Hop { from, receiver } = seen.value
   access.check_open(db, from.net_id)
   _ = access.station(db, from.net_id, receiver)
@@ -45,6 +65,37 @@ export mutation record(_: Staff, edit db: State, edit tx: Tx, seen: Seen<Hop>) -
   event = "was {verb} {roster[from.holder].call_sign()} to {roster[receiver].call_sign()}"
   db.revise_message(tx, from.key(), message, event)
   listing.position(from.net_id, access.message(db, from.net_id, from.number))
+}
+
+spec fn is_in_order(db: State, hop: Hop) -> Bool {
+  Position { net_id, number, revision, holder } = hop.from
+  message = db.messages.row((net_id, number)) else return false
+  roster = db.roster(net_id)
+  db.nets.row(net_id)?.is_open == some(true)
+    and message.revision == revision
+    and message.holder() == holder
+    and message.is_waiting()
+    and (any route: List<Int> {
+      is_shortest_route(roster, route, holder, message.destination)
+        and route.get(1) == some(hop.receiver)
+    })
+    and every other_number: Int {
+      if db.messages.row((net_id, other_number)) is some(other)
+          and traffic.could_move(roster, other) {
+        other.urgency.rank <= message.urgency.rank
+      }
+    }
+}
+
+// Until something changes, a controller can always record the hop that the board prompts.
+pub proof fn the_prompt_can_be_recorded(db: State, net_id: Text) {
+  require invariants.is_valid(db) and db.nets.row(net_id)?.is_open == some(true)
+  claim if board.of(db, net_id) returns shown {
+    if shown.queue.first() is some(next) {
+      next.route.size >= 2
+        and is_in_order(db, Hop { from: next.message.position, receiver: next.route[1].id })
+    }
+  }
 }
 
 fn in_words(objection: Objection, holder: Station, receiver: Station) -> Text {

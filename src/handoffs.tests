@@ -2,7 +2,6 @@ import tasks
 import test_tabs { css }
 import server/scenarios { TestClient, kill, start, wait }
 import ../share/urgency { Urgency }
-import ./board
 import ./corrections
 import ./hearing { tick }
 import ./main { play }
@@ -71,6 +70,31 @@ test "of two controllers who pass one message to different relays at once, one s
       relay = ["K7B", "K7C"][winner]
       expect receivers(drill, 1) == [relay]
       expect replies[1 - winner].contains("Nothing was recorded. Message 1 is now at {relay}.")
+    })
+  })
+}
+
+test "of a handoff and a withdrawal of one message at once, one succeeds" {
+  play(() => {
+    drill = start_drill()
+    drill.log(0, 1)
+    (recording, withdrawing) = (
+      Server.handoffs.record(hop(drill, 1, to: 1)),
+      Server.corrections.withdraw(Seen.of(drill.message(1).position)),
+    )
+
+    simulate(only: [], () => {
+      statuses = tasks.map_index(2, i => {
+        if i == 0 {
+          drill.controller.post_call(recording).status()
+        } else {
+          drill.ann.post_call(withdrawing).status()
+        }
+      })
+
+      expect statuses.count(status => status == 200) == 1 and statuses.all(status => status < 500)
+      progress = drill.bo.send(Server.messages.one(drill.net, 1)).progress
+      expect progress == if statuses[0] == 200 { :delivered } else { :withdrawn }
     })
   })
 }
