@@ -77,7 +77,15 @@ fn may_work(user: User, worked: Station) -> Bool {
   is_controller(user) or worked.operator_id == some(user.id)
 }
 
+pub spec fn is_free_to_work(db: State, user: User, net_id: Str, id: StationId) -> Bool {
+  db.nets.row(net_id)?.is_open == some(true)
+    and db.stations.row((net_id, id)) is some(worked)
+    and (user.role >= Role.controller.rank() or worked.operator_id == some(user.id))
+}
+
 pub fn station_to_work(db: State, user: User, net_id: Str, id: StationId) -> Station {
+  claim succeeds == is_free_to_work(db, user, net_id, id)
+
   check_open(db, net_id)
   found = station(db, net_id, id)
   if not may_work(user, found) {

@@ -10,6 +10,10 @@ import ./state { State }
 
 // Returns the message to the station that last passed it on, even from its addressee.
 export mutation take_back(_: Staff, edit db: State, edit tx: Tx, seen: Seen<Position>) {
+  claim if succeeds {
+    revised(old db, db, seen.value) is some((was, now)) and now.is_one_hop_back_from(was)
+  }
+
   var message = as_seen(db, seen)
   if message.is_withdrawn { fail calls.invalid("That message has been withdrawn.") }
   undone = message.handoffs.pop() else fail calls.invalid("That message hasn't been passed on yet.")
@@ -25,6 +29,11 @@ export mutation set_urgency(
   seen: Seen<Position>,
   urgency: Urgency,
 ) {
+  claim if succeeds {
+    revised(old db, db, seen.value) is some((was, now))
+      and now == Message { ..was, urgency, revision: now.revision }
+  }
+
   message = waiting_as_seen(db, seen)
   if urgency == message.urgency { return }
   event = "was changed from {message.urgency.name} to {urgency.name}"
@@ -32,6 +41,11 @@ export mutation set_urgency(
 }
 
 export mutation withdraw(user: User, edit db: State, edit tx: Tx, seen: Seen<Position>) {
+  claim if succeeds {
+    revised(old db, db, seen.value) is some((was, now))
+      and now == Message { ..was, is_withdrawn: true, revision: now.revision }
+  }
+
   Position { net_id, number, .. } = seen.value
   access.check_may_withdraw(db, user, net_id, number)
   message = waiting_as_seen(db, seen)
@@ -41,6 +55,14 @@ export mutation withdraw(user: User, edit db: State, edit tx: Tx, seen: Seen<Pos
     Message { ..message, is_withdrawn: true },
     "was withdrawn",
   )
+}
+
+// The message before and after a correction. It's none if that was decided on from a screen that's
+// out of date.
+spec fn revised(before: State, after: State, seen: Position) -> (Message, Message)? {
+  key = (seen.net_id, seen.number)
+  (was, now) = (try before.messages.row(key), try after.messages.row(key))
+  if was.revision == seen.revision { (was, now) } else { none }
 }
 
 fn as_seen(db: State, seen: Seen<Position>) -> Message {

@@ -3,12 +3,29 @@ import calls
 import server/backend { User }
 import ./access
 import ./state { State }
-import ./station { StationId }
+import ./station { Station, StationId }
 
 // One direction between two stations. The other direction is a different Path.
 pub data Path { net_id: Text, listener: StationId, speaker: StationId }
 
 export mutation set_heard(user: User, edit db: State, path: Path, is_heard: Bool) {
+  // This changes the one direction that it names, and no other.
+  spec key = (path.net_id, path.listener)
+  claim if succeeds {
+    db.stations.differs_only_at((old db).stations, key)
+      and (old db).stations.row(key) is some(was)
+      and db.stations.row(key) is some(now)
+      and now == Station { ..was, hears: now.hears }
+      and every id: StationId {
+        now.hears.has(id) == if id == path.speaker { is_heard } else { was.hears.has(id) }
+      }
+  }
+
+  claim succeeds
+    == (access.is_free_to_work(old db, user, path.net_id, path.listener)
+      and (old db).stations.row((path.net_id, path.speaker)) is not none
+      and path.speaker != path.listener)
+
   var listener = access.station_to_work(db, user, path.net_id, path.listener)
   _ = access.station(db, path.net_id, path.speaker)
   if path.speaker == path.listener { fail calls.invalid("A station can't tick itself.") }

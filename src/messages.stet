@@ -4,6 +4,7 @@ import server/backend { Tx, User }
 import server/private_rows { Private }
 import ../share/urgency { Urgency }
 import ./access
+import ./invariants
 import ./listing { ListedMessage, Progress, Stop }
 import ./message { Message, MessageText, max_messages }
 import ./state { State }
@@ -60,6 +61,27 @@ pub data NewMessage {
 
 // Returns the message's number.
 export mutation log(user: User, edit db: State, edit tx: Tx, net_id: Text, new: NewMessage) -> Int {
+  // It's saved as it was asked for, at its origin, and is the newest in its net.
+  claim if succeeds {
+    db.messages.row((net_id, result)) is some(saved)
+      and (saved.origin, saved.destination, saved.urgency)
+        == (new.origin, new.destination, new.urgency)
+      and saved.holder() == new.origin
+      and saved.is_waiting()
+  }
+
+  claim if succeeds and invariants.is_valid(old db) {
+    every number: Int {
+      if (old db).messages.row((net_id, number)) is not none { number < result }
+    }
+  }
+
+  claim succeeds
+    == (access.is_free_to_work(old db, user, net_id, new.origin)
+      and (old db).stations.row((net_id, new.destination)) is not none
+      and new.destination != new.origin
+      and (old db).messages.count_in(:under(net_id)) < 999)
+
   _ = access.station_to_work(db, user, net_id, new.origin)
   add(edit db, tx, net_id, new)
 }
