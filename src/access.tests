@@ -4,15 +4,15 @@ import server/request_search
 import server/scenarios { TestClient, anonymous }
 import server/two_worlds
 import ./account { joined, signed_in }
-import ./handoffs { Hop }
+import ./handoffs { Hop, pass }
 import ./hearing { tick }
 import ./listing { Position }
 import ./main { play }
 import ./messages { NewMessage, new_message, start_drill }
 import ./nets { open_net }
 import ./people { invited }
-import ./stations { called, check_in_as }
-import ./corrections
+import ./stations { add_by_voice, called, check_in_as }
+import ./corrections { seen }
 
 // This fails if a user can see or change what's another's, or use what's only for staff. It finds
 // each export by itself. Everyone sees every net, so the queries about one are listed as shared.
@@ -73,6 +73,31 @@ test "nothing tells a station what a message says before it has arrived" with sc
         text: "Mr Lee is safe",
       })),
     )
+  })
+}
+
+// Bo's station held the message for a while, and Cy works the station 0 of another net.
+test "a text stays hidden from a station that lost it, and from other nets" with scenarios {
+  set_time_limit(5m)
+  two_worlds.run(play, worlds => {
+    (drill, cy) = (start_drill(), joined("cy"))
+    other_net = open_net(drill.controller, "Another drill")
+    check_in_as(cy, other_net, "K7A")
+    add_by_voice(drill.controller, other_net, "K7B")
+    _ = cy.send(Server.messages.log(other_net, new_message(0, 1)))
+    cots = new_message(0, 3)
+    _ = worlds.secretly_either(
+      owner: drill.ann,
+      outsiders: [copy drill.bo, cy],
+      () => drill.ann.post_call(Server.messages.log(drill.net, cots)),
+      () => drill.ann.post_call(Server.messages.log(drill.net, NewMessage {
+        ..cots,
+        text: "Mr Lee is safe",
+      })),
+    )
+
+    pass(drill, 1, to: 1)
+    drill.controller.send(Server.corrections.take_back(seen(drill, 1)))
   })
 }
 

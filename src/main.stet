@@ -13,12 +13,17 @@ import server/http
 import server/private_rows
 import server/saved_state
 import ./access
+import ./messages
 import ./people
+import ./privacy
 import ./routes
 import ./state { database }
 
 // No query can show a message's text without asking access.message_text.
 claim never uses private_rows.read_as except [access.message_text]
+
+// Nor can a mutation copy one elsewhere. privacy.stet proves what this one query gives away.
+claim never uses access.message_text except [messages.one]
 
 fn main() {
   system.private_file_modes()  // so that this machine's other users can't read what it saves
