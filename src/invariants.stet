@@ -37,3 +37,29 @@ pub fn numbers_messages(before: State, after: State) -> Bool {
     message?.number == some(number) and 1 <= number <= after.messages.count_under(net_id)
   })
 }
+
+// ## What's only checked as it's saved
+
+// The index that keeps call signs apart would take "K7A " for a different one from "K7A".
+pub fn trims_call_signs(before: State, after: State) -> Bool {
+  after.stations.all_new_values(
+    before.stations,
+    station => Text(station.call_sign()),
+    call_sign => call_sign.trim() == call_sign,
+  )
+}
+
+// The board looks up each of these stations, so one that's missing would take it down for everyone.
+pub fn names_known_stations(before: State, after: State) -> Bool {
+  hears_others = after.stations.all_changes(before.stations, ((net_id, own_id), _, station) => {
+    listener = station else return true
+    listener.hears.all(id => id != own_id and after.stations.has((net_id, id)))
+  })
+
+  hears_others and after.messages.all_changes(before.messages, ((net_id, _), _, message) => {
+    now = message else return true
+    after.stations.has((net_id, now.origin))
+      and after.stations.has((net_id, now.destination))
+      and now.handoffs.all(handoff => after.stations.has((net_id, handoff.receiver)))
+  })
+}

@@ -213,7 +213,7 @@ pub State is saved_state.Stored {
     )
     proved require kept_closed
 
-    // No mutation can break the invariants below.
+    // No mutation can break the numbering, which the first two invariants below test.
     if not tx.skips_proof {
       proved require if invariants.is_valid(before) { invariants.is_valid(after) }
     }
@@ -229,6 +229,15 @@ pub State is saved_state.Stored {
     checks.guard_rule(
       "a net's messages are numbered from 1 as they're logged, and keep their numbers",
       invariants.numbers_messages(before, after),
+    )
+
+    checks.guard_rule(
+      "a call sign has no spaces around it",
+      invariants.trims_call_signs(before, after),
+    )
+    checks.guard_rule(
+      "a tick or a message names only stations of its own net",
+      invariants.names_known_stations(before, after),
     )
   }
 }

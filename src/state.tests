@@ -121,6 +121,26 @@ test "a net's messages are numbered from 1 as they're logged, and keep their num
     .contains("keep their numbers")
 }
 
+test "no two stations in a net share a call sign, however it's written, or an operator" {
+  (stations, dis) = (sample_state().stations, station_for("di"))
+  same_sign = Station { ..dis, details: StationDetails { call_sign: "k7ANN", location: "" } }
+  expect not stations.has_conflict(("drill", 3), dis)
+  expect stations.has_conflict(("drill", 3), each(same_sign, Station { ..dis, operator_id: "ann" }))
+  expect not stations.has_conflict(("other", 0), station_for("ann"))
+
+  padded = Station { ..dis, details: StationDetails { call_sign: "K7ann ", location: "" } }
+  expect broken_by("cora", db => db.stations.put(("drill", 3), padded)).contains("no spaces")
+}
+
+test "a tick or a message names only stations of its own net" {
+  ticking = Station { ..station_for("ann"), hears: [1, each(-1, 0, 3)] }
+  expect broken_by("ann", db => db.stations.put(("drill", 0), ticking)).contains("its own net")
+
+  second = Message { ..cots, number: 2 }
+  astray = each(Message { ..second, origin: 3 }, Message { ..second, destination: 3 })
+  expect broken_by("cora", db => db.messages.put(("drill", 2), astray)).contains("its own net")
+}
+
 test "an operator only logs or withdraws a message, at their own station" {
   second = Message { ..cots, number: 2 }
   expect broken_by(each("ann", "cora"), db => db.messages.put(("drill", 2), second)) == ""
