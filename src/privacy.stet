@@ -34,6 +34,7 @@ fn ignores<T, E>(
   ask: fn(State) -> T fails E,
 ) -> ProofOnly<Bool> {
   var reworded = copy db
+
   // allow(lost-edit): This copy is only compared with the original.
   reworded.texts.put(key, Private(key.0, other_text))
   (reply, other_reply) = (outcome(() => ask(db)), outcome(() => ask(reworded)))

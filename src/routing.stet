@@ -69,16 +69,35 @@ spec fn counts_are_fewest(roster: [Station], hops: [Int?]) -> Bool {
   every receiver in 0..roster.size { is_no_shortcut(roster, hops, receiver) }
 }
 
+// Each lower count is some station's too, so the search runs out of levels.
+proof fn levels_are_few(roster: [Station], hops: [Int?], to: Int, level: Int) {
+  require counts_are_real(roster, hops, to) and hops.has(some(level)) and level >= 0
+  claim hops.count(count => count is some(n) and n <= level) > level
+
+  if level > 0 {
+    prove hops.has(some(level - 1))
+    levels_are_few(roster, hops, to, level - 1)
+  }
+
+  prove hops.count(count => count is some(n) and n <= level)
+    == hops.count(count => count is some(n) and n <= level - 1)
+      + hops.count(count => count == some(level))
+  prove hops.count(count => count == some(level)) > 0
+}
+
 // Returns how many hops each station is from `to`, or none for one that has no route. It spreads
 // out from `to`, a hop at a time.
 fn hops_to(roster: [Station], to: StationId) -> List<Int?> {
   require 0 <= to < roster.size
   claim counts_are_real(roster, result, to) and counts_are_fewest(roster, result)
+  claim every count in result { (count else 0) < roster.size }
 
   var hops: List<Int?> = List.filled(roster.size, none)
   hops[to] = 0
   var level = 0
   loop {
+    decreases roster.size - level
+    invariant level <= roster.size
     invariant level >= 0 and counts_are_real(roster, hops, to)
     invariant every id in 0..hops.size {
       if hops[id] is some(count) {
@@ -87,6 +106,8 @@ fn hops_to(roster: [Station], to: StationId) -> List<Int?> {
     }
 
     if not hops.has(some(level)) { return hops }
+    proof levels_are_few(roster, hops, to, level)
+    prove level < roster.size
     for receiver in 0..roster.size {
       invariant counts_are_real(roster, hops, to)
       invariant every id in 0..hops.size {
@@ -135,6 +156,8 @@ proof fn route_is_counted(roster: [Station], hops: [Int?], route: [Int], from: I
 pub fn shortest_route(roster: [Station], from: StationId, to: StationId) -> List<StationId>? {
   claim if result is some(route) { is_shortest_route(roster, route, from, to) }
   claim (result is not none) == has_route(roster, from, to)
+  claim never panics
+  claim terminates
 
   if not (0 <= to < roster.size) { return none }
   hops = hops_to(roster, to)
@@ -149,6 +172,7 @@ pub fn shortest_route(roster: [Station], from: StationId, to: StationId) -> List
   total = try try hops.get(from)
   var route: List<StationId> = [from], at = from
   while at != to {
+    decreases total + 1 - route.size
     invariant is_route(roster, route, from, at)
     invariant hops.get(at) is some(some(left)) and route.size + left == total + 1
 
@@ -159,8 +183,17 @@ pub fn shortest_route(roster: [Station], from: StationId, to: StationId) -> List
   route
 }
 
+spec fn is_step(roster: [Station], hops: [Int?], sender: Int, receiver: Int) -> Bool {
+  is_hop(roster, sender, receiver)
+    and hops.get(receiver) is some(some(count))
+    and hops.get(sender) is some(some(before))
+    and before == count + 1
+}
+
 // Of the stations that are equally near, this prefers one whose reply the sender will hear.
 fn one_hop_nearer(roster: [Station], hops: [Int?], sender: StationId) -> StationId {
+  proved require hops.size == roster.size and every count in hops { (count else 0) < roster.size }
+  proved require any receiver in 0..hops.size { is_step(roster, hops, sender, receiver) }
   claim is_hop(roster, sender, result)
   claim hops.get(result) is some(some(count))
     and hops.get(sender) is some(some(before))
@@ -168,6 +201,11 @@ fn one_hop_nearer(roster: [Station], hops: [Int?], sender: StationId) -> Station
 
   var nearer = List<StationId>()
   for receiver, count in hops {
+    invariant every id in nearer { is_step(roster, hops, sender, id) }
+    invariant every id in 0..receiver {
+      if is_step(roster, hops, sender, id) { nearer.size > 0 }
+    }
+
     if count is some(left)
         and hops[sender] == some(left + 1)
         and can_pass(roster, sender, receiver) {

@@ -39,7 +39,6 @@ test "a route can go through every station of a full net" {
 
 type SmallId = Int where 0 <= it < 6
 
-// The proofs only cover calls that return, so this also shows that the search ends without a panic.
 test "a route is as short as trying every relay finds" (hops: List<(SmallId, SmallId)>) {
   roster = roster_with(6, hops.map(((sender, receiver)) => (Int(sender), Int(receiver))))
   var fewest = List.filled_by(6, from => List.filled_by(6, to => if from == to { 0 } else { 99 }))
