@@ -24,6 +24,7 @@ claim never uses private_rows.read_as except [access.message_text]
 
 // Nor can a mutation copy one elsewhere. privacy.stet proves what this one query gives away.
 claim never uses access.message_text except [messages.one]
+claim never uses messages.one except [messages.add_routes]
 
 fn main() {
   system.private_file_modes()  // so that this machine's other users can't read what it saves

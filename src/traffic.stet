@@ -8,7 +8,7 @@ pub spec fn could_move(roster: [Station], message: Message) -> Bool {
 }
 
 // The most urgent comes first, and then the oldest.
-pub spec fn may_precede(first: Message, second: Message) -> Bool {
+spec fn may_precede(first: Message, second: Message) -> Bool {
   first.urgency.rank > second.urgency.rank
     or (first.urgency == second.urgency and first.number <= second.number)
 }
