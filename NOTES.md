@@ -23,11 +23,13 @@
 
 ### Holders
 - Every undelivered message has exactly one holder. If two controllers record a handoff of it at once, one is saved, and the other controller is told where the message is now.
-- A message is never deleted, and its origin, destination and text never change.
+- A message is never deleted, and its number, origin, destination, time of logging and text never change.
+- A message can be withdrawn, or have its urgency changed, only while it's undelivered. Withdrawing can't be undone.
 
 ### The record
 - No two stations in a net have the same call sign.
-- Every change to a message is in the net's log, and nothing in the log is ever changed.
+- A net's messages are numbered from 1 as they're logged, so the oldest has the lowest number.
+- Every change to a message has a line of its own in the net's log. Each line says truly who made it and when, and is never changed.
 - Nothing in a closed net changes until it's reopened.
 
 ## Other rules
@@ -37,7 +39,6 @@
 - A station that signs off keeps its ticks and its messages, which have no route until it's back. Stations are never removed.
 - "Not heard" on the prompt unticks that one direction, and the message is rerouted.
 - Taking back a handoff returns the message to the station before, even from its addressee. The station that loses it can no longer read its text.
-- A message can be withdrawn, or have its urgency changed, only until it's delivered. Withdrawing can't be undone.
 - If someone else changes the prompt, a controller's next press of "Record handoff" is stopped once, since it may have been meant for the earlier hop.
 - A call sign is 2 to 12 letters, digits, slashes and hyphens, and is shown in capitals. Nobody checks that it's really the operator's. One that's already in the net can't be claimed, but a controller can link its station to an account.
 - The log keeps call signs as they were at the time, and leaves out ticks and messages' texts. The page shows times in the reader's zone, and the download has them in UTC.

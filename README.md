@@ -7,28 +7,40 @@ A prompter for an amateur radio exercise. Operators check in, tick the stations 
 Open http://127.0.0.1:8081, sign in as that admin, and press **Try a practice net**. Anyone else can join as an operator, with a code that's mailed to them, which `stet run` prints. An admin makes them a controller on the People screen. Admins can demote or disable each other. Running and testing need Node 22.15 or later.
 
 ## What's proved
-`stet prove` shows these for every input. The proofs are about calls that return, and take Stet's store on trust.
+`stet prove` shows these for every input. The proofs stop at what the server saves and what its queries return, so they don't cover the page. They take Stet's store and its sign-in on trust, and apart from the search for a route, they're about calls that return.
 
-- **Routes.** A route only goes to a station that's on the air and ticked as hearing the one before. No route has fewer hops, and one is found whenever there is one.
-- **The queue.** It has every waiting message that has a route, most urgent first and then oldest first. The rest of the waiting messages are exactly those listed as having no route. The first hop in the queue always passes the check of hearing, hops and turn.
-- **Handoffs.** No mutation passes a message on unless the receiver hears its holder, lies on a shortest route, and no more urgent message has a route. A handoff that's taken back isn't held to that.
-- **One holder.** A message's holder follows from its handoffs, and no mutation moves it except one hop on from its holder, or one hop back. A handoff succeeds only if the message is unchanged since the controller saw it, so of two from the same screen only one can.
-- **Who changes what.** An operator changes only their own station, and can only log or withdraw a message there. Only a controller opens or changes a net.
-- **The record.** A message is never deleted, readdressed or reworded. Each change to one adds a line to the log, and no line is ever changed. A closed net's details, stations and messages don't change.
-- **A message's text.** Only one function can read a saved text, and it gives it only to a controller or to the operator of a station that the message has been at.
+- **Routes.** A route only goes to a station that's on the air and ticked as hearing the one before. No route has fewer hops, and one is found whenever there is one. The search always ends, and never panics.
+- **Numbering.** No mutation leaves a gap in a net's stations or messages, or gives a message a number that isn't its key. A new message gets a higher number than any before it. Given that, the stations and messages that routing and the checks are handed are exactly the net's saved ones. The claims about the board and about handoffs rest on this.
+- **The board.** It shows each waiting message exactly once, with its true holder, addressee, urgency and call signs. One that has a route is in the queue with a shortest route, and the rest are listed as having none. Both lists go by urgency and then by age, and the queue's first message and route, which the page prompts, are those that `traffic.queue` chose. The count of deliveries is right.
+- **Handoffs.** No mutation passes a message on unless the receiver hears its holder, lies on a shortest route, and no more urgent message has a route. A handoff that's taken back isn't held to that. In an open net, a controller's handoff of a waiting message is never refused if it meets those and her screen is up to date, and the prompted hop always meets them.
+- **One holder.** A message's holder follows from its handoffs, and no mutation moves it except one hop on from its holder, or one hop back. A handoff or a correction succeeds only if the message is unchanged since it was seen, so of two handoffs from the same screen only one can.
+- **What's saved is what was asked for.** A tick changes the one direction that it names. A new message has the origin, addressee and urgency that were given. A handoff or a correction does what it says to the message that it names. A valid tick or new message is never refused.
+- **Who changes what.** An operator changes only their own station, and can only log a message there, or withdraw one that hasn't left it. Only a controller opens or changes a net.
+- **What's final.** A message is never deleted, readdressed, redated or reworded. A withdrawn one never changes again. A delivered one can't be withdrawn or given another urgency, unless its delivery is first taken back. A closed net's details, stations, messages and log don't change until it's reopened.
+- **The log.** Each message that a mutation changes gets a new line in its net's log, which begins with its number. Every line has its true author and time, and is never changed.
+- **A message's text.** Rewording one makes no difference to any reply or refusal from the queries that are listed in src/privacy.stet, except on that message's screen, for a controller or the operator of a station that it has been at. Logging a message copies its text to no other table, and only that screen's query can read a saved one. This says nothing about how long a reply takes.
+
+## What's checked as it runs
+The store checks the rules above about saved data again at each change. It also checks these, which aren't proved. That they never stop a valid request is only tested.
+- No two stations in a net have the same call sign or the same operator, and a station is never removed.
+- A tick or a message names only stations of its own net.
+- Only a controller can set someone else's name.
+
+A new release tests the rows that it starts with for the numbering, for the stations that they name and for spaces around call signs. It doesn't start if one is wrong.
 
 ## What's only tested
-- Everything on the page, the code that gathers a net's stations and messages for the checks above, and the code that turns stations' numbers into call signs, reasons and lines of the log.
-- That a valid request is accepted, that a tick is saved for the right pair, and that the search for a route ends without a panic.
-- That no reply gives a message's text away by some other means, and that a visitor sees nothing.
-- Controllers acting at once, screens that are out of date, lost replies, crashes and a failing disk.
-- That call signs are unique in a net, and that its stations are numbered without gaps, which routing relies on. The store checks both on every change.
+- Everything on the page, and what the list of messages and a message's own screen are sent. Those two use the board's proved helpers.
+- The wording of refusals, of reasons for having no route, and of the rest of each line of the log. Also which deliveries the board shows as the latest.
+- That other valid requests are accepted, that a text is saved as it was typed and reaches those who may read it, and that no request ends in a panic. src/model.tests compares random exercises with a plain model of the rules.
+- That a visitor sees nothing, that only staff see email addresses, and all of the accounts.
+- Controllers acting at once, lost replies, crashes and a failing disk.
 
 `stet test --scripts` runs the tests. It also opens the built page in Chromium, and fills a net to its limits, which needs Python 3.
 
 ## The code
-- src/ is the server. Start with routing.stet and traffic.stet, which choose routes and the next message. state.stet and rules.stet have the saved data and its rules, and access.stet says who may do what.
+- src/ is the server. Start with routing.stet and traffic.stet, which choose routes and the next message. state.stet has the saved data, rules.stet and invariants.stet have its rules, and access.stet says who may do what.
 - site/src/ is the page, which starts in app.stet. share/ has what both sides use.
+- Add each new query about a net to privacy.stet.
 - After changing a saved type, run `stet accept` and commit saved/.
 
 The page uses Stet's look, data_table, zoomable, dialog, menus, toasts, combobox, relative_time and icons. It leaves out these parts:
