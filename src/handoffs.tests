@@ -293,3 +293,18 @@ test "Undo takes back the last handoff, unless the message has moved on since" w
     expect receivers(drill, 2) == ["K7B", "K7C"] and desk.has_text(css("body"), "is now at K7C.")
   })
 }
+
+// The controller asked K7A to call K7B, and heard nothing. By then an emergency had the prompt.
+test "Not heard doesn't untick a hop that has only just been prompted" with test_tabs {
+  play(() => {
+    drill = start_drill()
+    drill.log(0, 3)
+    desk = invited("cora", :controller).0.open_tab("/nets/{drill.net}")
+    drill.log(1, 0, :emergency)
+    wait(3s)
+    desk.click("Not heard")
+    wait(1s)
+    expect desk.texts(css(".script")) == ["“K7B, pass your emergency number 2 to K7A.”"]
+    expect desk.has_text(css("body"), "has changed since")
+  })
+}
