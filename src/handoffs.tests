@@ -4,6 +4,7 @@ import server/scenarios { TestClient, kill, start, wait }
 import ../share/urgency { Urgency }
 import ./corrections
 import ./hearing { tick }
+import ./listing { ListedMessage }
 import ./main { play }
 import ./messages { Drill, start_drill }
 import ./people { invited }
@@ -306,5 +307,61 @@ test "Not heard doesn't untick a hop that has only just been prompted" with test
     wait(1s)
     expect desk.texts(css(".script")) == ["“K7B, pass your emergency number 2 to K7A.”"]
     expect desk.has_text(css("body"), "has changed since")
+  })
+}
+
+// All that a press on the prompt could change.
+fn ticks_and_messages(drill: Drill) -> (List<List<Int>>, List<ListedMessage>) {
+  (
+    drill.bo.send(Server.stations.roster(drill.net)).map(station => station.hears.sorted()),
+    drill.bo.send(Server.messages.list(drill.net)).map(it => copy it.message),
+  )
+}
+
+type Interruption = recorded | withdrawn | outranked | rerouted
+
+// Someone else replaces the prompt to pass message 1 from K7A to K7B.
+fn interrupt(drill: Drill, how: Interruption) {
+  match how {
+    :recorded => pass(drill, 1, to: 1)
+    :withdrawn => drill.ann.send(Server.corrections.withdraw(corrections.seen(drill, 1)))
+    :outranked => drill.log(1, 0, :emergency)
+    :rerouted => tick(drill.controller, drill.net, listener: 2, speaker: 0)
+  }
+}
+
+// This finds the buttons by itself, so it also covers one that's added later.
+test "no button on the prompt acts on a hop that the controller didn't decide on" with test_tabs {
+  set_time_limit(2m)
+  play(() => {
+    drill = start_drill()
+    for (origin, destination) in [(0, 3), (2, 3)] { drill.log(origin, destination) }
+    cora = invited("cora", :controller).0
+    labels = cora.open_tab("/nets/{drill.net}").texts(css(".prompt button"))
+    label = labels[each(0..labels.size)]
+    desk = cora.open_tab("/nets/{drill.net}")
+
+    // Either her screen changes just before she presses, or her press is overtaken on its way by a
+    // change to that message.
+    (how, is_overtaken) = each(
+      (Interruption.recorded, false),
+      (Interruption.withdrawn, false),
+      (Interruption.outranked, false),
+      (Interruption.rerouted, false),
+      (Interruption.recorded, true),
+      (Interruption.withdrawn, true),
+    )
+
+    if is_overtaken {
+      desk.set_network(:late_request(2s))
+      desk.click(label)
+    }
+
+    interrupt(drill, how)
+    expected = ticks_and_messages(drill)
+    wait(3s)
+    if not is_overtaken { desk.click(label) }
+    wait(5s)
+    expect ticks_and_messages(drill) == expected
   })
 }
