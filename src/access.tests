@@ -155,6 +155,8 @@ fn correct_two_messages(admin: TestClient, user: TestClient, net_id: Str) {
   })))
 
   from = Position { net_id, number: 1, revision: 0, holder: 0 }
+  admin.send(Server.handoffs.not_heard(Seen.of(Hop { from, receiver: 1 })))
+  tick(admin, net_id, listener: 1, speaker: 0)
   delivered = admin.send(Server.handoffs.record(Seen.of(Hop { from, receiver: 1 })))
   admin.send(Server.corrections.take_back(Seen.of(delivered)))
   admin.send(Server.corrections.set_urgency(Seen.of(Position { ..from, revision: 2 }), :priority))

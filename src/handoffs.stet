@@ -1,8 +1,9 @@
-// Recording that a message has been passed on.
+// Recording that a message has been passed on, or that the receiver didn't hear it.
 import calls { Seen }
 import server/backend { Staff, Tx }
 import ./access
 import ./board
+import ./hearing { Path }
 import ./invariants
 import ./listing { Position }
 import ./message { Handoff, Message }
@@ -49,12 +50,7 @@ export mutation record(_: Staff, edit db: State, edit tx: Tx, seen: Seen<Hop>) -
   access.check_open(db, from.net_id)
   _ = access.station(db, from.net_id, receiver)
   (roster, messages) = (access.roster(db, from.net_id), access.messages(db, from.net_id))
-  var message = access.message(db, from.net_id, from.number)
-  seen.check_unchanged(
-    Hop { from: listing.position(from.net_id, message), receiver },
-    message: "Nothing was recorded. {listing.whereabouts(roster, message)}",
-  )
-
+  var message = as_seen(db, roster, seen)
   if not message.is_waiting() { fail calls.invalid(listing.whereabouts(roster, message)) }
   if traffic.objection(roster, messages, message, receiver) is some(objection) {
     fail calls.invalid(in_words(objection, roster[message.holder()], roster[receiver]))
@@ -65,6 +61,41 @@ export mutation record(_: Staff, edit db: State, edit tx: Tx, seen: Seen<Hop>) -
   event = "was {verb} {roster[from.holder].call_sign()} to {roster[receiver].call_sign()}"
   db.revise_message(tx, from.key(), message, event)
   listing.position(from.net_id, access.message(db, from.net_id, from.number))
+}
+
+// Unticks the hop that was tried. That's refused if the message has changed since, as when another
+// controller heard the hop succeed.
+export mutation not_heard(_: Staff, edit db: State, seen: Seen<Hop>) {
+  spec hop = seen.value
+  claim if succeeds {
+    (old db).messages.row((hop.from.net_id, hop.from.number)) is some(message)
+      and message.revision == hop.from.revision
+      and message.holder() == hop.from.holder
+      and hearing.sets_only(
+        old db,
+        db,
+        Path { net_id: hop.from.net_id, listener: hop.receiver, speaker: hop.from.holder },
+        false,
+      )
+  }
+
+  Hop { from, receiver } = seen.value
+  access.check_open(db, from.net_id)
+  var listener = access.station(db, from.net_id, receiver)
+  _ = as_seen(db, access.roster(db, from.net_id), seen)
+  listener.set_heard(from.holder, false)
+  db.stations.put((from.net_id, receiver), listener)
+}
+
+fn as_seen(db: State, roster: [Station], seen: Seen<Hop>) -> Message {
+  Hop { from, receiver } = seen.value
+  message = access.message(db, from.net_id, from.number)
+  seen.check_unchanged(
+    Hop { from: listing.position(from.net_id, message), receiver },
+    message: "Nothing was recorded. {listing.whereabouts(roster, message)}",
+  )
+
+  message
 }
 
 spec fn is_in_order(db: State, hop: Hop) -> Bool {

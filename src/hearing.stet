@@ -9,18 +9,7 @@ import ./station { Station, StationId }
 pub data Path { net_id: Text, listener: StationId, speaker: StationId }
 
 export mutation set_heard(user: User, edit db: State, path: Path, is_heard: Bool) {
-  // This changes the one direction that it names, and no other.
-  spec key = (path.net_id, path.listener)
-  claim if succeeds {
-    db.stations.differs_only_at((old db).stations, key)
-      and (old db).stations.row(key) is some(was)
-      and db.stations.row(key) is some(now)
-      and now == Station { ..was, hears: now.hears }
-      and every id: StationId {
-        now.hears.has(id) == if id == path.speaker { is_heard } else { was.hears.has(id) }
-      }
-  }
-
+  claim if succeeds { sets_only(old db, db, path, is_heard) }
   claim succeeds
     == (access.is_free_to_work(old db, user, path.net_id, path.listener)
       and (old db).stations.row((path.net_id, path.speaker)) is not none
@@ -32,4 +21,16 @@ export mutation set_heard(user: User, edit db: State, path: Path, is_heard: Bool
 
   listener.set_heard(path.speaker, is_heard)
   db.stations.put((path.net_id, path.listener), listener)
+}
+
+// The one direction that `path` names is set, and nothing else about any station changes.
+pub spec fn sets_only(before: State, after: State, path: Path, is_heard: Bool) -> Bool {
+  key = (path.net_id, path.listener)
+  after.stations.differs_only_at(before.stations, key)
+    and before.stations.row(key) is some(was)
+    and after.stations.row(key) is some(now)
+    and now == Station { ..was, hears: now.hears }
+    and every id: StationId {
+      now.hears.has(id) == if id == path.speaker { is_heard } else { was.hears.has(id) }
+    }
 }

@@ -2,7 +2,7 @@ import test_tabs { css, open_tab }
 import server/scenarios { TestClient, anonymous, becomes_true, kill, start, wait }
 import ./account { join_by_form, joined, signed_in }
 import ./corrections { seen }
-import ./handoffs { pass }
+import ./handoffs { hop, pass }
 import ./hearing { tick }
 import ./main { play }
 import ./messages { start_drill }
@@ -73,6 +73,7 @@ test "a closed net refuses every change, until a controller reopens it" with sce
     )
     expect is_closed(() => drill.log(0, 1))
     expect is_closed(() => pass(drill, 1, to: 2))
+    expect is_closed(() => controller.send(Server.handoffs.not_heard(hop(drill, 1, to: 2))))
     expect is_closed(() => controller.send(Server.corrections.take_back(seen(drill, 1))))
     expect is_closed(() => controller.send(Server.corrections.withdraw(seen(drill, 1))))
     expect is_closed(

@@ -26,7 +26,13 @@ pub view HopButtons(net_id: Str, next: Queued) {
       <Icon name={icons.check}/>
       "Record handoff"
     </button>
-    <button on.click={untick(net_id, next.route[0], next.route[1])}>
+    <button
+      on.click={
+        (sender, receiver) = (next.route[0], next.route[1])
+        await Server.handoffs.not_heard(@decision.seen)
+        offer_to_tick_again(net_id, sender, receiver)
+      }
+    >
       <Icon name={icons.ear_off}/>
       "Not heard"
     </button>
@@ -45,11 +51,10 @@ action offer_undo(done: Text, position: Position) {
   }
 }
 
-action untick(net_id: Text, sender: Stop, receiver: Stop) {
+action offer_to_tick_again(net_id: Text, sender: Stop, receiver: Stop) {
   overlap if running
 
   path = Path { net_id, listener: receiver.id, speaker: sender.id }
-  await Server.hearing.set_heard(path, false)
   if await toasts.show_with_button(
     "{receiver.call_sign} no longer hears {sender.call_sign}.",
     "Undo",
