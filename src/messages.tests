@@ -122,3 +122,14 @@ test "a controller logs a message for any station, and has to say who it's for" 
     expect not joined("cy").open_tab("/nets/{drill.net}").is_visible("Log a message")
   })
 }
+
+test "a stray Escape doesn't throw away a message that's being typed" with test_tabs {
+  play(() => {
+    drill = start_drill()
+    tab = drill.ann.open_tab("/nets/{drill.net}")
+    tab.click("Log a message")
+    tab.type(css("textarea"), "Send 20 cots")
+    tab.press("escape")
+    expect tab.count(css("textarea")) == 1 and tab.value(css("textarea")) == "Send 20 cots"
+  })
+}
