@@ -125,3 +125,40 @@ test "a controller moves a net to another frequency" with scenarios, test_tabs {
     expect list.is_visible("147.555 MHz") and list.is_visible("4 stations, 1 message")
   })
 }
+
+// `screen` is an address inside the net, or none for the list of nets. `buttons` open the dialog.
+data DialogCase { screen: Text?, buttons: List<Text>, field: Text, typed: Text }
+
+const dialogs: List<DialogCase> = [
+  DialogCase { screen: none, buttons: ["Open a net"], field: "[name=name]", typed: "Flood" },
+  DialogCase { screen: "", buttons: ["Log a message"], field: "textarea", typed: "Send 20 cots" },
+  DialogCase {
+    screen: "",
+    buttons: ["Manage the net", "Edit the name or frequency"],
+    field: "label:first-child > input[required]",
+    typed: "Flood",
+  },
+  DialogCase { screen: "/stations/0", buttons: ["Edit"], field: ".call-field", typed: "W7A" },
+]
+
+test "a dialog asks before Escape discards what was typed in it" with scenarios, test_tabs {
+  play(() => {
+    (drill, case) = (start_drill(), dialogs[each(0..dialogs.size)])
+    tab = drill.controller.open_tab(case.screen.map(it => "/nets/{drill.net}{it}") else "/")
+    field = css("dialog {case.field}")
+    for label in case.buttons { tab.click(label) }
+    tab.press("escape")
+    expect tab.count(field) == 0
+
+    for label in case.buttons { tab.click(label) }
+    tab.type(field, case.typed)
+    tab.press("escape")
+    expect tab.count(field) == 1
+    tab.click("Keep it")
+    expect tab.value(field) == case.typed
+
+    tab.press("escape")
+    tab.click("Discard it")
+    expect tab.count(field) == 0
+  })
+}
