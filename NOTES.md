@@ -40,6 +40,7 @@
 - "Not heard" on the prompt unticks that one direction, and the message is rerouted.
 - Taking back a handoff returns the message to the station before, even from its addressee. The station that loses it can no longer read its text.
 - If someone else changes the prompt, a controller's next press of "Record handoff" or "Not heard" is stopped once, since it may have been meant for the earlier hop. Either is refused if its message has changed by the time that it arrives.
+- Escape or a click outside a dialog asks before it discards what was entered there. Cancel doesn't ask.
 - A call sign is 2 to 12 letters, digits, slashes and hyphens, and is shown in capitals. Nobody checks that it's really the operator's. One that's already in the net can't be claimed, but a controller can link its station to an account.
 - The log keeps call signs as they were at the time, and leaves out ticks and messages' texts. The page shows times in the reader's zone, and the download has them in UTC.
 - A net takes 100 stations and 999 messages.

@@ -138,6 +138,8 @@ test "a controller checks a station in by voice, and later links it" with test_t
     desk.click("Link an account")
     desk.type("Operator", "an")
     desk.click("ann (ann@example.com)")
+    desk.press("escape")
+    desk.click("Keep it")
     desk.click("Save")
     expect becomes_true(2s, () => radio.is_visible("Sign off"))
 

@@ -1,10 +1,10 @@
 // The dialog that logs a message.
-import widgets/dialog
 import widgets/toasts
 import ../../share/urgency { Urgency }
 import ../../src/access { Standing }
 import ../../src/messages
 import ../../src/stations { ListedStation }
+import ./form_dialog { FormDialog }
 import ./message_parts { UrgencyBadge }
 
 pub view LogMessageDialog(net_id: Str, roster: [ListedStation], standing: Standing, on.close) {
@@ -12,9 +12,10 @@ pub view LogMessageDialog(net_id: Str, roster: [ListedStation], standing: Standi
   live by_call_sign = roster.sorted_by(station => station.details.call_sign[..])
   live senders = @by_call_sign.filter(station => standing.may_work.has(station.id))
 
-  <dialog.Dialog aria-label="New message" on.close={on.close()}>
+  <FormDialog label="New message" form_id="new-message" on.close={on.close()}>
     <h2>"New message"</h2>
     <form
+      id="new-message"
       on.submit={
         number = await Server.messages.log(net_id, form)
         toasts.show("Logged as message {number}.", kind: :success)
@@ -54,7 +55,7 @@ pub view LogMessageDialog(net_id: Str, roster: [ListedStation], standing: Standi
         <button class="primary">"Log it"</button>
       </footer>
     </form>
-  </dialog.Dialog>
+  </FormDialog>
 }
 
 view StationOptions(choices: [ListedStation]) {

@@ -5,6 +5,7 @@ import icons { Icon }
 import widgets/dialog
 import widgets/menus
 import ../../src/nets { NetSummary, Tally }
+import ./form_dialog { FormDialog }
 import ./layout { Field }
 
 pub view NetMenu(net: NetSummary, tally: Tally) {
@@ -39,9 +40,10 @@ action close(tally: Tally) {
 view EditNetDialog(net: NetSummary, on.close) {
   var draft = Draft.of(net.details)
 
-  <dialog.Dialog aria-label="Edit the net" on.close={on.close()}>
+  <FormDialog label="Edit the net" form_id="edit-net" on.close={on.close()}>
     <h2>"Edit the net"</h2>
     <form
+      id="edit-net"
       edits={edit @draft}
       key={net.id}
       on.submit={
@@ -56,5 +58,5 @@ view EditNetDialog(net: NetSummary, on.close) {
         <button class="primary">"Save"</button>
       </footer>
     </form>
-  </dialog.Dialog>
+  </FormDialog>
 }

@@ -2,10 +2,10 @@
 import icons { Icon }
 import locale
 import router
-import widgets/dialog
 import ../../src/account
 import ../../src/nets { NetSummary }
 import ../../src/practice
+import ./form_dialog { FormDialog }
 import ./layout { Field, Shell }
 import ./net_layout { NetStatus }
 
@@ -64,9 +64,10 @@ view NetCard(net: NetSummary) {
 }
 
 view OpenNetDialog(on.close) {
-  <dialog.Dialog aria-label="Open a net" on.close={on.close()}>
+  <FormDialog label="Open a net" form_id="open-net" on.close={on.close()}>
     <h2>"Open a net"</h2>
     <form
+      id="open-net"
       on.submit={
         id = await Server.nets.open(form)
         router.push("/nets/{id}")
@@ -79,5 +80,5 @@ view OpenNetDialog(on.close) {
         <button class="primary">"Open the net"</button>
       </footer>
     </form>
-  </dialog.Dialog>
+  </FormDialog>
 }

@@ -6,6 +6,7 @@ import widgets/combobox { Option }
 import widgets/dialog
 import ../../src/people
 import ../../src/stations { ListedStation }
+import ./form_dialog { FormDialog }
 import ./layout { Field }
 
 view NewStationFields() {
@@ -68,9 +69,10 @@ pub view OnAirButton(net_id: Str, station: ListedStation, held_count: Int) {
 pub view EditStationDialog(net_id: Str, station: ListedStation, on.close) {
   var draft = Draft.of(station.details)
 
-  <dialog.Dialog aria-label="Edit the station" on.close={on.close()}>
+  <FormDialog label="Edit the station" form_id="edit-station" on.close={on.close()}>
     <h2>"Edit the station"</h2>
     <form
+      id="edit-station"
       edits={edit @draft}
       key={station.id}
       on.submit={
@@ -85,7 +87,7 @@ pub view EditStationDialog(net_id: Str, station: ListedStation, on.close) {
         <button class="primary">"Save"</button>
       </footer>
     </form>
-  </dialog.Dialog>
+  </FormDialog>
 }
 
 pub view LinkDialog(net_id: Str, station: ListedStation, on.close) {
@@ -97,9 +99,10 @@ pub view LinkDialog(net_id: Str, station: ListedStation, on.close) {
     label: "{person.name} ({person.email})",
   })
 
-  <dialog.Dialog aria-label="Link an account" on.close={on.close()}>
+  <FormDialog label="Link an account" form_id="link-account" on.close={on.close()}>
     <h2>"Who works {station.details.call_sign}?"</h2>
     <form
+      id="link-account"
       edits={edit @draft}
       key={station.id}
       on.submit={
@@ -123,5 +126,5 @@ pub view LinkDialog(net_id: Str, station: ListedStation, on.close) {
         <button class="primary">"Save"</button>
       </footer>
     </form>
-  </dialog.Dialog>
+  </FormDialog>
 }
