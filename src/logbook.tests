@@ -42,6 +42,19 @@ test "the log tells the whole story, with the call signs that were used at the t
   })
 }
 
+test "one operator can't grow the log without end, by signing off and on" {
+  set_time_limit(2m)
+  play(() => {
+    drill = start_drill()
+    for turn in 0..600 {
+      signing = Server.stations.set_on_air(drill.net, 0, turn % 2 == 1)
+      if drill.ann.post_call(signing).status() != 200 { break }
+    }
+
+    expect drill.bo.send(Server.logbook.list(drill.net)).size < 600
+  })
+}
+
 test "the log's screen has the newest first, and can be downloaded" with test_tabs {
   play(() => {
     drill = start_drill()

@@ -66,6 +66,18 @@ test "messages that are logged at once get different numbers" {
   })
 }
 
+test "one operator can't use up a net's messages, and so shut out an emergency" {
+  set_time_limit(2m)
+  play(() => {
+    Drill { net, ann, bo, .. } = start_drill()
+    for _ in 0..999 {
+      if ann.post_call(Server.messages.log(net, new_message(0, 1))).status() != 200 { break }
+    }
+
+    expect bo.post_call(Server.messages.log(net, new_message(1, 0, :emergency))).status() == 200
+  })
+}
+
 test "everyone sees a message, but only a controller and its station read it" {
   play(() => {
     drill = start_drill()
