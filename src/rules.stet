@@ -1,5 +1,6 @@
 // The tests that `State.rules` makes of every change. Each compares the State before and after it.
 import ./message { Message }
+import ./net { max_lines_per_operator }
 import ./state { State }
 import ./traffic
 
@@ -95,6 +96,13 @@ fn has_new_line_about(before: State, after: State, net_id: Str, number: Int) -> 
 pub fn only_adds_signed_lines(before: State, after: State, user_id: Str, now: Moment) -> Bool {
   after.log.all_changes(before.log, (_, old_entry, entry) => {
     old_entry is none and entry is some(line) and line.author_id == user_id and line.at == now
+  })
+}
+
+// Every change to a message is logged, so this limits an operator's messages too.
+pub fn keeps_to_share_of_log(before: State, after: State, user_id: Str) -> Bool {
+  after.log.all_changes(before.log, ((net_id, _), _, _) => {
+    after.count_lines_by(net_id, user_id) <= max_lines_per_operator
   })
 }
 

@@ -31,13 +31,19 @@ pub StationIndexes is store.Indexes<InNet, Station> {
   }
 }
 
+pub data LogIndexes { author: store.Index<(Text, Text)> }
+
+pub LogIndexes is store.Indexes<InNet, LogEntry> {
+  fn add_keys(edit self, key: InNet, entry: LogEntry) { @author.add((key.0, entry.author_id)) }
+}
+
 pub type State {
   // By user id. Show these to others, and not email addresses.
   pub names: store.Table<Text, UserName> = store.Table(),
   pub nets: store.Table<Text, Net> = store.Table(),  // by id
   pub stations: store.Table<InNet, Station, store.InMemory, StationIndexes> = store.Table(),
   pub messages: store.Table<InNet, Message> = store.Table(),
-  pub log: store.Table<InNet, LogEntry> = store.Table(),
+  pub log: store.Table<InNet, LogEntry, store.InMemory, LogIndexes> = store.Table(),
 
   // Each has its message's key, and is owned by its net. Only `access.message_text` can read one.
   pub texts: store.Table<InNet, Private<MessageText>> = store.Table(),
@@ -93,6 +99,10 @@ pub fn State.messages_in(self, net_id: Str) -> List<Message> {
   }
 
   rows.map(((_, message)) => message)
+}
+
+pub fn State.count_lines_by(self, net_id: Str, author_id: Str) -> Int {
+  @log.count_by(it => it.author, (net_id, author_id))
 }
 
 pub fn State.add_to_log(edit self, tx: saved_state.Tx, net_id: Str, topic: Topic, text: Str) {
@@ -206,6 +216,12 @@ pub State is saved_state.Stored {
       rules.only_adds_signed_lines(before, after, tx.user_id, tx.now),
     )
     proved require kept_log
+
+    kept_share = tx.keeps_rule(
+      "an operator adds no more than their share of a net's log",
+      is_controller or rules.keeps_to_share_of_log(before, after, tx.user_id),
+    )
+    proved require kept_share
 
     kept_closed = tx.keeps_rule(
       "nothing in a closed net changes until it's reopened",

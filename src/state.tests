@@ -310,6 +310,25 @@ test "a line of the log has its true author and time" {
     .contains("author and time")
 }
 
+fn add_lines(edit db: State, net_id: Str, author_id: Str, count: Int) {
+  line = LogEntry { at: Moment.epoch(), author_id, topic: :stations, text: "K7A signed off." }
+  for _ in 0..count {
+    db.log.insert((net_id, db.log.count_under(net_id) + 1), line)
+  }
+}
+
+test "an operator adds no more than their share of a net's log" {
+  var before = sample_state()
+  before.nets.insert("other", drill)
+  for author_id in ["ann", "cora"] { add_lines(edit before, "drill", author_id, 399) }
+  expect broken_in(before, "ann", db => add_lines(edit db, "drill", "ann", 1)) == ""
+  expect broken_in(before, "ann", db => add_lines(edit db, "drill", "ann", 2))
+    .contains("their share")
+
+  (net_id, author_id) = each(("other", "ann"), ("drill", "bo"), ("drill", "cora"))
+  expect broken_in(before, author_id, db => add_lines(edit db, net_id, author_id, 2)) == ""
+}
+
 test "a closed net's log takes no line after the one that closes it" {
   expect broken_by("cora", db => db.log.put(("closed", 1), by_cora("Late."))).contains("closed net")
   expect broken_by("cora", db => {
