@@ -30,6 +30,7 @@
 - No two stations in a net have the same call sign.
 - A net's messages are numbered from 1 as they're logged, so the oldest has the lowest number.
 - Every change to a message has a line of its own in the net's log. Each line says truly who made it and when, and is never changed.
+- An operator adds at most 400 lines to a net's log, so that no one of them can fill the net. Checking in, signing off or on, changing a call sign, and logging or withdrawing a message each take one. After that a controller has to do those for them, and they can still tick.
 - Nothing in a closed net changes until it's reopened.
 
 ## Other rules

@@ -4,7 +4,7 @@ import calls
 import server/backend { User }
 import server/private_rows
 import ./message { Message }
-import ./net { LogEntry, Net }
+import ./net { LogEntry, Net, max_lines_per_operator }
 import ./roles { Role }
 import ./state { InNet, State }
 import ./station { Station, StationId }
@@ -93,6 +93,21 @@ pub fn station_to_work(db: State, user: User, net_id: Str, id: StationId) -> Sta
   }
 
   found
+}
+
+pub spec fn has_line_left(db: State, user: User, net_id: Str) -> Bool {
+  user.role >= Role.controller.rank() or db.count_lines_by(net_id, user.id) < 400
+}
+
+// A mutation that an operator can call asks this before it adds a line to the log.
+pub fn check_line_left(db: State, user: User, net_id: Str) {
+  claim succeeds == has_line_left(db, user, net_id)
+
+  if not is_controller(user) and db.count_lines_by(net_id, user.id) >= max_lines_per_operator {
+    fail calls.forbidden(
+      "You've made {max_lines_per_operator} entries in this net's log, so ask a controller to do this."
+    )
+  }
 }
 
 // Returns why the user may not withdraw this message, or none if they may.

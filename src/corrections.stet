@@ -49,6 +49,7 @@ export mutation withdraw(user: User, edit db: State, edit tx: Tx, seen: Seen<Pos
   Position { net_id, number, .. } = seen.value
   access.check_may_withdraw(db, user, net_id, number)
   message = waiting_as_seen(db, seen)
+  access.check_line_left(db, user, net_id)
   db.revise_message(
     tx,
     (net_id, number),

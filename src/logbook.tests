@@ -3,9 +3,11 @@ import test_tabs { css }
 import server/scenarios { wait }
 import ./corrections { seen }
 import ./handoffs { pass }
+import ./hearing { tick }
 import ./main { play }
-import ./messages { start_drill }
-import ./stations { called }
+import ./messages { new_message, start_drill }
+import ./nets { open_net }
+import ./stations { called, check_in_as }
 
 with scenarios
 
@@ -52,6 +54,36 @@ test "one operator can't grow the log without end, by signing off and on" {
     }
 
     expect drill.bo.send(Server.logbook.list(drill.net)).size < 600
+  })
+}
+
+fn is_past_share(attempt: fn() fails calls.CallError) -> Bool {
+  attempt() fails e and e.message.starts_with("You've made 400 entries in this net's log")
+}
+
+test "the busiest operator gets 400 lines, and then a controller acts for their station" {
+  set_time_limit(2m)
+  play(() => {
+    drill = start_drill()
+    (net, ann, controller) = (drill.net, drill.ann, drill.controller)
+
+    // Checking in was her first line.
+    for _ in 0..399 { _ = ann.send(Server.messages.log(net, new_message(0, 1))) }
+    logging = Server.messages.log(net, new_message(0, 1, :emergency))
+    withdrawing = Server.corrections.withdraw(seen(drill, 1))
+    renaming = Server.stations.update(net, 0, Edit.of(called("K7A"), called("W7A")))
+    signing_off = Server.stations.set_on_air(net, 0, false)
+    expect is_past_share(() => _ = ann.send(logging)) and is_past_share(() => ann.send(withdrawing))
+    expect is_past_share(() => _ = ann.send(renaming))
+      and is_past_share(() => ann.send(signing_off))
+
+    // A tick takes no line, and another net has a log of its own.
+    tick(ann, net, listener: 0, speaker: 2)
+    check_in_as(ann, open_net(controller), "K7A")
+
+    expect controller.send(logging) == 400 and controller.send(renaming) == called("W7A")
+    controller.send(withdrawing)
+    controller.send(signing_off)
   })
 }
 

@@ -78,11 +78,13 @@ export mutation log(user: User, edit db: State, edit tx: Tx, net_id: Text, new: 
 
   claim succeeds
     == (access.is_free_to_work(old db, user, net_id, new.origin)
+      and access.has_line_left(old db, user, net_id)
       and (old db).stations.row((net_id, new.destination)) is not none
       and new.destination != new.origin
       and (old db).messages.count_in(:under(net_id)) < 999)
 
   _ = access.station_to_work(db, user, net_id, new.origin)
+  access.check_line_left(db, user, net_id)
   add(edit db, tx, net_id, new)
 }
 

@@ -46,6 +46,7 @@ export mutation check_in(
     fail calls.invalid("You've already checked in, as {own.call_sign()}.")
   }
 
+  access.check_line_left(db, user, net_id)
   add(edit db, tx, net_id, Station { details: details.tidied(), operator_id: user.id })
 }
 
@@ -93,6 +94,7 @@ export mutation update(
   details = change.over(station.details).tidied()
   if details.call_sign != station.call_sign() {
     check_call_sign_is_free(db, net_id, details.call_sign)
+    access.check_line_left(db, user, net_id)
     db.add_to_log(tx, net_id, :stations, "{station.call_sign()} is now called {details.call_sign}.")
   }
 
@@ -110,6 +112,7 @@ export mutation set_on_air(
 ) {
   station = access.station_to_work(db, user, net_id, id)
   if is_on_air == station.is_on_air { return }
+  access.check_line_left(db, user, net_id)
   event = if is_on_air { "came back on the air" } else { "signed off" }
   db.add_to_log(tx, net_id, :stations, "{station.call_sign()} {event}.")
   db.stations.put((net_id, id), Station { ..station, is_on_air })
