@@ -1,17 +1,20 @@
 #!/usr/bin/env python3
-"""Fills a net to its limits in the built server, and checks that it still answers quickly.
+"""Fills nets to their limits in the built server, and checks that it still answers quickly.
 
-The stations form one long chain, which is the most work for the search.
+In one, the stations form one long chain, which makes the longest routes. In the other, each station
+has an operator with the longest name, who uses all of their lines in the log.
 """
 import http.client
 import json
 import os
+import re
 import subprocess
 import tempfile
 import time
 import uuid
+from concurrent.futures import ThreadPoolExecutor
 
-STATIONS, MESSAGES = 100, 999
+STATIONS, MESSAGES, LINES_EACH = 100, 999, 400
 SLOWEST_SECONDS = 5
 ADMIN = {"email": "admin@example.com", "password": "a-long-password"}
 
@@ -70,14 +73,53 @@ def check_net(client, net_id):
     assert len(client.call("logbook/list", net_id=net_id)) == 1 + STATIONS + MESSAGES + 1
 
 
+def joined(email, server_log):
+    client = Client(int(os.environ["PORT"]))
+    account = {"name": "\N{SATELLITE ANTENNA}" * 100, "email": email, "password": ADMIN["password"]}
+    client.call("account/join", code=None, **account)
+    for _ in range(300):
+        with open(server_log) as log:
+            mailed = re.search(rf'to "{re.escape(email)}".*\n.*mail: +(\S+)\n', log.read())
+        if mailed:
+            client.call("account/join", code=mailed[1], **account)
+            return client
+        time.sleep(0.02)
+    raise SystemExit("no code was mailed")
+
+
+def fill_log(client, server_log):
+    net_id = client.call("nets/open", details={"name": "Long log", "frequency": ""})
+    operators = [joined(f"k{station}@example.com", server_log) for station in range(STATIONS)]
+    for station, operator in enumerate(operators):
+        details = {"call_sign": f"K{station:011}", "location": ""}
+        operator.call("stations/check_in", net_id=net_id, details=details)
+
+    def use_every_line(station):
+        for line in range(1, LINES_EACH + 1):
+            status = 200 if line < LINES_EACH else 403
+            operators[station].call("stations/set_on_air", status, net_id=net_id, id=station, is_on_air=line % 2 == 0)
+
+    with ThreadPoolExecutor(20) as pool:
+        list(pool.map(use_every_line, range(STATIONS)))
+    return net_id
+
+
+def check_log(client, net_id):
+    lines = 1 + STATIONS * LINES_EACH
+    assert len(client.call("logbook/list", net_id=net_id)) == lines
+    assert len(client.call("logbook/spreadsheet", net_id=net_id).splitlines()) == 1 + lines
+
+
 with tempfile.TemporaryDirectory() as folder:
     settings = {"DATA": f"{folder}/data", "ADMIN_EMAIL": ADMIN["email"], "ADMIN_PASSWORD": ADMIN["password"]}
-    server = subprocess.Popen([os.environ["PROGRAM"]], env={**os.environ, **settings}, stderr=subprocess.DEVNULL)
+    with open(f"{folder}/log", "w") as log:
+        server = subprocess.Popen([os.environ["PROGRAM"]], env={**os.environ, **settings, "SMTP": "log"}, stderr=log)
     try:
         client = Client(int(os.environ["PORT"]))
         client.wait_for_server()
         client.call("account/sign_in", **ADMIN)
         check_net(client, fill_net(client))
+        check_log(client, fill_log(client, f"{folder}/log"))
     finally:
         server.terminate()
         server.wait()
