@@ -4,7 +4,7 @@ import server/scenarios { TestClient, becomes_true }
 import ./account { joined, signed_in }
 import ./main { play }
 import ./nets { open_net }
-import ./people { invited }
+import ./people { id_of, invited }
 
 with scenarios
 
@@ -77,6 +77,24 @@ test "a controller links a station that called by voice to an operator who has n
     expect ann.send(Server.nets.my_standing(net)).own_station == 1
     expect admin.send(Server.stations.link(net, 0, to_ann)) fails e
       and e.message == "ann already works K7B in this net."
+  })
+}
+
+test "a station whose invited operator is deleted has no account, and can be linked again" {
+  play(() => {
+    (admin, (_, bo_id)) = (signed_in("admin"), invited("bo"))
+    net = open_net(admin)
+    add_by_voice(admin, net, "K7A")
+    admin.send(Server.people.invite("ann", "ann@example.com", :operator))
+    ann_id = id_of(admin, "ann")
+    nobody = Link { operator_id: none }
+    _ = admin.send(Server.stations.link(net, 0, Edit.of(nobody, Link { operator_id: ann_id })))
+    admin.send(Server.people.withdraw(ann_id))
+    expect admin.send(Server.stations.roster(net)).map(it => (copy it.link, copy it.operator))
+      == [(nobody, none)]
+
+    _ = admin.send(Server.stations.link(net, 0, Edit.of(nobody, Link { operator_id: bo_id })))
+    expect admin.send(Server.stations.roster(net))[0].operator == "bo"
   })
 }
 
