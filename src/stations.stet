@@ -19,8 +19,16 @@ pub data ListedStation {
 pub data Link { operator_id: Text? }
 
 export query roster(db: State, net_id: Text) -> List<ListedStation> {
+  // The map and the ticks are drawn from this.
+  spec saved = db.roster(net_id)
+  claim if succeeds {
+    result.size == saved.size and every id in 0..saved.size { shows(result[id], db, id, saved[id]) }
+  }
+
   var listed = List<ListedStation>()
   for id, station in access.roster(db, net_id) {
+    invariant listed.size == id and every i in 0..id { shows(listed[i], db, i, saved[i]) }
+
     listed.push(ListedStation {
       id,
       details: station.details,
@@ -32,6 +40,19 @@ export query roster(db: State, net_id: Text) -> List<ListedStation> {
   }
 
   listed
+}
+
+// A station is shown with an account, and its name, just if that account exists.
+spec fn shows(shown: ListedStation, db: State, id: StationId, station: Station) -> Bool {
+  shown.id == id
+    and shown.details == station.details
+    and shown.is_on_air == station.is_on_air
+    and shown.hears == station.hears
+    and if station.operator_id is some(operator_id) and db.names.row(operator_id) is some(name) {
+      shown.link.operator_id == some(operator_id) and shown.operator == some(name)
+    } else {
+      shown.link.operator_id is none and shown.operator is none
+    }
 }
 
 export mutation check_in(
