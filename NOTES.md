@@ -37,7 +37,7 @@
 - The urgencies, from highest to lowest, are emergency, priority, welfare and routine.
 - On a message's own screen, a controller may pass it ahead of an equally urgent one, or through another relay that's just as short. Of equally short relays, the prompt prefers one that the sender can hear too.
 - A message can only be addressed to a station that has checked in, though it may have signed off since. Its text is optional.
-- A station that signs off keeps its ticks and its messages, which have no route until it's back. Stations are never removed.
+- A station that signs off keeps its ticks and its messages, which have no route until it's back. Stations are never removed. One that was linked to an invitation is shown as "By voice" if that's deleted.
 - "Not heard" on the prompt unticks that one direction, and the message is rerouted.
 - Taking back a handoff returns the message to the station before, even from its addressee. The station that loses it can no longer read its text.
 - If someone else changes the prompt, a controller's next press of "Record handoff" or "Not heard" is stopped once, since it may have been meant for the earlier hop. Either is refused if its message has changed by the time that it arrives.

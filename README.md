@@ -12,6 +12,7 @@ Open http://127.0.0.1:8081, sign in as that admin, and press **Try a practice ne
 - **Routes.** A route only goes to a station that's on the air and ticked as hearing the one before. No route has fewer hops, and one is found whenever there is one. The search always ends, and never panics.
 - **Numbering.** No mutation leaves a gap in a net's stations or messages, or gives a message a number that isn't its key. A new message gets a higher number than any before it. Given that, the stations and messages that routing and the checks are handed are exactly the net's saved ones. The claims about the board and about handoffs rest on this.
 - **The board.** It shows each waiting message exactly once, with its true holder, addressee, urgency and call signs. One that has a route is in the queue with a shortest route, and the rest are listed as having none. Both lists go by urgency and then by age, and the queue's first message and route, which the page prompts, are those that `traffic.queue` chose. The count of deliveries is right.
+- **The roster.** It lists a net's saved stations with their true ticks, which the map is drawn from, and names only accounts that exist.
 - **Handoffs.** No mutation passes a message on unless the receiver hears its holder, lies on a shortest route, and no more urgent message has a route. A handoff that's taken back isn't held to that. In an open net, a controller's handoff of a waiting message is never refused if it meets those and her screen is up to date, and the prompted hop always meets them.
 - **One holder.** A message's holder follows from its handoffs, and no mutation moves it except one hop on from its holder, or one hop back. A handoff, a "Not heard" or a correction succeeds only if the message is unchanged since it was seen, so of two handoffs from the same screen only one can.
 - **What's saved is what was asked for.** A tick or a "Not heard" changes the one direction that it names. A new message has the origin, addressee and urgency that were given. A handoff or a correction does what it says to the message that it names. A valid tick is never refused, and nor is a valid new message while the net has room and its author has a line left.

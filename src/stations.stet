@@ -18,6 +18,12 @@ pub data ListedStation {
 // The account that works a station, if any does.
 pub data Link { operator_id: Text? }
 
+// An invitation can be deleted after a station was linked to it, even in a net that has closed.
+fn link_of(db: State, station: Station) -> Link {
+  has_account = station.operator_id is some(operator_id) and db.names.has(operator_id)
+  Link { operator_id: if has_account { station.operator_id } else { none } }
+}
+
 export query roster(db: State, net_id: Text) -> List<ListedStation> {
   // The map and the ticks are drawn from this.
   spec saved = db.roster(net_id)
@@ -29,11 +35,12 @@ export query roster(db: State, net_id: Text) -> List<ListedStation> {
   for id, station in access.roster(db, net_id) {
     invariant listed.size == id and every i in 0..id { shows(listed[i], db, i, saved[i]) }
 
+    link = link_of(db, station)
     listed.push(ListedStation {
       id,
       details: station.details,
-      link: Link { operator_id: station.operator_id },
-      operator: station.operator_id.map(operator_id => account.name_of(db, operator_id)),
+      link,
+      operator: link.operator_id.map(operator_id => account.name_of(db, operator_id)),
       is_on_air: station.is_on_air,
       hears: station.hears,
     })
@@ -150,8 +157,9 @@ export mutation link(
 ) -> Link {
   access.check_open(db, net_id)
   station = access.station(db, net_id, id)
-  chosen = change.over(Link { operator_id: station.operator_id })
-  if chosen.operator_id == station.operator_id { return chosen }
+  current = link_of(db, station)
+  chosen = change.over(current)
+  if chosen == current { return chosen }
 
   name = if chosen.operator_id is some(operator_id) {
     free_operator(db, net_id, operator_id)
