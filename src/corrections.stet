@@ -6,12 +6,14 @@ import ../share/urgency { Urgency }
 import ./access
 import ./listing { Position }
 import ./message { Message }
-import ./state { State }
+import ./state { State, changes_only_message }
 
 // Returns the message to the station that last passed it on, even from its addressee.
 export mutation take_back(_: Staff, edit db: State, edit tx: Tx, seen: Seen<Position>) {
   claim if succeeds {
-    revised(old db, db, seen.value) is some((was, now)) and now.is_one_hop_back_from(was)
+    revised(old db, db, seen.value) is some((was, now))
+      and now.is_one_hop_back_from(was)
+      and now == Message { ..was, handoffs: now.handoffs, revision: now.revision }
   }
 
   var message = as_seen(db, seen)
@@ -59,11 +61,15 @@ export mutation withdraw(user: User, edit db: State, edit tx: Tx, seen: Seen<Pos
 }
 
 // The message before and after a correction. It's none if that was decided on from a screen that's
-// out of date.
+// out of date, or if a station or another message has changed too.
 spec fn revised(before: State, after: State, seen: Position) -> (Message, Message)? {
   key = (seen.net_id, seen.number)
   (was, now) = (try before.messages.row(key), try after.messages.row(key))
-  if was.revision == seen.revision { (was, now) } else { none }
+  if was.revision == seen.revision and changes_only_message(before, after, key) {
+    (was, now)
+  } else {
+    none
+  }
 }
 
 fn as_seen(db: State, seen: Seen<Position>) -> Message {

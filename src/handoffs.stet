@@ -8,7 +8,7 @@ import ./invariants
 import ./listing { Position }
 import ./message { Handoff, Message }
 import ./routing { is_shortest_route }
-import ./state { State }
+import ./state { State, changes_only_message }
 import ./station { Station, StationId }
 import ./traffic { Objection }
 
@@ -27,10 +27,11 @@ export mutation record(_: Staff, edit db: State, edit tx: Tx, seen: Seen<Hop>) -
       and now.revision > was.revision
       and was.holder() == seen_at.holder
       and now.holder() == seen.value.receiver
+      and now == Message { ..was, handoffs: now.handoffs, revision: now.revision }
   }
 
   // The harm to rule out, in terms of the saved rows: a station that's recorded as having a message
-  // which it couldn't hear, or a change to any other message.
+  // which it couldn't hear, or a change to any station or any other message.
   claim if succeeds and invariants.is_valid(old db) {
     (old db).stations.row((seen_at.net_id, seen_at.holder)) is some(sending)
       and (old db).stations.row((seen_at.net_id, seen.value.receiver)) is some(receiving)
@@ -40,7 +41,7 @@ export mutation record(_: Staff, edit db: State, edit tx: Tx, seen: Seen<Hop>) -
   }
 
   claim if succeeds {
-    db.messages.differs_only_at((old db).messages, (seen_at.net_id, seen_at.number))
+    changes_only_message(old db, db, (seen_at.net_id, seen_at.number))
   }
 
   // A server that refused every handoff would keep all of the above.

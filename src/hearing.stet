@@ -2,7 +2,7 @@
 import calls
 import server/backend { User }
 import ./access
-import ./state { State }
+import ./state { State, changes_only_station }
 import ./station { Station, StationId }
 
 // One direction between two stations. The other direction is a different Path.
@@ -23,10 +23,11 @@ export mutation set_heard(user: User, edit db: State, path: Path, is_heard: Bool
   db.stations.put((path.net_id, path.listener), listener)
 }
 
-// The one direction that `path` names is set, and nothing else about any station changes.
+// The one direction that `path` names is set, and nothing else about a station or a message
+// changes.
 pub spec fn sets_only(before: State, after: State, path: Path, is_heard: Bool) -> Bool {
   key = (path.net_id, path.listener)
-  after.stations.differs_only_at(before.stations, key)
+  changes_only_station(before, after, key)
     and before.stations.row(key) is some(was)
     and after.stations.row(key) is some(now)
     and now == Station { ..was, hears: now.hears }

@@ -7,7 +7,7 @@ import ./access
 import ./invariants
 import ./listing { ListedMessage, Progress, Stop }
 import ./message { Message, MessageText, max_messages }
-import ./state { State }
+import ./state { State, changes_only_message }
 import ./station { StationId }
 import ./traffic
 
@@ -68,6 +68,7 @@ export mutation log(user: User, edit db: State, edit tx: Tx, net_id: Text, new: 
         == (new.origin, new.destination, new.urgency)
       and saved.holder() == new.origin
       and saved.is_waiting()
+      and changes_only_message(old db, db, (net_id, result))
   }
 
   claim if succeeds and invariants.is_valid(old db) {

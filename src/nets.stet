@@ -49,6 +49,8 @@ export query my_standing(user: User, db: State, id: Text) -> access.Standing {
 
 // Returns the new net's id.
 export mutation open(_: Staff, edit db: State, edit tx: Tx, details: NetDetails) -> Text {
+  claim if succeeds { keeps_traffic(old db, db) }
+
   id = tx.new_id()
   db.nets.insert(id, Net { details, opened_at: tx.now })
   db.add_to_log(tx, id, :net, "The net opened{on_frequency(details)}.")
@@ -66,6 +68,8 @@ export mutation update(
   id: Text,
   change: Edit<NetDetails>,
 ) -> NetDetails {
+  claim if succeeds { keeps_traffic(old db, db) }
+
   access.check_open(db, id)
   net = access.net(db, id)
   details = change.over(net.details)
@@ -78,6 +82,8 @@ export mutation update(
 }
 
 export mutation close(_: Staff, edit db: State, edit tx: Tx, seen: Seen<Tally>) {
+  claim if succeeds { keeps_traffic(old db, db) }
+
   id = seen.value.net_id
   net = access.net(db, id)
   if not net.is_open { return }
@@ -92,9 +98,15 @@ export mutation close(_: Staff, edit db: State, edit tx: Tx, seen: Seen<Tally>) 
 }
 
 export mutation reopen(_: Staff, edit db: State, edit tx: Tx, id: Text) {
+  claim if succeeds { keeps_traffic(old db, db) }
+
   net = access.net(db, id)
   if net.is_open { return }
 
   db.add_to_log(tx, id, :net, "The net reopened.")
   db.nets.put(id, Net { ..net, is_open: true })
+}
+
+spec fn keeps_traffic(before: State, after: State) -> Bool {
+  identical(after.stations, before.stations) and identical(after.messages, before.messages)
 }

@@ -123,6 +123,17 @@ pub fn State.revise_message(
   @messages.put(key, message)
 }
 
+// No station changes, so nobody is taken to hear anyone, and nor does any other message.
+pub spec fn changes_only_message(before: State, after: State, key: InNet) -> Bool {
+  after.messages.differs_only_at(before.messages, key)
+    and identical(after.stations, before.stations)
+}
+
+pub spec fn changes_only_station(before: State, after: State, key: InNet) -> Bool {
+  after.stations.differs_only_at(before.stations, key)
+    and identical(after.messages, before.messages)
+}
+
 pub const database = saved_state.Database<State>.new()
 
 // Users sign in with an email address that they've shown is theirs. Their session is in a cookie.
