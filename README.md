@@ -15,7 +15,7 @@ Open http://127.0.0.1:8081, sign in as that admin, and press **Try a practice ne
 - **The roster.** It lists a net's saved stations with their true ticks, which the map is drawn from, and names only accounts that exist.
 - **Handoffs.** No mutation passes a message on unless the receiver hears its holder, lies on a shortest route, and no more urgent message has a route. A handoff that's taken back isn't held to that. In an open net, a controller's handoff of a waiting message is never refused if it meets those and her screen is up to date, and the prompted hop always meets them.
 - **One holder.** A message's holder follows from its handoffs, and no mutation moves it except one hop on from its holder, or one hop back. A handoff, a "Not heard" or a correction succeeds only if the message is unchanged since it was seen, so of two handoffs from the same screen only one can.
-- **What's saved is what was asked for.** A tick or a "Not heard" changes the one direction that it names. A new message has the origin, addressee and urgency that were given. A handoff or a correction does just what it says to the message that it names. None of those changes any other message or tick, and nor does opening, editing, closing or reopening a net. A valid tick is never refused, and nor is a valid new message while the net has room and its author has a line left.
+- **What's saved is what was asked for.** A tick or a "Not heard" changes the one direction that it names. A new message has the origin, addressee and urgency that were given. A handoff or a correction does just what it says to the message that it names. None of those changes any other message or tick, and nor does opening, editing, closing or reopening a net. A station checks in hearing nobody, and signing it off or on, editing it or linking it changes no tick and no message. A valid tick is never refused, and nor is a valid new message while the net has room and its author has a line left.
 - **Who changes what.** An operator changes only their own station, and can only log a message there, or withdraw one that hasn't left it. Only a controller opens or changes a net. No operator adds more than 400 lines to a net's log, and each message that they log takes one.
 - **What's final.** A message is never deleted, readdressed, redated or reworded. A withdrawn one never changes again. A delivered one can't be withdrawn or given another urgency, unless its delivery is first taken back. A closed net's details, stations, messages and log don't change until it's reopened.
 - **The log.** Each message that a mutation changes gets a new line in its net's log, which begins with its number. Every line has its true author and time, and is never changed.

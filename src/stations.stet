@@ -3,7 +3,7 @@ import calls { Edit }
 import server/backend { Staff, Tx, User }
 import ./access
 import ./account
-import ./state { State }
+import ./state { InNet, State, changes_only_station }
 import ./station { Station, StationDetails, StationId, max_stations }
 
 pub data ListedStation {
@@ -69,6 +69,8 @@ export mutation check_in(
   net_id: Text,
   details: StationDetails,
 ) {
+  claim if succeeds { checks_in(old db, db, net_id, user.id) }
+
   access.check_open(db, net_id)
   if access.station_of(db, net_id, user.id) is some((_, own)) {
     fail calls.invalid("You've already checked in, as {own.call_sign()}.")
@@ -86,6 +88,8 @@ export mutation check_in_by_voice(
   net_id: Text,
   details: StationDetails,
 ) {
+  claim if succeeds { checks_in(old db, db, net_id, none) }
+
   access.check_open(db, net_id)
   add(edit db, tx, net_id, Station { details: details.tidied(), operator_id: none })
 }
@@ -118,6 +122,11 @@ export mutation update(
   id: StationId,
   change: Edit<StationDetails>,
 ) -> StationDetails {
+  claim if succeeds {
+    changed(old db, db, (net_id, id)) is some((was, now))
+      and now == Station { ..was, details: result }
+  }
+
   station = access.station_to_work(db, user, net_id, id)
   details = change.over(station.details).tidied()
   if details.call_sign != station.call_sign() {
@@ -138,6 +147,10 @@ export mutation set_on_air(
   id: StationId,
   is_on_air: Bool,
 ) {
+  claim if succeeds {
+    changed(old db, db, (net_id, id)) is some((was, now)) and now == Station { ..was, is_on_air }
+  }
+
   station = access.station_to_work(db, user, net_id, id)
   if is_on_air == station.is_on_air { return }
   access.check_line_left(db, user, net_id)
@@ -155,6 +168,11 @@ export mutation link(
   id: StationId,
   change: Edit<Link>,
 ) -> Link {
+  claim if succeeds {
+    changed(old db, db, (net_id, id)) is some((was, now))
+      and now == Station { ..was, operator_id: now.operator_id }
+  }
+
   access.check_open(db, net_id)
   station = access.station(db, net_id, id)
   current = link_of(db, station)
@@ -180,4 +198,23 @@ fn free_operator(db: State, net_id: Str, operator_id: Str) -> Text {
   }
 
   name
+}
+
+// ## What a mutation may change
+// Only claims use these.
+
+// The new station is on the air, and hears nobody until that's ticked.
+spec fn checks_in(before: State, after: State, net_id: Text, operator_id: Text?) -> Bool {
+  key = (net_id, before.stations.count_in(:under(net_id)))
+  changes_only_station(before, after, key)
+    and after.stations.row(key) is some(added)
+    and added.operator_id == operator_id
+    and added.is_on_air
+    and added.hears.is_empty()
+}
+
+// The station before and after a change. It's none if a message or another station has changed too.
+spec fn changed(before: State, after: State, key: InNet) -> (Station, Station)? {
+  (was, now) = (try before.stations.row(key), try after.stations.row(key))
+  if changes_only_station(before, after, key) { (was, now) } else { none }
 }
