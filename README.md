@@ -19,7 +19,7 @@ Open http://127.0.0.1:8081, sign in as that admin, and press **Try a practice ne
 - **Who changes what.** An operator changes only their own station, and can only log a message there, or withdraw one that hasn't left it. Only a controller opens or changes a net. No operator adds more than 400 lines to a net's log, and each message that they log takes one.
 - **What's final.** A message is never deleted, readdressed, redated or reworded. A withdrawn one never changes again. A delivered one can't be withdrawn or given another urgency, unless its delivery is first taken back. A closed net's details, stations, messages and log don't change until it's reopened.
 - **The log.** Each message that a mutation changes gets a new line in its net's log, which begins with its number. Every line has its true author and time, and is never changed.
-- **A message's text.** Rewording one makes no difference to any reply or refusal from the queries that are listed in src/privacy.stet, except on that message's screen, for a controller or the operator of a station that it has been at. Logging a message copies its text to no other table, and only that screen's query can read a saved one. This says nothing about how long a reply takes.
+- **A message's text.** Rewording one makes no difference to any reply or refusal from the queries that are listed in src/privacy.stet, except on that message's screen, for a controller or the operator of a station that it has been at. Logging a message copies its text to no other table, and only that screen's query, which is alone in src/message_detail.stet, can read a saved one. Code elsewhere could still test whether a text equals a guess, so a query that isn't listed isn't covered. This says nothing about how long a reply takes.
 
 ## What's checked as it runs
 The store checks the rules above about saved data again at each change. It also checks these, which aren't proved. That they never stop a valid request is only tested.

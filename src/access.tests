@@ -24,7 +24,7 @@ test "each route keeps users apart" with scenarios {
     :shared("/_calls/board/of"),
     :shared("/_calls/logbook/*"),
     :shared("/_calls/messages/list"),
-    :shared("/_calls/messages/one"),
+    :shared("/_calls/message_detail/one"),
     :shared("/_calls/nets/list"),
     :shared("/_calls/nets/one"),
     :shared("/_calls/nets/my_standing"),

@@ -4,6 +4,7 @@ import ./board
 import ./handoffs { hop, pass, receivers }
 import ./hearing { ends_of, tick }
 import ./main { play }
+import ./message_detail
 import ./messages { Drill, start_drill }
 
 with scenarios
@@ -23,7 +24,7 @@ test "a controller takes back a delivery, and the message waits again" {
     expect drill.ann.send(taking_back) fails e and e.kind is :forbidden
     drill.controller.send(taking_back)
     expect queued(drill) == [1] and drill.message(1).holder.call_sign == "K7A"
-    expect drill.bo.send(Server.messages.one(drill.net, 1)).text is none
+    expect drill.bo.send(Server.message_detail.one(drill.net, 1)).text is none
     expect drill.controller.send(Server.corrections.take_back(seen(drill, 1))) fails e
       and e.message == "That message hasn't been passed on yet."
   })

@@ -6,6 +6,7 @@ import ./corrections
 import ./hearing { tick }
 import ./listing { ListedMessage }
 import ./main { play }
+import ./message_detail
 import ./messages { Drill, start_drill }
 import ./people { invited }
 import ./stations
@@ -23,7 +24,7 @@ pub fn pass(drill: Drill, number: Int, to: Int) {
 
 // The stations that have been passed the message, in order.
 pub fn receivers(drill: Drill, number: Int) -> List<Text> {
-  detail = drill.controller.send(Server.messages.one(drill.net, number))
+  detail = drill.controller.send(Server.message_detail.one(drill.net, number))
   detail.trail.map(step => copy step.receiver.call_sign)
 }
 
@@ -34,7 +35,7 @@ test "a message is relayed to its addressee, who can then read it, and it goes n
     expect drill.ann.send(Server.handoffs.record(hop(drill, 1, to: 1))) fails e
       and e.kind is :forbidden
     pass(drill, 1, to: 1)
-    expect drill.bo.send(Server.messages.one(drill.net, 1)).text == "Send 20 cots"
+    expect drill.bo.send(Server.message_detail.one(drill.net, 1)).text == "Send 20 cots"
     expect pass(drill, 1, to: 2) fails e and e.message == "Message 1 has been delivered to K7B."
   })
 }
@@ -94,7 +95,7 @@ test "of a handoff and a withdrawal of one message at once, one succeeds" {
       })
 
       expect statuses.count(status => status == 200) == 1 and statuses.all(status => status < 500)
-      progress = drill.bo.send(Server.messages.one(drill.net, 1)).progress
+      progress = drill.bo.send(Server.message_detail.one(drill.net, 1)).progress
       expect progress == if statuses[0] == 200 { :delivered } else { :withdrawn }
     })
   })

@@ -13,7 +13,7 @@ import server/http
 import server/private_rows
 import server/saved_state
 import ./access
-import ./messages
+import ./message_detail
 import ./people
 import ./privacy
 import ./routes
@@ -23,8 +23,8 @@ import ./state { database }
 claim never uses private_rows.read_as except [access.message_text]
 
 // Nor can a mutation copy one elsewhere. privacy.stet proves what this one query gives away.
-claim never uses access.message_text except [messages.one]
-claim never uses messages.one except [messages.add_routes]
+claim never uses access.message_text except [message_detail.one]
+claim never uses message_detail.one except [message_detail.add_routes]
 
 fn main() {
   system.private_file_modes()  // so that this machine's other users can't read what it saves

@@ -4,6 +4,7 @@ import server/scenarios { TestClient, wait }
 import ./account { joined, signed_in }
 import ./hearing { tick }
 import ./main { play }
+import ./message_detail
 import ./nets { open_net }
 import ./stations { add_by_voice, check_in_as }
 
@@ -36,7 +37,7 @@ pub fn Drill.log(self, origin: Int, destination: Int, urgency: Urgency = :routin
 }
 
 pub fn Drill.message(self, number: Int) -> ListedMessage {
-  @controller.send(Server.messages.one(@net, number)).message
+  @controller.send(Server.message_detail.one(@net, number)).message
 }
 
 pub fn new_message(origin: Int, destination: Int, urgency: Urgency = :routine) -> NewMessage {
@@ -82,7 +83,7 @@ test "everyone sees a message, but only a controller and its station read it" {
   play(() => {
     drill = start_drill()
     drill.log(0, 1)
-    reading = Server.messages.one(drill.net, 1)
+    reading = Server.message_detail.one(drill.net, 1)
     expect drill.controller.send(reading).text == "Send 20 cots"
     expect drill.ann.send(reading).text == "Send 20 cots"
     for outsider in [copy drill.bo, joined("cy")] {

@@ -10,6 +10,7 @@ import ./handoffs { hop }
 import ./hearing { Path }
 import ./logbook
 import ./main { play }
+import ./message_detail
 import ./messages { Drill, new_message, start_drill }
 import ./nets { Tally }
 import ./stations
@@ -198,7 +199,7 @@ fn compare_board(drill: Drill, model: Model) {
 fn compare_messages(drill: Drill, model: Model) {
   for person in Person.all {
     for slip in model.slips {
-      shown = client_of(drill, person).send(Server.messages.one(drill.net, slip.number))
+      shown = client_of(drill, person).send(Server.message_detail.one(drill.net, slip.number))
       expect shown.trail.map(step => step.receiver.id) == slip.trail[1..]
       expect shown.text
         == if slip.trail.any(id => works(person, id)) { some("Send 20 cots") } else { none }

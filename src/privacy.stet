@@ -5,6 +5,7 @@ import server/private_rows { Private }
 import ./board
 import ./logbook
 import ./message { MessageText }
+import ./message_detail
 import ./messages { NewMessage }
 import ./nets
 import ./roles { Role }
@@ -51,7 +52,7 @@ pub fn a_message_screen_hides_the_text(
 ) -> ProofOnly<Bool> fails nothing {
   claim result
 
-  is_ignored = ignores(db, key, text, it => messages.one(user, it, net_id, number))
+  is_ignored = ignores(db, key, text, it => message_detail.one(user, it, net_id, number))
   proof_only(may_read(db, user, key) or is_ignored)
 }
 

@@ -8,6 +8,7 @@ import ./corrections
 import ./handoffs
 import ./hearing
 import ./logbook
+import ./message_detail
 import ./messages
 import ./nets
 import ./people
@@ -31,6 +32,7 @@ pub fn add(edit router: backend.Router) {
   handoffs.add_routes(edit router)
   hearing.add_routes(edit router)
   logbook.add_routes(edit router)
+  message_detail.add_routes(edit router)
   messages.add_routes(edit router)
   nets.add_routes(edit router)
   people.add_routes(edit router)

@@ -69,7 +69,7 @@ def check_net(client, net_id):
     hop = {"from": queue[0]["message"]["position"], "receiver": 1}
     assert client.call("handoffs/record", seen=hop)["holder"] == 1
     assert len(client.call("messages/list", net_id=net_id)) == MESSAGES
-    assert len(client.call("messages/one", net_id=net_id, number=1)["trail"]) == 1
+    assert len(client.call("message_detail/one", net_id=net_id, number=1)["trail"]) == 1
     assert len(client.call("logbook/list", net_id=net_id)) == 1 + STATIONS + MESSAGES + 1
 
 

@@ -7,7 +7,7 @@ import ../../share/urgency { Urgency }
 import ../../src/corrections
 import ../../src/handoffs { Hop }
 import ../../src/listing { Position, Stop }
-import ../../src/messages { MessageDetail }
+import ../../src/message_detail { MessageDetail }
 
 // This is how a controller picks another of the equally good relays or messages than the prompt's.
 pub view RelayButtons(detail: MessageDetail) {

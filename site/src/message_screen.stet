@@ -1,7 +1,7 @@
 // One message: what it says, where it has been, and where it goes next.
 import locale
 import ../../src/listing { Stop }
-import ../../src/messages { MessageDetail }
+import ../../src/message_detail { MessageDetail }
 import ../../src/nets
 import ../../src/stations
 import ./message_buttons { CorrectionButtons, RelayButtons }
@@ -10,7 +10,7 @@ import ./net_layout { NetLayout }
 import ./net_map { NetMap }
 
 view MessageScreen(net_id: Text, number: Int) at "/nets/{net_id}/messages/{number}" in NetLayout {
-  live detail = await Server.messages.one(net_id, number)
+  live detail = await Server.message_detail.one(net_id, number)
   live roster = await Server.stations.roster(net_id)
   live standing = await Server.nets.my_standing(net_id)
   live route: List<Stop> = if @detail.progress is :routed(stops) { stops } else { [] }
