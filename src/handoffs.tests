@@ -101,6 +101,32 @@ test "of a handoff and a withdrawal of one message at once, one succeeds" {
   })
 }
 
+test "of a handoff and a Not heard for one hop at once, one succeeds" {
+  play(() => {
+    drill = start_drill()
+    drill.log(0, 1)
+    (cora, first_hop) = (invited("cora", :controller).0, hop(drill, 1, to: 1))
+    simulate(only: [], () => {
+      statuses = tasks.map_index(2, i => {
+        if i == 0 {
+          drill.controller.post_call(Server.handoffs.record(first_hop)).status()
+        } else {
+          cora.post_call(Server.handoffs.not_heard(first_hop)).status()
+        }
+      })
+
+      expect statuses.count(status => status == 200) == 1 and statuses.all(status => status < 500)
+      progress = drill.bo.send(Server.message_detail.one(drill.net, 1)).progress
+      expect progress
+        == if statuses[0] == 200 {
+          :delivered
+        } else {
+          :stranded("No station on the air hears K7A.")
+        }
+    })
+  })
+}
+
 test "a handoff is saved once, even if the server crashes or its disk fails" {
   play(() => {
     drill = start_drill()
