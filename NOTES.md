@@ -1,10 +1,13 @@
 # Notes
 
 ## Open questions
-- **Is "the most urgent goes first" advice to the controller, or a rule?** It's a rule here: the server refuses a handoff that's out of turn. So if an emergency is logged while a routine message is being read out, the routine handoff can't be recorded until the emergency has gone as far as it can.
+- **Is "the most urgent goes first" advice to the controller, or a rule?** It's a rule here: the server refuses a handoff that's out of turn. So if an emergency is logged while a routine message is being read out, the routine handoff can't be recorded until the emergency has gone as far as it can. Nor can a hop that did happen be recorded if a new tick has just made a shorter route, or if its sender has just signed off. The board then shows the message at a station that has passed it on. The alternative is to let a controller confirm such a handoff, and log it as out of turn.
 - **Does "by the fewest hops" also choose between messages?** Here it only chooses a message's route. Of two that are equally urgent, the older is prompted, so that a distant station isn't starved.
 - **Does a hop need an acknowledgement?** Not here. It's enough that the receiver hears the sender, and the prompt warns when the sender won't hear the reply.
 - **Who may read a message?** The brief only says that everyone sees where it is. Its text is kept from the stations that it hasn't reached, since the point of the exercise is to get it there by radio.
+- **Should anyone be able to join?** They can here, and can then check in to any open net under any free call sign. A stranger's emergencies hold up all other traffic until a controller withdraws them, one at a time, and three accounts can use up a net's 999 messages. Disabling an account leaves its station on the air. Names aren't unique either, so a stranger who joins as "Admin" is shown as that in the log. The alternative is to have staff invite everyone, which is one line in share/joining.stet.
+- **Are 400 lines of a net's log enough for an operator?** The brief gives no limit. A higher one lets fewer accounts fill a net.
+- **Should the first press after an idle prompt be stopped too?** It isn't here, or a quiet net would take two presses for each message. So if another controller records the last waiting hop and a new message then arrives, a late press records the new message's hop. Undo takes that back.
 
 ## Rules that must always hold
 
@@ -39,8 +42,8 @@
 - A message can only be addressed to a station that has checked in, though it may have signed off since. Its text is optional.
 - A station that signs off keeps its ticks and its messages, which have no route until it's back. Stations are never removed. One that was linked to an invitation is shown as "By voice" if that's deleted.
 - "Not heard" on the prompt unticks that one direction, and the message is rerouted.
-- Taking back a handoff returns the message to the station before, even from its addressee. The station that loses it can no longer read its text.
-- If someone else changes the prompt, a controller's next press of "Record handoff" or "Not heard" is stopped once, since it may have been meant for the earlier hop. Either is refused if its message has changed by the time that it arrives.
+- Taking back a handoff returns the message to the station before, even from its addressee, and even if that station has signed off. The station that loses it can no longer read its text.
+- If someone else changes the prompt from one hop to another, a controller's next press of "Record handoff" or "Not heard" is stopped once, since it may have been meant for the earlier hop. Either is refused if its message has changed by the time that it arrives.
 - Escape or a click outside a dialog asks before it discards what was entered there. Cancel doesn't ask.
 - A call sign is 2 to 12 letters, digits, slashes and hyphens, and is shown in capitals. Nobody checks that it's really the operator's. One that's already in the net can't be claimed, but a controller can link its station to an account.
 - The log keeps call signs as they were at the time, and leaves out ticks and messages' texts. The page shows times in the reader's zone, and the download has them in UTC.

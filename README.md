@@ -16,9 +16,9 @@ Open http://127.0.0.1:8081, sign in as that admin, and press **Try a practice ne
 - **Handoffs.** No mutation passes a message on unless the receiver hears its holder, lies on a shortest route, and no more urgent message has a route. A handoff that's taken back isn't held to that. In an open net, a controller's handoff of a waiting message is never refused if it meets those and her screen is up to date, and the prompted hop always meets them.
 - **One holder.** A message's holder follows from its handoffs, and no mutation moves it except one hop on from its holder, or one hop back. A handoff, a "Not heard" or a correction succeeds only if the message is unchanged since it was seen, so of two handoffs from the same screen only one can.
 - **What's saved is what was asked for.** A tick or a "Not heard" changes the one direction that it names. A new message has the origin, addressee and urgency that were given. A handoff or a correction does just what it says to the message that it names. None of those changes any other message or tick, and nor does opening, editing, closing or reopening a net. A station checks in hearing nobody, and signing it off or on, editing it or linking it changes no tick and no message. A valid tick is never refused, and nor is a valid new message while the net has room and its author has a line left.
-- **Who changes what.** An operator changes only their own station, and can only log a message there, or withdraw one that hasn't left it. Only a controller opens or changes a net. No operator adds more than 400 lines to a net's log, and each message that they log takes one.
+- **Who changes what.** An operator changes only their own station, and can only log a message there, or withdraw one that hasn't left it. Only a controller opens or changes a net. No operator adds more than 400 lines to a net's log, and each message that they log takes one. Counting their lines is only tested.
 - **What's final.** A message is never deleted, readdressed, redated or reworded. A withdrawn one never changes again. A delivered one can't be withdrawn or given another urgency, unless its delivery is first taken back. A closed net's details, stations, messages and log don't change until it's reopened.
-- **The log.** Each message that a mutation changes gets a new line in its net's log, which begins with its number. Every line has its true author and time, and is never changed.
+- **The log.** Each message that a mutation changes gets a new line in its net's log, which begins with its number. Every line has its true author's account and its true time, and is never changed. The name that's shown for an account is whatever its owner chose.
 - **A message's text.** Rewording one makes no difference to any reply or refusal from the queries that are listed in src/privacy.stet, except on that message's screen, for a controller or the operator of a station that it has been at. Logging a message copies its text to no other table, and only that screen's query, which is alone in src/message_detail.stet, can read a saved one. Code elsewhere could still test whether a text equals a guess, so a query that isn't listed isn't covered. This says nothing about how long a reply takes.
 
 ## What's checked as it runs
@@ -27,7 +27,7 @@ The store checks the rules above about saved data again at each change. It also 
 - A tick or a message names only stations of its own net.
 - Only a controller can set someone else's name.
 
-A new release tests the rows that it starts with for the numbering, for the stations that they name and for spaces around call signs. It doesn't start if one is wrong.
+A new release tests the rows that it starts with for the numbering, for the stations that they name and for spaces around call signs. It doesn't start if one is wrong. That this test implies the numbering which the proofs assume isn't proved.
 
 ## What's only tested
 - Everything on the page, and what the list of messages and a message's own screen are sent. Those two use the board's proved helpers.
@@ -36,7 +36,7 @@ A new release tests the rows that it starts with for the numbering, for the stat
 - That a visitor sees nothing, that only staff see email addresses, and all of the accounts.
 - Controllers acting at once, lost replies, crashes and a failing disk.
 
-`stet test --scripts` runs the tests. It also opens the built page in Chromium, and fills a net to its limits, which needs Python 3.
+`stet test --scripts` runs the tests. It also opens the built page in Chromium, and fills a net and a log to their limits, which needs Python 3.
 
 ## The code
 - src/ is the server. Start with routing.stet and traffic.stet, which choose routes and the next message. state.stet has the saved data, rules.stet and invariants.stet have its rules, and access.stet says who may do what.
