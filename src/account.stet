@@ -29,7 +29,10 @@ export mutation join(
 ) by anyone {
   safe to repeat
 
-  if not anyone_may_join { fail calls.forbidden("You need an invitation to join.") }
+  if not anyone_may_join {
+    fail calls.forbidden("You need an invitation to join. Ask a controller.")
+  }
+
   account_mail.check_can_send()
   backend.sign_up_with_code(edit session, email, password, code, database, (draft, user) => {
     draft.state.names.insert(user.id, name)

@@ -10,8 +10,8 @@ pub data NetDetails { name: NetName, frequency: Frequency }
 
 pub data Net { details: NetDetails, opened_at: Moment, is_open: Bool = true }
 
-// Anyone can join, so this keeps one operator from using up a net's messages, or from making its
-// log too long to read. Each message that they log takes a line.
+// This keeps one operator from using up a net's messages, or from making its log too long to read.
+// Each message that they log takes a line.
 pub const max_lines_per_operator = 400
 
 pub type Topic = net | stations | messages

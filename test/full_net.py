@@ -73,23 +73,23 @@ def check_net(client, net_id):
     assert len(client.call("logbook/list", net_id=net_id)) == 1 + STATIONS + MESSAGES + 1
 
 
-def joined(email, server_log):
+def invited(admin, email, server_log):
     client = Client(int(os.environ["PORT"]))
-    account = {"name": "\N{SATELLITE ANTENNA}" * 100, "email": email, "password": ADMIN["password"]}
-    client.call("account/join", code=None, **account)
+    admin.call("people/invite", name="\N{SATELLITE ANTENNA}" * 100, email=email, role="operator")
     for _ in range(300):
         with open(server_log) as log:
-            mailed = re.search(rf'to "{re.escape(email)}".*\n.*mail: +(\S+)\n', log.read())
+            mailed = re.search(rf'to "{re.escape(email)}".*\n.*mail: +\S+#(\w+)"\n', log.read())
         if mailed:
-            client.call("account/join", code=mailed[1], **account)
+            client.call("reset/set_password", code=mailed[1], password=ADMIN["password"])
+            client.call("account/sign_in", email=email, password=ADMIN["password"])
             return client
         time.sleep(0.02)
-    raise SystemExit("no code was mailed")
+    raise SystemExit("no link was mailed")
 
 
 def fill_log(client, server_log):
     net_id = client.call("nets/open", details={"name": "Long log", "frequency": ""})
-    operators = [joined(f"k{station}@example.com", server_log) for station in range(STATIONS)]
+    operators = [invited(client, f"k{station}@example.com", server_log) for station in range(STATIONS)]
     for station, operator in enumerate(operators):
         details = {"call_sign": f"K{station:011}", "location": ""}
         operator.call("stations/check_in", net_id=net_id, details=details)

@@ -44,6 +44,8 @@ view SignInForm() {
       <button on.click={@is_joining = not @is_joining}>
         if @is_joining { "Back" } else { "Create an account" }
       </button>
+    } else {
+      <p class="muted">"No account? Ask a controller to invite you."</p>
     }
   </div>
 }
