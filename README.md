@@ -24,7 +24,7 @@ Accounts from when anyone could join still work, so look through People and **Di
 - **Who changes what.** An operator changes only their own station, and can only log a message there, or withdraw one that hasn't left it. Only a controller opens or changes a net. No operator adds more than 400 lines to a net's log, and each message that they log takes one. Counting their lines is only tested.
 - **What's final.** A message is never deleted, readdressed, redated or reworded. A withdrawn one never changes again. A delivered one can't be withdrawn or given another urgency, unless its delivery is first taken back. A closed net's details, stations, messages and log don't change until it's reopened.
 - **The log.** Each message that a mutation changes gets a new line in its net's log, which begins with its number. Every line has its true author's account and its true time, and is never changed. The name that's shown for an account is whatever its owner chose.
-- **A message's text.** Rewording one makes no difference to any reply or refusal from the queries that are listed in src/privacy.stet, except on that message's screen, for a controller or the operator of a station that it has been at. Logging a message copies its text to no other table, and only that screen's query, which is alone in src/message_detail.stet, can read a saved one. Code elsewhere could still test whether a text equals a guess, so a query that isn't listed isn't covered. This says nothing about how long a reply takes.
+- **A message's text.** Rewording one makes no difference to any reply or refusal from the queries that are listed in src/privacy.stet, except on that message's screen, for a controller or the operator of a station that it has been at. Logging a message copies its text to no other table, and only that screen's query, which is alone in src/message_detail.stet, can read a saved one. Code elsewhere could still test whether a text equals a guess, so a query that isn't listed isn't covered, and nor is a mutation's reply. That the list is whole is only tested. This says nothing about how long a reply takes.
 
 ## What's checked as it runs
 The store checks the rules above about saved data again at each change. It also checks these, which aren't proved. That they never stop a valid request is only tested.
@@ -38,6 +38,7 @@ A new release tests the rows that it starts with for the numbering, for the stat
 - Everything on the page, and what the list of messages and a message's own screen are sent. Those two use the board's proved helpers.
 - The wording of refusals, of reasons for having no route, and of the rest of each line of the log. Also which deliveries the board shows as the latest.
 - That other valid requests are accepted, that a text is saved as it was typed and reaches those who may read it, and that no request ends in a panic. src/model.tests compares random exercises with a plain model of the rules.
+- That src/privacy.stet names every query about a net, and that src/message_detail.stet has one export. src/privacy.tests fails on any route that's new, until it's in the proof, or is listed there as a mutation or as being about accounts. It takes those lists on trust, and also that each case of the proof calls the query that it names.
 - That a visitor sees nothing, that only staff see email addresses, and all of the accounts.
 - Controllers acting at once, lost replies, crashes and a failing disk.
 
@@ -46,7 +47,7 @@ A new release tests the rows that it starts with for the numbering, for the stat
 ## The code
 - src/ is the server. Start with routing.stet and traffic.stet, which choose routes and the next message. state.stet has the saved data, rules.stet and invariants.stet have its rules, and access.stet says who may do what.
 - site/src/ is the page, which starts in app.stet. share/ has what both sides use.
-- Add each new query about a net to privacy.stet.
+- Add each new query about a net to privacy.stet, and any other new route to privacy.tests.
 - After changing a saved type, run `stet accept` and commit saved/.
 
 The page uses Stet's look, data_table, zoomable, dialog, menus, toasts, combobox, relative_time and icons. It leaves out these parts:

@@ -1,5 +1,5 @@
-// What a message's own screen is sent. Add no other export here: any export of this file could read
-// a message's text by calling `one`, since main.stet has to let the file's routes do so.
+// What a message's own screen is sent. privacy.tests allows no other export here, since any export
+// of this file could read a message's text by calling `one`. main.stet has to let its routes do so.
 import server/backend { User }
 import ./access
 import ./listing { ListedMessage, Progress, Stop }

@@ -56,8 +56,17 @@ pub fn a_message_screen_hides_the_text(
   proof_only(may_read(db, user, key) or is_ignored)
 }
 
-// Every other query about nets. Add a case for each new one.
-pub type Query = board | messages | log | spreadsheet | roster | nets | net | standing
+// Every other query about nets. privacy.tests fails until a new one has a row here.
+pub table Query | route: Str {
+  board         | "board/of"
+  messages      | "messages/list"
+  log           | "logbook/list"
+  spreadsheet   | "logbook/spreadsheet"
+  roster        | "stations/roster"
+  nets          | "nets/list"
+  net           | "nets/one"
+  standing      | "nets/my_standing"
+}
 
 pub fn no_other_query_shows_a_text(
   db: State,
