@@ -72,6 +72,14 @@ pub fn check_open(db: State, net_id: Str) {
   }
 }
 
+pub fn check_nothing_under_way(db: State, net_id: Str) {
+  call = net(db, net_id).call else return
+  stations = roster(db, net_id)
+  (sender, receiver) = (stations[message(db, net_id, call.number).holder()], stations[call.receiver])
+  hop = "Message {call.number} is under way from {sender.call_sign()} to {receiver.call_sign()}."
+  fail calls.invalid("{hop} A controller has to end the call first.")
+}
+
 // To work a station is to speak for it in the app.
 fn may_work(user: User, worked: Station) -> Bool {
   is_controller(user) or worked.operator_id == some(user.id)

@@ -1,18 +1,68 @@
-// Recording that a message has been passed on, or that the receiver didn't hear it.
+// Calling a hop, and ending the call: the message was passed on, or wasn't heard, or neither.
 import calls { Seen }
 import server/backend { Staff, Tx }
 import ./access
 import ./board
 import ./hearing { Path }
 import ./invariants
-import ./listing { Position }
+import ./listing { Called, Position }
 import ./message { Handoff, Message }
+import ./net { Call }
 import ./routing { is_shortest_route }
 import ./state { State, changes_only_message }
 import ./station { Station, StationId }
 import ./traffic { Objection }
 
 pub data Hop { from: Position, receiver: StationId }
+
+// Changes are saved one at a time. So if two controllers call hops at once, the second finds that
+// one is under way.
+export mutation call(_: Staff, edit db: State, edit tx: Tx, seen: Seen<Hop>) {
+  Hop { from, receiver } = seen.value
+  access.check_open(db, from.net_id)
+  access.check_nothing_under_way(db, from.net_id)
+  _ = access.station(db, from.net_id, receiver)
+  (roster, messages) = (access.roster(db, from.net_id), access.messages(db, from.net_id))
+  message = as_seen(db, roster, seen)
+  if not message.is_waiting() { fail calls.invalid(listing.whereabouts(roster, message)) }
+  if traffic.objection(roster, messages, message, receiver) is some(objection) {
+    fail calls.invalid(in_words(objection, roster[message.holder()], roster[receiver]))
+  }
+
+  begun = Call { number: from.number, receiver, line: db.next_line(from.net_id) }
+  event =
+    "was called, to go from {roster[from.holder].call_sign()} to {roster[receiver].call_sign()}"
+  db.set_call(tx, from.key(), begun, event)
+}
+
+export mutation cancel(_: Staff, edit db: State, edit tx: Tx, seen: Seen<Called>) {
+  (message, receiver) = under_way_as_seen(db, seen)
+  roster = access.roster(db, seen.value.net_id)
+  event = "stays at {roster[message.holder()].call_sign()}, since its call to {roster[receiver].call_sign()} was cancelled"
+  db.set_call(tx, seen.value.key(), none, event)
+}
+
+// Returns the call's message and receiver, unless that call has ended.
+fn under_way_as_seen(db: State, seen: Seen<Called>) -> (Message, StationId) {
+  Called { net_id, number, .. } = seen.value
+  access.check_open(db, net_id)
+  message = access.message(db, net_id, number)
+  whereabouts = listing.whereabouts(access.roster(db, net_id), message)
+  refusal = "That call has already ended. Nothing was recorded. {whereabouts}"
+  current = access.net(db, net_id).call else fail calls.invalid(refusal)
+  seen.check_unchanged(listing.called(net_id, current), message: refusal)
+  (message, current.receiver)
+}
+
+// A hop that's under way is the only one that can be answered, and that ends its call.
+fn end_any_call(edit db: State, hop: Hop) {
+  current = access.net(db, hop.from.net_id).call else return
+  if (current.number, current.receiver) != (hop.from.number, hop.receiver) {
+    access.check_nothing_under_way(db, hop.from.net_id)
+  }
+
+  _ = db.nets.update(hop.from.net_id, net => { net.call = none })
+}
 
 // Changes are saved one at a time. So if two controllers record a hop at once, the second finds
 // that the message is no longer where she saw it. This returns its new position, for Undo.
@@ -57,6 +107,7 @@ export mutation record(_: Staff, edit db: State, edit tx: Tx, seen: Seen<Hop>) -
     fail calls.invalid(in_words(objection, roster[message.holder()], roster[receiver]))
   }
 
+  end_any_call(edit db, seen.value)
   message.handoffs.push(Handoff { sender: from.holder, receiver, at: tx.now })
   verb = if message.is_delivered() { "delivered by" } else { "passed from" }
   event = "was {verb} {roster[from.holder].call_sign()} to {roster[receiver].call_sign()}"
@@ -84,6 +135,7 @@ export mutation not_heard(_: Staff, edit db: State, seen: Seen<Hop>) {
   access.check_open(db, from.net_id)
   var listener = access.station(db, from.net_id, receiver)
   _ = as_seen(db, access.roster(db, from.net_id), seen)
+  end_any_call(edit db, seen.value)
   listener.set_heard(from.holder, false)
   db.stations.put((from.net_id, receiver), listener)
 }

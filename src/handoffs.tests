@@ -5,9 +5,11 @@ import ../share/urgency { Urgency }
 import ./corrections
 import ./hearing { tick }
 import ./listing { ListedMessage }
+import ./logbook
 import ./main { play }
 import ./message_detail
 import ./messages { Drill, start_drill }
+import ./nets { Tally }
 import ./people { invited }
 import ./stations
 
@@ -16,6 +18,16 @@ with scenarios
 // The hop as someone would see it who has just looked at the message.
 pub fn hop(drill: Drill, number: Int, to: Int) -> Seen<Hop> {
   Seen.of(Hop { from: drill.message(number).position, receiver: to })
+}
+
+pub fn call_hop(drill: Drill, number: Int, to: Int) {
+  drill.controller.send(Server.handoffs.call(hop(drill, number, to)))
+}
+
+// The call of this message that has just been made.
+pub fn called(drill: Drill, number: Int) -> Seen<Called> {
+  line = drill.controller.send(Server.logbook.list(drill.net)).size
+  Seen.of(Called { net_id: drill.net, number, line })
 }
 
 pub fn pass(drill: Drill, number: Int, to: Int) {
@@ -37,6 +49,86 @@ test "a message is relayed to its addressee, who can then read it, and it goes n
     pass(drill, 1, to: 1)
     expect drill.bo.send(Server.message_detail.one(drill.net, 1)).text == "Send 20 cots"
     expect pass(drill, 1, to: 2) fails e and e.message == "Message 1 has been delivered to K7B."
+  })
+}
+
+// Message 1 is routine, from K7A for K7D, and its hop to K7B has just been called.
+pub fn start_call() -> Drill {
+  drill = start_drill()
+  drill.log(0, 3)
+  call_hop(drill, 1, to: 1)
+  drill
+}
+
+fn last_lines(drill: Drill, count: Int) -> List<Text> {
+  lines = drill.ann.send(Server.logbook.list(drill.net)).map(line => copy line.text)
+  lines[lines.size - count..]
+}
+
+const end_it_first =
+  "Message 1 is under way from K7A to K7B. A controller has to end the call first."
+
+test "while a hop is under way its message is left alone, and the net stays open" {
+  play(() => {
+    drill = start_drill()
+    (controller, net) = (drill.controller, drill.net)
+    for _ in 0..2 { drill.log(0, 3) }
+    call_hop(drill, 1, to: 1)
+    (first, call) = (corrections.seen(drill, 1), called(drill, 1))
+    expect drill.ann.send(Server.corrections.withdraw(first)) fails e and e.message == end_it_first
+    for refused in [
+      Server.corrections.withdraw(first),
+      Server.corrections.set_urgency(first, :priority),
+      Server.corrections.take_back(first),
+      Server.nets.close(Seen.of(Tally { net_id: net, undelivered: 2 })),
+      Server.handoffs.call(hop(drill, 1, to: 1)),
+      Server.handoffs.call(hop(drill, 2, to: 1)),
+    ] {
+      expect controller.send(refused) fails e and e.message == end_it_first
+    }
+
+    // Another message can still be corrected, and so can this one once the call has ended.
+    controller.send(Server.corrections.set_urgency(corrections.seen(drill, 2), :priority))
+    controller.send(Server.handoffs.cancel(call))
+    drill.ann.send(Server.corrections.withdraw(first))
+  })
+}
+
+test "a cancelled call moves and unticks nothing, and the hop can be called again" {
+  play(() => {
+    drill = start_call()
+    (before, first) = (ticks_and_messages(drill), called(drill, 1))
+    expect drill.ann.send(Server.handoffs.cancel(first)) fails e and e.kind is :forbidden
+    drill.controller.send(Server.handoffs.cancel(first))
+    expect ticks_and_messages(drill) == before
+    expect last_lines(drill, 2) == [
+      "Message 1 was called, to go from K7A to K7B.",
+      "Message 1 stays at K7A, since its call to K7B was cancelled.",
+    ]
+
+    ended = "That call has already ended. Nothing was recorded. Message 1 is now at K7A."
+    expect drill.controller.send(Server.handoffs.cancel(first)) fails e and e.message == ended
+    call_hop(drill, 1, to: 1)
+    expect drill.controller.send(Server.handoffs.cancel(first)) fails e and e.message == ended
+  })
+}
+
+test "of two controllers who call different messages at once, one is told what's under way" {
+  play(() => {
+    drill = start_drill()
+    for origin in [0, 2] { drill.log(origin, 3) }
+    callings = [
+      Server.handoffs.call(hop(drill, 1, to: 1)),
+      Server.handoffs.call(hop(drill, 2, to: 3)),
+    ]
+    expect drill.ann.send(callings[0]) fails e and e.kind is :forbidden
+    controllers = [copy drill.controller, invited("cora", :controller).0]
+    simulate(only: [], () => {
+      replies = tasks.map_index(2, i => controllers[i].post_call(callings[i]))
+      winner = replies.find_where(reply => reply.status() == 200) else panic("both were refused")
+      stations = ["K7A to K7B", "K7C to K7D"][winner]
+      expect replies[1 - winner].contains("Message {winner + 1} is under way from {stations}.")
+    })
   })
 }
 

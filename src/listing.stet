@@ -1,6 +1,7 @@
 // A message as the page is sent it, with call signs in place of stations' ids.
 import ../share/urgency { Urgency }
 import ./message { Message }
+import ./net { Call }
 import ./routing { is_shortest_route }
 import ./station { Station, StationId }
 import ./traffic
@@ -12,6 +13,11 @@ pub data Stop { key id: StationId, call_sign: Text }
 pub data Position { net_id: Text, number: Int, revision: Int, holder: StationId }
 
 pub fn Position.key(self) -> (Text, Int) { (@net_id, @number) }
+
+// The call that a controller means to end.
+pub data Called { net_id: Text, number: Int, line: Int }
+
+pub fn Called.key(self) -> (Text, Int) { (@net_id, @number) }
 
 pub data ListedMessage {
   key number: Int,
@@ -67,6 +73,10 @@ pub fn stops(roster: [Station], ids: [StationId]) -> List<Stop> {
 
 pub fn position(net_id: Str, message: Message) -> Position {
   Position { net_id, number: message.number, revision: message.revision, holder: message.holder() }
+}
+
+pub fn called(net_id: Str, call: Call) -> Called {
+  Called { net_id, number: call.number, line: call.line }
 }
 
 pub fn listed(net_id: Str, roster: [Station], message: Message) -> ListedMessage {

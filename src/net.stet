@@ -1,4 +1,5 @@
 // A net is one session of an exercise, on one frequency.
+import ./station { StationId }
 
 pub type NetName = Text
   where not it.is_blank() and it.char_count() <= 80, "Enter a name of up to 80 characters."
@@ -8,7 +9,19 @@ pub type Frequency = Text where it.char_count() <= 40, "Keep this to 40 characte
 
 pub data NetDetails { name: NetName, frequency: Frequency }
 
-pub data Net { details: NetDetails, opened_at: Moment, is_open: Bool = true }
+// A hop that a controller has called. Its sender is the message's holder.
+pub data Call {
+  number: Int,  // the message's
+  receiver: StationId,
+  line: Int,  // Its line in the log tells it from any other call, even of the same hop.
+}
+
+pub data Net {
+  details: NetDetails,
+  opened_at: Moment,
+  is_open: Bool = true,
+  call: Call? = none,  // The hop that's under way. There's no room for a second.
+}
 
 // This keeps one operator from using up a net's messages, or from making its log too long to read.
 // Each message that they log takes a line.

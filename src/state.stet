@@ -6,7 +6,7 @@ import server/saved_state
 import server/store
 import ./invariants
 import ./message { Message, MessageText }
-import ./net { LogEntry, Net, Topic }
+import ./net { Call, LogEntry, Net, Topic }
 import ./roles { Role }
 import ./rules
 import ./station { Station }
@@ -105,9 +105,17 @@ pub fn State.count_lines_by(self, net_id: Str, author_id: Str) -> Int {
   @log.count_by(it => it.author, (net_id, author_id))
 }
 
+pub fn State.next_line(self, net_id: Str) -> Int { @log.count_under(net_id) + 1 }
+
 pub fn State.add_to_log(edit self, tx: saved_state.Tx, net_id: Str, topic: Topic, text: Str) {
-  line = @log.count_under(net_id) + 1
+  line = @next_line(net_id)
   @log.insert((net_id, line), LogEntry { at: tx.now, author_id: tx.user_id, topic, text })
+}
+
+// Starts or ends a call of a message, and logs what happened to that.
+pub fn State.set_call(edit self, tx: saved_state.Tx, key: InNet, call: Call?, event: Str) {
+  @add_to_log(tx, key.0, :messages, "Message {key.1} {event}.")
+  _ = @nets.update(key.0, net => { net.call = call })
 }
 
 // Saves a changed message, and logs what happened to it, such as "was withdrawn".
