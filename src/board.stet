@@ -1,8 +1,10 @@
-// What the board shows: the messages that are next, those with no route, and those that arrived.
+// What the board shows: the hop that's under way, the messages that are next, those with no route,
+// and those that arrived.
 import ./access
 import ./invariants
-import ./listing { ListedMessage, Stop }
+import ./listing { Called, ListedMessage, Stop }
 import ./message { Message }
+import ./net { Call }
 import ./routing
 import ./state { State }
 import ./station { Station }
@@ -13,8 +15,17 @@ pub data Queued { message: ListedMessage, route: List<Stop>, is_one_way: Bool }
 
 pub data Stranded { message: ListedMessage, reason: Text }
 
+pub data UnderWay {
+  call: Called,
+  message: ListedMessage,
+  receiver: Stop,
+  is_one_way: Bool,
+  outranked_by: ListedMessage?,  // The most urgent message with a route, if that's more urgent.
+}
+
 // The first of `queue` goes next. `delivered` has only the latest few, newest first.
 pub data Board {
+  under_way: UnderWay?,  // Its message isn't in either list.
   queue: List<Queued>,
   stranded: List<Stranded>,
   delivered: List<ListedMessage>,
@@ -27,6 +38,7 @@ const recent_deliveries = 3
 export query of(db: State, net_id: Text) -> Board {
   claim succeeds == (db.nets.row(net_id) is not none)
   spec is_valid = invariants.is_valid(db)
+  claim if succeeds and is_valid { has_true_call(result, db, net_id) }
   claim if succeeds and is_valid { has_true_queue(result, db, net_id) }
   claim if succeeds and is_valid { has_true_stranded(result, db, net_id) }
   claim if succeeds and is_valid { has_each_waiting_message(result, db, net_id) }
@@ -35,8 +47,9 @@ export query of(db: State, net_id: Text) -> Board {
   claim if succeeds { is_in_order(result.queue.map(it => it.message)) }
   claim if succeeds { is_in_order(result.stranded.map(it => it.message)) }
 
-  // The prompt is the message and the route that `traffic.queue` chose.
+  // If nothing is under way, the prompt is the message and the route that `traffic.queue` chose.
   claim if succeeds
+      and result.under_way is none
       and traffic.queue(db.roster(net_id), db.messages_in(net_id)).first() is some(chosen) {
     result.queue.first() is some(next)
       and next.message.number == chosen.message.number
@@ -45,11 +58,34 @@ export query of(db: State, net_id: Text) -> Board {
 
   (roster, messages) = (access.roster(db, net_id), access.messages(db, net_id))
   delivered = messages.filter(message => message.is_delivered())
+  call = access.net(db, net_id).call
+  uncalled = messages.filter(message => some(message.number) != call?.number)
+  queue = all_queued(net_id, roster, uncalled)
   Board {
-    queue: all_queued(net_id, roster, messages),
-    stranded: all_stranded(net_id, roster, messages),
+    under_way: call.map(it => {
+      under_way(net_id, roster, it, access.message(db, net_id, it.number), queue)
+    }),
+    queue,
+    stranded: all_stranded(net_id, roster, uncalled),
     delivered: latest(net_id, roster, delivered),
     delivered_count: delivered.size,
+  }
+}
+
+fn under_way(
+  net_id: Str,
+  roster: [Station],
+  call: Call,
+  message: Message,
+  queue: [Queued],
+) -> UnderWay {
+  is_outranked = queue.first() is some(next) and next.message.urgency.rank > message.urgency.rank
+  UnderWay {
+    call: listing.called(net_id, call),
+    message: listing.listed(net_id, roster, message),
+    receiver: listing.stop(roster, call.receiver),
+    is_one_way: not roster[message.holder()].hears.has(call.receiver),
+    outranked_by: if is_outranked { queue[0].message } else { none },
   }
 }
 
@@ -113,6 +149,21 @@ fn queued(net_id: Str, roster: [Station], routed: traffic.Routed) -> Queued {
 // ## What the board has to show
 // These compare it with the saved rows. Only claims use them.
 
+spec fn has_true_call(board: Board, db: State, net_id: Str) -> Bool {
+  roster = db.roster(net_id)
+  call = db.nets.row(net_id)?.call else return board.under_way is none
+  board.under_way is some(it)
+    and it.call == Called { net_id, number: call.number, line: call.line }
+    and db.messages.row((net_id, call.number)) is some(message)
+    and listing.shows(it.message, net_id, roster, message)
+    and listing.is_named(roster, it.receiver, call.receiver)
+    and match it.outranked_by {
+      some(other) =>
+        board.queue.first()?.message == some(other) and other.urgency.rank > message.urgency.rank
+      none => every other in board.queue { other.message.urgency.rank <= message.urgency.rank }
+    }
+}
+
 spec fn has_true_queue(board: Board, db: State, net_id: Str) -> Bool {
   roster = db.roster(net_id)
   every it in board.queue {
@@ -137,7 +188,8 @@ spec fn has_true_stranded(board: Board, db: State, net_id: Str) -> Bool {
 spec fn has_each_waiting_message(board: Board, db: State, net_id: Str) -> Bool {
   every number: Int {
     if db.messages.row((net_id, number)) is some(message) and message.is_waiting() {
-      board.queue.any(it => it.message.number == number)
+      board.under_way?.message.number == some(number)
+        or board.queue.any(it => it.message.number == number)
         or board.stranded.any(it => it.message.number == number)
     }
   }
@@ -146,8 +198,12 @@ spec fn has_each_waiting_message(board: Board, db: State, net_id: Str) -> Bool {
 spec fn has_no_repeats(board: Board) -> Bool {
   board.queue.all_distinct(it => it.message.number)
     and board.stranded.all_distinct(it => it.message.number)
-    and every it in board.queue {
+    and (every it in board.queue {
       not board.stranded.any(other => other.message.number == it.message.number)
+    })
+    and if board.under_way is some(it) {
+      not board.queue.any(other => other.message.number == it.message.number)
+        and not board.stranded.any(other => other.message.number == it.message.number)
     }
 }
 

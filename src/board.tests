@@ -2,7 +2,7 @@ import calls { Edit }
 import test_tabs { css }
 import server/scenarios { wait }
 import ../share/urgency { Urgency }
-import ./handoffs { pass }
+import ./handoffs { call_hop, pass, start_call }
 import ./hearing { ends_of, tick }
 import ./main { play }
 import ./messages { start_drill }
@@ -78,6 +78,49 @@ test "a new tick gives an emergency a route, and it takes over the prompt" {
     expect desk.texts(css(".script")) == ["“K7D, pass your emergency number 2 to K7A.”"]
     expect desk.texts(css(".caution")) == ["K7D can't hear K7A, so won't hear the acknowledgement."]
     expect desk.count(css(".stranded")) == 0 and desk.count(css(".yours")) == 0
+  })
+}
+
+test "everyone's prompt keeps the hop that's under way, and names what's more urgent" {
+  play(() => {
+    drill = start_call()
+    tab = drill.ann.open_tab("/nets/{drill.net}")
+    drill.log(2, 3, :routine)
+    drill.log(3, 0, :emergency)
+    wait(2s)
+    expect tab.count(css(".outranked")) == 0 and tab.texts(css(".queue a")) == ["#2"]
+
+    for urgency in [Urgency.welfare, :emergency, :priority] { drill.log(2, 3, urgency) }
+    wait(2s)
+    expect tab.texts(css(".prompt h2")) == ["Under way"]
+    expect tab.texts(css(".script"))
+      == ["“K7A, pass your routine number 1 to K7B, for relay to K7D.”"]
+    expect tab.texts(css(".outranked"))
+      == ["Emergency message 5 is more urgent, and is waiting at K7C."]
+    expect tab.texts(css(".queue a")) == ["#5", "#6", "#4", "#2"]
+    expect tab.texts(css(".stranded a")) == ["#3"] and tab.count(css(".prompt button")) == 0
+    expect tab.texts(css(".yours")) == ["You've been called to send this one."]
+    expect tab.texts(css(".holdings a")) == ["#1 Routine for K7D"]
+    expect tab.texts(css(".map .held")) == ["1", "4", "1"]
+    expect ends_of(tab, ".map .hop", call_signs) == ("K7A", "K7B")
+  })
+}
+
+test "a message that's under way is shown as that on every screen, even if it has lost its route" {
+  play(() => {
+    drill = start_drill()
+    drill.log(2, 3)
+    call_hop(drill, 1, to: 3)
+    drill.controller.send(Server.stations.set_on_air(drill.net, 2, false))
+    tab = drill.bo.open_tab("/nets/{drill.net}")
+    expect tab.texts(css(".script")) == ["“K7C, pass your routine number 1 to K7D.”"]
+    expect tab.texts(css(".caution")) == ["K7C can't hear K7D, so won't hear the acknowledgement."]
+    expect tab.count(css(".group")) == 0
+    tab.click("Messages")
+    expect tab.texts(css("td:nth-child(5), td .status")) == ["K7C", "Under way"]
+    tab.click("#1")
+    expect tab.texts(css(".whereabouts h2")) == ["Under way from K7C to K7D"]
+    expect ends_of(tab, ".map .hop", call_signs) == ("K7C", "K7D")
   })
 }
 

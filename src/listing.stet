@@ -94,14 +94,26 @@ pub fn listed(net_id: Str, roster: [Station], message: Message) -> ListedMessage
   }
 }
 
-pub type Progress = routed(route: List<Stop>) | stranded(reason: Text) | delivered | withdrawn
+pub type Progress =
+  | under_way(receiver: Stop)
+  | routed(route: List<Stop>)
+  | stranded(reason: Text)
+  | delivered
+  | withdrawn
 
-pub fn progress(roster: [Station], message: Message) -> Progress {
+// `call` is the net's, whichever message that's for.
+pub fn progress(roster: [Station], call: Call?, message: Message) -> Progress {
+  claim (result is :under_way(_)) == (call?.number == some(message.number))
   claim match result {
+    :under_way(receiver) => call is some(it) and is_named(roster, receiver, it.receiver)
     :routed(route) => message.is_waiting() and shows_route(route, roster, message)
     :stranded(_) => message.is_waiting() and not traffic.could_move(roster, message)
     :delivered => message.holder() == message.destination
     :withdrawn => message.is_withdrawn
+  }
+
+  if call is some(current) and current.number == message.number {
+    return :under_way(stop(roster, current.receiver))
   }
 
   if message.is_withdrawn { return :withdrawn }

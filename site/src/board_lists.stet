@@ -21,8 +21,8 @@ pub view BoardLists(net_id: Str, board: Board, is_open: Bool) {
     </p>
   }
 
-  // While the net is open, the first in the queue is in the prompt.
-  prompted = if is_open { 1 } else { 0 }
+  // While the net is open, the first in the queue is in the prompt, unless a hop is under way.
+  prompted = if is_open and board.under_way is none { 1 } else { 0 }
 
   if board.queue.size > prompted {
     <Group

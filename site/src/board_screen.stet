@@ -1,6 +1,7 @@
 // The screen that everyone keeps open during a net.
 import ../../src/access { Standing }
 import ../../src/board { Board }
+import ../../src/listing { Stop }
 import ../../src/nets
 import ../../src/stations { ListedStation }
 import ./board_lists { BoardLists }
@@ -42,10 +43,15 @@ view BoardScreen(net_id: Text) at "/nets/{net_id}" in NetLayout {
         net_id={net_id}
         roster={@roster}
         undelivered={@undelivered}
-        route={if @is_open and @traffic.queue.first() is some(next) { next.route } else { [] }}
+        route={if @is_open { prompted_route(@traffic) } else { [] }}
       />
     </div>
   </div>
+}
+
+fn prompted_route(traffic: Board) -> List<Stop> {
+  if traffic.under_way is some(hop) { return [hop.message.holder, hop.receiver] }
+  traffic.queue.first()?.route else []
 }
 
 view OwnStation(net_id: Str, roster: [ListedStation], standing: Standing, traffic: Board) {

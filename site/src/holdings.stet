@@ -2,9 +2,10 @@
 import ../../src/board { Board }
 import ../../src/listing { ListedMessage }
 
-// Those with a route come first, in the queue's order.
+// One that's under way comes first, and then those with a route, in the queue's order.
 pub fn undelivered(traffic: Board) -> List<ListedMessage> {
-  traffic.queue.map(it => copy it.message) + traffic.stranded.map(it => copy it.message)
+  called: List<ListedMessage> = if traffic.under_way is some(it) { [it.message] } else { [] }
+  called + traffic.queue.map(it => copy it.message) + traffic.stranded.map(it => copy it.message)
 }
 
 pub fn held_by(traffic: Board, station_id: Int) -> List<ListedMessage> {

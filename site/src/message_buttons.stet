@@ -28,7 +28,7 @@ view RelayButton(from: Position, relay: Stop) {
 
 pub view CorrectionButtons(detail: MessageDetail, may_direct: Bool) {
   live decision = calls.deciding_on(detail.message.position)
-  live is_waiting = detail.progress is :routed(_) | :stranded(_)
+  live is_waiting = detail.progress is :under_way(_) | :routed(_) | :stranded(_)
 
   <div class="row end">
     if may_direct and @is_waiting {

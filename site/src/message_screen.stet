@@ -13,7 +13,11 @@ view MessageScreen(net_id: Text, number: Int) at "/nets/{net_id}/messages/{numbe
   live detail = await Server.message_detail.one(net_id, number)
   live roster = await Server.stations.roster(net_id)
   live standing = await Server.nets.my_standing(net_id)
-  live route: List<Stop> = if @detail.progress is :routed(stops) { stops } else { [] }
+  live route: List<Stop> = match @detail.progress {
+    :under_way(receiver) => [@detail.message.holder, receiver]
+    :routed(stops) => stops
+    else => []
+  }
 
   <title>"Message {number}"</title>
   <header class="row">
@@ -38,6 +42,14 @@ view Whereabouts(net_id: Str, detail: MessageDetail, may_direct: Bool) {
 
   <section class="card stack whereabouts">
     match detail.progress {
+      :under_way(receiver) => {
+        <h2>"Under way from {@holder} to {receiver.call_sign}"</h2>
+        <p>
+          "{@holder} holds it until a controller records the handoff, on "
+          <a href="/nets/{net_id}">"the board"</a>
+          "."
+        </p>
+      }
       :routed(route) => {
         <h2>"Waiting at {@holder}"</h2>
         <p>"{(route.size - 1).with_noun("hop", "hops")} to go: " <RouteLine route={route}/></p>

@@ -21,6 +21,7 @@ data MessageRow {
 MessageRow is fields.Fields
 
 table status_of(progress: Progress) -> Str {
+  :under_way(_) => "Under way"
   :routed(_)   => "Waiting"
   :stranded(_) => "No route"
   :delivered   => "Delivered"
@@ -28,6 +29,7 @@ table status_of(progress: Progress) -> Str {
 }
 
 table tone_of(status: Str) -> Literal {
+  "Under way" => "warning"
   "Waiting"   => "primary"
   "No route"  => "danger"
   "Delivered" => "success"

@@ -1,18 +1,21 @@
 // The panel that says which message goes next, and through which station.
 import icons { Icon }
 import ../../src/access { Standing }
-import ../../src/board { Board, Queued }
+import ../../src/board { Board, Queued, UnderWay }
+import ../../src/listing { ListedMessage, Stop }
 import ./hop_buttons { HopButtons }
 import ./message_parts { RouteLine, UrgencyBadge }
 
 pub view Prompt(net_id: Str, board: Board, standing: Standing, is_open: Bool) {
-  <section class="prompt dark" aria-label="Next to pass">
+  <section class="prompt dark" class.under-way={board.under_way is not none} aria-label="Next to pass">
     <div class="stack" aria-live="polite">
       if not is_open {
         <h2>"Net closed"</h2>
         <p class="idle">
           "{board.delivered_count} delivered, and {board.queue.size + board.stranded.size} undelivered."
         </p>
+      } else if board.under_way is some(hop) {
+        <CalledHop net_id={net_id} hop={hop} own_station={standing.own_station}/>
       } else if board.queue.first() is some(next) {
         <NextHop net_id={net_id} next={next} own_station={standing.own_station}/>
       } else if board.stranded.is_empty() {
@@ -25,18 +28,66 @@ pub view Prompt(net_id: Str, board: Board, standing: Standing, is_open: Bool) {
         </p>
       }
     </div>
-    if standing.may_direct and board.queue.first() is some(next) {
+    if standing.may_direct and board.under_way is none and board.queue.first() is some(next) {
       <HopButtons net_id={net_id} next={next}/>
+    }
+
+    // This follows the buttons, so that they don't move as the controller reaches for one.
+    if board.under_way?.outranked_by is some(other) {
+      <p class="outranked" role="alert">
+        <a href="/nets/{net_id}/messages/{other.number}">
+          "{other.urgency.label} message {other.number}"
+        </a>
+        " is more urgent, and is waiting at {other.holder.call_sign}."
+      </p>
     }
   </section>
 }
 
 view NextHop(net_id: Str, next: Queued, own_station: Int?) {
-  (message, sender, receiver) = (next.message, next.route[0], next.route[1])
-  is_last_hop = next.route.size == 2
+  (message, receiver) = (next.message, next.route[1])
+
+  <Script net_id={net_id} title="Next to pass" message={message} receiver={receiver}/>
+  <p class="remaining">
+    if receiver == message.destination {
+      "This hop delivers it."
+    } else {
+      "{next.route.size - 1} hops to go: " <RouteLine route={next.route}/>
+    }
+  </p>
+  if next.is_one_way { <OneWayCaution sender={message.holder} receiver={receiver}/> }
+  if own_station == some(message.holder.id) {
+    <p class="yours">"You have this one. Send it when the controller calls you."</p>
+  } else if own_station == some(receiver.id) {
+    <p class="yours">"This one comes to you. Get ready to copy."</p>
+  }
+}
+
+view CalledHop(net_id: Str, hop: UnderWay, own_station: Int?) {
+  (message, receiver) = (hop.message, hop.receiver)
+
+  <Script net_id={net_id} title="Under way" message={message} receiver={receiver}/>
+  <p class="remaining">
+    if receiver == message.destination {
+      "This hop delivers it."
+    } else {
+      "It will be routed afresh from {receiver.call_sign}."
+    }
+  </p>
+  if hop.is_one_way { <OneWayCaution sender={message.holder} receiver={receiver}/> }
+  if own_station == some(message.holder.id) {
+    <p class="yours">"You've been called to send this one."</p>
+  } else if own_station == some(receiver.id) {
+    <p class="yours">"This one is coming to you now."</p>
+  }
+}
+
+// The hop, and the words for the controller to read out.
+view Script(net_id: Str, title: Str, message: ListedMessage, receiver: Stop) {
+  (sender, addressee) = (message.holder, message.destination)
 
   <header class="row">
-    <h2>"Next to pass"</h2>
+    <h2>{title}</h2>
     <a class="end" href="/nets/{net_id}/messages/{message.number}">"Message {message.number}"</a>
     <UrgencyBadge urgency={message.urgency}/>
   </header>
@@ -48,24 +99,13 @@ view NextHop(net_id: Str, next: Queued, own_station: Int?) {
   </p>
   <p class="script">
     "“{sender.call_sign}, pass your {message.urgency.name} number {message.number} to {receiver.call_sign}"
-    if is_last_hop { ".”" } else { ", for relay to {message.destination.call_sign}.”" }
+    if receiver == addressee { ".”" } else { ", for relay to {addressee.call_sign}.”" }
   </p>
-  <p class="remaining">
-    if is_last_hop {
-      "This hop delivers it."
-    } else {
-      "{next.route.size - 1} hops to go: " <RouteLine route={next.route}/>
-    }
+}
+
+view OneWayCaution(sender: Stop, receiver: Stop) {
+  <p class="caution">
+    <Icon name={icons.ear_off}/>
+    "{sender.call_sign} can't hear {receiver.call_sign}, so won't hear the acknowledgement."
   </p>
-  if next.is_one_way {
-    <p class="caution">
-      <Icon name={icons.ear_off}/>
-      "{sender.call_sign} can't hear {receiver.call_sign}, so won't hear the acknowledgement."
-    </p>
-  }
-  if own_station == some(sender.id) {
-    <p class="yours">"You have this one. Send it when the controller calls you."</p>
-  } else if own_station == some(receiver.id) {
-    <p class="yours">"This one comes to you. Get ready to copy."</p>
-  }
 }
