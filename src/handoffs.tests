@@ -68,6 +68,20 @@ fn last_lines(drill: Drill, count: Int) -> List<Text> {
 const end_it_first =
   "Message 1 is under way from K7A to K7B. A controller has to end the call first."
 
+test "a hop that was called is recorded, despite an emergency, a shorter route or a sign-off" {
+  play(() => {
+    drill = start_call()
+    match each(0..3) {
+      0 => drill.log(2, 3, :emergency)
+      1 => tick(drill.controller, drill.net, listener: 2, speaker: 0)
+      else => drill.ann.send(Server.stations.set_on_air(drill.net, 0, false))
+    }
+
+    _ = drill.controller.send(Server.handoffs.record(hop(drill, 1, to: 1)))
+    expect receivers(drill, 1) == ["K7B"]
+  })
+}
+
 test "while a hop is under way its message is left alone, and the net stays open" {
   play(() => {
     drill = start_drill()
