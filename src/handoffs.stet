@@ -94,6 +94,15 @@ export mutation record(_: Staff, edit db: State, edit tx: Tx, seen: Seen<Hop>) -
     changes_only_message(old db, db, (seen_at.net_id, seen_at.number))
   }
 
+  // A hop that's under way can be recorded, whatever else has been saved since it was called.
+  claim if invariants.is_valid(old db)
+      and (old db).nets.row(seen_at.net_id)?.call is some(current)
+      and (current.number, current.receiver) == (seen_at.number, seen.value.receiver)
+      and (old db).messages.row(seen_at.key()) is some(was)
+      and seen_at == listing.position(seen_at.net_id, was) {
+    succeeds
+  }
+
   // A server that refused every handoff would keep all of the above.
   claim if invariants.is_valid(old db) { succeeds == is_in_order(old db, seen.value) }
 

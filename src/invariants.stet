@@ -20,7 +20,20 @@ pub spec fn has_numbered_messages(db: State) -> Bool {
   }
 }
 
-pub spec fn is_valid(db: State) -> Bool { has_numbered_stations(db) and has_numbered_messages(db) }
+// Nothing has happened that would keep a hop that's under way from being recorded.
+pub spec fn has_recordable_calls(db: State) -> Bool {
+  every net_id: Text {
+    if db.nets.row(net_id) is some(net) and net.call is some(call) {
+      net.is_open
+        and db.messages.row((net_id, call.number))?.is_waiting() == some(true)
+        and db.stations.row((net_id, call.receiver)) is not none
+    }
+  }
+}
+
+pub spec fn is_valid(db: State) -> Bool {
+  has_numbered_stations(db) and has_numbered_messages(db) and has_recordable_calls(db)
+}
 
 pub proof fn a_new_state_is_valid() { claim is_valid(State {}) }
 
@@ -36,6 +49,23 @@ pub fn numbers_messages(before: State, after: State) -> Bool {
   after.messages.all_changes(before.messages, ((net_id, number), _, message) => {
     message?.number == some(number) and 1 <= number <= after.messages.count_under(net_id)
   })
+}
+
+// No station is ever removed, so only a change to a net or to a message could break this.
+pub fn keeps_calls_recordable(before: State, after: State) -> Bool {
+  after.nets.all_changes(before.nets, (net_id, _, _) => is_recordable(after, net_id))
+    and after.messages.all_changes(
+      before.messages,
+      ((net_id, _), _, _) => is_recordable(after, net_id),
+    )
+}
+
+fn is_recordable(db: State, net_id: Str) -> Bool {
+  net = db.nets.get(net_id) else return true
+  call = net.call else return true
+  net.is_open
+    and db.messages.get((net_id, call.number))?.is_waiting() == some(true)
+    and db.stations.has((net_id, call.receiver))
 }
 
 // ## What's only checked as it's saved

@@ -248,7 +248,7 @@ pub State is saved_state.Stored {
     )
     proved require kept_closed
 
-    // No mutation can break the numbering, which the first two invariants below test.
+    // No mutation can break what the first three invariants below test.
     if not tx.skips_proof {
       proved require if invariants.is_valid(before) { invariants.is_valid(after) }
     }
@@ -264,6 +264,11 @@ pub State is saved_state.Stored {
     checks.guard_rule(
       "a net's messages are numbered from 1 as they're logged, and keep their numbers",
       invariants.numbers_messages(before, after),
+    )
+
+    checks.guard_rule(
+      "a hop that's under way is in an open net, of a waiting message, and to one of its stations",
+      invariants.keeps_calls_recordable(before, after),
     )
 
     checks.guard_rule(

@@ -216,6 +216,38 @@ test "a handoff that's heard is still refused if it's the long way, or out of tu
   expect broken_in(busy, "cora", db => db.messages.put(("drill", 1), passing)) == rule
 }
 
+// Ann's message is on its way to Bo.
+fn calling_state() -> State {
+  var sample = sample_state()
+  sample.set_call(
+    by_controller(),
+    ("drill", 1),
+    Call { number: 1, receiver: 1, line: 2 },
+    "was called",
+  )
+  sample
+}
+
+fn by_controller() -> saved_state.Tx {
+  saved_state.fake_tx("cora", Moment.epoch(), Role.controller.rank())
+}
+
+test "a hop that's under way is in an open net, of a waiting message, and to one of its stations" {
+  (before, call) = (calling_state(), Call { number: 1, receiver: 1, line: 2 })
+  expect invariants.keeps_calls_recordable(State {}, before)
+
+  var after = copy before
+  match each(0..5) {
+    0 => after.nets.put("drill", Net { ..drill, call, is_open: false })
+    1 => after.nets.put("drill", Net { ..drill, call: Call { ..call, number: 2 } })
+    2 => after.nets.put("drill", Net { ..drill, call: Call { ..call, receiver: 3 } })
+    3 => after.messages.put(("drill", 1), Message { ..cots, is_withdrawn: true })
+    else => after.messages.put(("drill", 1), after_hops([(0, 1), (1, 2)]))
+  }
+
+  expect not invariants.keeps_calls_recordable(before, after)
+}
+
 test "only the last handoff is taken back, and none is rewritten" {
   (relayed, delivered) = (after_hops([(0, 1)]), after_hops([(0, 1), (1, 2)]))
   expect broken_by_revising(delivered, relayed) == ""
