@@ -75,7 +75,8 @@ pub fn check_open(db: State, net_id: Str) {
 pub fn check_nothing_under_way(db: State, net_id: Str) {
   call = net(db, net_id).call else return
   stations = roster(db, net_id)
-  (sender, receiver) = (stations[message(db, net_id, call.number).holder()], stations[call.receiver])
+  (sender, receiver) =
+    (stations[message(db, net_id, call.number).holder()], stations[call.receiver])
   hop = "Message {call.number} is under way from {sender.call_sign()} to {receiver.call_sign()}."
   fail calls.invalid("{hop} A controller has to end the call first.")
 }

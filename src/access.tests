@@ -4,9 +4,10 @@ import server/request_search
 import server/scenarios { TestClient, anonymous }
 import server/two_worlds
 import ./account { joined, signed_in }
+import ./board
 import ./handoffs { Hop, pass }
 import ./hearing { tick }
-import ./listing { Position }
+import ./listing { Called, Position }
 import ./main { play }
 import ./messages { NewMessage, new_message, start_drill }
 import ./nets { open_net }
@@ -155,9 +156,15 @@ fn correct_two_messages(admin: TestClient, user: TestClient, net_id: Str) {
   })))
 
   from = Position { net_id, number: 1, revision: 0, holder: 0 }
-  admin.send(Server.handoffs.not_heard(Seen.of(Hop { from, receiver: 1 })))
+  admin.send(Server.handoffs.cancel(call_from(admin, from)))
+  admin.send(Server.handoffs.not_heard(call_from(admin, from)))
   tick(admin, net_id, listener: 1, speaker: 0)
-  delivered = admin.send(Server.handoffs.record(Seen.of(Hop { from, receiver: 1 })))
+  delivered = admin.send(Server.handoffs.record(call_from(admin, from)))
   admin.send(Server.corrections.take_back(Seen.of(delivered)))
   admin.send(Server.corrections.set_urgency(Seen.of(Position { ..from, revision: 2 }), :priority))
+}
+
+fn call_from(admin: TestClient, from: Position) -> Seen<Called> {
+  admin.send(Server.handoffs.call(Seen.of(Hop { from, receiver: 1 })))
+  Seen.of(admin.send(Server.board.of(from.net_id)).under_way?.call else panic("it wasn't called"))
 }

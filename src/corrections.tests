@@ -42,15 +42,15 @@ test "two controllers who take back the same hop undo only one" {
   })
 }
 
-test "a late handoff is refused, even though the message has gone and come back" {
+test "a late call is refused, even though the message has gone and come back" {
   play(() => {
     drill = start_drill()
     drill.log(0, 3)
-    late = Server.handoffs.record(hop(drill, 1, to: 1))
+    late = Server.handoffs.call(hop(drill, 1, to: 1))
     pass(drill, 1, to: 1)
     drill.controller.send(Server.corrections.take_back(seen(drill, 1)))
     expect drill.controller.send(late) fails e and e.code == "changed_elsewhere"
-    expect receivers(drill, 1) == []
+    expect receivers(drill, 1) == [] and queued(drill) == [1]
   })
 }
 
@@ -101,11 +101,14 @@ test "a controller picks the other of two equal relays, and then takes that back
 
     drill.log(0, 3)
     tab = drill.controller.open_tab("/nets/{drill.net}/messages/1")
-    expect tab.texts(css(".whereabouts button"))
-      == ["Record handoff to K7B", "Record handoff to K7C"]
+    expect tab.texts(css(".whereabouts button")) == ["Call hop to K7B", "Call hop to K7C"]
     expect not tab.is_visible("Take back")
     wait(2m)
-    tab.click("Record handoff to K7C")
+    tab.click("Call hop to K7C")
+    expect tab.texts(css(".script"))
+      == ["“K7A, pass your routine number 1 to K7C, for relay to K7D.”"]
+    tab.click("Record handoff")
+    tab.click("Message 1")
     expect tab.is_visible("Waiting at K7C") and tab.is_visible("1 hop to go: K7C → K7D")
     expect ends_of(tab, ".map .hop", ["K7A", "K7B", "K7C", "K7D"]) == ("K7C", "K7D")
     expect tab.texts(css(".trail li > span")) == ["Logged at K7A", "K7A passed it to K7C"]
@@ -124,11 +127,11 @@ test "a message that's outranked can't be passed until its urgency is raised" wi
     drill.log(0, 1, :routine)
     tab = drill.controller.open_tab("/nets/{drill.net}/messages/2")
     expect tab.is_visible("Message 1 is more urgent, so it goes first.")
-    expect not tab.is_visible("Record handoff to K7B")
+    expect not tab.is_visible("Call hop to K7B")
     tab.click("Change urgency")
     tab.click("Priority")
     wait(1s)
-    tab.click("Record handoff to K7B")
+    for label in ["Call hop to K7B", "Record handoff", "#2"] { tab.click(label) }
     expect tab.is_visible("Delivered to K7B") and not tab.is_visible("Withdraw")
   })
 }
@@ -142,7 +145,7 @@ test "an operator withdraws a message, and the list shows where each one is" wit
     expect not drill.bo.open_tab(address).is_visible("Withdraw")
 
     tab = drill.ann.open_tab(address)
-    expect not tab.is_visible("Change urgency") and not tab.is_visible("Record handoff to K7B")
+    expect not tab.is_visible("Change urgency") and not tab.is_visible("Call hop to K7B")
     tab.click("Withdraw")
     tab.click("Withdraw it")
     expect tab.is_visible("Withdrawn at K7A")

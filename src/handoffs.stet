@@ -7,81 +7,30 @@ import ./hearing { Path }
 import ./invariants
 import ./listing { Called, Position }
 import ./message { Handoff, Message }
-import ./net { Call }
+import ./net { Call, Net }
 import ./routing { is_shortest_route }
-import ./state { State, changes_only_message }
+import ./state { State, changes_only_message, keeps_traffic }
 import ./station { Station, StationId }
 import ./traffic { Objection }
 
 pub data Hop { from: Position, receiver: StationId }
 
-// Changes are saved one at a time. So if two controllers call hops at once, the second finds that
-// one is under way.
+// ## Calling
+
+// This is the only moment at which a hop is judged. Changes are saved one at a time, so if two
+// controllers call hops at once, the second finds that one is under way.
 export mutation call(_: Staff, edit db: State, edit tx: Tx, seen: Seen<Hop>) {
-  Hop { from, receiver } = seen.value
-  access.check_open(db, from.net_id)
-  access.check_nothing_under_way(db, from.net_id)
-  _ = access.station(db, from.net_id, receiver)
-  (roster, messages) = (access.roster(db, from.net_id), access.messages(db, from.net_id))
-  message = as_seen(db, roster, seen)
-  if not message.is_waiting() { fail calls.invalid(listing.whereabouts(roster, message)) }
-  if traffic.objection(roster, messages, message, receiver) is some(objection) {
-    fail calls.invalid(in_words(objection, roster[message.holder()], roster[receiver]))
-  }
-
-  begun = Call { number: from.number, receiver, line: db.next_line(from.net_id) }
-  event =
-    "was called, to go from {roster[from.holder].call_sign()} to {roster[receiver].call_sign()}"
-  db.set_call(tx, from.key(), begun, event)
-}
-
-export mutation cancel(_: Staff, edit db: State, edit tx: Tx, seen: Seen<Called>) {
-  (message, receiver) = under_way_as_seen(db, seen)
-  roster = access.roster(db, seen.value.net_id)
-  event = "stays at {roster[message.holder()].call_sign()}, since its call to {roster[receiver].call_sign()} was cancelled"
-  db.set_call(tx, seen.value.key(), none, event)
-}
-
-// Returns the call's message and receiver, unless that call has ended.
-fn under_way_as_seen(db: State, seen: Seen<Called>) -> (Message, StationId) {
-  Called { net_id, number, .. } = seen.value
-  access.check_open(db, net_id)
-  message = access.message(db, net_id, number)
-  whereabouts = listing.whereabouts(access.roster(db, net_id), message)
-  refusal = "That call has already ended. Nothing was recorded. {whereabouts}"
-  current = access.net(db, net_id).call else fail calls.invalid(refusal)
-  seen.check_unchanged(listing.called(net_id, current), message: refusal)
-  (message, current.receiver)
-}
-
-// A hop that's under way is the only one that can be answered, and that ends its call.
-fn end_any_call(edit db: State, hop: Hop) {
-  current = access.net(db, hop.from.net_id).call else return
-  if (current.number, current.receiver) != (hop.from.number, hop.receiver) {
-    access.check_nothing_under_way(db, hop.from.net_id)
-  }
-
-  _ = db.nets.update(hop.from.net_id, net => { net.call = none })
-}
-
-// Changes are saved one at a time. So if two controllers record a hop at once, the second finds
-// that the message is no longer where she saw it. This returns its new position, for Undo.
-export mutation record(_: Staff, edit db: State, edit tx: Tx, seen: Seen<Hop>) -> Position {
-  // Of two handoffs that were decided on from the same screen, only one can succeed: the first
-  // needs the revision that was seen, and leaves a later one.
   spec seen_at = seen.value.from
   claim if succeeds {
-    (old db).messages.row(seen_at.key()) is some(was)
-      and db.messages.row(seen_at.key()) is some(now)
-      and was.revision == seen_at.revision
-      and now.revision > was.revision
-      and was.holder() == seen_at.holder
-      and now.holder() == seen.value.receiver
-      and now == Message { ..was, handoffs: now.handoffs, revision: now.revision }
+    changed_call(old db, db, seen_at.net_id) is some((none, some(begun)))
+      and (begun.number, begun.receiver) == (seen_at.number, seen.value.receiver)
+      and db.messages.row(seen_at.key()) is some(message)
+      and (message.revision, message.holder()) == (seen_at.revision, seen_at.holder)
+      and keeps_traffic(old db, db)
   }
 
-  // The harm to rule out, in terms of the saved rows: a station that's recorded as having a message
-  // which it couldn't hear, or a change to any station or any other message.
+  // The harm to rule out, in terms of the saved rows: a station that's told to copy a message
+  // which it can't hear.
   claim if succeeds and invariants.is_valid(old db) {
     (old db).stations.row((seen_at.net_id, seen_at.holder)) is some(sending)
       and (old db).stations.row((seen_at.net_id, seen.value.receiver)) is some(receiving)
@@ -90,81 +39,38 @@ export mutation record(_: Staff, edit db: State, edit tx: Tx, seen: Seen<Hop>) -
       and receiving.hears.has(seen_at.holder)
   }
 
-  claim if succeeds {
-    changes_only_message(old db, db, (seen_at.net_id, seen_at.number))
-  }
-
-  // A hop that's under way can be recorded, whatever else has been saved since it was called.
-  claim if invariants.is_valid(old db)
-      and (old db).nets.row(seen_at.net_id)?.call is some(current)
-      and (current.number, current.receiver) == (seen_at.number, seen.value.receiver)
-      and (old db).messages.row(seen_at.key()) is some(was)
-      and seen_at == listing.position(seen_at.net_id, was) {
-    succeeds
-  }
-
-  // A server that refused every handoff would keep all of the above.
+  // A server that refused every call would keep all of the above.
   claim if invariants.is_valid(old db) { succeeds == is_in_order(old db, seen.value) }
 
   Hop { from, receiver } = seen.value
   access.check_open(db, from.net_id)
+  access.check_nothing_under_way(db, from.net_id)
   _ = access.station(db, from.net_id, receiver)
   (roster, messages) = (access.roster(db, from.net_id), access.messages(db, from.net_id))
-  var message = as_seen(db, roster, seen)
+  message = access.message(db, from.net_id, from.number)
+  seen.check_unchanged(
+    Hop { from: listing.position(from.net_id, message), receiver },
+    message: "Nothing was called. {listing.whereabouts(roster, message)}",
+  )
+
   if not message.is_waiting() { fail calls.invalid(listing.whereabouts(roster, message)) }
   if traffic.objection(roster, messages, message, receiver) is some(objection) {
     fail calls.invalid(in_words(objection, roster[message.holder()], roster[receiver]))
   }
 
-  end_any_call(edit db, seen.value)
-  message.handoffs.push(Handoff { sender: from.holder, receiver, at: tx.now })
-  verb = if message.is_delivered() { "delivered by" } else { "passed from" }
-  event = "was {verb} {roster[from.holder].call_sign()} to {roster[receiver].call_sign()}"
-  db.revise_message(tx, from.key(), message, event)
-  listing.position(from.net_id, access.message(db, from.net_id, from.number))
-}
-
-// Unticks the hop that was tried. That's refused if the message has changed since, as when another
-// controller heard the hop succeed.
-export mutation not_heard(_: Staff, edit db: State, seen: Seen<Hop>) {
-  spec hop = seen.value
-  claim if succeeds {
-    (old db).messages.row((hop.from.net_id, hop.from.number)) is some(message)
-      and message.revision == hop.from.revision
-      and message.holder() == hop.from.holder
-      and hearing.sets_only(
-        old db,
-        db,
-        Path { net_id: hop.from.net_id, listener: hop.receiver, speaker: hop.from.holder },
-        false,
-      )
-  }
-
-  Hop { from, receiver } = seen.value
-  access.check_open(db, from.net_id)
-  var listener = access.station(db, from.net_id, receiver)
-  _ = as_seen(db, access.roster(db, from.net_id), seen)
-  end_any_call(edit db, seen.value)
-  listener.set_heard(from.holder, false)
-  db.stations.put((from.net_id, receiver), listener)
-}
-
-fn as_seen(db: State, roster: [Station], seen: Seen<Hop>) -> Message {
-  Hop { from, receiver } = seen.value
-  message = access.message(db, from.net_id, from.number)
-  seen.check_unchanged(
-    Hop { from: listing.position(from.net_id, message), receiver },
-    message: "Nothing was recorded. {listing.whereabouts(roster, message)}",
-  )
-
-  message
+  db.set_call(from.net_id, Call { number: from.number, receiver, line: db.next_line(from.net_id) })
+  event =
+    "was called, to go from {roster[from.holder].call_sign()} to {roster[receiver].call_sign()}"
+  db.log_event(tx, from.key(), event)
 }
 
 spec fn is_in_order(db: State, hop: Hop) -> Bool {
   Position { net_id, number, revision, holder } = hop.from
   message = db.messages.row((net_id, number)) else return false
   roster = db.roster(net_id)
-  db.nets.row(net_id)?.is_open == some(true)
+  db.nets.row(net_id) is some(net)
+    and net.is_open
+    and net.call is none
     and message.revision == revision
     and message.holder() == holder
     and message.is_waiting()
@@ -180,11 +86,11 @@ spec fn is_in_order(db: State, hop: Hop) -> Bool {
     }
 }
 
-// Until something changes, a controller can always record the hop that the board prompts.
-pub proof fn the_prompt_can_be_recorded(db: State, net_id: Text) {
+// Until something changes, a controller can always call the hop that the board prompts.
+pub proof fn the_prompt_can_be_called(db: State, net_id: Text) {
   require invariants.is_valid(db) and db.nets.row(net_id)?.is_open == some(true)
   claim if board.of(db, net_id) returns shown {
-    if shown.queue.first() is some(next) {
+    if shown.under_way is none and shown.queue.first() is some(next) {
       next.route.size >= 2
         and is_in_order(db, Hop { from: next.message.position, receiver: next.route[1].id })
     }
@@ -199,4 +105,104 @@ fn in_words(objection: Objection, holder: Station, receiver: Station) -> Text {
     :not_on_the_way => "{receiver.call_sign()} isn't on a shortest route for this message."
     :outranked(other) => "Message {other.number} is more urgent, so it goes first."
   }
+}
+
+// ## Ending a call
+// Each of these succeeds just if the call that was seen is still under way, whatever else has been
+// saved since. It leaves none under way, so of two presses at once only one can succeed.
+
+// Returns the message's new position, for Undo.
+export mutation record(_: Staff, edit db: State, edit tx: Tx, seen: Seen<Called>) -> Position {
+  claim if invariants.is_valid(old db) { succeeds == is_under_way(old db, seen.value) }
+  claim if succeeds {
+    ended(old db, db, seen.value) is some((was, called_to))
+      and db.messages.row(seen.value.key()) is some(now)
+      and now.revision > was.revision
+      and now.holder() == called_to
+      and now == Message { ..was, handoffs: now.handoffs, revision: now.revision }
+      and changes_only_message(old db, db, seen.value.key())
+  }
+
+  Called { net_id, number, .. } = seen.value
+  (was, receiver) = end_call(edit db, seen)
+  (roster, sender) = (access.roster(db, net_id), was.holder())
+  var message = was
+  message.handoffs.push(Handoff { sender, receiver, at: tx.now })
+  verb = if message.is_delivered() { "delivered by" } else { "passed from" }
+  event = "was {verb} {roster[sender].call_sign()} to {roster[receiver].call_sign()}"
+  db.revise_message(tx, (net_id, number), message, event)
+  listing.position(net_id, access.message(db, net_id, number))
+}
+
+// Unticks the hop that was tried.
+export mutation not_heard(_: Staff, edit db: State, edit tx: Tx, seen: Seen<Called>) {
+  claim if invariants.is_valid(old db) { succeeds == is_under_way(old db, seen.value) }
+  claim if succeeds {
+    ended(old db, db, seen.value) is some((tried, called_to))
+      and hearing.sets_only(
+        old db,
+        db,
+        Path { net_id: seen.value.net_id, listener: called_to, speaker: tried.holder() },
+        false,
+      )
+  }
+
+  net_id = seen.value.net_id
+  (message, receiver) = end_call(edit db, seen)
+  sender = access.roster(db, net_id)[message.holder()]
+  var listener = access.station(db, net_id, receiver)
+  event = "stays at {sender.call_sign()}, since it wasn't heard by {listener.call_sign()}"
+  db.log_event(tx, seen.value.key(), event)
+  listener.set_heard(message.holder(), false)
+  db.stations.put((net_id, receiver), listener)
+}
+
+export mutation cancel(_: Staff, edit db: State, edit tx: Tx, seen: Seen<Called>) {
+  claim if invariants.is_valid(old db) { succeeds == is_under_way(old db, seen.value) }
+  claim if succeeds {
+    ended(old db, db, seen.value) is not none and keeps_traffic(old db, db)
+  }
+
+  (message, receiver) = end_call(edit db, seen)
+  roster = access.roster(db, seen.value.net_id)
+  event = "stays at {roster[message.holder()].call_sign()}, since its call to {roster[receiver].call_sign()} was cancelled"
+  db.log_event(tx, seen.value.key(), event)
+}
+
+// Returns the call's message and its receiver. The caller logs how it ended.
+fn end_call(edit db: State, seen: Seen<Called>) -> (Message, StationId) {
+  Called { net_id, number, .. } = seen.value
+  access.check_open(db, net_id)
+  message = access.message(db, net_id, number)
+  whereabouts = listing.whereabouts(access.roster(db, net_id), message)
+  refusal = "That call has already ended. Nothing was recorded. {whereabouts}"
+  current = access.net(db, net_id).call else fail calls.invalid(refusal)
+  seen.check_unchanged(listing.called(net_id, current), message: refusal)
+  db.set_call(net_id, none)
+  (message, current.receiver)
+}
+
+// ## What a mutation may change
+// Only claims use these.
+
+spec fn is_under_way(db: State, called: Called) -> Bool {
+  db.nets.row(called.net_id)?.call is some(current)
+    and (current.number, current.line) == (called.number, called.line)
+}
+
+// A net's call before and after a change. It's none if anything else about a net has changed too.
+spec fn changed_call(before: State, after: State, net_id: Text) -> (Call?, Call?)? {
+  (was, now) = (try before.nets.row(net_id), try after.nets.row(net_id))
+  if after.nets.differs_only_at(before.nets, net_id) and now == Net { ..was, call: now.call } {
+    (was.call, now.call)
+  } else {
+    none
+  }
+}
+
+// The message as it was, and its receiver. It's none unless this change ended that very call.
+spec fn ended(before: State, after: State, called: Called) -> (Message, StationId)? {
+  some((some(was), none)) = changed_call(before, after, called.net_id) else return none
+  if not is_under_way(before, called) { return none }
+  (try before.messages.row(called.key()), was.receiver)
 }

@@ -2,9 +2,10 @@ import tasks
 import test_tabs { css }
 import server/scenarios { TestClient, kill, start, wait }
 import ../share/urgency { Urgency }
+import ./board
 import ./corrections
 import ./hearing { tick }
-import ./listing { ListedMessage }
+import ./listing { ListedMessage, Stop }
 import ./logbook
 import ./main { play }
 import ./message_detail
@@ -24,14 +25,15 @@ pub fn call_hop(drill: Drill, number: Int, to: Int) {
   drill.controller.send(Server.handoffs.call(hop(drill, number, to)))
 }
 
-// The call of this message that has just been made.
-pub fn called(drill: Drill, number: Int) -> Seen<Called> {
-  line = drill.controller.send(Server.logbook.list(drill.net)).size
-  Seen.of(Called { net_id: drill.net, number, line })
+// The call as someone would see it who has just looked at the board.
+pub fn called(drill: Drill) -> Seen<Called> {
+  shown = drill.controller.send(Server.board.of(drill.net))
+  Seen.of(shown.under_way?.call else panic("nothing is under way"))
 }
 
 pub fn pass(drill: Drill, number: Int, to: Int) {
-  _ = drill.controller.send(Server.handoffs.record(hop(drill, number, to)))
+  call_hop(drill, number, to)
+  _ = drill.controller.send(Server.handoffs.record(called(drill)))
 }
 
 // The stations that have been passed the message, in order.
@@ -44,9 +46,10 @@ test "a message is relayed to its addressee, who can then read it, and it goes n
   play(() => {
     drill = start_drill()
     drill.log(0, 1)
-    expect drill.ann.send(Server.handoffs.record(hop(drill, 1, to: 1))) fails e
-      and e.kind is :forbidden
-    pass(drill, 1, to: 1)
+    call_hop(drill, 1, to: 1)
+    recording = Server.handoffs.record(called(drill))
+    expect drill.ann.send(recording) fails e and e.kind is :forbidden
+    _ = drill.controller.send(recording)
     expect drill.bo.send(Server.message_detail.one(drill.net, 1)).text == "Send 20 cots"
     expect pass(drill, 1, to: 2) fails e and e.message == "Message 1 has been delivered to K7B."
   })
@@ -77,7 +80,7 @@ test "a hop that was called is recorded, despite an emergency, a shorter route o
       else => drill.ann.send(Server.stations.set_on_air(drill.net, 0, false))
     }
 
-    _ = drill.controller.send(Server.handoffs.record(hop(drill, 1, to: 1)))
+    _ = drill.controller.send(Server.handoffs.record(called(drill)))
     expect receivers(drill, 1) == ["K7B"]
   })
 }
@@ -88,7 +91,7 @@ test "while a hop is under way its message is left alone, and the net stays open
     (controller, net) = (drill.controller, drill.net)
     for _ in 0..2 { drill.log(0, 3) }
     call_hop(drill, 1, to: 1)
-    (first, call) = (corrections.seen(drill, 1), called(drill, 1))
+    (first, call) = (corrections.seen(drill, 1), called(drill))
     expect drill.ann.send(Server.corrections.withdraw(first)) fails e and e.message == end_it_first
     for refused in [
       Server.corrections.withdraw(first),
@@ -110,11 +113,14 @@ test "while a hop is under way its message is left alone, and the net stays open
 
 test "a cancelled call moves and unticks nothing, and the hop can be called again" {
   play(() => {
-    drill = start_call()
-    (before, first) = (ticks_and_messages(drill), called(drill, 1))
+    drill = start_drill()
+    drill.log(0, 3)
+    before = prompted_state(drill)
+    call_hop(drill, 1, to: 1)
+    first = called(drill)
     expect drill.ann.send(Server.handoffs.cancel(first)) fails e and e.kind is :forbidden
     drill.controller.send(Server.handoffs.cancel(first))
-    expect ticks_and_messages(drill) == before
+    expect prompted_state(drill) == before
     expect last_lines(drill, 2) == [
       "Message 1 was called, to go from K7A to K7B.",
       "Message 1 stays at K7A, since its call to K7B was cancelled.",
@@ -146,7 +152,7 @@ test "of two controllers who call different messages at once, one is told what's
   })
 }
 
-test "a handoff that's out of order is refused, with the reason" {
+test "a call that's out of order is refused, with the reason" {
   play(() => {
     drill = start_drill()
     drill.log(1, 3, :routine)
@@ -164,7 +170,7 @@ test "a handoff that's out of order is refused, with the reason" {
   })
 }
 
-test "of two controllers who pass one message to different relays at once, one succeeds" {
+test "of two controllers who call one message to different relays at once, one succeeds" {
   play(() => {
     drill = start_drill()
     tick(drill.controller, drill.net, listener: 2, speaker: 0)
@@ -173,28 +179,34 @@ test "of two controllers who pass one message to different relays at once, one s
     controllers = [copy drill.controller, invited("cora", :controller).0]
     hops = [hop(drill, 1, to: 1), hop(drill, 1, to: 2)]
     simulate(only: [], () => {
-      replies = tasks.map_index(2, i => controllers[i].post_call(Server.handoffs.record(hops[i])))
+      replies = tasks.map_index(2, i => controllers[i].post_call(Server.handoffs.call(hops[i])))
       winner = replies.find_where(reply => reply.status() == 200) else panic("both were refused")
       relay = ["K7B", "K7C"][winner]
+      expect replies[1 - winner].contains("Message 1 is under way from K7A to {relay}.")
+
+      // Both then record it at once.
+      recording = Server.handoffs.record(called(drill))
+      answers = tasks.map_index(2, i => controllers[i].post_call(recording))
+      first = answers.find_where(reply => reply.status() == 200) else panic("both were refused")
       expect receivers(drill, 1) == [relay]
-      expect replies[1 - winner].contains("Nothing was recorded. Message 1 is now at {relay}.")
+      expect answers[1 - first].contains("Nothing was recorded. Message 1 is now at {relay}.")
     })
   })
 }
 
-test "of a handoff and a withdrawal of one message at once, one succeeds" {
+test "of a call and a withdrawal of one message at once, one succeeds" {
   play(() => {
     drill = start_drill()
     drill.log(0, 1)
-    (recording, withdrawing) = (
-      Server.handoffs.record(hop(drill, 1, to: 1)),
+    (calling, withdrawing) = (
+      Server.handoffs.call(hop(drill, 1, to: 1)),
       Server.corrections.withdraw(Seen.of(drill.message(1).position)),
     )
 
     simulate(only: [], () => {
       statuses = tasks.map_index(2, i => {
         if i == 0 {
-          drill.controller.post_call(recording).status()
+          drill.controller.post_call(calling).status()
         } else {
           drill.ann.post_call(withdrawing).status()
         }
@@ -202,7 +214,12 @@ test "of a handoff and a withdrawal of one message at once, one succeeds" {
 
       expect statuses.count(status => status == 200) == 1 and statuses.all(status => status < 500)
       progress = drill.bo.send(Server.message_detail.one(drill.net, 1)).progress
-      expect progress == if statuses[0] == 200 { :delivered } else { :withdrawn }
+      expect progress
+        == if statuses[0] == 200 {
+          :under_way(Stop { id: 1, call_sign: "K7B" })
+        } else {
+          :withdrawn
+        }
     })
   })
 }
@@ -211,7 +228,8 @@ test "of a handoff and a Not heard for one hop at once, one succeeds" {
   play(() => {
     drill = start_drill()
     drill.log(0, 1)
-    (cora, first_hop) = (invited("cora", :controller).0, hop(drill, 1, to: 1))
+    call_hop(drill, 1, to: 1)
+    (cora, first_hop) = (invited("cora", :controller).0, called(drill))
     simulate(only: [], () => {
       statuses = tasks.map_index(2, i => {
         if i == 0 {
@@ -235,9 +253,8 @@ test "of a handoff and a Not heard for one hop at once, one succeeds" {
 
 test "a handoff is saved once, even if the server crashes or its disk fails" {
   play(() => {
-    drill = start_drill()
-    drill.log(0, 3)
-    recording = Server.handoffs.record(hop(drill, 1, to: 1))
+    drill = start_call()
+    recording = Server.handoffs.record(called(drill))
     same_call = drill.controller.with_header("idempotency-key", "first-hop")
     _ = simulate(() => same_call.post_call(recording))
     _ = same_call.send(recording)
@@ -323,15 +340,18 @@ test "a controller follows the prompt until every message is delivered" with tes
     drill.log(0, 3, :priority)
     (desk, radio) =
       (drill.controller.open_tab("/nets/{drill.net}"), drill.ann.open_tab("/nets/{drill.net}"))
-    expect not radio.is_visible("Record handoff") and not radio.is_visible("Not heard")
     for (sender, receiver) in [("K7A", "K7B"), ("K7B", "K7C"), ("K7C", "K7D"), ("K7B", "K7A")] {
       expect desk.texts(css(".hop .call")) == [sender, receiver]
         and radio.texts(css(".hop .call")) == [sender, receiver]
+      expect radio.count(css(".prompt button")) == 0 and not desk.is_visible("Record handoff")
+      desk.click("Call")
+      wait(20s)
+      expect desk.is_disabled("Call") and radio.texts(css(".prompt h2")) == ["Under way"]
       desk.click("Record handoff")
-      wait(1m)
+      wait(39.9s)  // The two presses take the rest of the minute.
     }
 
-    expect radio.texts(css(".delivered small")) == ["Took 3m", "Took 2m"]
+    expect radio.texts(css(".delivered small")) == ["Took 3m 20s", "Took 2m 20s"]
     expect radio.is_visible("No message is waiting.") and radio.count(css(".map .held")) == 0
     expect radio.texts(css(".delivered .where"))
       == ["Reached K7A at 9:03 AM", "Reached K7D at 9:02 AM"]
@@ -340,8 +360,7 @@ test "a controller follows the prompt until every message is delivered" with tes
 
 test "a handoff is recorded once, whatever the network does" with test_tabs {
   play(() => {
-    drill = start_drill()
-    drill.log(0, 3)
+    drill = start_call()
     desk = drill.controller.open_tab("/nets/{drill.net}")
     desk.set_network(each(:lost_request(1), :lost_reply(1), :repeat(5s)))
     desk.click("Record handoff")
@@ -350,41 +369,46 @@ test "a handoff is recorded once, whatever the network does" with test_tabs {
   })
 }
 
-test "a double click records one hop" with test_tabs {
+test "a double click calls a hop without ending the call, or records one hop" with test_tabs {
   play(() => {
     drill = start_drill()
     drill.log(0, 3)
     desk = drill.controller.open_tab("/nets/{drill.net}")
+    desk.double_click("Call")
+    wait(5s)
+    expect receivers(drill, 1) == [] and desk.texts(css(".prompt h2")) == ["Under way"]
     desk.double_click("Record handoff")
     wait(5s)
-    expect receivers(drill, 1) == ["K7B"]
+    expect receivers(drill, 1) == ["K7B"] and desk.texts(css(".prompt h2")) == ["Next to pass"]
   })
 }
 
 test "a controller whose press is overtaken is told where the message is" with test_tabs {
   play(() => {
-    drill = start_drill()
-    drill.log(0, 3)
+    drill = start_call()
     slow = invited("cora", :controller).0.open_tab("/nets/{drill.net}")
     slow.set_network(:late_request(2s))
     slow.click("Record handoff")
-    pass(drill, 1, to: 1)
+    _ = drill.controller.send(Server.handoffs.record(called(drill)))
     wait(5s)
     expect slow.has_text(css("body"), "Nothing was recorded. Message 1 is now at K7B.")
     expect receivers(drill, 1) == ["K7B"]
   })
 }
 
-// Both controllers heard the first hop. The slower one's button now stands for the second.
-test "a press that follows another controller's doesn't record the next hop" with test_tabs {
+// Both controllers meant to call the first hop. The slower one's button now stands for the second.
+test "a press that follows another controller's doesn't call the next hop" with test_tabs {
   play(() => {
     drill = start_drill()
     drill.log(0, 3)
     desk = invited("cora", :controller).0.open_tab("/nets/{drill.net}")
-    pass(drill, 1, to: 1)
+    call_hop(drill, 1, to: 1)
+    wait(each(0s, 3s))
+    _ = drill.controller.send(Server.handoffs.record(called(drill)))
     wait(3s)
-    desk.click("Record handoff")
-    expect receivers(drill, 1) == ["K7B"] and desk.has_text(css("body"), "has changed since")
+    desk.click("Call")
+    expect desk.has_text(css("body"), "has changed since") and not desk.is_visible("Under way")
+    desk.click("Call")
     desk.click("Record handoff")
     expect receivers(drill, 1) == ["K7B", "K7C"]
   })
@@ -396,6 +420,7 @@ test "a hop that isn't heard is unticked, and the message is rerouted" with test
     tick(drill.controller, drill.net, listener: 2, speaker: 0)
     drill.log(0, 2)
     desk = drill.controller.open_tab("/nets/{drill.net}")
+    desk.click("Call")
     desk.click("Not heard")
     expect desk.texts(css(".remaining")) == ["2 hops to go: K7A → K7B → K7C"]
     desk.click("Undo")
@@ -409,6 +434,7 @@ test "Undo takes back the last handoff, unless the message has moved on since" w
     drill.log(0, 2)
     desk = drill.controller.open_tab("/nets/{drill.net}")
     for _ in 0..2 {
+      desk.click("Call")
       desk.click("Record handoff")
       wait(2s)
     }
@@ -417,9 +443,11 @@ test "Undo takes back the last handoff, unless the message has moved on since" w
       and not desk.is_visible("Message 1 passed to K7B.")
     desk.click("Undo")
     expect receivers(drill, 1) == ["K7B"] and desk.texts(css(".hop .call")) == ["K7B", "K7C"]
+    expect desk.texts(css(".prompt h2")) == ["Next to pass"]
 
     drill.log(0, 3, :priority)
     desk.reload()
+    desk.click("Call")
     desk.click("Record handoff")
     expect desk.is_visible("Message 2 passed to K7B.")
     pass(drill, 2, to: 2)
@@ -428,26 +456,26 @@ test "Undo takes back the last handoff, unless the message has moved on since" w
   })
 }
 
-// The controller asked K7A to call K7B, and heard nothing. By then an emergency had the prompt.
-test "Not heard doesn't untick a hop that has only just been prompted" with test_tabs {
+// The controller asked K7A to call K7B, and heard nothing. By then an emergency had been logged.
+test "Not heard unticks the hop that was called, and not a more urgent one" with test_tabs {
   play(() => {
-    drill = start_drill()
-    drill.log(0, 3)
+    drill = start_call()
     desk = invited("cora", :controller).0.open_tab("/nets/{drill.net}")
     drill.log(1, 0, :emergency)
     wait(3s)
     desk.click("Not heard")
     wait(1s)
     expect desk.texts(css(".script")) == ["“K7B, pass your emergency number 2 to K7A.”"]
-    expect desk.has_text(css("body"), "has changed since")
+    expect desk.texts(css(".reason")) == ["No station on the air hears K7A."]
   })
 }
 
 // All that a press on the prompt could change.
-fn ticks_and_messages(drill: Drill) -> (List<List<Int>>, List<ListedMessage>) {
+fn prompted_state(drill: Drill) -> (List<List<Int>>, List<ListedMessage>, Called?) {
   (
     drill.bo.send(Server.stations.roster(drill.net)).map(station => station.hears.sorted()),
     drill.bo.send(Server.messages.list(drill.net)).map(it => copy it.message),
+    drill.bo.send(Server.board.of(drill.net)).under_way?.call,
   )
 }
 
@@ -491,10 +519,10 @@ test "no button on the prompt acts on a hop that the controller didn't decide on
     }
 
     interrupt(drill, how)
-    expected = ticks_and_messages(drill)
+    expected = prompted_state(drill)
     wait(3s)
     if not is_overtaken { desk.click(label) }
     wait(5s)
-    expect ticks_and_messages(drill) == expected
+    expect prompted_state(drill) == expected
   })
 }

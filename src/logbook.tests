@@ -32,7 +32,9 @@ test "the log tells the whole story, with the call signs that were used at the t
       "Admin: K7C checked in by voice.",
       "Admin: K7D checked in by voice.",
       "Admin: Message 1 was logged as welfare, from K7A for K7C.",
+      "Admin: Message 1 was called, to go from K7A to K7B.",
       "Admin: Message 1 was passed from K7A to K7B.",
+      "Admin: Message 1 was called, to go from K7B to K7C.",
       "Admin: Message 1 was delivered by K7B to K7C.",
       "Admin: Message 1 was taken back from K7C to K7B.",
       "Admin: Message 1 was changed from welfare to priority.",

@@ -3,7 +3,7 @@ import calls { Edit, Seen }
 import server/backend { Staff, Tx, User }
 import ./access
 import ./net { Net, NetDetails }
-import ./state { State }
+import ./state { State, keeps_traffic }
 
 // What a controller is told before she closes a net.
 pub data Tally { net_id: Text, undelivered: Int }
@@ -106,8 +106,4 @@ export mutation reopen(_: Staff, edit db: State, edit tx: Tx, id: Text) {
 
   db.add_to_log(tx, id, :net, "The net reopened.")
   db.nets.put(id, Net { ..net, is_open: true })
-}
-
-spec fn keeps_traffic(before: State, after: State) -> Bool {
-  identical(after.stations, before.stations) and identical(after.messages, before.messages)
 }

@@ -2,7 +2,7 @@ import test_tabs { css, open_tab }
 import server/scenarios { TestClient, anonymous, becomes_true, kill, start, wait }
 import ./account { join_by_form, joined, signed_in }
 import ./corrections { seen }
-import ./handoffs { hop, pass }
+import ./handoffs { call_hop, pass }
 import ./hearing { tick }
 import ./main { play }
 import ./messages { start_drill }
@@ -59,7 +59,9 @@ test "a closed net refuses every change, until a controller reopens it" with sce
     drill = start_drill()
     (net, controller, ann) = (drill.net, drill.controller, drill.ann)
     drill.log(0, 3)
-    pass(drill, 1, to: 1)
+    call_hop(drill, 1, to: 1)
+    ended = handoffs.called(drill)
+    _ = controller.send(Server.handoffs.record(ended))
     closing = Server.nets.close(Seen.of(Tally { net_id: net, undelivered: 1 }))
     expect ann.send(closing) fails e and e.kind is :forbidden
     controller.send(closing)
@@ -73,7 +75,7 @@ test "a closed net refuses every change, until a controller reopens it" with sce
     )
     expect is_closed(() => drill.log(0, 1))
     expect is_closed(() => pass(drill, 1, to: 2))
-    expect is_closed(() => controller.send(Server.handoffs.not_heard(hop(drill, 1, to: 2))))
+    expect is_closed(() => controller.send(Server.handoffs.not_heard(ended)))
     expect is_closed(() => controller.send(Server.corrections.take_back(seen(drill, 1))))
     expect is_closed(() => controller.send(Server.corrections.withdraw(seen(drill, 1))))
     expect is_closed(

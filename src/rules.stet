@@ -69,11 +69,24 @@ pub fn moves_from_holder(before: State, after: State) -> Bool {
   })
 }
 
-pub fn passes_in_order(before: State, after: State) -> Bool {
-  after.messages.all_changes(before.messages, ((net_id, _), old_message, message) => {
+// ## Calls
+
+pub fn calls_in_order(before: State, after: State) -> Bool {
+  after.nets.all_changes(before.nets, (net_id, old_net, net) => {
+    call = net?.call else return true
+    if old_net?.call is some(earlier) { return call == earlier }
+    message = before.messages.get((net_id, call.number)) else return false
+    traffic.objection(before.roster(net_id), before.messages_in(net_id), message, call.receiver)
+      is none
+  })
+}
+
+pub fn passes_as_called(before: State, after: State) -> Bool {
+  after.messages.all_changes(before.messages, ((net_id, number), old_message, message) => {
     (some(was), some(now)) = (old_message, message) else return true
     if now.handoffs.size <= was.handoffs.size { return true }
-    traffic.objection(before.roster(net_id), before.messages_in(net_id), was, now.holder()) is none
+    call = before.nets.get(net_id)?.call else return false
+    call.number == number and call.receiver == now.holder() and after.nets.get(net_id)?.call is none
   })
 }
 

@@ -112,13 +112,16 @@ pub fn State.add_to_log(edit self, tx: saved_state.Tx, net_id: Str, topic: Topic
   @log.insert((net_id, line), LogEntry { at: tx.now, author_id: tx.user_id, topic, text })
 }
 
-// Starts or ends a call of a message, and logs what happened to that.
-pub fn State.set_call(edit self, tx: saved_state.Tx, key: InNet, call: Call?, event: Str) {
+// Logs what happened to a message, such as "was withdrawn".
+pub fn State.log_event(edit self, tx: saved_state.Tx, key: InNet, event: Str) {
   @add_to_log(tx, key.0, :messages, "Message {key.1} {event}.")
-  _ = @nets.update(key.0, net => { net.call = call })
 }
 
-// Saves a changed message, and logs what happened to it, such as "was withdrawn".
+pub fn State.set_call(edit self, net_id: Str, call: Call?) {
+  _ = @nets.update(net_id, net => { net.call = call })
+}
+
+// Saves a changed message, and logs what happened to it.
 pub fn State.revise_message(
   edit self,
   tx: saved_state.Tx,
@@ -126,7 +129,7 @@ pub fn State.revise_message(
   take message: Message,
   event: Str,
 ) {
-  @add_to_log(tx, key.0, :messages, "Message {key.1} {event}.")
+  @log_event(tx, key, event)
   message.revision += 1
   @messages.put(key, message)
 }
@@ -140,6 +143,10 @@ pub spec fn changes_only_message(before: State, after: State, key: InNet) -> Boo
 pub spec fn changes_only_station(before: State, after: State, key: InNet) -> Bool {
   after.stations.differs_only_at(before.stations, key)
     and identical(after.messages, before.messages)
+}
+
+pub spec fn keeps_traffic(before: State, after: State) -> Bool {
+  identical(after.stations, before.stations) and identical(after.messages, before.messages)
 }
 
 pub const database = saved_state.Database<State>.new()
@@ -201,10 +208,16 @@ pub State is saved_state.Stored {
     proved require kept_one_holder
 
     kept_order = tx.keeps_rule(
-      "a handoff is heard, by the fewest hops, and in its turn",
-      rules.passes_in_order(before, after),
+      "a hop is called only if it's heard, by the fewest hops, and in its turn",
+      rules.calls_in_order(before, after),
     )
     proved require kept_order
+
+    kept_to_call = tx.keeps_rule(
+      "a message moves forward only by the hop that's under way, which ends its call",
+      rules.passes_as_called(before, after),
+    )
+    proved require kept_to_call
 
     kept_withdrawn = tx.keeps_rule(
       "a withdrawn message never changes again",

@@ -69,7 +69,9 @@ fn broken_in(
   make_edit(edit after)
   if is_logged {
     for key in after.messages.all().keys() {
-      if after.messages.get(key) != before.messages.get(key) {
+      (old_call, call) = (before.nets.get(key.0)?.call, after.nets.get(key.0)?.call)
+      is_call_changed = old_call != call and [old_call?.number, call?.number].has(some(key.1))
+      if after.messages.get(key) != before.messages.get(key) or is_call_changed {
         after.add_to_log(tx, key.0, :messages, "Message {key.1} was changed.")
       }
     }
@@ -187,49 +189,64 @@ fn after_hops(hops: [(Int, Int)]) -> Message {
   }
 }
 
+// Returns the sample with a call of the first message.
+fn calling_state(first: Message = cots, to: Int = 1) -> State {
+  var sample = sample_state(first: first)
+  sample.set_call("drill", Call { number: 1, receiver: to, line: 1 })
+  sample
+}
+
+// Returns the rule that's broken if a controller ends the call, and saves the first message.
+fn broken_by_recording(before: State, now: Message) -> Text {
+  broken_in(before, "cora", db => {
+    db.set_call("drill", none)
+    db.messages.put(("drill", 1), Message { ..now, revision: 9 })
+  })
+}
+
+fn broken_by_calling(before: State, receiver: Int) -> Text {
+  broken_in(before, "cora", db => db.set_call("drill", Call { number: 1, receiver, line: 2 }))
+}
+
 test "a message moves one hop at a time, from its holder" {
-  expect broken_by("cora", db => db.messages.put(("drill", 1), after_hops([(0, 1)]))) == ""
+  expect broken_by_recording(calling_state(), after_hops([(0, 1)])) == ""
   wrong = each(after_hops([(2, 1)]), after_hops([(0, 1), (1, 2)]), after_hops([(0, 1), (0, 1)]))
   expect broken_by("cora", db => db.messages.put(("drill", 1), wrong)).contains("from its holder")
   expect broken_by("cora", db => db.messages.put(("drill", 2), after_hops([(0, 1)])))
     .contains("from its holder")
 }
 
-test "a handoff is heard, by the fewest hops, and in its turn" {
-  expect broken_by("cora", db => db.messages.put(("drill", 1), after_hops([(0, 2)])))
-    .contains("is heard")
+test "a hop is called only if it's heard, and no other is under way" {
+  expect broken_by_calling(sample_state(), 1) == ""
+  expect broken_by_calling(sample_state(), 2).contains("it's heard")
+  expect broken_by_calling(calling_state(), 1).contains("a hop is called only if")
 }
 
-test "a handoff that's heard is still refused if it's the long way, or out of turn" {
-  passing = after_hops([(0, 1)])
+test "a call that's heard is still refused if it's the long way, or out of turn" {
   var direct = sample_state()
   _ = direct.stations.update(("drill", 2), cys => cys.set_heard(0, true))
-  expect broken_in(direct, "cora", db => db.messages.put(("drill", 1), passing))
-    .contains("fewest hops")
+  expect broken_by_calling(direct, 1).contains("fewest hops")
 
   (urgency, rule) = each(
     (Urgency.routine, ""),
-    (Urgency.welfare, "a handoff is heard, by the fewest hops, and in its turn"),
+    (Urgency.welfare, "a hop is called only if it's heard, by the fewest hops, and in its turn"),
   )
   var busy = sample_state()
   busy.messages.insert(("drill", 2), Message { ..cots, number: 2, urgency })
-  expect broken_in(busy, "cora", db => db.messages.put(("drill", 1), passing)) == rule
+  expect broken_by_calling(busy, 1) == rule
 }
 
-// Ann's message is on its way to Bo.
-fn calling_state() -> State {
-  var sample = sample_state()
-  sample.set_call(
-    by_controller(),
-    ("drill", 1),
-    Call { number: 1, receiver: 1, line: 2 },
-    "was called",
-  )
-  sample
-}
+test "a message moves forward only by the hop that's under way, which ends its call" {
+  passed = after_hops([(0, 1)])
+  var other_called = sample_state()
+  other_called.messages.insert(("drill", 2), Message { ..cots, number: 2 })
+  other_called.set_call("drill", Call { number: 2, receiver: 1, line: 1 })
+  for before in [sample_state(), calling_state(to: 2), other_called] {
+    expect broken_by_recording(before, passed).contains("moves forward only")
+  }
 
-fn by_controller() -> saved_state.Tx {
-  saved_state.fake_tx("cora", Moment.epoch(), Role.controller.rank())
+  expect broken_in(calling_state(), "cora", db => db.messages.put(("drill", 1), passed))
+    .contains("ends its call")
 }
 
 test "a hop that's under way is in an open net, of a waiting message, and to one of its stations" {
@@ -274,12 +291,17 @@ test "a withdrawn message never changes again" {
 
 test "a delivered message isn't withdrawn or given another urgency" {
   (relayed, delivered) = (after_hops([(0, 1)]), after_hops([(0, 1), (1, 2)]))
-  expect broken_by_revising(relayed, delivered) == ""
+  last_hop = calling_state(first: relayed, to: 2)
+  expect broken_by_recording(last_hop, delivered) == ""
 
   // Nor can that be slipped in with the delivery, or with taking it back.
-  (was, now) = each((delivered, delivered), (relayed, delivered), (delivered, relayed))
+  (before, now) = each(
+    (sample_state(first: delivered), delivered),
+    (last_hop, delivered),
+    (sample_state(first: delivered), relayed),
+  )
   changed = each(Message { ..now, is_withdrawn: true }, Message { ..now, urgency: :emergency })
-  expect broken_by_revising(was, changed).contains("a delivered message")
+  expect broken_by_recording(before, changed).contains("a delivered message")
 }
 
 test "an operator can't withdraw a message that has left their station" {

@@ -1,4 +1,4 @@
-// Decides which message goes next, and whether a handoff is in order.
+// Decides which message goes next, and whether a hop may be called.
 import ./message { Message }
 import ./routing { has_route, is_shortest_route }
 import ./station { Station, StationId }
@@ -86,7 +86,7 @@ pub fn route_of(roster: [Station], message: Message) -> List<StationId>? {
   routing.shortest_route(roster, message.holder(), message.destination)
 }
 
-// ## A handoff
+// ## Calling a hop
 
 pub type Objection = not_heard | not_on_the_way | outranked(by: Message)
 

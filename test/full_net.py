@@ -67,10 +67,13 @@ def check_net(client, net_id):
     queue = client.call("board/of", net_id=net_id)["queue"]
     assert len(queue) == MESSAGES and len(queue[0]["route"]) == STATIONS
     hop = {"from": queue[0]["message"]["position"], "receiver": 1}
-    assert client.call("handoffs/record", seen=hop)["holder"] == 1
+    client.call("handoffs/call", seen=hop)
+    board = client.call("board/of", net_id=net_id)
+    assert len(board["queue"]) == MESSAGES - 1
+    assert client.call("handoffs/record", seen=board["under_way"]["call"])["holder"] == 1
     assert len(client.call("messages/list", net_id=net_id)) == MESSAGES
     assert len(client.call("message_detail/one", net_id=net_id, number=1)["trail"]) == 1
-    assert len(client.call("logbook/list", net_id=net_id)) == 1 + STATIONS + MESSAGES + 1
+    assert len(client.call("logbook/list", net_id=net_id)) == 1 + STATIONS + MESSAGES + 2
 
 
 def invited(admin, email, server_log):

@@ -1,4 +1,8 @@
-button { min-height: 2.9rem; padding-inline: 1.1rem; font-size: 1rem }
-button:not(.record) { background: #24405c; color: inherit }
-.record { flex: 1; background: var(--glow); color: #2e1f00; font-weight: 700 }
-button:hover { filter: brightness(1.08) }
+.buttons { display: grid; grid-template-columns: 30% 1fr; gap: 0.5rem; align-items: start; outline: none }
+.buttons:not(:has(button)) { display: none }
+.row button { flex: 1 }
+.row .main { flex-basis: 100% }
+button { min-height: 2.9rem; padding-inline: 0.75rem; font-size: 1rem }
+button:not(.main) { background: #24405c; color: inherit }
+.main { background: var(--glow); color: #2e1f00; font-weight: 700 }
+button:enabled:hover { filter: brightness(1.08) }

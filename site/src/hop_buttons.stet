@@ -1,24 +1,57 @@
-// The controller's two answers to a prompt.
+// The controller's buttons on the prompt: one to call a hop, and three to end the call.
 import calls { Seen }
 import icons { Icon }
 import widgets/toasts
-import ../../src/board { Queued }
+import ../../src/board { Board, UnderWay }
 import ../../src/corrections
 import ../../src/handoffs { Hop }
 import ../../src/hearing { Path }
 import ../../src/listing { Position, Stop }
 
-pub view HopButtons(net_id: Str, next: Queued) {
+pub view HopButtons(board: Board) {
+  <div class="buttons" tabindex="-1">
+    if prompted_hop(board) is some(hop) {
+      <CallButton hop={hop} is_under_way={board.under_way is not none}/>
+    }
+    if board.under_way is some(hop) { <EndButtons hop={hop}/> }
+  </div>
+}
+
+fn prompted_hop(board: Board) -> Hop? {
+  if board.under_way is some(hop) {
+    return Hop { from: hop.message.position, receiver: hop.receiver.id }
+  }
+
+  next = try board.queue.first()
+  Hop { from: next.message.position, receiver: next.route[1].id }
+}
+
+// This keeps its place during a call. Otherwise a press that came just after another controller's
+// would land on "Record handoff".
+view CallButton(hop: Hop, is_under_way: Bool) {
   // If someone else changes the prompt, the next press is stopped. It may have been meant for the
   // hop that was there before.
-  live decision = calls.deciding_on(Hop { from: next.message.position, receiver: next.route[1].id })
+  live decision = calls.deciding_on(hop)
+
+  <button
+    class="main"
+    disabled={is_under_way}
+    on.click={await Server.handoffs.call(@decision.seen)}
+  >
+    <Icon name={icons.megaphone}/>
+    "Call"
+  </button>
+}
+
+view EndButtons(hop: UnderWay) {
+  live decision = calls.deciding_on(hop.call)
 
   <div class="row">
     <button
-      class="record"
+      class="main"
       on.click={
-        verb = if next.route.size == 2 { "delivered" } else { "passed" }
-        done = "Message {next.message.number} {verb} to {next.route[1].call_sign}."
+        verb = if hop.receiver == hop.message.destination { "delivered" } else { "passed" }
+        done = "Message {hop.message.number} {verb} to {hop.receiver.call_sign}."
         position = await Server.handoffs.record(@decision.seen)
         offer_undo(done, position)
       }
@@ -28,13 +61,17 @@ pub view HopButtons(net_id: Str, next: Queued) {
     </button>
     <button
       on.click={
-        (sender, receiver) = (next.route[0], next.route[1])
+        (net_id, sender, receiver) = (hop.call.net_id, hop.message.holder, hop.receiver)
         await Server.handoffs.not_heard(@decision.seen)
         offer_to_tick_again(net_id, sender, receiver)
       }
     >
       <Icon name={icons.ear_off}/>
       "Not heard"
+    </button>
+    <button on.click={await Server.handoffs.cancel(@decision.seen)}>
+      <Icon name={icons.x}/>
+      "Cancel call"
     </button>
   </div>
 }

@@ -1,6 +1,7 @@
 // The buttons on a message's own screen.
 import calls
 import icons { Icon }
+import router
 import widgets/dialog
 import widgets/menus
 import ../../share/urgency { Urgency }
@@ -21,8 +22,15 @@ pub view RelayButtons(detail: MessageDetail) {
 view RelayButton(from: Position, relay: Stop) {
   live decision = calls.deciding_on(Hop { from, receiver: relay.id })
 
-  <button class="primary" on.click={_ = await Server.handoffs.record(@decision.seen)}>
-    "Record handoff to {relay.call_sign}"
+  // The board's prompt has the words to read out, and the buttons that end the call.
+  <button
+    class="primary"
+    on.click={
+      await Server.handoffs.call(@decision.seen)
+      router.push("/nets/{from.net_id}")
+    }
+  >
+    "Call hop to {relay.call_sign}"
   </button>
 }
 

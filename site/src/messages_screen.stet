@@ -22,10 +22,10 @@ MessageRow is fields.Fields
 
 table status_of(progress: Progress) -> Str {
   :under_way(_) => "Under way"
-  :routed(_)   => "Waiting"
-  :stranded(_) => "No route"
-  :delivered   => "Delivered"
-  :withdrawn   => "Withdrawn"
+  :routed(_)    => "Waiting"
+  :stranded(_)  => "No route"
+  :delivered    => "Delivered"
+  :withdrawn    => "Withdrawn"
 }
 
 table tone_of(status: Str) -> Literal {

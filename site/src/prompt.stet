@@ -7,7 +7,11 @@ import ./hop_buttons { HopButtons }
 import ./message_parts { RouteLine, UrgencyBadge }
 
 pub view Prompt(net_id: Str, board: Board, standing: Standing, is_open: Bool) {
-  <section class="prompt dark" class.under-way={board.under_way is not none} aria-label="Next to pass">
+  <section
+    class="prompt dark"
+    class.under-way={board.under_way is not none}
+    aria-label="Next to pass"
+  >
     <div class="stack" aria-live="polite">
       if not is_open {
         <h2>"Net closed"</h2>
@@ -28,9 +32,7 @@ pub view Prompt(net_id: Str, board: Board, standing: Standing, is_open: Bool) {
         </p>
       }
     </div>
-    if standing.may_direct and board.under_way is none and board.queue.first() is some(next) {
-      <HopButtons net_id={net_id} next={next}/>
-    }
+    if standing.may_direct { <HopButtons board={board}/> }
 
     // This follows the buttons, so that they don't move as the controller reaches for one.
     if board.under_way?.outranked_by is some(other) {
@@ -55,7 +57,9 @@ view NextHop(net_id: Str, next: Queued, own_station: Int?) {
       "{next.route.size - 1} hops to go: " <RouteLine route={next.route}/>
     }
   </p>
-  if next.is_one_way { <OneWayCaution sender={message.holder} receiver={receiver}/> }
+  if next.is_one_way {
+    <OneWayCaution sender={message.holder} receiver={receiver}/>
+  }
   if own_station == some(message.holder.id) {
     <p class="yours">"You have this one. Send it when the controller calls you."</p>
   } else if own_station == some(receiver.id) {
@@ -74,7 +78,9 @@ view CalledHop(net_id: Str, hop: UnderWay, own_station: Int?) {
       "It will be routed afresh from {receiver.call_sign}."
     }
   </p>
-  if hop.is_one_way { <OneWayCaution sender={message.holder} receiver={receiver}/> }
+  if hop.is_one_way {
+    <OneWayCaution sender={message.holder} receiver={receiver}/>
+  }
   if own_station == some(message.holder.id) {
     <p class="yours">"You've been called to send this one."</p>
   } else if own_station == some(receiver.id) {
