@@ -46,7 +46,9 @@ None.
 - A station that signs off keeps its ticks and its messages, which have no route until it's back. Stations are never removed. One that was linked to an invitation is shown as "By voice" if that's deleted.
 - After a handoff or a "Not heard", the message is routed afresh. Undo doesn't restore the call.
 - Taking back a handoff returns the message to the station before, even from its addressee, and even if that station has signed off. The station that loses it can no longer read its text.
-- If someone else changes the prompt from one hop to another, a controller's next press of "Call" is stopped once, since it may have been meant for the earlier hop. The first press after an idle prompt isn't. A call is refused if its message has changed by the time that it arrives.
+- If someone else changes the prompt from one hop to another, a controller's next press of "Call" is stopped once, since it may have been meant for the earlier hop. The first press of "Call" after an idle prompt isn't. A call is refused if its message has changed by the time that it arrives.
+- If a controller's prompt showed a call that someone else ended, and now shows another, her next press to end it is stopped once. That holds even if the prompt was idle in between.
+- Calling a hop from a message's screen leads to the board, where a call is ended.
 - Escape or a click outside a dialog asks before it discards what was entered there. Cancel doesn't ask.
 - A call sign is 2 to 12 letters, digits, slashes and hyphens, and is shown in capitals. Nobody checks that it's really the operator's. One that's already in the net can't be claimed, but a controller can link its station to an account.
 - People's names needn't be unique. A disabled account's station stays on the air.

@@ -526,3 +526,114 @@ test "no button on the prompt acts on a hop that the controller didn't decide on
     expect prompted_state(drill) == expected
   })
 }
+
+type Replacement = same_hop | next_hop | after_idle_prompt
+
+// Someone else ends the call to pass message 1 from K7A to K7B, and makes another. Each step is on
+// the screens for `pause`.
+fn replace_call(drill: Drill, how: Replacement, pause: Duration) {
+  if how is :next_hop {
+    _ = drill.controller.send(Server.handoffs.record(called(drill)))
+  } else {
+    drill.controller.send(Server.handoffs.cancel(called(drill)))
+  }
+
+  if how is :after_idle_prompt {
+    drill.ann.send(Server.corrections.withdraw(corrections.seen(drill, 1)))
+    wait(pause)
+    drill.log(0, 3)
+  }
+
+  wait(pause)
+  call_hop(
+    drill,
+    if how is :after_idle_prompt { 2 } else { 1 },
+    to: if how is :next_hop { 2 } else { 1 },
+  )
+}
+
+// This too finds the buttons by itself.
+test "no button that was meant for one call ends another" with test_tabs {
+  set_time_limit(5m)
+  play(() => {
+    drill = start_call()
+    desk = invited("cora", :controller).0.open_tab("/nets/{drill.net}")
+    labels = desk.texts(css(".prompt button:not([disabled])"))
+    (label, how) = (labels[each(0..labels.size)], Replacement.all[each(0..Replacement.all.size)])
+
+    // Her press is overtaken on its way, or her screen goes straight to the other call, or it shows
+    // each step.
+    (is_overtaken, pause) = each((true, 0s), (false, 0s), (false, 3s))
+    if is_overtaken {
+      desk.set_network(:late_request(2s))
+      desk.click(label)
+    }
+
+    replace_call(drill, how, pause)
+    expected = prompted_state(drill)
+    wait(3s)
+    if not is_overtaken { desk.click(label) }
+    wait(5s)
+    expect prompted_state(drill) == expected
+    expect desk.has_text(
+      css("body"),
+      if is_overtaken { "That call has already ended." } else { "has changed since" },
+    )
+
+    // Now she has been told.
+    desk.click(label)
+    wait(5s)
+    expect desk.texts(css(".prompt h2")) != ["Under way"]
+  })
+}
+
+test "a controller isn't stopped from ending a call if she saw no other end" with test_tabs {
+  play(() => {
+    drill = start_drill()
+    desk = invited("cora", :controller).0.open_tab("/nets/{drill.net}")
+    drill.log(0, 3)
+    for relay in 1..=3 {
+      wait(3s)
+      call_hop(drill, 1, to: relay)
+      wait(3s)
+      desk.click("Record handoff")
+    }
+
+    expect receivers(drill, 1) == ["K7B", "K7C", "K7D"]
+  })
+}
+
+test "a controller's own presses never stop her next one" with test_tabs {
+  play(() => {
+    drill = start_call()
+    desk = invited("cora", :controller).0.open_tab("/nets/{drill.net}")
+
+    // She sees someone else end one call and make another, and ends that when she has been told.
+    replace_call(drill, :next_hop, 3s)
+    wait(3s)
+    for label in ["Cancel call", "Cancel call", "Call", "Record handoff"] { desk.click(label) }
+    expect receivers(drill, 1) == ["K7B", "K7C"]
+
+    // An emergency that's logged during her own call is no surprise by the time that she ends it.
+    desk.click("Call")
+    drill.log(0, 1, :emergency)
+    wait(3s)
+    for label in ["Record handoff", "Call", "Record handoff"] { desk.click(label) }
+    expect receivers(drill, 1) == ["K7B", "K7C", "K7D"] and receivers(drill, 2) == ["K7B"]
+  })
+}
+
+test "the first call after an idle prompt isn't stopped, and nor is its handoff" with test_tabs {
+  play(() => {
+    drill = start_drill()
+    drill.log(0, 1)
+    call_hop(drill, 1, to: 1)
+    desk = invited("cora", :controller).0.open_tab("/nets/{drill.net}")
+    _ = drill.controller.send(Server.handoffs.record(called(drill)))
+    wait(3s)
+    drill.log(1, 0)
+    wait(3s)
+    for label in ["Call", "Record handoff"] { desk.click(label) }
+    expect receivers(drill, 2) == ["K7A"]
+  })
+}

@@ -9,11 +9,19 @@ import ../../src/hearing { Path }
 import ../../src/listing { Position, Stop }
 
 pub view HopButtons(board: Board) {
+  // A press that goes through shows that she has caught up, so the buttons then start over.
+  var presses = 0
+
   <div class="buttons" tabindex="-1">
     if prompted_hop(board) is some(hop) {
-      <CallButton hop={hop} is_under_way={board.under_way is not none}/>
+      <CallButton
+        key={@presses}
+        hop={hop}
+        is_under_way={board.under_way is not none}
+        on.done={@presses += 1}
+      />
     }
-    if board.under_way is some(hop) { <EndButtons hop={hop}/> }
+    <Ending key={@presses} under_way={board.under_way} on.done={@presses += 1}/>
   </div>
 }
 
@@ -28,7 +36,7 @@ fn prompted_hop(board: Board) -> Hop? {
 
 // This keeps its place during a call. Otherwise a press that came just after another controller's
 // would land on "Record handoff".
-view CallButton(hop: Hop, is_under_way: Bool) {
+view CallButton(hop: Hop, is_under_way: Bool, on.done) {
   // If someone else changes the prompt, the next press is stopped. It may have been meant for the
   // hop that was there before.
   live decision = calls.deciding_on(hop)
@@ -36,16 +44,30 @@ view CallButton(hop: Hop, is_under_way: Bool) {
   <button
     class="main"
     disabled={is_under_way}
-    on.click={await Server.handoffs.call(@decision.seen)}
+    on.click={
+      await Server.handoffs.call(@decision.seen)
+      await on.done()
+    }
   >
     <Icon name={icons.megaphone}/>
     "Call"
   </button>
 }
 
-view EndButtons(hop: UnderWay) {
+// This remembers a call that someone else has ended, even through an idle prompt. If another call
+// then comes, the next press is stopped, since it may have been meant for the first.
+view Ending(under_way: UnderWay?, on.done) {
+  live latest = calls.keep_previous(under_way)
+
+  if @latest.value is some(hop) {
+    <EndButtons hop={hop} has_ended={@latest.is_stale} on.done={on.done()}/>
+  }
+}
+
+view EndButtons(hop: UnderWay, has_ended: Bool, on.done) {
   live decision = calls.deciding_on(hop.call)
 
+  if has_ended { return }
   <div class="row">
     <button
       class="main"
@@ -54,6 +76,7 @@ view EndButtons(hop: UnderWay) {
         done = "Message {hop.message.number} {verb} to {hop.receiver.call_sign}."
         position = await Server.handoffs.record(@decision.seen)
         offer_undo(done, position)
+        await on.done()
       }
     >
       <Icon name={icons.check}/>
@@ -64,12 +87,18 @@ view EndButtons(hop: UnderWay) {
         (net_id, sender, receiver) = (hop.call.net_id, hop.message.holder, hop.receiver)
         await Server.handoffs.not_heard(@decision.seen)
         offer_to_tick_again(net_id, sender, receiver)
+        await on.done()
       }
     >
       <Icon name={icons.ear_off}/>
       "Not heard"
     </button>
-    <button on.click={await Server.handoffs.cancel(@decision.seen)}>
+    <button
+      on.click={
+        await Server.handoffs.cancel(@decision.seen)
+        await on.done()
+      }
+    >
       <Icon name={icons.x}/>
       "Cancel call"
     </button>
