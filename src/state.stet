@@ -231,6 +231,12 @@ pub State is saved_state.Stored {
     )
     proved require kept_delivered
 
+    kept_called = tx.keeps_rule(
+      "a message that's under way changes only by being handed off",
+      rules.leaves_called_messages(before, after),
+    )
+    proved require kept_called
+
     kept_revisions = tx.keeps_rule(
       "every change to a message raises its revision",
       rules.raises_revisions(before, after),
@@ -242,6 +248,12 @@ pub State is saved_state.Stored {
       rules.logs_each_message(before, after),
     )
     proved require kept_logged
+
+    kept_calls_logged = tx.keeps_rule(
+      "a call has a line of its own in the log, and so does its end",
+      rules.logs_each_call(before, after),
+    )
+    proved require kept_calls_logged
 
     kept_log = tx.keeps_rule(
       "a line of the log has its true author and time, and is never changed",

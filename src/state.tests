@@ -265,6 +265,41 @@ test "a hop that's under way is in an open net, of a waiting message, and to one
   expect not invariants.keeps_calls_recordable(before, after)
 }
 
+test "a message that's under way changes only by being handed off" {
+  relayed = after_hops([(0, 1)])
+  (before, rule) = (calling_state(first: relayed, to: 0), "only by being handed off")
+  sent_back = after_hops([(0, 1), (1, 0)])
+  expect broken_by_recording(before, sent_back) == ""
+
+  // Nor can that be slipped in with the end of its call, or with the start.
+  changed = each(
+    cots,
+    Message { ..relayed, is_withdrawn: true },
+    Message { ..relayed, urgency: :priority },
+    Message { ..sent_back, urgency: :priority },
+  )
+  expect broken_by_recording(before, changed).contains(rule)
+  raised = Message { ..cots, urgency: :priority, revision: 1 }
+  expect broken_in(calling_state(), "cora", db => db.messages.put(("drill", 1), raised))
+    .contains(rule)
+  expect broken_by("cora", db => {
+    db.set_call("drill", Call { number: 1, receiver: 1, line: 2 })
+    db.messages.put(("drill", 1), raised)
+  }).contains(rule)
+}
+
+test "a call has a line of its own in the log, and so does its end" {
+  rule = "a call has a line of its own"
+  expect broken_in(calling_state(), "cora", db => db.set_call("drill", none)) == ""
+  expect broken_in(calling_state(), "ann", db => db.set_call("drill", none))
+    .contains("only a controller")
+  expect broken_in(calling_state(), "cora", is_logged: false, db => db.set_call("drill", none))
+    .contains(rule)
+
+  misplaced = Call { number: 1, receiver: 1, line: each(1, 3) }
+  expect broken_by("cora", db => db.set_call("drill", misplaced)).contains(rule)
+}
+
 test "only the last handoff is taken back, and none is rewritten" {
   (relayed, delivered) = (after_hops([(0, 1)]), after_hops([(0, 1), (1, 2)]))
   expect broken_by_revising(delivered, relayed) == ""
