@@ -36,13 +36,17 @@ const recent_deliveries = 3
 
 // This doesn't take the user, so the server works it out once for all the pages that follow it.
 export query of(db: State, net_id: Text) -> Board {
-  claim succeeds == (db.nets.row(net_id) is not none)
   spec is_valid = invariants.is_valid(db)
+  claim if is_valid or db.nets.row(net_id)?.call is none {
+    succeeds == (db.nets.row(net_id) is not none)
+  }
+
   claim if succeeds and is_valid { has_true_call(result, db, net_id) }
   claim if succeeds and is_valid { has_true_queue(result, db, net_id) }
   claim if succeeds and is_valid { has_true_stranded(result, db, net_id) }
   claim if succeeds and is_valid { has_each_waiting_message(result, db, net_id) }
   claim if succeeds and is_valid { has_no_repeats(result) }
+  claim if succeeds and db.nets.row(net_id)?.call is some(it) { is_unlisted(result, it.number) }
   claim if succeeds and is_valid { has_true_deliveries(result, db, net_id) }
   claim if succeeds { is_in_order(result.queue.map(it => it.message)) }
   claim if succeeds { is_in_order(result.stranded.map(it => it.message)) }
@@ -58,8 +62,9 @@ export query of(db: State, net_id: Text) -> Board {
 
   (roster, messages) = (access.roster(db, net_id), access.messages(db, net_id))
   delivered = messages.filter(message => message.is_delivered())
+  prove delivered.size == messages.count(message => message.holder() == message.destination)
   call = access.net(db, net_id).call
-  uncalled = messages.filter(message => some(message.number) != call?.number)
+  uncalled = all_but_called(messages, call)
   queue = all_queued(net_id, roster, uncalled)
   Board {
     under_way: call.map(it => {
@@ -70,6 +75,19 @@ export query of(db: State, net_id: Text) -> Board {
     delivered: latest(net_id, roster, delivered),
     delivered_count: delivered.size,
   }
+}
+
+fn all_but_called(messages: [Message], call: Call?) -> List<Message> {
+  claim every message: Message {
+    result.has(message) == (messages.has(message) and some(message.number) != call?.number)
+  }
+
+  claim if messages.all_distinct(message => message.number) {
+    result.all_distinct(message => message.number)
+  }
+
+  called = call else return messages
+  messages.filter(message => message.number != called.number)
 }
 
 fn under_way(
@@ -90,6 +108,7 @@ fn under_way(
 }
 
 fn all_queued(net_id: Str, roster: [Station], messages: [Message]) -> List<Queued> {
+  claim every it in result { messages.any(message => message.number == it.message.number) }
   claim every message in messages {
     if traffic.could_move(roster, message) { result.any(it => it.message.number == message.number) }
   }
@@ -104,6 +123,7 @@ fn all_queued(net_id: Str, roster: [Station], messages: [Message]) -> List<Queue
 }
 
 fn all_stranded(net_id: Str, roster: [Station], messages: [Message]) -> List<Stranded> {
+  claim every it in result { messages.any(message => message.number == it.message.number) }
   claim every message in messages {
     if message.is_waiting() and not traffic.could_move(roster, message) {
       result.any(it => it.message.number == message.number)
@@ -198,13 +218,14 @@ spec fn has_each_waiting_message(board: Board, db: State, net_id: Str) -> Bool {
 spec fn has_no_repeats(board: Board) -> Bool {
   board.queue.all_distinct(it => it.message.number)
     and board.stranded.all_distinct(it => it.message.number)
-    and (every it in board.queue {
+    and every it in board.queue {
       not board.stranded.any(other => other.message.number == it.message.number)
-    })
-    and if board.under_way is some(it) {
-      not board.queue.any(other => other.message.number == it.message.number)
-        and not board.stranded.any(other => other.message.number == it.message.number)
     }
+}
+
+spec fn is_unlisted(board: Board, number: Int) -> Bool {
+  not board.queue.any(it => it.message.number == number)
+    and not board.stranded.any(it => it.message.number == number)
 }
 
 spec fn has_true_deliveries(board: Board, db: State, net_id: Str) -> Bool {

@@ -126,6 +126,8 @@ export mutation record(_: Staff, edit db: State, edit tx: Tx, seen: Seen<Called>
   Called { net_id, number, .. } = seen.value
   (was, receiver) = end_call(edit db, seen)
   (roster, sender) = (access.roster(db, net_id), was.holder())
+  if not was.is_waiting() { fail calls.invalid(listing.whereabouts(roster, was)) }
+
   var message = was
   message.handoffs.push(Handoff { sender, receiver, at: tx.now })
   verb = if message.is_delivered() { "delivered by" } else { "passed from" }

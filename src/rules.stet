@@ -92,9 +92,9 @@ pub fn passes_as_called(before: State, after: State) -> Bool {
 
 pub fn leaves_called_messages(before: State, after: State) -> Bool {
   after.messages.all_changes(before.messages, ((net_id, number), old_message, message) => {
+    (some(was), some(now)) = (old_message, message) else return true
     if after.nets.get(net_id)?.call?.number == some(number) { return false }
     if before.nets.get(net_id)?.call?.number != some(number) { return true }
-    (some(was), some(now)) = (old_message, message) else return false
     now.handoffs.size > was.handoffs.size
       and (now.urgency, now.is_withdrawn) == (was.urgency, was.is_withdrawn)
   })
@@ -112,7 +112,10 @@ pub fn logs_each_message(before: State, after: State) -> Bool {
 pub fn logs_each_call(before: State, after: State) -> Bool {
   after.nets.all_changes(before.nets, (net_id, old_net, net) => {
     if old_net?.call == net?.call { return true }
-    if old_net?.call is some(ended) { return has_new_line_about(before, after, net_id, ended.number) }
+    if old_net?.call is some(ended) {
+      return has_new_line_about(before, after, net_id, ended.number)
+    }
+
     begun = net?.call else return true
     not before.log.has((net_id, begun.line))
       and after.log.get((net_id, begun.line)) is some(line)
