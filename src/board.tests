@@ -180,6 +180,14 @@ test "every screen fits a phone, even with the longest names" {
       tab.visit("/nets/{drill.net}{screen}")
       expect not tab.overflows_horizontally(css("html"))
     }
+
+    call_hop(drill, 1, to: 1)
+    desk = drill.controller.open_tab("/")
+    desk.resize(360, 700)
+    for screen in ["", "/messages", "/messages/1"] {
+      desk.visit("/nets/{drill.net}{screen}")
+      expect not desk.overflows_horizontally(css("html"))
+    }
   })
 }
 

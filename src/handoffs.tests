@@ -85,6 +85,87 @@ test "a hop that was called is recorded, despite an emergency, a shorter route o
   })
 }
 
+fn board_of(drill: Drill) -> board.Board { drill.ann.send(Server.board.of(drill.net)) }
+
+fn call_signs(route: [Stop]) -> List<Text> { route.map(stop => copy stop.call_sign) }
+
+test "an emergency waits for the hop that's under way, and then goes first" {
+  play(() => {
+    drill = start_call()
+    drill.log(2, 3, :emergency)
+    shown = board_of(drill).under_way
+    expect shown?.message.number == 1 and shown?.outranked_by?.number == 2
+    expect call_hop(drill, 2, to: 3) fails e and e.message == end_it_first
+
+    _ = drill.controller.send(Server.handoffs.record(called(drill)))
+    expect drill.message(1).holder.call_sign == "K7B" and board_of(drill).under_way is none
+    next = board_of(drill).queue[0]
+    expect next.message.number == 2 and call_signs(next.route) == ["K7C", "K7D"]
+    expect call_hop(drill, 1, to: 2) fails e
+      and e.message == "Message 2 is more urgent, so it goes first."
+  })
+}
+
+test "a hop stays under way though it could no longer be called, and is then routed afresh" {
+  play(() => {
+    drill = start_call()
+    tick(drill.controller, drill.net, listener: 2, speaker: 0)
+    tick(drill.bo, drill.net, listener: 1, speaker: 0, is_heard: false)
+    drill.ann.send(Server.stations.set_on_air(drill.net, 0, false))
+    (shown, reading) = (board_of(drill), Server.message_detail.one(drill.net, 1))
+    expect shown.under_way?.message.number == 1 and shown.stranded == [] and shown.queue == []
+    expect drill.bo.send(reading).text is none
+
+    _ = drill.controller.send(Server.handoffs.record(called(drill)))
+    expect drill.bo.send(reading).text == "Send 20 cots"
+    expect call_signs(board_of(drill).queue[0].route) == ["K7B", "K7C", "K7D"]
+  })
+}
+
+test "a hop that isn't heard loses that one direction, and the log says so" {
+  play(() => {
+    drill = start_call()
+    drill.controller.send(Server.handoffs.not_heard(called(drill)))
+    expect drill.ann.send(Server.stations.roster(drill.net)).map(it => copy it.hears)
+      == [[1], [], [1], [2]]
+    shown = board_of(drill)
+    expect shown.under_way is none and shown.queue == []
+    expect shown.stranded.map(it => copy it.message.holder.call_sign) == ["K7A"]
+    expect last_lines(drill, 2) == [
+      "Message 1 was called, to go from K7A to K7B.",
+      "Message 1 stays at K7A, since it wasn't heard by K7B.",
+    ]
+  })
+}
+
+test "a call survives a restart, and another controller records it" {
+  play(() => {
+    drill = start_call()
+    call = called(drill)
+    kill()
+    start([])
+    expect board_of(drill).under_way?.call == call.value
+    _ = invited("cora", :controller).0.send(Server.handoffs.record(call))
+    expect receivers(drill, 1) == ["K7B"]
+  })
+}
+
+test "a call is saved once, with its line, even if the server crashes or its disk fails" {
+  play(() => {
+    drill = start_drill()
+    drill.log(0, 3)
+    calling = Server.handoffs.call(hop(drill, 1, to: 1))
+    same_request = drill.controller.with_header("idempotency-key", "first-call")
+    _ = simulate(() => same_request.post_call(calling))
+    same_request.send(calling)
+    expect board_of(drill).under_way?.receiver.call_sign == "K7B"
+    expect last_lines(drill, 2) == [
+      "Message 1 was logged as routine, from K7A for K7D.",
+      "Message 1 was called, to go from K7A to K7B.",
+    ]
+  })
+}
+
 test "while a hop is under way its message is left alone, and the net stays open" {
   play(() => {
     drill = start_drill()
@@ -126,10 +207,18 @@ test "a cancelled call moves and unticks nothing, and the hop can be called agai
       "Message 1 stays at K7A, since its call to K7B was cancelled.",
     ]
 
+    expect call_signs(board_of(drill).queue[0].route[..2]) == ["K7A", "K7B"]
+
+    // The first call can't be ended again, before the second is made or after.
     ended = "That call has already ended. Nothing was recorded. Message 1 is now at K7A."
-    expect drill.controller.send(Server.handoffs.cancel(first)) fails e and e.message == ended
-    call_hop(drill, 1, to: 1)
-    expect drill.controller.send(Server.handoffs.cancel(first)) fails e and e.message == ended
+    for is_called_again in [false, true] {
+      if is_called_again { call_hop(drill, 1, to: 1) }
+      expected = prompted_state(drill)
+      expect drill.controller.send(Server.handoffs.record(first)) fails e and e.message == ended
+      expect drill.controller.send(Server.handoffs.not_heard(first)) fails e and e.message == ended
+      expect drill.controller.send(Server.handoffs.cancel(first)) fails e and e.message == ended
+      expect prompted_state(drill) == expected
+    }
   })
 }
 
@@ -148,6 +237,14 @@ test "of two controllers who call different messages at once, one is told what's
       winner = replies.find_where(reply => reply.status() == 200) else panic("both were refused")
       stations = ["K7A to K7B", "K7C to K7D"][winner]
       expect replies[1 - winner].contains("Message {winner + 1} is under way from {stations}.")
+
+      recording = Server.handoffs.record(called(drill))
+      answers = tasks.map_index(2, i => controllers[i].post_call(recording))
+      first = answers.find_where(reply => reply.status() == 200) else panic("both were refused")
+      expect [receivers(drill, 1), receivers(drill, 2)] == [[["K7B"], []], [[], ["K7D"]]][winner]
+      expect answers[1 - first].contains(
+        ["1 is now at K7B.", "2 has been delivered to K7D."][winner]
+      )
     })
   })
 }
@@ -393,6 +490,20 @@ test "a controller whose press is overtaken is told where the message is" with t
     wait(5s)
     expect slow.has_text(css("body"), "Nothing was recorded. Message 1 is now at K7B.")
     expect receivers(drill, 1) == ["K7B"]
+  })
+}
+
+test "a controller who calls a hop while another is under way is told which" with test_tabs {
+  play(() => {
+    drill = start_call()
+    drill.log(2, 3, :emergency)
+    desk = drill.controller.open_tab("/nets/{drill.net}/messages/2")
+    desk.click("Call hop to K7D")
+    expect desk.has_text(css("body"), end_it_first) and desk.is_visible("Waiting at K7C")
+
+    desk.visit("/nets/{drill.net}/messages/1")
+    for label in ["Change urgency", "Priority"] { desk.click(label) }
+    expect desk.has_text(css("body"), end_it_first)
   })
 }
 
