@@ -15,5 +15,5 @@ p { margin: 0 }
 
 .under-way { --on-air: #6fe3a5; border-color: var(--on-air); box-shadow: 0 0 0 2px var(--on-air) }
 .under-way h2 { padding-inline: 0.5rem; border-radius: 0.25rem; background: var(--on-air); color: #06281a; font-weight: 700 }
-.outranked { padding: 0.5rem 0.75rem; border-radius: var(--radius); background: #c62828; color: #fff }
+.outranked { padding: 0.5rem 0.75rem; border-radius: var(--radius); background: var(--urgency); color: var(--on-urgency) }
 .outranked a { color: inherit; font-weight: 700 }

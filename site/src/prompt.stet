@@ -36,7 +36,7 @@ pub view Prompt(net_id: Str, board: Board, standing: Standing, is_open: Bool) {
 
     // This follows the buttons, so that they don't move as the controller reaches for one.
     if board.under_way?.outranked_by is some(other) {
-      <p class="outranked" role="alert">
+      <p class="outranked urgency-{other.urgency.name}" role="alert">
         <a href="/nets/{net_id}/messages/{other.number}">
           "{other.urgency.label} message {other.number}"
         </a>
