@@ -67,13 +67,21 @@ def check_net(client, net_id):
     queue = client.call("board/of", net_id=net_id)["queue"]
     assert len(queue) == MESSAGES and len(queue[0]["route"]) == STATIONS
     hop = {"from": queue[0]["message"]["position"], "receiver": 1}
-    client.call("handoffs/call", seen=hop)
-    board = client.call("board/of", net_id=net_id)
-    assert len(board["queue"]) == MESSAGES - 1
-    assert client.call("handoffs/record", seen=board["under_way"]["call"])["holder"] == 1
+
+    def call():
+        client.call("handoffs/call", seen=hop)
+        board = client.call("board/of", net_id=net_id)
+        assert len(board["queue"]) == MESSAGES - 1
+        return board["under_way"]["call"]
+
+    client.call("handoffs/cancel", seen=call())
+    client.call("handoffs/not_heard", seen=call())
+    assert len(client.call("board/of", net_id=net_id)["stranded"]) == MESSAGES
+    client.call("hearing/set_heard", path={"net_id": net_id, "listener": 1, "speaker": 0}, is_heard=True)
+    assert client.call("handoffs/record", seen=call())["holder"] == 1
     assert len(client.call("messages/list", net_id=net_id)) == MESSAGES
     assert len(client.call("message_detail/one", net_id=net_id, number=1)["trail"]) == 1
-    assert len(client.call("logbook/list", net_id=net_id)) == 1 + STATIONS + MESSAGES + 2
+    assert len(client.call("logbook/list", net_id=net_id)) == 1 + STATIONS + MESSAGES + 3 * 2
 
 
 def invited(admin, email, server_log):
