@@ -1,7 +1,7 @@
 # Notes
 
 ## Open questions
-None.
+- **Which wins after an idle prompt: "the first press isn't stopped", or "a press meant for one call never ends another"?** They clash only if a controller's screen showed a call, someone else ended it, the prompt went idle, and someone else then made a new call. Her first press to end that one is stopped once, since it may have been meant for the earlier call.
 
 ## Rules that must always hold
 
@@ -15,7 +15,7 @@ None.
 ### Routes
 - A hop is called only if, at that moment, both stations are on the air, the receiver has been ticked as hearing the sender, it begins a route with the fewest hops, and no more urgent message has a route.
 - That A hears B never means that B hears A.
-- A message that has no route holds up no other, and is shown as having none.
+- A message that has no route holds up no other, and is shown as having none unless its hop is under way.
 
 ### A hop that's under way
 - A net has at most one hop under way, from when it's called until the call is ended. The sender holds the message meanwhile.
@@ -47,7 +47,7 @@ None.
 - After a handoff or a "Not heard", the message is routed afresh. Undo doesn't restore the call.
 - Taking back a handoff returns the message to the station before, even from its addressee, and even if that station has signed off. The station that loses it can no longer read its text.
 - If someone else changes the prompt from one hop to another, a controller's next press of "Call" is stopped once, since it may have been meant for the earlier hop. The first press of "Call" after an idle prompt isn't. A call is refused if its message has changed by the time that it arrives.
-- If a controller's prompt showed a call that someone else ended, and now shows another, her next press to end it is stopped once. That holds even if the prompt was idle in between.
+- If a controller's prompt showed a call that someone else ended, and now shows another, her next press to end it is stopped once.
 - Calling a hop from a message's screen leads to the board, where a call is ended.
 - Escape or a click outside a dialog asks before it discards what was entered there. Cancel doesn't ask.
 - A call sign is 2 to 12 letters, digits, slashes and hyphens, and is shown in capitals. Nobody checks that it's really the operator's. One that's already in the net can't be claimed, but a controller can link its station to an account.
