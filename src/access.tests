@@ -12,7 +12,7 @@ import ./main { play }
 import ./messages { NewMessage, new_message, start_drill }
 import ./nets { open_net }
 import ./people { invited }
-import ./stations { add_by_voice, called, check_in_as }
+import ./stations { Link, add_by_voice, called, check_in_as }
 import ./corrections { seen }
 
 // This fails if a user can see or change what's another's, or use what's only for staff. It finds
@@ -120,7 +120,7 @@ const only_for_admins = """
 fn set_up_users(name: Str) -> Customer {
   (user, signed_out, admin) = (joined(name), joined("old-{name}"), signed_in("admin"))
   expect signed_out.post("/_calls/sign_out", "").status() == 204
-  ((clerk, _), (leaver, leaver_id)) =
+  ((clerk, clerk_id), (leaver, leaver_id)) =
     (invited("clerk-{name}", :controller), invited("left-{name}", :controller))
   net_id = open_net(admin, "Drill for {name}")
   check_in_as(user, net_id, "K7A")
@@ -129,6 +129,9 @@ fn set_up_users(name: Str) -> Customer {
   tick(user, net_id, listener: 0, speaker: 1)
   _ = user.send(Server.messages.log(net_id, new_message(0, 1)))
   correct_two_messages(admin, user, net_id)
+  add_by_voice(admin, net_id, "VOICE")
+  linking = Edit.of(Link { operator_id: none }, Link { operator_id: clerk_id })
+  _ = admin.send(Server.stations.link(net_id, 2, linking))
   admin.send(Server.people.invite("Late", "late-{name}@example.com", :operator))
   Customer {
     people: [user],
