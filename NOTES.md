@@ -1,27 +1,34 @@
 # Notes
 
 ## Open questions
-- **Which wins after an idle prompt: "the first press isn't stopped", or "a press meant for one call never ends another"?** They clash only if a controller's screen showed a call, someone else ended it, the prompt went idle, and someone else then made a new call. Her first press to end that one is stopped once, since it may have been meant for the earlier call.
+- **May the main frequency be changed while a hop is under way on it?** "One that's in use can't be removed or renamed" is read as being about side frequencies. So the main one can still be changed at any time, and its hop is then shown on the new one.
 
 ## Rules that must always hold
 
 ### Who may see and do what
 - A **visitor** sees nothing until they sign in. Only someone whom a controller has invited gets an account. Those who joined by themselves keep theirs.
 - An **operator** sees every net: its stations, who hears whom, where each message is, and the log. They check in one station to a net, tick what it hears, sign it off, log its messages, and withdraw one that hasn't left it. They can't do any of that for another station.
-- A **controller** can do all of that for any station, in any net. Only a controller opens or closes a net, checks in a station that called by voice, links a station to an account, changes an urgency, calls a hop or ends the call, and takes back a handoff. Controllers also invite and disable operators.
+- A **controller** can do all of that for any station, in any net. Only a controller opens, edits or closes a net, checks in a station that called by voice, links a station to an account, changes an urgency, calls a hop or ends the call, and takes back a handoff. Controllers also invite and disable operators.
 - An **admin** is a controller who also gives out roles.
 - A message's text can be read only by controllers, and by the operators of the stations that it has been through.
 
 ### Routes
-- A hop is called only if, at that moment, both stations are on the air, the receiver has been ticked as hearing the sender, it begins a route with the fewest hops, and no more urgent message has a route.
+- A hop is called only if, at that moment, both stations are on the air, the receiver has been ticked as hearing the sender, it begins a route with the fewest hops, and every more urgent message with a route is already under way.
 - That A hears B never means that B hears A.
 - A message that has no route holds up no other, and is shown as having none unless its hop is under way.
+- Busy stations still count in routes. A message waits for one, and never takes a longer way or shows as having no route for that. It holds up every less urgent message meanwhile.
+
+### Frequencies
+- A net has its main frequency, and up to four side frequencies, in order. Each of those is trimmed, has 1 to 40 characters, and differs from the others and the main one, ignoring case. One that's in use can't be removed or renamed.
+- An emergency goes on the main frequency, and so does a hop whose sender can't hear its receiver. Any other takes the first free side frequency, or the main one if none is free. That's fixed when the hop is called, and the call is refused if the controller's screen showed another.
+- While a hop is under way on the main frequency, every call is refused.
 
 ### A hop that's under way
-- A net has at most one hop under way, from when it's called until the call is ended. The sender holds the message meanwhile.
-- Any controller can always end the call, whatever has been logged, ticked, unticked or signed off since. "Record handoff" moves the message to the called receiver, "Not heard" unticks that one direction, and "Cancel call" does neither.
+- A hop is under way from when it's called until the call is ended. The sender holds the message meanwhile, and it and the receiver are busy.
+- No station and no frequency is ever in two hops under way, even when two controllers call at once.
+- Any controller can always end any call, in any order, whatever has been logged, ticked, unticked or signed off since. "Record handoff" moves the message to the called receiver, "Not heard" unticks that one direction, and "Cancel call" does neither. Each leaves the other calls alone.
 - No message moves forward any other way, and only a hop that's under way can be marked as not heard.
-- A press that was meant for one call never ends another, even of the same hop.
+- A press that was meant for one call never ends another, even of the same hop. When a call starts or ends, no other call's buttons move.
 - While its hop is under way, a message can't be withdrawn, taken back or given another urgency, and the net can't be closed.
 
 ### Holders
@@ -38,16 +45,20 @@
 
 ## Other rules
 - The urgencies, from highest to lowest, are emergency, priority, welfare and routine.
-- Of equally urgent messages, the oldest is prompted, however far it has to go.
+- Of the most urgent messages, the oldest that can be called now is prompted, however far it has to go. If busy stations leave nothing to call, the prompt says which message is first, and which station it waits for.
+- A message waits for its holder if that's busy, or else for its next station if every equally short relay is busy. In a net with side frequencies, the queue and the message's screen say which, and each hop is shown with its frequency.
 - A hop needs no acknowledgement. The prompt warns when the sender won't hear one.
-- While a hop is under way, everyone's prompt shows it, and names the most urgent message with a route if that's more urgent. Its message isn't listed as queued or as having no route. Another call is refused, naming that hop.
-- On a message's own screen, a controller may call it ahead of an equally urgent one, or through another relay that's just as short. Of equally short relays, the prompt prefers one that the sender can hear too.
+- Everyone's board shows each hop under way, and with it the most urgent queued message if that's more urgent. Its message isn't listed as queued or as having no route. A call that's refused for a busy station or the main frequency names the hop that's in its way.
+- A hop on the main frequency takes the prompt's place. Each side frequency has a place of its own below that, even while it's free.
+- The map marks every hop under way, and the prompted route. An arrow is solid if its stations hear each other, and dashed if not.
+- Side frequencies can be reordered while they're in use. Changing only the case of one counts as renaming it. The log has each change to the list, and a call's line names its side frequency.
+- On a message's own screen, a controller may call it ahead of an equally urgent one, or through another relay that's just as short. Of equally short relays, the prompt takes one that's free, and prefers one that the sender can hear too.
 - A message can only be addressed to a station that has checked in, though it may have signed off since. Its text is optional.
 - A station that signs off keeps its ticks and its messages, which have no route until it's back. Stations are never removed. One that was linked to an invitation is shown as "By voice" if that's deleted.
 - After a handoff or a "Not heard", the message is routed afresh. Undo doesn't restore the call.
 - Taking back a handoff returns the message to the station before, even from its addressee, and even if that station has signed off. The station that loses it can no longer read its text.
-- If someone else changes the prompt from one hop to another, a controller's next press of "Call" is stopped once, since it may have been meant for the earlier hop. The first press of "Call" after an idle prompt isn't. A call is refused if its message has changed by the time that it arrives.
-- If a controller's prompt showed a call that someone else ended, and now shows another, her next press to end it is stopped once.
+- If someone else changes the prompt from one hop or frequency to another, a controller's next press of "Call" is stopped once, since it may have been meant for the earlier hop. The first press of "Call" after an idle prompt isn't. A call is refused if its message has changed by the time that it arrives.
+- If a place on a controller's board showed a call that someone else ended or moved, and now shows another, her next press to end it is stopped once, even if the place was idle in between. A press for a call that has stayed in its place isn't stopped because others began or ended.
 - Calling a hop from a message's screen leads to the board, where a call is ended.
 - Escape or a click outside a dialog asks before it discards what was entered there. Cancel doesn't ask.
 - A call sign is 2 to 12 letters, digits, slashes and hyphens, and is shown in capitals. Nobody checks that it's really the operator's. One that's already in the net can't be claimed, but a controller can link its station to an account.
