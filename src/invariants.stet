@@ -79,6 +79,15 @@ pub fn trims_call_signs(before: State, after: State) -> Bool {
   )
 }
 
+// A call names its side frequency, so two spellings of one would let two hops share it.
+pub fn keeps_frequencies_distinct(before: State, after: State) -> Bool {
+  after.nets.all_new_values(
+    before.nets,
+    net => copy net.details,
+    details => details == details.tidied() and details.repeated_side() is none,
+  )
+}
+
 // The board looks up each of these stations, so one that's missing would take it down for everyone.
 pub fn names_known_stations(before: State, after: State) -> Bool {
   hears_others = after.stations.all_changes(before.stations, ((net_id, own_id), _, station) => {

@@ -1,4 +1,6 @@
-// A net is one session of an exercise, on one frequency.
+// A net is one session of an exercise, on one main frequency.
+import unicode
+import ../share/frequencies { max_side_frequencies }
 import ./station { StationId }
 
 pub type NetName = Text
@@ -7,7 +9,34 @@ pub type NetName = Text
 // This is free text, since a net may be on a repeater or a talk group.
 pub type Frequency = Text where it.char_count() <= 40, "Keep this to 40 characters."
 
-pub data NetDetails { name: NetName, frequency: Frequency }
+// A pair of stations can be sent off to one of these, while the controller carries on.
+pub type SideFrequency = Text
+  where 1 <= unicode.trim(it).char_count() <= 40, "Enter a side frequency of 1 to 40 characters."
+
+pub type SideFrequencies = List<SideFrequency>
+  where it.size <= max_side_frequencies, "List up to four side frequencies."
+
+pub data NetDetails { name: NetName, frequency: Frequency, side_frequencies: SideFrequencies = [] }
+
+pub fn NetDetails.tidied(self) -> NetDetails {
+  trimmed = @side_frequencies.map(side => {
+    SideFrequency.of(unicode.trim(side)) else panic("its length was counted without the spaces")
+  })
+
+  NetDetails { ..self, side_frequencies: trimmed }
+}
+
+// Returns the position of a side frequency that's the same as the main one, or as an earlier one.
+pub fn NetDetails.repeated_side(self) -> Int? {
+  var keys: List<Text> = [unicode.name_key(@frequency)]
+  for at, side in @side_frequencies {
+    key = unicode.name_key(side)
+    if keys.has(key) { return at }
+    keys.push(key)
+  }
+
+  none
+}
 
 // A hop that a controller has called. Its sender is the message's holder.
 pub data Call {

@@ -51,14 +51,36 @@ export query my_standing(user: User, db: State, id: Text) -> access.Standing {
 export mutation open(_: Staff, edit db: State, edit tx: Tx, details: NetDetails) -> Text {
   claim if succeeds { keeps_traffic(old db, db) }
 
-  id = tx.new_id()
-  db.nets.insert(id, Net { details, opened_at: tx.now })
-  db.add_to_log(tx, id, :net, "The net opened{on_frequency(details)}.")
+  (id, saved) = (tx.new_id(), checked(details))
+  db.nets.insert(id, Net { details: saved, opened_at: tx.now })
+  db.add_to_log(tx, id, :net, "The net opened{on_frequency(saved)}{with_sides(saved)}.")
   id
+}
+
+// Returns the details as they're saved.
+fn checked(typed: NetDetails) -> NetDetails {
+  details = typed.tidied()
+  if details.repeated_side() is some(at) {
+    fail calls.invalid(
+      "A side frequency has to differ from the others and from the main one.",
+      field: "side_frequencies[{at}]",
+    )
+  }
+
+  details
 }
 
 fn on_frequency(details: NetDetails) -> Text {
   if details.frequency.is_blank() { "" } else { " on {details.frequency}" }
+}
+
+fn with_sides(details: NetDetails, had_any: Bool = false) -> Text {
+  listed = details.side_frequencies.map(side => "“{side}”").join(", ")
+  match details.side_frequencies.size {
+    0 => if had_any { ", with no side frequencies" } else { "" }
+    1 => ", with the side frequency {listed}"
+    else => ", with the side frequencies {listed}"
+  }
 }
 
 export mutation update(
@@ -72,9 +94,10 @@ export mutation update(
 
   access.check_open(db, id)
   net = access.net(db, id)
-  details = change.over(net.details)
+  details = checked(change.over(net.details))
   if details != net.details {
-    db.add_to_log(tx, id, :net, "The net is now “{details.name}”{on_frequency(details)}.")
+    sides = with_sides(details, had_any: not net.details.side_frequencies.is_empty())
+    db.add_to_log(tx, id, :net, "The net is now “{details.name}”{on_frequency(details)}{sides}.")
     db.nets.put(id, Net { ..net, details })
   }
 

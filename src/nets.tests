@@ -1,9 +1,11 @@
+import json
 import test_tabs { css, open_tab }
-import server/scenarios { TestClient, anonymous, becomes_true, kill, start, wait }
+import server/scenarios { Reply, TestClient, anonymous, becomes_true, kill, start, wait }
 import ./account { join_by_form, joined, signed_in }
 import ./corrections { seen }
 import ./handoffs { call_hop, pass }
 import ./hearing { tick }
+import ./logbook
 import ./main { play }
 import ./messages { start_drill }
 import ./stations { add_by_voice, called, check_in_as }
@@ -120,7 +122,7 @@ test "a controller moves a net to another frequency" with scenarios, test_tabs {
     drill.log(0, 1)
     desk = drill.controller.open_tab("/nets/{drill.net}")
     desk.click("Manage the net")
-    desk.click("Edit the name or frequency")
+    desk.click("Edit the name or frequencies")
     desk.type("Frequency", "147.555 MHz")
     desk.click("Save")
     list = drill.ann.open_tab("/")
@@ -128,15 +130,109 @@ test "a controller moves a net to another frequency" with scenarios, test_tabs {
   })
 }
 
+// ## Side frequencies
+
+// Edits the net as someone would who has just looked at it. This writes the JSON itself, so that it
+// can send what the types rule out.
+pub fn set_frequencies(client: TestClient, id: Str, main: Str, sides: List<Text>) -> Reply {
+  was = client.post_call(Server.nets.one(id)).json_at("summary.details")
+  now =
+    "\{\"name\":\"Storm drill\",\"frequency\":\"{main}\",\"side_frequencies\":{json.encode(sides)}}"
+  client.post("/_calls/nets/update", "\{\"id\":\"{id}\",\"change\":\{\"was\":{was},\"now\":{now}}}")
+}
+
+fn sides_of(viewer: TestClient, id: Str) -> List<Text> {
+  viewer.send(Server.nets.one(id)).summary.details.side_frequencies.map(side => Text(side))
+}
+
+test "side frequencies are trimmed and kept in order, and each change is logged" with scenarios {
+  play(() => {
+    controller = signed_in("admin")
+    id = controller.send(Server.nets.open(NetDetails {
+      name: "Storm drill",
+      frequency: "146.520",
+      side_frequencies: [" Tac 2\u{a0}", "Tac 1"],
+    }))
+
+    expect sides_of(joined("ann"), id) == ["Tac 2", "Tac 1"]
+    lists: List<List<Text>> = [["Tac 2 ", "Tac 1"], ["Tac 1"], []]
+    for sides in lists {
+      expect set_frequencies(controller, id, "146.520", sides).status() == 200
+    }
+
+    expect controller.send(Server.logbook.list(id)).map(line => copy line.text) == [
+      "The net opened on 146.520, with the side frequencies “Tac 2”, “Tac 1”.",
+      "The net is now “Storm drill” on 146.520, with the side frequency “Tac 1”.",
+      "The net is now “Storm drill” on 146.520, with no side frequencies.",
+    ]
+  })
+}
+
+test "a net has up to four different side frequencies, of 1 to 40 characters" with scenarios {
+  play(() => {
+    (controller, longest) = (signed_in("admin"), "é".repeat(40))
+    id = open_net(controller)
+    refused: List<List<Text>> = [
+      ["1", "2", "3", "4", "5"],
+      [""],
+      [" "],
+      ["{longest}e"],
+      ["MAIN"],
+      ["Tac 1", " tac 1 "],
+      ["Écho", "2", "écho"],
+    ]
+
+    for sides in refused {
+      expect set_frequencies(controller, id, " Main ", sides).status() == 400
+    }
+
+    expect set_frequencies(joined("ann"), id, "Main", ["1"]).status() == 403
+    expect set_frequencies(controller, id, "", ["1", "2", "3", " {longest} "]).status() == 200
+    expect sides_of(controller, id) == ["1", "2", "3", longest]
+
+    repeating = NetDetails { name: "Drill", frequency: "Tac 1", side_frequencies: ["2", "TAC 1"] }
+    expect controller.send(Server.nets.open(repeating)) fails e and e.field == "side_frequencies[1]"
+  })
+}
+
+test "a controller lists side frequencies, and everyone sees them" with scenarios, test_tabs {
+  play(() => {
+    desk = signed_in("admin").open_tab("/")
+    desk.click("Open a net")
+    desk.type("Name", "Storm drill")
+    for at, side in ["Tac 1", "Tac 2", "Tac 3", "tac 1"] {
+      desk.click("Add a side frequency")
+      desk.type("Side frequency {at + 1}", side)
+    }
+
+    expect desk.is_disabled("Add a side frequency")
+    desk.click("Open the net")
+    expect desk.texts(css(".field-error"))
+      == ["A side frequency has to differ from the others and from the main one."]
+    desk.click("Remove side frequency 4")
+    desk.click("Open the net")
+    radio = joined("ann").open_tab(desk.address())
+    expect radio.texts(css(".sides .frequency")) == ["Tac 1", "Tac 2", "Tac 3"]
+
+    for label in ["Manage the net", "Edit the name or frequencies"] { desk.click(label) }
+    desk.double_click("Remove side frequency 1")
+    desk.type("Side frequency 2", " 147.420 ")
+    desk.click("Save")
+    expect becomes_true(2s, () => radio.texts(css(".sides .frequency")) == ["Tac 2", "147.420"])
+  })
+}
+
+// ## Dialogs
+
 // `screen` is an address inside the net, or none for the list of nets. `buttons` open the dialog.
 data DialogCase { screen: Text?, buttons: List<Text>, field: Text, typed: Text }
 
 const dialogs: List<DialogCase> = [
-  DialogCase { screen: none, buttons: ["Open a net"], field: "[name=name]", typed: "Flood" },
+  DialogCase { screen: none, buttons: ["Open a net"], field: "input[required]", typed: "Flood" },
   DialogCase { screen: "", buttons: ["Log a message"], field: "textarea", typed: "Send 20 cots" },
   DialogCase {
     screen: "",
-    buttons: ["Manage the net", "Edit the name or frequency"],
+    buttons: ["Manage the net", "Edit the name or frequencies"],
     field: "label:first-child > input[required]",
     typed: "Flood",
   },

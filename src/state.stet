@@ -301,6 +301,10 @@ pub State is saved_state.Stored {
       invariants.trims_call_signs(before, after),
     )
     checks.guard_rule(
+      "a side frequency is trimmed, and differs from its net's other frequencies",
+      invariants.keeps_frequencies_distinct(before, after),
+    )
+    checks.guard_rule(
       "a tick or a message names only stations of its own net",
       invariants.names_known_stations(before, after),
     )

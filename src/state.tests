@@ -2,7 +2,7 @@
 // would notice if a rule were weakened or removed.
 import ../share/urgency { Urgency }
 import ./message { Handoff }
-import ./net { NetDetails }
+import ./net { NetDetails, SideFrequencies }
 import ./station { StationDetails }
 
 const drill = Net {
@@ -132,6 +132,13 @@ test "no two stations in a net share a call sign, however it's written, or an op
 
   padded = Station { ..dis, details: StationDetails { call_sign: "K7ann ", location: "" } }
   expect broken_by("cora", db => db.stations.put(("drill", 3), padded)).contains("no spaces")
+}
+
+test "a side frequency is trimmed, and differs from its net's other frequencies" {
+  sides: SideFrequencies = ["Tac 1", each("Tac 2 ", "tac 1", "MAIN")]
+  details = NetDetails { name: "Drill", frequency: "Main", side_frequencies: sides }
+  expect broken_by("cora", db => db.nets.put("drill", Net { ..drill, details }))
+    .contains("a side frequency is trimmed")
 }
 
 test "a tick or a message names only stations of its own net" {

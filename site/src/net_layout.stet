@@ -21,6 +21,12 @@ pub view NetLayout(net_id: Text, children: view()) at "/nets/{net_id}" in Shell 
       <h1>{@net.details.name}</h1>
       <span class="frequency">{@net.details.frequency}</span>
       <NetStatus net={@net}/>
+      if not @net.details.side_frequencies.is_empty() {
+        <p class="sides">
+          <span class="muted">"Side frequencies"</span>
+          for side in @net.details.side_frequencies { <span class="frequency">{side}</span> }
+        </p>
+      }
       <div class="row end">
         if not @standing.may_work.is_empty() {
           <button on.click={@is_logging = true}>

@@ -6,14 +6,14 @@ import widgets/dialog
 import widgets/menus
 import ../../src/nets { NetSummary, Tally }
 import ./form_dialog { FormDialog }
-import ./layout { Field }
+import ./net_fields { NetFields }
 
 pub view NetMenu(net: NetSummary, tally: Tally) {
   var is_editing = false
 
   <menus.Menu aria-label="Manage the net" class="ghost icon">
     view label() { <Icon name={icons.ellipsis}/> }
-    <menus.MenuItem on.click={@is_editing = true}>"Edit the name or frequency"</menus.MenuItem>
+    <menus.MenuItem on.click={@is_editing = true}>"Edit the name or frequencies"</menus.MenuItem>
     <menus.MenuItem on.click={close(tally)}>"Close the net"</menus.MenuItem>
   </menus.Menu>
   if @is_editing {
@@ -51,8 +51,7 @@ view EditNetDialog(net: NetSummary, on.close) {
         await on.close()
       }
     >
-      <Field label="Name" value={edit @draft.name} required/>
-      <Field label="Frequency" value={edit @draft.frequency}/>
+      <NetFields draft={edit @draft}/>
       <footer>
         <button type="button" on.click={on.close()}>"Cancel"</button>
         <button class="primary">"Save"</button>

@@ -1,12 +1,15 @@
 // The first screen lists the nets, and lets a controller open one.
+import editing { Draft }
 import icons { Icon }
 import locale
 import router
 import ../../src/account
+import ../../src/net { NetDetails }
 import ../../src/nets { NetSummary }
 import ../../src/practice
 import ./form_dialog { FormDialog }
-import ./layout { Field, Shell }
+import ./layout { Shell }
+import ./net_fields { NetFields }
 import ./net_layout { NetStatus }
 
 view NetsScreen() at "/" in Shell {
@@ -64,17 +67,20 @@ view NetCard(net: NetSummary) {
 }
 
 view OpenNetDialog(on.close) {
+  var draft = Draft<NetDetails>.blank()
+
   <FormDialog label="Open a net" form_id="open-net" on.close={on.close()}>
     <h2>"Open a net"</h2>
     <form
       id="open-net"
+      edits={edit @draft}
+      key="new"
       on.submit={
         id = await Server.nets.open(form)
         router.push("/nets/{id}")
       }
     >
-      <Field label="Name" name="name" placeholder="County storm exercise" required/>
-      <Field label="Frequency" name="frequency" placeholder="146.520 MHz simplex"/>
+      <NetFields draft={edit @draft}/>
       <footer>
         <button type="button" on.click={on.close()}>"Cancel"</button>
         <button class="primary">"Open the net"</button>

@@ -1,0 +1,1 @@
+pub const max_side_frequencies = 4
