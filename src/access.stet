@@ -4,7 +4,7 @@ import calls
 import server/backend { User }
 import server/private_rows
 import ./message { Message }
-import ./net { LogEntry, Net, max_lines_per_operator }
+import ./net { Call, LogEntry, Net, max_lines_per_operator }
 import ./roles { Role }
 import ./state { InNet, State }
 import ./station { Station, StationId }
@@ -72,8 +72,9 @@ pub fn check_open(db: State, net_id: Str) {
   }
 }
 
-pub fn check_nothing_under_way(db: State, net_id: Str) {
-  call = net(db, net_id).call else return
+// Refuses a request that a call is in the way of, and names its hop.
+pub fn check_no_call(db: State, net_id: Str, in_the_way: Call?) {
+  call = in_the_way else return
   stations = roster(db, net_id)
   (sender, receiver) =
     (stations[message(db, net_id, call.number).holder()], stations[call.receiver])

@@ -37,7 +37,7 @@ const recent_deliveries = 3
 // This doesn't take the user, so the server works it out once for all the pages that follow it.
 export query of(db: State, net_id: Text) -> Board {
   spec is_valid = invariants.is_valid(db)
-  claim if is_valid or db.nets.row(net_id)?.call is none {
+  claim if is_valid or db.nets.row(net_id)?.calls.is_empty() != false {
     succeeds == (db.nets.row(net_id) is not none)
   }
 
@@ -46,7 +46,10 @@ export query of(db: State, net_id: Text) -> Board {
   claim if succeeds and is_valid { has_true_stranded(result, db, net_id) }
   claim if succeeds and is_valid { has_each_waiting_message(result, db, net_id) }
   claim if succeeds and is_valid { has_no_repeats(result) }
-  claim if succeeds and db.nets.row(net_id)?.call is some(it) { is_unlisted(result, it.number) }
+  claim if succeeds and db.nets.row(net_id) is some(saved) {
+    every call in saved.calls { is_unlisted(result, call.number) }
+  }
+
   claim if succeeds and is_valid { has_true_deliveries(result, db, net_id) }
   claim if succeeds { is_in_order(result.queue.map(it => it.message)) }
   claim if succeeds { is_in_order(result.stranded.map(it => it.message)) }
@@ -63,11 +66,11 @@ export query of(db: State, net_id: Text) -> Board {
   (roster, messages) = (access.roster(db, net_id), access.messages(db, net_id))
   delivered = messages.filter(message => message.is_delivered())
   prove delivered.size == messages.count(message => message.holder() == message.destination)
-  call = access.net(db, net_id).call
-  uncalled = all_but_called(messages, call)
+  net = access.net(db, net_id)
+  uncalled = traffic.uncalled(messages, net.calls)
   queue = all_queued(net_id, roster, uncalled)
   Board {
-    under_way: call.map(it => {
+    under_way: net.calls.first().map(it => {
       under_way(net_id, roster, it, access.message(db, net_id, it.number), queue)
     }),
     queue,
@@ -75,19 +78,6 @@ export query of(db: State, net_id: Text) -> Board {
     delivered: latest(net_id, roster, delivered),
     delivered_count: delivered.size,
   }
-}
-
-fn all_but_called(messages: [Message], call: Call?) -> List<Message> {
-  claim every message: Message {
-    result.has(message) == (messages.has(message) and some(message.number) != call?.number)
-  }
-
-  claim if messages.all_distinct(message => message.number) {
-    result.all_distinct(message => message.number)
-  }
-
-  called = call else return messages
-  messages.filter(message => message.number != called.number)
 }
 
 fn under_way(
@@ -171,7 +161,7 @@ fn queued(net_id: Str, roster: [Station], routed: traffic.Routed) -> Queued {
 
 spec fn has_true_call(board: Board, db: State, net_id: Str) -> Bool {
   roster = db.roster(net_id)
-  call = db.nets.row(net_id)?.call else return board.under_way is none
+  call = db.nets.row(net_id)?.calls.first() else return board.under_way is none
   board.under_way is some(it)
     and it.call == Called { net_id, number: call.number, line: call.line }
     and db.messages.row((net_id, call.number)) is some(message)

@@ -75,10 +75,7 @@ spec fn revised(before: State, after: State, seen: Position) -> (Message, Messag
 fn as_seen(db: State, seen: Seen<Position>) -> Message {
   Position { net_id, number, .. } = seen.value
   access.check_open(db, net_id)
-  if access.net(db, net_id).call?.number == some(number) {
-    access.check_nothing_under_way(db, net_id)
-  }
-
+  access.check_no_call(db, net_id, access.net(db, net_id).call_of(number))
   message = access.message(db, net_id, number)
   seen.check_unchanged(
     listing.position(net_id, message),

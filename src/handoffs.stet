@@ -22,7 +22,9 @@ pub data Hop { from: Position, receiver: StationId }
 export mutation call(_: Staff, edit db: State, edit tx: Tx, seen: Seen<Hop>) {
   spec seen_at = seen.value.from
   claim if succeeds {
-    changed_call(old db, db, seen_at.net_id) is some((none, some(begun)))
+    changed_calls(old db, db, seen_at.net_id) is some((earlier, now))
+      and now.last() is some(begun)
+      and now[..now.size - 1] == earlier
       and (begun.number, begun.receiver) == (seen_at.number, seen.value.receiver)
       and db.messages.row(seen_at.key()) is some(message)
       and (message.revision, message.holder()) == (seen_at.revision, seen_at.holder)
@@ -44,7 +46,7 @@ export mutation call(_: Staff, edit db: State, edit tx: Tx, seen: Seen<Hop>) {
 
   Hop { from, receiver } = seen.value
   access.check_open(db, from.net_id)
-  access.check_nothing_under_way(db, from.net_id)
+  access.check_no_call(db, from.net_id, access.net(db, from.net_id).calls.first())
   _ = access.station(db, from.net_id, receiver)
   (roster, messages) = (access.roster(db, from.net_id), access.messages(db, from.net_id))
   message = access.message(db, from.net_id, from.number)
@@ -58,7 +60,7 @@ export mutation call(_: Staff, edit db: State, edit tx: Tx, seen: Seen<Hop>) {
     fail calls.invalid(in_words(objection, roster[message.holder()], roster[receiver]))
   }
 
-  db.set_call(from.net_id, Call { number: from.number, receiver, line: db.next_line(from.net_id) })
+  db.add_call(from.net_id, Call { number: from.number, receiver, line: db.next_line(from.net_id) })
   event =
     "was called, to go from {roster[from.holder].call_sign()} to {roster[receiver].call_sign()}"
   db.log_event(tx, from.key(), event)
@@ -70,7 +72,7 @@ spec fn is_in_order(db: State, hop: Hop) -> Bool {
   roster = db.roster(net_id)
   db.nets.row(net_id) is some(net)
     and net.is_open
-    and net.call is none
+    and net.calls.is_empty()
     and message.revision == revision
     and message.holder() == holder
     and message.is_waiting()
@@ -109,7 +111,7 @@ fn in_words(objection: Objection, holder: Station, receiver: Station) -> Text {
 
 // ## Ending a call
 // Each of these succeeds just if the call that was seen is still under way, whatever else has been
-// saved since. It leaves none under way, so of two presses at once only one can succeed.
+// saved since. It ends that call and no other, so of two presses at once only one can succeed.
 
 // Returns the message's new position, for Undo.
 export mutation record(_: Staff, edit db: State, edit tx: Tx, seen: Seen<Called>) -> Position {
@@ -178,9 +180,13 @@ fn end_call(edit db: State, seen: Seen<Called>) -> (Message, StationId) {
   message = access.message(db, net_id, number)
   whereabouts = listing.whereabouts(access.roster(db, net_id), message)
   refusal = "That call has already ended. Nothing was recorded. {whereabouts}"
-  current = access.net(db, net_id).call else fail calls.invalid(refusal)
+
+  // Another call may have taken this one's place on her screen. With the code that
+  // `check_unchanged` uses, the page knows that she has been told, and doesn't stop her again.
+  current = access.net(db, net_id).call_of(number)
+    else fail calls.invalid(refusal).with_code("changed_elsewhere")
   seen.check_unchanged(listing.called(net_id, current), message: refusal)
-  db.set_call(net_id, none)
+  db.remove_call(net_id, number)
   (message, current.receiver)
 }
 
@@ -188,23 +194,29 @@ fn end_call(edit db: State, seen: Seen<Called>) -> (Message, StationId) {
 // Only claims use these.
 
 spec fn is_under_way(db: State, called: Called) -> Bool {
-  db.nets.row(called.net_id)?.call is some(current)
-    and (current.number, current.line) == (called.number, called.line)
+  db.nets.row(called.net_id) is some(net) and any current in net.calls {
+    (current.number, current.line) == (called.number, called.line)
+  }
 }
 
-// A net's call before and after a change. It's none if anything else about a net has changed too.
-spec fn changed_call(before: State, after: State, net_id: Text) -> (Call?, Call?)? {
+// A net's calls before and after a change. It's none if anything else about a net has changed too.
+spec fn changed_calls(before: State, after: State, net_id: Text) -> (List<Call>, List<Call>)? {
   (was, now) = (try before.nets.row(net_id), try after.nets.row(net_id))
-  if after.nets.differs_only_at(before.nets, net_id) and now == Net { ..was, call: now.call } {
-    (was.call, now.call)
+  if after.nets.differs_only_at(before.nets, net_id) and now == Net { ..was, calls: now.calls } {
+    (was.calls, now.calls)
   } else {
     none
   }
 }
 
-// The message as it was, and its receiver. It's none unless this change ended that very call.
+// The message as it was, and its receiver. It's none unless this change ended that very call, and
+// left those of other messages alone.
 spec fn ended(before: State, after: State, called: Called) -> (Message, StationId)? {
-  some((some(was), none)) = changed_call(before, after, called.net_id) else return none
-  if not is_under_way(before, called) { return none }
+  (earlier, now) = try changed_calls(before, after, called.net_id)
+  was = try earlier.first_where(it => it.number == called.number)
+  if was.line != called.line or now != earlier.filter(it => it.number != called.number) {
+    return none
+  }
+
   (try before.messages.row(called.key()), was.receiver)
 }

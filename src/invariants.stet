@@ -23,10 +23,12 @@ pub spec fn has_numbered_messages(db: State) -> Bool {
 // Nothing has happened that would keep a hop that's under way from being recorded.
 pub spec fn has_recordable_calls(db: State) -> Bool {
   every net_id: Text {
-    if db.nets.row(net_id) is some(net) and net.call is some(call) {
-      net.is_open
-        and db.messages.row((net_id, call.number))?.is_waiting() == some(true)
-        and db.stations.row((net_id, call.receiver)) is not none
+    if db.nets.row(net_id) is some(net) {
+      every call in net.calls {
+        net.is_open
+          and db.messages.row((net_id, call.number))?.is_waiting() == some(true)
+          and db.stations.row((net_id, call.receiver)) is not none
+      }
     }
   }
 }
@@ -62,10 +64,11 @@ pub fn keeps_calls_recordable(before: State, after: State) -> Bool {
 
 fn is_recordable(db: State, net_id: Str) -> Bool {
   net = db.nets.get(net_id) else return true
-  call = net.call else return true
-  net.is_open
-    and db.messages.get((net_id, call.number))?.is_waiting() == some(true)
-    and db.stations.has((net_id, call.receiver))
+  net.calls.all(call => {
+    net.is_open
+      and db.messages.get((net_id, call.number))?.is_waiting() == some(true)
+      and db.stations.has((net_id, call.receiver))
+  })
 }
 
 // ## What's only checked as it's saved

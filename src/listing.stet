@@ -1,7 +1,7 @@
 // A message as the page is sent it, with call signs in place of stations' ids.
 import ../share/urgency { Urgency }
 import ./message { Message }
-import ./net { Call }
+import ./net { Call, Net }
 import ./routing { is_shortest_route }
 import ./station { Station, StationId }
 import ./traffic
@@ -101,18 +101,18 @@ pub type Progress =
   | delivered
   | withdrawn
 
-// `call` is the net's, whichever message that's for.
-pub fn progress(roster: [Station], call: Call?, message: Message) -> Progress {
-  claim (result is :under_way(_)) == (call?.number == some(message.number))
+pub fn progress(roster: [Station], net: Net, message: Message) -> Progress {
+  claim (result is :under_way(_)) == (net.call_of(message.number) is not none)
   claim match result {
-    :under_way(receiver) => call is some(it) and is_named(roster, receiver, it.receiver)
+    :under_way(receiver) =>
+      net.call_of(message.number) is some(it) and is_named(roster, receiver, it.receiver)
     :routed(route) => message.is_waiting() and shows_route(route, roster, message)
     :stranded(_) => message.is_waiting() and not traffic.could_move(roster, message)
     :delivered => message.holder() == message.destination
     :withdrawn => message.is_withdrawn
   }
 
-  if call is some(current) and current.number == message.number {
+  if net.call_of(message.number) is some(current) {
     return :under_way(stop(roster, current.receiver))
   }
 

@@ -22,7 +22,7 @@ export query one(user: User, db: State, net_id: Text, number: Int) -> MessageDet
   (roster, message) = (access.roster(db, net_id), access.message(db, net_id, number))
   MessageDetail {
     message: listing.listed(net_id, roster, message),
-    progress: listing.progress(roster, access.net(db, net_id).call, message),
+    progress: listing.progress(roster, access.net(db, net_id), message),
     text: access.message_text(db, user, net_id, number),
     trail: message.handoffs.map(handoff => Step {
       sender: listing.stop(roster, handoff.sender),

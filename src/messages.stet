@@ -13,10 +13,10 @@ import ./station { StationId }
 pub data MessageSummary { message: ListedMessage, progress: Progress }
 
 export query list(db: State, net_id: Text) -> List<MessageSummary> {
-  (roster, call) = (access.roster(db, net_id), access.net(db, net_id).call)
+  (roster, net) = (access.roster(db, net_id), access.net(db, net_id))
   access.messages(db, net_id).map(message => MessageSummary {
     message: listing.listed(net_id, roster, message),
-    progress: listing.progress(roster, call, message),
+    progress: listing.progress(roster, net, message),
   })
 }
 

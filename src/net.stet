@@ -1,5 +1,6 @@
 // A net is one session of an exercise, on one main frequency.
 import unicode
+import server/store
 import ../share/frequencies { max_side_frequencies }
 import ./station { StationId }
 
@@ -49,7 +50,30 @@ pub data Net {
   details: NetDetails,
   opened_at: Moment,
   is_open: Bool = true,
-  call: Call? = none,  // The hop that's under way. There's no room for a second.
+  calls: List<Call> = [],  // The hops that are under way, oldest first.
+}
+
+pub Net is store.Row {
+  version = 2
+
+  fn upgrade(take old: NetV1) -> Net {
+    calls: List<Call> = if old.call is some(call) { [call] } else { [] }
+    Net { details: old.details, opened_at: old.opened_at, is_open: old.is_open, calls }
+  }
+}
+
+// A net as it was saved when it had room for only one call.
+data NetV1 { details: NetDetails, opened_at: Moment, is_open: Bool = true, call: Call? = none }
+
+pub NetV1 is store.Row
+
+pub fn Net.call_of(self, number: Int) -> Call? {
+  claim match result {
+    some(call) => @calls.has(call) and call.number == number
+    none => every call in @calls { call.number != number }
+  }
+
+  @calls.first_where(call => call.number == number)
 }
 
 // This keeps one operator from using up a net's messages, or from making its log too long to read.

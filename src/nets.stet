@@ -111,7 +111,7 @@ export mutation close(_: Staff, edit db: State, edit tx: Tx, seen: Seen<Tally>) 
   net = access.net(db, id)
   if not net.is_open { return }
 
-  access.check_nothing_under_way(db, id)
+  access.check_no_call(db, id, net.calls.first())
   current = tally(db, id)
   seen.check_unchanged(
     current,

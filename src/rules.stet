@@ -1,6 +1,6 @@
 // The tests that `State.rules` makes of every change. Each compares the State before and after it.
 import ./message { Message }
-import ./net { max_lines_per_operator }
+import ./net { Call, max_lines_per_operator }
 import ./state { State }
 import ./traffic
 
@@ -73,28 +73,37 @@ pub fn moves_from_holder(before: State, after: State) -> Bool {
 
 pub fn calls_in_order(before: State, after: State) -> Bool {
   after.nets.all_changes(before.nets, (net_id, old_net, net) => {
-    call = net?.call else return true
-    if old_net?.call is some(earlier) { return call == earlier }
-    message = before.messages.get((net_id, call.number)) else return false
-    traffic.objection(before.roster(net_id), before.messages_in(net_id), message, call.receiver)
-      is none
+    now = net else return true
+    was = old_net else return now.calls.is_empty()
+    if now.calls.all(call => was.calls.has(call)) { return true }
+
+    begun = now.calls[now.calls.size - 1]
+    message = before.messages.get((net_id, begun.number)) else return false
+    (roster, messages) = (before.roster(net_id), before.messages_in(net_id))
+    now.calls[..now.calls.size - 1] == was.calls
+      and was.calls.is_empty()
+      and traffic.objection(roster, messages, message, begun.receiver) is none
   })
+}
+
+fn call_of(db: State, net_id: Str, number: Int) -> Call? {
+  (try db.nets.get(net_id)).call_of(number)
 }
 
 pub fn passes_as_called(before: State, after: State) -> Bool {
   after.messages.all_changes(before.messages, ((net_id, number), old_message, message) => {
     (some(was), some(now)) = (old_message, message) else return true
     if now.handoffs.size <= was.handoffs.size { return true }
-    call = before.nets.get(net_id)?.call else return false
-    call.number == number and call.receiver == now.holder() and after.nets.get(net_id)?.call is none
+    call = call_of(before, net_id, number) else return false
+    call.receiver == now.holder() and call_of(after, net_id, number) is none
   })
 }
 
 pub fn leaves_called_messages(before: State, after: State) -> Bool {
   after.messages.all_changes(before.messages, ((net_id, number), old_message, message) => {
     (some(was), some(now)) = (old_message, message) else return true
-    if after.nets.get(net_id)?.call?.number == some(number) { return false }
-    if before.nets.get(net_id)?.call?.number != some(number) { return true }
+    if call_of(after, net_id, number) is not none { return false }
+    if call_of(before, net_id, number) is none { return true }
     now.handoffs.size > was.handoffs.size
       and (now.urgency, now.is_withdrawn) == (was.urgency, was.is_withdrawn)
   })
@@ -111,15 +120,17 @@ pub fn logs_each_message(before: State, after: State) -> Bool {
 // No line is ever removed. So a call that's known by a new one can't be taken for an earlier call.
 pub fn logs_each_call(before: State, after: State) -> Bool {
   after.nets.all_changes(before.nets, (net_id, old_net, net) => {
-    if old_net?.call == net?.call { return true }
-    if old_net?.call is some(ended) {
-      return has_new_line_about(before, after, net_id, ended.number)
-    }
+    (some(was), some(now)) = (old_net, net) else return true
+    logs_ends = was.calls.all(call => {
+      now.calls.has(call) or has_new_line_about(before, after, net_id, call.number)
+    })
 
-    begun = net?.call else return true
-    not before.log.has((net_id, begun.line))
-      and after.log.get((net_id, begun.line)) is some(line)
-      and line.text.starts_with("Message {begun.number} ")
+    logs_ends and now.calls.all(call => {
+      was.calls.has(call)
+        or (not before.log.has((net_id, call.line))
+          and after.log.get((net_id, call.line)) is some(line)
+          and line.text.starts_with("Message {call.number} "))
+    })
   })
 }
 

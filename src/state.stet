@@ -117,8 +117,12 @@ pub fn State.log_event(edit self, tx: saved_state.Tx, key: InNet, event: Str) {
   @add_to_log(tx, key.0, :messages, "Message {key.1} {event}.")
 }
 
-pub fn State.set_call(edit self, net_id: Str, call: Call?) {
-  _ = @nets.update(net_id, net => { net.call = call })
+pub fn State.add_call(edit self, net_id: Str, call: Call) {
+  _ = @nets.update(net_id, net => net.calls.push(call))
+}
+
+pub fn State.remove_call(edit self, net_id: Str, number: Int) {
+  _ = @nets.update(net_id, net => net.calls.retain(call => call.number != number))
 }
 
 // Saves a changed message, and logs what happened to it.

@@ -69,8 +69,8 @@ fn broken_in(
   make_edit(edit after)
   if is_logged {
     for key in after.messages.all().keys() {
-      (old_call, call) = (before.nets.get(key.0)?.call, after.nets.get(key.0)?.call)
-      is_call_changed = old_call != call and [old_call?.number, call?.number].has(some(key.1))
+      is_call_changed =
+        before.nets.get(key.0)?.call_of(key.1) != after.nets.get(key.0)?.call_of(key.1)
       if after.messages.get(key) != before.messages.get(key) or is_call_changed {
         after.add_to_log(tx, key.0, :messages, "Message {key.1} was changed.")
       }
@@ -199,20 +199,20 @@ fn after_hops(hops: [(Int, Int)]) -> Message {
 // Returns the sample with a call of the first message.
 fn calling_state(first: Message = cots, to: Int = 1) -> State {
   var sample = sample_state(first: first)
-  sample.set_call("drill", Call { number: 1, receiver: to, line: 1 })
+  sample.add_call("drill", Call { number: 1, receiver: to, line: 1 })
   sample
 }
 
 // Returns the rule that's broken if a controller ends the call, and saves the first message.
 fn broken_by_recording(before: State, now: Message) -> Text {
   broken_in(before, "cora", db => {
-    db.set_call("drill", none)
+    db.nets.put("drill", drill)
     db.messages.put(("drill", 1), Message { ..now, revision: 9 })
   })
 }
 
 fn broken_by_calling(before: State, receiver: Int) -> Text {
-  broken_in(before, "cora", db => db.set_call("drill", Call { number: 1, receiver, line: 2 }))
+  broken_in(before, "cora", db => db.add_call("drill", Call { number: 1, receiver, line: 2 }))
 }
 
 test "a message moves one hop at a time, from its holder" {
@@ -247,7 +247,7 @@ test "a message moves forward only by the hop that's under way, which ends its c
   passed = after_hops([(0, 1)])
   var other_called = sample_state()
   other_called.messages.insert(("drill", 2), Message { ..cots, number: 2 })
-  other_called.set_call("drill", Call { number: 2, receiver: 1, line: 1 })
+  other_called.add_call("drill", Call { number: 2, receiver: 1, line: 1 })
   for before in [sample_state(), calling_state(to: 2), other_called] {
     expect broken_by_recording(before, passed).contains("moves forward only")
   }
@@ -262,9 +262,9 @@ test "a hop that's under way is in an open net, of a waiting message, and to one
 
   var after = copy before
   match each(0..5) {
-    0 => after.nets.put("drill", Net { ..drill, call, is_open: false })
-    1 => after.nets.put("drill", Net { ..drill, call: Call { ..call, number: 2 } })
-    2 => after.nets.put("drill", Net { ..drill, call: Call { ..call, receiver: 3 } })
+    0 => after.nets.put("drill", Net { ..drill, calls: [call], is_open: false })
+    1 => after.nets.put("drill", Net { ..drill, calls: [Call { ..call, number: 2 }] })
+    2 => after.nets.put("drill", Net { ..drill, calls: [Call { ..call, receiver: 3 }] })
     3 => after.messages.put(("drill", 1), Message { ..cots, is_withdrawn: true })
     else => after.messages.put(("drill", 1), after_hops([(0, 1), (1, 2)]))
   }
@@ -290,21 +290,21 @@ test "a message that's under way changes only by being handed off" {
   expect broken_in(calling_state(), "cora", db => db.messages.put(("drill", 1), raised))
     .contains(rule)
   expect broken_by("cora", db => {
-    db.set_call("drill", Call { number: 1, receiver: 1, line: 2 })
+    db.add_call("drill", Call { number: 1, receiver: 1, line: 2 })
     db.messages.put(("drill", 1), raised)
   }).contains(rule)
 }
 
 test "a call has a line of its own in the log, and so does its end" {
   rule = "a call has a line of its own"
-  expect broken_in(calling_state(), "cora", db => db.set_call("drill", none)) == ""
-  expect broken_in(calling_state(), "ann", db => db.set_call("drill", none))
+  expect broken_in(calling_state(), "cora", db => db.remove_call("drill", 1)) == ""
+  expect broken_in(calling_state(), "ann", db => db.remove_call("drill", 1))
     .contains("only a controller")
-  expect broken_in(calling_state(), "cora", is_logged: false, db => db.set_call("drill", none))
+  expect broken_in(calling_state(), "cora", is_logged: false, db => db.remove_call("drill", 1))
     .contains(rule)
 
   misplaced = Call { number: 1, receiver: 1, line: each(1, 3) }
-  expect broken_by("cora", db => db.set_call("drill", misplaced)).contains(rule)
+  expect broken_by("cora", db => db.add_call("drill", misplaced)).contains(rule)
 }
 
 test "only the last handoff is taken back, and none is rewritten" {

@@ -1,5 +1,6 @@
 // Decides which message goes next, and whether a hop may be called.
 import ./message { Message }
+import ./net { Call }
 import ./routing { has_route, is_shortest_route }
 import ./station { Station, StationId }
 
@@ -11,6 +12,21 @@ pub spec fn could_move(roster: [Station], message: Message) -> Bool {
 spec fn may_precede(first: Message, second: Message) -> Bool {
   first.urgency.rank > second.urgency.rank
     or (first.urgency == second.urgency and first.number <= second.number)
+}
+
+// ## The hops that are under way
+
+pub fn uncalled(messages: [Message], calls: [Call]) -> List<Message> {
+  claim every message: Message {
+    result.has(message)
+      == (messages.has(message) and every call in calls { call.number != message.number })
+  }
+
+  claim if messages.all_distinct(message => message.number) {
+    result.all_distinct(message => message.number)
+  }
+
+  messages.filter(message => not calls.any(call => call.number == message.number))
 }
 
 // ## The queue
