@@ -153,9 +153,21 @@ proof fn route_is_counted(roster: [Station], hops: [Int?], route: [Int], from: I
   if route.size > 1 { route_is_counted(roster, hops, route[1..], route[1], to) }
 }
 
-pub fn shortest_route(roster: [Station], from: StationId, to: StationId) -> List<StationId>? {
+// Its first hop avoids the `busy` stations, unless that would make it longer.
+pub fn shortest_route(
+  roster: [Station],
+  from: StationId,
+  to: StationId,
+  busy: [StationId] = [],
+) -> List<StationId>? {
   claim if result is some(route) { is_shortest_route(roster, route, from, to) }
   claim (result is not none) == has_route(roster, from, to)
+  claim if result is some(route) and route.get(1) is some(relay) and busy.has(relay) {
+    every other: List<Int> {
+      if is_shortest_route(roster, other, from, to) { busy.has(other[1]) }
+    }
+  }
+
   claim never panics
   claim terminates
 
@@ -176,7 +188,7 @@ pub fn shortest_route(roster: [Station], from: StationId, to: StationId) -> List
     invariant is_route(roster, route, from, at)
     invariant hops.get(at) is some(some(left)) and route.size + left == total + 1
 
-    at = one_hop_nearer(roster, hops, at)
+    at = one_hop_nearer(roster, hops, at, if route.size == 1 { busy } else { [] })
     route.push(at)
   }
 
@@ -190,31 +202,43 @@ spec fn is_step(roster: [Station], hops: [Int?], sender: Int, receiver: Int) -> 
     and before == count + 1
 }
 
-// Of the stations that are equally near, this prefers one whose reply the sender will hear.
-fn one_hop_nearer(roster: [Station], hops: [Int?], sender: StationId) -> StationId {
+// Of the stations that are equally near, this prefers one that isn't busy, and then one whose reply
+// the sender will hear.
+fn one_hop_nearer(
+  roster: [Station],
+  hops: [Int?],
+  sender: StationId,
+  busy: [StationId],
+) -> StationId {
   proved require hops.size == roster.size and every count in hops { (count else 0) < roster.size }
   proved require any receiver in 0..hops.size { is_step(roster, hops, sender, receiver) }
   claim is_hop(roster, sender, result)
   claim hops.get(result) is some(some(count))
     and hops.get(sender) is some(some(before))
     and before == count + 1
+  claim if busy.has(result) {
+    every id in 0..hops.size {
+      if is_step(roster, hops, sender, id) { busy.has(id) }
+    }
+  }
 
   var nearer = List<StationId>()
   for receiver, count in hops {
     invariant every id in nearer { is_step(roster, hops, sender, id) }
     invariant every id in 0..receiver {
-      if is_step(roster, hops, sender, id) { nearer.size > 0 }
+      if is_step(roster, hops, sender, id) { nearer.has(id) }
     }
 
     if count is some(left)
         and hops[sender] == some(left + 1)
         and can_pass(roster, sender, receiver) {
-      if can_pass(roster, receiver, sender) { return receiver }
+      if not busy.has(receiver) and can_pass(roster, receiver, sender) { return receiver }
       nearer.push(receiver)
     }
   }
 
-  nearer.first() else panic("a station is only counted from one that it can pass to")
+  nearer.min_by(id => (busy.has(id), not can_pass(roster, id, sender)))
+    else panic("a station is only counted from one that it can pass to")
 }
 
 // Whether a message that's passed to `relay` next can still arrive in the fewest hops.

@@ -32,6 +32,15 @@ test "of two equal relays either will do, and the one that can be heard is prefe
   expect [-1, 0, 1, 2, 3, 4, 5].filter(relay => is_on_the_way(roster, 0, relay, 3)) == [1, 2]
 }
 
+test "a free relay is preferred to a busy one, even a two-way one, but never a longer way" {
+  roster =
+    roster_with(6, [(0, 1), (0, 2), (0, 3), (2, 0), (3, 0), (1, 4), (2, 4), (3, 4), (0, 5), (5, 1)])
+
+  expect shortest_route(roster, 0, 4, busy: [2]) == [0, 3, 4]
+  expect shortest_route(roster, 0, 4, busy: [2, 3, 4]) == [0, 1, 4]
+  expect shortest_route(roster, 0, 4, busy: [1, 2, 3]) == [0, 2, 4]
+}
+
 test "a route can go through every station of a full net" {
   roster = roster_with(100, List.filled_by(99, id => (Int(id), id + 1)))
   expect shortest_route(roster, 0, 99) == List.filled_by(100, id => Int(id))
