@@ -1,17 +1,17 @@
-// What the board shows: the hop that's under way, the messages that are next, those with no route,
-// and those that arrived.
+// What the board shows: the hops that are under way, the messages that are next, those with no
+// route, and those that arrived.
 import ./access
 import ./invariants
 import ./listing { Called, ListedMessage, Stop }
 import ./message { Message }
-import ./net { Call }
+import ./net { Call, Channel, Net }
 import ./routing
 import ./state { State }
 import ./station { Station }
 import ./traffic
 
 // `is_one_way` says that the holder can't hear the next station, and so won't hear its reply.
-pub data Queued { message: ListedMessage, route: List<Stop>, is_one_way: Bool }
+pub data Queued { message: ListedMessage, route: List<Stop>, is_one_way: Bool, channel: Channel }
 
 pub data Stranded { message: ListedMessage, reason: Text }
 
@@ -20,12 +20,16 @@ pub data UnderWay {
   message: ListedMessage,
   receiver: Stop,
   is_one_way: Bool,
+  channel: Channel,
   outranked_by: ListedMessage?,  // The most urgent message with a route, if that's more urgent.
 }
 
+pub data Side { name: Text, under_way: UnderWay? }
+
 // The first of `queue` goes next. `delivered` has only the latest few, newest first.
 pub data Board {
-  under_way: UnderWay?,  // Its message isn't in either list.
+  under_way: UnderWay?,  // on the main frequency
+  sides: List<Side>,
   queue: List<Queued>,
   stranded: List<Stranded>,
   delivered: List<ListedMessage>,
@@ -41,7 +45,7 @@ export query of(db: State, net_id: Text) -> Board {
     succeeds == (db.nets.row(net_id) is not none)
   }
 
-  claim if succeeds and is_valid { has_true_call(result, db, net_id) }
+  claim if succeeds and is_valid { has_true_calls(result, db, net_id) }
   claim if succeeds and is_valid { has_true_queue(result, db, net_id) }
   claim if succeeds and is_valid { has_true_stranded(result, db, net_id) }
   claim if succeeds and is_valid { has_each_waiting_message(result, db, net_id) }
@@ -68,10 +72,12 @@ export query of(db: State, net_id: Text) -> Board {
   prove delivered.size == messages.count(message => message.holder() == message.destination)
   net = access.net(db, net_id)
   uncalled = traffic.uncalled(messages, net.calls)
-  queue = all_queued(net_id, roster, uncalled)
+  queue = all_queued(net_id, roster, net, uncalled)
   Board {
-    under_way: net.calls.first().map(it => {
-      under_way(net_id, roster, it, access.message(db, net_id, it.number), queue)
+    under_way: under_way(db, net_id, roster, none, queue),
+    sides: net.details.side_frequencies.map(name => Side {
+      name,
+      under_way: under_way(db, net_id, roster, name, queue),
     }),
     queue,
     stranded: all_stranded(net_id, roster, uncalled),
@@ -80,24 +86,22 @@ export query of(db: State, net_id: Text) -> Board {
   }
 }
 
-fn under_way(
-  net_id: Str,
-  roster: [Station],
-  call: Call,
-  message: Message,
-  queue: [Queued],
-) -> UnderWay {
+fn under_way(db: State, net_id: Str, roster: [Station], side: Text?, queue: [Queued]) -> UnderWay? {
+  net = access.net(db, net_id)
+  call = try net.call_on(side)
+  message = access.message(db, net_id, call.number)
   is_outranked = queue.first() is some(next) and next.message.urgency.rank > message.urgency.rank
   UnderWay {
     call: listing.called(net_id, call),
     message: listing.listed(net_id, roster, message),
     receiver: listing.stop(roster, call.receiver),
     is_one_way: not roster[message.holder()].hears.has(call.receiver),
+    channel: net.channel(side),
     outranked_by: if is_outranked { queue[0].message } else { none },
   }
 }
 
-fn all_queued(net_id: Str, roster: [Station], messages: [Message]) -> List<Queued> {
+fn all_queued(net_id: Str, roster: [Station], net: Net, messages: [Message]) -> List<Queued> {
   claim every it in result { messages.any(message => message.number == it.message.number) }
   claim every message in messages {
     if traffic.could_move(roster, message) { result.any(it => it.message.number == message.number) }
@@ -109,7 +113,7 @@ fn all_queued(net_id: Str, roster: [Station], messages: [Message]) -> List<Queue
 
   claim is_in_order(result.map(it => it.message))
 
-  traffic.queue(roster, messages).map(routed => queued(net_id, roster, routed))
+  traffic.queue(roster, messages).map(routed => queued(net_id, roster, net, routed))
 }
 
 fn all_stranded(net_id: Str, roster: [Station], messages: [Message]) -> List<Stranded> {
@@ -143,7 +147,7 @@ fn latest(net_id: Str, roster: [Station], delivered: [Message]) -> List<ListedMe
   )
 }
 
-fn queued(net_id: Str, roster: [Station], routed: traffic.Routed) -> Queued {
+fn queued(net_id: Str, roster: [Station], net: Net, routed: traffic.Routed) -> Queued {
   claim listing.shows(result.message, net_id, roster, routed.message)
   claim result.route.map(stop => stop.id) == routed.route
   claim every stop in result.route { listing.is_named(roster, stop, stop.id) }
@@ -153,24 +157,44 @@ fn queued(net_id: Str, roster: [Station], routed: traffic.Routed) -> Queued {
     message: listing.listed(net_id, roster, routed.message),
     route: listing.stops(roster, routed.route),
     is_one_way: not routing.can_pass(roster, routed.route[1], routed.route[0]),
+    channel: net.channel(traffic.side_for(roster, net, routed.message, routed.route[1])),
   }
 }
 
 // ## What the board has to show
 // These compare it with the saved rows. Only claims use them.
 
-spec fn has_true_call(board: Board, db: State, net_id: Str) -> Bool {
+spec fn has_true_calls(board: Board, db: State, net_id: Str) -> Bool {
+  db.nets.row(net_id) is some(net)
+    and is_true_call(board.under_way, db, net_id, none, board.queue)
+    and board.sides.size == net.details.side_frequencies.size
+    and every at, side in board.sides {
+      side.name == net.details.side_frequencies[at]
+        and is_true_call(side.under_way, db, net_id, side.name, board.queue)
+    }
+}
+
+// `shown` is what's under way on this frequency.
+spec fn is_true_call(
+  shown: UnderWay?,
+  db: State,
+  net_id: Str,
+  side: Text?,
+  queue: [Queued],
+) -> Bool {
   roster = db.roster(net_id)
-  call = db.nets.row(net_id)?.calls.first() else return board.under_way is none
-  board.under_way is some(it)
+  net = db.nets.row(net_id) else return false
+  call = net.call_on(side) else return shown is none
+  shown is some(it)
     and it.call == Called { net_id, number: call.number, line: call.line }
+    and it.channel == net.channel(call.side)
     and db.messages.row((net_id, call.number)) is some(message)
     and listing.shows(it.message, net_id, roster, message)
     and listing.is_named(roster, it.receiver, call.receiver)
     and match it.outranked_by {
       some(other) =>
-        board.queue.first()?.message == some(other) and other.urgency.rank > message.urgency.rank
-      none => every other in board.queue { other.message.urgency.rank <= message.urgency.rank }
+        queue.first()?.message == some(other) and other.urgency.rank > message.urgency.rank
+      none => every other in queue { other.message.urgency.rank <= message.urgency.rank }
     }
 }
 
@@ -199,6 +223,7 @@ spec fn has_each_waiting_message(board: Board, db: State, net_id: Str) -> Bool {
   every number: Int {
     if db.messages.row((net_id, number)) is some(message) and message.is_waiting() {
       board.under_way?.message.number == some(number)
+        or board.sides.any(it => it.under_way?.message.number == some(number))
         or board.queue.any(it => it.message.number == number)
         or board.stranded.any(it => it.message.number == number)
     }

@@ -7,18 +7,18 @@ import ./hearing { Path }
 import ./invariants
 import ./listing { Called, Position }
 import ./message { Handoff, Message }
-import ./net { Call, Net }
+import ./net { Call, Channel, Net }
 import ./routing { is_shortest_route }
 import ./state { State, changes_only_message, keeps_traffic }
 import ./station { Station, StationId }
 import ./traffic { Objection }
 
-pub data Hop { from: Position, receiver: StationId }
+pub data Hop { from: Position, receiver: StationId, channel: Channel = :only }
 
 // ## Calling
 
 // This is the only moment at which a hop is judged. Changes are saved one at a time, so if two
-// controllers call hops at once, the second finds that one is under way.
+// controllers call hops at once, the second finds the first one's stations and frequency taken.
 export mutation call(_: Staff, edit db: State, edit tx: Tx, seen: Seen<Hop>) {
   spec seen_at = seen.value.from
   claim if succeeds {
@@ -26,6 +26,7 @@ export mutation call(_: Staff, edit db: State, edit tx: Tx, seen: Seen<Hop>) {
       and now.last() is some(begun)
       and now[..now.size - 1] == earlier
       and (begun.number, begun.receiver) == (seen_at.number, seen.value.receiver)
+      and db.nets.row(seen_at.net_id)?.channel(begun.side) == some(seen.value.channel)
       and db.messages.row(seen_at.key()) is some(message)
       and (message.revision, message.holder()) == (seen_at.revision, seen_at.holder)
       and keeps_traffic(old db, db)
@@ -41,29 +42,48 @@ export mutation call(_: Staff, edit db: State, edit tx: Tx, seen: Seen<Hop>) {
       and receiving.hears.has(seen_at.holder)
   }
 
+  // Nor is a pair sent out of the controller's hearing with an emergency, or with a sender that
+  // can't hear whether the message arrived.
+  claim if succeeds and invariants.is_valid(old db) and seen.value.channel is :side(_) {
+    (old db).messages.row(seen_at.key())?.urgency != some(:emergency)
+      and (old db).stations.row((seen_at.net_id, seen_at.holder)) is some(sending)
+      and sending.hears.has(seen.value.receiver)
+  }
+
   // A server that refused every call would keep all of the above.
   claim if invariants.is_valid(old db) { succeeds == is_in_order(old db, seen.value) }
 
-  Hop { from, receiver } = seen.value
+  Hop { from, receiver, .. } = seen.value
   access.check_open(db, from.net_id)
-  access.check_no_call(db, from.net_id, access.net(db, from.net_id).calls.first())
+  net = access.net(db, from.net_id)
+  access.check_no_call(db, from.net_id, net.call_on(none))
   _ = access.station(db, from.net_id, receiver)
   (roster, messages) = (access.roster(db, from.net_id), access.messages(db, from.net_id))
   message = access.message(db, from.net_id, from.number)
   seen.check_unchanged(
-    Hop { from: listing.position(from.net_id, message), receiver },
+    Hop { ..seen.value, from: listing.position(from.net_id, message) },
     message: "Nothing was called. {listing.whereabouts(roster, message)}",
   )
 
   if not message.is_waiting() { fail calls.invalid(listing.whereabouts(roster, message)) }
-  if traffic.objection(roster, messages, message, receiver) is some(objection) {
+  access.check_no_call(db, from.net_id, traffic.call_at(messages, net.calls, from.holder))
+  access.check_no_call(db, from.net_id, traffic.call_at(messages, net.calls, receiver))
+  uncalled = traffic.uncalled(messages, net.calls)
+  if traffic.objection(roster, uncalled, message, receiver) is some(objection) {
     fail calls.invalid(in_words(objection, roster[message.holder()], roster[receiver]))
   }
 
-  db.add_call(from.net_id, Call { number: from.number, receiver, line: db.next_line(from.net_id) })
+  side = traffic.side_for(roster, net, message, receiver)
+  seen.check_unchanged(
+    Hop { ..seen.value, channel: net.channel(side) },
+    message: "Nothing was called. That hop would now go on {side else "the main frequency"}.",
+  )
+
+  line = db.next_line(from.net_id)
+  db.add_call(from.net_id, Call { number: from.number, receiver, line, side })
   event =
     "was called, to go from {roster[from.holder].call_sign()} to {roster[receiver].call_sign()}"
-  db.log_event(tx, from.key(), event)
+  db.log_event(tx, from.key(), if side is some(name) { "{event} on {name}" } else { event })
 }
 
 spec fn is_in_order(db: State, hop: Hop) -> Bool {
@@ -72,7 +92,12 @@ spec fn is_in_order(db: State, hop: Hop) -> Bool {
   roster = db.roster(net_id)
   db.nets.row(net_id) is some(net)
     and net.is_open
-    and net.calls.is_empty()
+    and (every other in net.calls {
+      other.side is not none
+        and not invariants.is_in_hop(db, net_id, other, holder)
+        and not invariants.is_in_hop(db, net_id, other, hop.receiver)
+    })
+    and hop.channel == net.channel(traffic.side_for(roster, net, message, hop.receiver))
     and message.revision == revision
     and message.holder() == holder
     and message.is_waiting()
@@ -83,7 +108,7 @@ spec fn is_in_order(db: State, hop: Hop) -> Bool {
     and every other_number: Int {
       if db.messages.row((net_id, other_number)) is some(other)
           and traffic.could_move(roster, other) {
-        other.urgency.rank <= message.urgency.rank
+        other.urgency.rank <= message.urgency.rank or net.calls.any(it => it.number == other_number)
       }
     }
 }
@@ -93,8 +118,11 @@ pub proof fn the_prompt_can_be_called(db: State, net_id: Text) {
   require invariants.is_valid(db) and db.nets.row(net_id)?.is_open == some(true)
   claim if board.of(db, net_id) returns shown {
     if shown.under_way is none and shown.queue.first() is some(next) {
-      next.route.size >= 2
-        and is_in_order(db, Hop { from: next.message.position, receiver: next.route[1].id })
+      next.route.size >= 2 and is_in_order(db, Hop {
+        from: next.message.position,
+        receiver: next.route[1].id,
+        channel: next.channel,
+      })
     }
   }
 }

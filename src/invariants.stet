@@ -1,5 +1,6 @@
 // What's true of all the saved rows. `State.invariants` makes these tests after every change, and
 // of all the rows that a new release starts with.
+import ./net { Call }
 import ./state { InNet, State }
 
 // ## What the proofs rely on
@@ -33,8 +34,40 @@ pub spec fn has_recordable_calls(db: State) -> Bool {
   }
 }
 
+pub spec fn is_in_hop(db: State, net_id: Str, call: Call, station: Int) -> Bool {
+  call.receiver == station or db.messages.row((net_id, call.number))?.holder() == some(station)
+}
+
+// No message, no station and no frequency is in two hops under way.
+pub spec fn has_calls_apart(db: State) -> Bool {
+  every net_id: Text {
+    if db.nets.row(net_id) is some(net) {
+      net.calls.all_distinct(call => call.number) and every call in net.calls {
+        every other in net.calls {
+          if call.number != other.number {
+            call.side != other.side
+              and not is_in_hop(db, net_id, other, call.receiver)
+              and db.messages.row((net_id, call.number)) is some(message)
+              and not is_in_hop(db, net_id, other, message.holder())
+          }
+        }
+      }
+    }
+  }
+}
+
+pub spec fn has_listed_sides(db: State) -> Bool {
+  every net_id: Text {
+    if db.nets.row(net_id) is some(net) {
+      every call in net.calls {
+        if call.side is some(side) { any listed in net.details.side_frequencies { listed == side } }
+      }
+    }
+  }
+}
+
 pub spec fn is_valid(db: State) -> Bool {
-  has_numbered_stations(db) and has_numbered_messages(db) and has_recordable_calls(db)
+  has_numbered_stations(db) and has_numbered_messages(db) and has_recordable_calls(db) and has_calls_apart(db) and has_listed_sides(db)
 }
 
 pub proof fn a_new_state_is_valid() { claim is_valid(State {}) }
@@ -69,6 +102,20 @@ fn is_recordable(db: State, net_id: Str) -> Bool {
       and db.messages.get((net_id, call.number))?.is_waiting() == some(true)
       and db.stations.has((net_id, call.receiver))
   })
+}
+
+pub fn keeps_calls_apart(before: State, after: State) -> Bool {
+  after.nets.all_changes(before.nets, (net_id, _, _) => are_apart(after, net_id))
+    and after.messages.all_changes(before.messages, ((net_id, _), _, _) => are_apart(after, net_id))
+}
+
+fn are_apart(db: State, net_id: Str) -> Bool {
+  net = db.nets.get(net_id) else return true
+  senders = net.calls.filter_map(call => db.messages.get((net_id, call.number))?.holder())
+  busy = senders + net.calls.map(call => call.receiver)
+  Set.of(busy).size == busy.size
+    and net.calls.all(call => net.calls.count(other => other.side == call.side) == 1)
+    and net.unlisted_call() is none
 }
 
 // ## What's only checked as it's saved

@@ -44,6 +44,7 @@ pub data Call {
   number: Int,  // the message's
   receiver: StationId,
   line: Int,  // Its line in the log tells it from any other call, even of the same hop.
+  side: Text? = none,  // This is none for a hop on the main frequency.
 }
 
 pub data Net {
@@ -84,3 +85,33 @@ pub type Topic = net | stations | messages
 
 // A line of a net's log. It's saved in words, so it stays as it was if a call sign is corrected.
 pub data LogEntry { at: Moment, author_id: Text, topic: Topic, text: Text }
+
+pub fn Net.call_on(self, side: Text?) -> Call? {
+  claim match result {
+    some(call) => @calls.has(call) and call.side == side
+    none => every call in @calls { call.side != side }
+  }
+
+  @calls.first_where(call => call.side == side)
+}
+
+// Returns a call whose side frequency isn't in the net's list.
+pub fn Net.unlisted_call(self) -> Call? {
+  @calls.first_where(call => {
+    call.side is some(side) and not @details.side_frequencies.any(listed => listed == side)
+  })
+}
+
+// A hop's frequency, as a screen shows it. That names none if the net has only one.
+pub type Channel = only | main(name: Text) | side(name: Text)
+
+pub fn Net.channel(self, side: Text?) -> Channel {
+  claim match result {
+    :only => side is none and @details.side_frequencies.size == 0
+    :main(name) => side is none and name == @details.frequency
+    :side(name) => side == some(name)
+  }
+
+  if side is some(name) { return :side(name) }
+  if @details.side_frequencies.is_empty() { :only } else { :main(@details.frequency) }
+}

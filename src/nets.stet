@@ -95,6 +95,7 @@ export mutation update(
   access.check_open(db, id)
   net = access.net(db, id)
   details = checked(change.over(net.details))
+  access.check_no_call(db, id, Net { ..net, details }.unlisted_call())
   if details != net.details {
     sides = with_sides(details, had_any: not net.details.side_frequencies.is_empty())
     db.add_to_log(tx, id, :net, "The net is now “{details.name}”{on_frequency(details)}{sides}.")

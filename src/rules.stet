@@ -79,10 +79,12 @@ pub fn calls_in_order(before: State, after: State) -> Bool {
 
     begun = now.calls[now.calls.size - 1]
     message = before.messages.get((net_id, begun.number)) else return false
-    (roster, messages) = (before.roster(net_id), before.messages_in(net_id))
+    roster = before.roster(net_id)
+    uncalled = traffic.uncalled(before.messages_in(net_id), was.calls)
     now.calls[..now.calls.size - 1] == was.calls
-      and was.calls.is_empty()
-      and traffic.objection(roster, messages, message, begun.receiver) is none
+      and was.calls.all(call => call.side is not none)
+      and begun.side == traffic.side_for(roster, was, message, begun.receiver)
+      and traffic.objection(roster, uncalled, message, begun.receiver) is none
   })
 }
 

@@ -212,7 +212,7 @@ pub State is saved_state.Stored {
     proved require kept_one_holder
 
     kept_order = tx.keeps_rule(
-      "a hop is called only if it's heard, by the fewest hops, and in its turn",
+      "a hop is called only if it's heard, by the fewest hops, in its turn and on its frequency",
       rules.calls_in_order(before, after),
     )
     proved require kept_order
@@ -277,7 +277,7 @@ pub State is saved_state.Stored {
     )
     proved require kept_closed
 
-    // No mutation can break what the first three invariants below test.
+    // No mutation can break what the first four invariants below test.
     if not tx.skips_proof {
       proved require if invariants.is_valid(before) { invariants.is_valid(after) }
     }
@@ -298,6 +298,11 @@ pub State is saved_state.Stored {
     checks.guard_rule(
       "a hop that's under way is in an open net, of a waiting message, and to one of its stations",
       invariants.keeps_calls_recordable(before, after),
+    )
+
+    checks.guard_rule(
+      "each hop that's under way has two stations and one of its net's frequencies to itself",
+      invariants.keeps_calls_apart(before, after),
     )
 
     checks.guard_rule(

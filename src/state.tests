@@ -223,7 +223,7 @@ test "a message moves one hop at a time, from its holder" {
     .contains("from its holder")
 }
 
-test "a hop is called only if it's heard, and no other is under way" {
+test "a hop is called only if it's heard, and none is under way on the main frequency" {
   expect broken_by_calling(sample_state(), 1) == ""
   expect broken_by_calling(sample_state(), 2).contains("it's heard")
   expect broken_by_calling(calling_state(), 1).contains("a hop is called only if")
@@ -236,11 +236,62 @@ test "a call that's heard is still refused if it's the long way, or out of turn"
 
   (urgency, rule) = each(
     (Urgency.routine, ""),
-    (Urgency.welfare, "a hop is called only if it's heard, by the fewest hops, and in its turn"),
+    (
+      Urgency.welfare,
+      "a hop is called only if it's heard, by the fewest hops, in its turn and on its frequency",
+    ),
   )
   var busy = sample_state()
   busy.messages.insert(("drill", 2), Message { ..cots, number: 2, urgency })
   expect broken_by_calling(busy, 1) == rule
+}
+
+const on_tac_1 = Call { number: 1, receiver: 1, line: 1, side: "Tac 1" }
+
+// The first message is under way on Tac 1. The second is at Cy's station for Di's, which is 3, and
+// those two hear each other.
+fn state_with_sides() -> State {
+  var sample = sample_state()
+  details = NetDetails { ..drill.details, side_frequencies: ["Tac 1", "Tac 2", "Tac 3"] }
+  sample.nets.put("drill", Net { ..drill, details, calls: [on_tac_1] })
+  sample.stations.put(("drill", 2), Station { ..station_for("cy"), hears: [1, 3] })
+  sample.stations.insert(("drill", 3), Station { ..station_for("di"), hears: [2] })
+  sample.messages.insert(("drill", 2), Message { ..cots, number: 2, origin: 2, destination: 3 })
+  sample
+}
+
+test "a hop is called only on the first side frequency that's free" {
+  second = Call { number: 2, receiver: 3, line: 2, side: "Tac 2" }
+  expect broken_in(state_with_sides(), "cora", db => db.add_call("drill", second)) == ""
+  sides: List<Text?> = [none, "Tac 1", "Tac 3"]
+  for side in sides {
+    expect broken_in(state_with_sides(), "cora", db => db.add_call("drill", Call {
+      ..second,
+      side,
+    })).contains("on its frequency")
+  }
+}
+
+test "each hop that's under way has two stations and one of its net's frequencies to itself" {
+  var before = state_with_sides()
+  before.messages.insert(("drill", 3), Message { ..cots, number: 3, origin: each(0, 1) })
+  second = Call { number: 2, receiver: 3, line: 2, side: "Tac 2" }
+  for call in [
+    copy second,
+    Call { ..second, receiver: 0 },
+    Call { ..second, receiver: 1 },
+    Call { ..second, number: 1 },
+    Call { ..second, number: 3 },
+    Call { ..second, side: "Tac 1" },
+    Call { ..second, side: "Tac 4" },
+  ] {
+    var after = copy before
+    after.add_call("drill", call)
+    expect invariants.keeps_calls_apart(before, after) == (call == second)
+  }
+
+  expect broken_in(before, "cora", db => db.nets.put("drill", Net { ..drill, calls: [on_tac_1] }))
+    .contains("one of its net's frequencies")
 }
 
 test "a message moves forward only by the hop that's under way, which ends its call" {

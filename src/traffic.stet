@@ -1,6 +1,6 @@
-// Decides which message goes next, and whether a hop may be called.
+// Decides which message goes next, whether a hop may be called, and on which frequency.
 import ./message { Message }
-import ./net { Call }
+import ./net { Call, Net }
 import ./routing { has_route, is_shortest_route }
 import ./station { Station, StationId }
 
@@ -27,6 +27,57 @@ pub fn uncalled(messages: [Message], calls: [Call]) -> List<Message> {
   }
 
   messages.filter(message => not calls.any(call => call.number == message.number))
+}
+
+pub spec fn is_busy(messages: [Message], calls: [Call], station: Int) -> Bool {
+  any call in calls {
+    call.receiver == station
+      or any message in messages { message.number == call.number and message.holder() == station }
+  }
+}
+
+// Returns the call that a station is sending or receiving in.
+pub fn call_at(messages: [Message], calls: [Call], station: StationId) -> Call? {
+  claim (result is not none) == is_busy(messages, calls, station)
+
+  calls.first_where(call => {
+    call.receiver == station
+      or messages.any(message => message.number == call.number and message.holder() == station)
+  })
+}
+
+// ## Which frequency
+
+// `side` is none for the main frequency.
+pub spec fn is_its_frequency(
+  roster: [Station],
+  net: Net,
+  message: Message,
+  receiver: Int,
+  side: Text?,
+) -> Bool {
+  listed = net.details.side_frequencies
+  needs_main =
+    message.urgency is :emergency or not routing.is_hop(roster, receiver, message.holder())
+  name = side else return needs_main or every other in listed { is_in_use(net, other) }
+  not needs_main and not is_in_use(net, name) and any at in 0..listed.size {
+    listed[at] == name and every earlier in 0..at { is_in_use(net, listed[earlier]) }
+  }
+}
+
+spec fn is_in_use(net: Net, side: Text) -> Bool {
+  any call in net.calls { call.side == some(side) }
+}
+
+// Returns the side frequency that a hop would be called on now, or none for the main one.
+pub fn side_for(roster: [Station], net: Net, message: Message, receiver: StationId) -> Text? {
+  claim is_its_frequency(roster, net, message, receiver, result)
+
+  if message.urgency is :emergency or not routing.can_pass(roster, receiver, message.holder()) {
+    return none
+  }
+
+  Text(try net.details.side_frequencies.first_where(side => net.call_on(side) is none))
 }
 
 // ## The queue
@@ -108,6 +159,7 @@ pub type Objection = not_heard | not_on_the_way | outranked(by: Message)
 
 // Returns why `message` shouldn't be passed to `receiver` now, or none if it may be. That leaves
 // the controller a choice among equally urgent messages, and among equally short routes.
+// `messages` leaves out those that are under way.
 pub fn objection(
   roster: [Station],
   messages: [Message],

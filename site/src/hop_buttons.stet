@@ -27,11 +27,11 @@ pub view HopButtons(board: Board) {
 
 fn prompted_hop(board: Board) -> Hop? {
   if board.under_way is some(hop) {
-    return Hop { from: hop.message.position, receiver: hop.receiver.id }
+    return Hop { from: hop.message.position, receiver: hop.receiver.id, channel: hop.channel }
   }
 
   next = try board.queue.first()
-  Hop { from: next.message.position, receiver: next.route[1].id }
+  Hop { from: next.message.position, receiver: next.route[1].id, channel: next.channel }
 }
 
 // This keeps its place during a call. Otherwise a press that came just after another controller's
