@@ -7,11 +7,17 @@ import ./message { Message }
 import ./net { Call, Channel, Net }
 import ./routing
 import ./state { State }
-import ./station { Station }
+import ./station { Station, StationId }
 import ./traffic
 
 // `is_one_way` says that the holder can't hear the next station, and so won't hear its reply.
-pub data Queued { message: ListedMessage, route: List<Stop>, is_one_way: Bool, channel: Channel }
+pub data Queued {
+  message: ListedMessage,
+  route: List<Stop>,
+  is_one_way: Bool,
+  channel: Channel,
+  waits_for: Stop?,
+}
 
 pub data Stranded { message: ListedMessage, reason: Text }
 
@@ -26,10 +32,12 @@ pub data UnderWay {
 
 pub data Side { name: Text, under_way: UnderWay? }
 
-// The first of `queue` goes next. `delivered` has only the latest few, newest first.
+// A message that's under way isn't in any of the lists. `delivered` has only the latest few, newest
+// first.
 pub data Board {
   under_way: UnderWay?,  // on the main frequency
   sides: List<Side>,
+  next: Queued?,  // The one in `queue` that the prompt offers, if any can be called now.
   queue: List<Queued>,
   stranded: List<Stranded>,
   delivered: List<ListedMessage>,
@@ -47,6 +55,7 @@ export query of(db: State, net_id: Text) -> Board {
 
   claim if succeeds and is_valid { has_true_calls(result, db, net_id) }
   claim if succeeds and is_valid { has_true_queue(result, db, net_id) }
+  claim if succeeds and is_valid { has_true_waits(result, db, net_id) }
   claim if succeeds and is_valid { has_true_stranded(result, db, net_id) }
   claim if succeeds and is_valid { has_each_waiting_message(result, db, net_id) }
   claim if succeeds and is_valid { has_no_repeats(result) }
@@ -57,33 +66,31 @@ export query of(db: State, net_id: Text) -> Board {
   claim if succeeds and is_valid { has_true_deliveries(result, db, net_id) }
   claim if succeeds { is_in_order(result.queue.map(it => it.message)) }
   claim if succeeds { is_in_order(result.stranded.map(it => it.message)) }
-
-  // If nothing is under way, the prompt is the message and the route that `traffic.queue` chose.
-  claim if succeeds
-      and result.under_way is none
-      and traffic.queue(db.roster(net_id), db.messages_in(net_id)).first() is some(chosen) {
-    result.queue.first() is some(next)
-      and next.message.number == chosen.message.number
-      and next.route.map(stop => stop.id) == chosen.route
-  }
+  claim if succeeds { has_true_prompt(result) }
 
   (roster, messages) = (access.roster(db, net_id), access.messages(db, net_id))
   delivered = messages.filter(message => message.is_delivered())
   prove delivered.size == messages.count(message => message.holder() == message.destination)
   net = access.net(db, net_id)
   uncalled = traffic.uncalled(messages, net.calls)
-  queue = all_queued(net_id, roster, net, uncalled)
+  queue = all_queued(net_id, roster, net, uncalled, traffic.busy_stations(messages, net))
   Board {
     under_way: under_way(db, net_id, roster, none, queue),
     sides: net.details.side_frequencies.map(name => Side {
       name,
       under_way: under_way(db, net_id, roster, name, queue),
     }),
+    next: if net.call_on(none) is none { first_free(queue) } else { none },
     queue,
     stranded: all_stranded(net_id, roster, uncalled),
     delivered: latest(net_id, roster, delivered),
     delivered_count: delivered.size,
   }
+}
+
+// A message that waits for a busy station still holds up those that are less urgent.
+fn first_free(queue: [Queued]) -> Queued? {
+  queue.first_where(it => it.waits_for is none and it.message.urgency == queue[0].message.urgency)
 }
 
 fn under_way(db: State, net_id: Str, roster: [Station], side: Text?, queue: [Queued]) -> UnderWay? {
@@ -101,7 +108,13 @@ fn under_way(db: State, net_id: Str, roster: [Station], side: Text?, queue: [Que
   }
 }
 
-fn all_queued(net_id: Str, roster: [Station], net: Net, messages: [Message]) -> List<Queued> {
+fn all_queued(
+  net_id: Str,
+  roster: [Station],
+  net: Net,
+  messages: [Message],
+  busy: [StationId],
+) -> List<Queued> {
   claim every it in result { messages.any(message => message.number == it.message.number) }
   claim every message in messages {
     if traffic.could_move(roster, message) { result.any(it => it.message.number == message.number) }
@@ -113,7 +126,7 @@ fn all_queued(net_id: Str, roster: [Station], net: Net, messages: [Message]) -> 
 
   claim is_in_order(result.map(it => it.message))
 
-  traffic.queue(roster, messages).map(routed => queued(net_id, roster, net, routed))
+  traffic.queue(roster, messages, busy: busy).map(routed => queued(net_id, roster, net, routed))
 }
 
 fn all_stranded(net_id: Str, roster: [Station], messages: [Message]) -> List<Stranded> {
@@ -158,6 +171,7 @@ fn queued(net_id: Str, roster: [Station], net: Net, routed: traffic.Routed) -> Q
     route: listing.stops(roster, routed.route),
     is_one_way: not routing.can_pass(roster, routed.route[1], routed.route[0]),
     channel: net.channel(traffic.side_for(roster, net, routed.message, routed.route[1])),
+    waits_for: routed.waits_for.map(id => listing.stop(roster, id)),
   }
 }
 
@@ -207,6 +221,30 @@ spec fn has_true_queue(board: Board, db: State, net_id: Str) -> Bool {
       and listing.shows_route(it.route, roster, message)
       and it.is_one_way == not routing.is_hop(roster, it.route[1].id, it.route[0].id)
   }
+}
+
+spec fn has_true_waits(board: Board, db: State, net_id: Str) -> Bool {
+  net = db.nets.row(net_id) else return false
+  busy = traffic.busy_stations(db.messages_in(net_id), net)
+  every it in board.queue {
+    db.messages.row((net_id, it.message.number)) is some(message)
+      and traffic.is_true_wait(db.roster(net_id), busy, message, it.route[1].id, it.waits_for?.id)
+      and if it.waits_for is some(stop) { listing.is_named(db.roster(net_id), stop, stop.id) }
+  }
+}
+
+// Of the most urgent messages in the queue, the prompt offers the oldest that can be called now.
+spec fn has_true_prompt(board: Board) -> Bool {
+  next = board.next else return every it in board.queue { not can_go(board, it) }
+  board.queue.has(next) and can_go(board, next) and every it in board.queue {
+    if can_go(board, it) { next.message.number <= it.message.number }
+  }
+}
+
+spec fn can_go(board: Board, it: Queued) -> Bool {
+  board.under_way is none
+    and it.waits_for is none
+    and every other in board.queue { other.message.urgency.rank <= it.message.urgency.rank }
 }
 
 spec fn has_true_stranded(board: Board, db: State, net_id: Str) -> Bool {

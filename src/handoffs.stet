@@ -117,7 +117,7 @@ spec fn is_in_order(db: State, hop: Hop) -> Bool {
 pub proof fn the_prompt_can_be_called(db: State, net_id: Text) {
   require invariants.is_valid(db) and db.nets.row(net_id)?.is_open == some(true)
   claim if board.of(db, net_id) returns shown {
-    if shown.under_way is none and shown.queue.first() is some(next) {
+    if shown.next is some(next) {
       next.route.size >= 2 and is_in_order(db, Hop {
         from: next.message.position,
         receiver: next.route[1].id,

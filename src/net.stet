@@ -43,7 +43,7 @@ pub fn NetDetails.repeated_side(self) -> Int? {
 pub data Call {
   number: Int,  // the message's
   receiver: StationId,
-  line: Int,  // Its line in the log tells it from any other call, even of the same hop.
+  line: Int,           // Its line in the log tells it from any other call, even of the same hop.
   side: Text? = none,  // This is none for a hop on the main frequency.
 }
 

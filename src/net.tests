@@ -1,9 +1,10 @@
 import server/scenarios
 import ./account { signed_in }
-import ./handoffs { call_hop, called, receivers }
+import ./handoffs { receivers }
 import ./main
 import ./messages { Drill }
-import ./nets
+import ./nets { set_frequencies }
+import ./side_calls { call_on, offered, on_550, on_main, record, under_way }
 
 // The last release that had one call at a time saved these. They have a net of the stations K7A to
 // K7H, with message 1 under way from K7A to K7B, and 2 waiting at K7E for K7F.
@@ -23,9 +24,12 @@ test "a net that was saved before there were side frequencies keeps its call" wi
     expect saved.details == NetDetails { name: "Storm drill", frequency: "146.520" }
 
     drill = Drill { net: saved.id, controller: cora, ann: cora, bo: cora }
-    expect call_hop(drill, 2, to: 5) fails e
+    expect under_way(drill) == [(1, :only)]
+    expect set_frequencies(cora, saved.id, "146.520", ["146.550"]).status() == 200
+    expect under_way(drill) == [(1, on_main)]
+    expect call_on(drill, 2, to: 5, on_550) fails e
       and e.message.starts_with("Message 1 is under way from K7A to K7B.")
-    _ = cora.send(Server.handoffs.record(called(drill)))
-    expect receivers(drill, 1) == ["K7B"]
+    record(drill, 1)
+    expect receivers(drill, 1) == ["K7B"] and offered(drill) == (2, on_550)
   })
 }

@@ -1,7 +1,8 @@
 // Several hops at once, on side frequencies.
 import calls { Seen }
 import tasks
-import server/scenarios { kill, start }
+import test_tabs { css }
+import server/scenarios { kill, start, wait }
 import ./account { joined, signed_in }
 import ./board { Board, UnderWay }
 import ./corrections
@@ -79,6 +80,11 @@ pub fn record(drill: Drill, number: Int) {
   _ = drill.controller.send(Server.handoffs.record(call_of(drill, number)))
 }
 
+// The message that the prompt offers, with its frequency.
+pub fn offered(drill: Drill) -> (Int, Channel)? {
+  board_of(drill).next.map(it => (it.message.number, copy it.channel))
+}
+
 const first_hop = "Message 1 is under way from K7A to K7B. A controller has to end the call first."
 
 test "hops take the side frequencies in order, and then the main one, which stops every call" {
@@ -98,9 +104,52 @@ test "hops take the side frequencies in order, and then the main one, which stop
     expect call_on(drill, 4, to: 7, on_main) fails e and e.message.starts_with(third_hop)
     record(drill, 2)
     expect call_on(drill, 4, to: 7, on_580) fails e and e.message.starts_with(third_hop)
+    expect offered(drill) is none
     record(drill, 3)
+    expect offered(drill) == (4, on_580)
     call_on(drill, 4, to: 7, on_580)
     expect under_way(drill) == [(1, on_550), (4, on_580)]
+  })
+}
+
+test "a message waits for a busy station, and holds up only less urgent ones" with test_tabs {
+  play(() => {
+    drill = start_line([(0, 1), (1, 2), (2, 0), (4, 5)])
+    call_on(drill, 1, to: 1, on_550)
+    desk = drill.controller.open_tab("/nets/{drill.net}")
+    expect desk.texts(css(".queue a")) == ["#2", "#3"]
+    expect desk.texts(css(".queue .waits")) == List.filled(2, "Waiting for K7B, which is busy.")
+    expect call_on(drill, 2, to: 2, on_580) fails e and e.message == first_hop
+    expect call_on(drill, 3, to: 1, on_580) fails e and e.message == first_hop
+    expect offered(drill) == (4, on_580)
+
+    drill.controller.send(Server.corrections.set_urgency(corrections.seen(drill, 3), :priority))
+    wait(2s)
+    expect desk.texts(css(".idle")) == ["Message 3 is first, and waits for K7B."]
+    expect desk.count(css("button", text: "Call")) == 0
+    expect desk.texts(css(".queue a")) == ["#3", "#2", "#4"]
+    expect call_on(drill, 4, to: 5, on_580) fails e
+      and e.message == "Message 3 is more urgent, so it goes first."
+
+    record(drill, 1)
+    expect offered(drill) == (3, on_550)
+    call_on(drill, 3, to: 1, on_550)
+    expect offered(drill) == (4, on_580)
+  })
+}
+
+test "a message goes by a free relay that's as short, but never the long way" with test_tabs {
+  play(() => {
+    drill = start_line([(1, 2), (0, 3), (0, 4)])
+    tick_both_ways(drill, 0, 7)
+    call_on(drill, 1, to: 2, on_550)
+    tab = drill.bo.open_tab("/nets/{drill.net}")
+    expect tab.texts(css(".queue .where > *"))
+      == ["K7A → K7B → K7C → K7D", "Waiting for K7B, which is busy."]
+    expect call_on(drill, 2, to: 7, on_580) fails e
+      and e.message == "K7H isn't on a shortest route for this message."
+    expect offered(drill) == (3, on_580)
+    expect tab.texts(css(".remaining")) == ["4 hops to go: K7A → K7H → K7G → K7F → K7E"]
   })
 }
 
@@ -114,6 +163,7 @@ test "an emergency goes on the main frequency, and so does a hop that's heard on
     moved = "Nothing was called. That hop would now go on the main frequency."
     expect call_on(drill, 2, to: 3, on_580) fails e and e.message == moved
     for receiver in [3, 4] {
+      expect offered(drill) == (2, on_main)
       call_on(drill, 2, to: receiver, on_main)
       expect call_on(drill, 3, to: 7, on_main) fails e
         and e.message.starts_with("Message 2 is under way")
@@ -121,6 +171,7 @@ test "an emergency goes on the main frequency, and so does a hop that's heard on
     }
 
     expect call_on(drill, 3, to: 7, on_580) fails e and e.message == moved
+    expect offered(drill) == (3, on_main) and board_of(drill).next?.is_one_way == true
     call_on(drill, 3, to: 7, on_main)
 
     // A hop keeps its frequency, whatever is ticked or unticked later.
@@ -139,6 +190,7 @@ test "of two controllers who call on one frequency at once, one succeeds, and bo
       replies = tasks.map_index(2, i => controllers[i].post_call(Server.handoffs.call(hops[i])))
       winner = replies.find_where(reply => reply.status() == 200) else panic("both were refused")
       expect replies[1 - winner].contains("Nothing was called. That hop would now go on 146.580.")
+      expect offered(drill) == (2 - winner, on_580)
       call_on(drill, 2 - winner, to[1 - winner], on_580)
       expect call_on(drill, 3, to: 1, on_main) fails e and e.message == first_hop
 
@@ -221,6 +273,7 @@ test "a side frequency that's in use can be moved in the list, but not removed o
     expect drill.ann.send(Server.logbook.list(net_id)).last()?.text
       == "The net is now “Storm drill” on 146.520, with the side frequencies “147.420”, “146.550”."
     expect call_on(drill, 2, to: 3, on_580) fails e and e.code == "changed_elsewhere"
+    expect offered(drill) == (2, Channel.side("147.420"))
     call_on(drill, 2, to: 3, :side("147.420"))
     expect under_way(drill) == [(2, :side("147.420")), (1, on_550)]
   })

@@ -31,8 +31,9 @@ pub fn uncalled(messages: [Message], calls: [Call]) -> List<Message> {
 
 pub spec fn is_busy(messages: [Message], calls: [Call], station: Int) -> Bool {
   any call in calls {
-    call.receiver == station
-      or any message in messages { message.number == call.number and message.holder() == station }
+    call.receiver == station or any message in messages {
+      message.number == call.number and message.holder() == station
+    }
   }
 }
 
@@ -44,6 +45,18 @@ pub fn call_at(messages: [Message], calls: [Call], station: StationId) -> Call? 
     call.receiver == station
       or messages.any(message => message.number == call.number and message.holder() == station)
   })
+}
+
+// Returns the stations that a message may have to wait for. With no side frequencies there are
+// none, since every message waits for the one hop.
+pub fn busy_stations(messages: [Message], net: Net) -> List<StationId> {
+  claim every id: StationId {
+    result.has(id) == (net.details.side_frequencies.size > 0 and is_busy(messages, net.calls, id))
+  }
+
+  if net.details.side_frequencies.is_empty() { return [] }
+  called = messages.filter(message => net.call_of(message.number) is not none)
+  called.map(message => message.holder()) + net.calls.map(call => call.receiver)
 }
 
 // ## Which frequency
@@ -82,10 +95,41 @@ pub fn side_for(roster: [Station], net: Net, message: Message, receiver: Station
 
 // ## The queue
 
-pub data Routed { message: Message, route: List<StationId> }
+pub data Routed { message: Message, route: List<StationId>, waits_for: StationId? }
+
+// A message waits just if its holder is busy, or else every station that it could go to next is.
+pub spec fn is_true_wait(
+  roster: [Station],
+  busy: [Int],
+  message: Message,
+  relay: Int,
+  waits_for: Int?,
+) -> Bool {
+  if busy.has(message.holder()) { return waits_for == some(message.holder()) }
+  if not busy.has(relay) { return waits_for is none }
+  waits_for == some(relay) and every route: List<Int> {
+    if is_shortest_route(roster, route, message.holder(), message.destination) {
+      busy.has(route[1])
+    }
+  }
+}
+
+// Returns none unless the message is waiting, and has a route.
+pub fn plan(roster: [Station], message: Message, busy: [StationId]) -> Routed? {
+  claim (result is not none) == could_move(roster, message)
+  claim if result is some(it) {
+    it.message == message
+      and is_shortest_route(roster, it.route, message.holder(), message.destination)
+      and is_true_wait(roster, busy, message, it.route[1], it.waits_for)
+  }
+
+  if not message.is_waiting() { return none }
+  route = try routing.shortest_route(roster, message.holder(), message.destination, busy: busy)
+  Routed { message, waits_for: route[..2].first_where(id => busy.has(id)), route }
+}
 
 // Returns the waiting messages that have a route, in the order that they should go.
-pub fn queue(roster: [Station], messages: [Message]) -> List<Routed> {
+pub fn queue(roster: [Station], messages: [Message], busy: [StationId] = []) -> List<Routed> {
   claim every routed in result {
     messages.has(routed.message)
       and routed.message.is_waiting()
@@ -95,6 +139,7 @@ pub fn queue(roster: [Station], messages: [Message]) -> List<Routed> {
         routed.message.holder(),
         routed.message.destination,
       )
+      and is_true_wait(roster, busy, routed.message, routed.route[1], routed.waits_for)
   }
 
   claim every message in messages {
@@ -119,9 +164,7 @@ pub fn queue(roster: [Station], messages: [Message]) -> List<Routed> {
 
   var found = List<Routed>()
   for message in messages {
-    if message.is_waiting() and route_of(roster, message) is some(route) {
-      found.push(Routed { message, route })
-    }
+    if plan(roster, message, busy) is some(routed) { found.push(routed) }
   }
 
   found.sort_by(routed => (-routed.message.urgency.rank, routed.message.number))
@@ -208,8 +251,11 @@ pub fn relays(roster: [Station], message: Message) -> List<StationId> {
 }
 
 // The controller is never prompted to do something that there'd be an objection to.
-pub proof fn the_prompt_is_in_order(roster: [Station], messages: [Message]) {
-  claim if queue(roster, messages).first() is some(next) {
-    next.route.size >= 2 and objection(roster, messages, next.message, next.route[1]) is none
+pub proof fn the_prompt_is_in_order(roster: [Station], messages: [Message], busy: [StationId]) {
+  spec queued = queue(roster, messages, busy: busy)
+  claim every next in queued {
+    if next.message.urgency == queued[0].message.urgency {
+      next.route.size >= 2 and objection(roster, messages, next.message, next.route[1]) is none
+    }
   }
 }

@@ -21,17 +21,23 @@ pub view BoardLists(net_id: Str, board: Board, is_open: Bool) {
     </p>
   }
 
-  // While the net is open, the first in the queue is in the prompt, unless a hop is under way.
-  prompted = if is_open and board.under_way is none { 1 } else { 0 }
+  // While the net is open, the next message is in the prompt.
+  rest = board.queue.filter(it => not is_open or some(it.message) != board.next?.message)
+  has_prompt = board.next is not none or board.under_way is not none
 
-  if board.queue.size > prompted {
+  if not rest.is_empty() {
     <Group
-      title={if is_open { "After that" } else { "Left waiting" }}
-      count={board.queue.size - prompted}
+      title={if not is_open { "Left waiting" } else if has_prompt { "After that" } else { "Waiting" }}
+      count={rest.size}
       class="queue"
     >
-      for queued in board.queue[prompted..] key queued.message.number {
-        <Row net_id={net_id} message={queued.message}><RouteLine route={queued.route}/></Row>
+      for queued in rest key queued.message.number {
+        <Row net_id={net_id} message={queued.message}>
+          <RouteLine route={queued.route}/>
+          if queued.waits_for is some(busy) {
+            <small class="waits">"Waiting for {busy.call_sign}, which is busy."</small>
+          }
+        </Row>
       }
     </Group>
   }

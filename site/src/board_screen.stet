@@ -51,7 +51,7 @@ view BoardScreen(net_id: Text) at "/nets/{net_id}" in NetLayout {
 
 fn prompted_route(traffic: Board) -> List<Stop> {
   if traffic.under_way is some(hop) { return [hop.message.holder, hop.receiver] }
-  traffic.queue.first()?.route else []
+  traffic.next?.route else []
 }
 
 view OwnStation(net_id: Str, roster: [ListedStation], standing: Standing, traffic: Board) {

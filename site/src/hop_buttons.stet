@@ -30,7 +30,7 @@ fn prompted_hop(board: Board) -> Hop? {
     return Hop { from: hop.message.position, receiver: hop.receiver.id, channel: hop.channel }
   }
 
-  next = try board.queue.first()
+  next = try board.next
   Hop { from: next.message.position, receiver: next.route[1].id, channel: next.channel }
 }
 

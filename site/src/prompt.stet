@@ -20,8 +20,13 @@ pub view Prompt(net_id: Str, board: Board, standing: Standing, is_open: Bool) {
         </p>
       } else if board.under_way is some(hop) {
         <CalledHop net_id={net_id} hop={hop} own_station={standing.own_station}/>
-      } else if board.queue.first() is some(next) {
+      } else if board.next is some(next) {
         <NextHop net_id={net_id} next={next} own_station={standing.own_station}/>
+      } else if board.queue.first() is some(first) and first.waits_for is some(busy) {
+        <h2>"Nothing to call yet"</h2>
+        <p class="idle">
+          "Message {first.message.number} is first, and waits for {busy.call_sign}."
+        </p>
       } else if board.stranded.is_empty() {
         <h2>"Nothing to pass"</h2>
         <p class="idle">"No message is waiting."</p>
