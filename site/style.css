@@ -19,6 +19,7 @@
 fieldset[name=code] { display: contents }
 
 .frequency { font-family: var(--font-call); color: var(--primary-text) }
+.channel { margin: 0; overflow-wrap: anywhere }
 .call { font-family: var(--font-call); font-weight: 700; white-space: nowrap }
 .call-field { font-family: var(--font-call); text-transform: uppercase }
 

@@ -60,14 +60,20 @@ pub spec fn has_listed_sides(db: State) -> Bool {
   every net_id: Text {
     if db.nets.row(net_id) is some(net) {
       every call in net.calls {
-        if call.side is some(side) { any listed in net.details.side_frequencies { listed == side } }
+        if call.side is some(side) {
+          any listed in net.details.side_frequencies { listed == side }
+        }
       }
     }
   }
 }
 
 pub spec fn is_valid(db: State) -> Bool {
-  has_numbered_stations(db) and has_numbered_messages(db) and has_recordable_calls(db) and has_calls_apart(db) and has_listed_sides(db)
+  has_numbered_stations(db)
+    and has_numbered_messages(db)
+    and has_recordable_calls(db)
+    and has_calls_apart(db)
+    and has_listed_sides(db)
 }
 
 pub proof fn a_new_state_is_valid() { claim is_valid(State {}) }

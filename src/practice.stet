@@ -60,7 +60,12 @@ const samples: List<NewMessage> = [
 // Returns the new net's id.
 export mutation open(_: Staff, edit db: State, edit tx: Tx) -> Text {
   net_id = tx.new_id()
-  details = NetDetails { name: "Practice: winter storm", frequency: "146.520 MHz simplex" }
+  details = NetDetails {
+    name: "Practice: winter storm",
+    frequency: "146.520 MHz simplex",
+    side_frequencies: ["146.550", "146.580"],
+  }
+
   db.nets.insert(net_id, Net { details, opened_at: tx.now })
   db.add_to_log(tx, net_id, :net, "The net opened, with made-up stations and messages.")
   fill(edit db, tx, net_id)

@@ -11,6 +11,7 @@ test "a controller opens a practice net that has something to pass" with scenari
     expect tab.texts(css(".remaining")) == ["3 hops to go: WB7XHS → KD7XFS → KB7XRT → WA7XMH"]
     expect tab.texts(css(".queue a")) == ["#5", "#2", "#1"]
     expect tab.texts(css(".stranded a")) == ["#4"]
+    expect tab.texts(css(".sides .frequency")) == ["146.550", "146.580"]
   })
 }
 

@@ -27,7 +27,9 @@ pub view BoardLists(net_id: Str, board: Board, is_open: Bool) {
 
   if not rest.is_empty() {
     <Group
-      title={if not is_open { "Left waiting" } else if has_prompt { "After that" } else { "Waiting" }}
+      title={
+        if not is_open { "Left waiting" } else if has_prompt { "After that" } else { "Waiting" }
+      }
       count={rest.size}
       class="queue"
     >

@@ -24,7 +24,13 @@ view BoardScreen(net_id: Text) at "/nets/{net_id}" in NetLayout {
   <div class="halves board" class.directing={@standing.may_direct}>
     <div class="column">
       <div class="first">
-        <Prompt net_id={net_id} board={@traffic} standing={@standing} is_open={@is_open}/>
+        <Prompt
+          net_id={net_id}
+          board={@traffic}
+          roster={@roster}
+          standing={@standing}
+          is_open={@is_open}
+        />
       </div>
       if @standing.may_direct and @roster.size < 2 {
         <p class="alert">

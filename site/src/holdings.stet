@@ -1,10 +1,15 @@
 // The messages that a station has yet to pass on.
-import ../../src/board { Board }
+import ../../src/board { Board, UnderWay }
 import ../../src/listing { ListedMessage }
 
-// One that's under way comes first, and then those with a route, in the queue's order.
+pub fn hops_under_way(traffic: Board) -> List<UnderWay> {
+  on_main: List<UnderWay> = if traffic.under_way is some(hop) { [hop] } else { [] }
+  on_main + traffic.sides.filter_map(side => copy side.under_way)
+}
+
+// Those under way come first, and then those with a route, in the queue's order.
 pub fn undelivered(traffic: Board) -> List<ListedMessage> {
-  called: List<ListedMessage> = if traffic.under_way is some(it) { [it.message] } else { [] }
+  called = hops_under_way(traffic).map(it => copy it.message)
   called + traffic.queue.map(it => copy it.message) + traffic.stranded.map(it => copy it.message)
 }
 

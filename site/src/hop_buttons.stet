@@ -1,4 +1,4 @@
-// The controller's buttons on the prompt: one to call a hop, and three to end the call.
+// The controller's buttons on the board: one to call a hop, and three to end each call.
 import calls { Seen }
 import icons { Icon }
 import widgets/toasts
@@ -7,22 +7,33 @@ import ../../src/corrections
 import ../../src/handoffs { Hop }
 import ../../src/hearing { Path }
 import ../../src/listing { Position, Stop }
+import ../../src/net { Channel }
 
-pub view HopButtons(board: Board) {
-  // A press that goes through shows that she has caught up, so the buttons then start over.
-  var presses = 0
-
-  <div class="buttons" tabindex="-1">
+// A press that goes through shows that she has caught up with the prompt and with that frequency,
+// so their buttons then start over. `presses` counts them for each place on the board, where the
+// main frequency's is 0, and the side frequencies' follow in order.
+pub view HopButtons(board: Board, edit presses: List<Int>) {
+  <div class="buttons" class.compact={not board.sides.is_empty()} tabindex="-1">
     if prompted_hop(board) is some(hop) {
       <CallButton
-        key={@presses}
+        key={@presses.sum()}
         hop={hop}
         is_under_way={board.under_way is not none}
-        on.done={@presses += 1}
+        on.done={@presses[place_of(board, value)] += 1}
       />
     }
-    <Ending key={@presses} under_way={board.under_way} on.done={@presses += 1}/>
+    <Ending key={@presses[0]} under_way={board.under_way} on.done={@presses[0] += 1}/>
   </div>
+}
+
+pub view SideButtons(under_way: UnderWay?, edit presses: Int) {
+  <div class="buttons compact side" tabindex="-1">
+    <Ending key={@presses} under_way={under_way} on.done={@presses += 1}/>
+  </div>
+}
+
+fn place_of(board: Board, channel: Channel) -> Int {
+  board.sides.find_where(side => channel == Channel.side(side.name)).map(at => at + 1) else 0
 }
 
 fn prompted_hop(board: Board) -> Hop? {
@@ -36,7 +47,7 @@ fn prompted_hop(board: Board) -> Hop? {
 
 // This keeps its place during a call. Otherwise a press that came just after another controller's
 // would land on "Record handoff".
-view CallButton(hop: Hop, is_under_way: Bool, on.done) {
+view CallButton(hop: Hop, is_under_way: Bool, on.done: Channel) {
   // If someone else changes the prompt, the next press is stopped. It may have been meant for the
   // hop that was there before.
   live decision = calls.deciding_on(hop)
@@ -45,8 +56,9 @@ view CallButton(hop: Hop, is_under_way: Bool, on.done) {
     class="main"
     disabled={is_under_way}
     on.click={
+      channel = hop.channel
       await Server.handoffs.call(@decision.seen)
-      await on.done()
+      await on.done(channel)
     }
   >
     <Icon name={icons.megaphone}/>

@@ -1,60 +1,173 @@
-// The panel that says which message goes next, and through which station.
+// The panels that say which message goes next, and through which station, and what's under way.
 import icons { Icon }
+import ../../share/frequencies { max_side_frequencies }
 import ../../src/access { Standing }
-import ../../src/board { Board, Queued, UnderWay }
+import ../../src/board { Board, Queued, Side, UnderWay }
 import ../../src/listing { ListedMessage, Stop }
-import ./hop_buttons { HopButtons }
-import ./message_parts { RouteLine, UrgencyBadge }
+import ../../src/net { Channel }
+import ../../src/stations { ListedStation }
+import ./hop_buttons { HopButtons, SideButtons }
+import ./message_parts { ChannelLine, RouteLine, UrgencyBadge }
 
-pub view Prompt(net_id: Str, board: Board, standing: Standing, is_open: Bool) {
-  <section
-    class="prompt dark"
+pub view Prompt(
+  net_id: Str,
+  board: Board,
+  roster: [ListedStation],
+  standing: Standing,
+  is_open: Bool,
+) {
+  var presses: List<Int> = List.filled(1 + max_side_frequencies, 0)
+  live longest_side = board.sides.max_by(side => side.name.char_count())?.name
+
+  <Panel
+    room={
+      if standing.may_direct and @longest_side is some(name) {
+        room_for(roster, name)
+      } else {
+        none
+      }
+    }
+    class="lead"
     class.under-way={board.under_way is not none}
     aria-label="Next to pass"
   >
-    <div class="stack" aria-live="polite">
-      if not is_open {
-        <h2>"Net closed"</h2>
-        <p class="idle">
-          "{board.delivered_count} delivered, and {board.queue.size + board.stranded.size} undelivered."
-        </p>
-      } else if board.under_way is some(hop) {
-        <CalledHop net_id={net_id} hop={hop} own_station={standing.own_station}/>
-      } else if board.next is some(next) {
-        <NextHop net_id={net_id} next={next} own_station={standing.own_station}/>
-      } else if board.queue.first() is some(first) and first.waits_for is some(busy) {
-        <h2>"Nothing to call yet"</h2>
-        <p class="idle">
-          "Message {first.message.number} is first, and waits for {busy.call_sign}."
-        </p>
-      } else if board.stranded.is_empty() {
-        <h2>"Nothing to pass"</h2>
-        <p class="idle">"No message is waiting."</p>
-      } else {
-        <h2>"Nothing to pass"</h2>
-        <p class="idle">
-          "No waiting message has a route. Ask the stations who else they can hear."
-        </p>
+    <MainFrequency
+      net_id={net_id}
+      board={board}
+      standing={standing}
+      is_open={is_open}
+      presses={edit @presses}
+    />
+  </Panel>
+  if is_open and not board.sides.is_empty() {
+    <div class="side-panels" class.directing={standing.may_direct}>
+      // These go by their places, so a press is stopped if reordering puts another call in one.
+      for at, side in board.sides key at {
+        <Panel
+          room={if standing.may_direct { room_for(roster, side.name) } else { none }}
+          class="side"
+          class.under-way={side.under_way is not none}
+          aria-label="On {side.name}"
+        >
+          <SideFrequency net_id={net_id} side={side} own_station={standing.own_station}/>
+          if standing.may_direct {
+            <SideButtons under_way={side.under_way} presses={edit @presses[at + 1]}/>
+          }
+        </Panel>
       }
     </div>
-    if standing.may_direct { <HopButtons board={board}/> }
+  }
+}
 
-    // This follows the buttons, so that they don't move as the controller reaches for one.
-    if board.under_way?.outranked_by is some(other) {
-      <p class="outranked urgency-{other.urgency.name}" role="alert">
-        <a href="/nets/{net_id}/messages/{other.number}">
-          "{other.urgency.label} message {other.number}"
-        </a>
-        " is more urgent, and is waiting at {other.holder.call_sign}."
-      </p>
+// The longest heading and words that a panel may have to show.
+data Room { hop: Text, words: Text }
+
+fn room_for(roster: [ListedStation], side: Str) -> Room? {
+  longest = (try roster.max_by(station => station.details.call_sign.size)).details.call_sign
+  Room {
+    hop: "{longest} → {longest}",
+    words: words(longest, "priority number 999", longest, longest, :side(side)),
+  }
+}
+
+// Given `room`, a panel is sized by that and not by what's in it. So no button in it or below it
+// moves when a call starts or ends.
+view Panel(room: Room?, children: view(), ...section) {
+  <section class="prompt dark" class.steady={room is not none} ...>
+    if room is some(longest) {
+      <div class="room" data-hop={longest.hop} data-words={longest.words}></div>
     }
+    <div class="body">children()</div>
   </section>
+}
+
+view MainFrequency(
+  net_id: Str,
+  board: Board,
+  standing: Standing,
+  is_open: Bool,
+  edit presses: List<Int>,
+) {
+  <div class="stack" aria-live="polite">
+    if not is_open {
+      <h2>"Net closed"</h2>
+      <p class="idle">
+        "{board.delivered_count} delivered, and {board.queue.size + board.stranded.size} undelivered."
+      </p>
+    } else if board.under_way is some(hop) {
+      <CalledHop net_id={net_id} hop={hop} own_station={standing.own_station}/>
+    } else if board.next is some(next) {
+      <NextHop net_id={net_id} next={next} own_station={standing.own_station}/>
+    } else if board.queue.first() is some(first) and first.waits_for is some(busy) {
+      <h2>"Nothing to call yet"</h2>
+      <p class="idle">"Message {first.message.number} is first, and waits for {busy.call_sign}."</p>
+    } else if board.stranded.is_empty() {
+      <h2>"Nothing to pass"</h2>
+      <p class="idle">"No message is waiting."</p>
+    } else {
+      <h2>"Nothing to pass"</h2>
+      <p class="idle">"No waiting message has a route. Ask the stations who else they can hear."</p>
+    }
+  </div>
+  if standing.may_direct { <HopButtons board={board} presses={edit @presses}/> }
+
+  // This follows the buttons, so that they don't move as the controller reaches for one.
+  if board.under_way?.outranked_by is some(other) {
+    <Outranked net_id={net_id} other={other} role="alert">
+      ", and is waiting at {other.holder.call_sign}."
+    </Outranked>
+  }
+}
+
+view SideFrequency(net_id: Str, side: Side, own_station: Int?) {
+  <div class="stack" aria-live="polite">
+    if side.under_way is some(hop) {
+      (message, receiver) = (hop.message, hop.receiver)
+      <Script
+        net_id={net_id}
+        title={side.name}
+        message={message}
+        receiver={receiver}
+        channel={hop.channel}
+      />
+      if own_station == some(message.holder.id) {
+        <p class="yours">"Go to {side.name} to send this one."</p>
+      } else if own_station == some(receiver.id) {
+        <p class="yours">"Go to {side.name} to copy this one."</p>
+      }
+      if hop.outranked_by is some(other) {
+        <Outranked net_id={net_id} other={other}>"."</Outranked>
+      }
+      if hop.is_one_way {
+        <OneWayCaution sender={message.holder} receiver={receiver}/>
+      }
+    } else {
+      <header class="row"><h2>{side.name}</h2><span class="end">"Free"</span></header>
+    }
+  </div>
+}
+
+view Outranked(net_id: Str, other: ListedMessage, children: view(), ...p) {
+  <p class="outranked urgency-{other.urgency.name}" ...>
+    <a href="/nets/{net_id}/messages/{other.number}">
+      "{other.urgency.label} message {other.number}"
+    </a>
+    " is more urgent"
+    children()
+  </p>
 }
 
 view NextHop(net_id: Str, next: Queued, own_station: Int?) {
   (message, receiver) = (next.message, next.route[1])
 
-  <Script net_id={net_id} title="Next to pass" message={message} receiver={receiver}/>
+  <Script
+    net_id={net_id}
+    title="Next to pass"
+    message={message}
+    receiver={receiver}
+    channel={next.channel}
+  />
+  <ChannelLine channel={next.channel}/>
   <p class="remaining">
     if receiver == message.destination {
       "This hop delivers it."
@@ -75,7 +188,14 @@ view NextHop(net_id: Str, next: Queued, own_station: Int?) {
 view CalledHop(net_id: Str, hop: UnderWay, own_station: Int?) {
   (message, receiver) = (hop.message, hop.receiver)
 
-  <Script net_id={net_id} title="Under way" message={message} receiver={receiver}/>
+  <Script
+    net_id={net_id}
+    title="Under way"
+    message={message}
+    receiver={receiver}
+    channel={hop.channel}
+  />
+  <ChannelLine channel={hop.channel}/>
   <p class="remaining">
     if receiver == message.destination {
       "This hop delivers it."
@@ -94,8 +214,10 @@ view CalledHop(net_id: Str, hop: UnderWay, own_station: Int?) {
 }
 
 // The hop, and the words for the controller to read out.
-view Script(net_id: Str, title: Str, message: ListedMessage, receiver: Stop) {
+view Script(net_id: Str, title: Str, message: ListedMessage, receiver: Stop, channel: Channel) {
   (sender, addressee) = (message.holder, message.destination)
+  what = "{message.urgency.name} number {message.number}"
+  relay_to: Text? = if receiver == addressee { none } else { addressee.call_sign }
 
   <header class="row">
     <h2>{title}</h2>
@@ -108,10 +230,14 @@ view Script(net_id: Str, title: Str, message: ListedMessage, receiver: Stop) {
     <span class="sr-only">" to "</span>
     <span class="call">{receiver.call_sign}</span>
   </p>
-  <p class="script">
-    "“{sender.call_sign}, pass your {message.urgency.name} number {message.number} to {receiver.call_sign}"
-    if receiver == addressee { ".”" } else { ", for relay to {addressee.call_sign}.”" }
-  </p>
+  <p class="script">{words(sender.call_sign, what, receiver.call_sign, relay_to, channel)}</p>
+}
+
+fn words(sender: Str, what: Str, receiver: Str, relay_to: Str?, channel: Channel) -> Text {
+  relay: Text = if relay_to is some(addressee) { ", for relay to {addressee}" } else { "" }
+  passing = "{sender}, pass your {what} to {receiver}{relay}."
+  :side(name) = channel else return "“{passing}”"
+  "“{sender} and {receiver}, go to {name}. {passing} Then both return.”"
 }
 
 view OneWayCaution(sender: Stop, receiver: Stop) {

@@ -1,0 +1,196 @@
+// The page, while several hops are under way.
+import calls { Edit }
+import test_tabs { BrowserTab, css }
+import server/scenarios { wait }
+import ./handoffs { receivers }
+import ./hearing { tick }
+import ./main { play }
+import ./messages { Drill }
+import ./net { SideFrequency }
+import ./nets { set_frequencies }
+import ./people { invited }
+import ./side_calls {
+  call_signs, call_of, call_on, on_550, on_580, on_main, record, start_line, under_way,
+}
+import ./stations { called }
+
+with scenarios, test_tabs
+
+// A second controller's board.
+fn open_desk(drill: Drill) -> BrowserTab {
+  invited("cora", :controller).0.open_tab("/nets/{drill.net}")
+}
+
+fn button_on(side: Str, label: Str) -> Text { css("[aria-label='On {side}'] button", text: label) }
+
+test "three presses of Call fill the frequencies, and everyone sees each hop's words" {
+  play(() => {
+    drill = start_line([(0, 2), (2, 3), (4, 5), (6, 7)])
+    (desk, radio) = (open_desk(drill), drill.bo.open_tab("/nets/{drill.net}"))
+    first = "“K7A and K7B, go to 146.550. K7A, pass your routine number 1 to K7B, for relay to K7C. Then both return.”"
+    expect radio.texts(css(".script, .channel")) == [first, "Side frequency 146.550"]
+    desk.double_click("Call")
+    wait(2s)
+    expect under_way(drill) == [(1, on_550)]
+    for _ in 0..2 { desk.click("Call") }
+    wait(2s)
+    expect radio.texts(css(".channel, .side h2"))
+      == ["Main frequency 146.520", "146.550", "146.580"]
+    expect radio.texts(css(".script")) == [
+      "“K7E, pass your routine number 3 to K7F.”",
+      first,
+      "“K7C and K7D, go to 146.580. K7C, pass your routine number 2 to K7D. Then both return.”",
+    ]
+
+    expect radio.texts(css(".yours")) == ["Go to 146.550 to copy this one."]
+    sender = drill.ann.open_tab("/nets/{drill.net}")
+    expect sender.texts(css(".yours, .holdings a"))
+      == ["Go to 146.550 to send this one.", "#1 Routine for K7C"]
+    expect desk.is_disabled("Call") and radio.count(css(".prompt button")) == 0
+
+    desk.click(button_on("146.580", "Record handoff"))
+    desk.click(css(".lead button", text: "Record handoff"))
+    desk.click("Call")
+    expect under_way(drill) == [(1, on_550), (4, on_580)]
+    expect receivers(drill, 2) == ["K7D"] and receivers(drill, 3) == ["K7F"]
+
+    drill.log(2, 3, :emergency)
+    wait(2s)
+    expect radio.texts(css(".side .outranked"))
+      == List.filled(2, "Emergency message 5 is more urgent.")
+  })
+}
+
+test "a call's buttons stay put while others begin and end, and her first press goes through" {
+  set_time_limit(3m)
+  play(() => {
+    drill = start_line([(0, 1), (2, 3), (4, 7), (6, 7)])
+    call_on(drill, 1, to: 1, on_550)
+    call_on(drill, 2, to: 3, on_580)
+    desk = open_desk(drill)
+    desk.resize(each(360, 1280), 700)
+    desk.scroll_by(css(".net > nav"), 0.0, 550.0)
+    wait(1s)
+    buttons = css("[aria-label='On 146.580'] button")
+    boxes = desk.bounding_boxes(buttons)
+    expect boxes.size == 3
+    for step in 0..8 {
+      match step {
+        0 => drill.controller.send(Server.stations.set_on_air(drill.net, 2, false))
+        1 => drill.controller.send(Server.handoffs.not_heard(call_of(drill, 1)))
+        2 => call_on(drill, 3, to: 5, on_550)
+        3 => call_on(drill, 4, to: 7, on_main)
+        4 => drill.log(4, 5, :emergency)
+        5 => record(drill, 4)
+        6 => record(drill, 3)
+        else => call_on(drill, 5, to: 5, on_main)
+      }
+
+      wait(2s)
+      expect desk.bounding_boxes(buttons) == boxes
+    }
+
+    desk.click(button_on("146.580", "Record handoff"))
+    expect receivers(drill, 2) == ["K7D"]
+  })
+}
+
+type Replacement = at_once | after_idle_place | after_late_press | reordered
+
+test "a press is stopped once if another call has taken its call's place" {
+  set_time_limit(3m)
+  play(() => {
+    drill = start_line([(0, 1), (2, 3), (4, 5), (6, 7)])
+    call_on(drill, 1, to: 1, on_550)
+    call_on(drill, 2, to: 3, on_580)
+    (desk, how) = (open_desk(drill), Replacement.all[each(0..Replacement.all.size)])
+    button =
+      css(".side:first-child button", text: each("Record handoff", "Not heard", "Cancel call"))
+    if how is :after_late_press {
+      desk.set_network(:late_request(2s))
+      desk.click(button)
+    }
+
+    if how is :reordered {
+      _ = set_frequencies(drill.controller, drill.net, "146.520", ["146.580", "146.550"])
+    } else {
+      record(drill, 1)
+      if how is not :at_once { wait(10s) }
+      call_on(drill, 3, to: 5, on_550)
+    }
+
+    // Ending a call somewhere else doesn't show that she has noticed.
+    call_on(drill, 4, to: 7, on_main)
+    wait(5s)
+    desk.click(css(".lead button", text: "Record handoff"))
+    wait(5s)
+    desk.click(button)
+    wait(5s)
+    expect under_way(drill).size == 2 and desk.has_text(css("body"), "has changed since")
+    desk.click(button)
+    wait(5s)
+    expect under_way(drill) == [if how is :reordered { (1, on_550) } else { (2, on_580) }]
+  })
+}
+
+test "Call is stopped once if someone else changes its frequency, but ending her call isn't" {
+  play(() => {
+    drill = start_line([(0, 1), (2, 3)])
+    call_on(drill, 1, to: 1, on_550)
+    desk = open_desk(drill)
+    record(drill, 1)
+    wait(3s)
+    desk.click("Call")
+    expect under_way(drill) == [] and desk.has_text(css("body"), "has changed since")
+    desk.click("Call")
+    desk.click(button_on("146.550", "Record handoff"))
+    expect receivers(drill, 2) == ["K7D"]
+  })
+}
+
+// Five hops can be called at once, and the last has a warning. With `is_long`, the call signs and
+// the frequencies are as long as they can be.
+fn start_five(is_long: Bool) -> Drill {
+  padding: Text = if is_long { " MHz, the county's north repeater" } else { "" }
+  sides = [550, 580, 595, 430].map(khz => SideFrequency("146.{khz}{padding}"))
+  drill = start_line([(0, 8), (2, 8), (4, 8), (6, 8), (9, 0)], size: 10, sides: sides)
+  tick(drill.controller, drill.net, listener: 9, speaker: 8, is_heard: false)
+  if is_long {
+    for id, call_sign in call_signs {
+      renaming = Edit.of(called(call_sign), called("VE3/WW{call_sign}W/P"))
+      _ = drill.controller.send(Server.stations.update(drill.net, id, renaming))
+    }
+  }
+
+  drill
+}
+
+// Whether every panel has room for all that it says.
+fn shows_everything(tab: BrowserTab) -> Bool {
+  panels = tab.bounding_boxes(css(".prompt .stack"))
+  last_lines = tab.bounding_boxes(css(".prompt .stack > :last-child"))
+  for at, line in last_lines {
+    if line.y + line.height > panels[at].y + panels[at].height + 0.5 { return false }
+  }
+
+  last_lines.size == 5 and not tab.overflows_horizontally(css("html"))
+}
+
+test "five hops fit a phone, even with the longest names" {
+  set_time_limit(3m)
+  play(() => {
+    drill = start_five(each(false, true))
+    tabs = [open_desk(drill), drill.ann.open_tab("/nets/{drill.net}")]
+    for tab in tabs { tab.resize(360, 700) }
+    for _ in 0..5 {
+      expect tabs.all(shows_everything)
+      tabs[0].click("Call")
+    }
+
+    drill.log(0, 1, :emergency)
+    wait(2s)
+    expect tabs.all(
+      tab => tab.count(css(".prompt.under-way .script")) == 5 and shows_everything(tab)
+    )
+  })
+}
