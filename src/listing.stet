@@ -101,7 +101,7 @@ pub type Progress =
   | delivered
   | withdrawn
 
-pub fn progress(roster: [Station], net: Net, message: Message) -> Progress {
+pub fn progress(roster: [Station], net: Net, message: Message, busy: [StationId] = []) -> Progress {
   claim (result is :under_way(_)) == (net.call_of(message.number) is not none)
   claim match result {
     :under_way(receiver) =>
@@ -118,7 +118,8 @@ pub fn progress(roster: [Station], net: Net, message: Message) -> Progress {
 
   if message.is_withdrawn { return :withdrawn }
   if message.is_delivered() { return :delivered }
-  route = traffic.route_of(roster, message) else return :stranded(why_stranded(roster, message))
+  route =
+    traffic.plan(roster, message, busy)?.route else return :stranded(why_stranded(roster, message))
   :routed(stops(roster, route))
 }
 

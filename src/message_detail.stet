@@ -3,35 +3,58 @@
 import server/backend { User }
 import ./access
 import ./listing { ListedMessage, Progress, Stop }
+import ./net { Channel }
 import ./state { State }
 import ./traffic
 
 pub data Step { sender: Stop, receiver: Stop, at: Moment }
+
+// A station that begins a shortest route from the holder, and the frequency for a hop to it.
+pub data Relay { stop: Stop, channel: Channel, is_busy: Bool }
 
 pub data MessageDetail {
   message: ListedMessage,
   progress: Progress,
   text: Text?,  // This is none if the user may not read it.
   trail: List<Step>,
-  relays: List<Stop>,  // The stations that begin a shortest route from its holder.
+  relays: List<Relay>,
+  channel: Channel?,  // That of its call, or else of the first hop of its route.
+  waits_for: Stop?,
   outranked_by: Int?,
   may_withdraw: Bool,
 }
 
 export query one(user: User, db: State, net_id: Text, number: Int) -> MessageDetail {
   (roster, message) = (access.roster(db, net_id), access.message(db, net_id, number))
+  (net, messages) = (access.net(db, net_id), access.messages(db, net_id))
+  busy = traffic.busy_stations(messages, net)
+  planned = traffic.plan(roster, message, busy)
   MessageDetail {
     message: listing.listed(net_id, roster, message),
-    progress: listing.progress(roster, access.net(db, net_id), message),
+    progress: listing.progress(roster, net, message, busy: busy),
     text: access.message_text(db, user, net_id, number),
     trail: message.handoffs.map(handoff => Step {
       sender: listing.stop(roster, handoff.sender),
       receiver: listing.stop(roster, handoff.receiver),
       at: handoff.at,
     }),
-    relays: listing.stops(roster, traffic.relays(roster, message)),
-    outranked_by: traffic.outranking(roster, access.messages(db, net_id), message)?.number,
-    may_withdraw: access.net(db, net_id).is_open
+    relays: traffic.relays(roster, message).map(id => Relay {
+      stop: listing.stop(roster, id),
+      channel: net.channel(traffic.side_for(roster, net, message, id)),
+      is_busy: busy.has(id),
+    }),
+    channel: if net.call_of(number) is some(call) {
+      net.channel(call.side)
+    } else {
+      planned.map(it => net.channel(traffic.side_for(roster, net, message, it.route[1])))
+    },
+    waits_for: (planned?.waits_for).map(id => listing.stop(roster, id)),
+    outranked_by: traffic.outranking(
+      roster,
+      traffic.uncalled(messages, net.calls),
+      message,
+    )?.number,
+    may_withdraw: net.is_open
       and message.is_waiting()
       and access.withdrawal_refusal(db, user, net_id, message) is none,
   }

@@ -2,6 +2,7 @@
 import calls { Edit }
 import test_tabs { BrowserTab, css }
 import server/scenarios { wait }
+import ./corrections
 import ./handoffs { receivers }
 import ./hearing { tick }
 import ./main { play }
@@ -148,6 +149,36 @@ test "Call is stopped once if someone else changes its frequency, but ending her
   })
 }
 
+test "a message's screen shows its frequency, and the station that it waits for" {
+  play(() => {
+    drill = start_line([(1, 2), (0, 3), (0, 4)])
+    side_calls.tick_both_ways(drill, 0, 7)
+    drill.controller.send(Server.corrections.set_urgency(corrections.seen(drill, 1), :priority))
+    call_on(drill, 1, to: 2, on_550)
+    desk = drill.controller.open_tab("/nets/{drill.net}/messages/2")
+    expect desk.texts(css(".waits")) == ["Waiting for K7B, which is busy."]
+    desk.click("Call hop to K7B (busy)")
+    expect desk.has_text(css("body"), "Message 1 is under way from K7B to K7C.")
+
+    desk.visit("/nets/{drill.net}/messages/3")
+    expect desk.texts(css(".whereabouts p, .whereabouts button")) == [
+      "4 hops to go: K7A → K7H → K7G → K7F → K7E",
+      "Side frequency 146.580",
+      "Call hop to K7B (busy)",
+      "Call hop to K7H on 146.580",
+    ]
+
+    (is_two_way, label, line) = each(
+      (true, "Call hop to K7H on 146.580", "Side frequency 146.580"),
+      (false, "Call hop to K7H on the main frequency", "Main frequency 146.520"),
+    )
+    tick(drill.ann, drill.net, listener: 0, speaker: 7, is_heard: is_two_way)
+    desk.reload()
+    for target in [label, "Message 3"] { desk.click(target) }
+    expect desk.texts(css(".whereabouts h2, .channel")) == ["Under way from K7A to K7H", line]
+  })
+}
+
 // Five hops can be called at once, and the last has a warning. With `is_long`, the call signs and
 // the frequencies are as long as they can be.
 fn start_five(is_long: Bool) -> Drill {
@@ -182,6 +213,9 @@ test "five hops fit a phone, even with the longest names" {
     drill = start_five(each(false, true))
     tabs = [open_desk(drill), drill.ann.open_tab("/nets/{drill.net}")]
     for tab in tabs { tab.resize(360, 700) }
+    tabs[0].click("Message 1")
+    expect not tabs[0].overflows_horizontally(css("html"))
+    tabs[0].back()
     for _ in 0..5 {
       expect tabs.all(shows_everything)
       tabs[0].click("Call")

@@ -192,7 +192,7 @@ pub fn stranded(roster: [Station], messages: [Message]) -> List<Message> {
     .sorted_by(message => (-message.urgency.rank, message.number))
 }
 
-pub fn route_of(roster: [Station], message: Message) -> List<StationId>? {
+fn route_of(roster: [Station], message: Message) -> List<StationId>? {
   routing.shortest_route(roster, message.holder(), message.destination)
 }
 

@@ -7,30 +7,42 @@ import widgets/menus
 import ../../share/urgency { Urgency }
 import ../../src/corrections
 import ../../src/handoffs { Hop }
-import ../../src/listing { Position, Stop }
-import ../../src/message_detail { MessageDetail }
+import ../../src/listing { Position }
+import ../../src/message_detail { MessageDetail, Relay }
 
 // This is how a controller picks another of the equally good relays or messages than the prompt's.
 pub view RelayButtons(detail: MessageDetail) {
   <div class="row">
-    for relay in detail.relays {
-      <RelayButton from={detail.message.position} relay={relay}/>
+    for relay in detail.relays key relay.stop.id {
+      <RelayButton
+        from={detail.message.position}
+        relay={relay}
+        must_wait={relay.is_busy or detail.waits_for is not none}
+      />
     }
   </div>
 }
 
-view RelayButton(from: Position, relay: Stop) {
-  live decision = calls.deciding_on(Hop { from, receiver: relay.id })
+// One that has to wait can still be pressed, and she's then told which hop is in its way.
+view RelayButton(from: Position, relay: Relay, must_wait: Bool) {
+  live decision = calls.deciding_on(Hop { from, receiver: relay.stop.id, channel: relay.channel })
+  live detail: Text = match relay.channel {
+    _ if relay.is_busy => " (busy)"
+    :only => ""
+    :main(_) => " on the main frequency"
+    :side(name) => " on {name}"
+  }
 
   // The board's prompt has the words to read out, and the buttons that end the call.
   <button
-    class="primary"
+    class="relay"
+    class.primary={not must_wait}
     on.click={
       await Server.handoffs.call(@decision.seen)
       router.push("/nets/{from.net_id}")
     }
   >
-    "Call hop to {relay.call_sign}"
+    "Call hop to {relay.stop.call_sign}{@detail}"
   </button>
 }
 

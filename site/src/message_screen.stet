@@ -5,7 +5,7 @@ import ../../src/message_detail { MessageDetail }
 import ../../src/nets
 import ../../src/stations
 import ./message_buttons { CorrectionButtons, RelayButtons }
-import ./message_parts { Addresses, RouteLine, UrgencyBadge }
+import ./message_parts { Addresses, ChannelLine, RouteLine, UrgencyBadge }
 import ./net_layout { NetLayout }
 import ./net_map { NetMap }
 
@@ -44,6 +44,7 @@ view Whereabouts(net_id: Str, detail: MessageDetail, may_direct: Bool) {
     match detail.progress {
       :under_way(receiver) => {
         <h2>"Under way from {@holder} to {receiver.call_sign}"</h2>
+        if detail.channel is some(channel) { <ChannelLine channel={channel}/> }
         <p>
           "{@holder} holds it until a controller records the handoff, on "
           <a href="/nets/{net_id}">"the board"</a>
@@ -53,6 +54,10 @@ view Whereabouts(net_id: Str, detail: MessageDetail, may_direct: Bool) {
       :routed(route) => {
         <h2>"Waiting at {@holder}"</h2>
         <p>"{(route.size - 1).with_noun("hop", "hops")} to go: " <RouteLine route={route}/></p>
+        if detail.channel is some(channel) { <ChannelLine channel={channel}/> }
+        if detail.waits_for is some(busy) {
+          <p class="waits">"Waiting for {busy.call_sign}, which is busy."</p>
+        }
         if detail.outranked_by is some(other) {
           <p class="muted">
             <a href="/nets/{net_id}/messages/{other}">"Message {other}"</a>

@@ -1,0 +1,1 @@
+.relay { max-width: 100%; height: auto; overflow-wrap: anywhere; white-space: normal }
