@@ -4,7 +4,7 @@ import test_tabs { BrowserTab, css }
 import server/scenarios { wait }
 import ./corrections
 import ./handoffs { receivers }
-import ./hearing { tick }
+import ./hearing { ends_of, tick }
 import ./main { play }
 import ./messages { Drill }
 import ./net { SideFrequency }
@@ -176,6 +176,28 @@ test "a message's screen shows its frequency, and the station that it waits for"
     desk.reload()
     for target in [label, "Message 3"] { desk.click(target) }
     expect desk.texts(css(".whereabouts h2, .channel")) == ["Under way from K7A to K7H", line]
+  })
+}
+
+test "the map marks every hop under way, and dashes an arrow that's only one way" {
+  play(() => {
+    drill = start_line([(0, 1), (3, 2), (5, 7)])
+    tick(drill.controller, drill.net, listener: 5, speaker: 6, is_heard: false)
+    call_on(drill, 1, to: 1, on_550)
+    call_on(drill, 2, to: 2, on_580)
+    (tab, signs) = (drill.bo.open_tab("/nets/{drill.net}"), call_signs[..8])
+    expect tab.count(css(".map .called")) == 2 and tab.count(css(".map .hop")) == 4
+    for (sender, receiver) in [("K7A", "K7B"), ("K7D", "K7C")] {
+      arrow: Text = ".map .called[aria-label='Under way from {sender} to {receiver}']"
+      expect ends_of(tab, arrow, signs) == (Text(sender), Text(receiver))
+    }
+
+    expect ends_of(tab, ".map .hop.one-way", signs) == ("K7F", "K7G")
+    expect tab.texts(css(".caution")) == ["K7F can't hear K7G, so won't hear the acknowledgement."]
+    call_on(drill, 3, to: 6, on_main)
+    wait(2s)
+    expect tab.count(css(".map .called")) == 3 and tab.count(css(".map .hop")) == 3
+    expect ends_of(tab, ".map .called.one-way", signs) == ("K7F", "K7G")
   })
 }
 

@@ -1,7 +1,6 @@
 // The screen that everyone keeps open during a net.
 import ../../src/access { Standing }
 import ../../src/board { Board }
-import ../../src/listing { Stop }
 import ../../src/nets
 import ../../src/stations { ListedStation }
 import ./board_lists { BoardLists }
@@ -49,15 +48,12 @@ view BoardScreen(net_id: Text) at "/nets/{net_id}" in NetLayout {
         net_id={net_id}
         roster={@roster}
         undelivered={@undelivered}
-        route={if @is_open { prompted_route(@traffic) } else { [] }}
+        route={if @is_open { @traffic.next?.route else [] } else { [] }}
+        under_way={holdings.hops_under_way(@traffic)
+          .map(it => (copy it.message.holder, copy it.receiver))}
       />
     </div>
   </div>
-}
-
-fn prompted_route(traffic: Board) -> List<Stop> {
-  if traffic.under_way is some(hop) { return [hop.message.holder, hop.receiver] }
-  traffic.next?.route else []
 }
 
 view OwnStation(net_id: Str, roster: [ListedStation], standing: Standing, traffic: Board) {

@@ -13,10 +13,11 @@ view MessageScreen(net_id: Text, number: Int) at "/nets/{net_id}/messages/{numbe
   live detail = await Server.message_detail.one(net_id, number)
   live roster = await Server.stations.roster(net_id)
   live standing = await Server.nets.my_standing(net_id)
-  live route: List<Stop> = match @detail.progress {
-    :under_way(receiver) => [@detail.message.holder, receiver]
-    :routed(stops) => stops
-    else => []
+  live route: List<Stop> = if @detail.progress is :routed(stops) { stops } else { [] }
+  live under_way: List<(Stop, Stop)> = if @detail.progress is :under_way(receiver) {
+    [(@detail.message.holder, receiver)]
+  } else {
+    []
   }
 
   <title>"Message {number}"</title>
@@ -33,7 +34,7 @@ view MessageScreen(net_id: Text, number: Int) at "/nets/{net_id}/messages/{numbe
       <Wording text={@detail.text}/>
       <Trail detail={@detail}/>
     </div>
-    <NetMap net_id={net_id} roster={@roster} route={@route}/>
+    <NetMap net_id={net_id} roster={@roster} route={@route} under_way={@under_way}/>
   </div>
 }
 

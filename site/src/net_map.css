@@ -1,4 +1,4 @@
-section { --wire: light-dark(#6b7f94, #7d90a5); --route: light-dark(#d97706, #ffc75f) }
+section { --wire: light-dark(#6b7f94, #7d90a5); --route: light-dark(#d97706, #ffc75f); --called: light-dark(#15803d, #6fe3a5) }
 .map { display: block; width: 100%; max-height: 34rem; padding-bottom: 1.5rem }
 
 .wire { stroke: var(--wire); stroke-width: 1.6; transition: opacity 0.15s }
@@ -20,6 +20,9 @@ text.call { fill: var(--foreground); font-size: 16px }
 
 .hop { stroke: var(--route); stroke-width: 2.5; marker-end: url(#route-arrow) }
 .hop.next { stroke-width: 5 }
+.hop.called { stroke: var(--called); stroke-width: 6; marker-end: url(#called-arrow) }
+.hop.one-way { stroke-dasharray: 9 6 }
+#called-arrow { fill: var(--called) }
 #route-arrow { fill: var(--route) }
 .holding circle { fill: var(--urgency); stroke: var(--urgency); stroke-dasharray: none }
 .held { fill: var(--on-urgency); font-size: 15px; font-weight: 700 }

@@ -38,6 +38,7 @@ pub view NetMap(
   roster: [ListedStation],
   undelivered: [ListedMessage] = [],
   route: [Stop] = [],
+  under_way: [(Stop, Stop)] = [],
   featured: Int? = none,
 ) {
   var chosen: Int? = none
@@ -57,7 +58,24 @@ pub view NetMap(
           for wire in @all_wires key (wire.speaker, wire.listener) {
             <WireLine shape={@shape} wire={wire} focus={@focus}/>
           }
-          <RouteLines shape={@shape} route={route}/>
+          for hop in 1..route.size {
+            <HopLine
+              roster={roster}
+              sender={route[hop - 1]}
+              receiver={route[hop]}
+              class.next={hop == 1}
+            />
+          }
+          for (sender, receiver) in under_way key sender.id {
+            <HopLine
+              roster={roster}
+              sender={sender}
+              receiver={receiver}
+              class="called"
+              role="img"
+              aria-label="Under way from {sender.call_sign} to {receiver.call_sign}"
+            />
+          }
           for station in roster {
             <Node
               shape={@shape}
@@ -75,7 +93,11 @@ pub view NetMap(
           " · Hears: {reach.speakers(station, roster)} · Heard by: {reach.listeners(station, roster)}"
         </p>
       }
-      <Legend has_route={not route.is_empty()} has_held={not undelivered.is_empty()}/>
+      <Legend
+        has_route={not route.is_empty()}
+        has_called={not under_way.is_empty()}
+        has_held={not undelivered.is_empty()}
+      />
     }
   </section>
 }
@@ -119,19 +141,24 @@ view Arrowheads() {
     >
       <path d="M0 0 10 5 0 10z"/>
     </marker>
-    <marker
-      id="route-arrow"
-      viewBox="0 0 10 10"
-      refX="7.5"
-      refY="5"
-      markerUnits="userSpaceOnUse"
-      markerWidth="17"
-      markerHeight="17"
-      orient="auto"
-    >
-      <path d="M0 0 10 5 0 10z"/>
-    </marker>
+    <ThickArrowhead id="route-arrow"/>
+    <ThickArrowhead id="called-arrow"/>
   </defs>
+}
+
+view ThickArrowhead(...marker) {
+  <marker
+    viewBox="0 0 10 10"
+    refX="6.5"
+    refY="5"
+    markerUnits="userSpaceOnUse"
+    markerWidth="17"
+    markerHeight="17"
+    orient="auto"
+    ...
+  >
+    <path d="M0 0 10 5 0 10z"/>
+  </marker>
 }
 
 view WireLine(shape: Ring, wire: Wire, focus: Int?) {
@@ -144,10 +171,13 @@ view WireLine(shape: Ring, wire: Wire, focus: Int?) {
   />
 }
 
-view RouteLines(shape: Ring, route: [Stop]) {
-  for hop in 1..route.size {
-    <Line curve={shape.curve(route[hop - 1].id, route[hop].id)} class="hop" class.next={hop == 1}/>
-  }
+// This covers its stations' wire, so it's dashed as that is, unless they hear each other.
+view HopLine(roster: [ListedStation], sender: Stop, receiver: Stop, ...path) {
+  curve = Ring { size: roster.size }.curve(sender.id, receiver.id)
+  is_two_way = roster.get(sender.id)?.hears.has(receiver.id) == true
+    and roster.get(receiver.id)?.hears.has(sender.id) == true
+
+  <Line curve={curve} class="hop" class.one-way={not is_two_way} .../>
 }
 
 view Line(curve: Curve, ...path) {
@@ -183,7 +213,7 @@ fn shortened(location: Str) -> Text {
   if location.size <= 19 { location } else { "{location.first_bytes(18).trim()}…" }
 }
 
-view Legend(has_route: Bool, has_held: Bool) {
+view Legend(has_route: Bool, has_called: Bool, has_held: Bool) {
   <ul class="legend">
     <li>
       <svg viewBox="0 0 36 12" aria-hidden="true">
@@ -203,6 +233,14 @@ view Legend(has_route: Bool, has_held: Bool) {
           <line class="hop" x1="0" y1="9" x2="30" y2="9"/>
         </svg>
         "The message's route"
+      </li>
+    }
+    if has_called {
+      <li>
+        <svg viewBox="0 0 36 18" aria-hidden="true">
+          <line class="hop called" x1="0" y1="9" x2="30" y2="9"/>
+        </svg>
+        "A hop under way"
       </li>
     }
     if has_held {

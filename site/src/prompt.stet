@@ -51,6 +51,7 @@ pub view Prompt(
         >
           <SideFrequency net_id={net_id} side={side} own_station={standing.own_station}/>
           if standing.may_direct {
+            // allow(old-index): The counts belong to the places, and never move.
             <SideButtons under_way={side.under_way} presses={edit @presses[at + 1]}/>
           }
         </Panel>
