@@ -74,12 +74,25 @@ export query of(db: State, net_id: Text) -> Board {
   net = access.net(db, net_id)
   uncalled = traffic.uncalled(messages, net.calls)
   queue = all_queued(net_id, roster, net, uncalled, traffic.busy_stations(messages, net))
+  sides = net.details.side_frequencies.map(name => Side {
+    name,
+    under_way: under_way(db, net_id, roster, name, queue),
+  })
+
+  // Each call has a listed frequency to itself, so going through those finds them all.
+  prove if is_valid {
+    every call in net.calls { net.call_on(call.side)?.number == some(call.number) }
+  }
+
+  prove if is_valid {
+    every call in net.calls {
+      call.side is none or sides.any(it => it.under_way?.message.number == some(call.number))
+    }
+  }
+
   Board {
     under_way: under_way(db, net_id, roster, none, queue),
-    sides: net.details.side_frequencies.map(name => Side {
-      name,
-      under_way: under_way(db, net_id, roster, name, queue),
-    }),
+    sides,
     next: if net.call_on(none) is none { first_free(queue) } else { none },
     queue,
     stranded: all_stranded(net_id, roster, uncalled),
@@ -115,7 +128,12 @@ fn all_queued(
   messages: [Message],
   busy: [StationId],
 ) -> List<Queued> {
-  claim every it in result { messages.any(message => message.number == it.message.number) }
+  claim every it in result {
+    any message in messages {
+      message.number == it.message.number and traffic.could_move(roster, message)
+    }
+  }
+
   claim every message in messages {
     if traffic.could_move(roster, message) { result.any(it => it.message.number == message.number) }
   }
@@ -130,7 +148,14 @@ fn all_queued(
 }
 
 fn all_stranded(net_id: Str, roster: [Station], messages: [Message]) -> List<Stranded> {
-  claim every it in result { messages.any(message => message.number == it.message.number) }
+  claim every it in result {
+    any message in messages {
+      message.is_waiting()
+        and listing.shows(it.message, net_id, roster, message)
+        and not traffic.could_move(roster, message)
+    }
+  }
+
   claim every message in messages {
     if message.is_waiting() and not traffic.could_move(roster, message) {
       result.any(it => it.message.number == message.number)
@@ -219,6 +244,8 @@ spec fn has_true_queue(board: Board, db: State, net_id: Str) -> Bool {
       and message.is_waiting()
       and listing.shows(it.message, net_id, roster, message)
       and listing.shows_route(it.route, roster, message)
+      and db.nets.row(net_id) is some(net)
+      and it.channel == net.channel(traffic.side_for(roster, net, message, it.route[1].id))
       and it.is_one_way == not routing.is_hop(roster, it.route[1].id, it.route[0].id)
   }
 }

@@ -125,6 +125,35 @@ pub proof fn the_prompt_can_be_called(db: State, net_id: Text) {
       })
     }
   }
+
+  if board.of(db, net_id) returns shown
+      and shown.next is some(next)
+      and db.nets.row(net_id) is some(net) {
+    (roster, messages) = (db.roster(net_id), db.messages_in(net_id))
+    prove shown.queue.has(next) and next.waits_for is none
+    prove every other in net.calls { other.side is not none }
+    prove next.route.size >= 2
+    prove net.calls.size == 0 or net.details.side_frequencies.size > 0
+    prove not traffic.is_busy(messages, net.calls, next.message.position.holder)
+    prove not traffic.is_busy(messages, net.calls, next.route[1].id)
+    prove every other in net.calls {
+      not invariants.is_in_hop(db, net_id, other, next.message.position.holder)
+        and not invariants.is_in_hop(db, net_id, other, next.route[1].id)
+    }
+
+    prove next.route.map(stop => stop.id).get(1) == some(next.route[1].id)
+    prove every number: Int {
+      if shown.sides.any(it => it.under_way?.message.number == some(number)) {
+        net.calls.any(it => it.number == number)
+      }
+    }
+
+    prove every number: Int {
+      if db.messages.row((net_id, number)) is some(other) and traffic.could_move(roster, other) {
+        other.urgency.rank <= next.message.urgency.rank or net.calls.any(it => it.number == number)
+      }
+    }
+  }
 }
 
 fn in_words(objection: Objection, holder: Station, receiver: Station) -> Text {

@@ -182,11 +182,26 @@ pub fn shortest_route(
   }
 
   total = try try hops.get(from)
+  prove every other: List<Int> {
+    if is_route(roster, other, from, to) and 2 <= other.size <= total + 1 {
+      is_step(roster, hops, from, other[1])
+    }
+  } by {
+    if is_route(roster, other, from, to) and other.size >= 2 {
+      route_is_counted(roster, hops, other[1..], other[1], to)
+    }
+  }
+
   var route: List<StationId> = [from], at = from
   while at != to {
     decreases total + 1 - route.size
     invariant is_route(roster, route, from, at)
     invariant hops.get(at) is some(some(left)) and route.size + left == total + 1
+    invariant if route.size > 1 and busy.has(route[1]) {
+      every id in 0..hops.size {
+        if is_step(roster, hops, from, id) { busy.has(id) }
+      }
+    }
 
     at = one_hop_nearer(roster, hops, at, if route.size == 1 { busy } else { [] })
     route.push(at)
