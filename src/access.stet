@@ -78,8 +78,9 @@ pub fn check_no_call(db: State, net_id: Str, in_the_way: Call?) {
   stations = roster(db, net_id)
   (sender, receiver) =
     (stations[message(db, net_id, call.number).holder()], stations[call.receiver])
-  hop = "Message {call.number} is under way from {sender.call_sign()} to {receiver.call_sign()}."
-  fail calls.invalid("{hop} A controller has to end the call first.")
+  hop = "Message {call.number} is under way from {sender.call_sign()} to {receiver.call_sign()}"
+  on_side: Text = if call.side is some(name) { " on {name}" } else { "" }
+  fail calls.invalid("{hop}{on_side}. A controller has to end the call first.")
 }
 
 // To work a station is to speak for it in the app.

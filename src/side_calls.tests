@@ -85,7 +85,8 @@ pub fn offered(drill: Drill) -> (Int, Channel)? {
   board_of(drill).next.map(it => (it.message.number, copy it.channel))
 }
 
-const first_hop = "Message 1 is under way from K7A to K7B. A controller has to end the call first."
+const first_hop =
+  "Message 1 is under way from K7A to K7B on 146.550. A controller has to end the call first."
 
 test "hops take the side frequencies in order, and then the main one, which stops every call" {
   play(() => {
@@ -192,7 +193,9 @@ test "of two controllers who call on one frequency at once, one succeeds, and bo
       expect replies[1 - winner].contains("Nothing was called. That hop would now go on 146.580.")
       expect offered(drill) == (2 - winner, on_580)
       call_on(drill, 2 - winner, to[1 - winner], on_580)
-      expect call_on(drill, 3, to: 1, on_main) fails e and e.message == first_hop
+      its_side = ["146.550", "146.580"][winner]
+      expect call_on(drill, 3, to: 1, on_main) fails e
+        and e.message == first_hop.replace("146.550", its_side)
 
       made = [call_of(drill, 1), call_of(drill, 2)]
       _ = tasks.map_index(2, i => controllers[i].send(Server.handoffs.record(made[i])))
@@ -241,7 +244,7 @@ test "calls survive a restart, and ending one leaves the other under way" {
       Server.corrections.take_back(second),
     ] {
       expect controller.send(refused) fails e
-        and e.message.starts_with("Message 2 is under way from K7C to K7D.")
+        and e.message.starts_with("Message 2 is under way from K7C to K7D on 146.580.")
     }
 
     record(drill, 2)

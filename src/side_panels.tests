@@ -158,7 +158,7 @@ test "a message's screen shows its frequency, and the station that it waits for"
     desk = drill.controller.open_tab("/nets/{drill.net}/messages/2")
     expect desk.texts(css(".waits")) == ["Waiting for K7B, which is busy."]
     desk.click("Call hop to K7B (busy)")
-    expect desk.has_text(css("body"), "Message 1 is under way from K7B to K7C.")
+    expect desk.has_text(css("body"), "Message 1 is under way from K7B to K7C on 146.550.")
 
     desk.visit("/nets/{drill.net}/messages/3")
     expect desk.texts(css(".whereabouts p, .whereabouts button")) == [
