@@ -84,6 +84,27 @@ def check_net(client, net_id):
     assert len(client.call("logbook/list", net_id=net_id)) == 1 + STATIONS + MESSAGES + 3 * 2
 
 
+def check_five_hops(client, net_id):
+    was = client.call("nets/one", id=net_id)["summary"]["details"]
+    sides = [letter * 40 for letter in "ABCD"]
+    client.call("nets/update", id=net_id, change={"was": was, "now": {**was, "side_frequencies": sides}})
+    for station in range(1, STATIONS):
+        path = {"net_id": net_id, "listener": station - 1, "speaker": station}
+        client.call("hearing/set_heard", path=path, is_heard=True)
+
+    # The messages follow one another down the chain, two stations apart.
+    for expected in [1, 2, 2, 3, 3, 4, 4, 5]:
+        while offered := (board := client.call("board/of", net_id=net_id)).get("next"):
+            hop = {"from": offered["message"]["position"], "receiver": offered["route"][1]["id"]}
+            client.call("handoffs/call", seen={**hop, "channel": offered["channel"]})
+        called = [place["under_way"]["call"] for place in [board, *board["sides"]] if place.get("under_way")]
+        assert len(called) == expected and len(board["queue"]) == MESSAGES - expected
+        assert client.call("message_detail/one", net_id=net_id, number=MESSAGES)["channel"]
+        assert len(client.call("messages/list", net_id=net_id)) == MESSAGES
+        for call in called:
+            client.call("handoffs/record", seen=call)
+
+
 def invited(admin, email, server_log):
     client = Client(int(os.environ["PORT"]))
     admin.call("people/invite", name="\N{SATELLITE ANTENNA}" * 100, email=email, role="operator")
@@ -129,7 +150,9 @@ with tempfile.TemporaryDirectory() as folder:
         client = Client(int(os.environ["PORT"]))
         client.wait_for_server()
         client.call("account/sign_in", **ADMIN)
-        check_net(client, fill_net(client))
+        full_net = fill_net(client)
+        check_net(client, full_net)
+        check_five_hops(client, full_net)
         check_log(client, fill_log(client, f"{folder}/log"))
     finally:
         server.terminate()
