@@ -1,16 +1,16 @@
 # Notes
 
 ## Open questions
-- **May the main frequency be changed while a hop is under way on it?** "One that's in use can't be removed or renamed" is read as being about side frequencies. So the main one can still be changed at any time, and its hop is then shown on the new one.
+- **Should someone who reads a reply see the original's text, even if the original never reached their station?** The ticket says that whoever reads the reply sees it. But a text can be read only where its message has been, and that rule is kept. So a relay that carried only the reply isn't shown the original's text, and nor is the station that replied, if the original's delivery is taken back. They see "In reply to message 1", and why its text is missing.
 
 ## Rules that must always hold
 
 ### Who may see and do what
 - A **visitor** sees nothing until they sign in. Only someone whom a controller has invited gets an account. Those who joined by themselves keep theirs.
-- An **operator** sees every net: its stations, who hears whom, where each message is, and the log. They check in one station to a net, tick what it hears, sign it off, log its messages, and withdraw one that hasn't left it. They can't do any of that for another station.
+- An **operator** sees every net: its stations, who hears whom, where each message is, and the log. They check in one station to a net, tick what it hears, sign it off, log its messages, reply to those delivered to it, and withdraw one that hasn't left it. They can't do any of that for another station.
 - A **controller** can do all of that for any station, in any net. Only a controller opens, edits or closes a net, checks in a station that called by voice, links a station to an account, changes an urgency, calls a hop or ends the call, and takes back a handoff. Controllers also invite and disable operators.
 - An **admin** is a controller who also gives out roles.
-- A message's text can be read only by controllers, and by the operators of the stations that it has been through.
+- A message's text can be read only by controllers, and by the operators of the stations that it has been through. That holds on a reply's screen too.
 
 ### Routes
 - A hop is called only if, at that moment, both stations are on the air, the receiver has been ticked as hearing the sender, it begins a route with the fewest hops, and every more urgent message with a route is already under way.
@@ -19,7 +19,7 @@
 - Busy stations still count in routes. A message waits for one, and never takes a longer way or shows as having no route for that. It holds up every less urgent message meanwhile.
 
 ### Frequencies
-- A net has its main frequency, and up to four side frequencies, in order. Each of those is trimmed, has 1 to 40 characters, and differs from the others and the main one, ignoring case. One that's in use can't be removed or renamed.
+- A net has its main frequency, and up to four side frequencies, in order. Each of those is trimmed, has 1 to 40 characters, and differs from the others and the main one, ignoring case. A side frequency that's in use can't be removed or renamed, but the main one may be changed during its hop.
 - An emergency goes on the main frequency, and so does a hop whose sender can't hear its receiver. Any other takes the first free side frequency, or the main one if none is free. That's fixed when the hop is called, and the call is refused if the controller's screen showed another.
 - While a hop is under way on the main frequency, every call is refused.
 
@@ -36,6 +36,11 @@
 - A message is never deleted, and its number, origin, destination, time of logging and text never change.
 - A message can be withdrawn, or have its urgency changed, only while it's undelivered. Withdrawing can't be undone.
 
+### Replies
+- A reply goes from the addressee of the message that it answers to that message's sender, and which message it answers never changes.
+- A reply is logged only if the message that it answers is delivered at that moment. Taking back that delivery later leaves its replies as they are.
+- Logging a reply changes no other message, and no call.
+
 ### The record
 - No two stations in a net have the same call sign.
 - A net's messages are numbered from 1 as they're logged, so the oldest has the lowest number.
@@ -49,11 +54,16 @@
 - A message waits for its holder if that's busy, or else for its next station if every equally short relay is busy. In a net with side frequencies, the queue and the message's screen say which, and each hop is shown with its frequency.
 - A hop needs no acknowledgement. The prompt warns when the sender won't hear one.
 - Everyone's board shows each hop under way, and with it the most urgent queued message if that's more urgent. Its message isn't listed as queued or as having no route. A call that's refused for a busy station or the main frequency names the hop that's in its way.
+- The board warns of the most urgent emergency or priority message that has no route. That shows without scrolling, however many side frequencies there are, and moves no call's buttons when it comes or goes.
 - A hop on the main frequency takes the prompt's place. Each side frequency has a place of its own below that, even while it's free.
 - The map marks every hop under way, and the prompted route. An arrow is solid if its stations hear each other, and dashed if not.
 - Side frequencies can be reordered while they're in use. Changing only the case of one counts as renaming it. The log has each change to the list, and a call's line names its side frequency.
 - On a message's own screen, a controller may call it ahead of an equally urgent one, or through another relay that's just as short. Of equally short relays, the prompt takes one that's free, and prefers one that the sender can hear too.
 - A message can only be addressed to a station that has checked in, though it may have signed off since. Its text is optional.
+- A reply is an ordinary message, with the next number, its own route and the usual limits. Its urgency starts as the original's, and can be changed. A message can have several replies, and a reply can be answered in turn.
+- A reply that's refused because the original is no longer delivered says where that is now, and what was typed stays in the form. It can be logged once the original is delivered again.
+- A reply's screen links to the message that it answers, and shows that one's text above its own, but no earlier one's. Someone who may read the original sees it there even before the reply reaches them.
+- A message's screen lists its own replies, oldest first, each with where it is now. Withdrawn ones stay listed. The line that logs a reply ends ", in reply to message 1."
 - A station that signs off keeps its ticks and its messages, which have no route until it's back. Stations are never removed. One that was linked to an invitation is shown as "By voice" if that's deleted.
 - After a handoff or a "Not heard", the message is routed afresh. Undo doesn't restore the call.
 - Taking back a handoff returns the message to the station before, even from its addressee, and even if that station has signed off. The station that loses it can no longer read its text.
