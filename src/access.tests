@@ -9,7 +9,7 @@ import ./handoffs { Hop, pass }
 import ./hearing { tick }
 import ./listing { Called, Position }
 import ./main { play }
-import ./messages { NewMessage, new_message, start_drill }
+import ./messages { NewMessage, NewReply, new_message, start_drill }
 import ./nets { open_net }
 import ./people { invited }
 import ./stations { Link, add_by_voice, called, check_in_as }
@@ -163,11 +163,21 @@ fn correct_two_messages(admin: TestClient, user: TestClient, net_id: Str) {
   admin.send(Server.handoffs.not_heard(call_from(admin, from)))
   tick(admin, net_id, listener: 1, speaker: 0)
   delivered = admin.send(Server.handoffs.record(call_from(admin, from)))
+  reply_both_ways(admin, user, net_id)
   admin.send(Server.corrections.take_back(Seen.of(delivered)))
   admin.send(Server.corrections.set_urgency(Seen.of(Position { ..from, revision: 2 }), :priority))
 }
 
-fn call_from(admin: TestClient, from: Position) -> Seen<Called> {
-  admin.send(Server.handoffs.call(Seen.of(Hop { from, receiver: 1 })))
+// The admin answers message 1 for its addressee, and the user answers that in turn.
+fn reply_both_ways(admin: TestClient, user: TestClient, net_id: Str) {
+  answer = NewReply { urgency: :routine, text: "Will do" }
+  number = admin.send(Server.messages.reply(net_id, 1, answer))
+  from = Position { net_id, number, revision: 0, holder: 1 }
+  _ = admin.send(Server.handoffs.record(call_from(admin, from, receiver: 0)))
+  _ = user.send(Server.messages.reply(net_id, number, answer))
+}
+
+fn call_from(admin: TestClient, from: Position, receiver: Int = 1) -> Seen<Called> {
+  admin.send(Server.handoffs.call(Seen.of(Hop { from, receiver })))
   Seen.of(admin.send(Server.board.of(from.net_id)).under_way?.call else panic("it wasn't called"))
 }

@@ -7,6 +7,7 @@ import ./hearing { tick }
 import ./main { play }
 import ./messages { new_message, start_drill }
 import ./nets { open_net }
+import ./replies { reply }
 import ./stations { called, check_in_as }
 
 with scenarios
@@ -84,6 +85,12 @@ test "the busiest operator gets 400 lines, and then a controller acts for their 
     check_in_as(ann, open_net(controller), "K7A")
 
     expect controller.send(logging) == 400 and controller.send(renaming) == called("W7A")
+
+    drill.log(1, 0, :emergency)
+    pass(drill, 401, to: 0)
+    expect is_past_share(() => _ = reply(drill, ann, to: 401))
+    expect reply(drill, controller, to: 401) == 402
+
     controller.send(withdrawing)
     controller.send(signing_off)
   })

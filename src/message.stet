@@ -17,6 +17,7 @@ pub data Message {
   logged_at: Moment,
   handoffs: List<Handoff> = [],
   is_withdrawn: Bool = false,
+  reply_to: Int? = none,  // The number of the message that this one answers.
 
   // Each change adds one, so a screen that's out of date is noticed even if the message has come
   // back.

@@ -10,8 +10,8 @@ with scenarios
 const mutations: List<Str> = [
   "account/change_password", "account/join", "account/sign_in", "corrections/set_urgency",
   "corrections/take_back", "corrections/withdraw", "handoffs/call", "handoffs/cancel",
-  "handoffs/not_heard", "handoffs/record", "hearing/set_heard", "messages/log", "nets/close",
-  "nets/open", "nets/reopen", "nets/update", "people/invite", "people/set_disabled",
+  "handoffs/not_heard", "handoffs/record", "hearing/set_heard", "messages/log", "messages/reply",
+  "nets/close", "nets/open", "nets/reopen", "nets/update", "people/invite", "people/set_disabled",
   "people/set_role", "people/withdraw", "practice/open", "reset/send_link", "reset/set_password",
   "stations/check_in", "stations/check_in_by_voice", "stations/link", "stations/set_on_air",
   "stations/update",

@@ -1,0 +1,130 @@
+// Replying to a message.
+import calls { Seen }
+import tasks
+import server/scenarios { TestClient, kill, start }
+import ../share/urgency { Urgency }
+import ./account { joined, signed_in }
+import ./board
+import ./corrections { seen }
+import ./handoffs { call_hop, called, pass }
+import ./hearing { tick }
+import ./logbook
+import ./main { play }
+import ./message_detail
+import ./messages { Drill, NewMessage, NewReply, new_message }
+import ./nets { Tally, open_net }
+import ./side_calls { tick_both_ways }
+import ./stations { check_in_as }
+
+with scenarios
+
+pub const question = "Is Edith Park at your shelter?"
+pub const answer = "Yes, she's here."
+
+// K7A to K7D lie in a line, and Ann, Bo, Cy and Di work them. Ann's question is message 1, and has
+// been delivered to Cy. Returns the drill, Cy and Di.
+pub fn start_with_question() -> (Drill, TestClient, TestClient) {
+  controller = signed_in("admin")
+  drill = Drill { net: open_net(controller), controller, ann: joined("ann"), bo: joined("bo") }
+  (cy, di) = (joined("cy"), joined("di"))
+  for id, operator in [copy drill.ann, copy drill.bo, copy cy, copy di] {
+    check_in_as(operator, drill.net, side_calls.call_signs[id])
+  }
+
+  for id in 1..4 { tick_both_ways(drill, id - 1, id) }
+  asking = NewMessage { origin: 0, destination: 2, urgency: :welfare, text: question }
+  _ = drill.ann.send(Server.messages.log(drill.net, asking))
+  for receiver in [1, 2] { pass(drill, 1, to: receiver) }
+  (drill, cy, di)
+}
+
+pub fn reply(drill: Drill, author: TestClient, to: Int, urgency: Urgency = :welfare) -> Int {
+  author.send(Server.messages.reply(drill.net, to, NewReply { urgency, text: answer }))
+}
+
+pub fn take_back(drill: Drill, number: Int) {
+  drill.controller.send(Server.corrections.take_back(seen(drill, number)))
+}
+
+fn last_line(drill: Drill) -> Text? {
+  drill.ann.send(Server.logbook.list(drill.net)).last().map(line => copy line.text)
+}
+
+test "a reply goes back to the sender, with the next number and a route of its own" {
+  play(() => {
+    (drill, cy, _) = start_with_question()
+    expect reply(drill, cy, to: 1) == 2
+    expect last_line(drill)
+      == "Message 2 was logged as welfare, from K7C for K7A, in reply to message 1."
+    queue = cy.send(Server.board.of(drill.net)).queue
+    expect queue.map(it => it.route.map(stop => copy stop.call_sign)) == [["K7C", "K7B", "K7A"]]
+
+    drill.log(2, 0)
+    expect last_line(drill) == "Message 3 was logged as routine, from K7C for K7A."
+  })
+}
+
+test "only the addressee's operator or a controller can reply, and only in an open net" {
+  play(() => {
+    (drill, cy, di) = start_with_question()
+    for outsider in [copy drill.ann, copy drill.bo, di, joined("ed")] {
+      expect reply(drill, outsider, to: 1) fails e and e.kind is :forbidden
+    }
+
+    expect reply(drill, cy, to: 2) fails e and e.kind is :not_found
+    drill.controller.send(Server.nets.close(Seen.of(Tally { net_id: drill.net, undelivered: 0 })))
+    for author in [cy, copy drill.controller] {
+      expect reply(drill, author, to: 1) fails e and e.message.starts_with("This net has closed.")
+    }
+  })
+}
+
+test "nobody can reply to a message that's waiting, under way or withdrawn" {
+  play(() => {
+    (drill, cy, _) = start_with_question()
+    drill.log(0, 2)
+    for step, whereabouts in ["is now at K7A", "is now at K7A", "has been withdrawn"] {
+      if step == 1 { call_hop(drill, 2, to: 1) }
+      if step == 2 {
+        drill.controller.send(Server.handoffs.cancel(called(drill)))
+        drill.controller.send(Server.corrections.withdraw(seen(drill, 2)))
+      }
+
+      for author in [copy cy, copy drill.controller] {
+        expect reply(drill, author, to: 2) fails e
+          and e.message == "Only a delivered message can be replied to. Message 2 {whereabouts}."
+      }
+    }
+  })
+}
+
+test "logging a reply changes no other message, and no call" {
+  play(() => {
+    (drill, cy, _) = start_with_question()
+    drill.log(2, 3)
+    call_hop(drill, 2, to: 3)
+    (before, call) = (cy.send(Server.messages.list(drill.net)), called(drill).value)
+    expect reply(drill, cy, to: 1) == 3
+    expect cy.send(Server.messages.list(drill.net))[..2] == before and called(drill).value == call
+  })
+}
+
+test "of replies that are logged as the delivery is taken back, only those before it are saved" {
+  play(() => {
+    (drill, cy, _) = start_with_question()
+    replying = Server.messages.reply(drill.net, 1, NewReply { urgency: :welfare, text: answer })
+    taking_back = Server.corrections.take_back(seen(drill, 1))
+    simulate(only: [], () => {
+      statuses = tasks.map_index(3, i => match i {
+        0 => cy.post_call(replying).status()
+        1 => drill.controller.post_call(taking_back).status()
+        else => drill.controller.post_call(replying).status()
+      })
+
+      saved = [statuses[0], statuses[2]].count(status => status == 200)
+      expect statuses[1] == 200 and statuses.count(status => status == 400) == 2 - saved
+      expect cy.send(Server.messages.list(drill.net)).size == 1 + saved
+      expect last_line(drill) == "Message 1 was taken back from K7C to K7B."
+    })
+  })
+}
