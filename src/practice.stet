@@ -105,7 +105,9 @@ spec fn only_adds_to(net_id: Str, tx: Tx, before: State, after: State) -> Bool {
       identical(after.messages.row(key), before.messages.row(key))
         or (key.0 == net_id
           and before.messages.row(key) is none
-          and after.messages.row(key)?.handoffs.size == some(0)
+          and after.messages.row(key) is some(added)
+          and added.handoffs.size == 0
+          and added.reply_to is none
           and any line: InNet {
             line.0 == net_id
               and before.log.row(line) is none

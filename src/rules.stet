@@ -69,6 +69,19 @@ pub fn moves_from_holder(before: State, after: State) -> Bool {
   })
 }
 
+// Nothing is ever readdressed, so a reply stays the way that it's checked here.
+pub fn keeps_replies(before: State, after: State) -> Bool {
+  after.messages.all_changes(before.messages, ((net_id, _), old_message, message) => {
+    now = message else return true
+    if old_message is some(was) { return now.reply_to == was.reply_to }
+
+    number = now.reply_to else return true
+    original = before.messages.get((net_id, number)) else return false
+    original.holder() == original.destination
+      and (now.origin, now.destination) == (original.destination, original.origin)
+  })
+}
+
 // ## Calls
 
 pub fn calls_in_order(before: State, after: State) -> Bool {

@@ -205,6 +205,12 @@ pub State is saved_state.Stored {
     )
     proved require kept_messages
 
+    kept_replies = tx.keeps_rule(
+      "a reply goes back to the sender of a delivered message, and always answers that one",
+      rules.keeps_replies(before, after),
+    )
+    proved require kept_replies
+
     kept_one_holder = tx.keeps_rule(
       "a message moves one hop at a time, from its holder",
       rules.moves_from_holder(before, after),

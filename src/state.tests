@@ -196,6 +196,27 @@ fn after_hops(hops: [(Int, Int)]) -> Message {
   }
 }
 
+test "a reply goes back to the sender of a delivered message, and always answers that one" {
+  delivered = sample_state(first: after_hops([(0, 1), (1, 2)]))
+  reply = Message { ..cots, number: 2, origin: 2, destination: 0, reply_to: 1 }
+  expect broken_in(delivered, "cy", db => db.messages.put(("drill", 2), reply)) == ""
+  expect broken_by("cy", db => db.messages.put(("drill", 2), reply)).contains("a reply goes back")
+
+  astray = each(
+    Message { ..reply, origin: 1 },
+    Message { ..reply, destination: 1 },
+    Message { ..reply, reply_to: 2 },
+  )
+  expect broken_in(delivered, "cora", db => db.messages.put(("drill", 2), astray))
+    .contains("a reply goes back")
+}
+
+test "which message a reply answers never changes" {
+  (was, now): (Int?, Int?) = each((none, some(2)), (some(2), none), (some(2), some(3)))
+  expect broken_by_revising(Message { ..cots, reply_to: was }, Message { ..cots, reply_to: now })
+    .contains("always answers that one")
+}
+
 // Returns the sample with a call of the first message.
 fn calling_state(first: Message = cots, to: Int = 1) -> State {
   var sample = sample_state(first: first)
