@@ -123,6 +123,15 @@ pub fn progress(roster: [Station], net: Net, message: Message, busy: [StationId]
   :routed(stops(roster, route))
 }
 
+pub data MessageSummary { message: ListedMessage, progress: Progress }
+
+pub fn summary(net_id: Str, roster: [Station], net: Net, message: Message) -> MessageSummary {
+  MessageSummary {
+    message: listed(net_id, roster, message),
+    progress: progress(roster, net, message),
+  }
+}
+
 pub fn whereabouts(roster: [Station], message: Message) -> Text {
   holder = roster[message.holder()].call_sign()
   if message.is_withdrawn {

@@ -2,7 +2,7 @@
 // of this file could read a message's text by calling `one`. main.stet has to let its routes do so.
 import server/backend { User }
 import ./access
-import ./listing { ListedMessage, Progress, Stop }
+import ./listing { ListedMessage, MessageSummary, Progress, Stop }
 import ./net { Channel }
 import ./state { State }
 import ./traffic
@@ -12,10 +12,15 @@ pub data Step { sender: Stop, receiver: Stop, at: Moment }
 // A station that begins a shortest route from the holder, and the frequency for a hop to it.
 pub data Relay { stop: Stop, channel: Channel, is_busy: Bool }
 
+// The message that a reply answers. Reading the reply gives no right to this one's text.
+pub data Original { number: Int, text: Text? }
+
 pub data MessageDetail {
   message: ListedMessage,
   progress: Progress,
   text: Text?,  // This is none if the user may not read it.
+  original: Original?,
+  replies: List<MessageSummary>,  // oldest first
   trail: List<Step>,
   relays: List<Relay>,
   channel: Channel?,  // That of its call, or else of the first hop of its route.
@@ -33,6 +38,13 @@ export query one(user: User, db: State, net_id: Text, number: Int) -> MessageDet
     message: listing.listed(net_id, roster, message),
     progress: listing.progress(roster, net, message, busy: busy),
     text: access.message_text(db, user, net_id, number),
+    original: message.reply_to.map(answered => Original {
+      number: answered,
+      text: access.message_text(db, user, net_id, answered),
+    }),
+    replies: messages
+      .filter(other => other.reply_to == some(number))
+      .map(reply => listing.summary(net_id, roster, net, reply)),
     trail: message.handoffs.map(handoff => Step {
       sender: listing.stop(roster, handoff.sender),
       receiver: listing.stop(roster, handoff.receiver),

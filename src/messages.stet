@@ -5,19 +5,14 @@ import server/private_rows { Private }
 import ../share/urgency { Urgency }
 import ./access
 import ./invariants
-import ./listing { ListedMessage, Progress }
+import ./listing { MessageSummary }
 import ./message { Message, MessageText, max_messages }
 import ./state { State, changes_only_message }
 import ./station { StationId }
 
-pub data MessageSummary { message: ListedMessage, progress: Progress }
-
 export query list(db: State, net_id: Text) -> List<MessageSummary> {
   (roster, net) = (access.roster(db, net_id), access.net(db, net_id))
-  access.messages(db, net_id).map(message => MessageSummary {
-    message: listing.listed(net_id, roster, message),
-    progress: listing.progress(roster, net, message),
-  })
+  access.messages(db, net_id).map(message => listing.summary(net_id, roster, net, message))
 }
 
 pub data NewMessage {

@@ -3,6 +3,7 @@ import test_tabs { css }
 import server/scenarios { TestClient, wait }
 import ./account { joined, signed_in }
 import ./hearing { tick }
+import ./listing { ListedMessage }
 import ./main { play }
 import ./message_detail
 import ./nets { open_net }

@@ -6,7 +6,7 @@ import ./board
 import ./logbook
 import ./message { MessageText }
 import ./message_detail
-import ./messages { NewMessage }
+import ./messages { NewMessage, NewReply }
 import ./nets
 import ./roles { Role }
 import ./state { InNet, State }
@@ -105,6 +105,27 @@ pub fn logging_copies_no_text(
   twin = copy db
   _ = outcome(() => messages.log(user, edit db, edit tx, net_id, new))
   _ = outcome(() => messages.log(user, edit twin, edit tx, net_id, NewMessage { ..new, text }))
+  twin.texts = copy db.texts
+  proof_only(identical(db, twin))
+}
+
+// Nor does a reply's.
+pub fn replying_copies_no_text(
+  edit db: State,
+  edit twin: State,
+  edit tx: Tx,
+  user: User,
+  net_id: Text,
+  reply_to: Int,
+  new: NewReply,
+  text: MessageText,
+) -> ProofOnly<Bool> fails nothing {
+  claim result
+
+  twin = copy db
+  reworded = NewReply { ..new, text }
+  _ = outcome(() => messages.reply(user, edit db, edit tx, net_id, reply_to, new))
+  _ = outcome(() => messages.reply(user, edit twin, edit tx, net_id, reply_to, reworded))
   twin.texts = copy db.texts
   proof_only(identical(db, twin))
 }

@@ -1,7 +1,8 @@
 // Replying to a message.
 import calls { Seen }
 import tasks
-import server/scenarios { TestClient, kill, start }
+import test_tabs { BrowserTab, css }
+import server/scenarios { TestClient, kill, start, wait }
 import ../share/urgency { Urgency }
 import ./account { joined, signed_in }
 import ./board
@@ -126,5 +127,79 @@ test "of replies that are logged as the delivery is taken back, only those befor
       expect cy.send(Server.messages.list(drill.net)).size == 1 + saved
       expect last_line(drill) == "Message 1 was taken back from K7C to K7B."
     })
+  })
+}
+
+// ## What the screens show
+
+fn open_message(drill: Drill, reader: TestClient, number: Int) -> BrowserTab {
+  reader.open_tab("/nets/{drill.net}/messages/{number}")
+}
+
+fn replies_on(tab: BrowserTab) -> List<Text> { tab.texts(css(".replies a, .replies .end")) }
+
+const hidden_original =
+  "Only controllers and the stations that it has reached can read that message."
+
+test "a message lists its reply and where that is, and the reply shows the question"
+    with test_tabs {
+  play(() => {
+    (drill, cy, _) = start_with_question()
+    tab = open_message(drill, drill.ann, 1)
+    expect not tab.is_visible("Replies") and tab.count(css(".original")) == 0
+    _ = reply(drill, cy, to: 1)
+    wait(2s)
+    expect replies_on(tab) == ["Message 2", "Waiting at K7C"]
+    call_hop(drill, 2, to: 1)
+    wait(2s)
+    expect replies_on(tab) == ["Message 2", "Under way from K7C to K7B"]
+    _ = drill.controller.send(Server.handoffs.record(called(drill)))
+    pass(drill, 2, to: 0)
+    wait(2s)
+    expect replies_on(tab) == ["Message 2", "Delivered to K7A"]
+
+    tab.click("Message 2")
+    expect tab.texts(css(".original h2, .wording")) == ["In reply to message 1", question, answer]
+    tab.click("message 1")
+    expect tab.address() == "/nets/{drill.net}/messages/1"
+  })
+}
+
+test "a reply outlasts its message's delivery, and a restart" with test_tabs {
+  play(() => {
+    (drill, cy, _) = start_with_question()
+    tick(drill.bo, drill.net, listener: 1, speaker: 2, is_heard: false)
+    expect reply(drill, cy, to: 1) == 2
+    before = drill.message(2)
+    take_back(drill, 1)
+    kill()
+    start([])
+    expect drill.message(2) == before
+
+    desk = open_message(drill, drill.controller, 2)
+    expect desk.texts(css(".whereabouts h2, .original h2, .wording"))
+      == ["No route from K7C", "In reply to message 1", question, answer]
+    desk.click("message 1")
+    expect replies_on(desk) == ["Message 2", "No route from K7C"]
+
+    // A station that loses a message can no longer read it, even on its own reply's screen.
+    expect open_message(drill, cy, 2).texts(css(".original > *, .wording"))
+      == ["In reply to message 1", hidden_original, answer]
+  })
+}
+
+test "a relay that carried only the reply can't read the question" with test_tabs {
+  play(() => {
+    (drill, cy, di) = start_with_question()
+    tick(drill.ann, drill.net, listener: 0, speaker: 3)
+    _ = reply(drill, cy, to: 1)
+    pass(drill, 2, to: 3)
+    tab = open_message(drill, di, 2)
+    expect tab.texts(css(".original > *, .wording"))
+      == ["In reply to message 1", hidden_original, answer]
+    expect not tab.received_text().contains("Edith")
+
+    // And one that carried only the question can't read the reply.
+    expect open_message(drill, drill.bo, 2).texts(css(".wording")) == [question]
   })
 }

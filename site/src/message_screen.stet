@@ -1,6 +1,6 @@
 // One message: what it says, where it has been, and where it goes next.
 import locale
-import ../../src/listing { Stop }
+import ../../src/listing { ListedMessage, MessageSummary, Progress, Stop }
 import ../../src/message_detail { MessageDetail }
 import ../../src/nets
 import ../../src/stations
@@ -31,20 +31,50 @@ view MessageScreen(net_id: Text, number: Int) at "/nets/{net_id}/messages/{numbe
   <div class="halves">
     <div class="column">
       <Whereabouts net_id={net_id} detail={@detail} may_direct={@standing.may_direct}/>
-      <Wording text={@detail.text}/>
+      if @detail.original is some(original) {
+        <section class="card stack original">
+          <h2>
+            "In reply to "
+            <a href="/nets/{net_id}/messages/{original.number}">"message {original.number}"</a>
+          </h2>
+          <Wording
+            text={original.text}
+            if_hidden="Only controllers and the stations that it has reached can read that message."
+          />
+        </section>
+      }
+      <section class="card stack">
+        <h2>"Text"</h2>
+        <Wording
+          text={@detail.text}
+          if_hidden="You can read this once it has reached your station by radio."
+        />
+      </section>
+      if not @detail.replies.is_empty() { <Replies net_id={net_id} replies={@detail.replies}/> }
       <Trail detail={@detail}/>
     </div>
     <NetMap net_id={net_id} roster={@roster} route={@route} under_way={@under_way}/>
   </div>
 }
 
+fn where_now(message: ListedMessage, progress: Progress) -> Text {
+  holder = message.holder.call_sign
+  match progress {
+    :under_way(receiver) => "Under way from {holder} to {receiver.call_sign}"
+    :routed(_) => "Waiting at {holder}"
+    :stranded(_) => "No route from {holder}"
+    :delivered => "Delivered to {holder}"
+    :withdrawn => "Withdrawn at {holder}"
+  }
+}
+
 view Whereabouts(net_id: Str, detail: MessageDetail, may_direct: Bool) {
   live holder = detail.message.holder.call_sign
 
   <section class="card stack whereabouts">
+    <h2 class.success={detail.progress is :delivered}>{where_now(detail.message, detail.progress)}</h2>
     match detail.progress {
-      :under_way(receiver) => {
-        <h2>"Under way from {@holder} to {receiver.call_sign}"</h2>
+      :under_way(_) => {
         if detail.channel is some(channel) { <ChannelLine channel={channel}/> }
         <p>
           "{@holder} holds it until a controller records the handoff, on "
@@ -53,7 +83,6 @@ view Whereabouts(net_id: Str, detail: MessageDetail, may_direct: Bool) {
         </p>
       }
       :routed(route) => {
-        <h2>"Waiting at {@holder}"</h2>
         <p>"{(route.size - 1).with_noun("hop", "hops")} to go: " <RouteLine route={route}/></p>
         if detail.channel is some(channel) { <ChannelLine channel={channel}/> }
         if detail.waits_for is some(busy) {
@@ -68,24 +97,33 @@ view Whereabouts(net_id: Str, detail: MessageDetail, may_direct: Bool) {
           <RelayButtons detail={detail}/>
         }
       }
-      :stranded(reason) => {
-        <h2>"No route from {@holder}"</h2>
-        <p>{reason}</p>
-      }
-      :delivered => <h2 class="success">"Delivered to {@holder}"</h2>
-      :withdrawn => <h2>"Withdrawn at {@holder}"</h2>
+      :stranded(reason) => <p>{reason}</p>
+      :delivered | :withdrawn => {}
     }
   </section>
 }
 
-view Wording(text: Text?) {
+view Wording(text: Text?, if_hidden: Str) {
+  match text {
+    none => <p class="muted">{if_hidden}</p>
+    some(words) if words.is_blank() => <p class="muted">"It was logged without its text."</p>
+    some(words) => <p class="wording">{words}</p>
+  }
+}
+
+view Replies(net_id: Str, replies: [MessageSummary]) {
   <section class="card stack">
-    <h2>"Text"</h2>
-    match text {
-      none => <p class="muted">"You can read this once it has reached your station by radio."</p>
-      some(words) if words.is_blank() => <p class="muted">"It was logged without its text."</p>
-      some(words) => <p class="wording">{words}</p>
-    }
+    <h2>"Replies"</h2>
+    <ol class="replies">
+      for reply in replies key reply.message.number {
+        message = reply.message
+        <li class="row">
+          <a href="/nets/{net_id}/messages/{message.number}">"Message {message.number}"</a>
+          <UrgencyBadge urgency={message.urgency}/>
+          <span class="end">{where_now(message, reply.progress)}</span>
+        </li>
+      }
+    </ol>
   </section>
 }
 

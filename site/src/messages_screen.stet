@@ -3,8 +3,8 @@ import fields
 import locale
 import extra/data_table { DataTable }
 import ../../share/urgency { Urgency }
-import ../../src/listing { Progress }
-import ../../src/messages { MessageSummary }
+import ../../src/listing { MessageSummary, Progress }
+import ../../src/messages
 import ./message_parts { UrgencyBadge }
 import ./net_layout { NetLayout }
 
