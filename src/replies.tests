@@ -203,3 +203,115 @@ test "a relay that carried only the reply can't read the question" with test_tab
     expect open_message(drill, drill.bo, 2).texts(css(".wording")) == [question]
   })
 }
+
+// ## The form
+
+// Opens the form, and types the answer.
+fn begin_reply(drill: Drill, author: TestClient, to: Int) -> BrowserTab {
+  tab = open_message(drill, author, to)
+  tab.click("Reply")
+  tab.type(css("textarea"), answer)
+  tab
+}
+
+test "the form has the addresses swapped and fixed, and logs the reply once" with test_tabs {
+  play(() => {
+    (drill, cy, _) = start_with_question()
+    tab = begin_reply(drill, cy, to: 1)
+    expect tab.texts(css("form .addresses")) == ["From K7C for K7A"]
+      and tab.count(css("select")) == 0
+    expect tab.is_checked(css("[value=welfare]"))
+    tab.set_network(each(:ok, :lost_request(1), :lost_reply(1), :repeat(5s)))
+    tab.click("Log it")
+    wait(45s)
+    expect tab.count(css("form")) == 0 and replies_on(tab) == ["Message 2", "Waiting at K7C"]
+    expect last_line(drill)
+      == "Message 2 was logged as welfare, from K7C for K7A, in reply to message 1."
+    expect cy.send(Server.message_detail.one(drill.net, 2)).text == answer
+  })
+}
+
+test "a message can have several replies, and a reply can be answered in turn" with test_tabs {
+  play(() => {
+    (drill, cy, _) = start_with_question()
+    for (author, urgency) in [(copy drill.controller, "priority"), (cy, "routine")] {
+      form = begin_reply(drill, author, to: 1)
+      form.click(css("[value={urgency}]"))
+      form.click("Log it")
+    }
+
+    for receiver in [1, 0] { pass(drill, 2, to: receiver) }
+    tab = open_message(drill, drill.ann, 2)
+    tab.click("Reply")
+    expect tab.is_checked(css("[value=priority]"))
+    tab.type(css("textarea"), "Her son is on his way.")
+    tab.click("Log it")
+    tab.click("Message 4")
+    expect tab.texts(css(".original h2, .wording"))
+      == ["In reply to message 2", answer, "Her son is on his way."]
+    expect not tab.screen().contains(question)
+
+    logged = [2, 3, 4].map(number => drill.message(number))
+    expect logged.map(it => (it.origin.id, it.destination.id, it.urgency))
+      == [(2, 0, :priority), (2, 0, :routine), (0, 2, :priority)]
+    expect replies_on(open_message(drill, drill.ann, 1))
+      == ["Message 2", "Delivered to K7A", "Message 3", "Waiting at K7C"]
+  })
+}
+
+fn offers_reply(drill: Drill, reader: TestClient, number: Int) -> Bool {
+  open_message(drill, reader, number).is_visible("Reply")
+}
+
+test "Reply is offered only to those who may use it, and only while they may" with test_tabs {
+  play(() => {
+    (drill, cy, di) = start_with_question()
+    (controller, authors) = (drill.controller, [cy, copy drill.controller])
+    expect authors.all(it => offers_reply(drill, it, 1))
+    expect not [copy drill.ann, copy drill.bo, di].any(it => offers_reply(drill, it, 1))
+
+    drill.log(0, 2)
+    expect not authors.any(it => offers_reply(drill, it, 2))
+    call_hop(drill, 2, to: 1)
+    expect not authors.any(it => offers_reply(drill, it, 2))
+    controller.send(Server.handoffs.cancel(called(drill)))
+    controller.send(Server.corrections.withdraw(seen(drill, 2)))
+    expect not authors.any(it => offers_reply(drill, it, 2))
+
+    controller.send(Server.nets.close(Seen.of(Tally { net_id: drill.net, undelivered: 0 })))
+    expect not authors.any(it => offers_reply(drill, it, 1))
+  })
+}
+
+test "a reply that's being typed waits for a delivery that was taken back" with test_tabs {
+  play(() => {
+    (drill, cy, _) = start_with_question()
+    tab = begin_reply(drill, cy, to: 1)
+    take_back(drill, 1)
+    drill.controller.send(Server.corrections.set_urgency(seen(drill, 1), :emergency))
+    wait(each(0s, 5s))
+    tab.click("Log it")
+    expect tab.has_text(css("form"), "Message 1 is now at K7B.")
+    expect tab.value(css("textarea")) == answer
+
+    pass(drill, 1, to: 2)
+    wait(each(0s, 5s))
+    tab.click("Log it")
+    expect tab.is_visible("Logged as message 2.")
+    saved = cy.send(Server.message_detail.one(drill.net, 2))
+    expect saved.text == answer and saved.message.urgency is :welfare
+  })
+}
+
+test "a reply that's being typed survives a stray Escape, and gets into no other form"
+    with test_tabs {
+  play(() => {
+    (drill, cy, _) = start_with_question()
+    tab = begin_reply(drill, cy, to: 1)
+    tab.press("escape")
+    expect tab.value(css("textarea")) == answer
+    tab.reload()
+    tab.click("Log a message")
+    expect tab.value(css("textarea")) == "" and tab.is_checked(css("[value=routine]"))
+  })
+}

@@ -1,7 +1,8 @@
-// The dialog that logs a message.
+// The dialogs that log a message or a reply.
 import widgets/toasts
 import ../../share/urgency { Urgency }
 import ../../src/access { Standing }
+import ../../src/listing { ListedMessage }
 import ../../src/messages
 import ../../src/stations { ListedStation }
 import ./form_dialog { FormDialog }
@@ -42,20 +43,46 @@ pub view LogMessageDialog(net_id: Str, roster: [ListedStation], standing: Standi
           </label>
         </div>
       </div>
-      <UrgencyChoice/>
-      <label>
-        "Text"
-        <textarea name="text" rows="3"></textarea>
-        <small>
-          "Optional. Only controllers and the stations that it has reached can read it."
-        </small>
-      </label>
-      <footer>
-        <button type="button" on.click={on.close()}>"Cancel"</button>
-        <button class="primary">"Log it"</button>
-      </footer>
+      <Contents on.cancel={on.close()}/>
     </form>
   </FormDialog>
+}
+
+pub view ReplyDialog(net_id: Str, original: ListedMessage, on.close) {
+  <FormDialog label="Reply to message {original.number}" form_id="reply" on.close={on.close()}>
+    <h2>"Reply to message {original.number}"</h2>
+    <form
+      id="reply"
+      key={original.number}
+      on.submit={
+        number = await Server.messages.reply(net_id, original.number, form)
+        toasts.show("Logged as message {number}.", kind: :success)
+        await on.close()
+      }
+    >
+      <p class="addresses">
+        "From " <span class="call">{original.destination.call_sign}</span>
+        " for " <span class="call">{original.origin.call_sign}</span>
+      </p>
+      <Contents urgency={original.urgency} on.cancel={on.close()}/>
+    </form>
+  </FormDialog>
+}
+
+// What both forms have below their addresses.
+view Contents(urgency: Urgency = :routine, on.cancel) {
+  <UrgencyChoice first={urgency}/>
+  <label>
+    "Text"
+    <textarea name="text" rows="3"></textarea>
+    <small>
+      "Optional. Only controllers and the stations that it has reached can read it."
+    </small>
+  </label>
+  <footer>
+    <button type="button" on.click={on.cancel()}>"Cancel"</button>
+    <button class="primary">"Log it"</button>
+  </footer>
 }
 
 view StationOptions(choices: [ListedStation]) {
@@ -68,13 +95,15 @@ view StationOptions(choices: [ListedStation]) {
   }
 }
 
-view UrgencyChoice() {
+view UrgencyChoice(first: Urgency) {
+  var preset = first  // so that a later change to the original doesn't change the form
+
   <fieldset name="urgency">
     <legend>"How urgent is it?"</legend>
     <div class="pair">
       for urgency in Urgency.all {
         <label class="choice">
-          <input type="radio" name="urgency" value={urgency.name} checked={urgency is :routine}/>
+          <input type="radio" name="urgency" value={urgency.name} checked={urgency == @preset}/>
           <span><UrgencyBadge urgency={urgency}/><small>{urgency.meaning}</small></span>
         </label>
       }

@@ -1,10 +1,12 @@
 // One message: what it says, where it has been, and where it goes next.
+import icons { Icon }
 import locale
 import ../../src/listing { ListedMessage, MessageSummary, Progress, Stop }
 import ../../src/message_detail { MessageDetail }
 import ../../src/nets
 import ../../src/stations
 import ./message_buttons { CorrectionButtons, RelayButtons }
+import ./message_form { ReplyDialog }
 import ./message_parts { Addresses, ChannelLine, RouteLine, UrgencyBadge }
 import ./net_layout { NetLayout }
 import ./net_map { NetMap }
@@ -19,6 +21,8 @@ view MessageScreen(net_id: Text, number: Int) at "/nets/{net_id}/messages/{numbe
   } else {
     []
   }
+  live may_reply = @detail.progress is :delivered and @standing.may_work.has(@detail.message.destination.id)
+  var is_replying = false
 
   <title>"Message {number}"</title>
   <header class="row">
@@ -27,7 +31,15 @@ view MessageScreen(net_id: Text, number: Int) at "/nets/{net_id}/messages/{numbe
       <p><Addresses message={@detail.message}/></p>
     </hgroup>
     <CorrectionButtons detail={@detail} may_direct={@standing.may_direct}/>
+    if @may_reply {
+      <button class="primary" on.click={@is_replying = true}><Icon name={icons.reply}/>"Reply"</button>
+    }
   </header>
+
+  // This stays open if the delivery is taken back, so that what was typed isn't lost.
+  if @is_replying {
+    <ReplyDialog net_id={net_id} original={@detail.message} on.close={@is_replying = false}/>
+  }
   <div class="halves">
     <div class="column">
       <Whereabouts net_id={net_id} detail={@detail} may_direct={@standing.may_direct}/>
