@@ -7,7 +7,7 @@ import ./handoffs { receivers }
 import ./hearing { ends_of, tick }
 import ./main { play }
 import ./messages { Drill }
-import ./net { SideFrequency }
+import ./net { Channel, SideFrequency }
 import ./nets { set_frequencies }
 import ./people { invited }
 import ./side_calls {
@@ -93,6 +93,43 @@ test "a call's buttons stay put while others begin and end, and her first press 
 
     desk.click(button_on("146.580", "Record handoff"))
     expect receivers(drill, 2) == ["K7D"]
+  })
+}
+
+// Whether the warning is all in the window, clear of the tabs, the prompt and a phone's bottom bar.
+fn shows_warning(tab: BrowserTab, height: Int) -> Bool {
+  warning = tab.bounding_box(css(".alert span"))
+  others = tab.bounding_boxes(css(".shell > header nav, .net > header, .net > nav a, .prompt"))
+  warning.y >= 0.0
+    and warning.y + warning.height <= F64(height)
+    and not others.any(other => other.overlaps(warning))
+}
+
+test "the warning of no route shows without scrolling, and moves no call's buttons" {
+  set_time_limit(5m)
+  play(() => {
+    (count, channel) = each((0, Channel.only), (2, on_550), (4, on_550))
+    sides = [550, 580, 595, 430][..count].map(khz => SideFrequency("146.{khz}"))
+    drill = start_line([(3, 2), (0, 1)], size: 4, sides: sides)
+    drill.controller.send(Server.corrections.withdraw(corrections.seen(drill, 1)))
+    call_on(drill, 2, to: 1, channel)
+    (desk, radio) = (open_desk(drill), drill.ann.open_tab("/nets/{drill.net}"))
+    (width, height) = each((390, 844), (1366, 768))
+    for tab in [desk, radio] { tab.resize(width, height) }
+    buttons = css(".under-way button")
+    boxes = desk.bounding_boxes(buttons)
+    expect boxes.size >= 3 and desk.count(css(".alert")) == 0
+
+    drill.controller.send(Server.stations.set_on_air(drill.net, 3, false))
+    drill.log(2, 3, :emergency)
+    wait(2s)
+    expect desk.texts(css(".alert")) == ["Emergency message 3 has no route. K7D has signed off."]
+    expect shows_warning(desk, height) and shows_warning(radio, height)
+    expect desk.bounding_boxes(buttons) == boxes
+
+    drill.controller.send(Server.stations.set_on_air(drill.net, 3, true))
+    wait(2s)
+    expect desk.count(css(".alert")) == 0 and desk.bounding_boxes(buttons) == boxes
   })
 }
 

@@ -1,6 +1,3 @@
-.alert { margin: 0 }
-.alert a { color: inherit; font-weight: 700 }
-
 .group { padding: 0; overflow: hidden }
 h2 { display: flex; align-items: center; gap: 0.5rem; margin: 0; padding: 0.75rem 1.1rem }
 ol { margin: 0; padding: 0; list-style: none }

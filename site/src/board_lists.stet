@@ -6,21 +6,6 @@ import ../../src/listing { ListedMessage }
 import ./message_parts { RouteLine, UrgencyBadge }
 
 pub view BoardLists(net_id: Str, board: Board, is_open: Bool) {
-  // A long queue would push an urgent message that has no route out of sight.
-  if is_open
-      and board.stranded.first() is some(stranded)
-      and stranded.message.urgency is :emergency | :priority {
-    message = stranded.message
-    <p class="alert danger" role="alert">
-      <span>
-        <a href="/nets/{net_id}/messages/{message.number}">
-          "{message.urgency.label} message {message.number}"
-        </a>
-        " has no route. {stranded.reason}"
-      </span>
-    </p>
-  }
-
   // While the net is open, the next message is in the prompt.
   rest = board.queue.filter(it => not is_open or some(it.message) != board.next?.message)
   has_prompt = board.next is not none or board.under_way is not none

@@ -1,3 +1,5 @@
+.board { position: relative }  /* for the warning beside the tabs */
+
 /* A controller needs the map more than her own station. */
 .directing .own { order: 1 }
 

@@ -9,6 +9,7 @@ import ./holdings { Holdings }
 import ./net_layout { NetLayout }
 import ./net_map { NetMap }
 import ./prompt { Prompt }
+import ./route_warning { RouteWarning }
 import ./station_forms { CheckInForm, OnAirButton }
 import ./station_screen { StationHeading }
 
@@ -21,6 +22,7 @@ view BoardScreen(net_id: Text) at "/nets/{net_id}" in NetLayout {
   live undelivered = holdings.undelivered(@traffic)
 
   <div class="halves board" class.directing={@standing.may_direct}>
+    if @is_open { <RouteWarning net_id={net_id} board={@traffic} keeps_room={@standing.may_direct}/> }
     <div class="column">
       <div class="first">
         <Prompt
