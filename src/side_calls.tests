@@ -281,3 +281,15 @@ test "a side frequency that's in use can be moved in the list, but not removed o
     expect under_way(drill) == [(2, :side("147.420")), (1, on_550)]
   })
 }
+
+test "the main frequency may be changed during its hop" {
+  play(() => {
+    drill = start_line([])
+    drill.log(0, 1, :emergency)
+    call_on(drill, 1, to: 1, on_main)
+    expect set_frequencies(drill.controller, drill.net, "147.000", ["146.550"]).status() == 200
+    expect under_way(drill) == [(1, :main("147.000"))]
+    record(drill, 1)
+    expect receivers(drill, 1) == ["K7B"]
+  })
+}
