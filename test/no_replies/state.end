@@ -1,0 +1,2 @@
+
+4089497769 25140 44 2 5161
