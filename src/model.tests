@@ -11,7 +11,7 @@ import ./listing { Called }
 import ./logbook
 import ./main { play }
 import ./message_detail
-import ./messages { Drill, new_message, start_drill }
+import ./messages { Drill, NewReply, new_message, start_drill }
 import ./net { Channel }
 import ./nets { Tally }
 import ./side_calls { hop_on, hops_shown, start_line, tick_both_ways }
@@ -36,6 +36,7 @@ type Move =
   | tick(listener: SmallId, speaker: SmallId, is_heard: Bool)
   | set_on_air(station: SmallId, is_on_air: Bool)
   | log(origin: SmallId, destination: SmallId, urgency: Urgency)
+  | reply(message: Place, urgency: Urgency)
   | call(message: Place, receiver: SmallId, has_wrong_frequency: Bool)
   | end(how: Ending, which: Place, is_for_earlier_call: Bool)
   | take_back(message: Place)
@@ -50,6 +51,7 @@ fn Move.among(self, count: Int, size: Int) -> Move {
     :tick(listener, speaker, is_heard) => :tick(listener % size, speaker % size, is_heard)
     :set_on_air(station, is_on_air) => :set_on_air(station % size, is_on_air)
     :log(origin, destination, urgency) => :log(origin % size, destination % size, urgency)
+    :reply(at, urgency) => :reply(at % count, urgency)
     :call(at, receiver, is_wrong) => :call(at % count, receiver % size, is_wrong)
     :take_back(at) => :take_back(at % count)
     :set_urgency(at, urgency) => :set_urgency(at % count, urgency)
@@ -67,6 +69,7 @@ data Slip {
   destination: Int,
   urgency: Urgency,
   is_withdrawn: Bool = false,
+  answers: Int? = none,
 }
 
 fn Slip.holder(self) -> Int { @trail[@trail.size - 1] }
@@ -151,6 +154,11 @@ fn works(person: Person, station: Int) -> Bool {
   (person, station) is (:controller, _) | (:ann, 0) | (:bo, 1)
 }
 
+fn Slip.text_for(self, person: Person) -> Text? {
+  if not @trail.any(id => works(person, id)) { return none }
+  if @answers is some(number) { "Re {number}" } else { "Send 20 cots" }
+}
+
 fn Model.accepts(self, person: Person, move: Move) -> Bool {
   directs = person is :controller
   if not @is_open { return directs and move is :set_open(_) }
@@ -158,6 +166,8 @@ fn Model.accepts(self, person: Person, move: Move) -> Bool {
     :tick(listener, speaker, _) => works(person, listener) and listener != speaker
     :set_on_air(station, _) => works(person, station)
     :log(origin, destination, _) => works(person, origin) and origin != destination
+    :reply(at, _) =>
+      works(person, @slips[at].destination) and @slips[at].holder() == @slips[at].destination
     :call(at, receiver, is_wrong) => directs and not is_wrong and @may_call(@slips[at], receiver)
     :end(_, _, is_for_earlier_call) =>
       directs and not @under_way.is_empty() and not is_for_earlier_call
@@ -188,6 +198,16 @@ fn Model.apply(edit self, move: Move) {
     }
     :log(origin, destination, urgency) =>
       @slips.push(Slip { number: @slips.size + 1, trail: [origin], destination, urgency })
+    :reply(at, urgency) => {
+      (origin, destination) = (@slips[at].destination, @slips[at].trail[0])
+      @slips.push(Slip {
+        number: @slips.size + 1,
+        trail: [origin],
+        destination,
+        urgency,
+        answers: at + 1,
+      })
+    }
     :call(at, receiver, _) => {
       side = @side_for(@slips[at], receiver)
       @under_way.push(Pair { at, sender: @slips[at].holder(), receiver, side })
@@ -232,6 +252,8 @@ fn request(drill: Drill, model: Model, shown_calls: [Called], person: Person, mo
       client.send(Server.stations.set_on_air(net_id, station, is_on_air))
     :log(origin, destination, urgency) =>
       _ = client.send(Server.messages.log(net_id, new_message(origin, destination, urgency)))
+    :reply(at, urgency) => _ =
+      client.send(Server.messages.reply(net_id, at + 1, NewReply { urgency, text: "Re {at + 1}" }))
     :call(at, receiver, is_wrong) => {
       due = model.side_for(model.slips[at], receiver)
       wrong: Channel = if due is none { :side("alfa") } else { :main(model.frequency) }
@@ -341,8 +363,13 @@ fn compare_messages(drill: Drill, model: Model) {
     for slip in model.slips {
       shown = client_of(drill, person).send(Server.message_detail.one(drill.net, slip.number))
       expect shown.trail.map(step => step.receiver.id) == slip.trail[1..]
-      expect shown.text
-        == if slip.trail.any(id => works(person, id)) { some("Send 20 cots") } else { none }
+      expect (shown.message.origin.id, shown.message.destination.id, shown.message.urgency)
+        == (slip.trail[0], slip.destination, slip.urgency)
+      expect shown.text == slip.text_for(person)
+      expect shown.original.map(it => (it.number, copy it.text))
+        == slip.answers.map(number => (number, model.slips[number - 1].text_for(person)))
+      expect shown.replies.map(it => (it.message.number, it.message.holder.id))
+        == model.slips.filter(it => it.answers == slip.number).map(it => (it.number, it.holder()))
     }
   }
 
@@ -391,6 +418,7 @@ test "the server accepts and shows just what a plain model does" (turns: Turns) 
   play(() => {
     openers: List<Move> = [
       :log(0, 3, :routine), :log(1, 0, :routine), :log(0, 1, :welfare), :log(3, 1, :priority),
+      :log(1, 0, :priority), :call(4, 0, false), :end(:record, 0, false), :reply(4, :routine),
     ]
     play_exercise(start_drill(), Model {}, openers, turns)
   })
@@ -407,7 +435,8 @@ test "so it does with several hops under way" (turns: Turns) with scenarios {
     model = Model { stations: ring, frequency: "146.520", sides: [:alfa, :bravo], ticks }
     openers: List<Move> = [
       :log(1, 2, :routine), :log(0, 3, :routine), :log(2, 5, :routine), :log(4, 1, :routine),
-      :log(3, 0, :routine), :call(0, 2, false),
+      :log(3, 0, :routine), :log(5, 0, :priority), :call(5, 0, false), :end(:record, 0, false),
+      :reply(5, :routine), :call(0, 2, false),
     ]
     play_exercise(drill, model, openers, turns)
   })
