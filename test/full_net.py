@@ -1,8 +1,9 @@
 #!/usr/bin/env python3
 """Fills nets to their limits in the built server, and checks that it still answers quickly.
 
-In one, the stations form one long chain, which makes the longest routes. In the other, each station
-has an operator with the longest name, who uses all of their lines in the log.
+In two, the stations form one long chain, which makes the longest routes, and in one of those every
+message but the first is a reply to it. In the third, each station has an operator with the longest
+name, who uses all of their lines in the log.
 """
 import http.client
 import json
@@ -17,6 +18,7 @@ from concurrent.futures import ThreadPoolExecutor
 STATIONS, MESSAGES, LINES_EACH = 100, 999, 400
 SLOWEST_SECONDS = 5
 ADMIN = {"email": "admin@example.com", "password": "a-long-password"}
+END_TO_END = {"origin": 0, "destination": STATIONS - 1, "urgency": "routine", "text": "x" * 1000}
 
 
 class Client:
@@ -46,7 +48,7 @@ class Client:
         return json.loads(body)
 
 
-def fill_net(client):
+def open_chain(client):
     net_id = client.call("nets/open", details={"name": "Full", "frequency": ""})
     for station in range(STATIONS):
         details = {"call_sign": f"K{station}", "location": ""}
@@ -54,11 +56,20 @@ def fill_net(client):
     for station in range(1, STATIONS):
         path = {"net_id": net_id, "listener": station, "speaker": station - 1}
         client.call("hearing/set_heard", path=path, is_heard=True)
+    return net_id
 
-    message = {"origin": 0, "destination": STATIONS - 1, "urgency": "routine", "text": "x" * 1000}
+
+def tick_the_way_back(client, net_id):
+    for station in range(1, STATIONS):
+        path = {"net_id": net_id, "listener": station - 1, "speaker": station}
+        client.call("hearing/set_heard", path=path, is_heard=True)
+
+
+def fill_net(client):
+    net_id = open_chain(client)
     for _ in range(MESSAGES):
-        client.call("messages/log", net_id=net_id, new=message)
-    refusal = client.call("messages/log", status=400, net_id=net_id, new=message)
+        client.call("messages/log", net_id=net_id, new=END_TO_END)
+    refusal = client.call("messages/log", status=400, net_id=net_id, new=END_TO_END)
     assert refusal["message"].startswith("This net is full"), refusal
     return net_id
 
@@ -88,9 +99,7 @@ def check_five_hops(client, net_id):
     was = client.call("nets/one", id=net_id)["summary"]["details"]
     sides = [letter * 40 for letter in "ABCD"]
     client.call("nets/update", id=net_id, change={"was": was, "now": {**was, "side_frequencies": sides}})
-    for station in range(1, STATIONS):
-        path = {"net_id": net_id, "listener": station - 1, "speaker": station}
-        client.call("hearing/set_heard", path=path, is_heard=True)
+    tick_the_way_back(client, net_id)
 
     # The messages follow one another down the chain, two stations apart.
     for expected in [1, 2, 2, 3, 3, 4, 4, 5]:
@@ -103,6 +112,28 @@ def check_five_hops(client, net_id):
         assert len(client.call("messages/list", net_id=net_id)) == MESSAGES
         for call in called:
             client.call("handoffs/record", seen=call)
+
+
+def check_replies(client):
+    net_id = open_chain(client)
+    tick_the_way_back(client, net_id)
+    client.call("messages/log", net_id=net_id, new=END_TO_END)
+    position = client.call("message_detail/one", net_id=net_id, number=1)["message"]["position"]
+    for receiver in range(1, STATIONS):
+        client.call("handoffs/call", seen={"from": position, "receiver": receiver})
+        call = client.call("board/of", net_id=net_id)["under_way"]["call"]
+        position = client.call("handoffs/record", seen=call)
+
+    reply = {"net_id": net_id, "reply_to": 1, "new": {"urgency": "routine", "text": "y" * 1000}}
+    for number in range(2, MESSAGES + 1):
+        assert client.call("messages/reply", **reply) == number
+    refusal = client.call("messages/reply", status=400, **reply)
+    assert refusal["message"].startswith("This net is full"), refusal
+
+    listed = client.call("message_detail/one", net_id=net_id, number=1)["replies"]
+    assert [it["message"]["number"] for it in listed] == list(range(2, MESSAGES + 1))
+    last = client.call("message_detail/one", net_id=net_id, number=MESSAGES)
+    assert last["original"] == {"number": 1, "text": END_TO_END["text"]}
 
 
 def invited(admin, email, server_log):
@@ -153,6 +184,7 @@ with tempfile.TemporaryDirectory() as folder:
         full_net = fill_net(client)
         check_net(client, full_net)
         check_five_hops(client, full_net)
+        check_replies(client)
         check_log(client, fill_log(client, f"{folder}/log"))
     finally:
         server.terminate()
