@@ -22,7 +22,9 @@ view BoardScreen(net_id: Text) at "/nets/{net_id}" in NetLayout {
   live undelivered = holdings.undelivered(@traffic)
 
   <div class="halves board" class.directing={@standing.may_direct}>
-    if @is_open { <RouteWarning net_id={net_id} board={@traffic} keeps_room={@standing.may_direct}/> }
+    if @is_open {
+      <RouteWarning net_id={net_id} board={@traffic} keeps_room={@standing.may_direct}/>
+    }
     <div class="column">
       <div class="first">
         <Prompt

@@ -51,6 +51,7 @@ pub view LogMessageDialog(net_id: Str, roster: [ListedStation], standing: Standi
 pub view ReplyDialog(net_id: Str, original: ListedMessage, on.close) {
   <FormDialog label="Reply to message {original.number}" form_id="reply" on.close={on.close()}>
     <h2>"Reply to message {original.number}"</h2>
+    // allow(unchecked-edit): The original's urgency is only a suggestion, and nothing is replaced.
     <form
       id="reply"
       key={original.number}
@@ -75,9 +76,7 @@ view Contents(urgency: Urgency = :routine, on.cancel) {
   <label>
     "Text"
     <textarea name="text" rows="3"></textarea>
-    <small>
-      "Optional. Only controllers and the stations that it has reached can read it."
-    </small>
+    <small>"Optional. Only controllers and the stations that it has reached can read it."</small>
   </label>
   <footer>
     <button type="button" on.click={on.cancel()}>"Cancel"</button>

@@ -21,7 +21,9 @@ view MessageScreen(net_id: Text, number: Int) at "/nets/{net_id}/messages/{numbe
   } else {
     []
   }
-  live may_reply = @detail.progress is :delivered and @standing.may_work.has(@detail.message.destination.id)
+
+  live may_reply =
+    @detail.progress is :delivered and @standing.may_work.has(@detail.message.destination.id)
   var is_replying = false
 
   <title>"Message {number}"</title>
@@ -32,7 +34,9 @@ view MessageScreen(net_id: Text, number: Int) at "/nets/{net_id}/messages/{numbe
     </hgroup>
     <CorrectionButtons detail={@detail} may_direct={@standing.may_direct}/>
     if @may_reply {
-      <button class="primary" on.click={@is_replying = true}><Icon name={icons.reply}/>"Reply"</button>
+      <button class="primary" on.click={@is_replying = true}>
+        <Icon name={icons.reply}/>"Reply"
+      </button>
     }
   </header>
 
@@ -84,7 +88,9 @@ view Whereabouts(net_id: Str, detail: MessageDetail, may_direct: Bool) {
   live holder = detail.message.holder.call_sign
 
   <section class="card stack whereabouts">
-    <h2 class.success={detail.progress is :delivered}>{where_now(detail.message, detail.progress)}</h2>
+    <h2 class.success={detail.progress is :delivered}>
+      {where_now(detail.message, detail.progress)}
+    </h2>
     match detail.progress {
       :under_way(_) => {
         if detail.channel is some(channel) { <ChannelLine channel={channel}/> }

@@ -15,6 +15,8 @@ pub view RouteWarning(net_id: Str, board: Board, keeps_room: Bool) {
       </span>
     </p>
   } else if keeps_room {
-    <p class="route-warning steady all-clear"><span>"Nothing urgent is waiting for a route."</span></p>
+    <p class="route-warning steady all-clear">
+      <span>"Nothing urgent is waiting for a route."</span>
+    </p>
   }
 }
