@@ -54,7 +54,7 @@
 - A message waits for its holder if that's busy, or else for its next station if every equally short relay is busy. In a net with side frequencies, the queue and the message's screen say which, and each hop is shown with its frequency.
 - A hop needs no acknowledgement. The prompt warns when the sender won't hear one.
 - Everyone's board shows each hop under way, and with it the most urgent queued message if that's more urgent. Its message isn't listed as queued or as having no route. A call that's refused for a busy station or the main frequency names the hop that's in its way.
-- The board warns of the most urgent emergency or priority message that has no route. That shows without scrolling, however many side frequencies there are, and moves no call's buttons when it comes or goes.
+- The board warns of the most urgent emergency or priority message that has no route. That shows without scrolling, however many side frequencies there are, and moves no call's buttons when it comes or goes. It's beside the tabs on a wide screen. On a narrow one it's above the prompt, where a controller's board keeps two lines for it.
 - A hop on the main frequency takes the prompt's place. Each side frequency has a place of its own below that, even while it's free.
 - The map marks every hop under way, and the prompted route. An arrow is solid if its stations hear each other, and dashed if not.
 - Side frequencies can be reordered while they're in use. Changing only the case of one counts as renaming it. The log has each change to the list, and a call's line names its side frequency.
