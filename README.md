@@ -12,22 +12,35 @@ Nobody can join by themselves. A controller opens **People**, enters the operato
 Accounts from when anyone could join still work, so look through People and **Disable** any stranger. An admin makes someone a controller on the same screen. Admins can demote or disable each other.
 
 ## What's proved
-`stet prove` shows these for every input. The proofs stop at what the server saves and what its queries return, so they don't cover the page. They take Stet's store and its sign-in on trust, and apart from the search for a route, they're about calls that return.
+`stet prove` shows these for every input. They're about the server, and none covers the page, such as which request a button sends. They take Stet's store and its sign-in on trust. Apart from the search for a route, they don't rule out a request that panics or never ends.
 
-- **Routes.** A route only goes to a station that's on the air and ticked as hearing the one before. No route has fewer hops, and one is found whenever there is one, whichever stations are busy. It begins with a busy relay only if every equally short route does. The search always ends, and never panics.
-- **Numbering.** No mutation leaves a gap in a net's stations or messages, or gives a message a number that isn't its key. A new message gets a higher number than any before it. Given that, the stations and messages that routing and the checks are handed are exactly the net's saved ones. The claims about the board and about calls rest on this.
-- **The board.** It shows each waiting message exactly once, with its true holder, addressee, urgency and call signs. One whose hop is under way is shown as that, with its call, its receiver and its frequency, and with the first in the queue just if that's more urgent. Any other that has a route is in the queue with a shortest route and the frequency for its first hop, and the rest are listed as having none. Both lists go by urgency and then by age. In a net with side frequencies, a message is shown as waiting for a station just if its holder is busy, or else every station that it could go to next is. Of the most urgent in the queue, the prompt is the oldest that isn't waiting for one, and there's none while the main frequency is in use. The count of deliveries is right.
-- **The roster.** It lists a net's saved stations with their true ticks, which the map is drawn from, and names only accounts that exist.
-- **Calling a hop.** No mutation calls a hop unless both stations are on the air, the receiver hears the message's holder and lies on a shortest route, every more urgent message with a route is already under way, and the main frequency is free. An emergency or a one-way hop goes on the main frequency, and any other on the first free side frequency, or else the main one. That's the frequency that the request named. In an open net, a controller's call of a waiting message is never refused if it meets those, both stations are free and her screen is up to date, and the prompted hop can always be called.
-- **Hops at once.** No mutation puts a station, a frequency or a message in two hops under way, alters a call that's under way, or takes a side frequency that's in use off its net's list.
-- **Ending a call.** "Record handoff", "Not heard" and "Cancel call" each succeed just if the call that they name is under way, whatever has been saved since it was made. Each ends it and leaves the other calls alone, so of two at once only one can succeed. A call is named by a new line of the log, so a request for one never ends another. That the page names the call which the controller meant is only tested. While a hop is under way, its net isn't closed, and its message changes only by being handed off.
-- **One holder.** A message's holder follows from its handoffs, and no mutation moves it except one hop on from its holder, to the receiver of the hop that's under way, or one hop back. A call or a correction succeeds only if the message is unchanged since it was seen.
-- **What's saved is what was asked for.** A tick or a "Not heard" changes the one direction that it names. A new message has the origin, addressee and urgency that were given. A handoff or a correction does just what it says to the message that it names. None of those changes any other message or tick, and nor does calling a hop, cancelling a call, or opening, editing, closing or reopening a net. A station checks in hearing nobody, and signing it off or on, editing it or linking it changes no tick and no message. A valid tick is never refused, and nor is a valid new message while the net has room and its author has a line left.
-- **Replies.** No mutation logs a reply unless the message that it answers is delivered, and the reply goes from that one's addressee to its sender. Which message it answers never changes, and an ordinary message never becomes a reply. A reply is saved as an answer to the message that was named, with the urgency that was given, and changes no other message, no tick and no call. In an open net, one from the addressee's operator or a controller is never refused while the original is delivered, the net has room and its author has a line left. Anyone else's is always refused. Showing what a reply answers, and listing a message's replies, are only tested.
-- **Who changes what.** An operator changes only their own station, and can only log a message there, or withdraw one that hasn't left it. Only a controller opens or changes a net, or makes or ends a call. No operator adds more than 400 lines to a net's log, and each message that they log takes one. Counting their lines is only tested.
+- **Routes.** Each station on a route is on the air, and is ticked as hearing the one before. No route has fewer hops, and one is found whenever there is one, whichever stations are busy. In a net with side frequencies, the board's route begins with a busy relay only if every equally short one does. The search always ends, and never panics.
+- **Numbering.** A net's stations and messages are numbered with no gaps, and a new message gets a higher number than any before it. Routes, the board and calls are worked out from all of that net's stations and messages, and no others.
+- **The board.** It shows each waiting message exactly once, with its true holder, addressee, urgency and call signs. The count of deliveries is right.
+  - A hop that's under way is shown with its receiver and its frequency, and with the first message in the queue if that's more urgent.
+  - Any other message that has a route is in the queue, with a shortest route and the frequency for its first hop. The rest are listed as having no route. Both lists go by urgency, and then by age.
+  - In a net with side frequencies, a message is shown as waiting for a station exactly when its holder is busy, or every station that it could go to next is.
+  - The prompt is the oldest of the most urgent queued messages that isn't waiting for a station. There's none while the main frequency is in use.
+- **The roster.** It lists a net's stations with their true ticks, and names only accounts that exist. The map is drawn from it.
+- **Calling a hop.** A hop is called only if both stations are on the air and free, the receiver hears the holder and lies on a shortest route, every more urgent message with a route is already under way, and the main frequency is free.
+  - An emergency or a one-way hop goes on the main frequency. Any other goes on the first free side frequency, or else the main one. The call is refused if it asked for another.
+  - In an open net, a controller's call of a waiting message is never refused if it meets all of that and her screen is up to date. The prompted hop can always be called.
+- **Hops at once.** No station, frequency or message is ever in two hops under way. A call keeps its receiver and its frequency until it ends, and a side frequency stays on the net's list while it's in use. Frequencies go by their names, so "146.55" and "146.550" count as two.
+- **Ending a call.** "Record handoff", "Not heard" and "Cancel call" each succeed exactly when the call that they name is still under way. Each ends that call and no other, even a later one of the same hop, so of two at once only one succeeds. That the page names the call which the controller meant is only tested. While a hop is under way, its net can't be closed, and its message changes only by being handed off.
+- **One holder.** A message always has exactly one holder. It moves only to the receiver of its hop that's under way, or one hop back. Calling it, taking it back, withdrawing it or changing its urgency succeeds only if it hasn't changed since it was seen.
+- **Ticks and messages are saved as asked.** A tick or a "Not heard" sets the one direction that it names. A new message has the origin, addressee and urgency that were given. A handoff, a take-back, a withdrawal or a change of urgency does just that to its message.
+  - None of those changes any other message or tick. Nor does calling a hop, cancelling a call, signing a station off or on, editing or linking one, or opening, editing, closing or reopening a net. A station checks in hearing nobody.
+  - A valid tick is never refused. Nor is a valid new message, while the net has room and its author has a line of the log left.
+- **Replies.** A reply is logged only while the message that it answers is delivered, and goes from that one's addressee to its sender. Which message it answers never changes, and an ordinary message never becomes a reply.
+  - It answers the message that was named, has the urgency that was given, and changes no other message, no tick and no call.
+  - Only the addressee's operator or a controller can reply. In an open net they're never refused while the original is delivered, the net has room and they have a line of the log left.
+  - Showing what a reply answers, and listing a message's replies, are only tested.
+- **Who changes what.** An operator changes only their own station, logs messages only there, and withdraws only one that hasn't left it. Only a controller opens or changes a net, or makes or ends a call. No operator adds more than 400 lines to a net's log, and each message that they log takes one. Counting their lines is only tested.
 - **What's final.** A message is never deleted, readdressed, redated or reworded. A withdrawn one never changes again. A delivered one can't be withdrawn or given another urgency, unless its delivery is first taken back. A closed net's details, stations, messages and log don't change until it's reopened.
-- **The log.** Each message that a mutation changes gets a new line in its net's log, which begins with its number. So does one that's called, or whose call ends. Every line has its true author's account and its true time, and is never changed. The name that's shown for an account is whatever its owner chose.
-- **A message's text.** Rewording one makes no difference to any result or refusal from the queries that are listed in src/privacy.stet, except on a message's screen, such as its own or a reply's. Even there it makes one only for a controller, or the operator of a station that the reworded message has been at. Logging a message or a reply copies its text to no other table, and only that screen's query, which is alone in src/message_detail.stet, can read a saved one. Code elsewhere could still test whether a text equals a guess, so a query that isn't listed isn't covered, and nor is a mutation's result. That the list is whole is only tested. This says nothing about how long a request takes.
+- **The log.** Every change to a message, every call and every end of a call gets a new line, which begins with the message's number. Each line is saved with its author's account and its true time, and is never changed. Showing and downloading the log are only tested. Both give the author's name, which whoever invited them typed, and which needn't be unique.
+- **A message's text.** The board, the lists of nets, stations and messages, the log and its download give away nothing about a text. A message's screen, whether its own or a reply's, gives it away only to a controller, or to whoever now works a station that it has been at. Logging a message or a reply copies its text nowhere else.
+  - This covers the queries that src/privacy.stet lists. That it lists them all is only tested.
+  - Other code can't read a text, but could test whether one equals a guess. So the proof doesn't cover the answer to a request that saves something, or how long any request takes.
 
 ## What's checked as it runs
 The store checks the rules above about saved data again at each change. It also checks these, which aren't proved. That they never stop a valid request is only tested.
@@ -41,7 +54,8 @@ A new release tests the rows that it starts with for the numbering, for the stat
 ## What's only tested
 - Everything on the page, including that a call's buttons stay in place, that the warning of no route shows without scrolling, and what the list of messages and a message's own screen are sent. Those two use the board's proved helpers.
 - The wording of refusals, of reasons for having no route, and of the rest of each line of the log. Also which deliveries the board shows as the latest, its warning that a hop under way won't be acknowledged, and that a two-way relay is preferred.
-- That other valid requests are accepted, that a text is saved as it was typed and reaches those who may read it, and that no request ends in a panic. src/model.tests compares random exercises with a plain model of the rules.
+- That texts, call signs and frequencies are saved as they were entered, and that a station is linked to the account that was chosen.
+- That other valid requests are accepted, that a text reaches those who may read it, and that no request ends in a panic. src/model.tests compares random exercises with a plain model of the rules.
 - That src/privacy.stet names every query about a net, and that src/message_detail.stet has one export. src/privacy.tests fails on any route that's new, until it's in the proof, or is listed there as a mutation or as being about accounts. It takes those lists on trust, and also that each case of the proof calls the query that it names.
 - That a visitor sees nothing, that only staff see email addresses, and all of the accounts, including that nobody joins uninvited.
 - That a net from before there were side frequencies opens with its call on the main one. src/net.tests starts on test/one_call, which that release wrote.
