@@ -18,7 +18,7 @@ import ./stations { called }
 with scenarios, test_tabs
 
 // A second controller's board.
-fn open_desk(drill: Drill) -> BrowserTab {
+pub fn open_desk(drill: Drill) -> BrowserTab {
   invited("cora", :controller).0.open_tab("/nets/{drill.net}")
 }
 
