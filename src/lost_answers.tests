@@ -1,10 +1,14 @@
 // Which call a controller's press ends, when the answer to her earlier press was lost.
-import test_tabs { css }
+import test_server { every_time }
+import test_tabs { BrowserTab, css }
 import server/scenarios { wait }
 import ./handoffs { receivers }
+import ./hearing { tick }
+import ./logbook
 import ./main { play }
+import ./messages { Drill }
 import ./net { Channel, SideFrequencies }
-import ./side_calls { call_on, on_550, record, start_line, under_way }
+import ./side_calls { call_of, call_on, hops_shown, on_550, record, start_line, under_way }
 import ./side_panels { open_desk }
 
 with scenarios, test_tabs
@@ -36,5 +40,144 @@ test "after a lost answer to Call, Record handoff ends only her own call at the 
 
     expect under_way(drill) == [] and receivers(drill, 1) == ["K7B"]
     expect receivers(drill, 2).size == if is_replaced { 1 } else { 0 }
+  })
+}
+
+// ## Any earlier press, whatever became of its answer
+
+pub table Button | label: Str       | logs: Str {
+  record         | "Record handoff" | "was delivered by"
+  not_heard      | "Not heard"      | "wasn't heard by"
+  cancel         | "Cancel call"    | "was cancelled"
+}
+
+// Each of these leaves her with message 1's call in mind.
+type EarlierPress = call | call_from_message | end(Button) | log_a_message
+
+type Answer = late | lost_once | after_outage | never_comes
+
+// What another controller does before the answer has come.
+type Meanwhile = nothing | calls_another_hop | calls_the_same_hop
+
+// Returns her tab, whose press has been saved and is waiting for its answer.
+fn press_unanswered(
+  drill: Drill,
+  channel: Channel,
+  press: EarlierPress,
+  answer: Answer,
+) -> BrowserTab {
+  if press is :end(_) | :log_a_message { call_on(drill, 1, to: 1, channel) }
+  desk = open_desk(drill)
+  if press is :call_from_message { desk.click("Message 1") }
+  if press is :log_a_message {
+    desk.click("Log a message")
+    desk.type("Sender", "K7D")
+    desk.type("Addressee", "K7C")
+  }
+
+  desk.set_network(match answer {
+    :late => :late_reply(5s)
+    :lost_once | :after_outage => :lost_reply(1)
+    :never_comes => :lost_reply(every_time)
+  })
+
+  desk.click(match press {
+    :call => "Call"
+    :call_from_message => css(".relay")
+    :end(button) => button.label
+    :log_a_message => "Log it"
+  })
+
+  if answer is :after_outage { desk.set_network(:offline) }
+  desk
+}
+
+pub fn last_line(drill: Drill) -> Text {
+  drill.ann.send(Server.logbook.list(drill.net)).last()?.text else panic("the log is empty")
+}
+
+test "her first press ends the call that she had in mind, and never another" {
+  set_time_limit(10m)
+  play(() => {
+    (sides, channel) = first_place(each(false, true))
+    button = Button.all[each(0..Button.all.size)]
+    earlier: EarlierPress = each(:call, :call_from_message, :end(button), :log_a_message)
+    answer = Answer.all[each(0..Answer.all.size)]
+    meanwhile = Meanwhile.all[each(0..Meanwhile.all.size)]
+    drill = start_line([(0, 1), (2, 3)], size: 4, sides: sides)
+    desk = press_unanswered(drill, channel, earlier, answer)
+    if meanwhile is not :nothing {
+      if earlier is not :end(_) {
+        drill.controller.send(Server.handoffs.cancel(call_of(drill, 1)))
+      }
+
+      if meanwhile is :calls_the_same_hop and receivers(drill, 1).is_empty() {
+        tick(drill.bo, drill.net, listener: 1, speaker: 0)
+        call_on(drill, 1, to: 1, channel)
+      } else {
+        call_on(drill, 2, to: 3, channel)
+      }
+    }
+
+    wait(2m)
+    desk.set_network(:ok)
+    wait(10s)
+    if desk.count(css("dialog")) > 0 { desk.click("Cancel") }
+
+    // A call that's never answered leaves her on the message's screen, where none can be ended.
+    if earlier is :call_from_message and answer is :never_comes {
+      expect desk.address() == "/nets/{drill.net}/messages/1"
+      return
+    }
+
+    if earlier is :end(_) and meanwhile is :nothing {
+      expect under_way(drill) == []
+      return
+    }
+
+    [hop] = hops_shown(drill) else panic("one call should be under way")
+
+    // With no answer at all, her page can't tell her own call from a later one of the same hop.
+    is_unconfirmed = answer is :never_comes and earlier is :call
+    if meanwhile is not :nothing or is_unconfirmed {
+      desk.click(button.label)
+      wait(2s)
+      expect hops_shown(drill) == [hop] and desk.has_text(css("body"), "has changed since")
+    }
+
+    if answer is :never_comes and earlier is :end(_) {
+      desk.click(button.label)
+      expect hops_shown(drill) == [hop] and desk.has_text(css("body"), "Your earlier try was saved")
+    }
+
+    desk.click(button.label)
+    expect under_way(drill) == []
+    expect last_line(drill).starts_with("Message {hop.message.number} ")
+      and last_line(drill).contains(button.logs)
+  })
+}
+
+test "a double press doesn't get past being stopped" {
+  play(() => {
+    drill = start_line([(0, 1), (2, 3)], size: 4, sides: [])
+    call_on(drill, 1, to: 1, :only)
+    desk = open_desk(drill)
+    record(drill, 1)
+    call_on(drill, 2, to: 3, :only)
+    wait(3s)
+    how = each("mouse", "finger", "keyboard")
+    if how == "mouse" {
+      desk.double_click("Record handoff")
+    } else if how == "finger" {
+      for _ in 0..2 { desk.tap("Record handoff") }
+    } else {
+      desk.focus("Record handoff")
+      for _ in 0..2 { desk.press("enter") }
+    }
+
+    wait(2s)
+    expect under_way(drill) == [(2, :only)]
+    if how == "keyboard" { desk.press("enter") } else { desk.click("Record handoff") }
+    expect receivers(drill, 2) == ["K7D"]
   })
 }
