@@ -178,6 +178,6 @@ fn reply_both_ways(admin: TestClient, user: TestClient, net_id: Str) {
 }
 
 fn call_from(admin: TestClient, from: Position, receiver: Int = 1) -> Seen<Called> {
-  admin.send(Server.handoffs.call(Seen.of(Hop { from, receiver })))
+  _ = admin.send(Server.handoffs.call(Seen.of(Hop { from, receiver })))
   Seen.of(admin.send(Server.board.of(from.net_id)).under_way?.call else panic("it wasn't called"))
 }

@@ -19,13 +19,15 @@ pub data Hop { from: Position, receiver: StationId, channel: Channel = :only }
 
 // This is the only moment at which a hop is judged. Changes are saved one at a time, so if two
 // controllers call hops at once, the second finds the first one's stations and frequency taken.
-export mutation call(_: Staff, edit db: State, edit tx: Tx, seen: Seen<Hop>) {
+// Returns the call, so that her page can tell it from any that has replaced it.
+export mutation call(_: Staff, edit db: State, edit tx: Tx, seen: Seen<Hop>) -> Called {
   spec seen_at = seen.value.from
   claim if succeeds {
     changed_calls(old db, db, seen_at.net_id) is some((earlier, now))
       and now.last() is some(begun)
       and now[..now.size - 1] == earlier
       and (begun.number, begun.receiver) == (seen_at.number, seen.value.receiver)
+      and result == Called { net_id: seen_at.net_id, number: begun.number, line: begun.line }
       and db.nets.row(seen_at.net_id)?.channel(begun.side) == some(seen.value.channel)
       and db.messages.row(seen_at.key()) is some(message)
       and (message.revision, message.holder()) == (seen_at.revision, seen_at.holder)
@@ -84,6 +86,7 @@ export mutation call(_: Staff, edit db: State, edit tx: Tx, seen: Seen<Hop>) {
   event =
     "was called, to go from {roster[from.holder].call_sign()} to {roster[receiver].call_sign()}"
   db.log_event(tx, from.key(), if side is some(name) { "{event} on {name}" } else { event })
+  Called { net_id: from.net_id, number: from.number, line }
 }
 
 spec fn is_in_order(db: State, hop: Hop) -> Bool {

@@ -22,7 +22,7 @@ pub fn hop(drill: Drill, number: Int, to: Int) -> Seen<Hop> {
 }
 
 pub fn call_hop(drill: Drill, number: Int, to: Int) {
-  drill.controller.send(Server.handoffs.call(hop(drill, number, to)))
+  _ = drill.controller.send(Server.handoffs.call(hop(drill, number, to)))
 }
 
 // The call as someone would see it who has just looked at the board.
@@ -157,7 +157,7 @@ test "a call is saved once, with its line, even if the server crashes or its dis
     calling = Server.handoffs.call(hop(drill, 1, to: 1))
     same_request = drill.controller.with_header("idempotency-key", "first-call")
     _ = simulate(() => same_request.post_call(calling))
-    same_request.send(calling)
+    expect same_request.send(calling) == called(drill).value
     expect board_of(drill).under_way?.receiver.call_sign == "K7B"
     expect last_lines(drill, 2) == [
       "Message 1 was logged as routine, from K7A for K7D.",
@@ -179,10 +179,12 @@ test "while a hop is under way its message is left alone, and the net stays open
       Server.corrections.set_urgency(first, :priority),
       Server.corrections.take_back(first),
       Server.nets.close(Seen.of(Tally { net_id: net, undelivered: 2 })),
-      Server.handoffs.call(hop(drill, 1, to: 1)),
-      Server.handoffs.call(hop(drill, 2, to: 1)),
     ] {
       expect controller.send(refused) fails e and e.message == end_it_first
+    }
+
+    for number in [1, 2] {
+      expect call_hop(drill, number, to: 1) fails e and e.message == end_it_first
     }
 
     // Another message can still be corrected, and so can this one once the call has ended.

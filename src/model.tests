@@ -258,7 +258,7 @@ fn request(drill: Drill, model: Model, shown_calls: [Called], person: Person, mo
       due = model.side_for(model.slips[at], receiver)
       wrong: Channel = if due is none { :side("alfa") } else { :main(model.frequency) }
       channel = if is_wrong { wrong } else { model.shown_as(due) }
-      client.send(Server.handoffs.call(hop_on(drill, at + 1, to: receiver, channel)))
+      _ = client.send(Server.handoffs.call(hop_on(drill, at + 1, to: receiver, channel)))
     }
     :end(how, which, is_for_earlier_call) => {
       current = model.under_way.filter_map(pair => {

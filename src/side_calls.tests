@@ -55,7 +55,7 @@ pub fn hop_on(drill: Drill, number: Int, to: Int, channel: Channel) -> Seen<Hop>
 }
 
 pub fn call_on(drill: Drill, number: Int, to: Int, channel: Channel) {
-  drill.controller.send(Server.handoffs.call(hop_on(drill, number, to, channel)))
+  _ = drill.controller.send(Server.handoffs.call(hop_on(drill, number, to, channel)))
 }
 
 fn board_of(drill: Drill) -> Board { drill.ann.send(Server.board.of(drill.net)) }

@@ -7,33 +7,32 @@ import ../../src/corrections
 import ../../src/handoffs { Hop }
 import ../../src/hearing { Path }
 import ../../src/listing { Position, Stop }
-import ../../src/net { Channel }
+import ./aim { aiming }
 
-// A press that goes through shows that she has caught up with the prompt and with that frequency,
-// so their buttons then start over. `presses` counts them for each place on the board, where the
-// main frequency's is 0, and the side frequencies' follow in order.
-pub view HopButtons(board: Board, edit presses: List<Int>) {
+// A press that goes through shows that she has caught up with the prompt, so "Call" then starts
+// over. `presses` counts them.
+pub view HopButtons(board: Board, aims: aiming, edit presses: Int) {
   <div class="buttons" class.compact={not board.sides.is_empty()} tabindex="-1">
     if prompted_hop(board) is some(hop) {
       <CallButton
-        key={@presses.sum()}
+        key={@presses}
         hop={hop}
         is_under_way={board.under_way is not none}
-        on.done={@presses[place_of(board, value)] += 1}
+        on.done={@presses += 1}
       />
     }
-    <Ending key={@presses[0]} under_way={board.under_way} on.done={@presses[0] += 1}/>
+    if board.under_way is some(hop) {
+      <EndButtons hop={hop} place={0} aims={aims} on.done={@presses += 1}/>
+    }
   </div>
 }
 
-pub view SideButtons(under_way: UnderWay?, edit presses: Int) {
+pub view SideButtons(under_way: UnderWay?, place: Int, aims: aiming, edit presses: Int) {
   <div class="buttons compact side" tabindex="-1">
-    <Ending key={@presses} under_way={under_way} on.done={@presses += 1}/>
+    if under_way is some(hop) {
+      <EndButtons hop={hop} place={place} aims={aims} on.done={@presses += 1}/>
+    }
   </div>
-}
-
-fn place_of(board: Board, channel: Channel) -> Int {
-  board.sides.find_where(side => channel == Channel.side(side.name)).map(at => at + 1) else 0
 }
 
 fn prompted_hop(board: Board) -> Hop? {
@@ -47,7 +46,7 @@ fn prompted_hop(board: Board) -> Hop? {
 
 // This keeps its place during a call. Otherwise a press that came just after another controller's
 // would land on "Record handoff".
-view CallButton(hop: Hop, is_under_way: Bool, on.done: Channel) {
+view CallButton(hop: Hop, is_under_way: Bool, on.done) {
   // If someone else changes the prompt, the next press is stopped. It may have been meant for the
   // hop that was there before.
   live decision = calls.deciding_on(hop)
@@ -56,9 +55,8 @@ view CallButton(hop: Hop, is_under_way: Bool, on.done: Channel) {
     class="main"
     disabled={is_under_way}
     on.click={
-      channel = hop.channel
-      await Server.handoffs.call(@decision.seen)
-      await on.done(channel)
+      await aim.call_hop(@decision.seen)
+      await on.done()
     }
   >
     <Icon name={icons.megaphone}/>
@@ -66,28 +64,16 @@ view CallButton(hop: Hop, is_under_way: Bool, on.done: Channel) {
   </button>
 }
 
-// This remembers a call that someone else has ended, even through an idle prompt. If another call
-// then comes, the next press is stopped, since it may have been meant for the first.
-view Ending(under_way: UnderWay?, on.done) {
-  live latest = calls.keep_previous(under_way)
-
-  if @latest.value is some(hop) {
-    <EndButtons hop={hop} has_ended={@latest.is_stale} on.done={on.done()}/>
-  }
-}
-
-view EndButtons(hop: UnderWay, has_ended: Bool, on.done) {
-  live decision = calls.deciding_on(hop.call)
-
-  if has_ended { return }
+view EndButtons(hop: UnderWay, place: Int, aims: aiming, on.done) {
   <div class="row">
     <button
       class="main"
       on.click={
         verb = if hop.receiver == hop.message.destination { "delivered" } else { "passed" }
         done = "Message {hop.message.number} {verb} to {hop.receiver.call_sign}."
-        position = await Server.handoffs.record(@decision.seen)
-        offer_undo(done, position)
+        await aims.end_call(place, hop.call, event, seen => {
+          offer_undo(done, await Server.handoffs.record(seen))
+        })
         await on.done()
       }
     >
@@ -97,7 +83,7 @@ view EndButtons(hop: UnderWay, has_ended: Bool, on.done) {
     <button
       on.click={
         (net_id, sender, receiver) = (hop.call.net_id, hop.message.holder, hop.receiver)
-        await Server.handoffs.not_heard(@decision.seen)
+        await aims.end_call(place, hop.call, event, seen => await Server.handoffs.not_heard(seen))
         offer_to_tick_again(net_id, sender, receiver)
         await on.done()
       }
@@ -107,7 +93,7 @@ view EndButtons(hop: UnderWay, has_ended: Bool, on.done) {
     </button>
     <button
       on.click={
-        await Server.handoffs.cancel(@decision.seen)
+        await aims.end_call(place, hop.call, event, seen => await Server.handoffs.cancel(seen))
         await on.done()
       }
     >

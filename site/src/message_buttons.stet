@@ -9,6 +9,7 @@ import ../../src/corrections
 import ../../src/handoffs { Hop }
 import ../../src/listing { Position }
 import ../../src/message_detail { MessageDetail, Relay }
+import ./aim
 
 // This is how a controller picks another of the equally good relays or messages than the prompt's.
 pub view RelayButtons(detail: MessageDetail) {
@@ -38,7 +39,7 @@ view RelayButton(from: Position, relay: Relay, must_wait: Bool) {
     class="relay"
     class.primary={not must_wait}
     on.click={
-      await Server.handoffs.call(@decision.seen)
+      await aim.call_hop(@decision.seen)
       router.push("/nets/{from.net_id}")
     }
   >

@@ -1,11 +1,11 @@
 // The panels that say which message goes next, and through which station, and what's under way.
 import icons { Icon }
-import ../../share/frequencies { max_side_frequencies }
 import ../../src/access { Standing }
 import ../../src/board { Board, Queued, Side, UnderWay }
 import ../../src/listing { ListedMessage, Stop }
 import ../../src/net { Channel }
 import ../../src/stations { ListedStation }
+import ./aim { aiming }
 import ./hop_buttons { HopButtons, SideButtons }
 import ./message_parts { ChannelLine, RouteLine, UrgencyBadge }
 
@@ -16,7 +16,8 @@ pub view Prompt(
   standing: Standing,
   is_open: Bool,
 ) {
-  var presses: List<Int> = List.filled(1 + max_side_frequencies, 0)
+  var presses = 0
+  live aims = aiming(net_id, board)
   live longest_side = board.sides.max_by(side => side.name.char_count())?.name
 
   <Panel
@@ -36,6 +37,7 @@ pub view Prompt(
       board={board}
       standing={standing}
       is_open={is_open}
+      aims={@aims}
       presses={edit @presses}
     />
   </Panel>
@@ -51,8 +53,7 @@ pub view Prompt(
         >
           <SideFrequency net_id={net_id} side={side} own_station={standing.own_station}/>
           if standing.may_direct {
-            // allow(old-index): The counts belong to the places, and never move.
-            <SideButtons under_way={side.under_way} presses={edit @presses[at + 1]}/>
+            <SideButtons under_way={side.under_way} place={at + 1} aims={@aims} presses={edit @presses}/>
           }
         </Panel>
       }
@@ -87,7 +88,8 @@ view MainFrequency(
   board: Board,
   standing: Standing,
   is_open: Bool,
-  edit presses: List<Int>,
+  aims: aiming,
+  edit presses: Int,
 ) {
   <div class="stack" aria-live="polite">
     if not is_open {
@@ -110,7 +112,7 @@ view MainFrequency(
       <p class="idle">"No waiting message has a route. Ask the stations who else they can hear."</p>
     }
   </div>
-  if standing.may_direct { <HopButtons board={board} presses={edit @presses}/> }
+  if standing.may_direct { <HopButtons board={board} aims={aims} presses={edit @presses}/> }
 
   // This follows the buttons, so that they don't move as the controller reaches for one.
   if board.under_way?.outranked_by is some(other) {

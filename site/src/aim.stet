@@ -1,0 +1,108 @@
+// Which call a controller means to end. Each place on the board has her aim: the main frequency's
+// is 0, and the side frequencies' follow in order.
+//
+// `calls.deciding_on` won't do for this. It takes whatever comes with the answer to a save for her
+// own change, and an answer that was lost can bring another controller's call with it.
+import calls { CallError, Seen }
+import ../../share/frequencies { max_side_frequencies }
+import ../../src/board { Board }
+import ../../src/handoffs { Hop }
+import ../../src/listing { Called }
+import ../../src/net { Channel }
+
+// `unknown` is a call of her own that the server never confirmed.
+type Aim = next_to_come | call(Called) | unknown
+
+data OwnCall { net_id: Text, channel: Channel, aim: Aim }
+
+// This is kept until the board takes it, since she may have called from a message's screen.
+var own_call: OwnCall? = none
+
+// Calls a hop, and makes that very call the one that she means to end.
+pub fn call_hop(seen: Seen<Hop>) {
+  (net_id, channel) = (copy seen.value.from.net_id, copy seen.value.channel)
+  called = await Server.handoffs.call(seen) catch error {
+    if error.kind is :uncertain { @own_call = OwnCall { net_id, channel, aim: :unknown } }
+    fail error
+  }
+
+  @own_call = OwnCall { net_id, channel, aim: :call(called) }
+}
+
+pub helper aiming(net_id: Str, board: Board) {
+  var aims: List<Aim> = List.filled(1 + max_side_frequencies, Aim.next_to_come)
+
+  // This is a var so that it's still up to date after a press has waited for its answer.
+  var shown = calls_by_place(board)
+
+  // An aim outlasts a call that someone else has ended, even through an idle place.
+  task follow_board {
+    restart on calls_by_place(board)
+
+    @shown = calls_by_place(board)
+    for place, latest in @shown {
+      if @aims[place] is :next_to_come and latest is some(call) { @aims[place] = :call(call) }
+    }
+  }
+
+  task take_own_call {
+    restart on @own_call
+
+    own = copy @own_call else return
+    if own.net_id != net_id { return }
+    @aims[place_of(board, own.channel)] = own.aim
+    @own_call = none
+  }
+
+  action just_stopped() {
+    skip if running
+
+    await sleep(500ms)
+  }
+
+  // Gives `send` the call that's in this place, if that's the one that she means. Otherwise she's
+  // stopped once, and a double click, tap or Enter counts as one press.
+  pub fn end_call(
+    place: Int,
+    call: Called,
+    press: PointerEvent,
+    send: fn(Seen<Called>) fails CallError,
+  ) {
+    is_double = just_stopped.running and (press.touch or press.click_count != 1)
+    if @aims[place] != Aim.call(call) or is_double {
+      @aims[place] = :call(call)
+      just_stopped()
+      fail changed_elsewhere()
+    }
+
+    await send(Seen.of(call)) catch refusal {
+      await next_draw()
+
+      // The server has told her that her call is over.
+      if refusal.code == "changed_elsewhere" and @shown.get(place) is some(some(other)) {
+        @aims[place] = :call(other)
+      }
+
+      fail refusal
+    }
+
+    await next_draw()
+
+    // If another call has come with the answer, she never saw this one end.
+    if @shown.get(place) == some(none) { @aims[place] = :next_to_come }
+  }
+}
+
+fn calls_by_place(board: Board) -> List<Called?> {
+  [board.under_way?.call] + board.sides.map(side => side.under_way?.call)
+}
+
+fn place_of(board: Board, channel: Channel) -> Int {
+  board.sides.find_where(side => channel == Channel.side(side.name)).map(at => at + 1) else 0
+}
+
+fn changed_elsewhere() -> CallError {
+  calls.invalid(
+    "That wasn't saved, because this has changed since you opened it. Please check it and try again."
+  ).with_code("changed_elsewhere")
+}
