@@ -1,30 +1,26 @@
 // A call's buttons stay under the controller's finger, whatever others do.
-import test_tabs { BrowserTab, css }
+import calls { Edit }
+import test_tabs { css }
 import server/scenarios { wait }
 import ../share/urgency { Urgency }
 import ./board
+import ./busy_net {
+  expect_to_stay_put, laptop, phone, press_in_place, scroll_to_top_edge, small_phone,
+}
 import ./hearing { tick }
+import ./lost_answers { Button, last_line }
 import ./main { play }
 import ./messages { Drill }
-import ./net { Channel }
-import ./side_calls { call_on, on_550, on_main, start_line }
+import ./net { Channel, SideFrequencies }
+import ./nets
+import ./people { id_of }
+import ./side_calls { call_on, on_550, on_580, on_main, start_line, under_way }
 import ./side_panels { open_desk }
-import ./stations { add_by_voice }
+import ./stations { Link, add_by_voice, called }
 
 with scenarios, test_tabs
 
-pub const phone = (390, 844)
-pub const small_phone = (360, 740)
-pub const laptop = (1366, 768)
-
 const end_buttons = ".under-way .row > button"
-
-// Presses wherever the pointer was left.
-pub fn press_in_place(tab: BrowserTab) {
-  tab.pointer_down()
-  tab.pointer_up()
-  wait(2s)
-}
 
 fn stranded_at(drill: Drill) -> List<Text> {
   drill.ann.send(Server.board.of(drill.net)).stranded.map(it => copy it.message.holder.call_sign)
@@ -67,5 +63,76 @@ test "a press for Not heard isn't a handoff, though the sender has unticked the 
     expect boxes.size == 3 and desk.bounding_boxes(css(end_buttons)) == boxes
     press_in_place(desk)
     expect stranded_at(drill) == ["K7A"]
+  })
+}
+
+// ## Whatever others do
+
+test "nothing that others do moves a call's buttons, or stops her press" {
+  set_time_limit(10m)
+  play(() => {
+    places: List<(SideFrequencies, Channel)> = [
+      ([], :only),
+      (["146.550"], on_main),
+      (["146.550", "146.580"], on_550),
+    ]
+    (place, screen, is_scrolled) = (each(0..places.size), each(0..3), each(false, true))
+    (sides, channel) = places[place]
+    drill = start_line([], size: 6, sides: sides)
+    drill.log(0, 1, if channel == on_main { :emergency } else { :routine })
+    call_on(drill, 1, to: 1, channel)
+    (desk, (width, height)) = (open_desk(drill), [phone, small_phone, laptop][screen])
+    desk.resize(width, height)
+    panel: Text = if channel == on_550 { "[aria-label='On 146.550']" } else { ".lead" }
+    buttons = css("{panel} .row > button")
+    if is_scrolled { scroll_to_top_edge(desk, buttons) }
+
+    expect_to_stay_put(desk, buttons, drill, seed: 3 * place + screen, spared: 1)
+    button = Button.all[(place + screen) % Button.all.size]
+    desk.click(css("{panel} button", text: button.label))
+    expect last_line(drill).starts_with("Message 1 ") and last_line(drill).contains(button.logs)
+  })
+}
+
+type Editing = net_name | main_frequency | side_frequency | call_sign | her_link
+
+fn make_edit(drill: Drill, editing: Editing) {
+  (controller, net) = (drill.controller, drill.net)
+  was = controller.send(Server.nets.one(net)).summary.details
+  var now = copy was
+  match editing {
+    :net_name => now.name = "The county's winter storm drill, on its second day"
+    :main_frequency => now.frequency = "146.520 MHz, the county's north repeater"
+    :side_frequency => now.side_frequencies = ["146.550", "146.580", "146.595"]
+    :call_sign => _ =
+      controller.send(Server.stations.update(net, 1, Edit.of(called("K7B"), called("HOSPITAL-N1"))))
+    :her_link => {
+      linking = Edit.of(Link { operator_id: none }, Link { operator_id: id_of(controller, "cora") })
+      _ = controller.send(Server.stations.link(net, 3, linking))
+    }
+  }
+
+  _ = controller.send(Server.nets.update(net, Edit.of(was, now)))
+}
+
+test "after the net or a station is edited, her next press to end a call is stopped once" {
+  set_time_limit(3m)
+  play(() => {
+    drill = start_line([(0, 1), (2, 3)], size: 4)
+    call_on(drill, 1, to: 1, on_550)
+    call_on(drill, 2, to: 3, on_580)
+    (desk, button) = (open_desk(drill), Button.all[each(0..Button.all.size)])
+    make_edit(drill, Editing.all[each(0..Editing.all.size)])
+    wait(2s)
+    desk.click(css("[aria-label='On 146.550'] button", text: button.label))
+    expect under_way(drill).size == 2 and desk.has_text(css("body"), "has changed since")
+
+    for side in ["146.550", "146.580"] {
+      wait(2s)
+      desk.click(css("[aria-label='On {side}'] button", text: button.label))
+      expect last_line(drill).contains(button.logs)
+    }
+
+    expect under_way(drill) == []
   })
 }
