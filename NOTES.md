@@ -28,7 +28,8 @@
 - No station and no frequency is ever in two hops under way, even when two controllers call at once.
 - Any controller can always end any call, in any order, whatever has been logged, ticked, unticked or signed off since. "Record handoff" moves the message to the called receiver, "Not heard" unticks that one direction, and "Cancel call" does neither. Each leaves the other calls alone.
 - No message moves forward any other way, and only a hop that's under way can be marked as not heard.
-- A press that was meant for one call never ends another, even of the same hop, and even if the answer to her last press was lost. When a call starts or ends, no other call's buttons move.
+- A press that was meant for one call never ends another, even of the same hop, and even if the answer to her last press was lost. Nor does it end that call in another way.
+- A call's buttons stay put while others check in, sign off, tick, log, call or end calls, with or without side frequencies.
 - While its hop is under way, a message can't be withdrawn, taken back or given another urgency, and the net can't be closed.
 
 ### Holders
@@ -69,6 +70,7 @@
 - Taking back a handoff returns the message to the station before, even from its addressee, and even if that station has signed off. The station that loses it can no longer read its text.
 - If someone else changes the prompt from one hop or frequency to another, a controller's next press of "Call" is stopped once, since it may have been meant for the earlier hop. The first press of "Call" after an idle prompt isn't. A call is refused if its message has changed by the time that it arrives.
 - If a place on a controller's board showed a call that someone else ended or moved, and now shows another, her next press to end it is stopped once, even if the place was idle in between. A press for a call that has stayed in its place isn't stopped because others began or ended.
+- Editing the net or a station may move the buttons of the calls that are under way. So her next press to end one of those is stopped once, whoever made the edit and whether or not they moved. A change of which station is hers counts as an edit, and someone else's check-in doesn't.
 - A call that she has made, on the board or on a message's screen, counts as shown in its place even if it was over before its answer came. If her page never learns whether it was saved, her first press to end a call there is stopped once.
 - Calling a hop from a message's screen leads to the board, where a call is ended.
 - Escape or a click outside a dialog asks before it discards what was entered there. Cancel doesn't ask.

@@ -255,23 +255,26 @@ fn start_five(is_long: Bool) -> Drill {
   drill
 }
 
-// Whether every panel has room for all that it says.
-fn shows_everything(tab: BrowserTab) -> Bool {
-  panels = tab.bounding_boxes(css(".prompt .stack"))
-  last_lines = tab.bounding_boxes(css(".prompt .stack > :last-child"))
-  for at, line in last_lines {
-    if line.y + line.height > panels[at].y + panels[at].height + 0.5 { return false }
-  }
-
-  last_lines.size == 5 and not tab.overflows_horizontally(css("html"))
+fn has_room(tab: BrowserTab, container: Str) -> Bool {
+  outer = tab.bounding_box(css(container))
+  tab.bounding_boxes(css("{container} > *"))
+    .all(line => line.y + line.height <= outer.y + outer.height + 0.5)
 }
 
-test "five hops fit a phone, even with the longest names" {
+// Whether every panel has room for all that it says.
+fn shows_everything(tab: BrowserTab) -> Bool {
+  panels: List<Text> = [Text(".lead")] + [1, 2, 3, 4].map(at => ".prompt.side:nth-child({at})")
+  panels.all(panel => has_room(tab, "{panel} .stack") and has_room(tab, "{panel} .body"))
+    and not tab.overflows_horizontally(css("html"))
+}
+
+test "five hops fit a phone or a laptop, even with the longest names" {
   set_time_limit(3m)
   play(() => {
     drill = start_five(each(false, true))
     tabs = [open_desk(drill), drill.ann.open_tab("/nets/{drill.net}")]
-    for tab in tabs { tab.resize(360, 700) }
+    width = each(360, 1366)
+    for tab in tabs { tab.resize(width, 700) }
     tabs[0].click("Message 1")
     expect not tabs[0].overflows_horizontally(css("html"))
     tabs[0].back()

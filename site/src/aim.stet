@@ -8,7 +8,8 @@ import ../../share/frequencies { max_side_frequencies }
 import ../../src/board { Board }
 import ../../src/handoffs { Hop }
 import ../../src/listing { Called }
-import ../../src/net { Channel }
+import ../../src/net { Channel, NetDetails }
+import ../../src/station { StationDetails }
 
 // `unknown` is a call of her own that the server never confirmed.
 type Aim = next_to_come | call(Called) | unknown
@@ -29,17 +30,34 @@ pub fn call_hop(seen: Seen<Hop>) {
   @own_call = OwnCall { net_id, channel, aim: :call(called) }
 }
 
-pub helper aiming(net_id: Str, board: Board) {
+// All that can move a call's buttons.
+pub data Setup { net: NetDetails, stations: List<StationDetails>, own_station: Int? }
+
+// A station that checks in goes at the end of the list, and isn't an edit.
+fn Setup.is_edited_from(self, earlier: Setup) -> Bool {
+  @net != earlier.net
+    or @own_station != earlier.own_station
+    or earlier.stations != @stations[..min(@stations.size, earlier.stations.size)]
+}
+
+pub helper aiming(net_id: Str, board: Board, setup: Setup) {
   var aims: List<Aim> = List.filled(1 + max_side_frequencies, Aim.next_to_come)
 
   // This is a var so that it's still up to date after a press has waited for its answer.
   var shown = calls_by_place(board)
 
-  // An aim outlasts a call that someone else has ended, even through an idle place.
-  task follow_board {
-    restart on calls_by_place(board)
+  // The calls whose buttons an edit may have moved since she was last stopped.
+  var moved: List<Called?> = []
+  var last_setup = setup
 
+  task follow_board {
+    restart on calls_by_place(board), setup
+
+    if setup.is_edited_from(@last_setup) { @moved = @shown }
+    @last_setup = setup
     @shown = calls_by_place(board)
+
+    // An aim outlasts a call that someone else has ended, even through an idle place.
     for place, latest in @shown {
       if @aims[place] is :next_to_come and latest is some(call) { @aims[place] = :call(call) }
     }
@@ -60,8 +78,8 @@ pub helper aiming(net_id: Str, board: Board) {
     await sleep(500ms)
   }
 
-  // Gives `send` the call that's in this place, if that's the one that she means. Otherwise she's
-  // stopped once, and a double click, tap or Enter counts as one press.
+  // Gives `send` the call that's in this place, if she means that one and its buttons haven't
+  // moved. Otherwise she's stopped once, and a double click, tap or Enter counts as one press.
   pub fn end_call(
     place: Int,
     call: Called,
@@ -69,8 +87,9 @@ pub helper aiming(net_id: Str, board: Board) {
     send: fn(Seen<Called>) fails CallError,
   ) {
     is_double = just_stopped.running and (press.touch or press.click_count != 1)
-    if @aims[place] != Aim.call(call) or is_double {
+    if @aims[place] != Aim.call(call) or @moved.has(call) or is_double {
       @aims[place] = :call(call)
+      @moved = []
       just_stopped()
       fail changed_elsewhere()
     }

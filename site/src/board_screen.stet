@@ -3,6 +3,7 @@ import ../../src/access { Standing }
 import ../../src/board { Board }
 import ../../src/nets
 import ../../src/stations { ListedStation }
+import ./aim { Setup }
 import ./board_lists { BoardLists }
 import ./hearing_ticks { HearingTicks }
 import ./holdings { Holdings }
@@ -20,17 +21,22 @@ view BoardScreen(net_id: Text) at "/nets/{net_id}" in NetLayout {
   live heading = await Server.nets.one(net_id)
   live is_open = @heading.summary.is_open
   live undelivered = holdings.undelivered(@traffic)
+  live setup = Setup {
+    net: @heading.summary.details,
+    stations: @roster.map(station => copy station.details),
+    own_station: @standing.own_station,
+  }
 
   <div class="halves board" class.directing={@standing.may_direct}>
     if @is_open {
       <RouteWarning net_id={net_id} board={@traffic} keeps_room={@standing.may_direct}/>
     }
     <div class="column">
-      <div class="first">
+      <div class="first" class.holds-still={@standing.may_direct}>
         <Prompt
           net_id={net_id}
           board={@traffic}
-          roster={@roster}
+          setup={@setup}
           standing={@standing}
           is_open={@is_open}
         />

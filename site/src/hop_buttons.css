@@ -14,3 +14,7 @@ button:enabled:hover { filter: brightness(1.08) }
 .side { grid-template-columns: 1fr }
 .side .row { flex-wrap: nowrap }
 .side .row .main { flex: 1.5 }
+
+@container (min-width: 30rem) {
+  .compact .row .main { flex: 1.5 }
+}

@@ -33,19 +33,21 @@ p { margin: 0 }
 .side-panels:not(.directing) .side:has(.yours) { order: -1 }
 
 /* A steady panel is as tall as its unseen .room. --notes allows for its header, notices and buttons. */
-.steady > * { grid-area: 1 / 1; overflow-anchor: none }
+.steady > * { grid-area: 1 / 1 }
 .steady.lead { --hop-size: clamp(1.5rem, 8cqi, 2.4rem); --words-size: 1rem; --notes: 15rem; padding: 0.75rem; line-height: 1.35 }
 .steady.lead .stack { --gap: 0.35rem }
 .room { padding-bottom: var(--notes); visibility: hidden }
-.room::before { content: attr(data-hop); display: block; font: 700 var(--hop-size) / 1.2 var(--font-call) }
+.room::before { content: ""; display: block; height: calc(var(--hop-size) * 1.2) }
 .room::after { content: attr(data-words); display: block; font-size: var(--words-size) }
+.steady .hop { font-size: min(var(--hop-size), 100cqi / (0.62 * var(--letters) + 1.8)) }  /* so that it takes one line */
 .steady .body { contain: size; gap: 0.4rem }
 .steady .stack { flex: 1; order: -2; align-content: start; overflow-y: auto }
 .steady .remaining { order: 1 }  /* so that a long route can't push a warning out of sight */
 .steady.under-way .remaining { display: none }
-.steady .body > .outranked { order: -1 }
+.steady .body > .caution, .steady .body > .outranked { order: -1 }
 .steady.lead .yours, .steady.lead .outranked { padding: 0.15rem 0.5rem; font-size: 0.85rem }
 
-/* If the page ended within a screen of these, it would scroll them whenever a list got shorter. */
-.directing { position: relative }
-.directing::after { content: ""; position: absolute; top: 100%; width: 1px; height: 100vh; pointer-events: none }
+/* A wide one has its buttons in one row, which leaves a laptop room for the side frequencies'. */
+@container (min-width: 30rem) {
+  .lead .room { --notes: 11.75rem }
+}

@@ -4,26 +4,25 @@ import ../../src/access { Standing }
 import ../../src/board { Board, Queued, Side, UnderWay }
 import ../../src/listing { ListedMessage, Stop }
 import ../../src/net { Channel }
-import ../../src/stations { ListedStation }
-import ./aim { aiming }
+import ./aim { Setup, aiming }
 import ./hop_buttons { HopButtons, SideButtons }
 import ./message_parts { ChannelLine, RouteLine, UrgencyBadge }
 
 pub view Prompt(
   net_id: Str,
   board: Board,
-  roster: [ListedStation],
+  setup: Setup,
   standing: Standing,
   is_open: Bool,
 ) {
   var presses = 0
-  live aims = aiming(net_id, board)
+  live aims = aiming(net_id, board, setup)
   live longest_side = board.sides.max_by(side => side.name.char_count())?.name
 
   <Panel
     room={
       if standing.may_direct and @longest_side is some(name) {
-        room_for(roster, name)
+        room_for(name)
       } else {
         none
       }
@@ -46,7 +45,7 @@ pub view Prompt(
       // These go by their places, so a press is stopped if reordering puts another call in one.
       for at, side in board.sides key at {
         <Panel
-          room={if standing.may_direct { room_for(roster, side.name) } else { none }}
+          room={if standing.may_direct { room_for(side.name) } else { none }}
           class="side"
           class.under-way={side.under_way is not none}
           aria-label="On {side.name}"
@@ -61,24 +60,18 @@ pub view Prompt(
   }
 }
 
-// The longest heading and words that a panel may have to show.
-data Room { hop: Text, words: Text }
-
-fn room_for(roster: [ListedStation], side: Str) -> Room? {
-  longest = (try roster.max_by(station => station.details.call_sign.size)).details.call_sign
-  Room {
-    hop: "{longest} → {longest}",
-    words: words(longest, "priority number 999", longest, longest, :side(side)),
-  }
+// The longest words that a panel may have to show. These don't go by who has checked in, since
+// anyone may check in during a call.
+fn room_for(side: Str) -> Text {
+  longest = "VE3/WW7WWW/P"
+  words(longest, "priority number 999", longest, longest, :side(side))
 }
 
 // Given `room`, a panel is sized by that and not by what's in it. So no button in it or below it
-// moves when a call starts or ends.
-view Panel(room: Room?, children: view(), ...section) {
+// moves, whatever it comes to show.
+view Panel(room: Text?, children: view(), ...section) {
   <section class="prompt dark" class.steady={room is not none} ...>
-    if room is some(longest) {
-      <div class="room" data-hop={longest.hop} data-words={longest.words}></div>
-    }
+    if room is some(longest) { <div class="room" data-words={longest}></div> }
     <div class="body">children()</div>
   </section>
 }
@@ -114,7 +107,11 @@ view MainFrequency(
   </div>
   if standing.may_direct { <HopButtons board={board} aims={aims} presses={edit @presses}/> }
 
-  // This follows the buttons, so that they don't move as the controller reaches for one.
+  // Whatever can come or go during a call follows its buttons, so that they don't move as the
+  // controller reaches for one.
+  if board.under_way is some(hop) and hop.is_one_way {
+    <OneWayCaution sender={hop.message.holder} receiver={hop.receiver} role="alert"/>
+  }
   if board.under_way?.outranked_by is some(other) {
     <Outranked net_id={net_id} other={other} role="alert">
       ", and is waiting at {other.holder.call_sign}."
@@ -206,9 +203,6 @@ view CalledHop(net_id: Str, hop: UnderWay, own_station: Int?) {
       "It will be routed afresh from {receiver.call_sign}."
     }
   </p>
-  if hop.is_one_way {
-    <OneWayCaution sender={message.holder} receiver={receiver}/>
-  }
   if own_station == some(message.holder.id) {
     <p class="yours">"You've been called to send this one."</p>
   } else if own_station == some(receiver.id) {
@@ -227,7 +221,7 @@ view Script(net_id: Str, title: Str, message: ListedMessage, receiver: Stop, cha
     <a class="end" href="/nets/{net_id}/messages/{message.number}">"Message {message.number}"</a>
     <UrgencyBadge urgency={message.urgency}/>
   </header>
-  <p class="hop">
+  <p class="hop" style.--letters={sender.call_sign.size + receiver.call_sign.size}>
     <span class="call">{sender.call_sign}</span>
     <Icon name={icons.move_right}/>
     <span class="sr-only">" to "</span>
@@ -243,8 +237,8 @@ fn words(sender: Str, what: Str, receiver: Str, relay_to: Str?, channel: Channel
   "“{sender} and {receiver}, go to {name}. {passing} Then both return.”"
 }
 
-view OneWayCaution(sender: Stop, receiver: Stop) {
-  <p class="caution">
+view OneWayCaution(sender: Stop, receiver: Stop, ...p) {
+  <p class="caution" ...>
     <Icon name={icons.ear_off}/>
     "{sender.call_sign} can't hear {receiver.call_sign}, so won't hear the acknowledgement."
   </p>
