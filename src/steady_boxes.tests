@@ -1,11 +1,17 @@
 // An operator's boxes stay under her finger, whatever the net's traffic.
+import calls { Edit }
 import test_tabs { BrowserTab, css }
 import server/scenarios { wait }
-import ./busy_net { phone, press_in_place }
+import ./busy_net {
+  expect_to_stay_put, laptop, phone, press_in_place, scroll_to_top_edge, small_phone,
+}
+import ./board
 import ./main { play }
 import ./messages { Drill }
-import ./side_calls { call_on, on_550, on_580, start_line }
-import ./stations
+import ./net { SideFrequencies, SideFrequency }
+import ./people { invited }
+import ./side_calls { call_on, on_550, on_580, on_main, start_line }
+import ./stations { Link, called }
 
 with scenarios, test_tabs
 
@@ -72,5 +78,95 @@ test "so it does on a board that she has scrolled, whose top shows the hop that'
     wait(2s)
     expect radio.texts(css(".own-hop")) == ["Send message 2 to K7B now, on 146.580."]
     expect is_in_sight(radio, css(".own-hop"))
+  })
+}
+
+// ## Whatever others do
+
+// Each place that has K7A's boxes.
+type Seat = operators_board | controllers_board | stations_screen
+
+fn take_seat(drill: Drill, seat: Seat) -> BrowserTab {
+  match seat {
+    :operators_board => drill.ann.open_tab("/nets/{drill.net}")
+    :stations_screen => drill.ann.open_tab("/nets/{drill.net}/stations/0")
+    :controllers_board => {
+      (cora, id) = invited("cora", :controller)
+      was = copy cora.send(Server.stations.roster(drill.net))[0].link
+      _ = cora.send(Server.stations.link(drill.net, 0, Edit.of(was, Link { operator_id: id })))
+      cora.open_tab("/nets/{drill.net}")
+    }
+  }
+}
+
+fn rename(drill: Drill, id: Int, was: Str, now: Str) {
+  _ = drill.controller.send(
+    Server.stations.update(drill.net, id, Edit.of(called(was), called(now)))
+  )
+}
+
+test "nothing that others do moves an operator's boxes" {
+  set_time_limit(15m)
+  play(() => {
+    (seat, screen, is_scrolled) = (each(0..Seat.all.size), each(0..3), each(false, true))
+    sides: SideFrequencies = if each(false, true) { ["146.550", "146.580"] } else { [] }
+    drill = start_line([(0, 3), (4, 5), (5, 0), (2, 0)], size: 6, sides: sides)
+
+    // A long call sign is the likeliest to make her station's heading wrap.
+    if is_scrolled { rename(drill, 0, "K7A", "VE3/K7ABC/P") }
+    (tab, (width, height)) =
+      (take_seat(drill, Seat.all[seat]), [phone, small_phone, laptop][screen])
+    tab.resize(width, height)
+    if is_scrolled { scroll_to_top_edge(tab, css(boxes_of)) }
+    expect_to_stay_put(tab, css(boxes_of), drill, seed: 3 * seat + screen)
+  })
+}
+
+// Whether all that it says can be read without scrolling the page, or the notice itself.
+fn can_read(tab: BrowserTab, notice: Str) -> Bool {
+  (frame, words) = (tab.bounding_box(css(notice)), tab.bounding_box(css("{notice} > span")))
+  is_in_sight(tab, css(notice)) and words.height <= frame.height
+}
+
+test "a phone shows her own hop and the warning of no route, without scrolling" {
+  set_time_limit(5m)
+  play(() => {
+    (count, role) = (each(0, 4), each("Send", "Copy"))
+    long =
+      [550, 580, 595, 430].map(khz => SideFrequency("146.{khz} MHz, the county's north repeater"))
+    drill =
+      start_line([if role == "Send" { (0, 1) } else { (1, 0) }], size: 10, sides: long[..count])
+    rename(drill, 1, "K7B", "HOSPITAL-N1")
+    tab = take_seat(drill, each(Seat.operators_board, Seat.controllers_board))
+    tab.resize(small_phone.0, small_phone.1)
+    drill.controller.send(Server.stations.set_on_air(drill.net, 5, false))
+    drill.log(1, 9, :emergency)
+    wait(2s)
+    hop: Text = if role == "Send" { "Send message 1 to" } else { "Copy message 1 from" }
+    expect tab.texts(css(".own-hop")) == ["{hop} HOSPITAL-N1 when the controller calls you."]
+    expect can_read(tab, ".own-hop") and can_read(tab, ".alert")
+
+    next = drill.bo.send(Server.board.of(drill.net)).next else panic("nothing is prompted")
+    call_on(drill, 1, to: next.route[1].id, next.channel)
+    wait(2s)
+    on: Text = if count == 0 { "" } else { ", on {long[0]}" }
+    expect tab.texts(css(".own-hop")) == ["{hop} HOSPITAL-N1 now{on}."]
+    expect can_read(tab, ".own-hop") and can_read(tab, ".alert")
+  })
+}
+
+test "her own hop is shown only while it's hers, and names the main frequency if there are others" {
+  play(() => {
+    drill = start_line([(2, 3)], size: 4)
+    radio = open_radio(drill, phone)
+    expect radio.texts(css(".own-hop")) == ["No hop is yours to send or copy."]
+    drill.log(1, 0, :emergency)
+    call_on(drill, 2, to: 0, on_main)
+    wait(2s)
+    expect radio.texts(css(".own-hop")) == ["Copy message 2 from K7B now, on the main frequency."]
+    side_calls.record(drill, 2)
+    call_on(drill, 1, to: 3, on_550)
+    wait(2s)
+    expect radio.texts(css(".own-hop")) == ["No hop is yours to send or copy."]
   })
 }
