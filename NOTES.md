@@ -32,6 +32,10 @@
 - A call's buttons stay put while others check in, sign off, tick, log, call or end calls, with or without side frequencies.
 - While its hop is under way, a message can't be withdrawn, taken back or given another urgency, and the net can't be closed.
 
+### Ticks
+- The net's traffic never moves a station's boxes, on the board or on the station's screen, scrolled or not. That covers check-ins, sign-offs, ticks, messages and calls, including her own station's. Editing the net or a station may move them.
+- On a phone, whoever works a station sees without scrolling the warning of no route, and that a hop is hers to send or copy.
+
 ### Holders
 - Every undelivered message has exactly one holder. If two controllers record a handoff of it at once, one is saved, and the other controller is told where the message is now.
 - A message is never deleted, and its number, origin, destination, time of logging and text never change.
@@ -55,7 +59,8 @@
 - A message waits for its holder if that's busy, or else for its next station if every equally short relay is busy. In a net with side frequencies, the queue and the message's screen say which, and each hop is shown with its frequency.
 - A hop needs no acknowledgement. The prompt warns when the sender won't hear one.
 - Everyone's board shows each hop under way, and with it the most urgent queued message if that's more urgent. Its message isn't listed as queued or as having no route. A call that's refused for a busy station or the main frequency names the hop that's in its way.
-- The board warns of the most urgent emergency or priority message that has no route. That shows without scrolling, however many side frequencies there are, and moves no call's buttons when it comes or goes. It's beside the tabs on a wide screen. On a narrow one it's above the prompt, where a controller's board keeps two lines for it.
+- The board warns of the most urgent emergency or priority message that has no route. That shows without scrolling, however many side frequencies there are, and moves no call's buttons when it comes or goes. It's beside the tabs on a wide screen. On a narrow one it's at the top, where the board keeps two lines for it for a controller, and three for anyone who has a station.
+- On a narrow screen, a notice below that says which hop is the station's own, and once it's called, on which frequency. An operator's station comes next, and then the prompt. A controller's comes after the prompt, and on any screen before the map. The messages that a station holds are listed below its boxes.
 - A hop on the main frequency takes the prompt's place. Each side frequency has a place of its own below that, even while it's free.
 - The map marks every hop under way, and the prompted route. An arrow is solid if its stations hear each other, and dashed if not.
 - Side frequencies can be reordered while they're in use. Changing only the case of one counts as renaming it. The log has each change to the list, and a call's line names its side frequency.

@@ -9,6 +9,7 @@ import ./hearing_ticks { HearingTicks }
 import ./holdings { Holdings }
 import ./net_layout { NetLayout }
 import ./net_map { NetMap }
+import ./own_hop { OwnHop }
 import ./prompt { Prompt }
 import ./route_warning { RouteWarning }
 import ./station_forms { CheckInForm, OnAirButton }
@@ -29,7 +30,8 @@ view BoardScreen(net_id: Text) at "/nets/{net_id}" in NetLayout {
 
   <div class="halves board" class.directing={@standing.may_direct}>
     if @is_open {
-      <RouteWarning net_id={net_id} board={@traffic} keeps_room={@standing.may_direct}/>
+      <RouteWarning net_id={net_id} board={@traffic} standing={@standing}/>
+      if @standing.own_station is some(id) { <OwnHop board={@traffic} station_id={id}/> }
     }
     <div class="column">
       <div class="first" class.holds-still={@standing.may_direct}>
@@ -79,11 +81,11 @@ view OwnStation(net_id: Str, roster: [ListedStation], standing: Standing, traffi
           <OnAirButton net_id={net_id} station={station} held_count={held.size}/>
         </div>
       </header>
-      <Holdings net_id={net_id} held={held}/>
       <HearingTicks net_id={net_id} listener={station} roster={roster} may_tick={true}/>
+      <Holdings net_id={net_id} held={held}/>
     </section>
   } else if standing.may_check_in {
-    <section class="card stack own checking-in">
+    <section class="card stack checking-in">
       <h2>"Check in your station"</h2>
       <CheckInForm net_id={net_id}/>
     </section>

@@ -14,7 +14,7 @@ pub view HearingTicks(
   <fieldset disabled={not may_tick}>
     <legend>"{listener.details.call_sign} can hear"</legend>
     if @others.is_empty() { <p class="muted">"No other station has checked in yet."</p> }
-    <div class="ticks">
+    <div class="ticks" class.holds-still={may_tick}>
       for speaker in @others {
         <Tick net_id={net_id} listener={listener} speaker={speaker}/>
       }

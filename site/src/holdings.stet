@@ -17,6 +17,7 @@ pub fn held_by(traffic: Board, station_id: Int) -> List<ListedMessage> {
   undelivered(traffic).filter(message => message.holder.id == station_id)
 }
 
+// This grows and shrinks, so it goes after a station's boxes.
 pub view Holdings(net_id: Str, held: [ListedMessage]) {
   <div class="row holdings">
     if held.is_empty() {

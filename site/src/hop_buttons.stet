@@ -12,7 +12,7 @@ import ./aim { aiming }
 // A press that goes through shows that she has caught up with the prompt, so "Call" then starts
 // over. `presses` counts them.
 pub view HopButtons(board: Board, aims: aiming, edit presses: Int) {
-  <div class="buttons" class.compact={not board.sides.is_empty()} tabindex="-1">
+  <div class="buttons" tabindex="-1">
     if prompted_hop(board) is some(hop) {
       <CallButton
         key={@presses}
@@ -28,7 +28,7 @@ pub view HopButtons(board: Board, aims: aiming, edit presses: Int) {
 }
 
 pub view SideButtons(under_way: UnderWay?, place: Int, aims: aiming, edit presses: Int) {
-  <div class="buttons compact side" tabindex="-1">
+  <div class="buttons side" tabindex="-1">
     if under_way is some(hop) {
       <EndButtons hop={hop} place={place} aims={aims} on.done={@presses += 1}/>
     }

@@ -19,14 +19,12 @@ pub view Prompt(
   live aims = aiming(net_id, board, setup)
   live longest_side = board.sides.max_by(side => side.name.char_count())?.name
 
+  // A controller may have other calls' buttons below the prompt, or her own station's boxes.
+  live is_steady =
+    standing.may_direct and (@longest_side is not none or standing.own_station is not none)
+
   <Panel
-    room={
-      if standing.may_direct and @longest_side is some(name) {
-        room_for(name)
-      } else {
-        none
-      }
-    }
+    room={if @is_steady { room_for(@longest_side) } else { none }}
     class="lead"
     class.under-way={board.under_way is not none}
     aria-label="Next to pass"
@@ -62,9 +60,9 @@ pub view Prompt(
 
 // The longest words that a panel may have to show. These don't go by who has checked in, since
 // anyone may check in during a call.
-fn room_for(side: Str) -> Text {
+fn room_for(side: Str?) -> Text {
   longest = "VE3/WW7WWW/P"
-  words(longest, "priority number 999", longest, longest, :side(side))
+  words(longest, "priority number 999", longest, longest, if side is some(name) { :side(name) } else { :only })
 }
 
 // Given `room`, a panel is sized by that and not by what's in it. So no button in it or below it

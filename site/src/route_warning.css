@@ -2,9 +2,10 @@
 span { margin-block: auto }
 a { color: inherit; font-weight: 700 }
 
-/* In one column it's above the prompt, and a controller's is two lines high whatever it says. */
+/* In one column it's above the prompt, and a steady one is two or three lines high whatever it says. */
 @media (max-width: 59rem) {
   .steady { height: 3rem; overflow-y: auto }
+  .tall { height: 4rem }
   .all-clear { border: 1px dashed var(--border); border-radius: var(--radius); color: var(--muted-foreground) }
 }
 

@@ -29,13 +29,13 @@ view StationScreen(net_id: Text, id: Int) at "/nets/{net_id}/stations/{id}" in N
     </header>
     <div class="halves">
       <section class="card stack">
-        <Holdings net_id={net_id} held={@held}/>
         <HearingTicks
           net_id={net_id}
           listener={station}
           roster={@roster}
           may_tick={@standing.may_work.has(id)}
         />
+        <Holdings net_id={net_id} held={@held}/>
       </section>
       <NetMap
         net_id={net_id}
@@ -52,7 +52,7 @@ view StationScreen(net_id: Text, id: Int) at "/nets/{net_id}/stations/{id}" in N
 pub view StationHeading(station: ListedStation) {
   live facts = [copy station.details.location, station.operator else "By voice"]
 
-  <hgroup class="subject">
+  <hgroup class="subject station">
     <h2>
       <span class="call">{station.details.call_sign}</span>
       if not station.is_on_air { <span class="badge warning">"Signed off"</span> }
