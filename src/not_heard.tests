@@ -1,4 +1,5 @@
 // Undoing a press of "Not heard".
+import test_server { NetworkMode }
 import test_tabs { css }
 import server/scenarios { wait }
 import ./hearing { tick }
@@ -6,6 +7,7 @@ import ./main { play }
 import ./messages { Drill }
 import ./side_calls { call_on, start_line, under_way }
 import ./side_panels { open_desk }
+import ./stations
 
 with scenarios, test_tabs
 
@@ -31,5 +33,40 @@ test "there's no Undo for Not heard if the receiver had already unticked the sen
     if not is_overtaken { desk.click("Not heard") }
     expect under_way(drill) == [] and not desk.is_visible("Undo")
     expect desk.texts(css(".alert a")) == ["Emergency message 1"]
+  })
+}
+
+fn all_ticks(drill: Drill) -> List<List<Int>> {
+  drill.bo.send(Server.stations.roster(drill.net)).map(station => station.hears.sorted())
+}
+
+// K7B's tick for K7A, and K7A's for K7B.
+fn set_ticks(drill: Drill, there: Bool, back: Bool) {
+  tick(drill.bo, drill.net, listener: 1, speaker: 0, is_heard: there)
+  tick(drill.ann, drill.net, listener: 0, speaker: 1, is_heard: back)
+}
+
+test "Undo is offered just if her press changed a tick, and puts back just that" {
+  set_time_limit(3m)
+  play(() => {
+    drill = start_emergency()
+    (at_first, later, back) = (each(false, true), each(false, true), each(false, true))
+    set_ticks(drill, at_first, back)
+    (desk, as_shown) = (open_desk(drill), all_ticks(drill))
+
+    // K7B's operator sets the tick while the press is on its way, or while its answer is.
+    (trouble, is_saved_first): (NetworkMode, Bool) =
+      each((:late_request(1s), false), (:lost_request(1), false), (:lost_reply(1), true))
+    desk.set_network(trouble)
+    desk.click("Not heard")
+    set_ticks(drill, later, back)
+    before_the_press = if is_saved_first { as_shown } else { all_ticks(drill) }
+    wait(4s)
+    expect under_way(drill) == [] and desk.is_visible("Undo") == before_the_press[1].has(0)
+
+    if desk.is_visible("Undo") {
+      desk.click("Undo")
+      expect all_ticks(drill) == before_the_press
+    }
   })
 }
