@@ -35,6 +35,7 @@
 ### Ticks
 - The net's traffic never moves a station's boxes, on the board or on the station's screen, scrolled or not. That covers check-ins, sign-offs, ticks, messages and calls, including her own station's. Editing the net or a station may move them.
 - On a phone, whoever works a station sees without scrolling the warning of no route, and that a hop is hers to send or copy.
+- "Undo" never ticks a direction that wasn't ticked just before the press that it undoes. It's offered after "Not heard" only if that removed a tick, going by the tick as it was when the press was saved.
 
 ### Holders
 - Every undelivered message has exactly one holder. If two controllers record a handoff of it at once, one is saved, and the other controller is told where the message is now.

@@ -160,7 +160,7 @@ fn correct_two_messages(admin: TestClient, user: TestClient, net_id: Str) {
 
   from = Position { net_id, number: 1, revision: 0, holder: 0 }
   admin.send(Server.handoffs.cancel(call_from(admin, from)))
-  admin.send(Server.handoffs.not_heard(call_from(admin, from)))
+  _ = admin.send(Server.handoffs.not_heard(call_from(admin, from)))
   tick(admin, net_id, listener: 1, speaker: 0)
   delivered = admin.send(Server.handoffs.record(call_from(admin, from)))
   reply_both_ways(admin, user, net_id)

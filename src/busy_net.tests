@@ -32,17 +32,31 @@ pub fn scroll_to_top_edge(tab: BrowserTab, target: Str) {
   wait(1s)
 }
 
-type Change = check_in | sign_off_and_on | tick | untick_and_tick | log | call | end_a_call | clear_the_lists
+type Change =
+  | check_in
+  | sign_off_and_on
+  | tick
+  | untick_and_tick
+  | log
+  | call
+  | end_a_call
+  | clear_the_lists
 
 // Every kind comes in each round.
 const round: List<Change> = [
-  :check_in, :check_in, :sign_off_and_on, :tick, :untick_and_tick, :log, :log, :log, :log, :call, :call, :call,
-  :end_a_call,
+  :check_in, :check_in, :sign_off_and_on, :tick, :untick_and_tick, :log, :log, :log, :log, :call,
+  :call, :call, :end_a_call,
 ]
 
 // Fails if anything that matches `target` moves, as the net goes about its business. The call of
 // the message `spared` is left under way.
-pub fn expect_to_stay_put(tab: BrowserTab, target: Str, drill: Drill, seed: Int, spared: Int? = none) {
+pub fn expect_to_stay_put(
+  tab: BrowserTab,
+  target: Str,
+  drill: Drill,
+  seed: Int,
+  spared: Int? = none,
+) {
   boxes = tab.bounding_boxes(target)
   var rng = random.new(seed)
   for _ in 0..3 {
@@ -56,7 +70,9 @@ pub fn expect_to_stay_put(tab: BrowserTab, target: Str, drill: Drill, seed: Int,
 }
 
 // Half of the stations that are picked are K7A or K7B, since those are the ones being watched.
-fn pick(edit rng: random.Rng, size: Int) -> Int { rng.below(if rng.chance(0.5) { 2 } else { size }) }
+fn pick(edit rng: random.Rng, size: Int) -> Int {
+  rng.below(if rng.chance(0.5) { 2 } else { size })
+}
 
 fn make(change: Change, drill: Drill, edit rng: random.Rng, spared: Int?, look: fn()) {
   (controller, net) = (drill.controller, drill.net)
@@ -92,11 +108,13 @@ fn make(change: Change, drill: Drill, edit rng: random.Rng, spared: Int?, look: 
     :call => if shown.next is some(next) {
       call_on(drill, next.message.number, to: next.route[1].id, next.channel)
     }
-    :end_a_call => if rng.choice(hops_shown(drill).filter(it => it.message.number != spared)) is some(hop) {
+    :end_a_call => if rng.choice(hops_shown(drill).filter(it => it.message.number != spared))
+        is some(hop) {
       _ = controller.send(Server.handoffs.record(Seen.of(hop.call)))
     }
     :clear_the_lists => {
-      for message in shown.queue.map(it => copy it.message) + shown.stranded.map(it => copy it.message) {
+      for message in shown.queue.map(it => copy it.message)
+          + shown.stranded.map(it => copy it.message) {
         controller.send(Server.corrections.withdraw(Seen.of(message.position)))
       }
     }

@@ -198,8 +198,8 @@ export mutation record(_: Staff, edit db: State, edit tx: Tx, seen: Seen<Called>
   listing.position(net_id, access.message(db, net_id, number))
 }
 
-// Unticks the hop that was tried.
-export mutation not_heard(_: Staff, edit db: State, edit tx: Tx, seen: Seen<Called>) {
+// Unticks the hop that was tried. Returns that direction for Undo, or none if it wasn't ticked.
+export mutation not_heard(_: Staff, edit db: State, edit tx: Tx, seen: Seen<Called>) -> Path? {
   claim if invariants.is_valid(old db) { succeeds == is_under_way(old db, seen.value) }
   claim if succeeds {
     ended(old db, db, seen.value) is some((tried, called_to))
@@ -211,14 +211,27 @@ export mutation not_heard(_: Staff, edit db: State, edit tx: Tx, seen: Seen<Call
       )
   }
 
+  // Undo is given the tick that this removed, and never one that wasn't there.
+  claim if succeeds {
+    every path: Path {
+      (result == some(path)) == (is_ticked(old db, path) and not is_ticked(db, path))
+    }
+  }
+
   net_id = seen.value.net_id
   (message, receiver) = end_call(edit db, seen)
   sender = access.roster(db, net_id)[message.holder()]
   var listener = access.station(db, net_id, receiver)
   event = "stays at {sender.call_sign()}, since it wasn't heard by {listener.call_sign()}"
   db.log_event(tx, seen.value.key(), event)
+  was_ticked = listener.hears.has(message.holder())
   listener.set_heard(message.holder(), false)
   db.stations.put((net_id, receiver), listener)
+  if was_ticked {
+    Path { net_id, listener: receiver, speaker: message.holder() }
+  } else {
+    none
+  }
 }
 
 export mutation cancel(_: Staff, edit db: State, edit tx: Tx, seen: Seen<Called>) {
@@ -257,6 +270,10 @@ spec fn is_under_way(db: State, called: Called) -> Bool {
   db.nets.row(called.net_id) is some(net) and any current in net.calls {
     (current.number, current.line) == (called.number, called.line)
   }
+}
+
+spec fn is_ticked(db: State, path: Path) -> Bool {
+  db.stations.row((path.net_id, path.listener)) is some(row) and row.hears.has(path.speaker)
 }
 
 // A net's calls before and after a change. It's none if anything else about a net has changed too.

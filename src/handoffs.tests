@@ -125,7 +125,7 @@ test "a hop stays under way though it could no longer be called, and is then rou
 test "a hop that isn't heard loses that one direction, and the log says so" {
   play(() => {
     drill = start_call()
-    drill.controller.send(Server.handoffs.not_heard(called(drill)))
+    _ = drill.controller.send(Server.handoffs.not_heard(called(drill)))
     expect drill.ann.send(Server.stations.roster(drill.net)).map(it => copy it.hears)
       == [[1], [], [1], [2]]
     shown = board_of(drill)

@@ -275,7 +275,12 @@ fn request(drill: Drill, model: Model, shown_calls: [Called], person: Person, mo
       meant = Seen.of(if choices.is_empty() { made_up } else { choices[which % choices.size] })
       match how {
         :record => _ = client.send(Server.handoffs.record(meant))
-        :not_heard => client.send(Server.handoffs.not_heard(meant))
+        :not_heard => {
+          unticked = client.send(Server.handoffs.not_heard(meant))
+          Pair { sender, receiver, .. } = model.under_way[which % model.under_way.size]
+          expect unticked.map(path => (path.listener, path.speaker))
+            == model.ticks.first_where(tick => tick == (receiver, sender))
+        }
         :cancel => client.send(Server.handoffs.cancel(meant))
       }
     }

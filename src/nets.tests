@@ -77,7 +77,7 @@ test "a closed net refuses every change, until a controller reopens it" with sce
     )
     expect is_closed(() => drill.log(0, 1))
     expect is_closed(() => pass(drill, 1, to: 2))
-    expect is_closed(() => controller.send(Server.handoffs.not_heard(ended)))
+    expect is_closed(() => _ = controller.send(Server.handoffs.not_heard(ended)))
     expect is_closed(() => controller.send(Server.corrections.take_back(seen(drill, 1))))
     expect is_closed(() => controller.send(Server.corrections.withdraw(seen(drill, 1))))
     expect is_closed(

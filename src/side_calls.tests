@@ -232,7 +232,7 @@ test "calls survive a restart, and ending one leaves the other under way" {
     expect board_of(drill) == before
 
     controller.send(Server.stations.set_on_air(net_id, 2, false))
-    controller.send(Server.handoffs.not_heard(call_of(drill, 1)))
+    _ = controller.send(Server.handoffs.not_heard(call_of(drill, 1)))
     expect controller.send(Server.stations.roster(net_id)).map(it => it.hears.sorted())
       == [[1], [2], [1, 3], [2, 4], [3, 5], [4, 6], [5, 7], [6]]
     expect board_of(drill).stranded.map(it => it.message.number) == [1]

@@ -78,7 +78,7 @@ test "a call's buttons stay put while others begin and end, and her first press 
     for step in 0..8 {
       match step {
         0 => drill.controller.send(Server.stations.set_on_air(drill.net, 2, false))
-        1 => drill.controller.send(Server.handoffs.not_heard(call_of(drill, 1)))
+        1 => _ = drill.controller.send(Server.handoffs.not_heard(call_of(drill, 1)))
         2 => call_on(drill, 3, to: 5, on_550)
         3 => call_on(drill, 4, to: 7, on_main)
         4 => drill.log(4, 5, :emergency)

@@ -94,6 +94,7 @@ pub helper aiming(net_id: Str, board: Board, setup: Setup) {
       fail changed_elsewhere()
     }
 
+    // allow(unchecked-edit): Her aim has just shown that this is the call that she read.
     await send(Seen.of(call)) catch refusal {
       await next_draw()
 

@@ -6,7 +6,7 @@ import ../../src/board { Board, UnderWay }
 import ../../src/corrections
 import ../../src/handoffs { Hop }
 import ../../src/hearing { Path }
-import ../../src/listing { Position, Stop }
+import ../../src/listing { Position }
 import ./aim { aiming }
 
 // A press that goes through shows that she has caught up with the prompt, so "Call" then starts
@@ -82,9 +82,10 @@ view EndButtons(hop: UnderWay, place: Int, aims: aiming, on.done) {
     </button>
     <button
       on.click={
-        (net_id, sender, receiver) = (hop.call.net_id, hop.message.holder, hop.receiver)
-        await aims.end_call(place, hop.call, event, seen => await Server.handoffs.not_heard(seen))
-        offer_to_tick_again(net_id, sender, receiver)
+        done = "{hop.receiver.call_sign} no longer hears {hop.message.holder.call_sign}."
+        await aims.end_call(place, hop.call, event, seen => {
+          offer_to_tick_again(done, await Server.handoffs.not_heard(seen))
+        })
         await on.done()
       }
     >
@@ -115,14 +116,9 @@ action offer_undo(done: Text, position: Position) {
   }
 }
 
-action offer_to_tick_again(net_id: Text, sender: Stop, receiver: Stop) {
+action offer_to_tick_again(done: Text, unticked: Path?) {
   overlap if running
 
-  path = Path { net_id, listener: receiver.id, speaker: sender.id }
-  if await toasts.show_with_button(
-    "{receiver.call_sign} no longer hears {sender.call_sign}.",
-    "Undo",
-  ) {
-    await Server.hearing.set_heard(path, true)
-  }
+  path = unticked else return toasts.show(done)
+  if await toasts.show_with_button(done, "Undo") { await Server.hearing.set_heard(path, true) }
 }

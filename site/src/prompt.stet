@@ -8,13 +8,7 @@ import ./aim { Setup, aiming }
 import ./hop_buttons { HopButtons, SideButtons }
 import ./message_parts { ChannelLine, RouteLine, UrgencyBadge }
 
-pub view Prompt(
-  net_id: Str,
-  board: Board,
-  setup: Setup,
-  standing: Standing,
-  is_open: Bool,
-) {
+pub view Prompt(net_id: Str, board: Board, setup: Setup, standing: Standing, is_open: Bool) {
   var presses = 0
   live aims = aiming(net_id, board, setup)
   live longest_side = board.sides.max_by(side => side.name.char_count())?.name
@@ -50,7 +44,12 @@ pub view Prompt(
         >
           <SideFrequency net_id={net_id} side={side} own_station={standing.own_station}/>
           if standing.may_direct {
-            <SideButtons under_way={side.under_way} place={at + 1} aims={@aims} presses={edit @presses}/>
+            <SideButtons
+              under_way={side.under_way}
+              place={at + 1}
+              aims={@aims}
+              presses={edit @presses}
+            />
           }
         </Panel>
       }
@@ -62,7 +61,13 @@ pub view Prompt(
 // anyone may check in during a call.
 fn room_for(side: Str?) -> Text {
   longest = "VE3/WW7WWW/P"
-  words(longest, "priority number 999", longest, longest, if side is some(name) { :side(name) } else { :only })
+  words(
+    longest,
+    "priority number 999",
+    longest,
+    longest,
+    if side is some(name) { :side(name) } else { :only },
+  )
 }
 
 // Given `room`, a panel is sized by that and not by what's in it. So no button in it or below it
@@ -103,7 +108,9 @@ view MainFrequency(
       <p class="idle">"No waiting message has a route. Ask the stations who else they can hear."</p>
     }
   </div>
-  if standing.may_direct { <HopButtons board={board} aims={aims} presses={edit @presses}/> }
+  if standing.may_direct {
+    <HopButtons board={board} aims={aims} presses={edit @presses}/>
+  }
 
   // Whatever can come or go during a call follows its buttons, so that they don't move as the
   // controller reaches for one.

@@ -10,7 +10,12 @@ pub view RouteWarning(net_id: Str, board: Board, standing: Standing) {
   if board.stranded.first() is some(stranded)
       and stranded.message.urgency is :emergency | :priority {
     message = stranded.message
-    <p class="alert danger route-warning" class.steady={keeps_room} class.tall={has_station} role="alert">
+    <p
+      class="alert danger route-warning"
+      class.steady={keeps_room}
+      class.tall={has_station}
+      role="alert"
+    >
       <span>
         <a href="/nets/{net_id}/messages/{message.number}">
           "{message.urgency.label} message {message.number}"

@@ -60,7 +60,10 @@ pub view OnAirButton(net_id: Str, station: ListedStation, held_count: Int) {
   if station.is_on_air {
     <button class="on-air" on.click={sign_off()}><Icon name={icons.power}/>"Sign off"</button>
   } else {
-    <button class="primary on-air" on.click={await Server.stations.set_on_air(net_id, station.id, true)}>
+    <button
+      class="primary on-air"
+      on.click={await Server.stations.set_on_air(net_id, station.id, true)}
+    >
       "Back on the air"
     </button>
   }
