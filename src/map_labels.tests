@@ -1,0 +1,51 @@
+// The map shows every call sign whole.
+import test_tabs { BrowserTab, css }
+import server/scenarios
+import ./account { signed_in }
+import ./busy_net { phone, small_phone }
+import ./main { play }
+import ./messages { new_message }
+import ./nets { open_net }
+import ./stations { add_by_voice }
+
+with scenarios, test_tabs
+
+// Opens the board of a net with these stations, and one message.
+fn open_board(call_signs: [Text]) -> BrowserTab {
+  controller = signed_in("admin")
+  net = open_net(controller)
+  for call_sign in call_signs { add_by_voice(controller, net, call_sign) }
+  _ = controller.send(Server.messages.log(net, new_message(0, 1)))
+  controller.open_tab("/nets/{net}")
+}
+
+// The call signs that reach past the map's edge.
+fn cut_off(tab: BrowserTab) -> List<Text> {
+  (map, call_signs) = (tab.bounding_box(css(".map")), tab.texts(css(".map .call")))
+  var found = List<Text>()
+  for at, label in tab.bounding_boxes(css(".map .call")) {
+    is_inside = map.x <= label.x
+      and label.x + label.width <= map.x + map.width
+      and map.y <= label.y
+      and label.y + label.height <= map.y + map.height
+    if not is_inside { found.push(call_signs[at]) }
+  }
+
+  found
+}
+
+test "a phone's map shows long call signs whole, on the board and on a message's screen" {
+  set_time_limit(2m)
+  play(() => {
+    call_signs: List<Text> = each(
+      ["EOC", "HOSPITAL-N1", "K7C", "VE3/K7ABC/P"],
+      ["K7A", "K7B", "WWWWWWWWWWW1", "K7D", "K7E", "K7F", "VE7/KD7QRS/P", "K7H"],
+    )
+
+    (tab, (width, height)) = (open_board(call_signs), each(phone, small_phone))
+    tab.resize(width, height)
+    expect tab.texts(css(".map .call")) == call_signs and cut_off(tab) == []
+    tab.visit("{tab.address()}/messages/1")
+    expect tab.texts(css(".map .call")) == call_signs and cut_off(tab) == []
+  })
+}
