@@ -49,3 +49,17 @@ test "a phone's map shows long call signs whole, on the board and on a message's
     expect tab.texts(css(".map .call")) == call_signs and cut_off(tab) == []
   })
 }
+
+// A ring of over 14 turns its labels outward, and one of over 29 grows. A phone's letters are
+// larger up to 544 pixels, and the board has two columns from 945.
+test "no call sign is cut off, whatever its length, the net's size and the screen's width" {
+  set_time_limit(10m)
+  play(() => {
+    (size, length) = (each(2, 3, 4, 14, 15, 16, 40, 100), each(9, 10, 12))
+    tab = open_board(List.filled_by(size, id => "{"W".repeat(length - 2)}{id.zero_pad(2)}"))
+    for width in [360, 544, 545, 945, 1366] {
+      tab.resize(width, 800)
+      expect cut_off(tab) == []
+    }
+  })
+}
