@@ -63,7 +63,7 @@
 - The board warns of the most urgent emergency or priority message that has no route. That shows without scrolling, however many side frequencies there are, and moves no call's buttons when it comes or goes. It's beside the tabs on a wide screen. On a narrow one it's at the top, where the board keeps two lines for it for a controller, and three for anyone who has a station.
 - On a narrow screen, a notice below that says which hop is the station's own, and once it's called, on which frequency. An operator's station comes next, and then the prompt. A controller's comes after the prompt, and on any screen before the map. The messages that a station holds are listed below its boxes.
 - A hop on the main frequency takes the prompt's place. Each side frequency has a place of its own below that, even while it's free.
-- The map marks every hop under way, and the prompted route. An arrow is solid if its stations hear each other, and dashed if not.
+- The map marks every hop under way, and the prompted route. An arrow is solid if its stations hear each other, and dashed if not. Before any zooming, no call sign is cut off at its edge, on any screen that's 360 pixels wide or more.
 - Side frequencies can be reordered while they're in use. Changing only the case of one counts as renaming it. The log has each change to the list, and a call's line names its side frequency.
 - On a message's own screen, a controller may call it ahead of an equally urgent one, or through another relay that's just as short. Of equally short relays, the prompt takes one that's free, and prefers one that the sender can hear too.
 - A message can only be addressed to a station that has checked in, though it may have signed off since. Its text is optional.

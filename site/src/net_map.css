@@ -28,7 +28,8 @@ text.call { fill: var(--foreground); font-size: 16px }
 .held { fill: var(--on-urgency); font-size: 15px; font-weight: 700 }
 .key { box-sizing: border-box; width: 1.1rem; border-radius: 50%; background: var(--wire); color: var(--card); font-size: 0.7rem; font-weight: 700; line-height: 1.1rem; text-align: center }
 
-/* On a phone the whole drawing shrinks, so it drops the locations to make room for larger call signs. */
+/* On a phone the whole drawing shrinks, so it drops the locations to make room for larger call signs.
+   `letter_width` in ring.stet goes by this size. */
 @media (max-width: 34rem) {
   .frame { margin-inline: -1rem }
   .map { padding-bottom: 2.25rem }

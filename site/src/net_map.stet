@@ -3,7 +3,7 @@ import extra/zoomable { Zoomable }
 import ../../src/listing { ListedMessage, Stop }
 import ../../src/stations { ListedStation }
 import ./reach
-import ./ring { Curve, Ring, dot_radius }
+import ./ring { Curve, Ring, dot_radius, label_offset }
 
 // A pair of stations that hear each other has one Wire, and not two.
 data Wire { speaker: Int, listener: Int, is_two_way: Bool, title: Text }
@@ -45,7 +45,7 @@ pub view NetMap(
   live focus = if @chosen is none { featured } else { @chosen }
   live all_wires = wires(roster)
   live shape = Ring { size: roster.size }
-  live corner = @shape.corner()
+  live corner = @shape.corner(letters: roster.map(it => it.details.call_sign.size).max() else 0)
 
   <section class="card stack">
     <h2>"Who hears whom"</h2>
@@ -186,7 +186,7 @@ view Line(curve: Curve, ...path) {
 }
 
 view Label(shape: Ring, station: ListedStation) {
-  at = shape.place(station.id, outside_by: dot_radius + 8.0)
+  at = shape.place(station.id, outside_by: label_offset)
   side: Literal = if at.x > 1.0 { "start" } else if at.x < -1.0 { "end" } else { "middle" }
 
   if shape.is_crowded() {

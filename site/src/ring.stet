@@ -3,6 +3,12 @@
 
 pub const dot_radius = 15.0
 
+// A label starts this far from the center of its dot.
+pub const label_offset = dot_radius + 8.0
+
+// A call sign's letters are widest on a phone, where net_map.css makes them 21 high.
+const letter_width = 0.62 * 21.0
+
 pub data Point { x: F64, y: F64 }
 
 // The ring's center is at (0, 0).
@@ -15,9 +21,11 @@ fn Ring.radius(self) -> F64 {
   if @is_crowded() { max(190.0, F64(@size) * 6.5) } else { 165.0 }
 }
 
-// The top left corner of the drawing, which leaves room for the labels.
-pub fn Ring.corner(self) -> Point {
-  Point { x: -@radius() - 150.0, y: -@radius() - (if @is_crowded() { 150.0 } else { 66.0 }) }
+// The top left corner of the drawing, which leaves room for a location, or for a call sign with
+// this many letters.
+pub fn Ring.corner(self, letters: Int) -> Point {
+  margin = max(150.0, label_offset + F64(letters) * letter_width + 6.0)
+  Point { x: -@radius() - margin, y: -@radius() - (if @is_crowded() { margin } else { 66.0 }) }
 }
 
 // Station 0 is at the top, and the rest follow clockwise. An angle of 0 points to the right.
@@ -58,8 +66,8 @@ test "stations never touch, and all of them are inside the drawing" {
     for id in 0..size {
       place = ring.place(id)
       expect place.distance_to(ring.place((id + 1) % size)) > 2.0 * dot_radius + 6.0
-      expect place.x.abs() + dot_radius < -ring.corner().x
-      expect place.y.abs() + dot_radius < -ring.corner().y
+      expect place.x.abs() + dot_radius < -ring.corner(letters: 2).x
+      expect place.y.abs() + dot_radius < -ring.corner(letters: 2).y
     }
   }
 }
