@@ -1,7 +1,7 @@
 # Notes
 
 ## Open questions
-- **Should someone who reads a reply see the original's text, even if the original never reached their station?** The ticket says that whoever reads the reply sees it. But a text can be read only where its message has been, and that rule is kept. So a relay that carried only the reply isn't shown the original's text, and nor is the station that replied, if the original's delivery is taken back. They see "In reply to message 1", and why its text is missing.
+None.
 
 ## Rules that must always hold
 
@@ -10,7 +10,7 @@
 - An **operator** sees every net: its stations, who hears whom, where each message is, and the log. They check in one station to a net, tick what it hears, sign it off, log its messages, reply to those delivered to it, and withdraw one that hasn't left it. They can't do any of that for another station.
 - A **controller** can do all of that for any station, in any net. Only a controller opens, edits or closes a net, checks in a station that called by voice, links a station to an account, changes an urgency, calls a hop or ends the call, and takes back a handoff. Controllers also invite and disable operators.
 - An **admin** is a controller who also gives out roles.
-- A message's text can be read only by controllers, and by the operators of the stations that it has been through. That holds on a reply's screen too.
+- A message's text can be read only by controllers, and by the operators of the stations that it has been through. That holds on a reply's screen too: reading a reply gives no right to the original's text.
 
 ### Routes
 - A hop is called only if, at that moment, both stations are on the air, the receiver has been ticked as hearing the sender, it begins a route with the fewest hops, and every more urgent message with a route is already under way.
@@ -69,12 +69,13 @@
 - A message can only be addressed to a station that has checked in, though it may have signed off since. Its text is optional.
 - A reply is an ordinary message, with the next number, its own route and the usual limits. Its urgency starts as the original's, and can be changed. A message can have several replies, and a reply can be answered in turn.
 - A reply that's refused because the original is no longer delivered says where that is now, and what was typed stays in the form. It can be logged once the original is delivered again.
-- A reply's screen links to the message that it answers, and shows that one's text above its own, but no earlier one's. Someone who may read the original sees it there even before the reply reaches them.
+- A reply's screen links to the message that it answers, and shows that one's text above its own, but no earlier one's. Someone who may read the original sees it there even before the reply reaches them. Anyone else is told why it's missing, such as a relay that carried only the reply, or the station that replied, if the original's delivery is taken back.
 - A message's screen lists its own replies, oldest first, each with where it is now. Withdrawn ones stay listed. The line that logs a reply ends ", in reply to message 1."
 - A station that signs off keeps its ticks and its messages, which have no route until it's back. Stations are never removed. One that was linked to an invitation is shown as "By voice" if that's deleted.
 - After a handoff or a "Not heard", the message is routed afresh. Undo doesn't restore the call.
 - Taking back a handoff returns the message to the station before, even from its addressee, and even if that station has signed off. The station that loses it can no longer read its text.
 - If someone else changes the prompt from one hop or frequency to another, a controller's next press of "Call" is stopped once, since it may have been meant for the earlier hop. The first press of "Call" after an idle prompt isn't. A call is refused if its message has changed by the time that it arrives.
+- Once a controller's own press on the board has gone through, her next "Call" isn't stopped for an earlier change of the prompt. Nor is a call from a message's screen stopped because the message moved on. A wrong call moves nothing, and can be cancelled.
 - If a place on a controller's board showed a call that someone else ended or moved, and now shows another, her next press to end it is stopped once, even if the place was idle in between. A press for a call that has stayed in its place isn't stopped because others began or ended.
 - Editing the net or a station may move the buttons of the calls that are under way. So her next press to end one of those is stopped once, whoever made the edit and whether or not they moved. A change of which station is hers counts as an edit, and someone else's check-in doesn't.
 - A call that she has made, on the board or on a message's screen, counts as shown in its place even if it was over before its answer came. If her page never learns whether it was saved, her first press to end a call there is stopped once.

@@ -7,7 +7,7 @@ A prompter for an amateur radio exercise. Operators check in, tick the stations 
 Open http://127.0.0.1:8081, sign in as that admin, and press **Try a practice net**. Running and testing need Node 22.15 or later.
 
 ## Inviting operators
-Nobody can join by themselves. A controller opens **People**, enters the operator's name and email address under **Invite someone**, and presses **Invite**. The operator is mailed a link, which `stet run` prints instead. They open it within a week, choose a password, and can then sign in and check in. Inviting them again sends a new link, and **Delete** withdraws an invitation that hasn't been used.
+Nobody can join by themselves. A controller opens **People**, enters the operator's name and email address under **Invite someone**, and presses **Invite**. The operator is mailed a link, which `stet run` prints instead. They open it within a week, choose a password, and can then sign in and check in. Inviting them again sends a new link, and **Delete** withdraws an invitation that hasn't been used. If the mail relay refuses an invitation, only the server's log tells of it, and the person is listed as invited like any other.
 
 Accounts from when anyone could join still work, so look through People and **Disable** any stranger. An admin makes someone a controller on the same screen. Admins can demote or disable each other.
 
@@ -24,12 +24,14 @@ Accounts from when anyone could join still work, so look through People and **Di
 - **The roster.** It lists a net's stations with their true ticks, and names only accounts that exist. The map is drawn from it.
 - **Calling a hop.** A hop is called only if both stations are on the air and free, the receiver hears the holder and lies on a shortest route, every more urgent message with a route is already under way, and the main frequency is free.
   - An emergency or a one-way hop goes on the main frequency. Any other goes on the first free side frequency, or else the main one. The call is refused if it asked for another.
+  - The answer names the very call that was made.
   - In an open net, a controller's call of a waiting message is never refused if it meets all of that and her screen is up to date. The prompted hop can always be called.
 - **Hops at once.** No station, frequency or message is ever in two hops under way. A call keeps its receiver and its frequency until it ends, and a side frequency stays on the net's list while it's in use. Frequencies go by their names, so "146.55" and "146.550" count as two.
 - **Ending a call.** "Record handoff", "Not heard" and "Cancel call" each succeed exactly when the call that they name is still under way. Each ends that call and no other, even a later one of the same hop, so of two at once only one succeeds. That the page names the call which the controller meant is only tested. While a hop is under way, its net can't be closed, and its message changes only by being handed off.
 - **One holder.** A message always has exactly one holder. It moves only to the receiver of its hop that's under way, or one hop back. Calling it, taking it back, withdrawing it or changing its urgency succeeds only if it hasn't changed since it was seen.
 - **Ticks and messages are saved as asked.** A tick or a "Not heard" sets the one direction that it names. A new message has the origin, addressee and urgency that were given. A handoff, a take-back, a withdrawal or a change of urgency does just that to its message.
   - None of those changes any other message or tick. Nor does calling a hop, cancelling a call, signing a station off or on, editing or linking one, or opening, editing, closing or reopening a net. A station checks in hearing nobody.
+  - The answer to "Not heard" names a direction exactly if that was ticked just before, and no longer is. That "Undo" is offered just then, and ticks just that, is only tested.
   - A valid tick is never refused. Nor is a valid new message, while the net has room and its author has a line of the log left.
 - **Replies.** A reply is logged only while the message that it answers is delivered, and goes from that one's addressee to its sender. Which message it answers never changes, and an ordinary message never becomes a reply.
   - It answers the message that was named, has the urgency that was given, and changes no other message, no tick and no call.
@@ -52,7 +54,9 @@ The store checks the rules above about saved data again at each change. It also 
 A new release tests the rows that it starts with for the numbering, for the stations that they name, for spaces around call signs, for repeated frequencies, and for calls that couldn't be recorded or that share a station or a frequency. It doesn't start if one is wrong. That this test implies what the proofs assume about numbering and calls isn't proved.
 
 ## What's only tested
-- Everything on the page, including that a call's buttons stay in place, that the warning of no route shows without scrolling, and what the list of messages and a message's own screen are sent. Those two use the board's proved helpers.
+- Everything on the page, including what the list of messages and a message's own screen are sent. Those two use the board's proved helpers.
+  - A call's buttons and a station's boxes stay in place under random traffic, on two phones and a laptop, scrolled and not. The warning of no route and an operator's own hop show without scrolling, and the map cuts off no call sign. All of that is measured only in Chromium.
+  - A press ends only the call that the controller meant, even after a lost answer, and is stopped once after an edit.
 - The wording of refusals, of reasons for having no route, and of the rest of each line of the log. Also which deliveries the board shows as the latest, its warning that a hop under way won't be acknowledged, and that a two-way relay is preferred.
 - That texts, call signs and frequencies are saved as they were entered, and that a station is linked to the account that was chosen.
 - That other valid requests are accepted, that a text reaches those who may read it, and that no request ends in a panic. src/model.tests compares random exercises with a plain model of the rules.
@@ -66,11 +70,13 @@ A new release tests the rows that it starts with for the numbering, for the stat
 
 ## The code
 - src/ is the server. Start with routing.stet and traffic.stet, which choose routes, frequencies and the order of messages, and handoffs.stet, which calls a hop and ends the call. state.stet has the saved data, rules.stet and invariants.stet have its rules, and access.stet says who may do what.
-- site/src/ is the page, which starts in app.stet. share/ has what both sides use.
+- site/src/ is the page, which starts in app.stet. aim.stet there knows which call a controller means to end. share/ has what both sides use.
 - Add each new query about a net to privacy.stet, and any other new route to privacy.tests.
+- Put nothing whose height changes above a call's buttons or a station's boxes. src/busy_net.tests draws the traffic that tests this.
 - After changing a saved type, run `stet accept` and commit saved/.
 
 The page uses Stet's look, data_table, zoomable, dialog, menus, toasts, combobox, relative_time and icons. It leaves out these parts:
+- `calls.deciding_on` for the buttons that end a call, since it takes whatever comes with a slow answer for her own change.
 - tabs, since each of a net's sections has an address, and so is a link.
 - combobox for choosing a station, since a select already finds a call sign as it's typed. Nor are the ticks a MultiSelect, since an operator runs down the whole list as stations call.
 - sortable for the side frequencies, since four short names are as quickly retyped as dragged.
