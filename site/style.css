@@ -16,7 +16,6 @@
 .sign-in-again[open] { display: grid; gap: 1rem }
 .sign-in-again > .row { order: -1 }
 .sign-in-again::backdrop { background: var(--background) }
-fieldset[name=code] { display: contents }
 
 .frequency { font-family: var(--font-call); color: var(--primary-text) }
 .channel { margin: 0; overflow-wrap: anywhere }

@@ -3,7 +3,7 @@ import server/access_test { Customer }
 import server/request_search
 import server/scenarios { TestClient, anonymous }
 import server/two_worlds
-import ./account { joined, signed_in }
+import ./account { signed_in }
 import ./board
 import ./handoffs { Hop, pass }
 import ./hearing { tick }
@@ -11,7 +11,7 @@ import ./listing { Called, Position }
 import ./main { play }
 import ./messages { NewMessage, NewReply, new_message, start_drill }
 import ./nets { open_net }
-import ./people { invited }
+import ./people { id_of, invited }
 import ./stations { Link, add_by_voice, called, check_in_as }
 import ./corrections { seen }
 
@@ -39,7 +39,7 @@ test "each route keeps users apart" with scenarios {
 test "only staff can tell what a member's email address is" with scenarios {
   set_time_limit(5m)
   two_worlds.run(play, worlds => {
-    (admin, (bo, _)) = (signed_in("admin"), invited("bo"))
+    (admin, bo) = (signed_in("admin"), invited("bo"))
     _ = worlds.secretly_either(
       owner: admin,
       outsiders: [copy bo, anonymous()],
@@ -63,7 +63,7 @@ test "only staff can tell what a member's email address is" with scenarios {
 test "nothing tells a station what a message says before it has arrived" with scenarios {
   set_time_limit(5m)
   two_worlds.run(play, worlds => {
-    (drill, stranger) = (start_drill(), joined("cy"))
+    (drill, stranger) = (start_drill(), invited("cy"))
     cots = new_message(0, 1)
     _ = worlds.secretly_either(
       owner: drill.ann,
@@ -81,7 +81,7 @@ test "nothing tells a station what a message says before it has arrived" with sc
 test "a text stays hidden from a station that lost it, and from other nets" with scenarios {
   set_time_limit(5m)
   two_worlds.run(play, worlds => {
-    (drill, cy) = (start_drill(), joined("cy"))
+    (drill, cy) = (start_drill(), invited("cy"))
     other_net = open_net(drill.controller, "Another drill")
     check_in_as(cy, other_net, "K7A")
     add_by_voice(drill.controller, other_net, "K7B")
@@ -118,10 +118,10 @@ const only_for_admins = """
 // This is called for each of two users, on one server. If the test can't make an export work, it
 // prints a line to add here, and a release waits for that.
 fn set_up_users(name: Str) -> Customer {
-  (user, signed_out, admin) = (joined(name), joined("old-{name}"), signed_in("admin"))
+  (user, signed_out, admin) = (invited(name), invited("old-{name}"), signed_in("admin"))
   expect signed_out.post("/_calls/sign_out", "").status() == 204
-  ((clerk, clerk_id), (leaver, leaver_id)) =
-    (invited("clerk-{name}", :controller), invited("left-{name}", :controller))
+  (clerk, leaver) = (invited("clerk-{name}", :controller), invited("left-{name}", :controller))
+  (clerk_id, leaver_id) = (id_of(admin, "clerk-{name}"), id_of(admin, "left-{name}"))
   net_id = open_net(admin, "Drill for {name}")
   check_in_as(user, net_id, "K7A")
   check_in_as(leaver, net_id, "LEAVER")

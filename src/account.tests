@@ -1,4 +1,3 @@
-// Scenes get their users from `joined`, `signed_in` and `join_by_form`, and from people.tests.
 import test_tabs { BrowserTab, css, open_tab }
 import server/scenarios {
   Checkpoint, Reply, TestClient, anonymous, as_user, becomes_true, checkpoint, last_as_reply,
@@ -9,19 +8,6 @@ import ./nets { open_net }
 import ./people { invited }
 import ./reset
 import ./stations
-
-// `Server.FILE.NAME(…)` makes the call that the page would. A client's `send` sends it and returns
-// the result, or fails as it would on the page. `post_call` returns the whole reply.
-pub fn joined(name: Str) -> TestClient {
-  if not anyone_may_join { return invited(name).0 }
-  since = checkpoint()
-  _ = post_join(name, none)
-  as_user(name).with_login(post_join(name, mailed_code(name, since)))
-}
-
-fn post_join(name: Str, code: Text?) -> Reply {
-  anonymous().post_call(Server.account.join(name, "{name}@example.com", "a-password", code))
-}
 
 // Returns the code in the newest mail to them, which starts with that or with a link that ends in
 // it.
@@ -38,22 +24,6 @@ pub fn signed_in(name: Str) -> TestClient {
   as_user(name).with_login(anonymous().post_call(signing_in))
 }
 
-pub fn join_by_form(tab: BrowserTab, name: Str) {
-  if not anyone_may_join {
-    _ = invited(name)
-    return sign_in_by_form(tab, name, "a-password")
-  }
-
-  tab.click("Create an account")
-  tab.type("Email", "{name}@example.com")
-  tab.type("Name", name)
-  tab.type("Password", "a-password")
-  since = checkpoint()
-  tab.click("Join")
-  tab.type("Code", mailed_code(name, since))
-  tab.click("Join")
-}
-
 pub fn sign_in_by_form(tab: BrowserTab, name: Str, password: Str) {
   tab.type("Email", "{name}@example.com")
   tab.type("Password", password)
@@ -62,7 +32,7 @@ pub fn sign_in_by_form(tab: BrowserTab, name: Str, password: Str) {
 
 test "signing in takes the right password, which its owner can change" with scenarios, test_tabs {
   play(() => {
-    (_, tab) = (joined("ann"), open_tab("/"))
+    (_, tab) = (invited("ann"), open_tab("/"))
     sign_in_by_form(tab, "ann", "a-wrong-one")
     expect tab.is_visible("Those details don't match an account.")
     sign_in_by_form(tab, "ann", "a-password")
@@ -74,24 +44,13 @@ test "signing in takes the right password, which its owner can change" with scen
   })
 }
 
-test "nobody joins without the code that was mailed to their address" with scenarios {
-  play(() => {
-    since = checkpoint()
-    _ = post_join("ann", none)
-    code = if anyone_may_join { mailed_code("ann", since) } else { "" }
-    refusal = if anyone_may_join { "That code is wrong" } else { "You need an invitation" }
-    expect post_join("bo", code).contains(refusal)
-    expect anonymous().send(Server.account.sign_in("bo@example.com", "a-password")) fails _
-  })
-}
-
 test "a visitor gets no account and no mail, and is told to ask a controller"
     with scenarios, test_tabs {
   play(() => {
     (tab, since, rows) = (open_tab("/"), checkpoint(), stored_rows())
     expect tab.is_visible("No account? Ask a controller to invite you.")
     expect tab.texts(css("button")) == ["Sign in"]
-    for code in [none, some("123456")] {
+    for code in [none, some(""), some("123456")] {
       joining = Server.account.join("Eve", "eve@example.com", "a-password", code)
       expect anonymous().send(joining) fails e
         and e.kind is :forbidden
@@ -99,6 +58,7 @@ test "a visitor gets no account and no mail, and is told to ask a controller"
     }
 
     expect stored_rows() == rows
+    expect anonymous().send(Server.account.sign_in("eve@example.com", "a-password")) fails _
 
     // Nor is a forgotten password a way in.
     anonymous().send(Server.reset.send_link("eve@example.com"))
@@ -111,7 +71,7 @@ test "a visitor gets no account and no mail, and is told to ask a controller"
 test "someone whom a controller invites sets a password, signs in and checks in"
     with scenarios, test_tabs {
   play(() => {
-    cora = invited("cora", :controller).0
+    cora = invited("cora", :controller)
     (net, office, since) = (open_net(cora), cora.open_tab("/people"), checkpoint())
     office.type("Their name", "Eve")
     office.type("Their email", "eve@example.com")
@@ -126,5 +86,15 @@ test "someone whom a controller invites sets a password, signs in and checks in"
     tab.type("Call sign", "K7E")
     tab.click("Check in")
     expect cora.send(Server.stations.roster(net)).map(it => copy it.operator) == [some("Eve")]
+  })
+}
+
+// This writes the JSON itself, as a page that still had the form to join would.
+test "a request to join from outside today's page is refused in the same words" with scenarios {
+  play(() => {
+    request = `{"name":"Eve","email":"eve@example.com","password":"a-password"}`
+    refusal = anonymous().post("/_calls/account/join", request)
+    expect refusal.status() == 403
+      and refusal.text_at("message") == "You need an invitation to join. Ask a controller."
   })
 }

@@ -145,7 +145,7 @@ test "a call survives a restart, and another controller records it" {
     kill()
     start([])
     expect board_of(drill).under_way?.call == call.value
-    _ = invited("cora", :controller).0.send(Server.handoffs.record(call))
+    _ = invited("cora", :controller).send(Server.handoffs.record(call))
     expect receivers(drill, 1) == ["K7B"]
   })
 }
@@ -233,7 +233,7 @@ test "of two controllers who call different messages at once, one is told what's
       Server.handoffs.call(hop(drill, 2, to: 3)),
     ]
     expect drill.ann.send(callings[0]) fails e and e.kind is :forbidden
-    controllers = [copy drill.controller, invited("cora", :controller).0]
+    controllers = [copy drill.controller, invited("cora", :controller)]
     simulate(only: [], () => {
       replies = tasks.map_index(2, i => controllers[i].post_call(callings[i]))
       winner = replies.find_where(reply => reply.status() == 200) else panic("both were refused")
@@ -275,7 +275,7 @@ test "of two controllers who call one message to different relays at once, one s
     tick(drill.controller, drill.net, listener: 2, speaker: 0)
     tick(drill.controller, drill.net, listener: 3, speaker: 1)
     drill.log(0, 3)
-    controllers = [copy drill.controller, invited("cora", :controller).0]
+    controllers = [copy drill.controller, invited("cora", :controller)]
     hops = [hop(drill, 1, to: 1), hop(drill, 1, to: 2)]
     simulate(only: [], () => {
       replies = tasks.map_index(2, i => controllers[i].post_call(Server.handoffs.call(hops[i])))
@@ -328,7 +328,7 @@ test "of a handoff and a Not heard for one hop at once, one succeeds" {
     drill = start_drill()
     drill.log(0, 1)
     call_hop(drill, 1, to: 1)
-    (cora, first_hop) = (invited("cora", :controller).0, called(drill))
+    (cora, first_hop) = (invited("cora", :controller), called(drill))
     simulate(only: [], () => {
       statuses = tasks.map_index(2, i => {
         if i == 0 {
@@ -485,7 +485,7 @@ test "a double click calls a hop without ending the call, or records one hop" wi
 test "a controller whose press is overtaken is told where the message is" with test_tabs {
   play(() => {
     drill = start_call()
-    slow = invited("cora", :controller).0.open_tab("/nets/{drill.net}")
+    slow = invited("cora", :controller).open_tab("/nets/{drill.net}")
     slow.set_network(:late_request(2s))
     slow.click("Record handoff")
     _ = drill.controller.send(Server.handoffs.record(called(drill)))
@@ -514,7 +514,7 @@ test "a press that follows another controller's doesn't call the next hop" with 
   play(() => {
     drill = start_drill()
     drill.log(0, 3)
-    desk = invited("cora", :controller).0.open_tab("/nets/{drill.net}")
+    desk = invited("cora", :controller).open_tab("/nets/{drill.net}")
     call_hop(drill, 1, to: 1)
     wait(each(0s, 3s))
     _ = drill.controller.send(Server.handoffs.record(called(drill)))
@@ -573,7 +573,7 @@ test "Undo takes back the last handoff, unless the message has moved on since" w
 test "Not heard unticks the hop that was called, and not a more urgent one" with test_tabs {
   play(() => {
     drill = start_call()
-    desk = invited("cora", :controller).0.open_tab("/nets/{drill.net}")
+    desk = invited("cora", :controller).open_tab("/nets/{drill.net}")
     drill.log(1, 0, :emergency)
     wait(3s)
     desk.click("Not heard")
@@ -610,7 +610,7 @@ test "no button on the prompt acts on a hop that the controller didn't decide on
   play(() => {
     drill = start_drill()
     for (origin, destination) in [(0, 3), (2, 3)] { drill.log(origin, destination) }
-    cora = invited("cora", :controller).0
+    cora = invited("cora", :controller)
     labels = cora.open_tab("/nets/{drill.net}").texts(css(".prompt button"))
     label = labels[each(0..labels.size)]
     desk = cora.open_tab("/nets/{drill.net}")
@@ -670,7 +670,7 @@ test "no button that was meant for one call ends another" with test_tabs {
   set_time_limit(5m)
   play(() => {
     drill = start_call()
-    desk = invited("cora", :controller).0.open_tab("/nets/{drill.net}")
+    desk = invited("cora", :controller).open_tab("/nets/{drill.net}")
     labels = desk.texts(css(".prompt button:not([disabled])"))
     (label, how) = (labels[each(0..labels.size)], Replacement.all[each(0..Replacement.all.size)])
 
@@ -703,7 +703,7 @@ test "no button that was meant for one call ends another" with test_tabs {
 test "a controller isn't stopped from ending a call if she saw no other end" with test_tabs {
   play(() => {
     drill = start_drill()
-    desk = invited("cora", :controller).0.open_tab("/nets/{drill.net}")
+    desk = invited("cora", :controller).open_tab("/nets/{drill.net}")
     drill.log(0, 3)
     for relay in 1..=3 {
       wait(3s)
@@ -719,7 +719,7 @@ test "a controller isn't stopped from ending a call if she saw no other end" wit
 test "a controller's own presses never stop her next one" with test_tabs {
   play(() => {
     drill = start_call()
-    desk = invited("cora", :controller).0.open_tab("/nets/{drill.net}")
+    desk = invited("cora", :controller).open_tab("/nets/{drill.net}")
 
     // She sees someone else end one call and make another, and ends that when she has been told.
     replace_call(drill, :next_hop, 3s)
@@ -741,7 +741,7 @@ test "the first call after an idle prompt isn't stopped, and nor is its handoff"
     drill = start_drill()
     drill.log(0, 1)
     call_hop(drill, 1, to: 1)
-    desk = invited("cora", :controller).0.open_tab("/nets/{drill.net}")
+    desk = invited("cora", :controller).open_tab("/nets/{drill.net}")
     _ = drill.controller.send(Server.handoffs.record(called(drill)))
     wait(3s)
     drill.log(1, 0)

@@ -1,8 +1,9 @@
 import tasks
 import test_tabs { BrowserTab, css }
 import server/scenarios { TestClient, becomes_true, wait }
-import ./account { joined, signed_in }
+import ./account { signed_in }
 import ./main { play }
+import ./people { invited }
 import ./nets { open_net }
 import ./stations { add_by_voice, check_in_as }
 
@@ -18,7 +19,7 @@ fn heard_by_each(viewer: TestClient, net_id: Str) -> List<List<Int>> {
 
 test "an operator ticks only what their own station hears" {
   play(() => {
-    (admin, ann) = (signed_in("admin"), joined("ann"))
+    (admin, ann) = (signed_in("admin"), invited("ann"))
     net = open_net(admin)
     check_in_as(ann, net, "K7A")
     add_by_voice(admin, net, "K7B")
@@ -35,7 +36,7 @@ test "an operator ticks only what their own station hears" {
 
 test "ticks that an operator and a controller make at once are all kept" {
   play(() => {
-    workers = [joined("ann"), signed_in("admin")]
+    workers = [invited("ann"), signed_in("admin")]
     net_id = open_net(workers[1])
     check_in_as(workers[0], net_id, "K7A")
     for call_sign in ["K7B", "K7C"] { add_by_voice(workers[1], net_id, call_sign) }
@@ -53,7 +54,7 @@ test "ticks that an operator and a controller make at once are all kept" {
 
 test "a tick works one way, shows to others, and goes back if it can't be saved" with test_tabs {
   play(() => {
-    (admin, ann) = (signed_in("admin"), joined("ann"))
+    (admin, ann) = (signed_in("admin"), invited("ann"))
     net = open_net(admin)
     check_in_as(ann, net, "K7A")
     for call_sign in ["K7B", "K7C"] { add_by_voice(admin, net, call_sign) }

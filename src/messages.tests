@@ -1,10 +1,11 @@
 import tasks
 import test_tabs { css }
 import server/scenarios { TestClient, wait }
-import ./account { joined, signed_in }
+import ./account { signed_in }
 import ./hearing { tick }
 import ./listing { ListedMessage }
 import ./main { play }
+import ./people { invited }
 import ./message_detail
 import ./nets { open_net }
 import ./stations { add_by_voice, check_in_as }
@@ -21,7 +22,7 @@ pub type Drill {
 }
 
 pub fn start_drill() -> Drill {
-  (controller, ann, bo) = (signed_in("admin"), joined("ann"), joined("bo"))
+  (controller, ann, bo) = (signed_in("admin"), invited("ann"), invited("bo"))
   net = open_net(controller)
   check_in_as(ann, net, "K7A")
   check_in_as(bo, net, "K7B")
@@ -87,7 +88,7 @@ test "everyone sees a message, but only a controller and its station read it" {
     reading = Server.message_detail.one(drill.net, 1)
     expect drill.controller.send(reading).text == "Send 20 cots"
     expect drill.ann.send(reading).text == "Send 20 cots"
-    for outsider in [copy drill.bo, joined("cy")] {
+    for outsider in [copy drill.bo, invited("cy")] {
       expect outsider.send(reading).text is none
       expect outsider.send(reading).message.destination.call_sign == "K7B"
     }
@@ -133,7 +134,7 @@ test "a controller logs a message for any station, and has to say who it's for" 
     addressee = drill.bo.open_tab("/nets/{drill.net}/messages/1")
     expect addressee.is_visible("From K7D for K7B") and addressee.is_visible("Routine")
     expect addressee.is_visible("You can read this once it has reached your station by radio.")
-    expect not joined("cy").open_tab("/nets/{drill.net}").is_visible("Log a message")
+    expect not invited("cy").open_tab("/nets/{drill.net}").is_visible("Log a message")
   })
 }
 

@@ -1,12 +1,13 @@
 import json
 import test_tabs { css, open_tab }
 import server/scenarios { Reply, TestClient, anonymous, becomes_true, kill, start, wait }
-import ./account { join_by_form, joined, signed_in }
+import ./account { sign_in_by_form, signed_in }
 import ./corrections { seen }
 import ./handoffs { call_hop, pass }
 import ./hearing { tick }
 import ./logbook
 import ./main { play }
+import ./people { invited }
 import ./messages { start_drill }
 import ./stations { add_by_voice, called, check_in_as }
 
@@ -16,7 +17,7 @@ pub fn open_net(controller: TestClient, name: Str = "Storm drill") -> Text {
 
 test "only a controller opens a net, and a visitor sees none" with scenarios {
   play(() => {
-    expect open_net(joined("ann")) fails e and e.kind is :forbidden
+    expect open_net(invited("ann")) fails e and e.kind is :forbidden
     expect anonymous().send(Server.nets.list()) fails e and e.kind is :signed_out
   })
 }
@@ -36,7 +37,8 @@ test "a net is opened once, even if that's sent again after the server is killed
 test "an operator sees a net as soon as it's opened, newest first" with scenarios, test_tabs {
   play(() => {
     (ann, controller) = (open_tab("/"), signed_in("admin"))
-    join_by_form(ann, "ann")
+    _ = invited("ann")
+    sign_in_by_form(ann, "ann", "a-password")
     expect ann.has_text(css(".empty"), "No net is on the air.")
     expect not ann.is_visible("Open a net")
 
@@ -68,7 +70,7 @@ test "a closed net refuses every change, until a controller reopens it" with sce
     expect ann.send(closing) fails e and e.kind is :forbidden
     controller.send(closing)
 
-    expect is_closed(() => check_in_as(joined("cy"), net, "K7E"))
+    expect is_closed(() => check_in_as(invited("cy"), net, "K7E"))
     expect is_closed(() => add_by_voice(controller, net, "K7E"))
     expect is_closed(() => tick(ann, net, listener: 0, speaker: 2))
     expect is_closed(() => ann.send(Server.stations.set_on_air(net, 0, false)))
@@ -154,7 +156,7 @@ test "side frequencies are trimmed and kept in order, and each change is logged"
       side_frequencies: [" Tac 2\u{a0}", "Tac 1"],
     }))
 
-    expect sides_of(joined("ann"), id) == ["Tac 2", "Tac 1"]
+    expect sides_of(invited("ann"), id) == ["Tac 2", "Tac 1"]
     lists: List<List<Text>> = [["Tac 2 ", "Tac 1"], ["Tac 1"], []]
     for sides in lists {
       expect set_frequencies(controller, id, "146.520", sides).status() == 200
@@ -186,7 +188,7 @@ test "a net has up to four different side frequencies, of 1 to 40 characters" wi
       expect set_frequencies(controller, id, " Main ", sides).status() == 400
     }
 
-    expect set_frequencies(joined("ann"), id, "Main", ["1"]).status() == 403
+    expect set_frequencies(invited("ann"), id, "Main", ["1"]).status() == 403
     expect set_frequencies(controller, id, "", ["1", "2", "3", " {longest} "]).status() == 200
     expect sides_of(controller, id) == ["1", "2", "3", longest]
 
@@ -211,7 +213,7 @@ test "a controller lists side frequencies, and everyone sees them" with scenario
       == ["A side frequency has to differ from the others and from the main one."]
     desk.click("Remove side frequency 4")
     desk.click("Open the net")
-    radio = joined("ann").open_tab(desk.address())
+    radio = invited("ann").open_tab(desk.address())
     expect radio.texts(css(".sides .frequency")) == ["Tac 1", "Tac 2", "Tac 3"]
 
     for label in ["Manage the net", "Edit the name or frequencies"] { desk.click(label) }

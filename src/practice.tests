@@ -1,11 +1,12 @@
 import test_tabs { css }
 import server/scenarios
-import ./account { joined, signed_in }
+import ./account { signed_in }
 import ./main { play }
+import ./people { invited }
 
 test "a controller opens a practice net that has something to pass" with scenarios, test_tabs {
   play(() => {
-    expect joined("ann").send(Server.practice.open()) fails e and e.kind is :forbidden
+    expect invited("ann").send(Server.practice.open()) fails e and e.kind is :forbidden
     tab = signed_in("admin").open_tab("/")
     tab.click("Try a practice net")
     expect tab.texts(css(".remaining")) == ["3 hops to go: WB7XHS → KD7XFS → KB7XRT → WA7XMH"]

@@ -4,13 +4,14 @@ import tasks
 import test_tabs { BrowserTab, css }
 import server/scenarios { TestClient, kill, start, wait }
 import ../share/urgency { Urgency }
-import ./account { joined, signed_in }
+import ./account { signed_in }
 import ./board
 import ./corrections { seen }
 import ./handoffs { call_hop, called, pass }
 import ./hearing { tick }
 import ./logbook
 import ./main { play }
+import ./people { invited }
 import ./message_detail
 import ./messages { Drill, NewMessage, NewReply, new_message }
 import ./nets { Tally, open_net }
@@ -26,8 +27,8 @@ pub const answer = "Yes, she's here."
 // been delivered to Cy. Returns the drill, Cy and Di.
 pub fn start_with_question() -> (Drill, TestClient, TestClient) {
   controller = signed_in("admin")
-  drill = Drill { net: open_net(controller), controller, ann: joined("ann"), bo: joined("bo") }
-  (cy, di) = (joined("cy"), joined("di"))
+  drill = Drill { net: open_net(controller), controller, ann: invited("ann"), bo: invited("bo") }
+  (cy, di) = (invited("cy"), invited("di"))
   for id, operator in [copy drill.ann, copy drill.bo, copy cy, copy di] {
     check_in_as(operator, drill.net, side_calls.call_signs[id])
   }
@@ -68,7 +69,7 @@ test "a reply goes back to the sender, with the next number and a route of its o
 test "only the addressee's operator or a controller can reply, and only in an open net" {
   play(() => {
     (drill, cy, di) = start_with_question()
-    for outsider in [copy drill.ann, copy drill.bo, di, joined("ed")] {
+    for outsider in [copy drill.ann, copy drill.bo, di, invited("ed")] {
       expect reply(drill, outsider, to: 1) fails e and e.kind is :forbidden
     }
 

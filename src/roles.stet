@@ -11,7 +11,7 @@ pub table Role.rank(self) -> Int {
   :admin      => 5
 }
 
-// The claims about who may do what go by these ranks, and whoever joins is given 0.
+// The claims about who may do what go by these ranks, and a new account starts with 0.
 claim 0 == Role.operator.rank() < Role.controller.rank() < Role.admin.rank()
 
 pub fn with_rank(rank: Int) -> Role {

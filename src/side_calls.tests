@@ -3,7 +3,7 @@ import calls { Seen }
 import tasks
 import test_tabs { css }
 import server/scenarios { kill, start, wait }
-import ./account { joined, signed_in }
+import ./account { signed_in }
 import ./board { Board, UnderWay }
 import ./corrections
 import ./handoffs { Hop, receivers }
@@ -34,7 +34,7 @@ pub fn start_line(
   size: Int = 8,
   sides: SideFrequencies = ["146.550", "146.580"],
 ) -> Drill {
-  (controller, ann, bo) = (signed_in("admin"), joined("ann"), joined("bo"))
+  (controller, ann, bo) = (signed_in("admin"), invited("ann"), invited("bo"))
   details = NetDetails { name: "Storm drill", frequency: "146.520", side_frequencies: sides }
   drill = Drill { net: controller.send(Server.nets.open(details)), controller, ann, bo }
   check_in_as(ann, drill.net, "K7A")
@@ -185,7 +185,7 @@ test "an emergency goes on the main frequency, and so does a hop that's heard on
 test "of two controllers who call on one frequency at once, one succeeds, and both can record" {
   play(() => {
     drill = start_line([(0, 1), (4, 5), (2, 1)])
-    (controllers, to) = ([copy drill.controller, invited("cora", :controller).0], [1, 5])
+    (controllers, to) = ([copy drill.controller, invited("cora", :controller)], [1, 5])
     hops = [0, 1].map(i => hop_on(drill, i + 1, to[i], on_550))
     simulate(only: [], () => {
       replies = tasks.map_index(2, i => controllers[i].post_call(Server.handoffs.call(hops[i])))
@@ -209,7 +209,7 @@ test "of two controllers who call hops to one station at once, one succeeds" {
   play(() => {
     drill = start_line([(0, 1), (2, 1)], size: 3)
     tick(drill.controller, drill.net, listener: 2, speaker: 1, is_heard: false)
-    controllers = [copy drill.controller, invited("cora", :controller).0]
+    controllers = [copy drill.controller, invited("cora", :controller)]
     hops = [hop_on(drill, 1, to: 1, on_550), hop_on(drill, 2, to: 1, on_main)]
     simulate(only: [], () => {
       replies = tasks.map_index(2, i => controllers[i].post_call(Server.handoffs.call(hops[i])))

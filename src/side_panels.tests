@@ -19,7 +19,7 @@ with scenarios, test_tabs
 
 // A second controller's board.
 pub fn open_desk(drill: Drill) -> BrowserTab {
-  invited("cora", :controller).0.open_tab("/nets/{drill.net}")
+  invited("cora", :controller).open_tab("/nets/{drill.net}")
 }
 
 fn button_on(side: Str, label: Str) -> Text { css("[aria-label='On {side}'] button", text: label) }

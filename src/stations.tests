@@ -1,7 +1,7 @@
 import tasks
 import test_tabs { css }
 import server/scenarios { TestClient, becomes_true }
-import ./account { joined, signed_in }
+import ./account { signed_in }
 import ./main { play }
 import ./nets { open_net }
 import ./people { id_of, invited }
@@ -20,7 +20,7 @@ pub fn add_by_voice(controller: TestClient, net_id: Str, call_sign: Str) {
 
 test "an operator checks in once to each net, under a call sign that's free there" {
   play(() => {
-    (admin, ann, bo) = (signed_in("admin"), joined("ann"), joined("bo"))
+    (admin, ann, bo) = (signed_in("admin"), invited("ann"), invited("bo"))
     (net, other_net) = (open_net(admin), open_net(admin))
     check_in_as(ann, net, " k7a")
     expect check_in_as(ann, net, "K7Z") fails e
@@ -36,7 +36,7 @@ test "an operator checks in once to each net, under a call sign that's free ther
 test "of three operators who ask for one call sign at once, one gets it" {
   play(() => {
     net = open_net(signed_in("admin"))
-    operators = ["ann", "bo", "cy"].map(name => joined(name))
+    operators = ["ann", "bo", "cy"].map(name => invited(name))
     simulate(only: [], () => {
       checking_in = Server.stations.check_in(net, called("K7A"))
       replies = tasks.map_index(3, i => operators[i].post_call(checking_in))
@@ -48,7 +48,7 @@ test "of three operators who ask for one call sign at once, one gets it" {
 
 test "only its operator or a controller changes a station" {
   play(() => {
-    (admin, ann, bo) = (signed_in("admin"), joined("ann"), joined("bo"))
+    (admin, ann, bo) = (signed_in("admin"), invited("ann"), invited("bo"))
     net = open_net(admin)
     check_in_as(ann, net, "K7A")
     check_in_as(bo, net, "K7B")
@@ -68,10 +68,10 @@ test "only its operator or a controller changes a station" {
 
 test "a controller links a station that called by voice to an operator who has none" {
   play(() => {
-    (admin, (ann, ann_id)) = (signed_in("admin"), invited("ann"))
+    (admin, ann) = (signed_in("admin"), invited("ann"))
     net = open_net(admin)
     for call_sign in ["K7A", "K7B"] { add_by_voice(admin, net, call_sign) }
-    to_ann = Edit.of(Link { operator_id: none }, Link { operator_id: ann_id })
+    to_ann = Edit.of(Link { operator_id: none }, Link { operator_id: id_of(admin, "ann") })
     expect ann.send(Server.stations.link(net, 1, to_ann)) fails e and e.kind is :forbidden
     _ = admin.send(Server.stations.link(net, 1, to_ann))
     expect ann.send(Server.nets.my_standing(net)).own_station == 1
@@ -82,11 +82,11 @@ test "a controller links a station that called by voice to an operator who has n
 
 test "a station whose invited operator is deleted has no account, and can be linked again" {
   play(() => {
-    (admin, (_, bo_id)) = (signed_in("admin"), invited("bo"))
+    (admin, _) = (signed_in("admin"), invited("bo"))
     net = open_net(admin)
     add_by_voice(admin, net, "K7A")
     admin.send(Server.people.invite("ann", "ann@example.com", :operator))
-    ann_id = id_of(admin, "ann")
+    (ann_id, bo_id) = (id_of(admin, "ann"), id_of(admin, "bo"))
     nobody = Link { operator_id: none }
     _ = admin.send(Server.stations.link(net, 0, Edit.of(nobody, Link { operator_id: ann_id })))
     admin.send(Server.people.withdraw(ann_id))
@@ -112,7 +112,7 @@ test "a net takes 100 stations and no more" {
 test "an operator checks in, corrects their call sign and signs off" with test_tabs {
   play(() => {
     net = open_net(signed_in("admin"))
-    tab = joined("ann").open_tab("/")
+    tab = invited("ann").open_tab("/")
     tab.click("Storm drill")
     tab.type("Call sign", "k7 a")
     tab.click("Check in")
@@ -136,7 +136,7 @@ test "an operator checks in, corrects their call sign and signs off" with test_t
 
 test "a controller checks a station in by voice, and later links it" with test_tabs {
   play(() => {
-    (admin, ann) = (signed_in("admin"), joined("ann"))
+    (admin, ann) = (signed_in("admin"), invited("ann"))
     net = open_net(admin)
     (desk, radio) = (admin.open_tab("/nets/{net}/stations"), ann.open_tab("/nets/{net}/stations"))
     desk.type(css("#call-sign"), "K7A")

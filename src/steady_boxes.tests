@@ -9,7 +9,7 @@ import ./board
 import ./main { play }
 import ./messages { Drill }
 import ./net { SideFrequencies, SideFrequency }
-import ./people { invited }
+import ./people { id_of, invited }
 import ./side_calls { call_on, on_550, on_580, on_main, start_line }
 import ./stations { Link, called }
 
@@ -91,7 +91,8 @@ fn take_seat(drill: Drill, seat: Seat) -> BrowserTab {
     :operators_board => drill.ann.open_tab("/nets/{drill.net}")
     :stations_screen => drill.ann.open_tab("/nets/{drill.net}/stations/0")
     :controllers_board => {
-      (cora, id) = invited("cora", :controller)
+      cora = invited("cora", :controller)
+      id = id_of(cora, "cora")
       was = copy cora.send(Server.stations.roster(drill.net))[0].link
       _ = cora.send(Server.stations.link(drill.net, 0, Edit.of(was, Link { operator_id: id })))
       cora.open_tab("/nets/{drill.net}")
