@@ -3,17 +3,16 @@ import server/access_test { Customer }
 import server/request_search
 import server/scenarios { TestClient, anonymous }
 import server/two_worlds
-import ./account { signed_in }
 import ./board
+import ./corrections { seen }
 import ./handoffs { Hop, pass }
-import ./hearing { tick }
 import ./listing { Called, Position }
 import ./main { play }
-import ./messages { NewMessage, NewReply, new_message, start_drill }
-import ./nets { open_net }
-import ./people { id_of, invited }
-import ./stations { Link, add_by_voice, called, check_in_as }
-import ./corrections { seen }
+import ./messages { NewMessage, NewReply, start_drill }
+import ./people
+import ./stations { Link }
+import ./testing/accounts { id_of, invited, signed_in }
+import ./testing/requests { add_by_voice, check_in_as, new_message, open_net, station_named, tick }
 
 // This fails if a user can see or change what's another's, or use what's only for staff. It finds
 // each export by itself. Everyone sees every net, so the queries about one are listed as shared.
@@ -125,7 +124,9 @@ fn set_up_users(name: Str) -> Customer {
   net_id = open_net(admin, "Drill for {name}")
   check_in_as(user, net_id, "K7A")
   check_in_as(leaver, net_id, "LEAVER")
-  _ = user.send(Server.stations.update(net_id, 0, Edit.of(called("K7A"), called("W7A"))))
+  _ = user.send(
+    Server.stations.update(net_id, 0, Edit.of(station_named("K7A"), station_named("W7A")))
+  )
   tick(user, net_id, listener: 0, speaker: 1)
   _ = user.send(Server.messages.log(net_id, new_message(0, 1)))
   correct_two_messages(admin, user, net_id)

@@ -3,11 +3,12 @@ import test_tabs { css }
 import server/scenarios { wait }
 import ../share/urgency { Urgency }
 import ./handoffs { call_hop, pass, start_call }
-import ./hearing { ends_of, tick }
+import ./hearing { ends_of }
 import ./main { play }
 import ./messages { start_drill }
 import ./station { StationDetails }
-import ./stations { called }
+import ./stations
+import ./testing/requests { station_named, tick }
 
 with scenarios, test_tabs
 
@@ -169,7 +170,7 @@ test "every screen fits a phone, even with the longest names" {
   play(() => {
     drill = start_drill()
     long = StationDetails { call_sign: "VE3/WW7WWW/P", location: "W".repeat(40) }
-    _ = drill.ann.send(Server.stations.update(drill.net, 0, Edit.of(called("K7A"), long)))
+    _ = drill.ann.send(Server.stations.update(drill.net, 0, Edit.of(station_named("K7A"), long)))
     for (origin, destination) in [(0, 3), (0, 3), (3, 0)] {
       drill.log(origin, destination, :emergency)
     }

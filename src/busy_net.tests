@@ -7,11 +7,11 @@ import ../share/urgency { Urgency }
 import ./board
 import ./corrections
 import ./handoffs
-import ./hearing { tick }
 import ./messages { Drill }
 import ./side_calls { call_on, hops_shown }
 import ./station { CallSign, StationDetails }
 import ./stations
+import ./testing/requests { tick }
 
 with scenarios, test_tabs
 

@@ -2,10 +2,11 @@ import test_tabs { css }
 import server/scenarios { wait }
 import ./board
 import ./handoffs { hop, pass, receivers }
-import ./hearing { ends_of, tick }
+import ./hearing { ends_of }
 import ./main { play }
 import ./message_detail
 import ./messages { Drill, start_drill }
+import ./testing/requests { tick }
 
 with scenarios
 

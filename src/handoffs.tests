@@ -1,18 +1,18 @@
 import tasks
 import test_tabs { css }
-import server/scenarios { TestClient, kill, start, wait }
+import server/scenarios { kill, start, wait }
 import ../share/urgency { Urgency }
 import ./board
 import ./corrections
-import ./hearing { tick }
 import ./listing { ListedMessage, Stop }
 import ./logbook
 import ./main { play }
 import ./message_detail
 import ./messages { Drill, start_drill }
 import ./nets { Tally }
-import ./people { invited }
 import ./stations
+import ./testing/accounts { invited }
+import ./testing/requests { heard_by_each, tick }
 
 with scenarios
 
@@ -126,8 +126,7 @@ test "a hop that isn't heard loses that one direction, and the log says so" {
   play(() => {
     drill = start_call()
     _ = drill.controller.send(Server.handoffs.not_heard(called(drill)))
-    expect drill.ann.send(Server.stations.roster(drill.net)).map(it => copy it.hears)
-      == [[1], [], [1], [2]]
+    expect heard_by_each(drill.ann, drill.net) == [[1], [], [1], [2]]
     shown = board_of(drill)
     expect shown.under_way is none and shown.queue == []
     expect shown.stranded.map(it => copy it.message.holder.call_sign) == ["K7A"]
@@ -586,7 +585,7 @@ test "Not heard unticks the hop that was called, and not a more urgent one" with
 // All that a press on the prompt could change.
 fn prompted_state(drill: Drill) -> (List<List<Int>>, List<ListedMessage>, Called?) {
   (
-    drill.bo.send(Server.stations.roster(drill.net)).map(station => station.hears.sorted()),
+    heard_by_each(drill.bo, drill.net),
     drill.bo.send(Server.messages.list(drill.net)).map(it => copy it.message),
     drill.bo.send(Server.board.of(drill.net)).under_way?.call,
   )

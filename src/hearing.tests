@@ -1,21 +1,12 @@
 import tasks
 import test_tabs { BrowserTab, css }
-import server/scenarios { TestClient, becomes_true, wait }
-import ./account { signed_in }
+import server/scenarios { becomes_true, wait }
 import ./main { play }
-import ./people { invited }
-import ./nets { open_net }
-import ./stations { add_by_voice, check_in_as }
+import ./stations
+import ./testing/accounts { invited, signed_in }
+import ./testing/requests { add_by_voice, check_in_as, heard_by_each, open_net, tick }
 
 with scenarios
-
-pub fn tick(worker: TestClient, net_id: Str, listener: Int, speaker: Int, is_heard: Bool = true) {
-  worker.send(Server.hearing.set_heard(Path { net_id, listener, speaker }, is_heard))
-}
-
-fn heard_by_each(viewer: TestClient, net_id: Str) -> List<List<Int>> {
-  viewer.send(Server.stations.roster(net_id)).map(station => station.hears.sorted())
-}
 
 test "an operator ticks only what their own station hears" {
   play(() => {

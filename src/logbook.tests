@@ -3,12 +3,11 @@ import test_tabs { css }
 import server/scenarios { wait }
 import ./corrections { seen }
 import ./handoffs { pass }
-import ./hearing { tick }
 import ./main { play }
-import ./messages { new_message, start_drill }
-import ./nets { open_net }
+import ./messages { start_drill }
 import ./replies { reply }
-import ./stations { called, check_in_as }
+import ./stations
+import ./testing/requests { check_in_as, new_message, open_net, station_named, tick }
 
 with scenarios
 
@@ -21,7 +20,9 @@ test "the log tells the whole story, with the call signs that were used at the t
     controller.send(Server.corrections.take_back(seen(drill, 1)))
     controller.send(Server.corrections.set_urgency(seen(drill, 1), :priority))
     controller.send(Server.corrections.withdraw(seen(drill, 1)))
-    _ = drill.bo.send(Server.stations.update(net, 1, Edit.of(called("K7B"), called("W7B"))))
+    _ = drill.bo.send(
+      Server.stations.update(net, 1, Edit.of(station_named("K7B"), station_named("W7B")))
+    )
     for is_on_air in [false, false, true] {
       drill.bo.send(Server.stations.set_on_air(net, 1, is_on_air))
     }
@@ -74,7 +75,7 @@ test "the busiest operator gets 400 lines, and then a controller acts for their 
     for _ in 0..399 { _ = ann.send(Server.messages.log(net, new_message(0, 1))) }
     logging = Server.messages.log(net, new_message(0, 1, :emergency))
     withdrawing = Server.corrections.withdraw(seen(drill, 1))
-    renaming = Server.stations.update(net, 0, Edit.of(called("K7A"), called("W7A")))
+    renaming = Server.stations.update(net, 0, Edit.of(station_named("K7A"), station_named("W7A")))
     signing_off = Server.stations.set_on_air(net, 0, false)
     expect is_past_share(() => _ = ann.send(logging)) and is_past_share(() => ann.send(withdrawing))
     expect is_past_share(() => _ = ann.send(renaming))
@@ -84,7 +85,7 @@ test "the busiest operator gets 400 lines, and then a controller acts for their 
     tick(ann, net, listener: 0, speaker: 2)
     check_in_as(ann, open_net(controller), "K7A")
 
-    expect controller.send(logging) == 400 and controller.send(renaming) == called("W7A")
+    expect controller.send(logging) == 400 and controller.send(renaming) == station_named("W7A")
 
     drill.log(1, 0, :emergency)
     pass(drill, 401, to: 0)

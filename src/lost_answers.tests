@@ -3,13 +3,13 @@ import test_server { every_time }
 import test_tabs { BrowserTab, css }
 import server/scenarios { wait }
 import ./handoffs { receivers }
-import ./hearing { tick }
 import ./logbook
 import ./main { play }
 import ./messages { Drill }
 import ./net { Channel, SideFrequencies }
 import ./side_calls { call_of, call_on, hops_shown, on_550, record, start_line, under_way }
 import ./side_panels { open_desk }
+import ./testing/requests { tick }
 
 with scenarios, test_tabs
 

@@ -1,12 +1,11 @@
 // The map shows every call sign whole.
 import test_tabs { BrowserTab, css }
 import server/scenarios
-import ./account { signed_in }
 import ./busy_net { phone, small_phone }
 import ./main { play }
-import ./messages { new_message }
-import ./nets { open_net }
-import ./stations { add_by_voice }
+import ./messages
+import ./testing/accounts { signed_in }
+import ./testing/requests { add_by_voice, new_message, open_net }
 
 with scenarios, test_tabs
 

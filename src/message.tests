@@ -1,11 +1,11 @@
 import server/scenarios { anonymous, checkpoint }
-import ./account { mailed_code, signed_in }
 import ./main
 import ./message_detail
 import ./messages { Drill }
 import ./nets
 import ./replies { question, reply }
 import ./reset
+import ./testing/accounts { mailed_code, signed_in }
 
 // The last release that had no replies saved these. Ann, Bo, Cy and Di work K7A to K7D. Message 1
 // has been delivered from K7A to K7C, and Cy then logged 2 for K7A.

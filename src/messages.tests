@@ -1,14 +1,11 @@
 import tasks
 import test_tabs { css }
 import server/scenarios { TestClient, wait }
-import ./account { signed_in }
-import ./hearing { tick }
 import ./listing { ListedMessage }
 import ./main { play }
-import ./people { invited }
 import ./message_detail
-import ./nets { open_net }
-import ./stations { add_by_voice, check_in_as }
+import ./testing/accounts { invited, signed_in }
+import ./testing/requests { add_by_voice, check_in_as, new_message, open_net, tick }
 
 with scenarios
 
@@ -40,10 +37,6 @@ pub fn Drill.log(self, origin: Int, destination: Int, urgency: Urgency = :routin
 
 pub fn Drill.message(self, number: Int) -> ListedMessage {
   @controller.send(Server.message_detail.one(@net, number)).message
-}
-
-pub fn new_message(origin: Int, destination: Int, urgency: Urgency = :routine) -> NewMessage {
-  NewMessage { origin, destination, urgency, text: "Send 20 cots" }
 }
 
 test "an operator logs a message from their own station to another in the net" {

@@ -6,17 +6,18 @@ import server/scenarios { TestClient, kill, start }
 import ../share/urgency { Urgency }
 import ./board
 import ./corrections { seen }
+import ./handoffs
 import ./hearing { Path }
 import ./listing { Called }
 import ./logbook
 import ./main { play }
 import ./message_detail
-import ./messages { Drill, NewReply, new_message, start_drill }
+import ./messages { Drill, NewReply, start_drill }
 import ./net { Channel }
 import ./nets { Tally }
 import ./side_calls { hop_on, hops_shown, start_line, tick_both_ways }
 import ./stations
-import ./handoffs
+import ./testing/requests { new_message, tick }
 
 // This divides evenly among four stations, or six.
 type SmallId = Int where 0 <= it < 12

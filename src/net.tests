@@ -1,10 +1,11 @@
 import server/scenarios
-import ./account { signed_in }
 import ./handoffs { receivers }
 import ./main
 import ./messages { Drill }
-import ./nets { set_frequencies }
+import ./nets
 import ./side_calls { call_on, offered, on_550, on_main, record, under_way }
+import ./testing/accounts { signed_in }
+import ./testing/requests { set_frequencies }
 
 // The last release that had one call at a time saved these. They have a net of the stations K7A to
 // K7H, with message 1 under way from K7A to K7B, and 2 waiting at K7E for K7F.

@@ -1,18 +1,14 @@
-import json
 import test_tabs { css, open_tab }
-import server/scenarios { Reply, TestClient, anonymous, becomes_true, kill, start, wait }
-import ./account { sign_in_by_form, signed_in }
+import server/scenarios { TestClient, anonymous, becomes_true, kill, start, wait }
 import ./corrections { seen }
 import ./handoffs { call_hop, pass }
-import ./hearing { tick }
 import ./logbook
 import ./main { play }
-import ./people { invited }
 import ./messages { start_drill }
-import ./stations { add_by_voice, called, check_in_as }
-
-pub fn open_net(controller: TestClient, name: Str = "Storm drill") -> Text {
-  controller.send(Server.nets.open(NetDetails { name, frequency: "146.520 MHz" }))
+import ./stations
+import ./testing/accounts { invited, sign_in_by_form, signed_in }
+import ./testing/requests {
+  add_by_voice, check_in_as, open_net, set_frequencies, station_named, tick,
 }
 
 test "only a controller opens a net, and a visitor sees none" with scenarios {
@@ -75,7 +71,9 @@ test "a closed net refuses every change, until a controller reopens it" with sce
     expect is_closed(() => tick(ann, net, listener: 0, speaker: 2))
     expect is_closed(() => ann.send(Server.stations.set_on_air(net, 0, false)))
     expect is_closed(
-      () => _ = ann.send(Server.stations.update(net, 0, Edit.of(called("K7A"), called("W7A"))))
+      () => _ = ann.send(
+        Server.stations.update(net, 0, Edit.of(station_named("K7A"), station_named("W7A")))
+      )
     )
     expect is_closed(() => drill.log(0, 1))
     expect is_closed(() => pass(drill, 1, to: 2))
@@ -133,15 +131,6 @@ test "a controller moves a net to another frequency" with scenarios, test_tabs {
 }
 
 // ## Side frequencies
-
-// Edits the net as someone would who has just looked at it. This writes the JSON itself, so that it
-// can send what the types rule out.
-pub fn set_frequencies(client: TestClient, id: Str, main: Str, sides: List<Text>) -> Reply {
-  was = client.post_call(Server.nets.one(id)).json_at("summary.details")
-  now =
-    "\{\"name\":\"Storm drill\",\"frequency\":\"{main}\",\"side_frequencies\":{json.encode(sides)}}"
-  client.post("/_calls/nets/update", "\{\"id\":\"{id}\",\"change\":\{\"was\":{was},\"now\":{now}}}")
-}
 
 fn sides_of(viewer: TestClient, id: Str) -> List<Text> {
   viewer.send(Server.nets.one(id)).summary.details.side_frequencies.map(side => Text(side))

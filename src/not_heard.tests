@@ -2,12 +2,11 @@
 import test_server { NetworkMode }
 import test_tabs { css }
 import server/scenarios { wait }
-import ./hearing { tick }
 import ./main { play }
 import ./messages { Drill }
 import ./side_calls { call_on, start_line, under_way }
 import ./side_panels { open_desk }
-import ./stations
+import ./testing/requests { heard_by_each, tick }
 
 with scenarios, test_tabs
 
@@ -36,10 +35,6 @@ test "there's no Undo for Not heard if the receiver had already unticked the sen
   })
 }
 
-fn all_ticks(drill: Drill) -> List<List<Int>> {
-  drill.bo.send(Server.stations.roster(drill.net)).map(station => station.hears.sorted())
-}
-
 // K7B's tick for K7A, and K7A's for K7B.
 fn set_ticks(drill: Drill, there: Bool, back: Bool) {
   tick(drill.bo, drill.net, listener: 1, speaker: 0, is_heard: there)
@@ -52,7 +47,7 @@ test "Undo is offered just if her press changed a tick, and puts back just that"
     drill = start_emergency()
     (at_first, later, back) = (each(false, true), each(false, true), each(false, true))
     set_ticks(drill, at_first, back)
-    (desk, as_shown) = (open_desk(drill), all_ticks(drill))
+    (desk, as_shown) = (open_desk(drill), heard_by_each(drill.bo, drill.net))
 
     // K7B's operator sets the tick while the press is on its way, or while its answer is.
     (trouble, is_saved_first): (NetworkMode, Bool) =
@@ -60,13 +55,13 @@ test "Undo is offered just if her press changed a tick, and puts back just that"
     desk.set_network(trouble)
     desk.click("Not heard")
     set_ticks(drill, later, back)
-    before_the_press = if is_saved_first { as_shown } else { all_ticks(drill) }
+    before_the_press = if is_saved_first { as_shown } else { heard_by_each(drill.bo, drill.net) }
     wait(4s)
     expect under_way(drill) == [] and desk.is_visible("Undo") == before_the_press[1].has(0)
 
     if desk.is_visible("Undo") {
       desk.click("Undo")
-      expect all_ticks(drill) == before_the_press
+      expect heard_by_each(drill.bo, drill.net) == before_the_press
     }
   })
 }

@@ -1,8 +1,7 @@
 import test_tabs { css }
 import server/scenarios
-import ./account { signed_in }
 import ./main { play }
-import ./people { invited }
+import ./testing/accounts { invited, signed_in }
 
 test "a controller opens a practice net that has something to pass" with scenarios, test_tabs {
   play(() => {

@@ -4,19 +4,17 @@ import tasks
 import test_tabs { BrowserTab, css }
 import server/scenarios { TestClient, kill, start, wait }
 import ../share/urgency { Urgency }
-import ./account { signed_in }
 import ./board
 import ./corrections { seen }
 import ./handoffs { call_hop, called, pass }
-import ./hearing { tick }
 import ./logbook
 import ./main { play }
-import ./people { invited }
 import ./message_detail
-import ./messages { Drill, NewMessage, NewReply, new_message }
-import ./nets { Tally, open_net }
+import ./messages { Drill, NewMessage, NewReply }
+import ./nets { Tally }
 import ./side_calls { tick_both_ways }
-import ./stations { check_in_as }
+import ./testing/accounts { invited, signed_in }
+import ./testing/requests { check_in_as, open_net, tick }
 
 with scenarios
 

@@ -1,12 +1,4 @@
-import ./station { StationDetails }
-
-// Each pair is a sender, and then a station that hears it.
-pub fn roster_with(size: Int, hops: [(Int, Int)]) -> List<Station> {
-  details = StationDetails { call_sign: "K7A", location: "" }
-  var roster = List.filled(size, Station { details, operator_id: none })
-  for (sender, receiver) in hops { roster[receiver].set_heard(sender, true) }
-  roster
-}
+import ./testing/rosters { roster_with }
 
 test "hearing works one way" {
   roster = roster_with(3, [(0, 1), (1, 2)])

@@ -3,19 +3,18 @@ import calls { Seen }
 import tasks
 import test_tabs { css }
 import server/scenarios { kill, start, wait }
-import ./account { signed_in }
 import ./board { Board, UnderWay }
 import ./corrections
 import ./handoffs { Hop, receivers }
-import ./hearing { tick }
 import ./listing { Called }
 import ./logbook
 import ./main { play }
 import ./messages { Drill }
 import ./net { Channel, NetDetails, SideFrequencies }
-import ./nets { Tally, set_frequencies }
-import ./people { invited }
-import ./stations { add_by_voice, check_in_as }
+import ./nets { Tally }
+import ./stations
+import ./testing/accounts { invited, signed_in }
+import ./testing/requests { add_by_voice, check_in_as, heard_by_each, set_frequencies, tick }
 
 with scenarios
 
@@ -233,7 +232,7 @@ test "calls survive a restart, and ending one leaves the other under way" {
 
     controller.send(Server.stations.set_on_air(net_id, 2, false))
     _ = controller.send(Server.handoffs.not_heard(call_of(drill, 1)))
-    expect controller.send(Server.stations.roster(net_id)).map(it => it.hears.sorted())
+    expect heard_by_each(controller, net_id)
       == [[1], [2], [1, 3], [2, 4], [3, 5], [4, 6], [5, 7], [6]]
     expect board_of(drill).stranded.map(it => it.message.number) == [1]
     second = corrections.seen(drill, 2)

@@ -4,16 +4,16 @@ import test_tabs { BrowserTab, css }
 import server/scenarios { wait }
 import ./corrections
 import ./handoffs { receivers }
-import ./hearing { ends_of, tick }
+import ./hearing { ends_of }
 import ./main { play }
 import ./messages { Drill }
 import ./net { Channel, SideFrequency }
-import ./nets { set_frequencies }
-import ./people { invited }
 import ./side_calls {
-  call_signs, call_of, call_on, on_550, on_580, on_main, record, start_line, under_way,
+  call_of, call_on, call_signs, on_550, on_580, on_main, record, start_line, under_way,
 }
-import ./stations { called }
+import ./stations
+import ./testing/accounts { invited }
+import ./testing/requests { set_frequencies, station_named, tick }
 
 with scenarios, test_tabs
 
@@ -247,7 +247,7 @@ fn start_five(is_long: Bool) -> Drill {
   tick(drill.controller, drill.net, listener: 9, speaker: 8, is_heard: false)
   if is_long {
     for id, call_sign in call_signs {
-      renaming = Edit.of(called(call_sign), called("VE3/WW{call_sign}W/P"))
+      renaming = Edit.of(station_named(call_sign), station_named("VE3/WW{call_sign}W/P"))
       _ = drill.controller.send(Server.stations.update(drill.net, id, renaming))
     }
   }

@@ -1,22 +1,13 @@
 import tasks
 import test_tabs { css }
-import server/scenarios { TestClient, becomes_true }
-import ./account { signed_in }
+import server/scenarios { becomes_true }
 import ./main { play }
-import ./nets { open_net }
-import ./people { id_of, invited }
+import ./nets
+import ./people
+import ./testing/accounts { id_of, invited, signed_in }
+import ./testing/requests { add_by_voice, check_in_as, open_net, station_named }
 
 with scenarios
-
-pub fn called(call_sign: Str) -> StationDetails { StationDetails { call_sign, location: "" } }
-
-pub fn check_in_as(operator: TestClient, net_id: Str, call_sign: Str) {
-  operator.send(Server.stations.check_in(net_id, called(call_sign)))
-}
-
-pub fn add_by_voice(controller: TestClient, net_id: Str, call_sign: Str) {
-  controller.send(Server.stations.check_in_by_voice(net_id, called(call_sign)))
-}
 
 test "an operator checks in once to each net, under a call sign that's free there" {
   play(() => {
@@ -38,7 +29,7 @@ test "of three operators who ask for one call sign at once, one gets it" {
     net = open_net(signed_in("admin"))
     operators = ["ann", "bo", "cy"].map(name => invited(name))
     simulate(only: [], () => {
-      checking_in = Server.stations.check_in(net, called("K7A"))
+      checking_in = Server.stations.check_in(net, station_named("K7A"))
       replies = tasks.map_index(3, i => operators[i].post_call(checking_in))
       expect replies.count(reply => reply.status() == 200) == 1
       expect replies.count(reply => reply.contains("already in this net")) == 2
@@ -52,15 +43,16 @@ test "only its operator or a controller changes a station" {
     net = open_net(admin)
     check_in_as(ann, net, "K7A")
     check_in_as(bo, net, "K7B")
-    renaming = Server.stations.update(net, 0, Edit.of(called("K7A"), called("w7a")))
+    renaming = Server.stations.update(net, 0, Edit.of(station_named("K7A"), station_named("w7a")))
     expect bo.send(renaming) fails e and e.kind is :forbidden
     expect bo.send(Server.stations.set_on_air(net, 0, false)) fails e and e.kind is :forbidden
     expect add_by_voice(bo, net, "K7C") fails e and e.kind is :forbidden
     expect bo.send(Server.nets.my_standing(net)).may_work == [1]
 
-    expect ann.send(renaming) == called("W7A")
-    expect ann.send(Server.stations.update(net, 0, Edit.of(called("W7A"), called("k7b")))) fails e
-      and e.field == "call_sign"
+    expect ann.send(renaming) == station_named("W7A")
+    expect ann.send(
+      Server.stations.update(net, 0, Edit.of(station_named("W7A"), station_named("k7b")))
+    ) fails e and e.field == "call_sign"
     admin.send(Server.stations.set_on_air(net, 0, false))
     expect ann.send(Server.stations.roster(net)).map(it => it.is_on_air) == [false, true]
   })

@@ -2,16 +2,17 @@
 import calls { Edit }
 import test_tabs { BrowserTab, css }
 import server/scenarios { wait }
+import ./board
 import ./busy_net {
   expect_to_stay_put, laptop, phone, press_in_place, scroll_to_top_edge, small_phone,
 }
-import ./board
 import ./main { play }
 import ./messages { Drill }
 import ./net { SideFrequencies, SideFrequency }
-import ./people { id_of, invited }
 import ./side_calls { call_on, on_550, on_580, on_main, start_line }
-import ./stations { Link, called }
+import ./stations { Link }
+import ./testing/accounts { id_of, invited }
+import ./testing/requests { heard_by_each, station_named }
 
 with scenarios, test_tabs
 
@@ -21,10 +22,6 @@ fn open_radio(drill: Drill, screen: (Int, Int)) -> BrowserTab {
   radio = drill.ann.open_tab("/nets/{drill.net}")
   radio.resize(screen.0, screen.1)
   radio
-}
-
-fn heard_by_k7a(drill: Drill) -> List<Int> {
-  drill.bo.send(Server.stations.roster(drill.net))[0].hears.sorted()
 }
 
 // Whether all of it is in the window, between a phone's two bars.
@@ -44,7 +41,7 @@ test "a tap ticks the station under her finger, though a message has been logged
     drill.log(4, 7)
     wait(2s)
     press_in_place(radio)
-    expect heard_by_k7a(drill) == [1, 5]
+    expect heard_by_each(drill.bo, drill.net)[0] == [1, 5]
 
     for _ in 0..5 {
       drill.log(0, 3)
@@ -70,7 +67,7 @@ test "so it does on a board that she has scrolled, whose top shows the hop that'
     call_on(drill, 1, to: 5, on_550)
     wait(2s)
     press_in_place(radio)
-    expect heard_by_k7a(drill) == [1, 3]
+    expect heard_by_each(drill.bo, drill.net)[0] == [1, 3]
 
     drill.log(0, 1)
     call_on(drill, 2, to: 1, on_580)
@@ -102,7 +99,7 @@ fn take_seat(drill: Drill, seat: Seat) -> BrowserTab {
 
 fn rename(drill: Drill, id: Int, was: Str, now: Str) {
   _ = drill.controller.send(
-    Server.stations.update(drill.net, id, Edit.of(called(was), called(now)))
+    Server.stations.update(drill.net, id, Edit.of(station_named(was), station_named(now)))
   )
 }
 

@@ -7,16 +7,16 @@ import ./board
 import ./busy_net {
   expect_to_stay_put, laptop, phone, press_in_place, scroll_to_top_edge, small_phone,
 }
-import ./hearing { tick }
 import ./lost_answers { Button, last_line }
 import ./main { play }
 import ./messages { Drill }
 import ./net { Channel, SideFrequencies }
 import ./nets
-import ./people { id_of }
 import ./side_calls { call_on, on_550, on_580, on_main, start_line, under_way }
 import ./side_panels { open_desk }
-import ./stations { Link, add_by_voice, called }
+import ./stations { Link }
+import ./testing/accounts { id_of }
+import ./testing/requests { add_by_voice, station_named, tick }
 
 with scenarios, test_tabs
 
@@ -104,8 +104,9 @@ fn make_edit(drill: Drill, editing: Editing) {
     :net_name => now.name = "The county's winter storm drill, on its second day"
     :main_frequency => now.frequency = "146.520 MHz, the county's north repeater"
     :side_frequency => now.side_frequencies = ["146.550", "146.580", "146.595"]
-    :call_sign => _ =
-      controller.send(Server.stations.update(net, 1, Edit.of(called("K7B"), called("HOSPITAL-N1"))))
+    :call_sign => _ = controller.send(
+      Server.stations.update(net, 1, Edit.of(station_named("K7B"), station_named("HOSPITAL-N1")))
+    )
     :her_link => {
       linking = Edit.of(Link { operator_id: none }, Link { operator_id: id_of(controller, "cora") })
       _ = controller.send(Server.stations.link(net, 3, linking))

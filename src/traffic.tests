@@ -1,6 +1,6 @@
 import ../share/urgency { Urgency }
 import ./message { Handoff }
-import ./routing { roster_with }
+import ./testing/rosters { roster_with }
 
 fn logged(number: Int, origin: Int, destination: Int, urgency: Urgency) -> Message {
   Message { number, origin, destination, urgency, logged_at: Moment.epoch() }
