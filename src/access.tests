@@ -4,14 +4,15 @@ import server/request_search
 import server/scenarios { TestClient, anonymous }
 import server/two_worlds
 import ./board
-import ./corrections { seen }
-import ./handoffs { Hop, pass }
+import ./corrections
+import ./handoffs { Hop }
 import ./listing { Called, Position }
 import ./main { play }
-import ./messages { NewMessage, NewReply, start_drill }
+import ./messages { NewMessage, NewReply }
 import ./people
 import ./stations { Link }
 import ./testing/accounts { id_of, invited, signed_in }
+import ./testing/drills { Drill, start_drill }
 import ./testing/requests { add_by_voice, check_in_as, new_message, open_net, station_named, tick }
 
 // This fails if a user can see or change what's another's, or use what's only for staff. It finds
@@ -96,8 +97,8 @@ test "a text stays hidden from a station that lost it, and from other nets" with
       })),
     )
 
-    pass(drill, 1, to: 1)
-    drill.controller.send(Server.corrections.take_back(seen(drill, 1)))
+    drill.pass(1, to: 1)
+    drill.take_back(1)
   })
 }
 

@@ -2,17 +2,14 @@ import calls { Edit }
 import test_tabs { css }
 import server/scenarios { wait }
 import ../share/urgency { Urgency }
-import ./handoffs { call_hop, pass, start_call }
 import ./hearing { ends_of }
 import ./main { play }
-import ./messages { start_drill }
 import ./station { StationDetails }
 import ./stations
+import ./testing/drills { call_signs, start_call, start_drill }
 import ./testing/requests { station_named, tick }
 
 with scenarios, test_tabs
-
-const call_signs: List<Str> = ["K7A", "K7B", "K7C", "K7D"]
 
 test "the board prompts the most urgent message that has a route, and lists the rest" {
   play(() => {
@@ -58,8 +55,8 @@ test "the map shows the prompted route, and how many messages each station holds
     drill.log(0, 2, :priority)
     drill.log(3, 0, :emergency)
     tab = drill.ann.open_tab("/nets/{drill.net}")
-    expect ends_of(tab, ".map .hop.next", call_signs) == ("K7A", "K7B")
-    expect ends_of(tab, ".map .hop:not(.next)", call_signs) == ("K7B", "K7C")
+    expect ends_of(tab, ".map .hop.next", call_signs[..4]) == ("K7A", "K7B")
+    expect ends_of(tab, ".map .hop:not(.next)", call_signs[..4]) == ("K7B", "K7C")
     expect tab.texts(css(".map .held")) == ["2", "1"]
     expect tab.texts(css(".map .urgency-priority .call")) == ["K7A"]
     expect tab.texts(css(".map .urgency-emergency .call")) == ["K7D"]
@@ -103,7 +100,7 @@ test "everyone's prompt keeps the hop that's under way, and names what's more ur
     expect tab.texts(css(".yours")) == ["You've been called to send this one."]
     expect tab.texts(css(".holdings a")) == ["#1 Routine for K7D"]
     expect tab.texts(css(".map .held")) == ["1", "4", "1"]
-    expect ends_of(tab, ".map .hop", call_signs) == ("K7A", "K7B")
+    expect ends_of(tab, ".map .hop", call_signs[..4]) == ("K7A", "K7B")
   })
 }
 
@@ -111,7 +108,7 @@ test "a message that's under way is shown as that on every screen, even if it ha
   play(() => {
     drill = start_drill()
     drill.log(2, 3)
-    call_hop(drill, 1, to: 3)
+    drill.call(1, to: 3)
     drill.controller.send(Server.stations.set_on_air(drill.net, 2, false))
     tab = drill.bo.open_tab("/nets/{drill.net}")
     expect tab.texts(css(".script")) == ["“K7C, pass your routine number 1 to K7D.”"]
@@ -121,7 +118,7 @@ test "a message that's under way is shown as that on every screen, even if it ha
     expect tab.texts(css("td:nth-child(5), td .status")) == ["K7C", "Under way"]
     tab.click("#1")
     expect tab.texts(css(".whereabouts h2")) == ["Under way from K7C to K7D"]
-    expect ends_of(tab, ".map .hop", call_signs) == ("K7C", "K7D")
+    expect ends_of(tab, ".map .hop", call_signs[..4]) == ("K7C", "K7D")
   })
 }
 
@@ -152,7 +149,7 @@ test "an operator sees what they hold, and is warned before signing off with it"
     for (origin, destination) in [(0, 3), (0, 1), (0, 2)] { drill.log(origin, destination) }
     tab = drill.bo.open_tab("/nets/{drill.net}")
     expect tab.is_visible("Holding no messages")
-    for number in [1, 2] { pass(drill, number, to: 1) }
+    for number in [1, 2] { drill.pass(number, to: 1) }
     wait(2s)
     expect tab.texts(css(".holdings a")) == ["#1 Routine for K7D"]
 
@@ -182,7 +179,7 @@ test "every screen fits a phone, even with the longest names" {
       expect not tab.overflows_horizontally(css("html"))
     }
 
-    call_hop(drill, 1, to: 1)
+    drill.call(1, to: 1)
     desk = drill.controller.open_tab("/")
     desk.resize(360, 700)
     for screen in ["", "/messages", "/messages/1"] {
@@ -197,7 +194,7 @@ test "the board shows a message where it has got to, and counts every delivery" 
     drill = start_drill()
     for number in 1..=5 {
       drill.log(0, if number == 5 { 3 } else { 1 })
-      pass(drill, number, to: 1)
+      drill.pass(number, to: 1)
     }
 
     tick(drill.controller, drill.net, listener: 3, speaker: 2, is_heard: false)

@@ -7,10 +7,9 @@ import ../share/urgency { Urgency }
 import ./board
 import ./corrections
 import ./handoffs
-import ./messages { Drill }
-import ./side_calls { call_on, hops_shown }
 import ./station { CallSign, StationDetails }
 import ./stations
+import ./testing/drills { Drill }
 import ./testing/requests { tick }
 
 with scenarios, test_tabs
@@ -86,7 +85,7 @@ fn make(change: Change, drill: Drill, edit rng: random.Rng, spared: Int?, look: 
       call_sign = CallSign("{"W".repeat(rng.between(5, 10))}{roster.size.zero_pad(2)}")
       details = StationDetails { call_sign, location: "The shelter at the high school" }
       controller.send(Server.stations.check_in_by_voice(net, details))
-      side_calls.tick_both_ways(drill, first, roster.size)
+      drill.tick_both_ways(first, roster.size)
     }
     :sign_off_and_on => {
       for id in [0, first + 1] {
@@ -106,9 +105,9 @@ fn make(change: Change, drill: Drill, edit rng: random.Rng, spared: Int?, look: 
     }
     :log => drill.log(first, second, Urgency.all[rng.below(Urgency.all.size)])
     :call => if shown.next is some(next) {
-      call_on(drill, next.message.number, to: next.route[1].id, next.channel)
+      drill.call(next.message.number, to: next.route[1].id, next.channel)
     }
-    :end_a_call => if rng.choice(hops_shown(drill).filter(it => it.message.number != spared))
+    :end_a_call => if rng.choice(drill.hops_shown().filter(it => it.message.number != spared))
         is some(hop) {
       _ = controller.send(Server.handoffs.record(Seen.of(hop.call)))
     }

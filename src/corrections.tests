@@ -1,32 +1,27 @@
 import test_tabs { css }
 import server/scenarios { wait }
-import ./board
-import ./handoffs { hop, pass, receivers }
+import ./handoffs
 import ./hearing { ends_of }
 import ./main { play }
 import ./message_detail
-import ./messages { Drill, start_drill }
+import ./testing/drills { Drill, start_drill }
 import ./testing/requests { tick }
 
 with scenarios
 
-pub fn seen(drill: Drill, number: Int) -> Seen<Position> { Seen.of(drill.message(number).position) }
-
-fn queued(drill: Drill) -> List<Int> {
-  drill.ann.send(Server.board.of(drill.net)).queue.map(it => it.message.number)
-}
+fn queued(drill: Drill) -> List<Int> { drill.board().queue.map(it => it.message.number) }
 
 test "a controller takes back a delivery, and the message waits again" {
   play(() => {
     drill = start_drill()
     drill.log(0, 1)
-    pass(drill, 1, to: 1)
-    taking_back = Server.corrections.take_back(seen(drill, 1))
+    drill.pass(1, to: 1)
+    taking_back = Server.corrections.take_back(drill.seen(1))
     expect drill.ann.send(taking_back) fails e and e.kind is :forbidden
     drill.controller.send(taking_back)
     expect queued(drill) == [1] and drill.message(1).holder.call_sign == "K7A"
     expect drill.bo.send(Server.message_detail.one(drill.net, 1)).text is none
-    expect drill.controller.send(Server.corrections.take_back(seen(drill, 1))) fails e
+    expect drill.controller.send(Server.corrections.take_back(drill.seen(1))) fails e
       and e.message == "That message hasn't been passed on yet."
   })
 }
@@ -35,8 +30,8 @@ test "two controllers who take back the same hop undo only one" {
   play(() => {
     drill = start_drill()
     drill.log(0, 3)
-    for relay in [1, 2] { pass(drill, 1, to: relay) }
-    taking_back = Server.corrections.take_back(seen(drill, 1))
+    for relay in [1, 2] { drill.pass(1, to: relay) }
+    taking_back = Server.corrections.take_back(drill.seen(1))
     drill.controller.send(taking_back)
     expect drill.controller.send(taking_back) fails e
       and e.message == "Someone else got there first. Message 1 is now at K7B."
@@ -47,11 +42,11 @@ test "a late call is refused, even though the message has gone and come back" {
   play(() => {
     drill = start_drill()
     drill.log(0, 3)
-    late = Server.handoffs.call(hop(drill, 1, to: 1))
-    pass(drill, 1, to: 1)
-    drill.controller.send(Server.corrections.take_back(seen(drill, 1)))
+    late = Server.handoffs.call(drill.hop(1, to: 1))
+    drill.pass(1, to: 1)
+    drill.take_back(1)
     expect drill.controller.send(late) fails e and e.code == "changed_elsewhere"
-    expect receivers(drill, 1) == [] and queued(drill) == [1]
+    expect drill.receivers(1) == [] and queued(drill) == [1]
   })
 }
 
@@ -59,13 +54,13 @@ test "a controller changes an urgency, and the queue follows" {
   play(() => {
     drill = start_drill()
     for _ in 0..2 { drill.log(0, 1) }
-    raising = Server.corrections.set_urgency(seen(drill, 2), :priority)
+    raising = Server.corrections.set_urgency(drill.seen(2), :priority)
     expect drill.ann.send(raising) fails e and e.kind is :forbidden
     drill.controller.send(raising)
     expect queued(drill) == [2, 1]
 
-    pass(drill, 2, to: 1)
-    expect drill.controller.send(Server.corrections.set_urgency(seen(drill, 2), :routine)) fails e
+    drill.pass(2, to: 1)
+    expect drill.controller.send(Server.corrections.set_urgency(drill.seen(2), :routine)) fails e
       and e.message == "That message is no longer waiting."
   })
 }
@@ -74,19 +69,19 @@ test "an operator withdraws their message until it leaves, and a controller unti
   play(() => {
     drill = start_drill()
     for destination in [2, 2, 1] { drill.log(0, destination) }
-    for number in [2, 3] { pass(drill, number, to: 1) }
-    expect drill.bo.send(Server.corrections.withdraw(seen(drill, each(1, 2)))) fails e
+    for number in [2, 3] { drill.pass(number, to: 1) }
+    expect drill.bo.send(Server.corrections.withdraw(drill.seen(each(1, 2)))) fails e
       and e.kind is :forbidden
-    expect drill.ann.send(Server.corrections.withdraw(seen(drill, 2))) fails e
+    expect drill.ann.send(Server.corrections.withdraw(drill.seen(2))) fails e
       and e.kind is :forbidden
-    expect drill.controller.send(Server.corrections.withdraw(seen(drill, 3))) fails e
+    expect drill.controller.send(Server.corrections.withdraw(drill.seen(3))) fails e
       and e.kind is :invalid
 
-    drill.ann.send(Server.corrections.withdraw(seen(drill, 1)))
-    drill.controller.send(Server.corrections.withdraw(seen(drill, 2)))
-    expect queued(drill) == [] and drill.ann.send(Server.board.of(drill.net)).stranded == []
-    expect pass(drill, 1, to: 1) fails e and e.message == "Message 1 has been withdrawn."
-    expect drill.controller.send(Server.corrections.take_back(seen(drill, 2))) fails e
+    drill.ann.send(Server.corrections.withdraw(drill.seen(1)))
+    drill.controller.send(Server.corrections.withdraw(drill.seen(2)))
+    expect queued(drill) == [] and drill.board().stranded == []
+    expect drill.pass(1, to: 1) fails e and e.message == "Message 1 has been withdrawn."
+    expect drill.controller.send(Server.corrections.take_back(drill.seen(2))) fails e
       and e.kind is :invalid
   })
 }
@@ -141,7 +136,7 @@ test "an operator withdraws a message, and the list shows where each one is" wit
   play(() => {
     drill = start_drill()
     for (origin, destination) in [(0, 1), (0, 1), (0, 3), (3, 0)] { drill.log(origin, destination) }
-    for number in [2, 3] { pass(drill, number, to: 1) }
+    for number in [2, 3] { drill.pass(number, to: 1) }
     address = "/nets/{drill.net}/messages/1"
     expect not drill.bo.open_tab(address).is_visible("Withdraw")
 

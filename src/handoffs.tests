@@ -5,67 +5,28 @@ import ../share/urgency { Urgency }
 import ./board
 import ./corrections
 import ./listing { ListedMessage, Stop }
-import ./logbook
 import ./main { play }
 import ./message_detail
-import ./messages { Drill, start_drill }
+import ./messages
 import ./nets { Tally }
 import ./stations
 import ./testing/accounts { invited }
+import ./testing/drills { Drill, start_call, start_drill }
 import ./testing/requests { heard_by_each, tick }
 
 with scenarios
-
-// The hop as someone would see it who has just looked at the message.
-pub fn hop(drill: Drill, number: Int, to: Int) -> Seen<Hop> {
-  Seen.of(Hop { from: drill.message(number).position, receiver: to })
-}
-
-pub fn call_hop(drill: Drill, number: Int, to: Int) {
-  _ = drill.controller.send(Server.handoffs.call(hop(drill, number, to)))
-}
-
-// The call as someone would see it who has just looked at the board.
-pub fn called(drill: Drill) -> Seen<Called> {
-  shown = drill.controller.send(Server.board.of(drill.net))
-  Seen.of(shown.under_way?.call else panic("nothing is under way"))
-}
-
-pub fn pass(drill: Drill, number: Int, to: Int) {
-  call_hop(drill, number, to)
-  _ = drill.controller.send(Server.handoffs.record(called(drill)))
-}
-
-// The stations that have been passed the message, in order.
-pub fn receivers(drill: Drill, number: Int) -> List<Text> {
-  detail = drill.controller.send(Server.message_detail.one(drill.net, number))
-  detail.trail.map(step => copy step.receiver.call_sign)
-}
 
 test "a message is relayed to its addressee, who can then read it, and it goes no further" {
   play(() => {
     drill = start_drill()
     drill.log(0, 1)
-    call_hop(drill, 1, to: 1)
-    recording = Server.handoffs.record(called(drill))
+    drill.call(1, to: 1)
+    recording = Server.handoffs.record(drill.call_of(1))
     expect drill.ann.send(recording) fails e and e.kind is :forbidden
     _ = drill.controller.send(recording)
     expect drill.bo.send(Server.message_detail.one(drill.net, 1)).text == "Send 20 cots"
-    expect pass(drill, 1, to: 2) fails e and e.message == "Message 1 has been delivered to K7B."
+    expect drill.pass(1, to: 2) fails e and e.message == "Message 1 has been delivered to K7B."
   })
-}
-
-// Message 1 is routine, from K7A for K7D, and its hop to K7B has just been called.
-pub fn start_call() -> Drill {
-  drill = start_drill()
-  drill.log(0, 3)
-  call_hop(drill, 1, to: 1)
-  drill
-}
-
-fn last_lines(drill: Drill, count: Int) -> List<Text> {
-  lines = drill.ann.send(Server.logbook.list(drill.net)).map(line => copy line.text)
-  lines[lines.size - count..]
 }
 
 const end_it_first =
@@ -80,28 +41,26 @@ test "a hop that was called is recorded, despite an emergency, a shorter route o
       else => drill.ann.send(Server.stations.set_on_air(drill.net, 0, false))
     }
 
-    _ = drill.controller.send(Server.handoffs.record(called(drill)))
-    expect receivers(drill, 1) == ["K7B"]
+    drill.record(1)
+    expect drill.receivers(1) == ["K7B"]
   })
 }
 
-fn board_of(drill: Drill) -> board.Board { drill.ann.send(Server.board.of(drill.net)) }
-
-fn call_signs(route: [Stop]) -> List<Text> { route.map(stop => copy stop.call_sign) }
+fn signs_along(route: [Stop]) -> List<Text> { route.map(stop => copy stop.call_sign) }
 
 test "an emergency waits for the hop that's under way, and then goes first" {
   play(() => {
     drill = start_call()
     drill.log(2, 3, :emergency)
-    shown = board_of(drill).under_way
+    shown = drill.board().under_way
     expect shown?.message.number == 1 and shown?.outranked_by?.number == 2
-    expect call_hop(drill, 2, to: 3) fails e and e.message == end_it_first
+    expect drill.call(2, to: 3) fails e and e.message == end_it_first
 
-    _ = drill.controller.send(Server.handoffs.record(called(drill)))
-    expect drill.message(1).holder.call_sign == "K7B" and board_of(drill).under_way is none
-    next = board_of(drill).queue[0]
-    expect next.message.number == 2 and call_signs(next.route) == ["K7C", "K7D"]
-    expect call_hop(drill, 1, to: 2) fails e
+    drill.record(1)
+    expect drill.message(1).holder.call_sign == "K7B" and drill.board().under_way is none
+    next = drill.board().queue[0]
+    expect next.message.number == 2 and signs_along(next.route) == ["K7C", "K7D"]
+    expect drill.call(1, to: 2) fails e
       and e.message == "Message 2 is more urgent, so it goes first."
   })
 }
@@ -112,25 +71,25 @@ test "a hop stays under way though it could no longer be called, and is then rou
     tick(drill.controller, drill.net, listener: 2, speaker: 0)
     tick(drill.bo, drill.net, listener: 1, speaker: 0, is_heard: false)
     drill.ann.send(Server.stations.set_on_air(drill.net, 0, false))
-    (shown, reading) = (board_of(drill), Server.message_detail.one(drill.net, 1))
+    (shown, reading) = (drill.board(), Server.message_detail.one(drill.net, 1))
     expect shown.under_way?.message.number == 1 and shown.stranded == [] and shown.queue == []
     expect drill.bo.send(reading).text is none
 
-    _ = drill.controller.send(Server.handoffs.record(called(drill)))
+    drill.record(1)
     expect drill.bo.send(reading).text == "Send 20 cots"
-    expect call_signs(board_of(drill).queue[0].route) == ["K7B", "K7C", "K7D"]
+    expect signs_along(drill.board().queue[0].route) == ["K7B", "K7C", "K7D"]
   })
 }
 
 test "a hop that isn't heard loses that one direction, and the log says so" {
   play(() => {
     drill = start_call()
-    _ = drill.controller.send(Server.handoffs.not_heard(called(drill)))
+    _ = drill.controller.send(Server.handoffs.not_heard(drill.call_of(1)))
     expect heard_by_each(drill.ann, drill.net) == [[1], [], [1], [2]]
-    shown = board_of(drill)
+    shown = drill.board()
     expect shown.under_way is none and shown.queue == []
     expect shown.stranded.map(it => copy it.message.holder.call_sign) == ["K7A"]
-    expect last_lines(drill, 2) == [
+    expect drill.last_lines(2) == [
       "Message 1 was called, to go from K7A to K7B.",
       "Message 1 stays at K7A, since it wasn't heard by K7B.",
     ]
@@ -140,12 +99,12 @@ test "a hop that isn't heard loses that one direction, and the log says so" {
 test "a call survives a restart, and another controller records it" {
   play(() => {
     drill = start_call()
-    call = called(drill)
+    call = drill.call_of(1)
     kill()
     start([])
-    expect board_of(drill).under_way?.call == call.value
+    expect drill.board().under_way?.call == call.value
     _ = invited("cora", :controller).send(Server.handoffs.record(call))
-    expect receivers(drill, 1) == ["K7B"]
+    expect drill.receivers(1) == ["K7B"]
   })
 }
 
@@ -153,12 +112,12 @@ test "a call is saved once, with its line, even if the server crashes or its dis
   play(() => {
     drill = start_drill()
     drill.log(0, 3)
-    calling = Server.handoffs.call(hop(drill, 1, to: 1))
+    calling = Server.handoffs.call(drill.hop(1, to: 1))
     same_request = drill.controller.with_header("idempotency-key", "first-call")
     _ = simulate(() => same_request.post_call(calling))
-    expect same_request.send(calling) == called(drill).value
-    expect board_of(drill).under_way?.receiver.call_sign == "K7B"
-    expect last_lines(drill, 2) == [
+    expect same_request.send(calling) == drill.call_of(1).value
+    expect drill.board().under_way?.receiver.call_sign == "K7B"
+    expect drill.last_lines(2) == [
       "Message 1 was logged as routine, from K7A for K7D.",
       "Message 1 was called, to go from K7A to K7B.",
     ]
@@ -170,8 +129,8 @@ test "while a hop is under way its message is left alone, and the net stays open
     drill = start_drill()
     (controller, net) = (drill.controller, drill.net)
     for _ in 0..2 { drill.log(0, 3) }
-    call_hop(drill, 1, to: 1)
-    (first, call) = (corrections.seen(drill, 1), called(drill))
+    drill.call(1, to: 1)
+    (first, call) = (drill.seen(1), drill.call_of(1))
     expect drill.ann.send(Server.corrections.withdraw(first)) fails e and e.message == end_it_first
     for refused in [
       Server.corrections.withdraw(first),
@@ -183,11 +142,11 @@ test "while a hop is under way its message is left alone, and the net stays open
     }
 
     for number in [1, 2] {
-      expect call_hop(drill, number, to: 1) fails e and e.message == end_it_first
+      expect drill.call(number, to: 1) fails e and e.message == end_it_first
     }
 
     // Another message can still be corrected, and so can this one once the call has ended.
-    controller.send(Server.corrections.set_urgency(corrections.seen(drill, 2), :priority))
+    controller.send(Server.corrections.set_urgency(drill.seen(2), :priority))
     controller.send(Server.handoffs.cancel(call))
     drill.ann.send(Server.corrections.withdraw(first))
   })
@@ -198,22 +157,22 @@ test "a cancelled call moves and unticks nothing, and the hop can be called agai
     drill = start_drill()
     drill.log(0, 3)
     before = prompted_state(drill)
-    call_hop(drill, 1, to: 1)
-    first = called(drill)
+    drill.call(1, to: 1)
+    first = drill.call_of(1)
     expect drill.ann.send(Server.handoffs.cancel(first)) fails e and e.kind is :forbidden
     drill.controller.send(Server.handoffs.cancel(first))
     expect prompted_state(drill) == before
-    expect last_lines(drill, 2) == [
+    expect drill.last_lines(2) == [
       "Message 1 was called, to go from K7A to K7B.",
       "Message 1 stays at K7A, since its call to K7B was cancelled.",
     ]
 
-    expect call_signs(board_of(drill).queue[0].route[..2]) == ["K7A", "K7B"]
+    expect signs_along(drill.board().queue[0].route[..2]) == ["K7A", "K7B"]
 
     // The first call can't be ended again, before the second is made or after.
     ended = "That call has already ended. Nothing was recorded. Message 1 is now at K7A."
     for is_called_again in [false, true] {
-      if is_called_again { call_hop(drill, 1, to: 1) }
+      if is_called_again { drill.call(1, to: 1) }
       expected = prompted_state(drill)
       expect drill.controller.send(Server.handoffs.record(first)) fails e and e.message == ended
       expect drill.controller.send(Server.handoffs.not_heard(first)) fails e and e.message == ended
@@ -228,8 +187,8 @@ test "of two controllers who call different messages at once, one is told what's
     drill = start_drill()
     for origin in [0, 2] { drill.log(origin, 3) }
     callings = [
-      Server.handoffs.call(hop(drill, 1, to: 1)),
-      Server.handoffs.call(hop(drill, 2, to: 3)),
+      Server.handoffs.call(drill.hop(1, to: 1)),
+      Server.handoffs.call(drill.hop(2, to: 3)),
     ]
     expect drill.ann.send(callings[0]) fails e and e.kind is :forbidden
     controllers = [copy drill.controller, invited("cora", :controller)]
@@ -239,10 +198,10 @@ test "of two controllers who call different messages at once, one is told what's
       stations = ["K7A to K7B", "K7C to K7D"][winner]
       expect replies[1 - winner].contains("Message {winner + 1} is under way from {stations}.")
 
-      recording = Server.handoffs.record(called(drill))
+      recording = Server.handoffs.record(drill.call_of(winner + 1))
       answers = tasks.map_index(2, i => controllers[i].post_call(recording))
       first = answers.find_where(reply => reply.status() == 200) else panic("both were refused")
-      expect [receivers(drill, 1), receivers(drill, 2)] == [[["K7B"], []], [[], ["K7D"]]][winner]
+      expect [drill.receivers(1), drill.receivers(2)] == [[["K7B"], []], [[], ["K7D"]]][winner]
       expect answers[1 - first].contains(
         ["1 is now at K7B.", "2 has been delivered to K7D."][winner]
       )
@@ -254,17 +213,17 @@ test "a call that's out of order is refused, with the reason" {
   play(() => {
     drill = start_drill()
     drill.log(1, 3, :routine)
-    expect pass(drill, 1, to: 3) fails e and e.message == "K7D isn't ticked as hearing K7B."
-    expect pass(drill, 1, to: 0) fails e and e.message.starts_with("K7A isn't on a shortest route")
-    expect pass(drill, 1, to: 4) fails e and e.kind is :not_found
+    expect drill.pass(1, to: 3) fails e and e.message == "K7D isn't ticked as hearing K7B."
+    expect drill.pass(1, to: 0) fails e and e.message.starts_with("K7A isn't on a shortest route")
+    expect drill.pass(1, to: 4) fails e and e.kind is :not_found
 
     drill.log(0, 1, :welfare)
-    expect pass(drill, 1, to: 2) fails e
+    expect drill.pass(1, to: 2) fails e
       and e.message == "Message 2 is more urgent, so it goes first."
-    pass(drill, 2, to: 1)
+    drill.pass(2, to: 1)
     drill.controller.send(Server.stations.set_on_air(drill.net, 2, false))
-    expect pass(drill, 1, to: 2) fails e and e.message == "K7C has signed off."
-    expect receivers(drill, 1) == []
+    expect drill.pass(1, to: 2) fails e and e.message == "K7C has signed off."
+    expect drill.receivers(1) == []
   })
 }
 
@@ -275,7 +234,7 @@ test "of two controllers who call one message to different relays at once, one s
     tick(drill.controller, drill.net, listener: 3, speaker: 1)
     drill.log(0, 3)
     controllers = [copy drill.controller, invited("cora", :controller)]
-    hops = [hop(drill, 1, to: 1), hop(drill, 1, to: 2)]
+    hops = [drill.hop(1, to: 1), drill.hop(1, to: 2)]
     simulate(only: [], () => {
       replies = tasks.map_index(2, i => controllers[i].post_call(Server.handoffs.call(hops[i])))
       winner = replies.find_where(reply => reply.status() == 200) else panic("both were refused")
@@ -283,10 +242,10 @@ test "of two controllers who call one message to different relays at once, one s
       expect replies[1 - winner].contains("Message 1 is under way from K7A to {relay}.")
 
       // Both then record it at once.
-      recording = Server.handoffs.record(called(drill))
+      recording = Server.handoffs.record(drill.call_of(1))
       answers = tasks.map_index(2, i => controllers[i].post_call(recording))
       first = answers.find_where(reply => reply.status() == 200) else panic("both were refused")
-      expect receivers(drill, 1) == [relay]
+      expect drill.receivers(1) == [relay]
       expect answers[1 - first].contains("Nothing was recorded. Message 1 is now at {relay}.")
     })
   })
@@ -296,10 +255,8 @@ test "of a call and a withdrawal of one message at once, one succeeds" {
   play(() => {
     drill = start_drill()
     drill.log(0, 1)
-    (calling, withdrawing) = (
-      Server.handoffs.call(hop(drill, 1, to: 1)),
-      Server.corrections.withdraw(Seen.of(drill.message(1).position)),
-    )
+    (calling, withdrawing) =
+      (Server.handoffs.call(drill.hop(1, to: 1)), Server.corrections.withdraw(drill.seen(1)))
 
     simulate(only: [], () => {
       statuses = tasks.map_index(2, i => {
@@ -326,8 +283,8 @@ test "of a handoff and a Not heard for one hop at once, one succeeds" {
   play(() => {
     drill = start_drill()
     drill.log(0, 1)
-    call_hop(drill, 1, to: 1)
-    (cora, first_hop) = (invited("cora", :controller), called(drill))
+    drill.call(1, to: 1)
+    (cora, first_hop) = (invited("cora", :controller), drill.call_of(1))
     simulate(only: [], () => {
       statuses = tasks.map_index(2, i => {
         if i == 0 {
@@ -352,13 +309,13 @@ test "of a handoff and a Not heard for one hop at once, one succeeds" {
 test "a handoff is saved once, even if the server crashes or its disk fails" {
   play(() => {
     drill = start_call()
-    recording = Server.handoffs.record(called(drill))
+    recording = Server.handoffs.record(drill.call_of(1))
     same_call = drill.controller.with_header("idempotency-key", "first-hop")
     _ = simulate(() => same_call.post_call(recording))
     _ = same_call.send(recording)
     kill()
     start([])
-    expect receivers(drill, 1) == ["K7B"] and drill.message(1).holder.call_sign == "K7B"
+    expect drill.receivers(1) == ["K7B"] and drill.message(1).holder.call_sign == "K7B"
   })
 }
 
@@ -385,7 +342,7 @@ fn make_move(drill: Drill, edit trails: List<List<Int>>, move: Move) {
       trails.push([origin])
     }
     :try_handoff(index, receiver) if index < trails.size => {
-      pass(drill, index + 1, to: receiver) catch refusal {
+      drill.pass(index + 1, to: receiver) catch refusal {
         expect refusal.kind is :invalid
         return
       }
@@ -393,13 +350,13 @@ fn make_move(drill: Drill, edit trails: List<List<Int>>, move: Move) {
       trails[index].push(receiver)
     }
     :take_back(index) if index < trails.size and trails[index].size > 1 => {
-      controller.send(Server.corrections.take_back(Seen.of(drill.message(index + 1).position)))
+      controller.send(Server.corrections.take_back(drill.seen(index + 1)))
       _ = trails[index].pop()
     }
     :follow_prompt => {
       current = controller.send(Server.board.of(net))
       next = current.queue.first() else return
-      pass(drill, next.message.number, to: next.route[1].id)
+      drill.pass(next.message.number, to: next.route[1].id)
       trails[next.message.number - 1].push(next.route[1].id)
     }
     else => {}
@@ -463,7 +420,7 @@ test "a handoff is recorded once, whatever the network does" with test_tabs {
     desk.set_network(each(:lost_request(1), :lost_reply(1), :repeat(5s)))
     desk.click("Record handoff")
     wait(45s)
-    expect receivers(drill, 1) == ["K7B"]
+    expect drill.receivers(1) == ["K7B"]
   })
 }
 
@@ -474,10 +431,10 @@ test "a double click calls a hop without ending the call, or records one hop" wi
     desk = drill.controller.open_tab("/nets/{drill.net}")
     desk.double_click("Call")
     wait(5s)
-    expect receivers(drill, 1) == [] and desk.texts(css(".prompt h2")) == ["Under way"]
+    expect drill.receivers(1) == [] and desk.texts(css(".prompt h2")) == ["Under way"]
     desk.double_click("Record handoff")
     wait(5s)
-    expect receivers(drill, 1) == ["K7B"] and desk.texts(css(".prompt h2")) == ["Next to pass"]
+    expect drill.receivers(1) == ["K7B"] and desk.texts(css(".prompt h2")) == ["Next to pass"]
   })
 }
 
@@ -487,10 +444,10 @@ test "a controller whose press is overtaken is told where the message is" with t
     slow = invited("cora", :controller).open_tab("/nets/{drill.net}")
     slow.set_network(:late_request(2s))
     slow.click("Record handoff")
-    _ = drill.controller.send(Server.handoffs.record(called(drill)))
+    drill.record(1)
     wait(5s)
     expect slow.has_text(css("body"), "Nothing was recorded. Message 1 is now at K7B.")
-    expect receivers(drill, 1) == ["K7B"]
+    expect drill.receivers(1) == ["K7B"]
   })
 }
 
@@ -514,15 +471,15 @@ test "a press that follows another controller's doesn't call the next hop" with 
     drill = start_drill()
     drill.log(0, 3)
     desk = invited("cora", :controller).open_tab("/nets/{drill.net}")
-    call_hop(drill, 1, to: 1)
+    drill.call(1, to: 1)
     wait(each(0s, 3s))
-    _ = drill.controller.send(Server.handoffs.record(called(drill)))
+    drill.record(1)
     wait(3s)
     desk.click("Call")
     expect desk.has_text(css("body"), "has changed since") and not desk.is_visible("Under way")
     desk.click("Call")
     desk.click("Record handoff")
-    expect receivers(drill, 1) == ["K7B", "K7C"]
+    expect drill.receivers(1) == ["K7B", "K7C"]
   })
 }
 
@@ -554,7 +511,7 @@ test "Undo takes back the last handoff, unless the message has moved on since" w
     expect desk.is_visible("Message 1 delivered to K7C.")
       and not desk.is_visible("Message 1 passed to K7B.")
     desk.click("Undo")
-    expect receivers(drill, 1) == ["K7B"] and desk.texts(css(".hop .call")) == ["K7B", "K7C"]
+    expect drill.receivers(1) == ["K7B"] and desk.texts(css(".hop .call")) == ["K7B", "K7C"]
     expect desk.texts(css(".prompt h2")) == ["Next to pass"]
 
     drill.log(0, 3, :priority)
@@ -562,9 +519,9 @@ test "Undo takes back the last handoff, unless the message has moved on since" w
     desk.click("Call")
     desk.click("Record handoff")
     expect desk.is_visible("Message 2 passed to K7B.")
-    pass(drill, 2, to: 2)
+    drill.pass(2, to: 2)
     desk.click("Undo")
-    expect receivers(drill, 2) == ["K7B", "K7C"] and desk.has_text(css("body"), "is now at K7C.")
+    expect drill.receivers(2) == ["K7B", "K7C"] and desk.has_text(css("body"), "is now at K7C.")
   })
 }
 
@@ -596,8 +553,8 @@ type Interruption = recorded | withdrawn | outranked | rerouted
 // Someone else replaces the prompt to pass message 1 from K7A to K7B.
 fn interrupt(drill: Drill, how: Interruption) {
   match how {
-    :recorded => pass(drill, 1, to: 1)
-    :withdrawn => drill.ann.send(Server.corrections.withdraw(corrections.seen(drill, 1)))
+    :recorded => drill.pass(1, to: 1)
+    :withdrawn => drill.ann.send(Server.corrections.withdraw(drill.seen(1)))
     :outranked => drill.log(1, 0, :emergency)
     :rerouted => tick(drill.controller, drill.net, listener: 2, speaker: 0)
   }
@@ -644,21 +601,16 @@ type Replacement = same_hop | next_hop | after_idle_prompt
 // Someone else ends the call to pass message 1 from K7A to K7B, and makes another. Each step is on
 // the screens for `pause`.
 fn replace_call(drill: Drill, how: Replacement, pause: Duration) {
-  if how is :next_hop {
-    _ = drill.controller.send(Server.handoffs.record(called(drill)))
-  } else {
-    drill.controller.send(Server.handoffs.cancel(called(drill)))
-  }
+  if how is :next_hop { drill.record(1) } else { drill.cancel(1) }
 
   if how is :after_idle_prompt {
-    drill.ann.send(Server.corrections.withdraw(corrections.seen(drill, 1)))
+    drill.ann.send(Server.corrections.withdraw(drill.seen(1)))
     wait(pause)
     drill.log(0, 3)
   }
 
   wait(pause)
-  call_hop(
-    drill,
+  drill.call(
     if how is :after_idle_prompt { 2 } else { 1 },
     to: if how is :next_hop { 2 } else { 1 },
   )
@@ -706,12 +658,12 @@ test "a controller isn't stopped from ending a call if she saw no other end" wit
     drill.log(0, 3)
     for relay in 1..=3 {
       wait(3s)
-      call_hop(drill, 1, to: relay)
+      drill.call(1, to: relay)
       wait(3s)
       desk.click("Record handoff")
     }
 
-    expect receivers(drill, 1) == ["K7B", "K7C", "K7D"]
+    expect drill.receivers(1) == ["K7B", "K7C", "K7D"]
   })
 }
 
@@ -724,14 +676,14 @@ test "a controller's own presses never stop her next one" with test_tabs {
     replace_call(drill, :next_hop, 3s)
     wait(3s)
     for label in ["Cancel call", "Cancel call", "Call", "Record handoff"] { desk.click(label) }
-    expect receivers(drill, 1) == ["K7B", "K7C"]
+    expect drill.receivers(1) == ["K7B", "K7C"]
 
     // An emergency that's logged during her own call is no surprise by the time that she ends it.
     desk.click("Call")
     drill.log(0, 1, :emergency)
     wait(3s)
     for label in ["Record handoff", "Call", "Record handoff"] { desk.click(label) }
-    expect receivers(drill, 1) == ["K7B", "K7C", "K7D"] and receivers(drill, 2) == ["K7B"]
+    expect drill.receivers(1) == ["K7B", "K7C", "K7D"] and drill.receivers(2) == ["K7B"]
   })
 }
 
@@ -739,13 +691,13 @@ test "the first call after an idle prompt isn't stopped, and nor is its handoff"
   play(() => {
     drill = start_drill()
     drill.log(0, 1)
-    call_hop(drill, 1, to: 1)
+    drill.call(1, to: 1)
     desk = invited("cora", :controller).open_tab("/nets/{drill.net}")
-    _ = drill.controller.send(Server.handoffs.record(called(drill)))
+    drill.record(1)
     wait(3s)
     drill.log(1, 0)
     wait(3s)
     for label in ["Call", "Record handoff"] { desk.click(label) }
-    expect receivers(drill, 2) == ["K7A"]
+    expect drill.receivers(2) == ["K7A"]
   })
 }

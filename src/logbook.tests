@@ -1,12 +1,11 @@
 import calls { Edit }
 import test_tabs { css }
 import server/scenarios { wait }
-import ./corrections { seen }
-import ./handoffs { pass }
+import ./corrections
 import ./main { play }
-import ./messages { start_drill }
-import ./replies { reply }
+import ./messages
 import ./stations
+import ./testing/drills { start_drill }
 import ./testing/requests { check_in_as, new_message, open_net, station_named, tick }
 
 with scenarios
@@ -16,10 +15,10 @@ test "the log tells the whole story, with the call signs that were used at the t
     drill = start_drill()
     (net, controller) = (drill.net, drill.controller)
     drill.log(0, 2, :welfare)
-    for relay in [1, 2] { pass(drill, 1, to: relay) }
-    controller.send(Server.corrections.take_back(seen(drill, 1)))
-    controller.send(Server.corrections.set_urgency(seen(drill, 1), :priority))
-    controller.send(Server.corrections.withdraw(seen(drill, 1)))
+    for relay in [1, 2] { drill.pass(1, to: relay) }
+    drill.take_back(1)
+    controller.send(Server.corrections.set_urgency(drill.seen(1), :priority))
+    controller.send(Server.corrections.withdraw(drill.seen(1)))
     _ = drill.bo.send(
       Server.stations.update(net, 1, Edit.of(station_named("K7B"), station_named("W7B")))
     )
@@ -74,7 +73,7 @@ test "the busiest operator gets 400 lines, and then a controller acts for their 
     // Checking in was her first line.
     for _ in 0..399 { _ = ann.send(Server.messages.log(net, new_message(0, 1))) }
     logging = Server.messages.log(net, new_message(0, 1, :emergency))
-    withdrawing = Server.corrections.withdraw(seen(drill, 1))
+    withdrawing = Server.corrections.withdraw(drill.seen(1))
     renaming = Server.stations.update(net, 0, Edit.of(station_named("K7A"), station_named("W7A")))
     signing_off = Server.stations.set_on_air(net, 0, false)
     expect is_past_share(() => _ = ann.send(logging)) and is_past_share(() => ann.send(withdrawing))
@@ -88,9 +87,9 @@ test "the busiest operator gets 400 lines, and then a controller acts for their 
     expect controller.send(logging) == 400 and controller.send(renaming) == station_named("W7A")
 
     drill.log(1, 0, :emergency)
-    pass(drill, 401, to: 0)
-    expect is_past_share(() => _ = reply(drill, ann, to: 401))
-    expect reply(drill, controller, to: 401) == 402
+    drill.pass(401, to: 0)
+    expect is_past_share(() => _ = drill.reply(ann, to: 401))
+    expect drill.reply(controller, to: 401) == 402
 
     controller.send(withdrawing)
     controller.send(signing_off)

@@ -2,13 +2,10 @@
 import test_server { every_time }
 import test_tabs { BrowserTab, css }
 import server/scenarios { wait }
-import ./handoffs { receivers }
-import ./logbook
 import ./main { play }
-import ./messages { Drill }
 import ./net { Channel, SideFrequencies }
-import ./side_calls { call_of, call_on, hops_shown, on_550, record, start_line, under_way }
 import ./side_panels { open_desk }
+import ./testing/drills { Drill, on_550, start_line }
 import ./testing/requests { tick }
 
 with scenarios, test_tabs
@@ -26,20 +23,20 @@ test "after a lost answer to Call, Record handoff ends only her own call at the 
     desk.set_network(:lost_reply(1))
     desk.click("Call")
     if is_replaced {
-      record(drill, 1)
-      call_on(drill, 2, to: 3, channel)
+      drill.record(1)
+      drill.call(2, to: 3, channel)
     }
 
     wait(30s)
     desk.click("Record handoff")
     if is_replaced {
-      expect under_way(drill) == [(2, channel)] and desk.has_text(css("body"), "has changed since")
+      expect drill.under_way() == [(2, channel)] and desk.has_text(css("body"), "has changed since")
       wait(2s)
       desk.click("Record handoff")
     }
 
-    expect under_way(drill) == [] and receivers(drill, 1) == ["K7B"]
-    expect receivers(drill, 2).size == if is_replaced { 1 } else { 0 }
+    expect drill.under_way() == [] and drill.receivers(1) == ["K7B"]
+    expect drill.receivers(2).size == if is_replaced { 1 } else { 0 }
   })
 }
 
@@ -66,7 +63,7 @@ fn press_unanswered(
   press: EarlierPress,
   answer: Answer,
 ) -> BrowserTab {
-  if press is :end(_) | :log_a_message { call_on(drill, 1, to: 1, channel) }
+  if press is :end(_) | :log_a_message { drill.call(1, to: 1, channel) }
   desk = open_desk(drill)
   if press is :call_from_message { desk.click("Message 1") }
   if press is :log_a_message {
@@ -92,10 +89,6 @@ fn press_unanswered(
   desk
 }
 
-pub fn last_line(drill: Drill) -> Text {
-  drill.ann.send(Server.logbook.list(drill.net)).last()?.text else panic("the log is empty")
-}
-
 test "her first press ends the call that she had in mind, and never another" {
   set_time_limit(10m)
   play(() => {
@@ -107,15 +100,13 @@ test "her first press ends the call that she had in mind, and never another" {
     drill = start_line([(0, 1), (2, 3)], size: 4, sides: sides)
     desk = press_unanswered(drill, channel, earlier, answer)
     if meanwhile is not :nothing {
-      if earlier is not :end(_) {
-        drill.controller.send(Server.handoffs.cancel(call_of(drill, 1)))
-      }
+      if earlier is not :end(_) { drill.cancel(1) }
 
-      if meanwhile is :calls_the_same_hop and receivers(drill, 1).is_empty() {
+      if meanwhile is :calls_the_same_hop and drill.receivers(1).is_empty() {
         tick(drill.bo, drill.net, listener: 1, speaker: 0)
-        call_on(drill, 1, to: 1, channel)
+        drill.call(1, to: 1, channel)
       } else {
-        call_on(drill, 2, to: 3, channel)
+        drill.call(2, to: 3, channel)
       }
     }
 
@@ -131,39 +122,40 @@ test "her first press ends the call that she had in mind, and never another" {
     }
 
     if earlier is :end(_) and meanwhile is :nothing {
-      expect under_way(drill) == []
+      expect drill.under_way() == []
       return
     }
 
-    [hop] = hops_shown(drill) else panic("one call should be under way")
+    [hop] = drill.hops_shown() else panic("one call should be under way")
 
     // With no answer at all, her page can't tell her own call from a later one of the same hop.
     is_unconfirmed = answer is :never_comes and earlier is :call
     if meanwhile is not :nothing or is_unconfirmed {
       desk.click(button.label)
       wait(2s)
-      expect hops_shown(drill) == [hop] and desk.has_text(css("body"), "has changed since")
+      expect drill.hops_shown() == [hop] and desk.has_text(css("body"), "has changed since")
     }
 
     if answer is :never_comes and earlier is :end(_) {
       desk.click(button.label)
-      expect hops_shown(drill) == [hop] and desk.has_text(css("body"), "Your earlier try was saved")
+      expect drill.hops_shown() == [hop]
+        and desk.has_text(css("body"), "Your earlier try was saved")
     }
 
     desk.click(button.label)
-    expect under_way(drill) == []
-    expect last_line(drill).starts_with("Message {hop.message.number} ")
-      and last_line(drill).contains(button.logs)
+    expect drill.under_way() == []
+    expect drill.last_line().starts_with("Message {hop.message.number} ")
+      and drill.last_line().contains(button.logs)
   })
 }
 
 test "a double press doesn't get past being stopped" {
   play(() => {
     drill = start_line([(0, 1), (2, 3)], size: 4, sides: [])
-    call_on(drill, 1, to: 1, :only)
+    drill.call(1, to: 1)
     desk = open_desk(drill)
-    record(drill, 1)
-    call_on(drill, 2, to: 3, :only)
+    drill.record(1)
+    drill.call(2, to: 3)
     wait(3s)
     how = each("mouse", "finger", "keyboard")
     if how == "mouse" {
@@ -176,8 +168,8 @@ test "a double press doesn't get past being stopped" {
     }
 
     wait(2s)
-    expect under_way(drill) == [(2, :only)]
+    expect drill.under_way() == [(2, :only)]
     if how == "keyboard" { desk.press("enter") } else { desk.click("Record handoff") }
-    expect receivers(drill, 2) == ["K7D"]
+    expect drill.receivers(2) == ["K7D"]
   })
 }

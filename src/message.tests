@@ -1,11 +1,10 @@
 import server/scenarios { anonymous, checkpoint }
 import ./main
 import ./message_detail
-import ./messages { Drill }
 import ./nets
-import ./replies { question, reply }
 import ./reset
 import ./testing/accounts { mailed_code, signed_in }
+import ./testing/drills { Drill, question_text }
 
 // The last release that had no replies saved these. Ann, Bo, Cy and Di work K7A to K7D. Message 1
 // has been delivered from K7A to K7C, and Cy then logged 2 for K7A.
@@ -32,7 +31,8 @@ test "a message that was saved before there were replies isn't one, and can get 
       expect saved.original is none and saved.replies.is_empty()
     }
 
-    expect reply(Drill { net: net_id, controller: cy, ann: cy, bo: cy }, cy, to: 1) == 3
-    expect cy.send(Server.message_detail.one(net_id, 3)).original?.text == question
+    drill = Drill { net: net_id, controller: cy, ann: cy, bo: cy }
+    expect drill.reply(cy, to: 1) == 3
+    expect cy.send(Server.message_detail.one(net_id, 3)).original?.text == question_text
   })
 }

@@ -1,43 +1,13 @@
 import tasks
 import test_tabs { css }
-import server/scenarios { TestClient, wait }
-import ./listing { ListedMessage }
+import server/scenarios { wait }
 import ./main { play }
 import ./message_detail
-import ./testing/accounts { invited, signed_in }
-import ./testing/requests { add_by_voice, check_in_as, new_message, open_net, tick }
+import ./testing/accounts { invited }
+import ./testing/drills { Drill, start_drill }
+import ./testing/requests { new_message }
 
 with scenarios
-
-// Messages can go K7A → K7B → K7C → K7D, and only K7B → K7A goes back. Those are the stations 0 to
-// 3. Ann works K7A and Bo works K7B.
-pub type Drill {
-  pub net: Text,
-  pub controller: TestClient,
-  pub ann: TestClient,
-  pub bo: TestClient,
-}
-
-pub fn start_drill() -> Drill {
-  (controller, ann, bo) = (signed_in("admin"), invited("ann"), invited("bo"))
-  net = open_net(controller)
-  check_in_as(ann, net, "K7A")
-  check_in_as(bo, net, "K7B")
-  for call_sign in ["K7C", "K7D"] { add_by_voice(controller, net, call_sign) }
-  for (listener, speaker) in [(1, 0), (0, 1), (2, 1), (3, 2)] {
-    tick(controller, net, listener, speaker)
-  }
-
-  Drill { net, controller, ann, bo }
-}
-
-pub fn Drill.log(self, origin: Int, destination: Int, urgency: Urgency = :routine) {
-  _ = @controller.send(Server.messages.log(@net, new_message(origin, destination, urgency)))
-}
-
-pub fn Drill.message(self, number: Int) -> ListedMessage {
-  @controller.send(Server.message_detail.one(@net, number)).message
-}
 
 test "an operator logs a message from their own station to another in the net" {
   play(() => {

@@ -5,18 +5,18 @@ import calls { Edit, Seen }
 import server/scenarios { TestClient, kill, start }
 import ../share/urgency { Urgency }
 import ./board
-import ./corrections { seen }
+import ./corrections
 import ./handoffs
 import ./hearing { Path }
 import ./listing { Called }
 import ./logbook
 import ./main { play }
 import ./message_detail
-import ./messages { Drill, NewReply, start_drill }
+import ./messages { NewReply }
 import ./net { Channel }
 import ./nets { Tally }
-import ./side_calls { hop_on, hops_shown, start_line, tick_both_ways }
 import ./stations
+import ./testing/drills { Drill, start_drill, start_line }
 import ./testing/requests { new_message, tick }
 
 // This divides evenly among four stations, or six.
@@ -259,7 +259,7 @@ fn request(drill: Drill, model: Model, shown_calls: [Called], person: Person, mo
       due = model.side_for(model.slips[at], receiver)
       wrong: Channel = if due is none { :side("alfa") } else { :main(model.frequency) }
       channel = if is_wrong { wrong } else { model.shown_as(due) }
-      _ = client.send(Server.handoffs.call(hop_on(drill, at + 1, to: receiver, channel)))
+      _ = client.send(Server.handoffs.call(drill.hop(at + 1, to: receiver, channel)))
     }
     :end(how, which, is_for_earlier_call) => {
       current = model.under_way.filter_map(pair => {
@@ -285,10 +285,10 @@ fn request(drill: Drill, model: Model, shown_calls: [Called], person: Person, mo
         :cancel => client.send(Server.handoffs.cancel(meant))
       }
     }
-    :take_back(at) => client.send(Server.corrections.take_back(seen(drill, at + 1)))
+    :take_back(at) => client.send(Server.corrections.take_back(drill.seen(at + 1)))
     :set_urgency(at, urgency) =>
-      client.send(Server.corrections.set_urgency(seen(drill, at + 1), urgency))
-    :withdraw(at) => client.send(Server.corrections.withdraw(seen(drill, at + 1)))
+      client.send(Server.corrections.set_urgency(drill.seen(at + 1), urgency))
+    :withdraw(at) => client.send(Server.corrections.withdraw(drill.seen(at + 1)))
     :set_sides(sides) => {
       was = client.send(Server.nets.one(net_id)).summary.details
       var now = copy was
@@ -317,12 +317,12 @@ fn play_move(
 
   expect model.accepts(person, move)
   model.apply(move)
-  if move is :call(at, _, _) { shown_calls.push(side_calls.call_of(drill, at + 1).value) }
+  if move is :call(at, _, _) { shown_calls.push(drill.call_of(at + 1).value) }
 }
 
 fn compare_board(drill: Drill, model: Model) {
   shown = drill.bo.send(Server.board.of(drill.net))
-  hops = hops_shown(drill).sorted_by(it => it.call.line)
+  hops = drill.hops_shown().sorted_by(it => it.call.line)
   expect hops.map(it => (it.message.number - 1, it.receiver.id, copy it.channel))
     == model.under_way.map(it => (it.at, it.receiver, model.shown_as(it.side)))
   for it in hops {
@@ -435,7 +435,7 @@ test "so it does with several hops under way" (turns: Turns) with scenarios {
   set_time_limit(10m)
   play(() => {
     drill = start_line([], size: 6, sides: ["alfa", "bravo"])
-    tick_both_ways(drill, 5, 0)
+    drill.tick_both_ways(5, 0)
     ring: List<Int> = [0, 1, 2, 3, 4, 5]
     ticks = ring.flat_map(id => [(id, (id + 1) % 6), ((id + 1) % 6, id)])
     model = Model { stations: ring, frequency: "146.520", sides: [:alfa, :bravo], ticks }

@@ -1,10 +1,8 @@
 import server/scenarios
-import ./handoffs { receivers }
 import ./main
-import ./messages { Drill }
 import ./nets
-import ./side_calls { call_on, offered, on_550, on_main, record, under_way }
 import ./testing/accounts { signed_in }
+import ./testing/drills { Drill, on_550, on_main }
 import ./testing/requests { set_frequencies }
 
 // The last release that had one call at a time saved these. They have a net of the stations K7A to
@@ -25,12 +23,12 @@ test "a net that was saved before there were side frequencies keeps its call" wi
     expect saved.details == NetDetails { name: "Storm drill", frequency: "146.520" }
 
     drill = Drill { net: saved.id, controller: cora, ann: cora, bo: cora }
-    expect under_way(drill) == [(1, :only)]
+    expect drill.under_way() == [(1, :only)]
     expect set_frequencies(cora, saved.id, "146.520", ["146.550"]).status() == 200
-    expect under_way(drill) == [(1, on_main)]
-    expect call_on(drill, 2, to: 5, on_550) fails e
+    expect drill.under_way() == [(1, on_main)]
+    expect drill.call(2, to: 5, on_550) fails e
       and e.message.starts_with("Message 1 is under way from K7A to K7B.")
-    record(drill, 1)
-    expect receivers(drill, 1) == ["K7B"] and offered(drill) == (2, on_550)
+    drill.record(1)
+    expect drill.receivers(1) == ["K7B"] and drill.offered() == (2, on_550)
   })
 }

@@ -1,12 +1,12 @@
 import test_tabs { css, open_tab }
 import server/scenarios { TestClient, anonymous, becomes_true, kill, start, wait }
-import ./corrections { seen }
-import ./handoffs { call_hop, pass }
+import ./corrections
+import ./handoffs
 import ./logbook
 import ./main { play }
-import ./messages { start_drill }
 import ./stations
 import ./testing/accounts { invited, sign_in_by_form, signed_in }
+import ./testing/drills { start_drill }
 import ./testing/requests {
   add_by_voice, check_in_as, open_net, set_frequencies, station_named, tick,
 }
@@ -59,8 +59,8 @@ test "a closed net refuses every change, until a controller reopens it" with sce
     drill = start_drill()
     (net, controller, ann) = (drill.net, drill.controller, drill.ann)
     drill.log(0, 3)
-    call_hop(drill, 1, to: 1)
-    ended = handoffs.called(drill)
+    drill.call(1, to: 1)
+    ended = drill.call_of(1)
     _ = controller.send(Server.handoffs.record(ended))
     closing = Server.nets.close(Seen.of(Tally { net_id: net, undelivered: 1 }))
     expect ann.send(closing) fails e and e.kind is :forbidden
@@ -76,17 +76,15 @@ test "a closed net refuses every change, until a controller reopens it" with sce
       )
     )
     expect is_closed(() => drill.log(0, 1))
-    expect is_closed(() => pass(drill, 1, to: 2))
+    expect is_closed(() => drill.pass(1, to: 2))
     expect is_closed(() => _ = controller.send(Server.handoffs.not_heard(ended)))
-    expect is_closed(() => controller.send(Server.corrections.take_back(seen(drill, 1))))
-    expect is_closed(() => controller.send(Server.corrections.withdraw(seen(drill, 1))))
-    expect is_closed(
-      () => controller.send(Server.corrections.set_urgency(seen(drill, 1), :welfare))
-    )
+    expect is_closed(() => controller.send(Server.corrections.take_back(drill.seen(1))))
+    expect is_closed(() => controller.send(Server.corrections.withdraw(drill.seen(1))))
+    expect is_closed(() => controller.send(Server.corrections.set_urgency(drill.seen(1), :welfare)))
 
     expect ann.send(Server.nets.reopen(net)) fails e and e.kind is :forbidden
     controller.send(Server.nets.reopen(net))
-    pass(drill, 1, to: 2)
+    drill.pass(1, to: 2)
   })
 }
 
@@ -95,7 +93,7 @@ test "a net isn't closed over a message that the controller wasn't told of"
   play(() => {
     drill = start_drill()
     for (origin, destination) in [(0, 1), (0, 3)] { drill.log(origin, destination) }
-    pass(drill, 1, to: 1)
+    drill.pass(1, to: 1)
     (desk, radio) =
       (drill.controller.open_tab("/nets/{drill.net}"), drill.ann.open_tab("/nets/{drill.net}"))
     expect not radio.is_visible("Manage the net")

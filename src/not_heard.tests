@@ -3,9 +3,8 @@ import test_server { NetworkMode }
 import test_tabs { css }
 import server/scenarios { wait }
 import ./main { play }
-import ./messages { Drill }
-import ./side_calls { call_on, start_line, under_way }
 import ./side_panels { open_desk }
+import ./testing/drills { Drill, start_line }
 import ./testing/requests { heard_by_each, tick }
 
 with scenarios, test_tabs
@@ -14,7 +13,7 @@ with scenarios, test_tabs
 fn start_emergency() -> Drill {
   drill = start_line([], size: 4, sides: [])
   drill.log(0, 1, :emergency)
-  call_on(drill, 1, to: 1, :only)
+  drill.call(1, to: 1)
   drill
 }
 
@@ -30,7 +29,7 @@ test "there's no Undo for Not heard if the receiver had already unticked the sen
     tick(drill.bo, drill.net, listener: 1, speaker: 0, is_heard: false)
     wait(3s)
     if not is_overtaken { desk.click("Not heard") }
-    expect under_way(drill) == [] and not desk.is_visible("Undo")
+    expect drill.under_way() == [] and not desk.is_visible("Undo")
     expect desk.texts(css(".alert a")) == ["Emergency message 1"]
   })
 }
@@ -57,7 +56,7 @@ test "Undo is offered just if her press changed a tick, and puts back just that"
     set_ticks(drill, later, back)
     before_the_press = if is_saved_first { as_shown } else { heard_by_each(drill.bo, drill.net) }
     wait(4s)
-    expect under_way(drill) == [] and desk.is_visible("Undo") == before_the_press[1].has(0)
+    expect drill.under_way() == [] and desk.is_visible("Undo") == before_the_press[1].has(0)
 
     if desk.is_visible("Undo") {
       desk.click("Undo")

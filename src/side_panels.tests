@@ -1,19 +1,15 @@
 // The page, while several hops are under way.
-import calls { Edit }
 import test_tabs { BrowserTab, css }
 import server/scenarios { wait }
 import ./corrections
-import ./handoffs { receivers }
+import ./handoffs
 import ./hearing { ends_of }
 import ./main { play }
-import ./messages { Drill }
 import ./net { Channel, SideFrequency }
-import ./side_calls {
-  call_of, call_on, call_signs, on_550, on_580, on_main, record, start_line, under_way,
-}
 import ./stations
 import ./testing/accounts { invited }
-import ./testing/requests { set_frequencies, station_named, tick }
+import ./testing/drills { Drill, call_signs, on_550, on_580, on_main, start_line }
+import ./testing/requests { set_frequencies, tick }
 
 with scenarios, test_tabs
 
@@ -32,7 +28,7 @@ test "three presses of Call fill the frequencies, and everyone sees each hop's w
     expect radio.texts(css(".script, .channel")) == [first, "Side frequency 146.550"]
     desk.double_click("Call")
     wait(2s)
-    expect under_way(drill) == [(1, on_550)]
+    expect drill.under_way() == [(1, on_550)]
     for _ in 0..2 { desk.click("Call") }
     wait(2s)
     expect radio.texts(css(".channel, .side h2"))
@@ -52,8 +48,8 @@ test "three presses of Call fill the frequencies, and everyone sees each hop's w
     desk.click(button_on("146.580", "Record handoff"))
     desk.click(css(".lead button", text: "Record handoff"))
     desk.click("Call")
-    expect under_way(drill) == [(1, on_550), (4, on_580)]
-    expect receivers(drill, 2) == ["K7D"] and receivers(drill, 3) == ["K7F"]
+    expect drill.under_way() == [(1, on_550), (4, on_580)]
+    expect drill.receivers(2) == ["K7D"] and drill.receivers(3) == ["K7F"]
 
     drill.log(2, 3, :emergency)
     wait(2s)
@@ -66,8 +62,8 @@ test "a call's buttons stay put while others begin and end, and her first press 
   set_time_limit(3m)
   play(() => {
     drill = start_line([(0, 1), (2, 3), (4, 7), (6, 7)])
-    call_on(drill, 1, to: 1, on_550)
-    call_on(drill, 2, to: 3, on_580)
+    drill.call(1, to: 1, on_550)
+    drill.call(2, to: 3, on_580)
     desk = open_desk(drill)
     desk.resize(each(360, 1280), 700)
     desk.scroll_by(css(".net > nav"), 0.0, 550.0)
@@ -78,13 +74,13 @@ test "a call's buttons stay put while others begin and end, and her first press 
     for step in 0..8 {
       match step {
         0 => drill.controller.send(Server.stations.set_on_air(drill.net, 2, false))
-        1 => _ = drill.controller.send(Server.handoffs.not_heard(call_of(drill, 1)))
-        2 => call_on(drill, 3, to: 5, on_550)
-        3 => call_on(drill, 4, to: 7, on_main)
+        1 => _ = drill.controller.send(Server.handoffs.not_heard(drill.call_of(1)))
+        2 => drill.call(3, to: 5, on_550)
+        3 => drill.call(4, to: 7, on_main)
         4 => drill.log(4, 5, :emergency)
-        5 => record(drill, 4)
-        6 => record(drill, 3)
-        else => call_on(drill, 5, to: 5, on_main)
+        5 => drill.record(4)
+        6 => drill.record(3)
+        else => drill.call(5, to: 5, on_main)
       }
 
       wait(2s)
@@ -92,7 +88,7 @@ test "a call's buttons stay put while others begin and end, and her first press 
     }
 
     desk.click(button_on("146.580", "Record handoff"))
-    expect receivers(drill, 2) == ["K7D"]
+    expect drill.receivers(2) == ["K7D"]
   })
 }
 
@@ -111,8 +107,8 @@ test "the warning of no route shows without scrolling, and moves no call's butto
     (count, channel) = each((0, Channel.only), (2, on_550), (4, on_550))
     sides = [550, 580, 595, 430][..count].map(khz => SideFrequency("146.{khz}"))
     drill = start_line([(3, 2), (0, 1)], size: 4, sides: sides)
-    drill.controller.send(Server.corrections.withdraw(corrections.seen(drill, 1)))
-    call_on(drill, 2, to: 1, channel)
+    drill.controller.send(Server.corrections.withdraw(drill.seen(1)))
+    drill.call(2, to: 1, channel)
     (desk, radio) = (open_desk(drill), drill.ann.open_tab("/nets/{drill.net}"))
     (width, height) = each((390, 844), (1366, 768))
     for tab in [desk, radio] { tab.resize(width, height) }
@@ -139,8 +135,8 @@ test "a press is stopped once if another call has taken its call's place" {
   set_time_limit(3m)
   play(() => {
     drill = start_line([(0, 1), (2, 3), (4, 5), (6, 7)])
-    call_on(drill, 1, to: 1, on_550)
-    call_on(drill, 2, to: 3, on_580)
+    drill.call(1, to: 1, on_550)
+    drill.call(2, to: 3, on_580)
     (desk, how) = (open_desk(drill), Replacement.all[each(0..Replacement.all.size)])
     button =
       css(".side:first-child button", text: each("Record handoff", "Not heard", "Cancel call"))
@@ -152,46 +148,46 @@ test "a press is stopped once if another call has taken its call's place" {
     if how is :reordered {
       _ = set_frequencies(drill.controller, drill.net, "146.520", ["146.580", "146.550"])
     } else {
-      record(drill, 1)
+      drill.record(1)
       if how is not :at_once { wait(10s) }
-      call_on(drill, 3, to: 5, on_550)
+      drill.call(3, to: 5, on_550)
     }
 
     // Ending a call somewhere else doesn't show that she has noticed.
-    call_on(drill, 4, to: 7, on_main)
+    drill.call(4, to: 7, on_main)
     wait(5s)
     desk.click(css(".lead button", text: "Record handoff"))
     wait(5s)
     desk.click(button)
     wait(5s)
-    expect under_way(drill).size == 2 and desk.has_text(css("body"), "has changed since")
+    expect drill.under_way().size == 2 and desk.has_text(css("body"), "has changed since")
     desk.click(button)
     wait(5s)
-    expect under_way(drill) == [if how is :reordered { (1, on_550) } else { (2, on_580) }]
+    expect drill.under_way() == [if how is :reordered { (1, on_550) } else { (2, on_580) }]
   })
 }
 
 test "Call is stopped once if someone else changes its frequency, but ending her call isn't" {
   play(() => {
     drill = start_line([(0, 1), (2, 3)])
-    call_on(drill, 1, to: 1, on_550)
+    drill.call(1, to: 1, on_550)
     desk = open_desk(drill)
-    record(drill, 1)
+    drill.record(1)
     wait(3s)
     desk.click("Call")
-    expect under_way(drill) == [] and desk.has_text(css("body"), "has changed since")
+    expect drill.under_way() == [] and desk.has_text(css("body"), "has changed since")
     desk.click("Call")
     desk.click(button_on("146.550", "Record handoff"))
-    expect receivers(drill, 2) == ["K7D"]
+    expect drill.receivers(2) == ["K7D"]
   })
 }
 
 test "a message's screen shows its frequency, and the station that it waits for" {
   play(() => {
     drill = start_line([(1, 2), (0, 3), (0, 4)])
-    side_calls.tick_both_ways(drill, 0, 7)
-    drill.controller.send(Server.corrections.set_urgency(corrections.seen(drill, 1), :priority))
-    call_on(drill, 1, to: 2, on_550)
+    drill.tick_both_ways(0, 7)
+    drill.controller.send(Server.corrections.set_urgency(drill.seen(1), :priority))
+    drill.call(1, to: 2, on_550)
     desk = drill.controller.open_tab("/nets/{drill.net}/messages/2")
     expect desk.texts(css(".waits")) == ["Waiting for K7B, which is busy."]
     desk.click("Call hop to K7B (busy)")
@@ -220,8 +216,8 @@ test "the map marks every hop under way, and dashes an arrow that's only one way
   play(() => {
     drill = start_line([(0, 1), (3, 2), (5, 7)])
     tick(drill.controller, drill.net, listener: 5, speaker: 6, is_heard: false)
-    call_on(drill, 1, to: 1, on_550)
-    call_on(drill, 2, to: 2, on_580)
+    drill.call(1, to: 1, on_550)
+    drill.call(2, to: 2, on_580)
     (tab, signs) = (drill.bo.open_tab("/nets/{drill.net}"), call_signs[..8])
     expect tab.count(css(".map .called")) == 2 and tab.count(css(".map .hop")) == 4
     for (sender, receiver) in [("K7A", "K7B"), ("K7D", "K7C")] {
@@ -231,7 +227,7 @@ test "the map marks every hop under way, and dashes an arrow that's only one way
 
     expect ends_of(tab, ".map .hop.one-way", signs) == ("K7F", "K7G")
     expect tab.texts(css(".caution")) == ["K7F can't hear K7G, so won't hear the acknowledgement."]
-    call_on(drill, 3, to: 6, on_main)
+    drill.call(3, to: 6, on_main)
     wait(2s)
     expect tab.count(css(".map .called")) == 3 and tab.count(css(".map .hop")) == 3
     expect ends_of(tab, ".map .called.one-way", signs) == ("K7F", "K7G")
@@ -246,10 +242,7 @@ fn start_five(is_long: Bool) -> Drill {
   drill = start_line([(0, 8), (2, 8), (4, 8), (6, 8), (9, 0)], size: 10, sides: sides)
   tick(drill.controller, drill.net, listener: 9, speaker: 8, is_heard: false)
   if is_long {
-    for id, call_sign in call_signs {
-      renaming = Edit.of(station_named(call_sign), station_named("VE3/WW{call_sign}W/P"))
-      _ = drill.controller.send(Server.stations.update(drill.net, id, renaming))
-    }
+    for id, call_sign in call_signs { drill.rename(id, call_sign, "VE3/WW{call_sign}W/P") }
   }
 
   drill

@@ -7,12 +7,11 @@ import ./busy_net {
   expect_to_stay_put, laptop, phone, press_in_place, scroll_to_top_edge, small_phone,
 }
 import ./main { play }
-import ./messages { Drill }
 import ./net { SideFrequencies, SideFrequency }
-import ./side_calls { call_on, on_550, on_580, on_main, start_line }
 import ./stations { Link }
 import ./testing/accounts { id_of, invited }
-import ./testing/requests { heard_by_each, station_named }
+import ./testing/drills { Drill, on_550, on_580, on_main, start_line }
+import ./testing/requests { heard_by_each }
 
 with scenarios, test_tabs
 
@@ -64,13 +63,13 @@ test "so it does on a board that she has scrolled, whose top shows the hop that'
     wait(1s)
     expect is_in_sight(radio, "Hears K7D")
     radio.hover("Hears K7D")
-    call_on(drill, 1, to: 5, on_550)
+    drill.call(1, to: 5, on_550)
     wait(2s)
     press_in_place(radio)
     expect heard_by_each(drill.bo, drill.net)[0] == [1, 3]
 
     drill.log(0, 1)
-    call_on(drill, 2, to: 1, on_580)
+    drill.call(2, to: 1, on_580)
     radio.scroll_by("Hears K7D", 0.0, -300.0)
     wait(2s)
     expect radio.texts(css(".own-hop")) == ["Send message 2 to K7B now, on 146.580."]
@@ -97,12 +96,6 @@ fn take_seat(drill: Drill, seat: Seat) -> BrowserTab {
   }
 }
 
-fn rename(drill: Drill, id: Int, was: Str, now: Str) {
-  _ = drill.controller.send(
-    Server.stations.update(drill.net, id, Edit.of(station_named(was), station_named(now)))
-  )
-}
-
 test "nothing that others do moves an operator's boxes" {
   set_time_limit(15m)
   play(() => {
@@ -111,7 +104,7 @@ test "nothing that others do moves an operator's boxes" {
     drill = start_line([(0, 3), (4, 5), (5, 0), (2, 0)], size: 6, sides: sides)
 
     // A long call sign is the likeliest to make her station's heading wrap.
-    if is_scrolled { rename(drill, 0, "K7A", "VE3/K7ABC/P") }
+    if is_scrolled { drill.rename(0, "K7A", "VE3/K7ABC/P") }
     (tab, (width, height)) =
       (take_seat(drill, Seat.all[seat]), [phone, small_phone, laptop][screen])
     tab.resize(width, height)
@@ -134,7 +127,7 @@ test "a phone shows her own hop and the warning of no route, without scrolling" 
       [550, 580, 595, 430].map(khz => SideFrequency("146.{khz} MHz, the county's north repeater"))
     drill =
       start_line([if role == "Send" { (0, 1) } else { (1, 0) }], size: 10, sides: long[..count])
-    rename(drill, 1, "K7B", "HOSPITAL-N1")
+    drill.rename(1, "K7B", "HOSPITAL-N1")
     tab = take_seat(drill, each(Seat.operators_board, Seat.controllers_board))
     tab.resize(small_phone.0, small_phone.1)
     drill.controller.send(Server.stations.set_on_air(drill.net, 5, false))
@@ -145,7 +138,7 @@ test "a phone shows her own hop and the warning of no route, without scrolling" 
     expect can_read(tab, ".own-hop") and can_read(tab, ".alert")
 
     next = drill.bo.send(Server.board.of(drill.net)).next else panic("nothing is prompted")
-    call_on(drill, 1, to: next.route[1].id, next.channel)
+    drill.call(1, to: next.route[1].id, next.channel)
     wait(2s)
     on: Text = if count == 0 { "" } else { ", on {long[0]}" }
     expect tab.texts(css(".own-hop")) == ["{hop} HOSPITAL-N1 now{on}."]
@@ -159,11 +152,11 @@ test "her own hop is shown only while it's hers, and names the main frequency if
     radio = open_radio(drill, phone)
     expect radio.texts(css(".own-hop")) == ["No hop is yours to send or copy."]
     drill.log(1, 0, :emergency)
-    call_on(drill, 2, to: 0, on_main)
+    drill.call(2, to: 0, on_main)
     wait(2s)
     expect radio.texts(css(".own-hop")) == ["Copy message 2 from K7B now, on the main frequency."]
-    side_calls.record(drill, 2)
-    call_on(drill, 1, to: 3, on_550)
+    drill.record(2)
+    drill.call(1, to: 3, on_550)
     wait(2s)
     expect radio.texts(css(".own-hop")) == ["No hop is yours to send or copy."]
   })

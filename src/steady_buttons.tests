@@ -3,27 +3,25 @@ import calls { Edit }
 import test_tabs { css }
 import server/scenarios { wait }
 import ../share/urgency { Urgency }
-import ./board
 import ./busy_net {
   expect_to_stay_put, laptop, phone, press_in_place, scroll_to_top_edge, small_phone,
 }
-import ./lost_answers { Button, last_line }
+import ./lost_answers { Button }
 import ./main { play }
-import ./messages { Drill }
 import ./net { Channel, SideFrequencies }
 import ./nets
-import ./side_calls { call_on, on_550, on_580, on_main, start_line, under_way }
 import ./side_panels { open_desk }
 import ./stations { Link }
 import ./testing/accounts { id_of }
-import ./testing/requests { add_by_voice, station_named, tick }
+import ./testing/drills { Drill, on_550, on_580, on_main, start_line }
+import ./testing/requests { add_by_voice, tick }
 
 with scenarios, test_tabs
 
 const end_buttons = ".under-way .row > button"
 
 fn stranded_at(drill: Drill) -> List<Text> {
-  drill.ann.send(Server.board.of(drill.net)).stranded.map(it => copy it.message.holder.call_sign)
+  drill.board().stranded.map(it => copy it.message.holder.call_sign)
 }
 
 test "a press for Not heard isn't a handoff, though a long call sign has checked in" {
@@ -32,7 +30,7 @@ test "a press for Not heard isn't a handoff, though a long call sign has checked
     (urgency, channel) = each((Urgency.emergency, on_main), (Urgency.routine, on_550))
     drill = start_line([], size: 4, sides: ["146.550"])
     drill.log(0, 1, urgency)
-    call_on(drill, 1, to: 1, channel)
+    drill.call(1, to: 1, channel)
     (desk, (width, height)) = (open_desk(drill), each(phone, laptop))
     desk.resize(width, height)
     desk.hover("Not heard")
@@ -51,7 +49,7 @@ test "a press for Not heard isn't a handoff, though the sender has unticked the 
   play(() => {
     drill = start_line([], size: 4, sides: [])
     drill.log(0, 1, :emergency)
-    call_on(drill, 1, to: 1, :only)
+    drill.call(1, to: 1)
     (desk, (width, height)) = (open_desk(drill), each(phone, small_phone, laptop))
     desk.resize(width, height)
     desk.hover("Not heard")
@@ -80,7 +78,7 @@ test "nothing that others do moves a call's buttons, or stops her press" {
     (sides, channel) = places[place]
     drill = start_line([], size: 6, sides: sides)
     drill.log(0, 1, if channel == on_main { :emergency } else { :routine })
-    call_on(drill, 1, to: 1, channel)
+    drill.call(1, to: 1, channel)
     (desk, (width, height)) = (open_desk(drill), [phone, small_phone, laptop][screen])
     desk.resize(width, height)
     panel: Text = if channel == on_550 { "[aria-label='On 146.550']" } else { ".lead" }
@@ -90,7 +88,7 @@ test "nothing that others do moves a call's buttons, or stops her press" {
     expect_to_stay_put(desk, buttons, drill, seed: 3 * place + screen, spared: 1)
     button = Button.all[(place + screen) % Button.all.size]
     desk.click(css("{panel} button", text: button.label))
-    expect last_line(drill).starts_with("Message 1 ") and last_line(drill).contains(button.logs)
+    expect drill.last_line().starts_with("Message 1 ") and drill.last_line().contains(button.logs)
   })
 }
 
@@ -104,9 +102,7 @@ fn make_edit(drill: Drill, editing: Editing) {
     :net_name => now.name = "The county's winter storm drill, on its second day"
     :main_frequency => now.frequency = "146.520 MHz, the county's north repeater"
     :side_frequency => now.side_frequencies = ["146.550", "146.580", "146.595"]
-    :call_sign => _ = controller.send(
-      Server.stations.update(net, 1, Edit.of(station_named("K7B"), station_named("HOSPITAL-N1")))
-    )
+    :call_sign => drill.rename(1, "K7B", "HOSPITAL-N1")
     :her_link => {
       linking = Edit.of(Link { operator_id: none }, Link { operator_id: id_of(controller, "cora") })
       _ = controller.send(Server.stations.link(net, 3, linking))
@@ -120,20 +116,20 @@ test "after the net or a station is edited, her next press to end a call is stop
   set_time_limit(3m)
   play(() => {
     drill = start_line([(0, 1), (2, 3)], size: 4)
-    call_on(drill, 1, to: 1, on_550)
-    call_on(drill, 2, to: 3, on_580)
+    drill.call(1, to: 1, on_550)
+    drill.call(2, to: 3, on_580)
     (desk, button) = (open_desk(drill), Button.all[each(0..Button.all.size)])
     make_edit(drill, Editing.all[each(0..Editing.all.size)])
     wait(2s)
     desk.click(css("[aria-label='On 146.550'] button", text: button.label))
-    expect under_way(drill).size == 2 and desk.has_text(css("body"), "has changed since")
+    expect drill.under_way().size == 2 and desk.has_text(css("body"), "has changed since")
 
     for side in ["146.550", "146.580"] {
       wait(2s)
       desk.click(css("[aria-label='On {side}'] button", text: button.label))
-      expect last_line(drill).contains(button.logs)
+      expect drill.last_line().contains(button.logs)
     }
 
-    expect under_way(drill) == []
+    expect drill.under_way() == []
   })
 }
