@@ -72,7 +72,7 @@ A new release tests the rows that it starts with for the numbering, for the stat
 - src/ is the server. Start with routing.stet and traffic.stet, which choose routes, frequencies and the order of messages, and handoffs.stet, which calls a hop and ends the call. state.stet has the saved data, rules.stet and invariants.stet have its rules, and access.stet says who may do what.
 - site/src/ is the page, which starts in app.stet. aim.stet there knows which call a controller means to end. share/ has what both sides use.
 - Add each new query about a net to privacy.stet, and any other new route to privacy.tests.
-- Put nothing whose height changes above a call's buttons or a station's boxes. src/busy_net.tests draws the traffic that tests this.
+- Put nothing whose height changes above a call's buttons or a station's boxes. src/testing/busy_net.tests draws the traffic that tests this.
 - After changing a saved type, run `stet accept` and commit saved/.
 
 The page uses Stet's look, data_table, zoomable, dialog, menus, toasts, combobox, relative_time and icons. It leaves out these parts:

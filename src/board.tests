@@ -2,12 +2,12 @@ import calls { Edit }
 import test_tabs { css }
 import server/scenarios { wait }
 import ../share/urgency { Urgency }
-import ./hearing { ends_of }
 import ./main { play }
 import ./station { StationDetails }
 import ./stations
 import ./testing/drills { call_signs, start_call, start_drill }
 import ./testing/requests { station_named, tick }
+import ./testing/screens { ends_of }
 
 with scenarios, test_tabs
 

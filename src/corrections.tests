@@ -1,11 +1,11 @@
 import test_tabs { css }
 import server/scenarios { wait }
 import ./handoffs
-import ./hearing { ends_of }
 import ./main { play }
 import ./message_detail
 import ./testing/drills { Drill, start_drill }
 import ./testing/requests { tick }
+import ./testing/screens { ends_of }
 
 with scenarios
 

@@ -13,6 +13,7 @@ import ./stations
 import ./testing/accounts { invited }
 import ./testing/drills { Drill, start_call, start_drill }
 import ./testing/requests { heard_by_each, tick }
+import ./testing/screens { open_desk }
 
 with scenarios
 
@@ -441,7 +442,7 @@ test "a double click calls a hop without ending the call, or records one hop" wi
 test "a controller whose press is overtaken is told where the message is" with test_tabs {
   play(() => {
     drill = start_call()
-    slow = invited("cora", :controller).open_tab("/nets/{drill.net}")
+    slow = open_desk(drill)
     slow.set_network(:late_request(2s))
     slow.click("Record handoff")
     drill.record(1)
@@ -470,7 +471,7 @@ test "a press that follows another controller's doesn't call the next hop" with 
   play(() => {
     drill = start_drill()
     drill.log(0, 3)
-    desk = invited("cora", :controller).open_tab("/nets/{drill.net}")
+    desk = open_desk(drill)
     drill.call(1, to: 1)
     wait(each(0s, 3s))
     drill.record(1)
@@ -529,7 +530,7 @@ test "Undo takes back the last handoff, unless the message has moved on since" w
 test "Not heard unticks the hop that was called, and not a more urgent one" with test_tabs {
   play(() => {
     drill = start_call()
-    desk = invited("cora", :controller).open_tab("/nets/{drill.net}")
+    desk = open_desk(drill)
     drill.log(1, 0, :emergency)
     wait(3s)
     desk.click("Not heard")
@@ -621,7 +622,7 @@ test "no button that was meant for one call ends another" with test_tabs {
   set_time_limit(5m)
   play(() => {
     drill = start_call()
-    desk = invited("cora", :controller).open_tab("/nets/{drill.net}")
+    desk = open_desk(drill)
     labels = desk.texts(css(".prompt button:not([disabled])"))
     (label, how) = (labels[each(0..labels.size)], Replacement.all[each(0..Replacement.all.size)])
 
@@ -654,7 +655,7 @@ test "no button that was meant for one call ends another" with test_tabs {
 test "a controller isn't stopped from ending a call if she saw no other end" with test_tabs {
   play(() => {
     drill = start_drill()
-    desk = invited("cora", :controller).open_tab("/nets/{drill.net}")
+    desk = open_desk(drill)
     drill.log(0, 3)
     for relay in 1..=3 {
       wait(3s)
@@ -670,7 +671,7 @@ test "a controller isn't stopped from ending a call if she saw no other end" wit
 test "a controller's own presses never stop her next one" with test_tabs {
   play(() => {
     drill = start_call()
-    desk = invited("cora", :controller).open_tab("/nets/{drill.net}")
+    desk = open_desk(drill)
 
     // She sees someone else end one call and make another, and ends that when she has been told.
     replace_call(drill, :next_hop, 3s)
@@ -692,7 +693,7 @@ test "the first call after an idle prompt isn't stopped, and nor is its handoff"
     drill = start_drill()
     drill.log(0, 1)
     drill.call(1, to: 1)
-    desk = invited("cora", :controller).open_tab("/nets/{drill.net}")
+    desk = open_desk(drill)
     drill.record(1)
     wait(3s)
     drill.log(1, 0)

@@ -1,10 +1,12 @@
 import tasks
-import test_tabs { BrowserTab, css }
+import test_tabs { css }
 import server/scenarios { becomes_true, wait }
 import ./main { play }
 import ./stations
 import ./testing/accounts { invited, signed_in }
+import ./testing/drills { call_signs }
 import ./testing/requests { add_by_voice, check_in_as, heard_by_each, open_net, tick }
+import ./testing/screens { ends_of }
 
 with scenarios
 
@@ -64,27 +66,6 @@ test "a tick works one way, shows to others, and goes back if it can't be saved"
     other_station = ann.open_tab("/nets/{net}/stations/1")
     expect other_station.is_disabled("Hears K7A") and not other_station.is_checked("Hears K7A")
   })
-}
-
-// Returns the stations that a line on the map starts and ends at, going by its coordinates.
-pub fn ends_of(tab: BrowserTab, line: Str, call_signs: [Str]) -> (Text, Text) {
-  path = tab.attribute(css(line), "d") else panic("it isn't a path")
-  [x1, y1, _, _, x2, y2] =
-    path.split(' ').list().filter_map(word => word.to_float()) else panic("it isn't one curve")
-  (station_at(tab, x1, y1, call_signs), station_at(tab, x2, y2, call_signs))
-}
-
-fn station_at(tab: BrowserTab, x: F64, y: F64, call_signs: [Str]) -> Text {
-  found = call_signs.first_where(call_sign => {
-    dot: Text = ".map [aria-label='Station {call_sign}'] circle"
-    (number_in(tab, dot, "cx") - x).hypot(number_in(tab, dot, "cy") - y) < 25.0
-  })
-
-  Text(found else "nowhere")
-}
-
-fn number_in(tab: BrowserTab, selector: Str, attribute: Str) -> F64 {
-  tab.attribute(css(selector), attribute)?.to_float() else panic("it isn't a number")
 }
 
 test "the map has a line for two-way hearing, and an arrow toward a one-way listener"

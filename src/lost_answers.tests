@@ -4,9 +4,9 @@ import test_tabs { BrowserTab, css }
 import server/scenarios { wait }
 import ./main { play }
 import ./net { Channel, SideFrequencies }
-import ./side_panels { open_desk }
 import ./testing/drills { Drill, on_550, start_line }
 import ./testing/requests { tick }
+import ./testing/screens { Button, open_desk }
 
 with scenarios, test_tabs
 
@@ -41,12 +41,6 @@ test "after a lost answer to Call, Record handoff ends only her own call at the 
 }
 
 // ## Any earlier press, whatever became of its answer
-
-pub table Button | label: Str       | logs: Str {
-  record         | "Record handoff" | "was delivered by"
-  not_heard      | "Not heard"      | "wasn't heard by"
-  cancel         | "Cancel call"    | "was cancelled"
-}
 
 // Each of these leaves her with message 1's call in mind.
 type EarlierPress = call | call_from_message | end(Button) | log_a_message

@@ -1,11 +1,11 @@
 // The map shows every call sign whole.
 import test_tabs { BrowserTab, css }
 import server/scenarios
-import ./busy_net { phone, small_phone }
 import ./main { play }
 import ./messages
 import ./testing/accounts { signed_in }
 import ./testing/requests { add_by_voice, new_message, open_net }
+import ./testing/screens { phone, small_phone }
 
 with scenarios, test_tabs
 

@@ -3,9 +3,9 @@ import test_server { NetworkMode }
 import test_tabs { css }
 import server/scenarios { wait }
 import ./main { play }
-import ./side_panels { open_desk }
 import ./testing/drills { Drill, start_line }
 import ./testing/requests { heard_by_each, tick }
+import ./testing/screens { open_desk }
 
 with scenarios, test_tabs
 

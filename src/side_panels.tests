@@ -3,22 +3,14 @@ import test_tabs { BrowserTab, css }
 import server/scenarios { wait }
 import ./corrections
 import ./handoffs
-import ./hearing { ends_of }
 import ./main { play }
 import ./net { Channel, SideFrequency }
 import ./stations
-import ./testing/accounts { invited }
 import ./testing/drills { Drill, call_signs, on_550, on_580, on_main, start_line }
 import ./testing/requests { set_frequencies, tick }
+import ./testing/screens { button_on, ends_of, open_desk }
 
 with scenarios, test_tabs
-
-// A second controller's board.
-pub fn open_desk(drill: Drill) -> BrowserTab {
-  invited("cora", :controller).open_tab("/nets/{drill.net}")
-}
-
-fn button_on(side: Str, label: Str) -> Text { css("[aria-label='On {side}'] button", text: label) }
 
 test "three presses of Call fill the frequencies, and everyone sees each hop's words" {
   play(() => {

@@ -3,15 +3,14 @@ import calls { Edit }
 import test_tabs { BrowserTab, css }
 import server/scenarios { wait }
 import ./board
-import ./busy_net {
-  expect_to_stay_put, laptop, phone, press_in_place, scroll_to_top_edge, small_phone,
-}
 import ./main { play }
 import ./net { SideFrequencies, SideFrequency }
 import ./stations { Link }
 import ./testing/accounts { id_of, invited }
+import ./testing/busy_net { expect_to_stay_put }
 import ./testing/drills { Drill, on_550, on_580, on_main, start_line }
 import ./testing/requests { heard_by_each }
+import ./testing/screens { laptop, phone, press_in_place, scroll_to_top_edge, small_phone }
 
 with scenarios, test_tabs
 

@@ -3,18 +3,15 @@ import calls { Edit }
 import test_tabs { css }
 import server/scenarios { wait }
 import ../share/urgency { Urgency }
-import ./busy_net {
-  expect_to_stay_put, laptop, phone, press_in_place, scroll_to_top_edge, small_phone,
-}
-import ./lost_answers { Button }
 import ./main { play }
 import ./net { Channel, SideFrequencies }
 import ./nets
-import ./side_panels { open_desk }
 import ./stations { Link }
 import ./testing/accounts { id_of }
+import ./testing/busy_net { expect_to_stay_put }
 import ./testing/drills { Drill, on_550, on_580, on_main, start_line }
 import ./testing/requests { add_by_voice, tick }
+import ./testing/screens { Button, button_on, laptop, open_desk, phone, press_in_place, scroll_to_top_edge, small_phone }
 
 with scenarios, test_tabs
 
@@ -121,12 +118,12 @@ test "after the net or a station is edited, her next press to end a call is stop
     (desk, button) = (open_desk(drill), Button.all[each(0..Button.all.size)])
     make_edit(drill, Editing.all[each(0..Editing.all.size)])
     wait(2s)
-    desk.click(css("[aria-label='On 146.550'] button", text: button.label))
+    desk.click(button_on("146.550", button.label))
     expect drill.under_way().size == 2 and desk.has_text(css("body"), "has changed since")
 
     for side in ["146.550", "146.580"] {
       wait(2s)
-      desk.click(css("[aria-label='On {side}'] button", text: button.label))
+      desk.click(button_on(side, button.label))
       expect drill.last_line().contains(button.logs)
     }
 

@@ -1,35 +1,18 @@
 // Draws what other people do in a net, for the tests of what has to stay put meanwhile.
 import calls { Seen }
 import random
-import test_tabs { BrowserTab, css }
+import test_tabs { BrowserTab }
 import server/scenarios { wait }
-import ../share/urgency { Urgency }
-import ./board
-import ./corrections
-import ./handoffs
-import ./station { CallSign, StationDetails }
-import ./stations
-import ./testing/drills { Drill }
-import ./testing/requests { tick }
+import ../../share/urgency { Urgency }
+import ../board
+import ../corrections
+import ../handoffs
+import ../station { CallSign, StationDetails }
+import ../stations
+import ./drills { Drill }
+import ./requests { tick }
 
 with scenarios, test_tabs
-
-pub const phone = (390, 844)
-pub const small_phone = (360, 740)
-pub const laptop = (1366, 768)
-
-// Presses wherever the pointer was left.
-pub fn press_in_place(tab: BrowserTab) {
-  tab.pointer_down()
-  tab.pointer_up()
-  wait(2s)
-}
-
-// Leaves as little as it can above `target`, and so as much as it can of the page below it.
-pub fn scroll_to_top_edge(tab: BrowserTab, target: Str) {
-  tab.scroll_by(css(".net > nav"), 0.0, tab.bounding_boxes(target)[0].y - 60.0)
-  wait(1s)
-}
 
 type Change =
   | check_in
