@@ -5,7 +5,7 @@ import ../share/urgency { Urgency }
 import ./main { play }
 import ./station { StationDetails }
 import ./stations
-import ./testing/drills { call_signs, start_call, start_drill }
+import ./testing/drills { start_call, start_drill }
 import ./testing/requests { station_named, tick }
 import ./testing/screens { ends_of }
 
@@ -55,8 +55,8 @@ test "the map shows the prompted route, and how many messages each station holds
     drill.log(0, 2, :priority)
     drill.log(3, 0, :emergency)
     tab = drill.ann.open_tab("/nets/{drill.net}")
-    expect ends_of(tab, ".map .hop.next", call_signs[..4]) == ("K7A", "K7B")
-    expect ends_of(tab, ".map .hop:not(.next)", call_signs[..4]) == ("K7B", "K7C")
+    expect ends_of(tab, ".map .hop.next") == ("K7A", "K7B")
+    expect ends_of(tab, ".map .hop:not(.next)") == ("K7B", "K7C")
     expect tab.texts(css(".map .held")) == ["2", "1"]
     expect tab.texts(css(".map .urgency-priority .call")) == ["K7A"]
     expect tab.texts(css(".map .urgency-emergency .call")) == ["K7D"]
@@ -100,7 +100,7 @@ test "everyone's prompt keeps the hop that's under way, and names what's more ur
     expect tab.texts(css(".yours")) == ["You've been called to send this one."]
     expect tab.texts(css(".holdings a")) == ["#1 Routine for K7D"]
     expect tab.texts(css(".map .held")) == ["1", "4", "1"]
-    expect ends_of(tab, ".map .hop", call_signs[..4]) == ("K7A", "K7B")
+    expect ends_of(tab, ".map .hop") == ("K7A", "K7B")
   })
 }
 
@@ -118,7 +118,7 @@ test "a message that's under way is shown as that on every screen, even if it ha
     expect tab.texts(css("td:nth-child(5), td .status")) == ["K7C", "Under way"]
     tab.click("#1")
     expect tab.texts(css(".whereabouts h2")) == ["Under way from K7C to K7D"]
-    expect ends_of(tab, ".map .hop", call_signs[..4]) == ("K7C", "K7D")
+    expect ends_of(tab, ".map .hop") == ("K7C", "K7D")
   })
 }
 

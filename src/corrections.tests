@@ -106,7 +106,7 @@ test "a controller picks the other of two equal relays, and then takes that back
     tab.click("Record handoff")
     tab.click("Message 1")
     expect tab.is_visible("Waiting at K7C") and tab.is_visible("1 hop to go: K7C → K7D")
-    expect ends_of(tab, ".map .hop", ["K7A", "K7B", "K7C", "K7D"]) == ("K7C", "K7D")
+    expect ends_of(tab, ".map .hop") == ("K7C", "K7D")
     expect tab.texts(css(".trail li > span")) == ["Logged at K7A", "K7A passed it to K7C"]
     expect tab.texts(css(".trail time")) == ["9:00 AM", "9:02 AM"]
 

@@ -4,7 +4,6 @@ import server/scenarios { becomes_true, wait }
 import ./main { play }
 import ./stations
 import ./testing/accounts { invited, signed_in }
-import ./testing/drills { call_signs }
 import ./testing/requests { add_by_voice, check_in_as, heard_by_each, open_net, tick }
 import ./testing/screens { ends_of }
 
@@ -71,11 +70,11 @@ test "a tick works one way, shows to others, and goes back if it can't be saved"
 test "the map has a line for two-way hearing, and an arrow toward a one-way listener"
     with test_tabs {
   play(() => {
-    (admin, call_signs) = (signed_in("admin"), ["K7A", "K7B", "K7C", "K7D"])
+    admin = signed_in("admin")
     net = open_net(admin)
     tab = admin.open_tab("/nets/{net}")
     expect tab.is_visible("Stations will be drawn here as they check in.")
-    for call_sign in call_signs { add_by_voice(admin, net, call_sign) }
+    for call_sign in ["K7A", "K7B", "K7C", "K7D"] { add_by_voice(admin, net, call_sign) }
     for (listener, speaker) in [(0, 1), (1, 0), (1, 2), (3, 0), (0, 3)] {
       tick(admin, net, listener, speaker)
     }
@@ -84,8 +83,8 @@ test "the map has a line for two-way hearing, and an arrow toward a one-way list
 
     wait(2s)
     expect tab.count(css(".map .wire")) == 2 and tab.count(css(".map .off-air")) == 1
-    expect ends_of(tab, ".map .wire:not(.one-way)", call_signs) == ("K7B", "K7A")
-    expect ends_of(tab, ".map .one-way", call_signs) == ("K7C", "K7B")
+    expect ends_of(tab, ".map .wire:not(.one-way)") == ("K7B", "K7A")
+    expect ends_of(tab, ".map .one-way") == ("K7C", "K7B")
     expect tab.attribute(css(".map .one-way"), "aria-label") == "K7B hears K7C"
     tab.click("Station K7C")
     expect tab.texts(css(".caption")) == ["K7C · Hears: Nobody · Heard by: K7B"]

@@ -210,19 +210,19 @@ test "the map marks every hop under way, and dashes an arrow that's only one way
     tick(drill.controller, drill.net, listener: 5, speaker: 6, is_heard: false)
     drill.call(1, to: 1, on_550)
     drill.call(2, to: 2, on_580)
-    (tab, signs) = (drill.bo.open_tab("/nets/{drill.net}"), call_signs[..8])
+    tab = drill.bo.open_tab("/nets/{drill.net}")
     expect tab.count(css(".map .called")) == 2 and tab.count(css(".map .hop")) == 4
     for (sender, receiver) in [("K7A", "K7B"), ("K7D", "K7C")] {
       arrow: Text = ".map .called[aria-label='Under way from {sender} to {receiver}']"
-      expect ends_of(tab, arrow, signs) == (Text(sender), Text(receiver))
+      expect ends_of(tab, arrow) == (Text(sender), Text(receiver))
     }
 
-    expect ends_of(tab, ".map .hop.one-way", signs) == ("K7F", "K7G")
+    expect ends_of(tab, ".map .hop.one-way") == ("K7F", "K7G")
     expect tab.texts(css(".caution")) == ["K7F can't hear K7G, so won't hear the acknowledgement."]
     drill.call(3, to: 6, on_main)
     wait(2s)
     expect tab.count(css(".map .called")) == 3 and tab.count(css(".map .hop")) == 3
-    expect ends_of(tab, ".map .called.one-way", signs) == ("K7F", "K7G")
+    expect ends_of(tab, ".map .called.one-way") == ("K7F", "K7G")
   })
 }
 

@@ -11,7 +11,9 @@ import ./testing/accounts { id_of }
 import ./testing/busy_net { expect_to_stay_put }
 import ./testing/drills { Drill, on_550, on_580, on_main, start_line }
 import ./testing/requests { add_by_voice, tick }
-import ./testing/screens { Button, button_on, laptop, open_desk, phone, press_in_place, scroll_to_top_edge, small_phone }
+import ./testing/screens {
+  Button, button_on, laptop, open_desk, phone, press_in_place, scroll_to_top_edge, small_phone,
+}
 
 with scenarios, test_tabs
 

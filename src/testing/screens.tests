@@ -22,7 +22,9 @@ pub table Button | label: Str       | logs: Str {
   cancel         | "Cancel call"    | "was cancelled"
 }
 
-pub fn button_on(side: Str, label: Str) -> Text { css("[aria-label='On {side}'] button", text: label) }
+pub fn button_on(side: Str, label: Str) -> Text {
+  css("[aria-label='On {side}'] button", text: label)
+}
 
 // Presses wherever the pointer was left.
 pub fn press_in_place(tab: BrowserTab) {
@@ -40,14 +42,15 @@ pub fn scroll_to_top_edge(tab: BrowserTab, target: Str) {
 // ## The map
 
 // Returns the stations that a line on the map starts and ends at, going by its coordinates.
-pub fn ends_of(tab: BrowserTab, line: Str, call_signs: [Str]) -> (Text, Text) {
+pub fn ends_of(tab: BrowserTab, line: Str) -> (Text, Text) {
   path = tab.attribute(css(line), "d") else panic("it isn't a path")
   [x1, y1, _, _, x2, y2] =
     path.split(' ').list().filter_map(word => word.to_float()) else panic("it isn't one curve")
-  (station_at(tab, x1, y1, call_signs), station_at(tab, x2, y2, call_signs))
+  (station_at(tab, x1, y1), station_at(tab, x2, y2))
 }
 
-fn station_at(tab: BrowserTab, x: F64, y: F64, call_signs: [Str]) -> Text {
+fn station_at(tab: BrowserTab, x: F64, y: F64) -> Text {
+  call_signs = tab.texts(css(".map .call"))
   found = call_signs.first_where(call_sign => {
     dot: Text = ".map [aria-label='Station {call_sign}'] circle"
     (number_in(tab, dot, "cx") - x).hypot(number_in(tab, dot, "cy") - y) < 25.0
