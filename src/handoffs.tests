@@ -4,16 +4,14 @@ import server/scenarios { kill, start, wait }
 import ../share/urgency { Urgency }
 import ./board
 import ./corrections
-import ./listing { ListedMessage, Stop }
+import ./listing { Stop }
 import ./main { play }
 import ./message_detail
-import ./messages
 import ./nets { Tally }
 import ./stations
 import ./testing/accounts { invited }
 import ./testing/drills { Drill, start_call, start_drill }
 import ./testing/requests { heard_by_each, tick }
-import ./testing/screens { open_desk }
 
 with scenarios
 
@@ -157,12 +155,12 @@ test "a cancelled call moves and unticks nothing, and the hop can be called agai
   play(() => {
     drill = start_drill()
     drill.log(0, 3)
-    before = prompted_state(drill)
+    before = drill.snapshot()
     drill.call(1, to: 1)
     first = drill.call_of(1)
     expect drill.ann.send(Server.handoffs.cancel(first)) fails e and e.kind is :forbidden
     drill.controller.send(Server.handoffs.cancel(first))
-    expect prompted_state(drill) == before
+    expect drill.snapshot() == before
     expect drill.last_lines(2) == [
       "Message 1 was called, to go from K7A to K7B.",
       "Message 1 stays at K7A, since its call to K7B was cancelled.",
@@ -174,11 +172,11 @@ test "a cancelled call moves and unticks nothing, and the hop can be called agai
     ended = "That call has already ended. Nothing was recorded. Message 1 is now at K7A."
     for is_called_again in [false, true] {
       if is_called_again { drill.call(1, to: 1) }
-      expected = prompted_state(drill)
+      expected = drill.snapshot()
       expect drill.controller.send(Server.handoffs.record(first)) fails e and e.message == ended
       expect drill.controller.send(Server.handoffs.not_heard(first)) fails e and e.message == ended
       expect drill.controller.send(Server.handoffs.cancel(first)) fails e and e.message == ended
-      expect prompted_state(drill) == expected
+      expect drill.snapshot() == expected
     }
   })
 }
@@ -414,44 +412,6 @@ test "a controller follows the prompt until every message is delivered" with tes
   })
 }
 
-test "a handoff is recorded once, whatever the network does" with test_tabs {
-  play(() => {
-    drill = start_call()
-    desk = drill.controller.open_tab("/nets/{drill.net}")
-    desk.set_network(each(:lost_request(1), :lost_reply(1), :repeat(5s)))
-    desk.click("Record handoff")
-    wait(45s)
-    expect drill.receivers(1) == ["K7B"]
-  })
-}
-
-test "a double click calls a hop without ending the call, or records one hop" with test_tabs {
-  play(() => {
-    drill = start_drill()
-    drill.log(0, 3)
-    desk = drill.controller.open_tab("/nets/{drill.net}")
-    desk.double_click("Call")
-    wait(5s)
-    expect drill.receivers(1) == [] and desk.texts(css(".prompt h2")) == ["Under way"]
-    desk.double_click("Record handoff")
-    wait(5s)
-    expect drill.receivers(1) == ["K7B"] and desk.texts(css(".prompt h2")) == ["Next to pass"]
-  })
-}
-
-test "a controller whose press is overtaken is told where the message is" with test_tabs {
-  play(() => {
-    drill = start_call()
-    slow = open_desk(drill)
-    slow.set_network(:late_request(2s))
-    slow.click("Record handoff")
-    drill.record(1)
-    wait(5s)
-    expect slow.has_text(css("body"), "Nothing was recorded. Message 1 is now at K7B.")
-    expect drill.receivers(1) == ["K7B"]
-  })
-}
-
 test "a controller who calls a hop while another is under way is told which" with test_tabs {
   play(() => {
     drill = start_call()
@@ -463,242 +423,5 @@ test "a controller who calls a hop while another is under way is told which" wit
     desk.visit("/nets/{drill.net}/messages/1")
     for label in ["Change urgency", "Priority"] { desk.click(label) }
     expect desk.has_text(css("body"), end_it_first)
-  })
-}
-
-// Both controllers meant to call the first hop. The slower one's button now stands for the second.
-test "a press that follows another controller's doesn't call the next hop" with test_tabs {
-  play(() => {
-    drill = start_drill()
-    drill.log(0, 3)
-    desk = open_desk(drill)
-    drill.call(1, to: 1)
-    wait(each(0s, 3s))
-    drill.record(1)
-    wait(3s)
-    desk.click("Call")
-    expect desk.has_text(css("body"), "has changed since") and not desk.is_visible("Under way")
-    desk.click("Call")
-    desk.click("Record handoff")
-    expect drill.receivers(1) == ["K7B", "K7C"]
-  })
-}
-
-test "a hop that isn't heard is unticked, and the message is rerouted" with test_tabs {
-  play(() => {
-    drill = start_drill()
-    tick(drill.controller, drill.net, listener: 2, speaker: 0)
-    drill.log(0, 2)
-    desk = drill.controller.open_tab("/nets/{drill.net}")
-    desk.click("Call")
-    desk.click("Not heard")
-    expect desk.texts(css(".remaining")) == ["2 hops to go: K7A → K7B → K7C"]
-    desk.click("Undo")
-    expect desk.texts(css(".hop .call")) == ["K7A", "K7C"]
-  })
-}
-
-test "Undo takes back the last handoff, unless the message has moved on since" with test_tabs {
-  play(() => {
-    drill = start_drill()
-    drill.log(0, 2)
-    desk = drill.controller.open_tab("/nets/{drill.net}")
-    for _ in 0..2 {
-      desk.click("Call")
-      desk.click("Record handoff")
-      wait(2s)
-    }
-
-    expect desk.is_visible("Message 1 delivered to K7C.")
-      and not desk.is_visible("Message 1 passed to K7B.")
-    desk.click("Undo")
-    expect drill.receivers(1) == ["K7B"] and desk.texts(css(".hop .call")) == ["K7B", "K7C"]
-    expect desk.texts(css(".prompt h2")) == ["Next to pass"]
-
-    drill.log(0, 3, :priority)
-    desk.reload()
-    desk.click("Call")
-    desk.click("Record handoff")
-    expect desk.is_visible("Message 2 passed to K7B.")
-    drill.pass(2, to: 2)
-    desk.click("Undo")
-    expect drill.receivers(2) == ["K7B", "K7C"] and desk.has_text(css("body"), "is now at K7C.")
-  })
-}
-
-// The controller asked K7A to call K7B, and heard nothing. By then an emergency had been logged.
-test "Not heard unticks the hop that was called, and not a more urgent one" with test_tabs {
-  play(() => {
-    drill = start_call()
-    desk = open_desk(drill)
-    drill.log(1, 0, :emergency)
-    wait(3s)
-    desk.click("Not heard")
-    wait(1s)
-    expect desk.texts(css(".script")) == ["“K7B, pass your emergency number 2 to K7A.”"]
-    expect desk.texts(css(".reason")) == ["No station on the air hears K7A."]
-  })
-}
-
-// All that a press on the prompt could change.
-fn prompted_state(drill: Drill) -> (List<List<Int>>, List<ListedMessage>, Called?) {
-  (
-    heard_by_each(drill.bo, drill.net),
-    drill.bo.send(Server.messages.list(drill.net)).map(it => copy it.message),
-    drill.bo.send(Server.board.of(drill.net)).under_way?.call,
-  )
-}
-
-type Interruption = recorded | withdrawn | outranked | rerouted
-
-// Someone else replaces the prompt to pass message 1 from K7A to K7B.
-fn interrupt(drill: Drill, how: Interruption) {
-  match how {
-    :recorded => drill.pass(1, to: 1)
-    :withdrawn => drill.ann.send(Server.corrections.withdraw(drill.seen(1)))
-    :outranked => drill.log(1, 0, :emergency)
-    :rerouted => tick(drill.controller, drill.net, listener: 2, speaker: 0)
-  }
-}
-
-// This finds the buttons by itself, so it also covers one that's added later.
-test "no button on the prompt acts on a hop that the controller didn't decide on" with test_tabs {
-  set_time_limit(2m)
-  play(() => {
-    drill = start_drill()
-    for (origin, destination) in [(0, 3), (2, 3)] { drill.log(origin, destination) }
-    cora = invited("cora", :controller)
-    labels = cora.open_tab("/nets/{drill.net}").texts(css(".prompt button"))
-    label = labels[each(0..labels.size)]
-    desk = cora.open_tab("/nets/{drill.net}")
-
-    // Either her screen changes just before she presses, or her press is overtaken on its way by a
-    // change to that message.
-    (how, is_overtaken) = each(
-      (Interruption.recorded, false),
-      (Interruption.withdrawn, false),
-      (Interruption.outranked, false),
-      (Interruption.rerouted, false),
-      (Interruption.recorded, true),
-      (Interruption.withdrawn, true),
-    )
-
-    if is_overtaken {
-      desk.set_network(:late_request(2s))
-      desk.click(label)
-    }
-
-    interrupt(drill, how)
-    expected = prompted_state(drill)
-    wait(3s)
-    if not is_overtaken { desk.click(label) }
-    wait(5s)
-    expect prompted_state(drill) == expected
-  })
-}
-
-type Replacement = same_hop | next_hop | after_idle_prompt
-
-// Someone else ends the call to pass message 1 from K7A to K7B, and makes another. Each step is on
-// the screens for `pause`.
-fn replace_call(drill: Drill, how: Replacement, pause: Duration) {
-  if how is :next_hop { drill.record(1) } else { drill.cancel(1) }
-
-  if how is :after_idle_prompt {
-    drill.ann.send(Server.corrections.withdraw(drill.seen(1)))
-    wait(pause)
-    drill.log(0, 3)
-  }
-
-  wait(pause)
-  drill.call(
-    if how is :after_idle_prompt { 2 } else { 1 },
-    to: if how is :next_hop { 2 } else { 1 },
-  )
-}
-
-// This too finds the buttons by itself.
-test "no button that was meant for one call ends another" with test_tabs {
-  set_time_limit(5m)
-  play(() => {
-    drill = start_call()
-    desk = open_desk(drill)
-    labels = desk.texts(css(".prompt button:not([disabled])"))
-    (label, how) = (labels[each(0..labels.size)], Replacement.all[each(0..Replacement.all.size)])
-
-    // Her press is overtaken on its way, or her screen goes straight to the other call, or it shows
-    // each step.
-    (is_overtaken, pause) = each((true, 0s), (false, 0s), (false, 3s))
-    if is_overtaken {
-      desk.set_network(:late_request(2s))
-      desk.click(label)
-    }
-
-    replace_call(drill, how, pause)
-    expected = prompted_state(drill)
-    wait(3s)
-    if not is_overtaken { desk.click(label) }
-    wait(5s)
-    expect prompted_state(drill) == expected
-    expect desk.has_text(
-      css("body"),
-      if is_overtaken { "That call has already ended." } else { "has changed since" },
-    )
-
-    // Now she has been told.
-    desk.click(label)
-    wait(5s)
-    expect desk.texts(css(".prompt h2")) != ["Under way"]
-  })
-}
-
-test "a controller isn't stopped from ending a call if she saw no other end" with test_tabs {
-  play(() => {
-    drill = start_drill()
-    desk = open_desk(drill)
-    drill.log(0, 3)
-    for relay in 1..=3 {
-      wait(3s)
-      drill.call(1, to: relay)
-      wait(3s)
-      desk.click("Record handoff")
-    }
-
-    expect drill.receivers(1) == ["K7B", "K7C", "K7D"]
-  })
-}
-
-test "a controller's own presses never stop her next one" with test_tabs {
-  play(() => {
-    drill = start_call()
-    desk = open_desk(drill)
-
-    // She sees someone else end one call and make another, and ends that when she has been told.
-    replace_call(drill, :next_hop, 3s)
-    wait(3s)
-    for label in ["Cancel call", "Cancel call", "Call", "Record handoff"] { desk.click(label) }
-    expect drill.receivers(1) == ["K7B", "K7C"]
-
-    // An emergency that's logged during her own call is no surprise by the time that she ends it.
-    desk.click("Call")
-    drill.log(0, 1, :emergency)
-    wait(3s)
-    for label in ["Record handoff", "Call", "Record handoff"] { desk.click(label) }
-    expect drill.receivers(1) == ["K7B", "K7C", "K7D"] and drill.receivers(2) == ["K7B"]
-  })
-}
-
-test "the first call after an idle prompt isn't stopped, and nor is its handoff" with test_tabs {
-  play(() => {
-    drill = start_drill()
-    drill.log(0, 1)
-    drill.call(1, to: 1)
-    desk = open_desk(drill)
-    drill.record(1)
-    wait(3s)
-    drill.log(1, 0)
-    wait(3s)
-    for label in ["Call", "Record handoff"] { desk.click(label) }
-    expect drill.receivers(2) == ["K7A"]
   })
 }

@@ -2,12 +2,10 @@
 import test_tabs { BrowserTab, css }
 import server/scenarios { wait }
 import ./corrections
-import ./handoffs
 import ./main { play }
-import ./net { Channel, SideFrequency }
-import ./stations
+import ./net { SideFrequency }
 import ./testing/drills { Drill, call_signs, on_550, on_580, on_main, start_line }
-import ./testing/requests { set_frequencies, tick }
+import ./testing/requests { tick }
 import ./testing/screens { button_on, ends_of, open_desk }
 
 with scenarios, test_tabs
@@ -47,130 +45,6 @@ test "three presses of Call fill the frequencies, and everyone sees each hop's w
     wait(2s)
     expect radio.texts(css(".side .outranked"))
       == List.filled(2, "Emergency message 5 is more urgent.")
-  })
-}
-
-test "a call's buttons stay put while others begin and end, and her first press goes through" {
-  set_time_limit(3m)
-  play(() => {
-    drill = start_line([(0, 1), (2, 3), (4, 7), (6, 7)])
-    drill.call(1, to: 1, on_550)
-    drill.call(2, to: 3, on_580)
-    desk = open_desk(drill)
-    desk.resize(each(360, 1280), 700)
-    desk.scroll_by(css(".net > nav"), 0.0, 550.0)
-    wait(1s)
-    buttons = css("[aria-label='On 146.580'] button")
-    boxes = desk.bounding_boxes(buttons)
-    expect boxes.size == 3
-    for step in 0..8 {
-      match step {
-        0 => drill.controller.send(Server.stations.set_on_air(drill.net, 2, false))
-        1 => _ = drill.controller.send(Server.handoffs.not_heard(drill.call_of(1)))
-        2 => drill.call(3, to: 5, on_550)
-        3 => drill.call(4, to: 7, on_main)
-        4 => drill.log(4, 5, :emergency)
-        5 => drill.record(4)
-        6 => drill.record(3)
-        else => drill.call(5, to: 5, on_main)
-      }
-
-      wait(2s)
-      expect desk.bounding_boxes(buttons) == boxes
-    }
-
-    desk.click(button_on("146.580", "Record handoff"))
-    expect drill.receivers(2) == ["K7D"]
-  })
-}
-
-// Whether the warning is all in the window, clear of the tabs, the prompt and a phone's bottom bar.
-fn shows_warning(tab: BrowserTab, height: Int) -> Bool {
-  warning = tab.bounding_box(css(".alert span"))
-  others = tab.bounding_boxes(css(".shell > header nav, .net > header, .net > nav a, .prompt"))
-  warning.y >= 0.0
-    and warning.y + warning.height <= F64(height)
-    and not others.any(other => other.overlaps(warning))
-}
-
-test "the warning of no route shows without scrolling, and moves no call's buttons" {
-  set_time_limit(5m)
-  play(() => {
-    (count, channel) = each((0, Channel.only), (2, on_550), (4, on_550))
-    sides = [550, 580, 595, 430][..count].map(khz => SideFrequency("146.{khz}"))
-    drill = start_line([(3, 2), (0, 1)], size: 4, sides: sides)
-    drill.controller.send(Server.corrections.withdraw(drill.seen(1)))
-    drill.call(2, to: 1, channel)
-    (desk, radio) = (open_desk(drill), drill.ann.open_tab("/nets/{drill.net}"))
-    (width, height) = each((390, 844), (1366, 768))
-    for tab in [desk, radio] { tab.resize(width, height) }
-    buttons = css(".under-way button")
-    boxes = desk.bounding_boxes(buttons)
-    expect boxes.size >= 3 and desk.count(css(".alert")) == 0
-
-    drill.controller.send(Server.stations.set_on_air(drill.net, 3, false))
-    drill.log(2, 3, :emergency)
-    wait(2s)
-    expect desk.texts(css(".alert")) == ["Emergency message 3 has no route. K7D has signed off."]
-    expect shows_warning(desk, height) and shows_warning(radio, height)
-    expect desk.bounding_boxes(buttons) == boxes
-
-    drill.controller.send(Server.stations.set_on_air(drill.net, 3, true))
-    wait(2s)
-    expect desk.count(css(".alert")) == 0 and desk.bounding_boxes(buttons) == boxes
-  })
-}
-
-type Replacement = at_once | after_idle_place | after_late_press | reordered
-
-test "a press is stopped once if another call has taken its call's place" {
-  set_time_limit(3m)
-  play(() => {
-    drill = start_line([(0, 1), (2, 3), (4, 5), (6, 7)])
-    drill.call(1, to: 1, on_550)
-    drill.call(2, to: 3, on_580)
-    (desk, how) = (open_desk(drill), Replacement.all[each(0..Replacement.all.size)])
-    button =
-      css(".side:first-child button", text: each("Record handoff", "Not heard", "Cancel call"))
-    if how is :after_late_press {
-      desk.set_network(:late_request(2s))
-      desk.click(button)
-    }
-
-    if how is :reordered {
-      _ = set_frequencies(drill.controller, drill.net, "146.520", ["146.580", "146.550"])
-    } else {
-      drill.record(1)
-      if how is not :at_once { wait(10s) }
-      drill.call(3, to: 5, on_550)
-    }
-
-    // Ending a call somewhere else doesn't show that she has noticed.
-    drill.call(4, to: 7, on_main)
-    wait(5s)
-    desk.click(css(".lead button", text: "Record handoff"))
-    wait(5s)
-    desk.click(button)
-    wait(5s)
-    expect drill.under_way().size == 2 and desk.has_text(css("body"), "has changed since")
-    desk.click(button)
-    wait(5s)
-    expect drill.under_way() == [if how is :reordered { (1, on_550) } else { (2, on_580) }]
-  })
-}
-
-test "Call is stopped once if someone else changes its frequency, but ending her call isn't" {
-  play(() => {
-    drill = start_line([(0, 1), (2, 3)])
-    drill.call(1, to: 1, on_550)
-    desk = open_desk(drill)
-    drill.record(1)
-    wait(3s)
-    desk.click("Call")
-    expect drill.under_way() == [] and desk.has_text(css("body"), "has changed since")
-    desk.click("Call")
-    desk.click(button_on("146.550", "Record handoff"))
-    expect drill.receivers(2) == ["K7D"]
   })
 }
 

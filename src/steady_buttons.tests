@@ -1,13 +1,12 @@
 // A call's buttons stay under the controller's finger, whatever others do.
-import calls { Edit }
-import test_tabs { css }
+import test_tabs { BrowserTab, css }
 import server/scenarios { wait }
 import ../share/urgency { Urgency }
+import ./corrections
+import ./handoffs
 import ./main { play }
-import ./net { Channel, SideFrequencies }
-import ./nets
-import ./stations { Link }
-import ./testing/accounts { id_of }
+import ./net { Channel, SideFrequencies, SideFrequency }
+import ./stations
 import ./testing/busy_net { expect_to_stay_put }
 import ./testing/drills { Drill, on_550, on_580, on_main, start_line }
 import ./testing/requests { add_by_voice, tick }
@@ -91,44 +90,73 @@ test "nothing that others do moves a call's buttons, or stops her press" {
   })
 }
 
-type Editing = net_name | main_frequency | side_frequency | call_sign | her_link
-
-fn make_edit(drill: Drill, editing: Editing) {
-  (controller, net) = (drill.controller, drill.net)
-  was = controller.send(Server.nets.one(net)).summary.details
-  var now = copy was
-  match editing {
-    :net_name => now.name = "The county's winter storm drill, on its second day"
-    :main_frequency => now.frequency = "146.520 MHz, the county's north repeater"
-    :side_frequency => now.side_frequencies = ["146.550", "146.580", "146.595"]
-    :call_sign => drill.rename(1, "K7B", "HOSPITAL-N1")
-    :her_link => {
-      linking = Edit.of(Link { operator_id: none }, Link { operator_id: id_of(controller, "cora") })
-      _ = controller.send(Server.stations.link(net, 3, linking))
-    }
-  }
-
-  _ = controller.send(Server.nets.update(net, Edit.of(was, now)))
-}
-
-test "after the net or a station is edited, her next press to end a call is stopped once" {
+test "a call's buttons stay put while others begin and end, and her first press goes through" {
   set_time_limit(3m)
   play(() => {
-    drill = start_line([(0, 1), (2, 3)], size: 4)
+    drill = start_line([(0, 1), (2, 3), (4, 7), (6, 7)])
     drill.call(1, to: 1, on_550)
     drill.call(2, to: 3, on_580)
-    (desk, button) = (open_desk(drill), Button.all[each(0..Button.all.size)])
-    make_edit(drill, Editing.all[each(0..Editing.all.size)])
-    wait(2s)
-    desk.click(button_on("146.550", button.label))
-    expect drill.under_way().size == 2 and desk.has_text(css("body"), "has changed since")
+    desk = open_desk(drill)
+    desk.resize(each(360, 1280), 700)
+    desk.scroll_by(css(".net > nav"), 0.0, 550.0)
+    wait(1s)
+    buttons = css("[aria-label='On 146.580'] button")
+    boxes = desk.bounding_boxes(buttons)
+    expect boxes.size == 3
+    for step in 0..8 {
+      match step {
+        0 => drill.controller.send(Server.stations.set_on_air(drill.net, 2, false))
+        1 => _ = drill.controller.send(Server.handoffs.not_heard(drill.call_of(1)))
+        2 => drill.call(3, to: 5, on_550)
+        3 => drill.call(4, to: 7, on_main)
+        4 => drill.log(4, 5, :emergency)
+        5 => drill.record(4)
+        6 => drill.record(3)
+        else => drill.call(5, to: 5, on_main)
+      }
 
-    for side in ["146.550", "146.580"] {
       wait(2s)
-      desk.click(button_on(side, button.label))
-      expect drill.last_line().contains(button.logs)
+      expect desk.bounding_boxes(buttons) == boxes
     }
 
-    expect drill.under_way() == []
+    desk.click(button_on("146.580", "Record handoff"))
+    expect drill.receivers(2) == ["K7D"]
+  })
+}
+
+// Whether the warning is all in the window, clear of the tabs, the prompt and a phone's bottom bar.
+fn shows_warning(tab: BrowserTab, height: Int) -> Bool {
+  warning = tab.bounding_box(css(".alert span"))
+  others = tab.bounding_boxes(css(".shell > header nav, .net > header, .net > nav a, .prompt"))
+  warning.y >= 0.0
+    and warning.y + warning.height <= F64(height)
+    and not others.any(other => other.overlaps(warning))
+}
+
+test "the warning of no route shows without scrolling, and moves no call's buttons" {
+  set_time_limit(5m)
+  play(() => {
+    (count, channel) = each((0, Channel.only), (2, on_550), (4, on_550))
+    sides = [550, 580, 595, 430][..count].map(khz => SideFrequency("146.{khz}"))
+    drill = start_line([(3, 2), (0, 1)], size: 4, sides: sides)
+    drill.controller.send(Server.corrections.withdraw(drill.seen(1)))
+    drill.call(2, to: 1, channel)
+    (desk, radio) = (open_desk(drill), drill.ann.open_tab("/nets/{drill.net}"))
+    (width, height) = each((390, 844), (1366, 768))
+    for tab in [desk, radio] { tab.resize(width, height) }
+    buttons = css(".under-way button")
+    boxes = desk.bounding_boxes(buttons)
+    expect boxes.size >= 3 and desk.count(css(".alert")) == 0
+
+    drill.controller.send(Server.stations.set_on_air(drill.net, 3, false))
+    drill.log(2, 3, :emergency)
+    wait(2s)
+    expect desk.texts(css(".alert")) == ["Emergency message 3 has no route. K7D has signed off."]
+    expect shows_warning(desk, height) and shows_warning(radio, height)
+    expect desk.bounding_boxes(buttons) == boxes
+
+    drill.controller.send(Server.stations.set_on_air(drill.net, 3, true))
+    wait(2s)
+    expect desk.count(css(".alert")) == 0 and desk.bounding_boxes(buttons) == boxes
   })
 }

@@ -13,7 +13,9 @@ import ../net { Channel, NetDetails, SideFrequencies }
 import ../nets
 import ../stations
 import ./accounts { invited, signed_in }
-import ./requests { add_by_voice, check_in_as, new_message, open_net, station_named, tick }
+import ./requests {
+  add_by_voice, check_in_as, heard_by_each, new_message, open_net, station_named, tick,
+}
 
 // Ann works K7A, which is the station 0, and Bo works K7B.
 pub data Drill { net: Text, controller: TestClient, ann: TestClient, bo: TestClient }
@@ -166,3 +168,9 @@ pub fn Drill.last_lines(self, count: Int) -> List<Text> {
 }
 
 pub fn Drill.last_line(self) -> Text { @last_lines(1)[0] }
+
+// All that a press on the prompt could change.
+pub fn Drill.snapshot(self) -> (List<List<Int>>, List<ListedMessage>, Called?) {
+  messages = @bo.send(Server.messages.list(@net)).map(it => copy it.message)
+  (heard_by_each(@bo, @net), messages, @board().under_way?.call)
+}

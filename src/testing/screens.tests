@@ -50,8 +50,8 @@ pub fn ends_of(tab: BrowserTab, line: Str) -> (Text, Text) {
 }
 
 fn station_at(tab: BrowserTab, x: F64, y: F64) -> Text {
-  call_signs = tab.texts(css(".map .call"))
-  found = call_signs.first_where(call_sign => {
+  drawn = tab.texts(css(".map .call"))
+  found = drawn.first_where(call_sign => {
     dot: Text = ".map [aria-label='Station {call_sign}'] circle"
     (number_in(tab, dot, "cx") - x).hypot(number_in(tab, dot, "cy") - y) < 25.0
   })

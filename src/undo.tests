@@ -1,13 +1,55 @@
-// Undoing a press of "Not heard".
+// Undoing a handoff, or a press of "Not heard".
 import test_server { NetworkMode }
 import test_tabs { css }
 import server/scenarios { wait }
 import ./main { play }
-import ./testing/drills { Drill, start_line }
+import ./testing/drills { Drill, start_drill, start_line }
 import ./testing/requests { heard_by_each, tick }
 import ./testing/screens { open_desk }
 
 with scenarios, test_tabs
+
+test "Undo takes back the last handoff, unless the message has moved on since" {
+  play(() => {
+    drill = start_drill()
+    drill.log(0, 2)
+    desk = drill.controller.open_tab("/nets/{drill.net}")
+    for _ in 0..2 {
+      desk.click("Call")
+      desk.click("Record handoff")
+      wait(2s)
+    }
+
+    expect desk.is_visible("Message 1 delivered to K7C.")
+      and not desk.is_visible("Message 1 passed to K7B.")
+    desk.click("Undo")
+    expect drill.receivers(1) == ["K7B"] and desk.texts(css(".hop .call")) == ["K7B", "K7C"]
+    expect desk.texts(css(".prompt h2")) == ["Next to pass"]
+
+    drill.log(0, 3, :priority)
+    desk.reload()
+    desk.click("Call")
+    desk.click("Record handoff")
+    expect desk.is_visible("Message 2 passed to K7B.")
+    drill.pass(2, to: 2)
+    desk.click("Undo")
+    expect drill.receivers(2) == ["K7B", "K7C"] and desk.has_text(css("body"), "is now at K7C.")
+  })
+}
+
+test "a hop that isn't heard is unticked, and the message is rerouted" {
+  play(() => {
+    drill = start_drill()
+    tick(drill.controller, drill.net, listener: 2, speaker: 0)
+    drill.log(0, 2)
+    desk = drill.controller.open_tab("/nets/{drill.net}")
+    desk.click("Call")
+    desk.click("Not heard")
+    expect desk.texts(css(".remaining")) == ["2 hops to go: K7A → K7B → K7C"]
+    desk.click("Undo")
+    expect desk.texts(css(".hop .call")) == ["K7A", "K7C"]
+  })
+}
 
 // Emergency 1 is under way from K7A to K7B.
 fn start_emergency() -> Drill {
