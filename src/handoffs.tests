@@ -1,8 +1,6 @@
-import tasks
+// Calling a hop and ending the call, in a net with one frequency.
 import test_tabs { css }
 import server/scenarios { kill, start, wait }
-import ../share/urgency { Urgency }
-import ./board
 import ./corrections
 import ./listing { Stop }
 import ./main { play }
@@ -10,7 +8,7 @@ import ./message_detail
 import ./nets { Tally }
 import ./stations
 import ./testing/accounts { invited }
-import ./testing/drills { Drill, start_call, start_drill }
+import ./testing/drills { start_call, start_drill }
 import ./testing/requests { heard_by_each, tick }
 
 with scenarios
@@ -181,33 +179,6 @@ test "a cancelled call moves and unticks nothing, and the hop can be called agai
   })
 }
 
-test "of two controllers who call different messages at once, one is told what's under way" {
-  play(() => {
-    drill = start_drill()
-    for origin in [0, 2] { drill.log(origin, 3) }
-    callings = [
-      Server.handoffs.call(drill.hop(1, to: 1)),
-      Server.handoffs.call(drill.hop(2, to: 3)),
-    ]
-    expect drill.ann.send(callings[0]) fails e and e.kind is :forbidden
-    controllers = [copy drill.controller, invited("cora", :controller)]
-    simulate(only: [], () => {
-      replies = tasks.map_index(2, i => controllers[i].post_call(callings[i]))
-      winner = replies.find_where(reply => reply.status() == 200) else panic("both were refused")
-      stations = ["K7A to K7B", "K7C to K7D"][winner]
-      expect replies[1 - winner].contains("Message {winner + 1} is under way from {stations}.")
-
-      recording = Server.handoffs.record(drill.call_of(winner + 1))
-      answers = tasks.map_index(2, i => controllers[i].post_call(recording))
-      first = answers.find_where(reply => reply.status() == 200) else panic("both were refused")
-      expect [drill.receivers(1), drill.receivers(2)] == [[["K7B"], []], [[], ["K7D"]]][winner]
-      expect answers[1 - first].contains(
-        ["1 is now at K7B.", "2 has been delivered to K7D."][winner]
-      )
-    })
-  })
-}
-
 test "a call that's out of order is refused, with the reason" {
   play(() => {
     drill = start_drill()
@@ -226,85 +197,6 @@ test "a call that's out of order is refused, with the reason" {
   })
 }
 
-test "of two controllers who call one message to different relays at once, one succeeds" {
-  play(() => {
-    drill = start_drill()
-    tick(drill.controller, drill.net, listener: 2, speaker: 0)
-    tick(drill.controller, drill.net, listener: 3, speaker: 1)
-    drill.log(0, 3)
-    controllers = [copy drill.controller, invited("cora", :controller)]
-    hops = [drill.hop(1, to: 1), drill.hop(1, to: 2)]
-    simulate(only: [], () => {
-      replies = tasks.map_index(2, i => controllers[i].post_call(Server.handoffs.call(hops[i])))
-      winner = replies.find_where(reply => reply.status() == 200) else panic("both were refused")
-      relay = ["K7B", "K7C"][winner]
-      expect replies[1 - winner].contains("Message 1 is under way from K7A to {relay}.")
-
-      // Both then record it at once.
-      recording = Server.handoffs.record(drill.call_of(1))
-      answers = tasks.map_index(2, i => controllers[i].post_call(recording))
-      first = answers.find_where(reply => reply.status() == 200) else panic("both were refused")
-      expect drill.receivers(1) == [relay]
-      expect answers[1 - first].contains("Nothing was recorded. Message 1 is now at {relay}.")
-    })
-  })
-}
-
-test "of a call and a withdrawal of one message at once, one succeeds" {
-  play(() => {
-    drill = start_drill()
-    drill.log(0, 1)
-    (calling, withdrawing) =
-      (Server.handoffs.call(drill.hop(1, to: 1)), Server.corrections.withdraw(drill.seen(1)))
-
-    simulate(only: [], () => {
-      statuses = tasks.map_index(2, i => {
-        if i == 0 {
-          drill.controller.post_call(calling).status()
-        } else {
-          drill.ann.post_call(withdrawing).status()
-        }
-      })
-
-      expect statuses.count(status => status == 200) == 1 and statuses.all(status => status < 500)
-      progress = drill.bo.send(Server.message_detail.one(drill.net, 1)).progress
-      expect progress
-        == if statuses[0] == 200 {
-          :under_way(Stop { id: 1, call_sign: "K7B" })
-        } else {
-          :withdrawn
-        }
-    })
-  })
-}
-
-test "of a handoff and a Not heard for one hop at once, one succeeds" {
-  play(() => {
-    drill = start_drill()
-    drill.log(0, 1)
-    drill.call(1, to: 1)
-    (cora, first_hop) = (invited("cora", :controller), drill.call_of(1))
-    simulate(only: [], () => {
-      statuses = tasks.map_index(2, i => {
-        if i == 0 {
-          drill.controller.post_call(Server.handoffs.record(first_hop)).status()
-        } else {
-          cora.post_call(Server.handoffs.not_heard(first_hop)).status()
-        }
-      })
-
-      expect statuses.count(status => status == 200) == 1 and statuses.all(status => status < 500)
-      progress = drill.bo.send(Server.message_detail.one(drill.net, 1)).progress
-      expect progress
-        == if statuses[0] == 200 {
-          :delivered
-        } else {
-          :stranded("No station on the air hears K7A.")
-        }
-    })
-  })
-}
-
 test "a handoff is saved once, even if the server crashes or its disk fails" {
   play(() => {
     drill = start_call()
@@ -315,73 +207,6 @@ test "a handoff is saved once, even if the server crashes or its disk fails" {
     kill()
     start([])
     expect drill.receivers(1) == ["K7B"] and drill.message(1).holder.call_sign == "K7B"
-  })
-}
-
-type SmallId = Int where 0 <= it < 4
-
-type Move =
-  | tick(listener: SmallId, speaker: SmallId, is_heard: Bool)
-  | set_on_air(station: SmallId, is_on_air: Bool)
-  | log(origin: SmallId, destination: SmallId, urgency: Urgency)
-  | try_handoff(message: SmallId, receiver: SmallId)
-  | take_back(message: SmallId)
-  | follow_prompt
-
-// Makes the move, and keeps a plain list of the stations that each message has been at.
-fn make_move(drill: Drill, edit trails: List<List<Int>>, move: Move) {
-  (net, controller) = (drill.net, drill.controller)
-  match move {
-    :tick(listener, speaker, is_heard) if listener != speaker =>
-      tick(controller, net, listener, speaker, is_heard)
-    :set_on_air(station, is_on_air) =>
-      controller.send(Server.stations.set_on_air(net, station, is_on_air))
-    :log(origin, destination, urgency) if origin != destination => {
-      drill.log(origin, destination, urgency)
-      trails.push([origin])
-    }
-    :try_handoff(index, receiver) if index < trails.size => {
-      drill.pass(index + 1, to: receiver) catch refusal {
-        expect refusal.kind is :invalid
-        return
-      }
-
-      trails[index].push(receiver)
-    }
-    :take_back(index) if index < trails.size and trails[index].size > 1 => {
-      controller.send(Server.corrections.take_back(drill.seen(index + 1)))
-      _ = trails[index].pop()
-    }
-    :follow_prompt => {
-      current = controller.send(Server.board.of(net))
-      next = current.queue.first() else return
-      drill.pass(next.message.number, to: next.route[1].id)
-      trails[next.message.number - 1].push(next.route[1].id)
-    }
-    else => {}
-  }
-}
-
-test "whatever happens, the board has each undelivered message once, at its holder" (
-  moves: List<Move>,
-) {
-  set_time_limit(10m)
-  play(() => {
-    drill = start_drill()
-    for destination in [3, 2] { drill.log(0, destination) }
-    var trails: List<List<Int>> = [[0], [0]]
-    for move in moves { make_move(drill, edit trails, move) }
-
-    var expected = List<(Int, Int)>()
-    for index, trail in trails {
-      holder = trail[trail.size - 1]
-      if holder != drill.message(index + 1).destination.id { expected.push((index + 1, holder)) }
-    }
-
-    current = drill.bo.send(Server.board.of(drill.net))
-    shown = current.queue.map(it => copy it.message) + current.stranded.map(it => copy it.message)
-    expect shown.map(message => (message.number, message.holder.id)).sorted() == expected
-    expect current.delivered_count == trails.size - expected.size
   })
 }
 

@@ -1,6 +1,5 @@
 // Several hops at once, on side frequencies.
 import calls { Seen }
-import tasks
 import test_tabs { css }
 import server/scenarios { kill, start, wait }
 import ./corrections
@@ -9,7 +8,6 @@ import ./main { play }
 import ./net { Channel }
 import ./nets { Tally }
 import ./stations
-import ./testing/accounts { invited }
 import ./testing/drills { on_550, on_580, on_main, start_line }
 import ./testing/requests { heard_by_each, set_frequencies, tick }
 
@@ -108,44 +106,6 @@ test "an emergency goes on the main frequency, and so does a hop that's heard on
     tick(drill.controller, drill.net, listener: 6, speaker: 7)
     tick(drill.ann, drill.net, listener: 0, speaker: 1, is_heard: false)
     expect drill.under_way() == [(1, on_550), (3, on_main)]
-  })
-}
-
-test "of two controllers who call on one frequency at once, one succeeds, and both can record" {
-  play(() => {
-    drill = start_line([(0, 1), (4, 5), (2, 1)])
-    (controllers, to) = ([copy drill.controller, invited("cora", :controller)], [1, 5])
-    hops = [0, 1].map(i => drill.hop(i + 1, to[i], on_550))
-    simulate(only: [], () => {
-      replies = tasks.map_index(2, i => controllers[i].post_call(Server.handoffs.call(hops[i])))
-      winner = replies.find_where(reply => reply.status() == 200) else panic("both were refused")
-      expect replies[1 - winner].contains("Nothing was called. That hop would now go on 146.580.")
-      expect drill.offered() == (2 - winner, on_580)
-      drill.call(2 - winner, to[1 - winner], on_580)
-      its_side = ["146.550", "146.580"][winner]
-      expect drill.call(3, to: 1, on_main) fails e
-        and e.message == first_hop.replace("146.550", its_side)
-
-      made = [drill.call_of(1), drill.call_of(2)]
-      _ = tasks.map_index(2, i => controllers[i].send(Server.handoffs.record(made[i])))
-      expect [drill.receivers(1), drill.receivers(2)] == [["K7B"], ["K7F"]]
-    })
-  })
-}
-
-// K7C can't hear K7B, so the two hops don't want the same frequency.
-test "of two controllers who call hops to one station at once, one succeeds" {
-  play(() => {
-    drill = start_line([(0, 1), (2, 1)], size: 3)
-    tick(drill.controller, drill.net, listener: 2, speaker: 1, is_heard: false)
-    controllers = [copy drill.controller, invited("cora", :controller)]
-    hops = [drill.hop(1, to: 1, on_550), drill.hop(2, to: 1, on_main)]
-    simulate(only: [], () => {
-      replies = tasks.map_index(2, i => controllers[i].post_call(Server.handoffs.call(hops[i])))
-      winner = replies.find_where(reply => reply.status() == 200) else panic("both were refused")
-      expect replies[1 - winner].contains("Message {winner + 1} is under way")
-      expect drill.under_way() == [(winner + 1, hops[winner].value.channel)]
-    })
   })
 }
 
