@@ -1,10 +1,12 @@
 import test_tabs { css, open_tab }
-import server/scenarios { anonymous, checkpoint, stored_rows, wait }
+import server/scenarios { anonymous, becomes_true, checkpoint, stored_rows, wait }
 import ./main { play }
+import ./message_detail
 import ./people
 import ./reset
 import ./stations
-import ./testing/accounts { invited, mailed_code, sign_in_by_form, signed_in }
+import ./testing/accounts { id_of, invited, mailed_code, sign_in_by_form, signed_in }
+import ./testing/drills { start_line }
 import ./testing/requests { open_net }
 
 test "signing in takes the right password, which its owner can change" with scenarios, test_tabs {
@@ -73,5 +75,26 @@ test "a request to join from outside today's page is refused in the same words" 
     refusal = anonymous().post("/_calls/account/join", request)
     expect refusal.status() == 403
       and refusal.text_at("message") == "You need an invitation to join. Ask a controller."
+  })
+}
+
+test "an operator whose session ends can only sign in again, and keeps what she typed"
+    with scenarios, test_tabs {
+  play(() => {
+    drill = start_line([], size: 4, sides: [])
+    (tab, ann_id) = (drill.ann.open_tab("/nets/{drill.net}"), id_of(drill.controller, "ann"))
+    tab.click("Log a message")
+    tab.type("Addressee", "K7B")
+    tab.type(css("textarea"), "Send 20 cots")
+
+    drill.controller.send(Server.people.set_disabled(ann_id, true))
+    expect becomes_true(30s, () => tab.is_visible("Your session has ended."))
+    expect tab.is_visible("No account? Ask a controller to invite you.")
+    expect tab.texts(css(".sign-in button, .sign-in a")) == ["Sign in", "Forgot your password?"]
+
+    drill.controller.send(Server.people.set_disabled(ann_id, false))
+    sign_in_by_form(tab, "ann", "a-password")
+    tab.click("Log it")
+    expect drill.controller.send(Server.message_detail.one(drill.net, 1)).text == "Send 20 cots"
   })
 }

@@ -1,13 +1,14 @@
 import calls { Edit }
-import test_tabs { css }
+import test_tabs { BrowserTab, css }
 import server/scenarios { wait }
 import ../share/urgency { Urgency }
 import ./main { play }
 import ./station { StationDetails }
 import ./stations
-import ./testing/drills { start_call, start_drill }
-import ./testing/requests { station_named, tick }
-import ./testing/screens { ends_of }
+import ./testing/accounts { invited, signed_in }
+import ./testing/drills { start_call, start_drill, start_line }
+import ./testing/requests { add_by_voice, open_net, station_named, tick }
+import ./testing/screens { ends_of, open_desk, phone }
 
 with scenarios, test_tabs
 
@@ -204,5 +205,57 @@ test "the board shows a message where it has got to, and counts every delivery" 
       and tab.texts(css(".map .held")) == ["1"]
     expect tab.texts(css(".delivered h2 .badge")) == ["4"]
     expect tab.texts(css(".delivered a")) == ["#4", "#3", "#2", "See all the messages"]
+  })
+}
+
+// Fails unless the board has just these parts, each wholly above the next.
+fn expect_from_the_top(tab: BrowserTab, parts: [Str]) {
+  expect tab.count(css(".board > p, .board > .column > .card, .lead, .side-panels")) == parts.size
+  boxes = parts.map(part => tab.bounding_box(css(part)))
+  for at in 1..boxes.size { expect boxes[at - 1].y + boxes[at - 1].height <= boxes[at].y }
+}
+
+test "a phone has an operator's station before the prompt, and a controller's after it" {
+  set_time_limit(2m)
+  play(() => {
+    drill = start_line([(0, 2), (1, 2)], size: 4)
+    (desk, radio) = (open_desk(drill), drill.ann.open_tab("/nets/{drill.net}"))
+    for tab in [desk, radio] {
+      tab.resize(phone.0, phone.1)
+      expect tab.texts(css(".route-warning")) == ["Nothing urgent is waiting for a route."]
+    }
+
+    expect_from_the_top(desk, [
+      ".route-warning", ".lead", ".side-panels", ".queue", ".map", ".checking-in",
+    ])
+
+    desk.type("Call sign", "K7Z")
+    desk.click("Check in")
+    expect_from_the_top(desk, [
+      ".route-warning", ".own-hop", ".lead", ".side-panels", ".own", ".queue", ".map",
+    ])
+
+    expect_from_the_top(radio, [
+      ".route-warning", ".own-hop", ".own", ".lead", ".side-panels", ".queue", ".map",
+    ])
+  })
+}
+
+test "a controller is told how stations check in, until there are two" {
+  play(() => {
+    controller = signed_in("admin")
+    net = open_net(controller)
+    (desk, radio) = (controller.open_tab("/nets/{net}"), invited("ann").open_tab("/nets/{net}"))
+    hint = "Operators check in here from their own devices. If one only has a radio, check them in by voice."
+    expect desk.is_visible(hint) and not radio.is_visible(hint)
+
+    radio.type("Call sign", "K7A")
+    radio.click("Check in")
+    wait(2s)
+    expect radio.is_visible("No other station has checked in yet.") and desk.is_visible(hint)
+
+    add_by_voice(controller, net, "K7B")
+    wait(2s)
+    expect not desk.is_visible(hint)
   })
 }

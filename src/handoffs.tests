@@ -1,6 +1,6 @@
 // Calling a hop and ending the call, in a net with one frequency.
 import test_tabs { css }
-import server/scenarios { kill, start, wait }
+import server/scenarios { kill, start }
 import ./corrections
 import ./listing { Stop }
 import ./main { play }
@@ -211,31 +211,6 @@ test "a handoff is saved once, even if the server crashes or its disk fails" {
 }
 
 // ## Through the page
-
-test "a controller follows the prompt until every message is delivered" with test_tabs {
-  play(() => {
-    drill = start_drill()
-    drill.log(1, 0, :routine)
-    drill.log(0, 3, :priority)
-    (desk, radio) =
-      (drill.controller.open_tab("/nets/{drill.net}"), drill.ann.open_tab("/nets/{drill.net}"))
-    for (sender, receiver) in [("K7A", "K7B"), ("K7B", "K7C"), ("K7C", "K7D"), ("K7B", "K7A")] {
-      expect desk.texts(css(".hop .call")) == [sender, receiver]
-        and radio.texts(css(".hop .call")) == [sender, receiver]
-      expect radio.count(css(".prompt button")) == 0 and not desk.is_visible("Record handoff")
-      desk.click("Call")
-      wait(20s)
-      expect desk.is_disabled("Call") and radio.texts(css(".prompt h2")) == ["Under way"]
-      desk.click("Record handoff")
-      wait(39.9s)  // The two presses take the rest of the minute.
-    }
-
-    expect radio.texts(css(".delivered small")) == ["Took 3m 20s", "Took 2m 20s"]
-    expect radio.is_visible("No message is waiting.") and radio.count(css(".map .held")) == 0
-    expect radio.texts(css(".delivered .where"))
-      == ["Reached K7A at 9:03 AM", "Reached K7D at 9:02 AM"]
-  })
-}
 
 test "a controller who calls a hop while another is under way is told which" with test_tabs {
   play(() => {

@@ -255,6 +255,21 @@ test "after the net or a station is edited, her next press to end a call is stop
   })
 }
 
+test "checking in a station of her own counts as an edit" {
+  play(() => {
+    drill = start_line([(0, 1)], size: 4, sides: [])
+    drill.call(1, to: 1)
+    desk = open_desk(drill)
+    desk.type("Call sign", "K7Y")
+    for label in ["Check in", "Record handoff"] { desk.click(label) }
+    expect drill.under_way() == [(1, :only)] and desk.has_text(css("body"), "has changed since")
+
+    wait(2s)
+    desk.click("Record handoff")
+    expect drill.under_way() == [] and drill.receivers(1) == ["K7B"]
+  })
+}
+
 // ## When the answer to an earlier press was lost
 
 // A net's side frequencies, and the frequency that its first routine hop goes on.
