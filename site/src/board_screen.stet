@@ -7,6 +7,7 @@ import ./aim { Setup }
 import ./board_lists { BoardLists }
 import ./hearing_ticks { HearingTicks }
 import ./holdings { Holdings }
+import ./hops
 import ./net_layout { NetLayout }
 import ./net_map { NetMap }
 import ./own_hop { OwnHop }
@@ -18,10 +19,10 @@ import ./station_screen { StationHeading }
 view BoardScreen(net_id: Text) at "/nets/{net_id}" in NetLayout {
   live roster = await Server.stations.roster(net_id)
   live standing = await Server.nets.my_standing(net_id)
-  live traffic = await Server.board.of(net_id)
+  live board = await Server.board.of(net_id)
   live heading = await Server.nets.one(net_id)
   live is_open = @heading.summary.is_open
-  live undelivered = holdings.undelivered(@traffic)
+  live undelivered = holdings.undelivered(@board)
   live setup = Setup {
     net: @heading.summary.details,
     stations: @roster.map(station => copy station.details),
@@ -30,14 +31,14 @@ view BoardScreen(net_id: Text) at "/nets/{net_id}" in NetLayout {
 
   <div class="halves board" class.directing={@standing.may_direct}>
     if @is_open {
-      <RouteWarning net_id={net_id} board={@traffic} standing={@standing}/>
-      if @standing.own_station is some(id) { <OwnHop board={@traffic} station_id={id}/> }
+      <RouteWarning net_id={net_id} board={@board} standing={@standing}/>
+      if @standing.own_station is some(id) { <OwnHop board={@board} station_id={id}/> }
     }
     <div class="column">
       <div class="first" class.holds-still={@standing.may_direct}>
         <Prompt
           net_id={net_id}
-          board={@traffic}
+          board={@board}
           setup={@setup}
           standing={@standing}
           is_open={@is_open}
@@ -52,27 +53,27 @@ view BoardScreen(net_id: Text) at "/nets/{net_id}" in NetLayout {
           </span>
         </p>
       }
-      <BoardLists net_id={net_id} board={@traffic} is_open={@is_open}/>
+      <BoardLists net_id={net_id} board={@board} is_open={@is_open}/>
     </div>
     <div class="column">
-      <OwnStation net_id={net_id} roster={@roster} standing={@standing} traffic={@traffic}/>
+      <OwnStation net_id={net_id} roster={@roster} standing={@standing} board={@board}/>
       <NetMap
         net_id={net_id}
         roster={@roster}
         undelivered={@undelivered}
-        route={if @is_open { @traffic.next?.route else [] } else { [] }}
-        under_way={holdings.hops_under_way(@traffic)
-          .map(it => (copy it.message.holder, copy it.receiver))}
+        route={if @is_open { @board.next?.route else [] } else { [] }}
+        under_way={hops.under_way(@board)
+          .map(it => (it.sender(), copy it.receiver))}
       />
     </div>
   </div>
 }
 
-view OwnStation(net_id: Str, roster: [ListedStation], standing: Standing, traffic: Board) {
+view OwnStation(net_id: Str, roster: [ListedStation], standing: Standing, board: Board) {
   live own = roster.first_where(station => some(station.id) == standing.own_station)
 
   if @own is some(station) and standing.may_work.has(station.id) {
-    held = holdings.held_by(traffic, station.id)
+    held = holdings.held_by(board, station.id)
     <section class="card stack own" aria-label="Your station">
       <header class="row">
         <StationHeading station={station}/>

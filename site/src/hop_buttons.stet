@@ -8,16 +8,17 @@ import ../../src/handoffs { Hop }
 import ../../src/hearing { Path }
 import ../../src/listing { Position }
 import ./aim { aiming }
+import ./hops
 
 // A press that goes through shows that she has caught up with the prompt, so "Call" then starts
 // over. `presses` counts them.
 pub view HopButtons(board: Board, aims: aiming, edit presses: Int) {
   <div class="buttons" tabindex="-1">
-    if prompted_hop(board) is some(hop) {
+    if hops.leading(board) is some(hop) {
       <CallButton
         key={@presses}
-        hop={hop}
-        is_under_way={board.under_way is not none}
+        hop={Hop { from: hop.message.position, receiver: hop.receiver.id, channel: hop.channel }}
+        is_under_way={hop.stage is :called}
         on.done={@presses += 1}
       />
     }
@@ -33,15 +34,6 @@ pub view SideButtons(under_way: UnderWay?, place: Int, aims: aiming, edit presse
       <EndButtons hop={hop} place={place} aims={aims} on.done={@presses += 1}/>
     }
   </div>
-}
-
-fn prompted_hop(board: Board) -> Hop? {
-  if board.under_way is some(hop) {
-    return Hop { from: hop.message.position, receiver: hop.receiver.id, channel: hop.channel }
-  }
-
-  next = try board.next
-  Hop { from: next.message.position, receiver: next.route[1].id, channel: next.channel }
 }
 
 // This keeps its place during a call. Otherwise a press that came just after another controller's

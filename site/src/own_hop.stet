@@ -1,8 +1,7 @@
 // Tells an operator that a hop is hers, since in one column the prompt may be far down.
 import ../../src/board { Board }
-import ../../src/listing { ListedMessage, Stop }
 import ../../src/net { Channel }
-import ./holdings
+import ./hops { ShownHop }
 
 pub view OwnHop(board: Board, station_id: Int) {
   live duty = what_to_do(board, station_id)
@@ -14,23 +13,17 @@ pub view OwnHop(board: Board, station_id: Int) {
 
 // A station is in at most one hop under way, and the prompt offers it no other meanwhile.
 fn what_to_do(board: Board, station_id: Int) -> Text? {
-  for hop in holdings.hops_under_way(board) {
-    if part_in(hop.message, hop.receiver, station_id) is some(part) {
-      return "{part} now{on_frequency(hop.channel)}."
-    }
+  for hop in hops.under_way(board) {
+    if duty_in(hop, station_id) is some(duty) { return "{duty} now{on_frequency(hop.channel)}." }
   }
 
-  next = try board.next
-  "{try part_in(next.message, next.route[1], station_id)} when the controller calls you."
+  "{try duty_in(hops.prompted(try board.next), station_id)} when the controller calls you."
 }
 
-fn part_in(message: ListedMessage, receiver: Stop, station_id: Int) -> Text? {
-  if station_id == message.holder.id {
-    "Send message {message.number} to {receiver.call_sign}"
-  } else if station_id == receiver.id {
-    "Copy message {message.number} from {message.holder.call_sign}"
-  } else {
-    none
+fn duty_in(hop: ShownHop, station_id: Int) -> Text? {
+  match try hop.part_of(station_id) {
+    :sends => "Send message {hop.message.number} to {hop.receiver.call_sign}"
+    :copies => "Copy message {hop.message.number} from {hop.sender().call_sign}"
   }
 }
 

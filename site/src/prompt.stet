@@ -1,12 +1,13 @@
 // The panels that say which message goes next, and through which station, and what's under way.
 import icons { Icon }
 import ../../src/access { Standing }
-import ../../src/board { Board, Queued, Side, UnderWay }
-import ../../src/listing { ListedMessage, Stop }
-import ../../src/net { Channel }
+import ../../src/board { Board, Side }
+import ../../src/listing { ListedMessage }
 import ./aim { Setup, aiming }
 import ./hop_buttons { HopButtons, SideButtons }
+import ./hops { ShownHop }
 import ./message_parts { ChannelLine, RouteLine, UrgencyBadge }
+import ./script
 
 pub view Prompt(net_id: Str, board: Board, setup: Setup, standing: Standing, is_open: Bool) {
   var presses = 0
@@ -18,7 +19,7 @@ pub view Prompt(net_id: Str, board: Board, setup: Setup, standing: Standing, is_
     standing.may_direct and (@longest_side is not none or standing.own_station is not none)
 
   <Panel
-    room={if @is_steady { room_for(@longest_side) } else { none }}
+    room={if @is_steady { script.longest(@longest_side) } else { none }}
     class="lead"
     class.under-way={board.under_way is not none}
     aria-label="Next to pass"
@@ -37,7 +38,7 @@ pub view Prompt(net_id: Str, board: Board, setup: Setup, standing: Standing, is_
       // These go by their places, so a press is stopped if reordering puts another call in one.
       for at, side in board.sides key at {
         <Panel
-          room={if standing.may_direct { room_for(side.name) } else { none }}
+          room={if standing.may_direct { script.longest(side.name) } else { none }}
           class="side"
           class.under-way={side.under_way is not none}
           aria-label="On {side.name}"
@@ -55,19 +56,6 @@ pub view Prompt(net_id: Str, board: Board, setup: Setup, standing: Standing, is_
       }
     </div>
   }
-}
-
-// The longest words that a panel may have to show. These don't go by who has checked in, since
-// anyone may check in during a call.
-fn room_for(side: Str?) -> Text {
-  longest = "VE3/WW7WWW/P"
-  words(
-    longest,
-    "priority number 999",
-    longest,
-    longest,
-    if side is some(name) { :side(name) } else { :only },
-  )
 }
 
 // Given `room`, a panel is sized by that and not by what's in it. So no button in it or below it
@@ -94,9 +82,9 @@ view MainFrequency(
         "{board.delivered_count} delivered, and {board.queue.size + board.stranded.size} undelivered."
       </p>
     } else if board.under_way is some(hop) {
-      <CalledHop net_id={net_id} hop={hop} own_station={standing.own_station}/>
+      <LeadHop net_id={net_id} hop={hops.called(hop)} own_station={standing.own_station}/>
     } else if board.next is some(next) {
-      <NextHop net_id={net_id} next={next} own_station={standing.own_station}/>
+      <LeadHop net_id={net_id} hop={hops.prompted(next)} own_station={standing.own_station}/>
     } else if board.queue.first() is some(first) and first.waits_for is some(busy) {
       <h2>"Nothing to call yet"</h2>
       <p class="idle">"Message {first.message.number} is first, and waits for {busy.call_sign}."</p>
@@ -115,7 +103,7 @@ view MainFrequency(
   // Whatever can come or go during a call follows its buttons, so that they don't move as the
   // controller reaches for one.
   if board.under_way is some(hop) and hop.is_one_way {
-    <OneWayCaution sender={hop.message.holder} receiver={hop.receiver} role="alert"/>
+    <OneWayCaution hop={hops.called(hop)} role="alert"/>
   }
   if board.under_way?.outranked_by is some(other) {
     <Outranked net_id={net_id} other={other} role="alert">
@@ -126,26 +114,14 @@ view MainFrequency(
 
 view SideFrequency(net_id: Str, side: Side, own_station: Int?) {
   <div class="stack" aria-live="polite">
-    if side.under_way is some(hop) {
-      (message, receiver) = (hop.message, hop.receiver)
-      <Script
-        net_id={net_id}
-        title={side.name}
-        message={message}
-        receiver={receiver}
-        channel={hop.channel}
-      />
-      if own_station == some(message.holder.id) {
-        <p class="yours">"Go to {side.name} to send this one."</p>
-      } else if own_station == some(receiver.id) {
-        <p class="yours">"Go to {side.name} to copy this one."</p>
-      }
-      if hop.outranked_by is some(other) {
+    if side.under_way is some(under_way) {
+      hop = hops.called(under_way)
+      <Script net_id={net_id} title={side.name} hop={hop}/>
+      <Cue hop={hop} own_station={own_station}/>
+      if under_way.outranked_by is some(other) {
         <Outranked net_id={net_id} other={other}>"."</Outranked>
       }
-      if hop.is_one_way {
-        <OneWayCaution sender={message.holder} receiver={receiver}/>
-      }
+      if hop.is_one_way { <OneWayCaution hop={hop}/> }
     } else {
       <header class="row"><h2>{side.name}</h2><span class="end">"Free"</span></header>
     }
@@ -162,64 +138,27 @@ view Outranked(net_id: Str, other: ListedMessage, children: view(), ...p) {
   </p>
 }
 
-view NextHop(net_id: Str, next: Queued, own_station: Int?) {
-  (message, receiver) = (next.message, next.route[1])
+view LeadHop(net_id: Str, hop: ShownHop, own_station: Int?) {
+  is_called = hop.stage is :called
 
-  <Script
-    net_id={net_id}
-    title="Next to pass"
-    message={message}
-    receiver={receiver}
-    channel={next.channel}
-  />
-  <ChannelLine channel={next.channel}/>
-  <p class="remaining">
-    if receiver == message.destination {
-      "This hop delivers it."
-    } else {
-      "{next.route.size - 1} hops to go: " <RouteLine route={next.route}/>
-    }
-  </p>
-  if next.is_one_way {
-    <OneWayCaution sender={message.holder} receiver={receiver}/>
-  }
-  if own_station == some(message.holder.id) {
-    <p class="yours">"You have this one. Send it when the controller calls you."</p>
-  } else if own_station == some(receiver.id) {
-    <p class="yours">"This one comes to you. Get ready to copy."</p>
-  }
-}
-
-view CalledHop(net_id: Str, hop: UnderWay, own_station: Int?) {
-  (message, receiver) = (hop.message, hop.receiver)
-
-  <Script
-    net_id={net_id}
-    title="Under way"
-    message={message}
-    receiver={receiver}
-    channel={hop.channel}
-  />
+  <Script net_id={net_id} title={if is_called { "Under way" } else { "Next to pass" }} hop={hop}/>
   <ChannelLine channel={hop.channel}/>
   <p class="remaining">
-    if receiver == message.destination {
-      "This hop delivers it."
-    } else {
-      "It will be routed afresh from {receiver.call_sign}."
+    match hop.stage {
+      _ if hop.delivers() => "This hop delivers it."
+      :prompted(route) => { "{route.size - 1} hops to go: " <RouteLine route={route}/> }
+      :called => "It will be routed afresh from {hop.receiver.call_sign}."
     }
   </p>
-  if own_station == some(message.holder.id) {
-    <p class="yours">"You've been called to send this one."</p>
-  } else if own_station == some(receiver.id) {
-    <p class="yours">"This one is coming to you now."</p>
-  }
+
+  // Once it's called, this follows the call's buttons instead.
+  if hop.is_one_way and not is_called { <OneWayCaution hop={hop}/> }
+  <Cue hop={hop} own_station={own_station}/>
 }
 
 // The hop, and the words for the controller to read out.
-view Script(net_id: Str, title: Str, message: ListedMessage, receiver: Stop, channel: Channel) {
-  (sender, addressee) = (message.holder, message.destination)
-  what = "{message.urgency.name} number {message.number}"
-  relay_to: Text? = if receiver == addressee { none } else { addressee.call_sign }
+view Script(net_id: Str, title: Str, hop: ShownHop) {
+  (message, sender, receiver) = (hop.message, hop.sender(), hop.receiver)
 
   <header class="row">
     <h2>{title}</h2>
@@ -232,19 +171,18 @@ view Script(net_id: Str, title: Str, message: ListedMessage, receiver: Stop, cha
     <span class="sr-only">" to "</span>
     <span class="call">{receiver.call_sign}</span>
   </p>
-  <p class="script">{words(sender.call_sign, what, receiver.call_sign, relay_to, channel)}</p>
+  <p class="script">{script.read_out(hop)}</p>
 }
 
-fn words(sender: Str, what: Str, receiver: Str, relay_to: Str?, channel: Channel) -> Text {
-  relay: Text = if relay_to is some(addressee) { ", for relay to {addressee}" } else { "" }
-  passing = "{sender}, pass your {what} to {receiver}{relay}."
-  :side(name) = channel else return "“{passing}”"
-  "“{sender} and {receiver}, go to {name}. {passing} Then both return.”"
+view Cue(hop: ShownHop, own_station: Int?) {
+  if hop.part_of(own_station) is some(part) {
+    <p class="yours">{script.cue(part, hop.stage, hop.channel)}</p>
+  }
 }
 
-view OneWayCaution(sender: Stop, receiver: Stop, ...p) {
+view OneWayCaution(hop: ShownHop, ...p) {
   <p class="caution" ...>
     <Icon name={icons.ear_off}/>
-    "{sender.call_sign} can't hear {receiver.call_sign}, so won't hear the acknowledgement."
+    "{hop.sender().call_sign} can't hear {hop.receiver.call_sign}, so won't hear the acknowledgement."
   </p>
 }

@@ -11,8 +11,8 @@ import ./station_forms { EditStationDialog, LinkDialog, OnAirButton }
 view StationScreen(net_id: Text, id: Int) at "/nets/{net_id}/stations/{id}" in NetLayout {
   live roster = await Server.stations.roster(net_id)
   live standing = await Server.nets.my_standing(net_id)
-  live traffic = await Server.board.of(net_id)
-  live held = holdings.held_by(@traffic, id)
+  live board = await Server.board.of(net_id)
+  live held = holdings.held_by(@board, id)
 
   if @roster.get(id) is some(station) {
     <title>{station.details.call_sign}</title>
@@ -40,7 +40,7 @@ view StationScreen(net_id: Text, id: Int) at "/nets/{net_id}/stations/{id}" in N
       <NetMap
         net_id={net_id}
         roster={@roster}
-        undelivered={holdings.undelivered(@traffic)}
+        undelivered={holdings.undelivered(@board)}
         featured={id}
       />
     </div>
