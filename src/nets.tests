@@ -7,7 +7,9 @@ import ./main { play }
 import ./stations
 import ./testing/accounts { invited, sign_in_by_form, signed_in }
 import ./testing/drills { start_drill }
-import ./testing/requests { add_by_voice, check_in_as, open_net, set_frequencies, station_named, tick }
+import ./testing/requests {
+  add_by_voice, check_in_as, open_net, set_frequencies, station_named, tick,
+}
 
 test "only a controller opens a net, and a visitor sees none" with scenarios {
   play(() => {

@@ -10,7 +10,9 @@ import ./stations
 import ./testing/busy_net { expect_to_stay_put }
 import ./testing/drills { Drill, on_550, on_580, on_main, start_line }
 import ./testing/requests { add_by_voice, tick }
-import ./testing/screens { Button, button_on, laptop, open_desk, phone, press_in_place, scroll_to_top_edge, small_phone }
+import ./testing/screens {
+  Button, button_on, laptop, open_desk, phone, press_in_place, scroll_to_top_edge, small_phone,
+}
 
 with scenarios, test_tabs
 

@@ -1,18 +1,20 @@
-// Which call a controller means to end. Each place on the board has her aim: the main frequency's
-// is 0, and the side frequencies' follow in order.
+// What a controller last pressed, and which call she means to end. Each place on the board has her
+// aim.
 //
 // `calls.deciding_on` won't do for this. It takes whatever comes with the answer to a save for her
 // own change, and an answer that was lost can bring another controller's call with it.
 import calls { CallError, Seen }
-import ../../share/frequencies { max_side_frequencies }
-import ../../src/board { Board }
+import ../../src/board { Board, UnderWay }
 import ../../src/handoffs { Hop }
 import ../../src/listing { Called }
 import ../../src/net { Channel, NetDetails }
 import ../../src/station { StationDetails }
 
+// A side frequency's place goes by its position, so reordering them puts another call there.
+type Place = main | side(position: Int)
+
 // `unknown` is a call of her own that the server never confirmed.
-type Aim = next_to_come | call(Called) | unknown
+type Aim = call(Called) | unknown
 
 data OwnCall { net_id: Text, channel: Channel, aim: Aim }
 
@@ -41,7 +43,11 @@ fn Setup.is_edited_from(self, earlier: Setup) -> Bool {
 }
 
 pub helper aiming(net_id: Str, board: Board, setup: Setup) {
-  var aims: List<Aim> = List.filled(1 + max_side_frequencies, Aim.next_to_come)
+  // Where she has none, she means whichever call comes next.
+  var aims = Map<Place, Aim>()
+
+  // Each press that goes through shows that she has caught up with the prompt.
+  pub var saved_presses = 0
 
   // This is a var so that it's still up to date after a press has waited for its answer.
   var shown = calls_by_place(board)
@@ -53,13 +59,13 @@ pub helper aiming(net_id: Str, board: Board, setup: Setup) {
   task follow_board {
     restart on calls_by_place(board), setup
 
-    if setup.is_edited_from(@last_setup) { @moved = @shown }
+    if setup.is_edited_from(@last_setup) { @moved = @shown.values() }
     @last_setup = setup
     @shown = calls_by_place(board)
 
     // An aim outlasts a call that someone else has ended, even through an idle place.
     for place, latest in @shown {
-      if @aims[place] is :next_to_come and latest is some(call) { @aims[place] = :call(call) }
+      if not @aims.has(place) and latest is some(call) { @aims[place] = :call(call) }
     }
   }
 
@@ -78,16 +84,17 @@ pub helper aiming(net_id: Str, board: Board, setup: Setup) {
     await sleep(500ms)
   }
 
-  // Gives `send` the call that's in this place, if she means that one and its buttons haven't
-  // moved. Otherwise she's stopped once, and a double click, tap or Enter counts as one press.
-  pub fn end_call(
-    place: Int,
-    call: Called,
-    press: PointerEvent,
-    send: fn(Seen<Called>) fails CallError,
-  ) {
+  pub fn call_prompted(seen: Seen<Hop>) {
+    await call_hop(seen)
+    @saved_presses += 1
+  }
+
+  // Gives `send` this hop's call, if she means that one and its buttons haven't moved. Otherwise
+  // she's stopped once, and a double click, tap or Enter counts as one press.
+  pub fn end_call(hop: UnderWay, press: PointerEvent, send: fn(Seen<Called>) fails CallError) {
+    (place, call) = (place_of(board, hop.channel), copy hop.call)
     is_double = just_stopped.running and (press.touch or press.click_count != 1)
-    if @aims[place] != Aim.call(call) or @moved.has(call) or is_double {
+    if @aims.get(place) != Aim.call(call) or @moved.has(call) or is_double {
       @aims[place] = :call(call)
       @moved = []
       just_stopped()
@@ -109,16 +116,21 @@ pub helper aiming(net_id: Str, board: Board, setup: Setup) {
     await next_draw()
 
     // If another call has come with the answer, she never saw this one end.
-    if @shown.get(place) == some(none) { @aims[place] = :next_to_come }
+    if @shown.get(place) == some(none) { _ = @aims.swap_remove(place) }
+    @saved_presses += 1
   }
 }
 
-fn calls_by_place(board: Board) -> List<Called?> {
-  [board.under_way?.call] + board.sides.map(side => side.under_way?.call)
+fn calls_by_place(board: Board) -> Map<Place, Called?> {
+  var found = Map<Place, Called?>()
+  found[:main] = board.under_way?.call
+  for position, side in board.sides { found[:side(position)] = side.under_way?.call }
+  found
 }
 
-fn place_of(board: Board, channel: Channel) -> Int {
-  board.sides.find_where(side => channel == Channel.side(side.name)).map(at => at + 1) else 0
+fn place_of(board: Board, channel: Channel) -> Place {
+  position = board.sides.find_where(side => channel == Channel.side(side.name)) else return :main
+  :side(position)
 }
 
 fn changed_elsewhere() -> CallError {

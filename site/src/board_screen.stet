@@ -3,7 +3,7 @@ import ../../src/access { Standing }
 import ../../src/board { Board }
 import ../../src/nets
 import ../../src/stations { ListedStation }
-import ./aim { Setup }
+import ./aim { Setup, aiming }
 import ./board_lists { BoardLists }
 import ./hearing_ticks { HearingTicks }
 import ./holdings { Holdings }
@@ -29,6 +29,8 @@ view BoardScreen(net_id: Text) at "/nets/{net_id}" in NetLayout {
     own_station: @standing.own_station,
   }
 
+  live aims = aiming(net_id, @board, @setup)
+
   <div class="halves board" class.directing={@standing.may_direct}>
     if @is_open {
       <RouteWarning net_id={net_id} board={@board} standing={@standing}/>
@@ -39,9 +41,9 @@ view BoardScreen(net_id: Text) at "/nets/{net_id}" in NetLayout {
         <Prompt
           net_id={net_id}
           board={@board}
-          setup={@setup}
           standing={@standing}
           is_open={@is_open}
+          aims={@aims}
         />
       </div>
       if @standing.may_direct and @roster.size < 2 {
@@ -62,8 +64,7 @@ view BoardScreen(net_id: Text) at "/nets/{net_id}" in NetLayout {
         roster={@roster}
         undelivered={@undelivered}
         route={if @is_open { @board.next?.route else [] } else { [] }}
-        under_way={hops.under_way(@board)
-          .map(it => (it.sender(), copy it.receiver))}
+        under_way={hops.under_way(@board).map(it => (it.sender(), copy it.receiver))}
       />
     </div>
   </div>

@@ -2,71 +2,61 @@
 import calls { Seen }
 import icons { Icon }
 import widgets/toasts
-import ../../src/board { Board, UnderWay }
+import ../../src/board { Board, Side, UnderWay }
 import ../../src/corrections
 import ../../src/handoffs { Hop }
 import ../../src/hearing { Path }
 import ../../src/listing { Position }
 import ./aim { aiming }
-import ./hops
+import ./hops { ShownHop }
 
-// A press that goes through shows that she has caught up with the prompt, so "Call" then starts
-// over. `presses` counts them.
-pub view HopButtons(board: Board, aims: aiming, edit presses: Int) {
+pub view HopButtons(board: Board, aims: aiming) {
   <div class="buttons" tabindex="-1">
     if hops.leading(board) is some(hop) {
-      <CallButton
-        key={@presses}
-        hop={Hop { from: hop.message.position, receiver: hop.receiver.id, channel: hop.channel }}
-        is_under_way={hop.stage is :called}
-        on.done={@presses += 1}
-      />
+      // Once she has caught up with the prompt, "Call" starts over.
+      <CallButton key={aims.saved_presses} hop={hop} aims={aims}/>
     }
-    if board.under_way is some(hop) {
-      <EndButtons hop={hop} place={0} aims={aims} on.done={@presses += 1}/>
-    }
+    if board.under_way is some(hop) { <EndButtons hop={hop} aims={aims}/> }
   </div>
 }
 
-pub view SideButtons(under_way: UnderWay?, place: Int, aims: aiming, edit presses: Int) {
+pub view SideButtons(side: Side, aims: aiming) {
   <div class="buttons side" tabindex="-1">
-    if under_way is some(hop) {
-      <EndButtons hop={hop} place={place} aims={aims} on.done={@presses += 1}/>
-    }
+    if side.under_way is some(hop) { <EndButtons hop={hop} aims={aims}/> }
   </div>
 }
 
 // This keeps its place during a call. Otherwise a press that came just after another controller's
 // would land on "Record handoff".
-view CallButton(hop: Hop, is_under_way: Bool, on.done) {
+view CallButton(hop: ShownHop, aims: aiming) {
   // If someone else changes the prompt, the next press is stopped. It may have been meant for the
   // hop that was there before.
-  live decision = calls.deciding_on(hop)
+  live decision = calls.deciding_on(Hop {
+    from: hop.message.position,
+    receiver: hop.receiver.id,
+    channel: hop.channel,
+  })
 
   <button
     class="main"
-    disabled={is_under_way}
-    on.click={
-      await aim.call_hop(@decision.seen)
-      await on.done()
-    }
+    disabled={hop.stage is :called}
+    on.click={await aims.call_prompted(@decision.seen)}
   >
     <Icon name={icons.megaphone}/>
     "Call"
   </button>
 }
 
-view EndButtons(hop: UnderWay, place: Int, aims: aiming, on.done) {
+view EndButtons(hop: UnderWay, aims: aiming) {
   <div class="row">
     <button
       class="main"
       on.click={
         verb = if hop.receiver == hop.message.destination { "delivered" } else { "passed" }
         done = "Message {hop.message.number} {verb} to {hop.receiver.call_sign}."
-        await aims.end_call(place, hop.call, event, seen => {
+        await aims.end_call(hop, event, seen => {
           offer_undo(done, await Server.handoffs.record(seen))
         })
-        await on.done()
       }
     >
       <Icon name={icons.check}/>
@@ -75,21 +65,15 @@ view EndButtons(hop: UnderWay, place: Int, aims: aiming, on.done) {
     <button
       on.click={
         done = "{hop.receiver.call_sign} no longer hears {hop.message.holder.call_sign}."
-        await aims.end_call(place, hop.call, event, seen => {
+        await aims.end_call(hop, event, seen => {
           offer_to_tick_again(done, await Server.handoffs.not_heard(seen))
         })
-        await on.done()
       }
     >
       <Icon name={icons.ear_off}/>
       "Not heard"
     </button>
-    <button
-      on.click={
-        await aims.end_call(place, hop.call, event, seen => await Server.handoffs.cancel(seen))
-        await on.done()
-      }
-    >
+    <button on.click={await aims.end_call(hop, event, seen => await Server.handoffs.cancel(seen))}>
       <Icon name={icons.x}/>
       "Cancel call"
     </button>

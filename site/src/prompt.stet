@@ -3,15 +3,13 @@ import icons { Icon }
 import ../../src/access { Standing }
 import ../../src/board { Board, Side }
 import ../../src/listing { ListedMessage }
-import ./aim { Setup, aiming }
+import ./aim { aiming }
 import ./hop_buttons { HopButtons, SideButtons }
 import ./hops { ShownHop }
 import ./message_parts { ChannelLine, RouteLine, UrgencyBadge }
 import ./script
 
-pub view Prompt(net_id: Str, board: Board, setup: Setup, standing: Standing, is_open: Bool) {
-  var presses = 0
-  live aims = aiming(net_id, board, setup)
+pub view Prompt(net_id: Str, board: Board, standing: Standing, is_open: Bool, aims: aiming) {
   live longest_side = board.sides.max_by(side => side.name.char_count())?.name
 
   // A controller may have other calls' buttons below the prompt, or her own station's boxes.
@@ -24,18 +22,11 @@ pub view Prompt(net_id: Str, board: Board, setup: Setup, standing: Standing, is_
     class.under-way={board.under_way is not none}
     aria-label="Next to pass"
   >
-    <MainFrequency
-      net_id={net_id}
-      board={board}
-      standing={standing}
-      is_open={is_open}
-      aims={@aims}
-      presses={edit @presses}
-    />
+    <MainFrequency net_id={net_id} board={board} standing={standing} is_open={is_open} aims={aims}/>
   </Panel>
   if is_open and not board.sides.is_empty() {
     <div class="side-panels" class.directing={standing.may_direct}>
-      // These go by their places, so a press is stopped if reordering puts another call in one.
+      // These go by their positions, as her aims do.
       for at, side in board.sides key at {
         <Panel
           room={if standing.may_direct { script.longest(side.name) } else { none }}
@@ -45,12 +36,7 @@ pub view Prompt(net_id: Str, board: Board, setup: Setup, standing: Standing, is_
         >
           <SideFrequency net_id={net_id} side={side} own_station={standing.own_station}/>
           if standing.may_direct {
-            <SideButtons
-              under_way={side.under_way}
-              place={at + 1}
-              aims={@aims}
-              presses={edit @presses}
-            />
+            <SideButtons side={side} aims={aims}/>
           }
         </Panel>
       }
@@ -67,14 +53,7 @@ view Panel(room: Text?, children: view(), ...section) {
   </section>
 }
 
-view MainFrequency(
-  net_id: Str,
-  board: Board,
-  standing: Standing,
-  is_open: Bool,
-  aims: aiming,
-  edit presses: Int,
-) {
+view MainFrequency(net_id: Str, board: Board, standing: Standing, is_open: Bool, aims: aiming) {
   <div class="stack" aria-live="polite">
     if not is_open {
       <h2>"Net closed"</h2>
@@ -97,7 +76,7 @@ view MainFrequency(
     }
   </div>
   if standing.may_direct {
-    <HopButtons board={board} aims={aims} presses={edit @presses}/>
+    <HopButtons board={board} aims={aims}/>
   }
 
   // Whatever can come or go during a call follows its buttons, so that they don't move as the

@@ -25,10 +25,10 @@ fn words(sender: Str, what: Str, receiver: Str, relay_to: Str?, channel: Channel
 
 // What a hop's panel tells the operator of one of its stations.
 pub table cue(part: Part, stage: Stage, channel: Channel) -> Text {
-  :sends  | :prompted(_) | _ => "You have this one. Send it when the controller calls you."
-  :copies | :prompted(_) | _ => "This one comes to you. Get ready to copy."
-  :sends  | :called | :side(name) => "Go to {name} to send this one."
-  :copies | :called | :side(name) => "Go to {name} to copy this one."
-  :sends  | :called | _ => "You've been called to send this one."
-  :copies | :called | _ => "This one is coming to you now."
+  :sends  | :prompted(_) | _           => "You have this one. Send it when the controller calls you."
+  :copies | :prompted(_) | _           => "This one comes to you. Get ready to copy."
+  :sends  | :called      | :side(name) => "Go to {name} to send this one."
+  :copies | :called      | :side(name) => "Go to {name} to copy this one."
+  :sends  | :called      | _           => "You've been called to send this one."
+  :copies | :called      | _           => "This one is coming to you now."
 }

@@ -13,7 +13,9 @@ import ../net { Channel, NetDetails, SideFrequencies }
 import ../nets
 import ../stations
 import ./accounts { invited, signed_in }
-import ./requests { add_by_voice, check_in_as, heard_by_each, new_message, open_net, station_named, tick }
+import ./requests {
+  add_by_voice, check_in_as, heard_by_each, new_message, open_net, station_named, tick,
+}
 
 // Ann works K7A, which is the station 0, and Bo works K7B.
 pub data Drill { net: Text, controller: TestClient, ann: TestClient, bo: TestClient }
