@@ -12,6 +12,7 @@ pub data ShownHop {
   channel: Channel,
   is_one_way: Bool,
   stage: Stage,
+  outranked_by: ListedMessage? = none,
 }
 
 pub fn prompted(next: Queued) -> ShownHop {
@@ -20,8 +21,8 @@ pub fn prompted(next: Queued) -> ShownHop {
 }
 
 pub fn called(under_way: UnderWay) -> ShownHop {
-  UnderWay { message, receiver, channel, is_one_way, .. } = under_way
-  ShownHop { message, receiver, channel, is_one_way, stage: :called }
+  UnderWay { message, receiver, channel, is_one_way, outranked_by, .. } = under_way
+  ShownHop { message, receiver, channel, is_one_way, stage: :called, outranked_by }
 }
 
 pub fn ShownHop.sender(self) -> Stop { @message.holder }
