@@ -36,12 +36,6 @@
 .halves > * { min-width: 0 }
 .column { display: grid; grid-template-columns: minmax(0, 1fr); gap: 1.25rem }
 
-/* The browser mustn't scroll this from under a finger. It would do so to follow something else that
-   moved, or if the page ended within a screen of this and then got shorter. */
-.net:has(.holds-still) { overflow-anchor: none }
-.holds-still { position: relative }
-.holds-still::after { content: ""; position: absolute; top: 100%; width: 1px; height: 100vh; pointer-events: none }
-
 .urgency-emergency { --urgency: #c62828; --on-urgency: #fff }
 .urgency-priority { --urgency: #f5b335; --on-urgency: #2e1f00 }
 .urgency-welfare { --urgency: #1b7a63; --on-urgency: #fff }

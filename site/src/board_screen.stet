@@ -15,6 +15,7 @@ import ./prompt { Prompt }
 import ./route_warning { RouteWarning }
 import ./station_forms { CheckInForm, OnAirButton }
 import ./station_screen { StationHeading }
+import ./steady { SteadyTarget }
 
 view BoardScreen(net_id: Text) at "/nets/{net_id}" in NetLayout {
   live roster = await Server.stations.roster(net_id)
@@ -37,7 +38,7 @@ view BoardScreen(net_id: Text) at "/nets/{net_id}" in NetLayout {
       if @standing.own_station is some(id) { <OwnHop board={@board} station_id={id}/> }
     }
     <div class="column">
-      <div class="first" class.holds-still={@standing.may_direct}>
+      <SteadyTarget is_steady={@standing.may_direct} class="panels">
         <Prompt
           net_id={net_id}
           board={@board}
@@ -45,9 +46,9 @@ view BoardScreen(net_id: Text) at "/nets/{net_id}" in NetLayout {
           is_open={@is_open}
           aims={@aims}
         />
-      </div>
+      </SteadyTarget>
       if @standing.may_direct and @roster.size < 2 {
-        <p class="alert">
+        <p class="alert voice-hint">
           <span>
             "Operators check in here from their own devices. If one only has a radio, "
             <a href="/nets/{net_id}/stations">"check them in by voice"</a>

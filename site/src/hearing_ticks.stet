@@ -1,6 +1,7 @@
 // The boxes that say which stations one station can hear.
 import ../../src/hearing { Path }
 import ../../src/stations { ListedStation }
+import ./steady { SteadyTarget }
 
 pub view HearingTicks(
   net_id: Str,
@@ -14,11 +15,11 @@ pub view HearingTicks(
   <fieldset disabled={not may_tick}>
     <legend>"{listener.details.call_sign} can hear"</legend>
     if @others.is_empty() { <p class="muted">"No other station has checked in yet."</p> }
-    <div class="ticks" class.holds-still={may_tick}>
+    <SteadyTarget is_steady={may_tick} class="ticks">
       for speaker in @others {
         <Tick net_id={net_id} listener={listener} speaker={speaker}/>
       }
-    </div>
+    </SteadyTarget>
   </fieldset>
 }
 

@@ -7,14 +7,6 @@ button:not(.main) { background: #24405c; color: inherit }
 .main { background: var(--glow); color: #2e1f00; font-weight: 700 }
 button:enabled:hover { filter: brightness(1.08) }
 
-/* In a steady panel, the buttons stand at its foot. */
-:global(.steady) .buttons { align-items: end }
-:global(.steady) .row button { padding-inline: 0.25rem; font-size: 0.9rem; line-height: 1.15; white-space: normal }
-:global(.steady) .row :global(svg) { display: none }
 .side { grid-template-columns: 1fr }
 .side .row { flex-wrap: nowrap }
 .side .row .main { flex: 1.5 }
-
-@container (min-width: 30rem) {
-  :global(.steady) .row .main { flex: 1.5 }
-}

@@ -1,4 +1,4 @@
-// What a panel shows of a hop.
+// What a panel shows of a hop. A steady panel doesn't grow, so see panel.css before adding a line.
 import icons { Icon }
 import ../../src/listing { ListedMessage }
 import ./hops { ShownHop }

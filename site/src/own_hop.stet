@@ -2,13 +2,14 @@
 import ../../src/board { Board }
 import ../../src/net { Channel }
 import ./hops { ShownHop }
+import ./steady { Notice }
 
 pub view OwnHop(board: Board, station_id: Int) {
   live duty = what_to_do(board, station_id)
 
-  <p class="own-hop" class.is-hers={@duty is not none}>
-    <span>{@duty else "No hop is yours to send or copy."}</span>
-  </p>
+  <Notice steady_height={:three_lines} class="own-hop" class.is-hers={@duty is not none}>
+    {@duty else "No hop is yours to send or copy."}
+  </Notice>
 }
 
 // A station is in at most one hop under way, and the prompt offers it no other meanwhile.

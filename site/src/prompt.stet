@@ -16,7 +16,7 @@ pub view Prompt(net_id: Str, board: Board, standing: Standing, is_open: Bool, ai
     standing.may_direct and (@longest_side is not none or standing.own_station is not none)
 
   <Panel
-    room={if @is_steady { script.longest(@longest_side) } else { none }}
+    steady_for={if @is_steady { script.longest(@longest_side) } else { none }}
     is_side={false}
     is_under_way={board.under_way is not none}
     aria-label="Next to pass"
@@ -28,7 +28,7 @@ pub view Prompt(net_id: Str, board: Board, standing: Standing, is_open: Bool, ai
       // These go by their positions, as her aims do.
       for at, side in board.sides key at {
         <Panel
-          room={if standing.may_direct { script.longest(side.name) } else { none }}
+          steady_for={if standing.may_direct { script.longest(side.name) } else { none }}
           is_side={true}
           is_under_way={side.under_way is not none}
           aria-label="On {side.name}"
