@@ -6,7 +6,7 @@ import server/two_worlds
 import ./board
 import ./corrections
 import ./handoffs { Hop }
-import ./listing { Called, Position }
+import ./listing { CallId, Position }
 import ./main { play }
 import ./messages { NewMessage, NewReply }
 import ./people
@@ -179,7 +179,7 @@ fn reply_both_ways(admin: TestClient, user: TestClient, net_id: Str) {
   _ = user.send(Server.messages.reply(net_id, number, answer))
 }
 
-fn call_from(admin: TestClient, from: Position, receiver: Int = 1) -> Seen<Called> {
+fn call_from(admin: TestClient, from: Position, receiver: Int = 1) -> Seen<CallId> {
   _ = admin.send(Server.handoffs.call(Seen.of(Hop { from, receiver })))
   Seen.of(admin.send(Server.board.of(from.net_id)).under_way?.call else panic("it wasn't called"))
 }

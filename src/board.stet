@@ -2,7 +2,7 @@
 // route, and those that arrived.
 import ./access
 import ./invariants
-import ./listing { Called, ListedMessage, Stop }
+import ./listing { CallId, ListedMessage, Stop }
 import ./message { Message }
 import ./net { Call, Channel, Net }
 import ./routing
@@ -10,7 +10,8 @@ import ./state { State }
 import ./station { Station, StationId }
 import ./traffic
 
-// `is_one_way` says that the holder can't hear the next station, and so won't hear its reply.
+// `is_one_way` says that the holder can't hear the next station, and so won't hear its
+// acknowledgement.
 pub data Queued {
   message: ListedMessage,
   route: List<Stop>,
@@ -21,8 +22,9 @@ pub data Queued {
 
 pub data Stranded { message: ListedMessage, reason: Text }
 
-pub data UnderWay {
-  call: Called,
+// A saved `Call` as the page is sent it, with all that the board shows of its hop.
+pub data ListedCall {
+  call: CallId,
   message: ListedMessage,
   receiver: Stop,
   is_one_way: Bool,
@@ -30,12 +32,12 @@ pub data UnderWay {
   outranked_by: ListedMessage?,  // The most urgent message with a route, if that's more urgent.
 }
 
-pub data Side { name: Text, under_way: UnderWay? }
+pub data Side { name: Text, under_way: ListedCall? }
 
 // A message that's under way isn't in any of the lists. `delivered` has only the latest few, newest
 // first.
 pub data Board {
-  under_way: UnderWay?,  // on the main frequency
+  under_way: ListedCall?,  // on the main frequency
   sides: List<Side>,
   next: Queued?,  // The one in `queue` that the prompt offers, if any can be called now.
   queue: List<Queued>,
@@ -64,8 +66,8 @@ export query of(db: State, net_id: Text) -> Board {
   }
 
   claim if succeeds and is_valid { has_true_deliveries(result, db, net_id) }
-  claim if succeeds { is_in_order(result.queue.map(it => it.message)) }
-  claim if succeeds { is_in_order(result.stranded.map(it => it.message)) }
+  claim if succeeds { is_sorted_by_urgency(result.queue.map(it => it.message)) }
+  claim if succeeds { is_sorted_by_urgency(result.stranded.map(it => it.message)) }
   claim if succeeds { has_true_prompt(result) }
 
   (roster, messages) = (access.roster(db, net_id), access.messages(db, net_id))
@@ -106,13 +108,19 @@ fn first_free(queue: [Queued]) -> Queued? {
   queue.first_where(it => it.waits_for is none and it.message.urgency == queue[0].message.urgency)
 }
 
-fn under_way(db: State, net_id: Str, roster: [Station], side: Text?, queue: [Queued]) -> UnderWay? {
+fn under_way(
+  db: State,
+  net_id: Str,
+  roster: [Station],
+  side: Text?,
+  queue: [Queued],
+) -> ListedCall? {
   net = access.net(db, net_id)
   call = try net.call_on(side)
   message = access.message(db, net_id, call.number)
   is_outranked = queue.first() is some(next) and next.message.urgency.rank > message.urgency.rank
-  UnderWay {
-    call: listing.called(net_id, call),
+  ListedCall {
+    call: listing.call_id(net_id, call),
     message: listing.listed(net_id, roster, message),
     receiver: listing.stop(roster, call.receiver),
     is_one_way: not roster[message.holder()].hears.has(call.receiver),
@@ -142,7 +150,7 @@ fn all_queued(
     result.all_distinct(it => it.message.number)
   }
 
-  claim is_in_order(result.map(it => it.message))
+  claim is_sorted_by_urgency(result.map(it => it.message))
 
   traffic.queue(roster, messages, busy: busy).map(routed => queued(net_id, roster, net, routed))
 }
@@ -166,7 +174,7 @@ fn all_stranded(net_id: Str, roster: [Station], messages: [Message]) -> List<Str
     result.all_distinct(it => it.message.number)
   }
 
-  claim is_in_order(result.map(it => it.message))
+  claim is_sorted_by_urgency(result.map(it => it.message))
 
   traffic.stranded(roster, messages).map(message => Stranded {
     message: listing.listed(net_id, roster, message),
@@ -215,7 +223,7 @@ spec fn has_true_calls(board: Board, db: State, net_id: Str) -> Bool {
 
 // `shown` is what's under way on this frequency.
 spec fn is_true_call(
-  shown: UnderWay?,
+  shown: ListedCall?,
   db: State,
   net_id: Str,
   side: Text?,
@@ -225,7 +233,7 @@ spec fn is_true_call(
   net = db.nets.row(net_id) else return false
   call = net.call_on(side) else return shown is none
   shown is some(it)
-    and it.call == Called { net_id, number: call.number, line: call.line }
+    and it.call == CallId { net_id, number: call.number, line: call.line }
     and it.channel == net.channel(call.side)
     and db.messages.row((net_id, call.number)) is some(message)
     and listing.shows(it.message, net_id, roster, message)
@@ -319,7 +327,7 @@ spec fn has_true_deliveries(board: Board, db: State, net_id: Str) -> Bool {
 }
 
 // The most urgent comes first, and then the oldest.
-spec fn is_in_order(shown: [ListedMessage]) -> Bool {
+spec fn is_sorted_by_urgency(shown: [ListedMessage]) -> Bool {
   every later in 0..shown.size {
     every earlier in 0..later {
       (first, second) = (shown[earlier], shown[later])

@@ -5,7 +5,7 @@ import ./access
 import ./board
 import ./hearing { Path }
 import ./invariants
-import ./listing { Called, Position }
+import ./listing { CallId, Position }
 import ./message { Handoff, Message }
 import ./net { Call, Channel, Net }
 import ./routing { is_shortest_route }
@@ -20,14 +20,14 @@ pub data Hop { from: Position, receiver: StationId, channel: Channel = :only }
 // This is the only moment at which a hop is judged. Changes are saved one at a time, so if two
 // controllers call hops at once, the second finds the first one's stations and frequency taken.
 // Returns the call, so that her page can tell it from any that has replaced it.
-export mutation call(_: Staff, edit db: State, edit tx: Tx, seen: Seen<Hop>) -> Called {
+export mutation call(_: Staff, edit db: State, edit tx: Tx, seen: Seen<Hop>) -> CallId {
   spec seen_at = seen.value.from
   claim if succeeds {
     changed_calls(old db, db, seen_at.net_id) is some((earlier, now))
       and now.last() is some(begun)
       and now[..now.size - 1] == earlier
       and (begun.number, begun.receiver) == (seen_at.number, seen.value.receiver)
-      and result == Called { net_id: seen_at.net_id, number: begun.number, line: begun.line }
+      and result == CallId { net_id: seen_at.net_id, number: begun.number, line: begun.line }
       and db.nets.row(seen_at.net_id)?.channel(begun.side) == some(seen.value.channel)
       and db.messages.row(seen_at.key()) is some(message)
       and (message.revision, message.holder()) == (seen_at.revision, seen_at.holder)
@@ -53,7 +53,7 @@ export mutation call(_: Staff, edit db: State, edit tx: Tx, seen: Seen<Hop>) -> 
   }
 
   // A server that refused every call would keep all of the above.
-  claim if invariants.is_valid(old db) { succeeds == is_in_order(old db, seen.value) }
+  claim if invariants.is_valid(old db) { succeeds == may_be_called(old db, seen.value) }
 
   Hop { from, receiver, .. } = seen.value
   access.check_open(db, from.net_id)
@@ -86,10 +86,10 @@ export mutation call(_: Staff, edit db: State, edit tx: Tx, seen: Seen<Hop>) -> 
   event =
     "was called, to go from {roster[from.holder].call_sign()} to {roster[receiver].call_sign()}"
   db.log_event(tx, from.key(), if side is some(name) { "{event} on {name}" } else { event })
-  Called { net_id: from.net_id, number: from.number, line }
+  CallId { net_id: from.net_id, number: from.number, line }
 }
 
-spec fn is_in_order(db: State, hop: Hop) -> Bool {
+spec fn may_be_called(db: State, hop: Hop) -> Bool {
   Position { net_id, number, revision, holder } = hop.from
   message = db.messages.row((net_id, number)) else return false
   roster = db.roster(net_id)
@@ -121,7 +121,7 @@ pub proof fn the_prompt_can_be_called(db: State, net_id: Text) {
   require invariants.is_valid(db) and db.nets.row(net_id)?.is_open == some(true)
   claim if board.of(db, net_id) returns shown {
     if shown.next is some(next) {
-      next.route.size >= 2 and is_in_order(db, Hop {
+      next.route.size >= 2 and may_be_called(db, Hop {
         from: next.message.position,
         receiver: next.route[1].id,
         channel: next.channel,
@@ -174,7 +174,7 @@ fn in_words(objection: Objection, holder: Station, receiver: Station) -> Text {
 // saved since. It ends that call and no other, so of two presses at once only one can succeed.
 
 // Returns the message's new position, for Undo.
-export mutation record(_: Staff, edit db: State, edit tx: Tx, seen: Seen<Called>) -> Position {
+export mutation record(_: Staff, edit db: State, edit tx: Tx, seen: Seen<CallId>) -> Position {
   claim if invariants.is_valid(old db) { succeeds == is_under_way(old db, seen.value) }
   claim if succeeds {
     ended(old db, db, seen.value) is some((was, called_to))
@@ -185,7 +185,7 @@ export mutation record(_: Staff, edit db: State, edit tx: Tx, seen: Seen<Called>
       and changes_only_message(old db, db, seen.value.key())
   }
 
-  Called { net_id, number, .. } = seen.value
+  CallId { net_id, number, .. } = seen.value
   (was, receiver) = end_call(edit db, seen)
   (roster, sender) = (access.roster(db, net_id), was.holder())
   if not was.is_waiting() { fail calls.invalid(listing.whereabouts(roster, was)) }
@@ -199,7 +199,7 @@ export mutation record(_: Staff, edit db: State, edit tx: Tx, seen: Seen<Called>
 }
 
 // Unticks the hop that was tried. Returns that direction for Undo, or none if it wasn't ticked.
-export mutation not_heard(_: Staff, edit db: State, edit tx: Tx, seen: Seen<Called>) -> Path? {
+export mutation not_heard(_: Staff, edit db: State, edit tx: Tx, seen: Seen<CallId>) -> Path? {
   claim if invariants.is_valid(old db) { succeeds == is_under_way(old db, seen.value) }
   claim if succeeds {
     ended(old db, db, seen.value) is some((tried, called_to))
@@ -234,7 +234,7 @@ export mutation not_heard(_: Staff, edit db: State, edit tx: Tx, seen: Seen<Call
   }
 }
 
-export mutation cancel(_: Staff, edit db: State, edit tx: Tx, seen: Seen<Called>) {
+export mutation cancel(_: Staff, edit db: State, edit tx: Tx, seen: Seen<CallId>) {
   claim if invariants.is_valid(old db) { succeeds == is_under_way(old db, seen.value) }
   claim if succeeds {
     ended(old db, db, seen.value) is not none and keeps_traffic(old db, db)
@@ -247,8 +247,8 @@ export mutation cancel(_: Staff, edit db: State, edit tx: Tx, seen: Seen<Called>
 }
 
 // Returns the call's message and its receiver. The caller logs how it ended.
-fn end_call(edit db: State, seen: Seen<Called>) -> (Message, StationId) {
-  Called { net_id, number, .. } = seen.value
+fn end_call(edit db: State, seen: Seen<CallId>) -> (Message, StationId) {
+  CallId { net_id, number, .. } = seen.value
   access.check_open(db, net_id)
   message = access.message(db, net_id, number)
   whereabouts = listing.whereabouts(access.roster(db, net_id), message)
@@ -258,7 +258,7 @@ fn end_call(edit db: State, seen: Seen<Called>) -> (Message, StationId) {
   // `check_unchanged` uses, the page knows that she has been told, and doesn't stop her again.
   current = access.net(db, net_id).call_of(number)
     else fail calls.invalid(refusal).with_code("changed_elsewhere")
-  seen.check_unchanged(listing.called(net_id, current), message: refusal)
+  seen.check_unchanged(listing.call_id(net_id, current), message: refusal)
   db.remove_call(net_id, number)
   (message, current.receiver)
 }
@@ -266,10 +266,9 @@ fn end_call(edit db: State, seen: Seen<Called>) -> (Message, StationId) {
 // ## What a mutation may change
 // Only claims use these.
 
-spec fn is_under_way(db: State, called: Called) -> Bool {
-  db.nets.row(called.net_id) is some(net) and any current in net.calls {
-    (current.number, current.line) == (called.number, called.line)
-  }
+spec fn is_under_way(db: State, meant: CallId) -> Bool {
+  db.nets.row(meant.net_id) is some(net)
+    and any current in net.calls { (current.number, current.line) == (meant.number, meant.line) }
 }
 
 spec fn is_ticked(db: State, path: Path) -> Bool {
@@ -288,12 +287,12 @@ spec fn changed_calls(before: State, after: State, net_id: Text) -> (List<Call>,
 
 // The message as it was, and its receiver. It's none unless this change ended that very call, and
 // left those of other messages alone.
-spec fn ended(before: State, after: State, called: Called) -> (Message, StationId)? {
-  (earlier, now) = try changed_calls(before, after, called.net_id)
-  was = try earlier.first_where(it => it.number == called.number)
-  if was.line != called.line or now != earlier.filter(it => it.number != called.number) {
+spec fn ended(before: State, after: State, meant: CallId) -> (Message, StationId)? {
+  (earlier, now) = try changed_calls(before, after, meant.net_id)
+  was = try earlier.first_where(it => it.number == meant.number)
+  if was.line != meant.line or now != earlier.filter(it => it.number != meant.number) {
     return none
   }
 
-  (try before.messages.row(called.key()), was.receiver)
+  (try before.messages.row(meant.key()), was.receiver)
 }

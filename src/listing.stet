@@ -14,10 +14,10 @@ pub data Position { net_id: Text, number: Int, revision: Int, holder: StationId 
 
 pub fn Position.key(self) -> (Text, Int) { (@net_id, @number) }
 
-// The call that a controller means to end.
-pub data Called { net_id: Text, number: Int, line: Int }
+// Names one saved `Call`, so that a controller can say which she means to end.
+pub data CallId { net_id: Text, number: Int, line: Int }
 
-pub fn Called.key(self) -> (Text, Int) { (@net_id, @number) }
+pub fn CallId.key(self) -> (Text, Int) { (@net_id, @number) }
 
 pub data ListedMessage {
   key number: Int,
@@ -75,8 +75,8 @@ pub fn position(net_id: Str, message: Message) -> Position {
   Position { net_id, number: message.number, revision: message.revision, holder: message.holder() }
 }
 
-pub fn called(net_id: Str, call: Call) -> Called {
-  Called { net_id, number: call.number, line: call.line }
+pub fn call_id(net_id: Str, call: Call) -> CallId {
+  CallId { net_id, number: call.number, line: call.line }
 }
 
 pub fn listed(net_id: Str, roster: [Station], message: Message) -> ListedMessage {

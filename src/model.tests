@@ -8,7 +8,7 @@ import ./board
 import ./corrections
 import ./handoffs
 import ./hearing { Path }
-import ./listing { Called }
+import ./listing { CallId }
 import ./logbook
 import ./main { play }
 import ./message_detail
@@ -244,7 +244,7 @@ fn client_of(drill: Drill, person: Person) -> TestClient {
 }
 
 // `shown_calls` has each call that the board has shown.
-fn request(drill: Drill, model: Model, shown_calls: [Called], person: Person, move: Move) {
+fn request(drill: Drill, model: Model, shown_calls: [CallId], person: Person, move: Move) {
   (client, net_id) = (client_of(drill, person), drill.net)
   match move {
     :tick(listener, speaker, is_heard) =>
@@ -272,7 +272,7 @@ fn request(drill: Drill, model: Model, shown_calls: [Called], person: Person, mo
         current
       }
 
-      made_up = Called { net_id, number: 1, line: 1 }
+      made_up = CallId { net_id, number: 1, line: 1 }
       meant = Seen.of(if choices.is_empty() { made_up } else { choices[which % choices.size] })
       match how {
         :record => _ = client.send(Server.handoffs.record(meant))
@@ -306,7 +306,7 @@ fn request(drill: Drill, model: Model, shown_calls: [Called], person: Person, mo
 fn play_move(
   drill: Drill,
   edit model: Model,
-  edit shown_calls: List<Called>,
+  edit shown_calls: List<CallId>,
   person: Person,
   move: Move,
 ) {
@@ -391,7 +391,7 @@ type Turn = follow_prompt | direct(Move) | attempt(Person, Move)
 type Turns = List<Turn> where it.size <= 30
 
 fn play_exercise(drill: Drill, take model: Model, openers: [Move], turns: [Turn]) {
-  var shown_calls = List<Called>()
+  var shown_calls = List<CallId>()
   for move in openers {
     play_move(drill, edit model, edit shown_calls, :controller, move)
   }

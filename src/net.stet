@@ -39,7 +39,9 @@ pub fn NetDetails.repeated_side(self) -> Int? {
   none
 }
 
-// A hop that a controller has called. Its sender is the message's holder.
+// A hop that a controller has called, as it's saved until the call ends. Its sender is the
+// message's holder. A request names it by a `listing.CallId`, and the page is sent a
+// `board.ListedCall`.
 pub data Call {
   number: Int,  // the message's
   receiver: StationId,

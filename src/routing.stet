@@ -217,8 +217,8 @@ spec fn is_step(roster: [Station], hops: [Int?], sender: Int, receiver: Int) -> 
     and before == count + 1
 }
 
-// Of the stations that are equally near, this prefers one that isn't busy, and then one whose reply
-// the sender will hear.
+// Of the stations that are equally near, this prefers one that isn't busy, and then one whose
+// acknowledgement the sender will hear.
 fn one_hop_nearer(
   roster: [Station],
   hops: [Int?],

@@ -4,9 +4,9 @@
 // `calls.deciding_on` won't do for this. It takes whatever comes with the answer to a save for her
 // own change, and an answer that was lost can bring another controller's call with it.
 import calls { CallError, Seen }
-import ../../src/board { Board, UnderWay }
+import ../../src/board { Board, ListedCall }
 import ../../src/handoffs { Hop }
-import ../../src/listing { Called }
+import ../../src/listing { CallId }
 import ../../src/net { Channel, NetDetails }
 import ../../src/station { StationDetails }
 
@@ -14,7 +14,7 @@ import ../../src/station { StationDetails }
 type Place = main | side(position: Int)
 
 // `unknown` is a call of her own that the server never confirmed.
-type Aim = call(Called) | unknown
+type Aim = call(CallId) | unknown
 
 data OwnCall { net_id: Text, channel: Channel, aim: Aim }
 
@@ -24,12 +24,12 @@ var own_call: OwnCall? = none
 // Calls a hop, and makes that very call the one that she means to end.
 pub fn call_hop(seen: Seen<Hop>) {
   (net_id, channel) = (copy seen.value.from.net_id, copy seen.value.channel)
-  called = await Server.handoffs.call(seen) catch error {
+  made = await Server.handoffs.call(seen) catch error {
     if error.kind is :uncertain { @own_call = OwnCall { net_id, channel, aim: :unknown } }
     fail error
   }
 
-  @own_call = OwnCall { net_id, channel, aim: :call(called) }
+  @own_call = OwnCall { net_id, channel, aim: :call(made) }
 }
 
 // All that can move a call's buttons.
@@ -53,7 +53,7 @@ pub helper aiming(net_id: Str, board: Board, setup: Setup) {
   var shown = calls_by_place(board)
 
   // The calls whose buttons an edit may have moved since she was last stopped.
-  var moved: List<Called?> = []
+  var moved: List<CallId?> = []
   var last_setup = setup
 
   task follow_board {
@@ -91,7 +91,7 @@ pub helper aiming(net_id: Str, board: Board, setup: Setup) {
 
   // Gives `send` this hop's call, if she means that one and its buttons haven't moved. Otherwise
   // she's stopped once, and a double click, tap or Enter counts as one press.
-  pub fn end_call(hop: UnderWay, press: PointerEvent, send: fn(Seen<Called>) fails CallError) {
+  pub fn end_call(hop: ListedCall, press: PointerEvent, send: fn(Seen<CallId>) fails CallError) {
     (place, call) = (place_of(board, hop.channel), copy hop.call)
     is_double = just_stopped.running and (press.touch or press.click_count != 1)
     if @aims.get(place) != Aim.call(call) or @moved.has(call) or is_double {
@@ -121,8 +121,8 @@ pub helper aiming(net_id: Str, board: Board, setup: Setup) {
   }
 }
 
-fn calls_by_place(board: Board) -> Map<Place, Called?> {
-  var found = Map<Place, Called?>()
+fn calls_by_place(board: Board) -> Map<Place, CallId?> {
+  var found = Map<Place, CallId?>()
   found[:main] = board.under_way?.call
   for position, side in board.sides { found[:side(position)] = side.under_way?.call }
   found

@@ -2,7 +2,7 @@
 import calls { Seen }
 import icons { Icon }
 import widgets/toasts
-import ../../src/board { Board, Side, UnderWay }
+import ../../src/board { Board, Side, ListedCall }
 import ../../src/corrections
 import ../../src/handoffs { Hop }
 import ../../src/hearing { Path }
@@ -47,7 +47,7 @@ view CallButton(hop: ShownHop, aims: aiming) {
   </button>
 }
 
-view EndButtons(hop: UnderWay, aims: aiming) {
+view EndButtons(hop: ListedCall, aims: aiming) {
   <div class="row">
     <button
       class="main"

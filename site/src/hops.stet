@@ -1,5 +1,5 @@
 // The hops that a board has: the one that it prompts, and those that are under way.
-import ../../src/board { Board, Queued, UnderWay }
+import ../../src/board { Board, Queued, ListedCall }
 import ../../src/listing { ListedMessage, Stop }
 import ../../src/net { Channel }
 
@@ -20,8 +20,8 @@ pub fn prompted(next: Queued) -> ShownHop {
   ShownHop { message, receiver: route[1], channel, is_one_way, stage: :prompted(route) }
 }
 
-pub fn called(under_way: UnderWay) -> ShownHop {
-  UnderWay { message, receiver, channel, is_one_way, outranked_by, .. } = under_way
+pub fn called(call: ListedCall) -> ShownHop {
+  ListedCall { message, receiver, channel, is_one_way, outranked_by, .. } = call
   ShownHop { message, receiver, channel, is_one_way, stage: :called, outranked_by }
 }
 
@@ -39,7 +39,7 @@ pub fn ShownHop.part_of(self, station_id: Int?) -> Part? {
 
 // The one on the main frequency comes first.
 pub fn under_way(board: Board) -> List<ShownHop> {
-  on_main: List<UnderWay> = if board.under_way is some(hop) { [hop] } else { [] }
+  on_main: List<ListedCall> = if board.under_way is some(hop) { [hop] } else { [] }
   (on_main + board.sides.filter_map(side => copy side.under_way)).map(called)
 }
 

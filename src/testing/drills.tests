@@ -2,10 +2,10 @@
 import calls { Edit, Seen }
 import server/scenarios { TestClient }
 import ../../share/urgency { Urgency }
-import ../board { Board, UnderWay }
+import ../board { Board, ListedCall }
 import ../corrections
 import ../handoffs { Hop }
-import ../listing { Called, ListedMessage, Position }
+import ../listing { CallId, ListedMessage, Position }
 import ../logbook
 import ../message_detail
 import ../messages { NewReply }
@@ -127,7 +127,7 @@ pub fn Drill.hop(self, number: Int, to: Int, channel: Channel = :only) -> Seen<H
   Seen.of(Hop { from: @message(number).position, receiver: to, channel })
 }
 
-pub fn Drill.call_of(self, number: Int) -> Seen<Called> {
+pub fn Drill.call_of(self, number: Int) -> Seen<CallId> {
   found = @hops_shown().first_where(it => it.message.number == number)
   Seen.of(found?.call else panic("it isn't under way"))
 }
@@ -147,7 +147,7 @@ pub fn Drill.receivers(self, number: Int) -> List<Text> {
 pub fn Drill.board(self) -> Board { @ann.send(Server.board.of(@net)) }
 
 // The one on the main frequency comes last.
-pub fn Drill.hops_shown(self) -> List<UnderWay> {
+pub fn Drill.hops_shown(self) -> List<ListedCall> {
   shown = @board()
   (shown.sides.map(it => copy it.under_way) + [copy shown.under_way]).filter_map(it => copy it)
 }
@@ -170,7 +170,7 @@ pub fn Drill.last_lines(self, count: Int) -> List<Text> {
 pub fn Drill.last_line(self) -> Text { @last_lines(1)[0] }
 
 // All that a press on the prompt could change.
-pub fn Drill.snapshot(self) -> (List<List<Int>>, List<ListedMessage>, Called?) {
+pub fn Drill.snapshot(self) -> (List<List<Int>>, List<ListedMessage>, CallId?) {
   messages = @bo.send(Server.messages.list(@net)).map(it => copy it.message)
   (heard_by_each(@bo, @net), messages, @board().under_way?.call)
 }
