@@ -126,7 +126,8 @@ pub fn add(edit db: State, tx: Tx, net_id: Str, new: NewMessage, reply_to: Int? 
   }
 
   in_reply: Text = if reply_to is some(original) { ", in reply to message {original}" } else { "" }
-  event = "was logged as {urgency.name}, from {sender.call_sign()} for {addressee.call_sign()}{in_reply}"
+  event =
+    "was logged as {urgency.name}, from {sender.call_sign()} for {addressee.call_sign()}{in_reply}"
   db.log_event(tx, (net_id, number), event)
   db.messages.insert((net_id, number), Message {
     number,

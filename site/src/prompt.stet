@@ -71,7 +71,12 @@ view MainFrequency(net_id: Str, board: Board, standing: Standing, is_open: Bool,
 view SideFrequency(net_id: Str, side: Side, standing: Standing, aims: aiming) {
   <div class="stack" aria-live="polite">
     if side.under_way is some(hop) {
-      <SideHop net_id={net_id} side={side.name} hop={hops.called(hop)} own_station={standing.own_station}/>
+      <SideHop
+        net_id={net_id}
+        side={side.name}
+        hop={hops.called(hop)}
+        own_station={standing.own_station}
+      />
     } else {
       <header class="row"><h2>{side.name}</h2><span class="end">"Free"</span></header>
     }
