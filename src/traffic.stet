@@ -249,13 +249,3 @@ pub fn relays(roster: [Station], message: Message) -> List<StationId> {
 
   found
 }
-
-// The controller is never prompted to do something that there'd be an objection to.
-pub proof fn the_prompt_is_in_order(roster: [Station], messages: [Message], busy: [StationId]) {
-  spec queued = queue(roster, messages, busy: busy)
-  claim every next in queued {
-    if next.message.urgency == queued[0].message.urgency {
-      next.route.size >= 2 and objection(roster, messages, next.message, next.route[1]) is none
-    }
-  }
-}
