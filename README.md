@@ -1,10 +1,26 @@
 # Radio Net
 
-A prompter for an amateur radio exercise. Operators check in, tick the stations that they can hear, and log messages. The app draws who hears whom, and tells the controller which message goes next and through which station. She calls each hop and then records its handoff, and everyone sees where the messages are and which have no route. If she lists side frequencies for the net, she can send pairs of stations off to those, and have up to five hops under way at once. A delivered message can be replied to, and the reply shows what it answers. Each net keeps a log, which can be downloaded. NOTES.md has the rules.
+Radio Net is a prompter for an amateur radio exercise. Operators check in, tick the stations that they can hear, and log messages. The app draws who hears whom, and tells the controller which message goes next and through which station. She calls each hop and records its handoff, and everyone sees where the messages are and which have no route.
+
+With side frequencies, she can have up to five hops under way at once. A delivered message can be replied to, and each net keeps a log that can be downloaded. NOTES.md has the rules.
+
+## Passing a message
+Start the app with this command, which needs Node 22.15 or later.
 
     ADMIN_EMAIL=you@example.com ADMIN_PASSWORD=a-long-password stet run --watch
 
-Open http://127.0.0.1:8081, sign in as that admin, and press **Try a practice net**. Running and testing need Node 22.15 or later.
+In this example you're the controller, and K7B relays a message from K7A to K7C.
+
+1. Open http://127.0.0.1:8081, and sign in with that address and password.
+2. Press **Open a net**, name it "Storm drill", and press **Open the net**.
+3. Go to **Stations**. Enter the call sign K7A and press **Check in by voice**, and then do the same for K7B and K7C.
+4. Open **K7B** in the list, and tick K7A, since K7B can hear it. Go back to **Stations**, open **K7C**, and tick K7B.
+5. Press **Log a message**, choose K7A as the sender and K7C as the addressee, and press **Log it**.
+6. Go to **Board**. The prompt gives you the words to read out: “K7A, pass your routine number 1 to K7B, for relay to K7C.” It also warns that K7A won't hear the acknowledgement, since a tick works only one way.
+7. Press **Call**, and then **Record handoff**, as you would once K7B had copied it. The prompt now reads “K7B, pass your routine number 1 to K7C.”
+8. Press **Call** and **Record handoff** again. The board lists message 1 under **Delivered**.
+
+For a busier net that's already set up, go to **Nets** and press **Try a practice net**.
 
 ## Inviting operators
 Nobody can join by themselves. A controller opens **People**, enters the operator's name and email address under **Invite someone**, and presses **Invite**. The operator is mailed a link, which `stet run` prints instead. They open it within a week, choose a password, and can then sign in and check in. Inviting them again sends a new link, and **Delete** withdraws an invitation that hasn't been used. If the mail relay refuses an invitation, only the server's log tells of it, and the person is listed as invited like any other.
@@ -12,67 +28,36 @@ Nobody can join by themselves. A controller opens **People**, enters the operato
 Accounts from when anyone could join still work, so look through People and **Disable** any stranger. An admin makes someone a controller on the same screen. Admins can demote or disable each other.
 
 ## What's proved
-`stet prove` shows these for every input. They're about the server, and none covers the page, such as which request a button sends. They take Stet's store and its sign-in on trust. Apart from the search for a route, they don't rule out a request that panics or never ends.
+`stet prove` shows these for every input. They cover the server and not the page, and they take Stet's store and its sign-in on trust. Apart from the search for a route, they don't rule out a request that panics or never ends.
 
-- **Routes.** Each station on a route is on the air, and is ticked as hearing the one before. No route has fewer hops, and one is found whenever there is one, whichever stations are busy. In a net with side frequencies, the board's route begins with a busy relay only if every equally short one does. The search always ends, and never panics.
-- **Numbering.** A net's stations and messages are numbered with no gaps, and a new message gets a higher number than any before it. Routes, the board and calls are worked out from all of that net's stations and messages, and no others.
-- **The board.** It shows each waiting message exactly once, with its true holder, addressee, urgency and call signs. The count of deliveries is right.
-  - A hop that's under way is shown with its receiver and its frequency, and with the first message in the queue if that's more urgent.
-  - Any other message that has a route is in the queue, with a shortest route and the frequency for its first hop. The rest are listed as having no route. Both lists go by urgency, and then by age.
-  - In a net with side frequencies, a message is shown as waiting for a station exactly when its holder is busy, or every station that it could go to next is.
-  - The prompt is the oldest of the most urgent queued messages that isn't waiting for a station. There's none while the main frequency is in use.
-- **The roster.** It lists a net's stations with their true ticks, and names only accounts that exist. The map is drawn from it.
-- **Calling a hop.** A hop is called only if both stations are on the air and free, the receiver hears the holder and lies on a shortest route, every more urgent message with a route is already under way, and the main frequency is free.
-  - An emergency or a one-way hop goes on the main frequency. Any other goes on the first free side frequency, or else the main one. The call is refused if it asked for another.
-  - The answer names the very call that was made.
-  - In an open net, a controller's call of a waiting message is never refused if it meets all of that and her screen is up to date. The prompted hop can always be called.
-- **Hops at once.** No station, frequency or message is ever in two hops under way. A call keeps its receiver and its frequency until it ends, and a side frequency stays on the net's list while it's in use. Frequencies go by their names, so "146.55" and "146.550" count as two.
-- **Ending a call.** "Record handoff", "Not heard" and "Cancel call" each succeed exactly when the call that they name is still under way. Each ends that call and no other, even a later one of the same hop, so of two at once only one succeeds. That the page names the call which the controller meant is only tested. While a hop is under way, its net can't be closed, and its message changes only by being handed off.
-- **One holder.** A message always has exactly one holder. It moves only to the receiver of its hop that's under way, or one hop back. Calling it, taking it back, withdrawing it or changing its urgency succeeds only if it hasn't changed since it was seen.
-- **Ticks and messages are saved as asked.** A tick or a "Not heard" sets the one direction that it names. A new message has the origin, addressee and urgency that were given. A handoff, a take-back, a withdrawal or a change of urgency does just that to its message.
-  - None of those changes any other message or tick. Nor does calling a hop, cancelling a call, signing a station off or on, editing or linking one, or opening, editing, closing or reopening a net. A station checks in hearing nobody.
-  - The answer to "Not heard" names a direction exactly if that was ticked just before, and no longer is. That "Undo" is offered just then, and ticks just that, is only tested.
-  - A valid tick is never refused. Nor is a valid new message, while the net has room and its author has a line of the log left.
-- **Replies.** A reply is logged only while the message that it answers is delivered, and goes from that one's addressee to its sender. Which message it answers never changes, and an ordinary message never becomes a reply.
-  - It answers the message that was named, has the urgency that was given, and changes no other message, no tick and no call.
-  - Only the addressee's operator or a controller can reply. In an open net they're never refused while the original is delivered, the net has room and they have a line of the log left.
-  - Showing what a reply answers, and listing a message's replies, are only tested.
-- **Who changes what.** An operator changes only their own station, logs messages only there, and withdraws only one that hasn't left it. Only a controller opens or changes a net, or makes or ends a call. No operator adds more than 400 lines to a net's log, and each message that they log takes one. Counting their lines is only tested.
-- **What's final.** A message is never deleted, readdressed, redated or reworded. A withdrawn one never changes again. A delivered one can't be withdrawn or given another urgency, unless its delivery is first taken back. A closed net's details, stations, messages and log don't change until it's reopened.
-- **The log.** Every change to a message, every call and every end of a call gets a new line, which begins with the message's number. Each line is saved with its author's account and its true time, and is never changed. Showing and downloading the log are only tested. Both give the author's name, which whoever invited them typed, and which needn't be unique.
-- **A message's text.** The board, the lists of nets, stations and messages, the log and its download give away nothing about a text. A message's screen, whether its own or a reply's, gives it away only to a controller, or to whoever now works a station that it has been at. Logging a message or a reply copies its text nowhere else.
-  - This covers the queries that src/privacy.stet lists. That it lists them all is only tested.
-  - Other code can't read a text, but could test whether one equals a guess. So the proof doesn't cover the answer to a request that saves something, or how long any request takes.
-
-## What's checked as it runs
-The store checks the rules above about saved data again at each change. It also checks these, which aren't proved. That they never stop a valid request is only tested.
-- No two stations in a net have the same call sign or the same operator, and a station is never removed.
-- A net has at most four side frequencies. Each is trimmed, has 1 to 40 characters, and differs from the others and the main one, ignoring case.
-- A tick or a message names only stations of its own net.
-- Only a controller can set someone else's name.
-
-A new release tests the rows that it starts with for the numbering, for the stations that they name, for spaces around call signs, for repeated frequencies, and for calls that couldn't be recorded or that share a station or a frequency. It doesn't start if one is wrong. That this test implies what the proofs assume about numbering and calls isn't proved.
+- **Routes.** A route is found whenever there is one, and none has fewer hops. Each station on it is on the air, and is ticked as hearing the one before.
+- **The board.** It shows each waiting message exactly once, at its true holder, as under way, queued or having no route. Of the most urgent queued messages, it prompts the oldest that can be called now.
+- **Calling.** In an open net, a controller whose screen is up to date can call a waiting message exactly when the hop begins a shortest route, its stations and the main frequency are free, and no more urgent message with a route is still to be called. So the prompted hop can always be called. An emergency or a one-way hop never goes on a side frequency.
+- **Hops at once.** No station, frequency or message is ever in two hops under way. Frequencies go by their names, so "146.55" and "146.550" count as two.
+- **Ending a call.** "Record handoff", "Not heard" and "Cancel call" each succeed exactly when the call that they name is still under way, and end no other. So of two at once, only one succeeds.
+- **One holder.** A message always has exactly one holder. It moves only to the receiver of its call, or one hop back.
+- **Saving.** A tick, a new message or a correction is saved as it was asked for, and changes no other tick or message. A reply goes from a delivered message's addressee to its sender.
+- **Who changes what.** An operator changes only their own station, and logs or withdraws messages only there. Only a controller changes a net, or makes or ends a call. An operator adds at most 400 lines to a net's log, though counting their lines is only tested.
+- **The record.** A message is never deleted, readdressed or reworded, and nothing in a closed net changes until it's reopened. Every change to a message, every call and every end of a call gets a line in the log, which has its true author and time, and is never changed.
+- **A message's text.** The queries that src/privacy.stet lists give a text away only to a controller, or to whoever works a station that it has been at. This doesn't cover the answer to a request that saves something, or how long a request takes.
 
 ## What's only tested
-- Everything on the page, including what the list of messages and a message's own screen are sent. Those two use the board's proved helpers.
-  - A call's buttons and a station's boxes stay in place under random traffic, on two phones and a laptop, scrolled and not. The warning of no route and an operator's own hop show without scrolling, and the map cuts off no call sign. All of that is measured only in Chromium.
-  - A press ends only the call that the controller meant, even after a lost answer, and is stopped once after an edit.
-- The wording of refusals, of reasons for having no route, and of the rest of each line of the log. Also which deliveries the board shows as the latest, its warning that a hop under way won't be acknowledged, and that a two-way relay is preferred.
-- That texts, call signs and frequencies are saved as they were entered, and that a station is linked to the account that was chosen.
-- That other valid requests are accepted, that a text reaches those who may read it, and that no request ends in a panic. src/model.tests compares random exercises with a plain model of the rules.
-- That src/privacy.stet names every query about a net, and that src/message_detail.stet has one export. src/privacy.tests fails on any route that's new, until it's in the proof, or is listed there as a mutation or as being about accounts. It takes those lists on trust, and also that each case of the proof calls the query that it names.
-- That a visitor sees nothing, that only staff see email addresses, and all of the accounts, including that nobody joins uninvited.
-- That a net from before there were side frequencies opens with its call on the main one. src/net.tests starts on test/one_call, which that release wrote.
-- That a message from before there were replies isn't one, and can get one. src/message.tests starts on test/no_replies, which that release wrote.
-- Controllers acting at once, lost responses, crashes and a failing disk.
+`stet test --scripts` runs the tests, and needs Chromium and Python 3. These things are tested, and aren't proved:
 
-`stet test --scripts` runs the tests. It also opens the built page in Chromium, and fills a net and a log to their limits, which needs Python 3.
+- The whole page is only tested. That includes which call a press ends, what "Undo" puts back, and that buttons and boxes stay put. Layout is measured only in Chromium.
+- So is what's sent for the list of messages, a message's screen, the log and its download, apart from hiding texts. So are the wording of refusals, reasons and log lines, which deliveries are shown as the latest, a called hop's warning of no acknowledgement, and the preference for a two-way relay.
+- Tests show that texts, call signs, frequencies and links to accounts are saved as entered, that a text reaches those who may read it, and that other valid requests are accepted without a panic. src/model.tests compares random exercises with a plain model of the rules.
+- Tests cover the accounts, including that a visitor sees nothing, nobody joins uninvited, and only staff see email addresses.
+- src/privacy.tests fails on a new route until the proof or the test lists it. It takes those lists on trust.
+- Tests also cover controllers who act at once, lost answers, crashes, a failing disk, data from earlier releases, and a net that's filled to its limits.
+
+A few more rules aren't proved, but are checked on every change. A net's call signs, operators and frequencies are all different, its side frequencies keep to their limits, no station is removed, a tick or a message names only its own net's stations, and only a controller sets someone else's name. A new release also checks the rows that it starts with, and won't start if one is wrong. That this check implies all that the proofs assume isn't proved.
 
 ## The code
 - src/ is the server. Start with routing.stet and traffic.stet, which choose routes, frequencies and the order of messages, and handoffs.stet, which calls a hop and ends the call. state.stet has the saved data, rules.stet and invariants.stet have its rules, and access.stet says who may do what.
-- site/src/ is the page, which starts in app.stet. aim.stet there knows which call a controller means to end. share/ has what both sides use.
+- site/src/ is the page, which starts in app.stet. There prompt.stet says what each panel shows, and aim.stet knows which call a controller means to end. Read steady.stet before you add anything to the board. share/ has what both sides use.
+- The tests are the .tests files in src/, each named for its subject. The helpers that they share are in src/testing/.
 - Add each new query about a net to privacy.stet, and any other new route to privacy.tests.
-- Put nothing whose height changes above a call's buttons or a station's boxes. src/testing/busy_net.tests draws the traffic that tests this.
 - After changing a saved type, run `stet accept` and commit saved/.
 
 The page uses Stet's look, data_table, zoomable, dialog, menus, toasts, combobox, relative_time and icons. It leaves out these parts:
