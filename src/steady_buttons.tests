@@ -142,7 +142,7 @@ test "the warning of no route shows without scrolling, and moves no call's butto
     drill.controller.send(Server.corrections.withdraw(drill.seen(1)))
     drill.call(2, to: 1, channel)
     (desk, radio) = (open_desk(drill), drill.ann.open_tab("/nets/{drill.net}"))
-    (width, height) = each((390, 844), (1366, 768))
+    (width, height) = each(phone, laptop)
     for tab in [desk, radio] { tab.resize(width, height) }
     buttons = css(".under-way button")
     boxes = desk.bounding_boxes(buttons)
